@@ -1,0 +1,103 @@
+// Which strokes are in which symmetry group, and where the slider puts them. The search only
+// proposes groups, and the page's rules are kept here, whatever it proposes.
+import ./curve { Point }
+import ./drawing { Points, Stroke, StrokeId }
+import ./symmetry { Kind, Symmetry }
+
+// How far the slider is from "as drawn" toward "even", in percent.
+pub type Ease = Int where 0 <= it <= 100
+
+// A stroke's way to the shape that it shares with its partners. `from` lies along the stroke, and
+// each of its points heads for the matching one in `to`. Partners have the same `family`.
+pub data Move { stroke: Stroke, family: Int, from: Points, to: Points } where from.size == to.size
+
+// `closeness` is from 0 to 1, where 1 means that the partners were drawn as perfect copies.
+// `rivals` are the other kinds of symmetry that these strokes could have, with the likeliest first.
+// A group that's resting has been found, but its strokes are left as they were drawn.
+pub data Group {
+  symmetry: Symmetry,
+  moves: List<Move>,
+  closeness: F64 = 1.0,
+  rivals: List<Kind> = [],
+  is_resting: Bool = false,
+}
+
+pub fn Group.has(self, id: StrokeId) -> Bool {
+  claim result == (any move in @moves { move.stroke.id == id })
+
+  @moves.any(move => move.stroke.id == id)
+}
+
+pub fn Group.ids(self) -> List<StrokeId> { @moves.map(move => move.stroke.id) }
+
+spec fn are_apart(a: Group, b: Group) -> Bool {
+  every ours in a.moves {
+    every theirs in b.moves { ours.stroke.id != theirs.stroke.id }
+  }
+}
+
+pub type Grouping { pub readonly groups: List<Group> = [] }
+  // A stroke belongs to at most one group.
+  claim every later in 0..@groups.size {
+    every earlier in 0..later { are_apart(@groups[earlier], @groups[later]) }
+  }
+
+pub fn Grouping.new() -> Grouping { Grouping {} }
+
+pub fn Grouping.has(self, id: StrokeId) -> Bool {
+  claim result == (any group in @groups { group.has(id) })
+
+  @groups.any(group => group.has(id))
+}
+
+// Returns false, and adds nothing, if one of the group's strokes is already taken.
+pub fn Grouping.add(edit self, take group: Group) -> Bool {
+  claim result == (every other in old @groups { are_apart(other, group) })
+  claim identical(@groups, if result { old @groups + [group] } else { old @groups })
+
+  if group.moves.any(move => @has(move.stroke.id)) { return false }
+  @groups.push(group)
+  true
+}
+
+// Returns the stroke as the page shows it and saves it.
+pub fn Grouping.show(self, stroke: Stroke, ease: Ease) -> Stroke {
+  // With the slider at zero, a stroke is exactly as it was made.
+  claim if ease == 0 { identical(result, stroke) }
+
+  // So is one that's in no group, or in one that's resting, wherever the slider is.
+  claim if (every group in @groups { group.is_resting or not group.has(stroke.id) }) {
+    identical(result, stroke)
+  }
+
+  claim result.id == stroke.id and result.style == stroke.style
+
+  if ease == 0 { return stroke }
+  for group in @groups {
+    if group.is_resting { continue }
+    for move in group.moves {
+      // The whole stroke is compared, since a grouping may be older than the drawing.
+      if move.stroke == stroke { return Stroke { ..stroke, points: move.points_at(ease) } }
+    }
+  }
+
+  stroke
+}
+
+// Returns the whole picture. It has the drawing's strokes and no others, so it never has a ghost.
+pub fn Grouping.picture(self, strokes: [Stroke], ease: Ease) -> List<Stroke> {
+  claim result.size == strokes.size
+  claim every i in 0..strokes.size { identical(result[i], @show(strokes[i], ease)) }
+  claim if ease == 0 {
+    every i in 0..strokes.size { identical(result[i], strokes[i]) }
+  }
+
+  strokes.map(stroke => @show(stroke, ease))
+}
+
+fn Move.points_at(self, ease: Ease) -> Points {
+  claim if ease == 100 { identical(result, @to) }
+
+  if ease == 100 { return @to }
+  List.filled_by(@from.size, i => @from[i].mix(@to[i], F64(ease) / 100.0))
+}

@@ -2,6 +2,9 @@
 import json { Json }
 import ./curve { Point }
 
+pub const line_width = 4.5
+pub const wash_opacity = 0.2
+
 pub table Ink | label: Str | color: Literal {
   night       | "Night"    | "#2b2a40"
   berry       | "Berry"    | "#c93a6b"

@@ -1,0 +1,30 @@
+.easel {
+  grid-area: easel;
+  display: grid;
+  place-items: center;
+  container-type: size;
+}
+
+/* Only the width is set, so that the drawing fills the element and the pointer's place is exact. */
+.sheet {
+  width: min(100cqw, 100cqh * var(--shape));
+  border-radius: 6px;
+  background: var(--paper);
+  box-shadow: 0 1px 2px rgb(40 30 20 / 0.14), 0 10px 30px -10px rgb(40 30 20 / 0.3);
+  cursor: crosshair;
+  touch-action: none;
+  user-select: none;
+}
+
+path { stroke-linecap: round; stroke-linejoin: round }
+
+.invitation {
+  fill: #7d7668;
+  font: italic 30px var(--font-heading);
+  text-anchor: middle;
+}
+
+@media (max-width: 860px) {
+  .easel { container-type: inline-size }
+  .sheet { width: min(100cqw, max(100svh - 14rem, 18rem) * var(--shape)) }
+}

@@ -1,0 +1,48 @@
+// The work in hand, which the browser keeps between visits, and its history.
+import json { Json }
+import storage
+import extra/undo { History }
+import ./drawing { Drawing, Paper, Points, Style }
+
+data Work { drawing: Drawing }
+Work is Json
+
+const first_work = Work { drawing: Drawing(:wide) }
+
+var history = History<Work>.new(max_steps: 200)
+
+// Undo mustn't erase what was drawn in another tab.
+live saved = storage.slot("work", first_work, on.outside_change: @history.clear())
+
+pub live current = @saved.value.drawing
+pub live can_undo = @history.can_undo()
+pub live can_redo = @history.can_redo()
+
+// Makes one step of the history, unless nothing changes.
+fn change(make_change: pure fn(edit Work)) {
+  before = copy @saved.value
+  @saved.change(make_change)
+  if @saved.value != before { @history.record(before) }
+}
+
+pub fn add_stroke(style: Style, points: Points) { change(work => work.drawing.add(style, points)) }
+
+pub fn start_sheet() {
+  blank = Work { drawing: Drawing(fitting_paper()) }
+  change(work => work = copy blank)
+}
+
+fn fitting_paper() -> Paper {
+  (width, height) = Window.size()
+  if width < height { :tall } else { :wide }
+}
+
+pub fn undo() {
+  var work = copy @saved.value
+  if @history.undo(edit work) { @saved.set(work) }
+}
+
+pub fn redo() {
+  var work = copy @saved.value
+  if @history.redo(edit work) { @saved.set(work) }
+}

@@ -1,0 +1,63 @@
+// The bar along the top, and the tools beside the sheet.
+import icons { Icon }
+import ./drawing { Ink }
+import ./pen { Tool }
+import ./studio
+
+pub view TopBar() {
+  <header>
+    <h1>"The Mirror You " <em>"Implied"</em></h1>
+    <IconButton
+      label="Undo"
+      icon={icons.undo_2}
+      disabled={not studio.can_undo}
+      on.click={studio.undo()}
+    />
+    <IconButton
+      label="Redo"
+      icon={icons.redo_2}
+      disabled={not studio.can_redo}
+      on.click={studio.redo()}
+    />
+    <button disabled={studio.current.strokes.is_empty()} on.click={studio.start_sheet()}>
+      <Icon name={icons.file_plus}/>"New sheet"
+    </button>
+  </header>
+}
+
+pub view Tools() {
+  <div class="tools">
+    <div role="group" aria-label="Tool">
+      for tool in Tool.all {
+        <IconButton
+          label={tool.label}
+          icon={icon_of(tool)}
+          aria-pressed={pen.tool == tool}
+          on.click={pen.choose_tool(tool)}
+        />
+      }
+    </div>
+    <div role="group" aria-label="Ink">
+      for ink in Ink.all {
+        <button
+          class="plain swatch"
+          style.color={ink.color}
+          aria-label="{ink.label} ink"
+          aria-pressed={pen.ink == ink}
+          on.click={pen.choose_ink(ink)}
+        ></button>
+      }
+    </div>
+  </div>
+}
+
+fn icon_of(tool: Tool) -> icons.Drawing {
+  match tool {
+    :line => icons.pen_line
+    :wash => icons.paintbrush
+  }
+}
+
+view IconButton(label: Str, icon: icons.Drawing, ...button) {
+  <button class="ghost icon" aria-label={label} data-tip={label} ...><Icon name={icon}/></button>
+}

@@ -57,3 +57,14 @@ test "two tabs drawing at once keep both strokes, and Undo can't erase the other
   expect paths(second) == [tick_path, "M900 700L900 700"]
   expect second.is_disabled("Undo")
 }
+
+test "a first visit opens on an example, and opening another can be undone" {
+  tab = open_tab("/")
+  garden = paths(tab)
+  expect garden.size == 18
+  tab.click("Examples")
+  tab.click("Cat and heart")
+  expect paths(tab).size == 12
+  tab.click("Undo")
+  expect paths(tab) == garden
+}

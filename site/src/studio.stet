@@ -3,16 +3,16 @@ import json { Json }
 import storage
 import extra/undo { History }
 import ./drawing { Drawing, Paper, Points, Style }
+import ./examples { Example }
 
 data Work { drawing: Drawing }
 Work is Json
 
-const first_work = Work { drawing: Drawing(:wide) }
-
+var first_work = Work { drawing: Example.garden.draw(fitting_paper()) }
 var history = History<Work>.new(max_steps: 200)
 
 // Undo mustn't erase what was drawn in another tab.
-live saved = storage.slot("work", first_work, on.outside_change: @history.clear())
+live saved = storage.slot("work", @first_work, on.outside_change: @history.clear())
 
 pub live current = @saved.value.drawing
 pub live can_undo = @history.can_undo()
@@ -27,10 +27,10 @@ fn change(make_change: pure fn(edit Work)) {
 
 pub fn add_stroke(style: Style, points: Points) { change(work => work.drawing.add(style, points)) }
 
-pub fn start_sheet() {
-  blank = Work { drawing: Drawing(fitting_paper()) }
-  change(work => work = copy blank)
-}
+pub fn start_sheet() { replace_with(Drawing(fitting_paper())) }
+pub fn open_example(example: Example) { replace_with(example.draw(fitting_paper())) }
+
+fn replace_with(drawing: Drawing) { change(work => work = Work { drawing }) }
 
 fn fitting_paper() -> Paper {
   (width, height) = Window.size()

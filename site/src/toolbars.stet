@@ -1,6 +1,8 @@
 // The bar along the top, and the tools beside the sheet.
 import icons { Icon }
+import widgets/menus { Menu, MenuItem }
 import ./drawing { Ink }
+import ./examples { Example }
 import ./pen { Tool }
 import ./studio
 
@@ -19,6 +21,12 @@ pub view TopBar() {
       disabled={not studio.can_redo}
       on.click={studio.redo()}
     />
+    <Menu class="ghost">
+      view label() { "Examples" }
+      for example in Example.all {
+        <MenuItem on.click={studio.open_example(example)}>{example.label}</MenuItem>
+      }
+    </Menu>
     <button disabled={studio.current.strokes.is_empty()} on.click={studio.start_sheet()}>
       <Icon name={icons.file_plus}/>"New sheet"
     </button>

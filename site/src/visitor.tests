@@ -2,7 +2,11 @@
 import test_tabs { BrowserTab, css, open_tab }
 import ./curve { Point }
 
-pub fn open_blank_sheet() -> BrowserTab { open_tab("/") }
+pub fn open_blank_sheet() -> BrowserTab {
+  tab = open_tab("/")
+  tab.click("New sheet")
+  tab
+}
 
 pub fn point_at(tab: BrowserTab, place: Point) { tab.point_at(css(".sheet"), place.x, place.y) }
 

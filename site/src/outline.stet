@@ -1,0 +1,92 @@
+// A stroke reduced to a few points and measures, for judging whether another is a copy of it.
+import ./alignment { align }
+import ./curve { Point, distance, length, middle, point, resample }
+import ./ring { ring_of }
+import ./symmetry { Transform }
+
+const sample_count = 30
+
+// A hand slips by about this much however small the stroke is, so it's added to every size.
+const tremor = 8.0
+
+// How far a copy's shape may stray, as a share of its size.
+const shape_tolerance = 0.42
+
+// `samples` are measured from `middle`, and `size` is how far they typically are from it. A plain
+// stroke is a dot, a straight line or a circle, which looks like many others by chance.
+pub type Outline {
+  pub readonly middle: Point,
+  pub readonly samples: List<Point>,
+  pub readonly is_ring: Bool,
+  pub readonly size: F64,
+  pub readonly is_plain: Bool,
+  open_samples: List<Point>,
+  length: F64,
+  low: Point,
+  high: Point,
+}
+
+pub fn Outline.new(points: [Point]) -> Outline {
+  require points.size > 0
+
+  open = resample(points, sample_count)
+  ring = ring_of(points, sample_count)
+  placed = ring else open
+  center = middle(placed)
+  samples = placed.map(p => p - center)
+  size = (samples.sum(p => p.length_squared()) / F64(sample_count)).sqrt()
+  is_round = samples.all(p => p.length().is_near(size, 0.3 * size))
+  is_straight = distance(open[0], open[sample_count - 1]) >= 0.96 * length(open)
+  var low = center, high = center
+  for p in open { (low, high) = (low.min(p), high.max(p)) }
+  Outline {
+    middle: center,
+    samples,
+    is_ring: ring is not none,
+    size,
+    is_plain: size < tremor or is_round or is_straight,
+    open_samples: open.map(p => p - center),
+    length: length(placed),
+    low,
+    high,
+  }
+}
+
+// The longer side of the box around the stroke.
+pub fn Outline.extent(self) -> F64 { (@high - @low).max_abs_component() }
+
+// The distance between the boxes around two strokes, which is 0 if they overlap.
+pub fn Outline.gap(self, other: Outline) -> F64 {
+  (@low - other.high).max(other.low - @high).max(point(0.0, 0.0)).length()
+}
+
+// A quick test that rules out most pairs, wherever they are and however they're turned.
+pub fn Outline.resembles(self, other: Outline) -> Bool {
+  are_within(@size + tremor, other.size + tremor, 1.6)
+    and are_within(@length + 6.0 * tremor, other.length + 6.0 * tremor, 1.7)
+}
+
+fn are_within(a: F64, b: F64, factor: F64) -> Bool { max(a, b) <= factor * min(a, b) }
+
+// Returns the two strokes' samples in a form that can be compared, and whether they're rings.
+pub fn Outline.samples_beside(self, other: Outline) -> ([Point], [Point], Bool) {
+  if @is_ring and other.is_ring { return (@samples, other.samples, true) }
+  (@open_samples, other.open_samples, false)
+}
+
+// Says how badly this stroke would land on the other if it were moved. It's 0 for a perfect copy,
+// and a convincing one is under 1. An answer of `limit` or more may be an underestimate.
+pub fn Outline.mismatch(self, other: Outline, transform: Transform, limit: F64 = 1.0) -> F64 {
+  size = (@size + other.size) / 2.0 + tremor
+
+  // It's harder to place a copy well when it's far from what it copies.
+  landing = transform.move(@middle)
+  misplaced = distance(landing, other.middle) / (0.5 * size + 0.15 * distance(@middle, landing))
+  if misplaced >= limit { return misplaced }
+
+  (ours, theirs, is_ring) = @samples_beside(other)
+  moved = ours.map(p => transform.swing(p))
+  var squares = 0.0
+  for i, p in align(theirs, moved, is_ring) { squares += (p - moved[i]).length_squared() }
+  misplaced.hypot((squares / F64(sample_count)).sqrt() / (shape_tolerance * size))
+}

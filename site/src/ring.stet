@@ -1,0 +1,45 @@
+// A stroke that comes back to where it began is a ring. Nobody closes one exactly, and two copies
+// of one may begin in different places. A ring's points don't repeat the first at the end.
+import ./curve { Point, distance, length, resample }
+
+const samples = 100
+const widest_gap = 0.2  // This is a share of the stroke's length.
+
+// Returns `count` evenly spaced points around the stroke, or none if it doesn't come back.
+pub fn ring_of(points: [Point], count: Int) -> List<Point>? {
+  require points.size > 0, count >= 2
+
+  line = resample(points, samples)
+  (start, end) = closest_ends(line)
+  gap = line[start] - line[end]
+  if gap.length() >= widest_gap * length(line[start..end + 1]) { return none }
+  if start == 0 and end == samples - 1 { return around(points, count) }
+
+  // The ends ran past each other. Joining them directly would leave a step, so the gap is spread.
+  around(
+    List.filled_by(end - start, i => line[start + i] + gap * (F64(i) / F64(end - start))),
+    count,
+  )
+}
+
+// Returns `count` evenly spaced points on a line that goes through the points and back to the
+// first.
+pub fn around(points: [Point], count: Int) -> List<Point> {
+  var ring = resample(points + [points[0]], count + 1)
+  ring.truncate(count)
+  ring
+}
+
+// Returns where to cut the line so that its ends are closest, if that's much closer than they are.
+fn closest_ends(line: [Point]) -> (Int, Int) {
+  var best = (0, samples - 1), nearest = 0.6 * distance(line[0], line[samples - 1])
+  for start in 0..samples / 10 {
+    for end in samples * 3 / 4..samples {
+      // The more that's cut off, the closer the ends have to come.
+      cost = distance(line[start], line[end]) * (1.0 + F64(start + samples - end) / 40.0)
+      if cost < nearest { (best, nearest) = ((start, end), cost) }
+    }
+  }
+
+  best
+}

@@ -1,0 +1,122 @@
+// A family is a set of strokes that a symmetry carries onto each other, such as a flower's petals.
+import ./curve { distance }
+import ./pool { Pool }
+import ./symmetry { Kind, Motion, Symmetry, stay }
+
+// `motion` carries the family's first stroke onto this one.
+pub data Member { stroke: Int, motion: Motion }
+
+// Only a mismatch under 1 is convincing, so there's no family with a worse one.
+pub type Convincing = F64 where it < 1.0
+
+// `own_motions` carry the first stroke onto itself, as a flip does for a petal with even sides. A
+// stroke that's alone in its family, such as a butterfly's body, is its own partner.
+pub data Family { members: List<Member>, own_motions: List<Motion>, mismatch: Convincing }
+  where members.size >= 2 or (members.size == 1 and own_motions.size >= 1)
+
+// One stroke should land on another, or on itself, by this motion.
+pub data Link { from: Int, to: Int, motion: Motion }
+
+// Returns the family that `first` has among the free strokes, apart from those that are `used`.
+pub fn gather(pool: Pool, symmetry: Symmetry, first: Int, used: [Int]) -> Family? {
+  members = [Member { stroke: first, motion: stay }] + find_partners(pool, symmetry, first, used)
+  if members.size == 1 { return gather_alone(pool, symmetry, members) }
+
+  mismatch = try Convincing.of(spread(pool, symmetry, links_among(symmetry.kind, members, stay)))
+  own_motions = motions_in_place(pool, symmetry, first).filter(own => {
+    // If the copies agree much better with each other than with their own images, then their
+    // lean is meant, as on a pinwheel.
+    spread(pool, symmetry, links_among(symmetry.kind, members, own))
+      < min(1.25 * mismatch + 0.15, 1.0)
+  })
+
+  Family { members, own_motions, mismatch }
+}
+
+fn gather_alone(pool: Pool, symmetry: Symmetry, members: [Member]) -> Family? {
+  own_motions = motions_in_place(pool, symmetry, members[0].stroke)
+  if own_motions.size < symmetry.kind.motions().size - 1 { return none }
+  links = own_motions.flat_map(own => links_among(symmetry.kind, members, own))
+  Family { members, own_motions, mismatch: try Convincing.of(spread(pool, symmetry, links)) }
+}
+
+// Returns the best partner for each motion, using no stroke twice.
+fn find_partners(pool: Pool, symmetry: Symmetry, first: Int, used: [Int]) -> List<Member> {
+  lookalikes = pool.lookalikes_of(first).filter(other => not used.has(other))
+  var offers = List<(F64, Member)>()
+  for motion in symmetry.kind.motions()[1..] {
+    transform = symmetry.transform(motion)
+    for stroke in lookalikes {
+      mismatch = pool.outlines[first].mismatch(pool.outlines[stroke], transform)
+      if mismatch < 1.0 { offers.push((mismatch, Member { stroke, motion })) }
+    }
+  }
+
+  var partners = List<Member>()
+  for (mismatch, offer) in offers.sorted_by(it => it.0.ordered_bits()) {
+    if partners.any(it => it.stroke == offer.stroke or it.motion == offer.motion) { continue }
+    target = pool.outlines[offer.stroke]
+
+    // A stroke that lies along the first one, as an outer ring does, isn't a copy of it.
+    if pool.outlines[first].mismatch(target, symmetry.transform(stay)) < min(mismatch + 0.3, 1.0) {
+      continue
+    }
+
+    // A whisker that has no partner mustn't take its neighbor's.
+    transform = symmetry.transform(offer.motion)
+    is_spoken_for =
+      lookalikes.any(rival => pool.outlines[rival].mismatch(target, transform) < 0.8 * mismatch)
+    if not is_spoken_for { partners.push(offer) }
+  }
+
+  partners
+}
+
+// Returns the motions, other than `stay`, that carry a stroke onto itself.
+fn motions_in_place(pool: Pool, symmetry: Symmetry, stroke: Int) -> List<Motion> {
+  outline = pool.outlines[stroke]
+  fitting = symmetry.kind.motions()[1..]
+    .filter(motion => outline.mismatch(outline, symmetry.transform(motion)) < 1.0)
+  if distance(outline.middle, symmetry.center) < 0.5 * outline.size + 6.0 { return fitting }
+
+  // Away from the center, a stroke can lie on only one mirror line.
+  flip = fitting
+    .filter(motion => motion.is_flipped)
+    .min_by(motion => outline.mismatch(outline, symmetry.transform(motion)).ordered_bits())
+  [flip else return []]
+}
+
+// Links each two members, by way of one of the family's own motions.
+fn links_among(kind: Kind, members: [Member], own: Motion) -> List<Link> {
+  var links = List<Link>()
+  for i, from in members {
+    for to in members[(if own == stay { i + 1 } else { i })..] {
+      motion = kind.chain(kind.chain(kind.undoing(from.motion), own), to.motion)
+      links.push(Link { from: from.stroke, to: to.stroke, motion })
+    }
+  }
+
+  links
+}
+
+pub fn Family.links(self, kind: Kind) -> List<Link> {
+  ([stay] + @own_motions).flat_map(own => links_among(kind, @members, own))
+}
+
+// Returns the root mean square of the links' mismatches.
+fn spread(pool: Pool, symmetry: Symmetry, links: [Link]) -> F64 {
+  squares = links.sum(link => {
+    pool.outlines[link.from].mismatch(
+      pool.outlines[link.to],
+      symmetry.transform(link.motion),
+      limit: 2.0,
+    ).powi(2)
+  })
+
+  (squares / F64(links.size)).sqrt()
+}
+
+// Returns the share of the family's places that have a stroke, such as four sixths of a flower.
+pub fn Family.fullness(self, kind: Kind) -> F64 {
+  min(F64(@members.size * (1 + @own_motions.size)) / F64(kind.motions().size), 1.0)
+}

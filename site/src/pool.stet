@@ -1,0 +1,38 @@
+// The strokes that the search has to work with. It knows each by its position in the drawing.
+import ./drawing { Stroke }
+import ./outline { Outline }
+
+pub type Pool {
+  pub readonly outlines: List<Outline>,
+  lookalikes: List<List<Int>>,
+  is_taken: List<Bool>,
+}
+
+pub fn Pool.new(strokes: [Stroke]) -> Pool {
+  outlines = strokes.map(stroke => Outline(stroke.points))
+  lookalikes = List.filled_by(strokes.size, i => find_lookalikes(outlines, i))
+  Pool { outlines, lookalikes, is_taken: List.filled(strokes.size, false) }
+}
+
+fn find_lookalikes(outlines: [Outline], stroke: Int) -> List<Int> {
+  ours = outlines[stroke]
+  List
+    .filled_by(outlines.size, i => i)
+    .filter(other => other != stroke and ours.resembles(outlines[other]))
+    .sorted_by(other => (ours.middle - outlines[other].middle).length_squared().ordered_bits())
+}
+
+pub fn Pool.is_free(self, stroke: Int) -> Bool { not @is_taken[stroke] }
+
+pub fn Pool.free_strokes(self) -> List<Int> {
+  List.filled_by(@outlines.size, i => i).filter(stroke => @is_free(stroke))
+}
+
+// Returns the free strokes that could be copies of this one, with the nearest first.
+pub fn Pool.lookalikes_of(self, stroke: Int) -> List<Int> {
+  @lookalikes[stroke].filter(other => @is_free(other))
+}
+
+pub fn Pool.take_out(edit self, strokes: [Int]) {
+  for stroke in strokes { @is_taken[stroke] = true }
+}

@@ -120,3 +120,5 @@ fn spread(pool: Pool, symmetry: Symmetry, links: [Link]) -> F64 {
 pub fn Family.fullness(self, kind: Kind) -> F64 {
   min(F64(@members.size * (1 + @own_motions.size)) / F64(kind.motions().size), 1.0)
 }
+
+pub fn Family.strokes(self) -> List<Int> { @members.map(member => member.stroke) }

@@ -27,7 +27,7 @@ pub fn gather(pool: Pool, symmetry: Symmetry, first: Int, used: [Int]) -> Family
     // If the copies agree much better with each other than with their own images, then their
     // lean is meant, as on a pinwheel.
     spread(pool, symmetry, links_among(symmetry.kind, members, own))
-      < min(1.25 * mismatch + 0.15, 1.0)
+      < min(1.25 * mismatch + 0.2, 1.0)
   })
 
   Family { members, own_motions, mismatch }
@@ -122,3 +122,4 @@ pub fn Family.fullness(self, kind: Kind) -> F64 {
 }
 
 pub fn Family.strokes(self) -> List<Int> { @members.map(member => member.stroke) }
+pub fn Family.has(self, stroke: Int) -> Bool { @members.any(member => member.stroke == stroke) }

@@ -2,11 +2,12 @@
 import ./curve { distance }
 import ./family { Family, gather }
 import ./fitting { refit }
+import ./outline { Outline }
 import ./pool { Pool }
 import ./symmetry { Kind, Symmetry }
 
-// One pair of good copies scores nearly 1, so this takes at least such a pair, or two plain ones.
-const least_score = 0.62
+// One fair pair of copies is enough to reach this.
+const least_score = 0.42
 
 pub data Guess { symmetry: Symmetry, families: List<Family>, strokes: List<Int>, score: F64 }
 
@@ -20,10 +21,13 @@ pub fn grow(pool: Pool, rough: Symmetry, anchor: Int) -> Guess? {
     families = try spread_out(pool, symmetry, anchor)
   }
 
-  score = families.sum(family => evidence(pool, symmetry.kind, family)) * likelihood(symmetry.kind)
+  strokes = families.flat_map(family => family.strokes())
+  var score =
+    families.sum(family => evidence(pool, symmetry.kind, family)) * likelihood(symmetry.kind)
+  if symmetry.kind.order > 2 and has_odd_stroke_at_center(pool, symmetry, strokes) { score *= 0.55 }
   if score < least_score or not is_promising(symmetry.kind, families[0]) { return none }
-  if families.size == 1 and is_distant_pair(pool, families[0]) { return none }
-  Guess { symmetry, families, strokes: families.flat_map(family => family.strokes()), score }
+  if families.size == 1 and is_chance_pair(pool, families[0]) { return none }
+  Guess { symmetry, families, strokes, score }
 }
 
 // Any two copies are some turn apart, so it takes three to suggest a center.
@@ -31,10 +35,22 @@ fn is_promising(kind: Kind, family: Family) -> Bool {
   family.members.size >= (if kind.order <= 2 { 2 } else { max(3, kind.order.ceil_div(3)) })
 }
 
-// With nothing else to tie them together, two strokes that are far apart are two things.
-fn is_distant_pair(pool: Pool, family: Family) -> Bool {
+// With nothing else to tie them together, two strokes that are plain or far apart are two things.
+fn is_chance_pair(pool: Pool, family: Family) -> Bool {
   [a, b] = family.strokes() else return false
-  pool.outlines[a].gap(pool.outlines[b]) > pool.outlines[a].extent()
+  (ours, theirs) = (pool.outlines[a], pool.outlines[b])
+  ours.is_plain or theirs.is_plain or ours.gap(theirs) > ours.extent()
+}
+
+// Four wings could be petals, but a body that lies across their center says that they aren't.
+fn has_odd_stroke_at_center(pool: Pool, symmetry: Symmetry, strokes: [Int]) -> Bool {
+  pool.free_strokes().any(stroke => {
+    outline = pool.outlines[stroke]
+    is_circle = outline.is_ring and outline.is_plain
+    distance(outline.middle, symmetry.center) < 1.4 * outline.size
+      and not is_circle
+      and not strokes.has(stroke)
+  })
 }
 
 // Gathers families outward from the anchor. It stops at open paper, so that another object doesn't
@@ -44,8 +60,7 @@ fn spread_out(pool: Pool, symmetry: Symmetry, anchor: Int) -> List<Family>? {
   var used = families[0].strokes(), untried = pool.free_strokes(), next = 0
   while next < used.size {
     from = pool.outlines[used[next]]
-    reach = 20.0 + 0.6 * max(from.extent(), distance(from.middle, symmetry.center))
-    near = untried.filter(stroke => from.gap(pool.outlines[stroke]) <= reach)
+    near = untried.filter(stroke => is_within_reach(from, pool.outlines[stroke], symmetry))
     untried.retain(stroke => not near.has(stroke))
     for stroke in near {
       if used.has(stroke) { continue }
@@ -60,13 +75,22 @@ fn spread_out(pool: Pool, symmetry: Symmetry, anchor: Int) -> List<Family>? {
   families
 }
 
+fn is_within_reach(from: Outline, to: Outline, symmetry: Symmetry) -> Bool {
+  scale = max(max(from.extent(), to.extent()), distance(from.middle, symmetry.center))
+  from.gap(to) <= 20.0 + 0.6 * scale
+}
+
 // Each copy after the first counts, and so does a stroke's likeness to itself, though for less.
 // They count for less again if they're poor or plain, or if many of their partners are missing.
 fn evidence(pool: Pool, kind: Kind, family: Family) -> F64 {
   size = F64(family.members.size)
-  copies = size - 1.0 + (if family.own_motions.is_empty() { 0.0 } else { 0.1 + 0.15 * size })
+  copies = size - 1.0 + (if family.own_motions.is_empty() { 0.0 } else { 0.2 * size })
   weight = if pool.outlines[family.members[0].stroke].is_plain { 0.55 } else { 1.0 }
-  copies * weight * (1.0 - family.mismatch.powi(2)) * family.fullness(kind).sqrt()
+  fullness = family.fullness(kind)
+  support = copies * weight * fullness.sqrt() * (1.0 - family.mismatch.powi(2)).powi(2)
+
+  // A butterfly's two feelers speak against a five-petaled flower, which would need ten.
+  if fullness < 0.4 and not is_promising(kind, family) { -0.4 * weight } else { support }
 }
 
 // People seldom aim for some symmetries, so a near tie goes to the more usual one.
@@ -74,7 +98,7 @@ fn likelihood(kind: Kind) -> F64 {
   match kind.order {
     1 => 1.0
     2 => 0.75
-    3..=6 | 8 => 1.2
+    3..=6 | 8 | 12 => 1.2
     else => 1.1
   }
 }

@@ -81,7 +81,8 @@ pub fn Outline.mismatch(self, other: Outline, transform: Transform, limit: F64 =
 
   // It's harder to place a copy well when it's far from what it copies.
   landing = transform.move(@middle)
-  misplaced = distance(landing, other.middle) / (0.5 * size + 0.15 * distance(@middle, landing))
+  misplaced =
+    distance(landing, other.middle) / (tremor + 0.5 * size + 0.15 * distance(@middle, landing))
   if misplaced >= limit { return misplaced }
 
   (ours, theirs, is_ring) = @samples_beside(other)

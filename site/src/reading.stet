@@ -1,0 +1,33 @@
+// All that the page makes of a drawing.
+import ./drawing { Drawing, Stroke }
+import ./grouping { Group, Grouping, Move }
+import ./search { Finding, search }
+import ./shape { shared_shape }
+
+pub data Reading { grouping: Grouping = Grouping() }
+
+pub fn interpret(drawing: Drawing) -> Reading {
+  var grouping = Grouping()
+
+  // In the order that they were drawn, the groups keep their places as the drawing grows.
+  for finding in search(drawing.strokes).sorted_by(it => it.guess.strokes.min() else 0) {
+    if not grouping.add(group_of(drawing.strokes, finding)) {
+      panic("the search used a stroke twice")
+    }
+  }
+
+  Reading { grouping }
+}
+
+fn group_of(strokes: [Stroke], finding: Finding) -> Group {
+  symmetry = finding.guess.symmetry
+  var moves = List<Move>()
+  for number, family in finding.guess.families {
+    shape = shared_shape(strokes, symmetry, family)
+    for member in family.members {
+      moves.push(shape.move_for(strokes[member.stroke], symmetry, member.motion, number))
+    }
+  }
+
+  Group { symmetry, moves, closeness: finding.guess.closeness(), rivals: finding.rivals }
+}

@@ -1,0 +1,73 @@
+import ./curve { Point, distance, distance_to, point }
+import ./doodles { oval }
+import ./drawing { Paper, Points, Style }
+import ./examples { Example }
+import ./figures { traced }
+
+fn drawing_of(strokes: [Stroke]) -> Drawing {
+  var drawing = Drawing(:wide)
+  for stroke in strokes { drawing.add(stroke.style, stroke.points) }
+  drawing
+}
+
+// Returns the farthest that either line strays from the other.
+fn stray(a: [Point], b: [Point]) -> F64 {
+  (a.map(p => distance_to(b, p)) + b.map(p => distance_to(a, p))).max() else 0.0
+}
+
+test "at the slider's end, a family's strokes are copies under their symmetry" (example: Example) {
+  for group in interpret(example.draw(:wide)).grouping.groups {
+    motions = group.symmetry.kind.motions()
+    for move in group.moves {
+      first = group.moves.first_where(it => it.family == move.family) else panic("no family")
+      landings =
+        motions.count(motion => stray(group.symmetry.carry(motion, first.to), move.to) < 1.5)
+      is_alone = group.moves.count(it => it.family == move.family) == 1
+      expect if is_alone { landings == motions.size } else { landings >= 1 }
+    }
+  }
+}
+
+test "a stroke doesn't jump as the slider leaves zero" (example: Example) {
+  for group in interpret(example.draw(:wide)).grouping.groups {
+    for move in group.moves { expect stray(move.from, move.stroke.points) < 2.5 }
+  }
+}
+
+test "a small wing and a large one meet halfway, and keep their corners" {
+  drawing = drawing_of(traced([
+    [(20, -80), (180, 0), (180, 0), (20, 80)],
+    [(-20, 100), (-220, 0), (-220, 0), (-20, -100)],
+  ]))
+  grouping = interpret(drawing).grouping
+  axis = grouping.groups[0].symmetry.center.x
+  expect axis.is_near(590.0, 1.0)
+  for i, side in [1.0, -1.0] {
+    halfway =
+      [(20.0, -90.0), (200.0, 0.0), (20.0, 90.0)].map(((x, y)) => point(axis + side * x, 400.0 + y))
+    expect stray(grouping.show(drawing.strokes[i], 100).points, halfway) < 3.0
+  }
+}
+
+test "the garden's stem, leaf, flight path and odd spot are left alone" (paper: Paper) {
+  drawing = Example.garden.draw(paper)
+  picture = interpret(drawing).grouping.picture(drawing.strokes, 100)
+  expect picture.filter(stroke => drawing.strokes.has(stroke)).map(stroke => stroke.id)
+    == [9, 10, 11, 17]
+}
+
+test "any strokes at all can be read, and they stay finite" (lines: List<List<(u8, u8)>>) {
+  set_time_limit(120s)
+  var drawing = Drawing(:wide)
+  for line in lines[..min(lines.size, 5)] {
+    points = Points.of(line.map(((x, y)) => point(F64(x), F64(y)))) else continue
+
+    // Each is drawn twice and then mirrored, so that there are ties and there's a symmetry to find.
+    for side in [1.0, 1.0, -1.0] {
+      drawing.add(Style {}, points.map(p => point(300.0 + side * p.x, p.y)))
+    }
+  }
+
+  picture = interpret(drawing).grouping.picture(drawing.strokes, 60)
+  expect picture.all(stroke => stroke.points.all(p => p.is_finite()))
+}

@@ -6,6 +6,8 @@
   --font-heading: "Iowan Old Style", "Palatino Linotype", Palatino, Georgia, serif;
   --radius: 10px;
   --paper: #fffdf8;
+  --accent-ink: light-dark(#5b4bc4, #a79cf5);
+  --lift: 0 1px 2px rgb(40 30 20 / 0.14);
   --desk: light-dark(#efeae1, #1b1a21);
 }
 

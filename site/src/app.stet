@@ -1,6 +1,7 @@
 import widgets/shortcuts { Command }
 import widgets/tooltips
 import ./sheet { Sheet }
+import ./slider { Slider }
 import ./studio
 import ./toolbars { Tools, TopBar }
 
@@ -26,6 +27,7 @@ view Page() {
     <TopBar/>
     <Tools/>
     <Sheet/>
+    <Slider/>
     <tooltips.Tooltips/>
   </main>
 }

@@ -1,5 +1,4 @@
 // Figures that several modules' tests look for.
-import ./doodles
 import ./drawing { Stroke, Style }
 import ./hand { Hand, Pose, Route }
 

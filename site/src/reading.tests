@@ -1,5 +1,4 @@
 import ./curve { Point, distance, distance_to, point }
-import ./doodles { oval }
 import ./drawing { Paper, Points, Style }
 import ./examples { Example }
 import ./figures { traced }

@@ -18,6 +18,26 @@
 
 path { stroke-linecap: round; stroke-linejoin: round }
 
+.guide { fill: #5b4bc4 }
+
+.guide :is(line, .orbit) {
+  fill: none;
+  stroke: #5b4bc4;
+  stroke-dasharray: 9 7;
+  stroke-opacity: 0.55;
+  stroke-width: 1.6;
+}
+
+/* A kaleidoscope has many lines, so each is fainter. */
+.guide:has(.orbit) :is(line, .orbit) { stroke-opacity: 0.3 }
+
+.guide text {
+  fill: white;
+  font: 600 16px var(--font-sans);
+  text-anchor: middle;
+  dominant-baseline: central;
+}
+
 .invitation {
   fill: #7d7668;
   font: italic 30px var(--font-heading);

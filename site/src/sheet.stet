@@ -1,8 +1,11 @@
 // The paper and all that's drawn on it.
-import ./curve { Point, path_data }
+import ./curve { Point, path_data, point }
 import ./drawing { Style, line_width, wash_opacity }
+import ./grouping { Group }
+import ./guides { guide_for }
 import ./pen
 import ./studio
+import ./tidying
 
 pub view Sheet() {
   live paper = studio.current.paper
@@ -19,8 +22,11 @@ pub view Sheet() {
       on.pointerup={pen.lift(event)}
       on.pointercancel={pen.cancel(event)}
     >
+      for i, group in tidying.grouping.groups key i {
+        <Guides group={group} number={i + 1}/>
+      }
       <g class="picture">
-        for stroke in studio.current.strokes {
+        for stroke in tidying.picture {
           <Line look={stroke.style} points={stroke.points}/>
         }
       </g>
@@ -34,6 +40,24 @@ pub view Sheet() {
       }
     </svg>
   </div>
+}
+
+view Guides(group: Group, number: Int) {
+  live guide = guide_for(group)
+  live corner = point(studio.current.paper.width, studio.current.paper.height)
+  live tag = @guide.tag.max(point(20.0, 20.0)).min(@corner - 20.0)
+
+  <g class="guide">
+    for i, (a, b) in @guide.lines key i {
+      <line x1={a.x} y1={a.y} x2={b.x} y2={b.y}/>
+    }
+    if @guide.circle is some(radius) {
+      <circle class="orbit" cx={@guide.center.x} cy={@guide.center.y} r={radius}/>
+      <circle class="center" cx={@guide.center.x} cy={@guide.center.y} r="4"/>
+    }
+    <circle class="tag" cx={@tag.x} cy={@tag.y} r="14"/>
+    <text x={@tag.x} y={@tag.y}>"{number}"</text>
+  </g>
 }
 
 pub view Line(look: Style, points: [Point]) {

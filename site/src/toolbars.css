@@ -6,7 +6,7 @@ header {
   gap: 0.4rem;
 }
 
-h1 { margin-inline-end: auto; font-size: 1.55rem; font-weight: 500 }
+h1 { margin: 0 auto 0 0; font-size: 1.55rem; font-weight: 500 }
 h1 em { color: var(--primary-text) }
 
 .tools {
@@ -18,7 +18,7 @@ h1 em { color: var(--primary-text) }
   padding: 0.4rem 0.4rem 0.7rem;
   border-radius: 14px;
   background: var(--card);
-  box-shadow: 0 1px 2px rgb(40 30 20 / 0.14);
+  box-shadow: var(--lift);
 }
 
 .tools > div { display: flex; flex-direction: inherit; align-items: center; gap: 0.3rem }

@@ -1,6 +1,38 @@
 // What the page tests do to the sheet, and read from it, in the paper's own units.
-import test_tabs { BrowserTab, css, open_tab }
-import ./curve { Point }
+import test_tabs { BrowserTab, css, open_tab, wait }
+import ./curve { Point, point }
+
+// Waits for the search to catch up with the drawing, and for any glide to end.
+pub fn settle() { wait(1s) }
+
+pub fn open_garden() -> BrowserTab {
+  tab = open_tab("/")
+  settle()
+  tab
+}
+
+// A small wing and a large one, on either side of an upright line.
+pub const small_wing: List<Point> = [point(620.0, 360.0), point(780.0, 300.0), point(620.0, 480.0)]
+pub const large_wing: List<Point> = [point(580.0, 359.0), point(380.0, 284.0), point(580.0, 509.0)]
+
+pub fn open_wings() -> BrowserTab {
+  tab = open_blank_sheet()
+  draw(tab, small_wing)
+  draw(tab, large_wing)
+  settle()
+  tab
+}
+
+pub fn number_in(tab: BrowserTab, selector: Str, attribute: Str) -> F64 {
+  tab.attribute(css(selector), attribute)?.to_float() else panic("there's no such number")
+}
+
+pub fn points_of(path: Str) -> List<Point> {
+  path[1..].split('L').list().map(step => {
+    [x, y] = step.words().list().filter_map(word => word.to_float()) else panic("a bad step")
+    point(x, y)
+  })
+}
 
 pub fn open_blank_sheet() -> BrowserTab {
   tab = open_tab("/")

@@ -1,0 +1,26 @@
+// Where to draw a group's mirror lines and center, so that they fit its strokes.
+import ./curve { Point, direction, distance, point }
+import ./grouping { Group }
+import ./symmetry { mirror }
+
+const overhang = 26.0
+
+// `circle` is the radius of the circle about a center of rotation, and `tag` is where the group's
+// number goes.
+pub data Guide { lines: List<(Point, Point)>, center: Point, circle: F64?, tag: Point }
+
+pub fn guide_for(group: Group) -> Guide {
+  center = group.symmetry.center
+  points = group.moves.flat_map(move => move.to)
+  if group.symmetry.kind == mirror {
+    along = direction(group.symmetry.tilt)
+    reaches = points.map(p => (p - center).dot(along))
+    a = center + along * ((reaches.min() else 0.0) - overhang)
+    b = center + along * ((reaches.max() else 0.0) + overhang)
+    return Guide { lines: [(a, b)], center, circle: none, tag: if a.y < b.y { a } else { b } }
+  }
+
+  radius = (points.map(p => distance(p, center)).max() else 0.0) + overhang / 2.0
+  lines = group.symmetry.mirror_angles().map(angle => (center - direction(angle) * radius, center + direction(angle) * radius))
+  Guide { lines, center, circle: radius, tag: center - point(0.0, radius) }
+}

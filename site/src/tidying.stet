@@ -1,0 +1,45 @@
+// What the page has made of the drawing, and how far the slider has eased it.
+import worker
+import ./grouping { Ease }
+import ./reading { Reading, interpret }
+import ./studio
+
+const glide_ms = 700.0
+
+pub var ease: Ease = 0
+
+// This is none until the first search ends, and is a moment behind the drawing after each change.
+var latest: Reading? = none
+
+pub live is_looking = @latest is none
+pub live grouping = (@latest else Reading {}).grouping
+pub live picture = @grouping.picture(studio.current.strokes, @ease)
+
+// The search runs in a worker, so that a crowded sheet never holds up the pen.
+task look_for_symmetry {
+  restart on studio.current
+
+  drawing = copy studio.current
+  @latest = await worker.run(() => interpret(drawing))
+}
+
+pub fn set_ease(chosen: Ease) {
+  glide_to.stop()
+  @ease = chosen
+}
+
+pub action glide_to(goal: Ease) {
+  restart if running
+
+  if not Window.matches_media("(prefers-reduced-motion: reduce)") {
+    (from, started) = (@ease, await Window.next_frame())
+    loop {
+      share = (await Window.next_frame() - started) / glide_ms
+      if share >= 1.0 { break }
+      smooth = share * share * (3.0 - 2.0 * share)
+      @ease = (F64(from) + F64(goal - from) * smooth).to_int_clamped(0, 100)
+    }
+  }
+
+  @ease = goal
+}

@@ -19,6 +19,10 @@ pub table Paper | width: F64 | height: F64 {
   tall          | 720.0      | 960.0
 }
 
+pub fn Paper.has(self, place: Point) -> Bool {
+  0.0 <= place.x <= @width and 0.0 <= place.y <= @height
+}
+
 pub type StrokeId = Int
 pub type Points = List<Point> where it.size > 0
 

@@ -27,7 +27,7 @@ pub fn gather(pool: Pool, symmetry: Symmetry, first: Int, used: [Int]) -> Family
     // If the copies agree much better with each other than with their own images, then their
     // lean is meant, as on a pinwheel.
     spread(pool, symmetry, links_among(symmetry.kind, members, own))
-      < min(1.25 * mismatch + 0.2, 1.0)
+      < min(1.25 * max(mismatch, 0.33) + 0.2, 1.0)
   })
 
   Family { members, own_motions, mismatch }

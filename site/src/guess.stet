@@ -65,6 +65,8 @@ fn spread_out(pool: Pool, symmetry: Symmetry, anchor: Int) -> List<Family>? {
     for stroke in near {
       if used.has(stroke) { continue }
       family = gather(pool, symmetry, stroke, used) else continue
+      if is_sparse(symmetry.kind, family) and is_outside(pool, symmetry, stroke, used) { continue }
+
       used += family.strokes()
       families.push(family)
     }
@@ -73,6 +75,19 @@ fn spread_out(pool: Pool, symmetry: Symmetry, anchor: Int) -> List<Family>? {
   }
 
   families
+}
+
+// Among a turn's many motions, one often fits two of a neighbor's strokes by chance.
+fn is_sparse(kind: Kind, family: Family) -> Bool {
+  family.fullness(kind) <= 0.4 and not is_promising(kind, family)
+}
+
+fn is_outside(pool: Pool, symmetry: Symmetry, stroke: Int, figure: [Int]) -> Bool {
+  remoteness = distance(pool.outlines[stroke].middle, symmetry.center)
+  figure.all(other => {
+    outline = pool.outlines[other]
+    distance(outline.middle, symmetry.center) + outline.extent() / 2.0 < remoteness
+  })
 }
 
 fn is_within_reach(from: Outline, to: Outline, symmetry: Symmetry) -> Bool {
@@ -86,11 +101,10 @@ fn evidence(pool: Pool, kind: Kind, family: Family) -> F64 {
   size = F64(family.members.size)
   copies = size - 1.0 + (if family.own_motions.is_empty() { 0.0 } else { 0.2 * size })
   weight = if pool.outlines[family.members[0].stroke].is_plain { 0.55 } else { 1.0 }
-  fullness = family.fullness(kind)
-  support = copies * weight * fullness.sqrt() * (1.0 - family.mismatch.powi(2)).powi(2)
+  support = copies * weight * family.fullness(kind).sqrt() * (1.0 - family.mismatch.powi(2)).powi(2)
 
   // A butterfly's two feelers speak against a five-petaled flower, which would need ten.
-  if fullness < 0.4 and not is_promising(kind, family) { -0.4 * weight } else { support }
+  if is_sparse(kind, family) { -0.4 * weight } else { support }
 }
 
 // People seldom aim for some symmetries, so a near tie goes to the more usual one.

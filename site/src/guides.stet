@@ -21,6 +21,7 @@ pub fn guide_for(group: Group) -> Guide {
   }
 
   radius = (points.map(p => distance(p, center)).max() else 0.0) + overhang / 2.0
-  lines = group.symmetry.mirror_angles().map(angle => (center - direction(angle) * radius, center + direction(angle) * radius))
+  lines = group.symmetry.mirror_angles()
+    .map(angle => (center - direction(angle) * radius, center + direction(angle) * radius))
   Guide { lines, center, circle: radius, tag: center - point(0.0, radius) }
 }

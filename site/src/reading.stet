@@ -1,10 +1,11 @@
 // All that the page makes of a drawing.
 import ./drawing { Drawing, Stroke }
+import ./ghosts { Ghost, find_ghosts }
 import ./grouping { Group, Grouping, Move }
 import ./search { Finding, search }
 import ./shape { shared_shape }
 
-pub data Reading { grouping: Grouping = Grouping() }
+pub data Reading { grouping: Grouping = Grouping(), ghosts: List<Ghost> = [] }
 
 pub fn interpret(drawing: Drawing) -> Reading {
   var grouping = Grouping()
@@ -16,7 +17,7 @@ pub fn interpret(drawing: Drawing) -> Reading {
     }
   }
 
-  Reading { grouping }
+  Reading { grouping, ghosts: find_ghosts(drawing, grouping) }
 }
 
 fn group_of(strokes: [Stroke], finding: Finding) -> Group {

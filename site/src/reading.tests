@@ -1,13 +1,7 @@
 import ./curve { Point, distance, distance_to, point }
 import ./drawing { Paper, Points, Style }
 import ./examples { Example }
-import ./figures { traced }
-
-fn drawing_of(strokes: [Stroke]) -> Drawing {
-  var drawing = Drawing(:wide)
-  for stroke in strokes { drawing.add(stroke.style, stroke.points) }
-  drawing
-}
+import ./figures { drawing_of, traced }
 
 // Returns the farthest that either line strays from the other.
 fn stray(a: [Point], b: [Point]) -> F64 {

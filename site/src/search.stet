@@ -15,8 +15,12 @@ pub fn search(strokes: [Stroke]) -> List<Finding> {
   var guesses = propose(pool)
   while not guesses.is_empty() {
     guesses.sort_by(guess => (-guess.score).ordered_bits())
-    best = guesses.remove(0)
-    if is_several_objects(best, guesses) { continue }
+    if is_several_objects(guesses[0], guesses[1..]) {
+      _ = guesses.remove(0)
+      continue
+    }
+
+    best = guesses.remove(robbed_neighbor(guesses) else 0)
 
     pool.take_out(best.strokes)
     findings.push(Finding { guess: best, rivals: rivals_of(best, guesses) })
@@ -24,6 +28,24 @@ pub fn search(strokes: [Stroke]) -> List<Finding> {
   }
 
   findings
+}
+
+// A large figure's guess may take in a few of its neighbor's strokes, as poor partners. If the
+// first guess has done that, this finds the neighbor's own guess, which should be settled before
+// it.
+fn robbed_neighbor(guesses: [Guess]) -> Int? {
+  first = guesses[0]
+  core = first.families.filter(family => family.mismatch < 0.6).flat_map(family => family.strokes())
+  if core.is_empty() { return none }
+
+  var spoken_for = List<Int>()
+  for i, other in guesses {
+    if other.score < 1.2 or other.share_in(core) > 0.0 { continue }
+    if other.share_in(first.strokes) > 0.0 and other.share_in(spoken_for) == 0.0 { return i }
+    spoken_for += other.strokes
+  }
+
+  none
 }
 
 // Two butterflies side by side mirror each other, but each one's own mirror explains nearly as

@@ -49,6 +49,16 @@ test "two butterflies side by side aren't one figure" {
   expect summary(twins) == ["Mirror of 9", "Mirror of 9"]
 }
 
+test "a whole snowflake doesn't take blades from the pinwheel beside it" {
+  seed = each(0..6)
+  neighbors = sketch(seed, 1.0, hand => {
+    doodles.snowflake(edit hand, Pose { x: 390.0, y: 400.0, scale: 1.1 }, 6)
+    doodles.pinwheel(edit hand, Pose { x: 900.0, y: 400.0 }, 5, 5)
+  })
+
+  expect summary(neighbors) == ["5-fold turn of 5", "6-fold kaleidoscope of 18"]
+}
+
 test "a face of two dots and a smile has a mirror" {
   expect summary(traced([[(-50, -40)], [(46, -43)], [(-80, 30), (-30, 70), (35, 66), (75, 25)]]))
     == ["Mirror of 3"]

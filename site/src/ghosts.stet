@@ -1,0 +1,120 @@
+// Works out which partners are missing. A ghost is only an offer, and isn't part of the drawing.
+import ./curve { Point, direction, distance, middle, point, resample }
+import ./drawing { Drawing, Paper, Points, Stroke }
+import ./grouping { Group, Grouping }
+import ./outline { Outline }
+import ./symmetry { Symmetry, mirror, stay }
+
+// The missing partner of `source`, in the group at position `group`.
+pub data Ghost { source: Stroke, points: Points, group: Int }
+
+// A place is filled if a ghost there would be within this mismatch of a stroke. An ungrouped stroke
+// fills more room, since it may be a poor try at the very partner that seems to be missing.
+data Occupant { outline: Outline, room: F64 }
+
+const partner_room = 0.8
+const stranger_room = 1.7
+
+pub fn find_ghosts(drawing: Drawing, grouping: Grouping) -> List<Ghost> {
+  evened = grouping.picture(drawing.strokes, 100)
+  var occupants = evened.map(stroke => Occupant {
+    outline: Outline(stroke.points),
+    room: if grouping.has(stroke.id) { partner_room } else { stranger_room },
+  })
+
+  var ghosts = List<Ghost>()
+  for model in models(drawing, grouping) {
+    symmetry = grouping.groups[model.group].symmetry
+    for motion in symmetry.kind.motions()[1..] {
+      points: Points =
+        symmetry.carry(motion, model.points).map(p => point(p.x.round_to(1), p.y.round_to(1)))
+      outline = Outline(points)
+      if not drawing.paper.has(outline.middle)
+          or occupants.any(it => it.is_under(outline, symmetry)) {
+        continue
+      }
+
+      ghosts.push(Ghost { ..model, points })
+      occupants.push(Occupant { outline, room: partner_room })
+    }
+  }
+
+  ghosts
+}
+
+fn Occupant.is_under(self, ghost: Outline, symmetry: Symmetry) -> Bool {
+  ghost.resembles(@outline)
+    and ghost.mismatch(@outline, symmetry.transform(stay), limit: @room) < @room
+}
+
+// Returns what the ghosts are copied from: each family's shared shape, and each stroke that's part
+// of an object but has no partner, which lends its shape and stays as it is.
+fn models(drawing: Drawing, grouping: Grouping) -> List<Ghost> {
+  var found = List<Ghost>()
+  for index, group in grouping.groups {
+    for i, move in group.moves {
+      is_first = i == 0 or group.moves[i - 1].family != move.family
+      if is_first {
+        found.push(Ghost { source: move.stroke, points: move.to, group: index })
+      }
+    }
+  }
+
+  for stroke in drawing.strokes {
+    if grouping.has(stroke.id) { continue }
+    index = grouping.groups.find_where(group => is_part_of(stroke, group)) else continue
+    found.push(Ghost { source: stroke, points: stroke.points, group: index })
+  }
+
+  found.filter(model => not grouping.groups[model.group].is_resting)
+}
+
+// A spot on a wing is part of the butterfly, but a stem isn't part of the flower's pattern.
+fn is_part_of(stroke: Stroke, group: Group) -> Bool {
+  center = group.symmetry.center
+  radius = farthest(group.moves.flat_map(move => move.to), center)
+  outline = Outline(stroke.points)
+  if group.symmetry.kind != mirror {
+    return farthest(stroke.points, center) <= 1.2 * radius
+      and distance(outline.middle, center) > outline.size
+  }
+
+  outline.extent() <= 1.6 * radius
+    and keeps_to_one_side(stroke.points, group.symmetry)
+    and group.moves.any(move => outline.gap(Outline(move.to)) <= 10.0 + 0.1 * radius)
+}
+
+fn farthest(points: [Point], center: Point) -> F64 {
+  points.map(p => distance(p, center)).max() else 0.0
+}
+
+fn keeps_to_one_side(points: [Point], symmetry: Symmetry) -> Bool {
+  sides = points.map(p => direction(symmetry.tilt).cross(p - symmetry.center))
+  (left, right) = (sides.max() else 0.0, -(sides.min() else 0.0))
+  min(left, right) < 0.2 * max(left, right)
+}
+
+// The search runs behind the drawing, so a ghost may have been accepted or orphaned since.
+pub fn Ghost.is_wanted_by(self, drawing: Drawing) -> Bool {
+  drawing.strokes.has(@source) and not drawing.strokes.any(stroke => stroke.points == @points)
+}
+
+// Adds this ghost's stroke and nothing else, and never adds it twice.
+pub fn Ghost.accept(self, edit drawing: Drawing) {
+  spec before = old drawing.strokes
+  claim if @is_wanted_by(old drawing) {
+    drawing.strokes.size == before.size + 1
+      and identical(drawing.strokes[..before.size], before)
+      and identical(drawing.strokes[before.size].points, @points)
+  } else {
+    identical(drawing, old drawing)
+  }
+
+  if @is_wanted_by(drawing) { drawing.add(@source.style, @points) }
+}
+
+// Where the ghost's plus sign goes: inside it if it's a ring, and otherwise halfway along it.
+pub fn Ghost.handle(self) -> Point {
+  outline = Outline(@points)
+  if outline.is_ring { outline.middle } else { resample(@points, 3)[1] }
+}

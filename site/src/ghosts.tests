@@ -1,0 +1,63 @@
+import ./doodles
+import ./examples { Example }
+import ./figures { drawing_of, middle_pose, sketch, traced }
+import ./hand { Pose, Route }
+import ./reading { interpret }
+
+fn ghosts_of(strokes: [Stroke]) -> List<Ghost> { interpret(drawing_of(strokes)).ghosts }
+
+const left_wing: Route = [(-20, 0), (-150, -90), (-120, 30)]
+const right_wing: Route = [(20, 0), (150, -90), (120, 30)]
+
+test "four petals of six get the other two, just where they'd have been drawn" {
+  whole = sketch(0, 0.0, hand => doodles.flower(edit hand, middle_pose, 6, 6))
+  ghosts = ghosts_of(whole[..5])
+  expect ghosts.size == 2 and ghosts_of(whole).is_empty()
+  for petal in whole[5..] {
+    expect ghosts.any(ghost => distance(ghost.handle(), Outline(petal.points).middle) < 2.0)
+  }
+}
+
+test "a spot on one wing is offered on the other" {
+  ghosts = ghosts_of(traced([left_wing, right_wing, doodles.oval(100.0, -30.0, 12.0, 12.0)]))
+  expect ghosts.size == 1 and distance(ghosts[0].handle(), point(500.0, 370.0)) < 1.0
+}
+
+test "a stroke that's far off, or that crosses the mirror, gets no ghost" {
+  other: Route =
+    each([(400, 200), (450, 260), (500, 200)], [(-90, 10), (10, 90), (120, 130), (60, 20)])
+  expect ghosts_of(traced([left_wing, right_wing, other])).is_empty()
+}
+
+test "no ghost is offered off the paper" {
+  flower = sketch(0, 0.0, hand => doodles.flower(edit hand, Pose { x: 30.0, y: 400.0 }, 6, 4))
+  expect ghosts_of(flower).is_empty()
+}
+
+test "accepting ghosts one at a time completes an example, and changes no guess" (
+  example: Example,
+  paper: Paper,
+) {
+  var drawing = example.draw(paper)
+  kinds = interpret(drawing).grouping.groups.map(group => group.symmetry.kind)
+  missing = match example {
+    :garden => 3
+    :weather => 8
+    :cat => 1
+  }
+
+  for left in reverse 0..=missing {
+    reading = interpret(drawing)
+    expect reading.ghosts.size == left
+    expect reading.grouping.groups.map(group => group.symmetry.kind) == kinds
+    if reading.ghosts.first() is some(ghost) { ghost.accept(edit drawing) }
+  }
+}
+
+test "a ghost that's accepted twice is added once, and an orphan not at all" {
+  var drawing = Example.garden.draw(:wide)
+  [petal, _, spot] = interpret(drawing).ghosts else panic("there aren't three")
+  drawing.erase([spot.source.id])
+  for ghost in [petal, petal, spot] { ghost.accept(edit drawing) }
+  expect drawing.strokes.size == 18 and drawing.strokes[17].points == petal.points
+}

@@ -64,3 +64,17 @@ pub fn path_data(points: [Point]) -> Text {
   steps = points.map(p => "{p.x.round_to(1)} {p.y.round_to(1)}")
   if steps.size == 1 { "M{steps[0]}L{steps[0]}" } else { "M{steps.join("L")}" }
 }
+
+// Whether `target` is inside the line, once its ends are joined.
+pub fn encloses(points: [Point], target: Point) -> Bool {
+  var is_inside = false
+  for i, a in points {
+    b = points[(i + 1) % points.size]
+    is_level = (a.y > target.y) != (b.y > target.y)
+    if is_level and target.x < a.x + (b.x - a.x) * (target.y - a.y) / (b.y - a.y) {
+      is_inside = not is_inside
+    }
+  }
+
+  is_inside
+}

@@ -26,3 +26,5 @@ test "distance is measured to a segment's side, or else to its end" {
   expect distance_to(corner, point(-3.0, 4.0)) == 5.0
   expect distance_to([point(0.0, 0.0)], point(3.0, 4.0)) == 5.0
 }
+
+expect encloses(corner, point(25.0, 4.0)) and not encloses(corner, point(5.0, 4.0))

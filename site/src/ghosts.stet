@@ -1,12 +1,15 @@
 // Works out which partners are missing. A ghost is only an offer, and isn't part of the drawing.
-import ./curve { Point, direction, distance, middle, point, resample }
+import ./curve { Point, direction, distance, distance_to, encloses, point, resample }
 import ./drawing { Drawing, Paper, Points, Stroke }
 import ./grouping { Group, Grouping }
 import ./outline { Outline }
 import ./symmetry { Symmetry, mirror, stay }
 
-// The missing partner of `source`, in the group at position `group`.
-pub data Ghost { source: Stroke, points: Points, group: Int }
+// The missing partner of `source`, in the group at position `group`. `handle` is where its plus
+// sign goes.
+pub data Ghost { source: Stroke, points: Points, group: Int, handle: Point }
+
+data Model { source: Stroke, points: Points, group: Int }
 
 // A place is filled if a ghost there would be within this mismatch of a stroke. An ungrouped stroke
 // fills more room, since it may be a poor try at the very partner that seems to be missing.
@@ -34,7 +37,8 @@ pub fn find_ghosts(drawing: Drawing, grouping: Grouping) -> List<Ghost> {
         continue
       }
 
-      ghosts.push(Ghost { ..model, points })
+      handle = if outline.is_ring { outline.middle } else { resample(points, 3)[1] }
+      ghosts.push(Ghost { source: model.source, points, group: model.group, handle })
       occupants.push(Occupant { outline, room: partner_room })
     }
   }
@@ -49,13 +53,13 @@ fn Occupant.is_under(self, ghost: Outline, symmetry: Symmetry) -> Bool {
 
 // Returns what the ghosts are copied from: each family's shared shape, and each stroke that's part
 // of an object but has no partner, which lends its shape and stays as it is.
-fn models(drawing: Drawing, grouping: Grouping) -> List<Ghost> {
-  var found = List<Ghost>()
+fn models(drawing: Drawing, grouping: Grouping) -> List<Model> {
+  var found = List<Model>()
   for index, group in grouping.groups {
     for i, move in group.moves {
       is_first = i == 0 or group.moves[i - 1].family != move.family
       if is_first {
-        found.push(Ghost { source: move.stroke, points: move.to, group: index })
+        found.push(Model { source: move.stroke, points: move.to, group: index })
       }
     }
   }
@@ -63,7 +67,7 @@ fn models(drawing: Drawing, grouping: Grouping) -> List<Ghost> {
   for stroke in drawing.strokes {
     if grouping.has(stroke.id) { continue }
     index = grouping.groups.find_where(group => is_part_of(stroke, group)) else continue
-    found.push(Ghost { source: stroke, points: stroke.points, group: index })
+    found.push(Model { source: stroke, points: stroke.points, group: index })
   }
 
   found.filter(model => not grouping.groups[model.group].is_resting)
@@ -113,8 +117,16 @@ pub fn Ghost.accept(self, edit drawing: Drawing) {
   if @is_wanted_by(drawing) { drawing.add(@source.style, @points) }
 }
 
-// Where the ghost's plus sign goes: inside it if it's a ring, and otherwise halfway along it.
-pub fn Ghost.handle(self) -> Point {
-  outline = Outline(@points)
-  if outline.is_ring { outline.middle } else { resample(@points, 3)[1] }
+// Returns the ghost that a tap here is meant for: the nearest whose line or plus sign is within
+// `reach`, or else one that's a ring around the place.
+pub fn ghost_at(ghosts: [Ghost], place: Point, reach: F64) -> Ghost? {
+  if ghosts.min_by(ghost => ghost.distance_from(place).ordered_bits()) is some(nearest) {
+    if nearest.distance_from(place) <= reach { return copy nearest }
+  }
+
+  copy ghosts.first_where(ghost => encloses(ghost.points, place) and Outline(ghost.points).is_ring)
+}
+
+fn Ghost.distance_from(self, place: Point) -> F64 {
+  min(distance_to(@points, place), distance(@handle, place))
 }

@@ -14,13 +14,13 @@ test "four petals of six get the other two, just where they'd have been drawn" {
   ghosts = ghosts_of(whole[..5])
   expect ghosts.size == 2 and ghosts_of(whole).is_empty()
   for petal in whole[5..] {
-    expect ghosts.any(ghost => distance(ghost.handle(), Outline(petal.points).middle) < 2.0)
+    expect ghosts.any(ghost => distance(ghost.handle, Outline(petal.points).middle) < 2.0)
   }
 }
 
 test "a spot on one wing is offered on the other" {
   ghosts = ghosts_of(traced([left_wing, right_wing, doodles.oval(100.0, -30.0, 12.0, 12.0)]))
-  expect ghosts.size == 1 and distance(ghosts[0].handle(), point(500.0, 370.0)) < 1.0
+  expect ghosts.size == 1 and distance(ghosts[0].handle, point(500.0, 370.0)) < 1.0
 }
 
 test "a stroke that's far off, or that crosses the mirror, gets no ghost" {

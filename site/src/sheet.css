@@ -38,6 +38,17 @@ path { stroke-linecap: round; stroke-linejoin: round }
   dominant-baseline: central;
 }
 
+.over-ghost { cursor: pointer }
+
+.ghostly { animation: appear 0.4s }
+.ghostly .outline { opacity: 0.5; stroke-dasharray: 1 10; transition: opacity 0.15s }
+.ghostly.hovered .outline { opacity: 0.85; stroke-dasharray: none }
+.plus { fill: var(--paper); stroke: currentColor; stroke-width: 2 }
+.hovered .plus circle { fill: currentColor }
+.hovered .plus path { stroke: var(--paper) }
+
+@keyframes appear { from { opacity: 0 } }
+
 .invitation {
   fill: #7d7668;
   font: italic 30px var(--font-heading);

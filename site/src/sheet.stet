@@ -1,6 +1,7 @@
 // The paper and all that's drawn on it.
 import ./curve { Point, path_data, point }
 import ./drawing { Style, line_width, wash_opacity }
+import ./ghosts { Ghost }
 import ./grouping { Group }
 import ./guides { guide_for }
 import ./pen
@@ -13,6 +14,7 @@ pub view Sheet() {
   <div class="easel">
     <svg
       class="sheet"
+      class.over-ghost={pen.hovered is some(_)}
       viewBox="0 0 {@paper.width} {@paper.height}"
       style.--shape={@paper.width / @paper.height}
       role="img"
@@ -20,6 +22,7 @@ pub view Sheet() {
       on.pointerdown={pen.press(event)}
       on.pointermove={pen.drag(event)}
       on.pointerup={pen.lift(event)}
+      on.pointerleave={pen.leave()}
       on.pointercancel={pen.cancel(event)}
     >
       for i, group in tidying.grouping.groups key i {
@@ -30,6 +33,9 @@ pub view Sheet() {
           <Line look={stroke.style} points={stroke.points}/>
         }
       </g>
+      for i, ghost in tidying.ghosts key i {
+        <GhostStroke ghost={ghost}/>
+      }
       <g class="wet">
         if pen.wet_stroke is some((look, points)) { <Line look={look} points={points}/> }
       </g>
@@ -57,6 +63,16 @@ view Guides(group: Group, number: Int) {
     }
     <circle class="tag" cx={@tag.x} cy={@tag.y} r="14"/>
     <text x={@tag.x} y={@tag.y}>"{number}"</text>
+  </g>
+}
+
+view GhostStroke(ghost: Ghost) {
+  <g class="ghostly" class.hovered={pen.hovered == ghost.handle} style.color={ghost.source.style.ink.color}>
+    <g class="outline"><Line look={ghost.source.style} points={ghost.points}/></g>
+    <g class="plus" transform="translate({ghost.handle.x} {ghost.handle.y})">
+      <circle r="12"/>
+      <path d="M-5.5 0H5.5M0 -5.5V5.5"/>
+    </g>
   </g>
 }
 

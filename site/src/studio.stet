@@ -4,6 +4,7 @@ import storage
 import extra/undo { History }
 import ./drawing { Drawing, Paper, Points, Style }
 import ./examples { Example }
+import ./ghosts { Ghost }
 
 data Work { drawing: Drawing }
 Work is Json
@@ -26,6 +27,10 @@ fn change(make_change: pure fn(edit Work)) {
 }
 
 pub fn add_stroke(style: Style, points: Points) { change(work => work.drawing.add(style, points)) }
+
+pub fn accept(ghosts: [Ghost]) {
+  change(work => for ghost in ghosts { ghost.accept(edit work.drawing) })
+}
 
 pub fn start_sheet() { replace_with(Drawing(fitting_paper())) }
 pub fn open_example(example: Example) { replace_with(example.draw(fitting_paper())) }

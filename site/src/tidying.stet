@@ -13,6 +13,7 @@ var latest: Reading? = none
 
 pub live is_looking = @latest is none
 pub live grouping = (@latest else Reading {}).grouping
+pub live ghosts = (@latest else Reading {}).ghosts.filter(ghost => ghost.is_wanted_by(studio.current))
 pub live picture = @grouping.picture(studio.current.strokes, @ease)
 
 // The search runs in a worker, so that a crowded sheet never holds up the pen.

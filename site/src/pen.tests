@@ -1,0 +1,68 @@
+import test_tabs { BrowserTab, css, wait }
+import ./visitor { draw, open_garden, paths, point_at, settle }
+
+with test_tabs
+
+// The garden's flower is at (920, 300), and these are inside its two missing petals.
+const right_petal = point(975.0, 395.0)
+const left_petal = point(865.0, 395.0)
+
+fn ghost_count(tab: BrowserTab) -> Int { tab.count(css(".ghostly")) }
+
+test "a tap on a ghost adds just that stroke, as it was shown, and Undo takes it back" {
+  tab = open_garden()
+  before = paths(tab)
+  point_at(tab, right_petal)
+  shown = tab.attribute(css(".hovered .outline path"), "d") else panic("no ghost is lit")
+  draw(tab, [right_petal, right_petal + point(2.0, 2.0)])
+  settle()
+  expect paths(tab) == before + [shown] and ghost_count(tab) == 2
+  expect tab.attribute(css(".picture path:last-of-type"), "stroke") == "#c93a6b"
+  tab.click("Undo")
+  settle()
+  expect paths(tab) == before and ghost_count(tab) == 3
+}
+
+test "hovering, sliding, waiting and reloading add no ghost" {
+  tab = open_garden()
+  before = paths(tab)
+  point_at(tab, right_petal)
+  tab.click("Even out")
+  wait(1m)
+  expect paths(tab).size == 18
+  tab.reload()
+  settle()
+  expect paths(tab) == before and ghost_count(tab) == 3
+}
+
+test "a line that starts on a ghost is drawn, even if it comes back, and the ghost isn't added" {
+  tab = open_garden()
+  draw(tab, [right_petal, point(1150.0, 700.0), right_petal])
+  expect paths(tab)[18..] == ["M975 395L1150 700L975 395"]
+}
+
+test "a touch on a ghost that's canceled adds nothing" {
+  tab = open_garden()
+  tab.finger_down(css(".sheet"), right_petal.x, right_petal.y)
+  tab.cancel_touch()
+  settle()
+  expect paths(tab).size == 18
+}
+
+test "two ghosts can be tapped before the search has caught up" {
+  tab = open_garden()
+  for petal in [right_petal, left_petal] { draw(tab, [petal]) }
+  settle()
+  expect paths(tab).size == 20 and ghost_count(tab) == 1
+}
+
+test "a double tap on a ghost adds it once, and leaves no dot" {
+  tab = open_garden()
+  draw(tab, [right_petal])
+  wait(150ms)
+  draw(tab, [right_petal])
+  settle()
+  expect paths(tab).size == 19
+  draw(tab, [right_petal])
+  expect paths(tab)[19..] == ["M975 395L975 395"]
+}

@@ -6,7 +6,9 @@
   --font-heading: "Iowan Old Style", "Palatino Linotype", Palatino, Georgia, serif;
   --radius: 10px;
   --paper: #fffdf8;
-  --accent-ink: light-dark(#5b4bc4, #a79cf5);
+  --guide-ink: #5b4bc4;
+  --resting-ink: #7d7668;
+  --accent-ink: light-dark(var(--guide-ink), #a79cf5);
   --lift: 0 1px 2px rgb(40 30 20 / 0.14);
   --desk: light-dark(#efeae1, #1b1a21);
 }

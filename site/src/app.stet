@@ -1,5 +1,6 @@
 import widgets/shortcuts { Command }
 import widgets/tooltips
+import ./guesses { Guesses }
 import ./sheet { Sheet }
 import ./slider { Slider }
 import ./studio
@@ -28,6 +29,7 @@ view Page() {
     <Tools/>
     <Sheet/>
     <Slider/>
+    <Guesses/>
     <tooltips.Tooltips/>
   </main>
 }

@@ -23,6 +23,10 @@ pub fn middle(points: [Point]) -> Point {
   total / F64(max(points.size, 1))
 }
 
+pub fn farthest(points: [Point], center: Point) -> F64 {
+  points.map(p => distance(p, center)).max() else 0.0
+}
+
 // Returns `count` points that are evenly spaced along the line, from one end to the other.
 pub fn resample(points: [Point], count: Int) -> List<Point> {
   require points.size > 0, count >= 2

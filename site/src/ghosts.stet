@@ -1,5 +1,5 @@
 // Works out which partners are missing. A ghost is only an offer, and isn't part of the drawing.
-import ./curve { Point, direction, distance, distance_to, encloses, point, resample }
+import ./curve { Point, direction, distance, distance_to, encloses, farthest, point, resample }
 import ./drawing { Drawing, Paper, Points, Stroke }
 import ./grouping { Group, Grouping }
 import ./outline { Outline }
@@ -86,10 +86,6 @@ fn is_part_of(stroke: Stroke, group: Group) -> Bool {
   outline.extent() <= 1.6 * radius
     and keeps_to_one_side(stroke.points, group.symmetry)
     and group.moves.any(move => outline.gap(Outline(move.to)) <= 10.0 + 0.1 * radius)
-}
-
-fn farthest(points: [Point], center: Point) -> F64 {
-  points.map(p => distance(p, center)).max() else 0.0
 }
 
 fn keeps_to_one_side(points: [Point], symmetry: Symmetry) -> Bool {

@@ -12,13 +12,13 @@ pub type Ease = Int where 0 <= it <= 100
 pub data Move { stroke: Stroke, family: Int, from: Points, to: Points } where from.size == to.size
 
 // `closeness` is from 0 to 1, where 1 means that the partners were drawn as perfect copies.
-// `rivals` are the other kinds of symmetry that these strokes could have, with the likeliest first.
+// `kinds` are the kinds of symmetry that these strokes could have, with the likeliest first.
 // A group that's resting has been found, but its strokes are left as they were drawn.
 pub data Group {
   symmetry: Symmetry,
   moves: List<Move>,
   closeness: F64 = 1.0,
-  rivals: List<Kind> = [],
+  kinds: List<Kind> = [],
   is_resting: Bool = false,
 }
 

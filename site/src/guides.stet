@@ -1,5 +1,5 @@
 // Where to draw a group's mirror lines and center, so that they fit its strokes.
-import ./curve { Point, direction, distance, point }
+import ./curve { Point, direction, farthest, point }
 import ./grouping { Group }
 import ./symmetry { mirror }
 
@@ -20,7 +20,7 @@ pub fn guide_for(group: Group) -> Guide {
     return Guide { lines: [(a, b)], center, circle: none, tag: if a.y < b.y { a } else { b } }
   }
 
-  radius = (points.map(p => distance(p, center)).max() else 0.0) + overhang / 2.0
+  radius = farthest(points, center) + overhang / 2.0
   lines = group.symmetry.mirror_angles()
     .map(angle => (center - direction(angle) * radius, center + direction(angle) * radius))
   Guide { lines, center, circle: radius, tag: center - point(0.0, radius) }

@@ -4,14 +4,16 @@ import ./ghosts { Ghost, find_ghosts }
 import ./grouping { Group, Grouping, Move }
 import ./search { Finding, search }
 import ./shape { shared_shape }
+import ./wishes { Wish }
 
 pub data Reading { grouping: Grouping = Grouping(), ghosts: List<Ghost> = [] }
 
-pub fn interpret(drawing: Drawing) -> Reading {
+pub fn interpret(drawing: Drawing, wishes: [Wish] = []) -> Reading {
   var grouping = Grouping()
 
   // In the order that they were drawn, the groups keep their places as the drawing grows.
-  for finding in search(drawing.strokes).sorted_by(it => it.guess.strokes.min() else 0) {
+  for finding in search(drawing.strokes, wishes: wishes)
+      .sorted_by(it => it.guess.strokes.min() else 0) {
     if not grouping.add(group_of(drawing.strokes, finding)) {
       panic("the search used a stroke twice")
     }
@@ -30,5 +32,11 @@ fn group_of(strokes: [Stroke], finding: Finding) -> Group {
     }
   }
 
-  Group { symmetry, moves, closeness: finding.guess.closeness(), rivals: finding.rivals }
+  Group {
+    symmetry,
+    moves,
+    closeness: finding.guess.closeness(),
+    kinds: finding.kinds,
+    is_resting: finding.is_resting,
+  }
 }

@@ -4,26 +4,31 @@ import ./guess { Guess, grow }
 import ./pool { Pool }
 import ./proposals { propose }
 import ./symmetry { Kind }
+import ./wishes { Wish, choice_for, place }
 
-const most_rivals = 2
+const most_kinds = 3
 
-// `rivals` are the other kinds that the same strokes would bear out, with the likeliest first.
-pub data Finding { guess: Guess, rivals: List<Kind> }
+// `kinds` are those that the guess's strokes would bear out, with the likeliest first.
+pub data Finding { guess: Guess, kinds: List<Kind>, is_resting: Bool }
 
-pub fn search(strokes: [Stroke]) -> List<Finding> {
+pub fn search(strokes: [Stroke], wishes: [Wish] = []) -> List<Finding> {
+  placed = place(wishes, strokes)
   var pool = Pool(strokes), findings = List<Finding>()
   var guesses = propose(pool)
   while not guesses.is_empty() {
     guesses.sort_by(guess => (-guess.score).ordered_bits())
-    if is_several_objects(guesses[0], guesses[1..]) {
+    wished = guesses.find_where(
+      guess => choice_for(placed, guess.strokes) == some(:rival(guess.symmetry.kind))
+    )
+    if wished is none and is_several_objects(guesses[0], guesses[1..]) {
       _ = guesses.remove(0)
       continue
     }
 
-    best = guesses.remove(robbed_neighbor(guesses) else 0)
-
+    best = copy guesses[wished else robbed_neighbor(guesses) else 0]
+    is_resting = choice_for(placed, best.strokes) is some(:as_drawn)
+    findings.push(Finding { guess: best, kinds: kinds_for(best, guesses), is_resting })
     pool.take_out(best.strokes)
-    findings.push(Finding { guess: best, rivals: rivals_of(best, guesses) })
     guesses = guesses.filter_map(guess => on_free_strokes(pool, guess))
   }
 
@@ -64,17 +69,17 @@ fn is_several_objects(whole: Guess, others: [Guess]) -> Bool {
   parts >= 2 and score >= 0.7 * whole.score
 }
 
-fn rivals_of(best: Guess, others: [Guess]) -> List<Kind> {
-  var rivals = List<Kind>()
-  for other in others {
-    kind = other.symmetry.kind
-    is_new = kind != best.symmetry.kind and not rivals.has(kind)
-    if is_new and rivals.size < most_rivals and best.share_in(other.strokes) > 0.5 {
-      rivals.push(kind)
+fn kinds_for(chosen: Guess, guesses: [Guess]) -> List<Kind> {
+  var kinds = List<Kind>()
+  for guess in guesses {
+    kind = guess.symmetry.kind
+    is_listed = kind == chosen.symmetry.kind or kinds.size < most_kinds
+    if is_listed and not kinds.has(kind) and chosen.share_in(guess.strokes) > 0.5 {
+      kinds.push(kind)
     }
   }
 
-  rivals
+  kinds
 }
 
 // A guess that has lost strokes to a better one is tried again on those that are left.

@@ -18,11 +18,19 @@
 
 path { stroke-linecap: round; stroke-linejoin: round }
 
-.guide { fill: #5b4bc4 }
+.halo { fill: none; stroke-width: 20; stroke-opacity: 0.55; animation: appear 0.2s }
+.family-0 { stroke: #ffd84d }
+.family-1 { stroke: #7fe0d0 }
+.family-2 { stroke: #ffa8c5 }
+.family-3 { stroke: #a9c4ff }
+.family-4 { stroke: #c4e87a }
+
+.guide { color: var(--guide-ink); fill: currentColor; animation: appear 0.4s }
+.guide.resting { color: var(--resting-ink) }
 
 .guide :is(line, .orbit) {
   fill: none;
-  stroke: #5b4bc4;
+  stroke: currentColor;
   stroke-dasharray: 9 7;
   stroke-opacity: 0.55;
   stroke-width: 1.6;

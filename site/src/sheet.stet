@@ -14,7 +14,7 @@ pub view Sheet() {
   <div class="easel">
     <svg
       class="sheet"
-      class.over-ghost={pen.hovered is some(_)}
+      class.over-ghost={pen.hovered is not none}
       viewBox="0 0 {@paper.width} {@paper.height}"
       style.--shape={@paper.width / @paper.height}
       role="img"
@@ -27,6 +27,14 @@ pub view Sheet() {
     >
       for i, group in tidying.grouping.groups key i {
         <Guides group={group} number={i + 1}/>
+      }
+      if tidying.spotlit is some(group) {
+        for i, move in group.moves key i {
+          <path
+            class="halo family-{move.family % 5}"
+            d={path_data(tidying.grouping.show(move.stroke, tidying.ease).points)}
+          />
+        }
       }
       <g class="picture">
         for stroke in tidying.picture {
@@ -53,7 +61,7 @@ view Guides(group: Group, number: Int) {
   live corner = point(studio.current.paper.width, studio.current.paper.height)
   live tag = @guide.tag.max(point(20.0, 20.0)).min(@corner - 20.0)
 
-  <g class="guide">
+  <g class="guide" class.resting={group.is_resting}>
     for i, (a, b) in @guide.lines key i {
       <line x1={a.x} y1={a.y} x2={b.x} y2={b.y}/>
     }
@@ -67,7 +75,11 @@ view Guides(group: Group, number: Int) {
 }
 
 view GhostStroke(ghost: Ghost) {
-  <g class="ghostly" class.hovered={pen.hovered == ghost.handle} style.color={ghost.source.style.ink.color}>
+  <g
+    class="ghostly"
+    class.hovered={pen.hovered == ghost.handle}
+    style.color={ghost.source.style.ink.color}
+  >
     <g class="outline"><Line look={ghost.source.style} points={ghost.points}/></g>
     <g class="plus" transform="translate({ghost.handle.x} {ghost.handle.y})">
       <circle r="12"/>

@@ -5,8 +5,10 @@ import extra/undo { History }
 import ./drawing { Drawing, Paper, Points, Style }
 import ./examples { Example }
 import ./ghosts { Ghost }
+import ./grouping { Group }
+import ./wishes { Choice, Wish, make_wish }
 
-data Work { drawing: Drawing }
+data Work { drawing: Drawing, wishes: List<Wish> = [] }
 Work is Json
 
 var first_work = Work { drawing: Example.garden.draw(fitting_paper()) }
@@ -16,6 +18,7 @@ var history = History<Work>.new(max_steps: 200)
 live saved = storage.slot("work", @first_work, on.outside_change: @history.clear())
 
 pub live current = @saved.value.drawing
+pub live wishes = @saved.value.wishes
 pub live can_undo = @history.can_undo()
 pub live can_redo = @history.can_redo()
 
@@ -30,6 +33,10 @@ pub fn add_stroke(style: Style, points: Points) { change(work => work.drawing.ad
 
 pub fn accept(ghosts: [Ghost]) {
   change(work => for ghost in ghosts { ghost.accept(edit work.drawing) })
+}
+
+pub fn wish(group: Group, choice: Choice) {
+  change(work => make_wish(edit work.wishes, Wish { strokes: group.ids().sorted(), choice }))
 }
 
 pub fn start_sheet() { replace_with(Drawing(fitting_paper())) }

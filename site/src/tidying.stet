@@ -11,17 +11,31 @@ pub var ease: Ease = 0
 // This is none until the first search ends, and is a moment behind the drawing after each change.
 var latest: Reading? = none
 
+// The position of the group whose card is being pointed at.
+var spotlit_index: Int? = none
+
 pub live is_looking = @latest is none
 pub live grouping = (@latest else Reading {}).grouping
-pub live ghosts = (@latest else Reading {}).ghosts.filter(ghost => ghost.is_wanted_by(studio.current))
+
+pub live ghosts =
+  (@latest else Reading {}).ghosts.filter(ghost => ghost.is_wanted_by(studio.current))
+
 pub live picture = @grouping.picture(studio.current.strokes, @ease)
+
+pub live spotlit = if @spotlit_index is some(index) {
+  copy @grouping.groups.get(index)
+} else {
+  none
+}
+
+pub fn spotlight(index: Int?) { @spotlit_index = index }
 
 // The search runs in a worker, so that a crowded sheet never holds up the pen.
 task look_for_symmetry {
-  restart on studio.current
+  restart on studio.current, studio.wishes
 
-  drawing = copy studio.current
-  @latest = await worker.run(() => interpret(drawing))
+  (drawing, wishes) = (copy studio.current, copy studio.wishes)
+  @latest = await worker.run(() => interpret(drawing, wishes: wishes))
 }
 
 pub fn set_ease(chosen: Ease) {

@@ -1,0 +1,117 @@
+// The panel that lists what the page has found, and lets the person overrule it.
+import icons { Icon }
+import ./curve { farthest, middle }
+import ./ghosts { Ghost }
+import ./grouping { Group }
+
+import ./sheet { Line }
+import ./studio
+import ./tidying
+
+pub view Guesses() {
+  live strokes = studio.current.strokes
+  live left_alone = @strokes.count(stroke => not tidying.grouping.has(stroke.id))
+
+  <aside aria-label="Best guesses">
+    <h2>"Best guesses"</h2>
+    for index, group in tidying.grouping.groups key index {
+      <Card
+        group={group}
+        index={index}
+        ghosts={tidying.ghosts.filter(ghost => ghost.group == index)}
+      />
+    }
+    <p class="muted summary" role="status">
+      if tidying.is_looking {
+        "Looking for symmetry…"
+      } else if @strokes.is_empty() {
+        "Draw freehand, lifting the pen between parts. Each mirror line or center that turns up is listed here."
+      } else if tidying.grouping.groups.is_empty() {
+        "Nothing pairs up yet. Try a second wing, or a third petal."
+      } else if @left_alone == 0 {
+        "Every stroke has a partner."
+      } else if @left_alone == 1 {
+        "1 stroke has no partner, and is left alone."
+      } else {
+        "{@left_alone} strokes have no partner, and are left alone."
+      }
+    </p>
+    if not tidying.grouping.groups.is_empty() {
+      <p class="muted">"Slide to even the partners out, and tap a dotted ghost to add it."</p>
+    }
+  </aside>
+}
+
+view Card(group: Group, index: Int, ghosts: [Ghost]) {
+  <section
+    class="guess"
+    class.resting={group.is_resting}
+    aria-label="Guess {index + 1}"
+    on.pointerenter={tidying.spotlight(index)}
+    on.pointerleave={tidying.spotlight(none)}
+  >
+    <div class="about">
+      <Preview group={group} ghosts={ghosts}/>
+      <div>
+        <h3>
+          <span class="tag">"{index + 1}"</span>
+          <span class="name">{group.symmetry.kind.label()}</span>
+        </h3>
+        <p class="muted">
+          "{group.moves.size.with_noun("stroke", "strokes")}, {likeness(group.closeness)}"
+        </p>
+      </div>
+    </div>
+    <div class="choices" role="group" aria-label="Read it as">
+      for rank, kind in group.kinds key kind.label() {
+        <button
+          class="small"
+          aria-pressed={not group.is_resting and kind == group.symmetry.kind}
+          on.click={studio.wish(group, if rank == 0 { :best_guess } else { :rival(kind) })}
+        >
+          {kind.label()}
+        </button>
+      }
+      <button
+        class="small"
+        aria-pressed={group.is_resting}
+        on.click={studio.wish(group, :as_drawn)}
+      >
+        "Leave as drawn"
+      </button>
+    </div>
+    if not ghosts.is_empty() {
+      <button class="complete" on.click={studio.accept(ghosts)}>
+        <Icon name={icons.plus}/>"Add {ghosts.size.with_noun("missing stroke", "missing strokes")}"
+      </button>
+    }
+  </section>
+}
+
+fn likeness(closeness: F64) -> Str {
+  if closeness >= 0.75 {
+    "very alike"
+  } else if closeness >= 0.45 {
+    "fairly alike"
+  } else {
+    "loosely alike"
+  }
+}
+
+// The figure as it would be if it were even and complete.
+view Preview(group: Group, ghosts: [Ghost]) {
+  live points = group.moves.flat_map(move => move.to) + ghosts.flat_map(ghost => ghost.points)
+  live center = middle(@points)
+  live radius = farthest(@points, @center) + 6.0
+
+  <svg
+    class="preview"
+    viewBox="{@center.x - @radius} {@center.y - @radius} {2.0 * @radius} {2.0 * @radius}"
+    aria-hidden="true"
+  >
+    for i, move in group.moves key i { <Line look={move.stroke.style} points={move.to}/> }
+    <g opacity="0.35">
+      for i, ghost in ghosts key i { <Line look={ghost.source.style} points={ghost.points}/> }
+    </g>
+  </svg>
+}

@@ -1,0 +1,79 @@
+import test_tabs { BrowserTab, css, role }
+import ./curve { point }
+import ./visitor { draw, open_blank_sheet, open_garden, open_wings, paths, settle, small_wing }
+
+with test_tabs
+
+fn choice(card: Int, label: Str) -> Text {
+  css(".guess:nth-of-type({card}) .choices button", text: label)
+}
+
+fn names(tab: BrowserTab) -> List<Text> { tab.texts(css(".guess .name")) }
+
+test "the panel lists each object, and counts its strokes and those left over" {
+  tab = open_garden()
+  expect names(tab) == ["Mirror", "6-fold kaleidoscope"]
+  expect tab.texts(css(".about p")) == ["9 strokes, fairly alike", "5 strokes, very alike"]
+  expect tab.texts(css(".complete")) == ["Add 1 missing stroke", "Add 2 missing strokes"]
+  expect tab.texts(css(".summary")) == ["4 strokes have no partner, and are left alone."]
+}
+
+test "wings that differ in size by a quarter are only fairly alike" {
+  tab = open_wings()
+  expect tab.texts(css(".about p")) == ["2 strokes, fairly alike"]
+  expect tab.texts(css(".summary")) == ["Every stroke has a partner."]
+}
+
+test "the panel says what to do next on an empty sheet, and after one stroke" {
+  tab = open_blank_sheet()
+  settle()
+  expect tab.has_text(css(".summary"), "Draw freehand")
+  draw(tab, small_wing)
+  settle()
+  expect tab.has_text(css(".summary"), "Nothing pairs up yet") and names(tab).is_empty()
+}
+
+test "a card's button adds only its own ghosts, as one step" {
+  tab = open_garden()
+  tab.click("Add 2 missing strokes")
+  settle()
+  expect paths(tab).size == 20 and tab.texts(css(".complete")) == ["Add 1 missing stroke"]
+  tab.click("Undo")
+  expect paths(tab).size == 18
+}
+
+test "another guess can be chosen, and it holds as its ghosts are added and after a reload" {
+  tab = open_garden()
+  tab.click(choice(2, "6-fold turn"))
+  settle()
+  expect names(tab) == ["Mirror", "6-fold turn"] and tab.count(css(".guide line")) == 1
+  tab.click("Add 2 missing strokes")
+  tab.reload()
+  settle()
+  expect names(tab) == ["Mirror", "6-fold turn"]
+  tab.click(choice(2, "6-fold kaleidoscope"))
+  settle()
+  expect names(tab) == ["Mirror", "6-fold kaleidoscope"]
+}
+
+test "an object that's left as drawn keeps still and offers no ghosts, while the other is evened" {
+  tab = open_garden()
+  as_drawn = paths(tab)
+  tab.type("Evenness", "100")
+  tab.click(choice(1, "Leave as drawn"))
+  draw(tab, [point(600.0, 750.0)])
+  settle()
+  expect paths(tab)[..10] == as_drawn[..10] and paths(tab)[13] != as_drawn[13]
+  expect tab.texts(css(".complete")) == ["Add 2 missing strokes"]
+  tab.click(choice(1, "Mirror"))
+  settle()
+  expect paths(tab)[1] != as_drawn[1]
+}
+
+test "pointing at a card lights its strokes, with partners in the same color" {
+  tab = open_garden()
+  tab.hover(role(:heading, "2 6-fold kaleidoscope"))
+  expect tab.count(css(".halo")) == 5 and tab.count(css(".halo.family-0")) == 4
+  tab.hover("Even out")
+  expect tab.count(css(".halo")) == 0
+}

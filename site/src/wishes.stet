@@ -1,0 +1,34 @@
+// What the person has said about the page's guesses. Groups are found afresh after every stroke, so
+// a wish names the strokes that it was made about, and follows most of them.
+import json { Json }
+import ./drawing { Stroke, StrokeId }
+import ./symmetry { Kind }
+
+pub type Choice = best_guess | rival(kind: Kind) | as_drawn
+pub data Wish { strokes: List<StrokeId>, choice: Choice }
+
+pub Choice is Json
+pub Wish is Json
+
+// A new wish takes the place of any that were about the same strokes.
+pub fn make_wish(edit wishes: List<Wish>, take wish: Wish) {
+  wishes.retain(older => not older.strokes.any(id => wish.strokes.has(id)))
+  wishes.push(wish)
+}
+
+// A wish that knows its strokes by their positions in the drawing, as the search does.
+pub type PlacedWish { strokes: List<Int>, choice: Choice }
+
+pub fn place(wishes: [Wish], strokes: [Stroke]) -> List<PlacedWish> {
+  wishes.map(wish => PlacedWish {
+    strokes: wish.strokes.filter_map(id => strokes.find_where(stroke => stroke.id == id)),
+    choice: wish.choice,
+  })
+}
+
+// Returns the latest choice that was made about mostly these strokes.
+pub fn choice_for(wishes: [PlacedWish], strokes: [Int]) -> Choice? {
+  wishes.last_where(
+    wish => 2 * wish.strokes.count(it => strokes.has(it)) > wish.strokes.size
+  )?.choice
+}

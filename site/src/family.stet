@@ -20,7 +20,7 @@ pub data Link { from: Int, to: Int, motion: Motion }
 // Returns the family that `first` has among the free strokes, apart from those that are `used`.
 pub fn gather(pool: Pool, symmetry: Symmetry, first: Int, used: [Int]) -> Family? {
   members = [Member { stroke: first, motion: stay }] + find_partners(pool, symmetry, first, used)
-  if members.size == 1 { return gather_alone(pool, symmetry, members) }
+  if members.size == 1 { return gather_alone(pool, symmetry, first) }
 
   mismatch = try Convincing.of(spread(pool, symmetry, links_among(symmetry.kind, members, stay)))
   own_motions = motions_in_place(pool, symmetry, first).filter(own => {
@@ -33,8 +33,10 @@ pub fn gather(pool: Pool, symmetry: Symmetry, first: Int, used: [Int]) -> Family
   Family { members, own_motions, mismatch }
 }
 
-fn gather_alone(pool: Pool, symmetry: Symmetry, members: [Member]) -> Family? {
-  own_motions = motions_in_place(pool, symmetry, members[0].stroke)
+// Returns a family of one, if every motion carries the stroke onto itself.
+pub fn gather_alone(pool: Pool, symmetry: Symmetry, stroke: Int) -> Family? {
+  members: List<Member> = [Member { stroke, motion: stay }]
+  own_motions = motions_in_place(pool, symmetry, stroke)
   if own_motions.size < symmetry.kind.motions().size - 1 { return none }
   links = own_motions.flat_map(own => links_among(symmetry.kind, members, own))
   Family { members, own_motions, mismatch: try Convincing.of(spread(pool, symmetry, links)) }

@@ -22,7 +22,7 @@ pub fn find_ghosts(drawing: Drawing, grouping: Grouping) -> List<Ghost> {
   evened = grouping.picture(drawing.strokes, 100)
   var occupants = evened.map(stroke => Occupant {
     outline: Outline(stroke.points),
-    room: if grouping.has(stroke.id) { partner_room } else { stranger_room },
+    room: if is_loose(stroke, grouping) { stranger_room } else { partner_room },
   })
 
   var ghosts = List<Ghost>()
@@ -56,6 +56,7 @@ fn Occupant.is_under(self, ghost: Outline, symmetry: Symmetry) -> Bool {
 fn models(drawing: Drawing, grouping: Grouping) -> List<Model> {
   var found = List<Model>()
   for index, group in grouping.groups {
+    if group.is_resting { continue }
     for i, move in group.moves {
       is_first = i == 0 or group.moves[i - 1].family != move.family
       if is_first {
@@ -65,12 +66,21 @@ fn models(drawing: Drawing, grouping: Grouping) -> List<Model> {
   }
 
   for stroke in drawing.strokes {
-    if grouping.has(stroke.id) { continue }
-    index = grouping.groups.find_where(group => is_part_of(stroke, group)) else continue
+    if not is_loose(stroke, grouping) { continue }
+    index = grouping.groups.find_where(group => not group.is_resting and is_part_of(stroke, group))
+      else continue
     found.push(Model { source: stroke, points: stroke.points, group: index })
   }
 
-  found.filter(model => not grouping.groups[model.group].is_resting)
+  found
+}
+
+// A heart on one wing has a symmetry of its own on offer, but it still lacks a partner on the
+// other.
+fn is_loose(stroke: Stroke, grouping: Grouping) -> Bool {
+  not grouping.groups.any(
+    group => group.has(stroke.id) and (group.moves.size > 1 or not group.is_resting)
+  )
 }
 
 // A spot on a wing is part of the butterfly, but a stem isn't part of the flower's pattern.

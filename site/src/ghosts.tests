@@ -23,6 +23,12 @@ test "a spot on one wing is offered on the other" {
   expect ghosts.size == 1 and distance(ghosts[0].handle, point(500.0, 370.0)) < 1.0
 }
 
+test "so is a heart, though it has a mirror of its own" {
+  heart = sketch(0, 0.0, hand => doodles.heart(edit hand, Pose { x: 720.0, y: 380.0, scale: 0.45 }))
+  reading = interpret(drawing_of(traced([left_wing, right_wing]) + heart))
+  expect reading.grouping.groups.size == 2 and reading.ghosts.map(ghost => ghost.source.id) == [2]
+}
+
 test "a stroke that's far off, or that crosses the mirror, gets no ghost" {
   other: Route =
     each([(400, 200), (450, 260), (500, 200)], [(-90, 10), (10, 90), (120, 130), (60, 20)])

@@ -29,7 +29,7 @@ pub view Guesses() {
       } else if tidying.grouping.groups.is_empty() {
         "Nothing pairs up yet. Try a second wing, or a third petal."
       } else if @left_alone == 0 {
-        "Every stroke has a partner."
+        "Every stroke is in a group."
       } else if @left_alone == 1 {
         "1 stroke has no partner, and is left alone."
       } else {
@@ -57,9 +57,7 @@ view Card(group: Group, index: Int, ghosts: [Ghost]) {
           <span class="tag">"{index + 1}"</span>
           <span class="name">{group.symmetry.kind.label()}</span>
         </h3>
-        <p class="muted">
-          "{group.moves.size.with_noun("stroke", "strokes")}, {likeness(group.closeness)}"
-        </p>
+        <p class="muted">{describe(group)}</p>
       </div>
     </div>
     <div class="choices" role="group" aria-label="Read it as">
@@ -86,6 +84,18 @@ view Card(group: Group, index: Int, ghosts: [Ghost]) {
       </button>
     }
   </section>
+}
+
+fn describe(group: Group) -> Text {
+  if group.moves.size > 1 {
+    return "{group.moves.size} strokes, {likeness(group.closeness)}"
+  }
+
+  if group.is_resting {
+    "1 stroke, left alone unless you choose a symmetry"
+  } else {
+    "1 stroke, evened against itself"
+  }
 }
 
 fn likeness(closeness: F64) -> Str {

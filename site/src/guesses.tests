@@ -21,7 +21,7 @@ test "the panel lists each object, and counts its strokes and those left over" {
 test "wings that differ in size by a quarter are only fairly alike" {
   tab = open_wings()
   expect tab.texts(css(".about p")) == ["2 strokes, fairly alike"]
-  expect tab.texts(css(".summary")) == ["Every stroke has a partner."]
+  expect tab.texts(css(".summary")) == ["Every stroke is in a group."]
 }
 
 test "the panel says what to do next on an empty sheet, and after one stroke" {
@@ -76,4 +76,18 @@ test "pointing at a card lights its strokes, with partners in the same color" {
   expect tab.count(css(".halo")) == 5 and tab.count(css(".halo.family-0")) == 4
   tab.hover("Even out")
   expect tab.count(css(".halo")) == 0
+}
+
+test "a heart in one stroke is offered a mirror, and moves only once that's chosen" {
+  tab = open_garden()
+  tab.click("Examples")
+  tab.click("Cat and heart")
+  settle()
+  heart = paths(tab)[11]
+  tab.type("Evenness", "100")
+  expect paths(tab)[11] == heart
+  expect tab.attribute(choice(2, "Leave as drawn"), "aria-pressed") == "true"
+  tab.click(choice(2, "Mirror"))
+  settle()
+  expect paths(tab)[11] != heart and tab.is_visible("1 stroke, evened against itself")
 }

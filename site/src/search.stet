@@ -1,10 +1,11 @@
 // Chooses among the guesses, which overlap, so that each object on the sheet gets one.
 import ./drawing { Stroke }
 import ./guess { Guess, grow }
+import ./lone { guesses_alone }
 import ./pool { Pool }
 import ./proposals { propose }
 import ./symmetry { Kind }
-import ./wishes { Wish, choice_for, place }
+import ./wishes { Choice, PlacedWish, Wish, choice_about_only, choice_for, place }
 
 const most_kinds = 3
 
@@ -32,7 +33,15 @@ pub fn search(strokes: [Stroke], wishes: [Wish] = []) -> List<Finding> {
     guesses = guesses.filter_map(guess => on_free_strokes(pool, guess))
   }
 
-  findings
+  findings + pool.free_strokes().filter_map(stroke => find_alone(pool, placed, stroke))
+}
+
+fn find_alone(pool: Pool, wishes: [PlacedWish], stroke: Int) -> Finding? {
+  guesses = guesses_alone(pool, stroke)
+  choice = choice_about_only(wishes, stroke) else Choice.as_drawn
+  best =
+    try (guesses.first_where(guess => choice == :rival(guess.symmetry.kind)) else guesses.first())
+  Finding { guess: copy best, kinds: kinds_for(best, guesses), is_resting: choice == :as_drawn }
 }
 
 // A large figure's guess may take in a few of its neighbor's strokes, as poor partners. If the

@@ -37,7 +37,7 @@ test "each object in an example gets its own symmetry" (paper: Paper) {
   expect summary(Example.garden.draw(paper).strokes) == ["6-fold kaleidoscope of 5", "Mirror of 9"]
   expect summary(Example.weather.draw(paper).strokes)
     == ["5-fold turn of 3", "6-fold kaleidoscope of 12"]
-  expect summary(Example.cat.draw(paper).strokes) == ["Mirror of 10"]
+  expect summary(Example.cat.draw(paper).strokes) == ["Mirror of 1", "Mirror of 10"]
 }
 
 test "two butterflies side by side aren't one figure" {
@@ -76,7 +76,9 @@ test "of 300 random scribbles, only a few pair up by chance" {
         hand.draw(Pose { x: dice.float() * 1000.0, y: dice.float() * 600.0 }, Style {}, route)
       },
     )
-    paired += search(scribbles).sum(finding => finding.guess.strokes.size)
+    paired += search(scribbles)
+      .filter(finding => not finding.is_resting)
+      .sum(finding => finding.guess.strokes.size)
   }
 
   expect paired <= 9

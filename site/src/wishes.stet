@@ -17,11 +17,12 @@ pub fn make_wish(edit wishes: List<Wish>, take wish: Wish) {
 }
 
 // A wish that knows its strokes by their positions in the drawing, as the search does.
-pub type PlacedWish { strokes: List<Int>, choice: Choice }
+pub type PlacedWish { strokes: List<Int>, was_about_several: Bool, choice: Choice }
 
 pub fn place(wishes: [Wish], strokes: [Stroke]) -> List<PlacedWish> {
   wishes.map(wish => PlacedWish {
     strokes: wish.strokes.filter_map(id => strokes.find_where(stroke => stroke.id == id)),
+    was_about_several: wish.strokes.size > 1,
     choice: wish.choice,
   })
 }
@@ -31,4 +32,9 @@ pub fn choice_for(wishes: [PlacedWish], strokes: [Int]) -> Choice? {
   wishes.last_where(
     wish => 2 * wish.strokes.count(it => strokes.has(it)) > wish.strokes.size
   )?.choice
+}
+
+// A wish that was made about a pair says nothing about the one that's left after an erasure.
+pub fn choice_about_only(wishes: [PlacedWish], stroke: Int) -> Choice? {
+  wishes.last_where(wish => not wish.was_about_several and wish.strokes == [stroke])?.choice
 }

@@ -1,0 +1,38 @@
+import ./doodles
+import ./drawing { Stroke, Style }
+import ./figures { drawing_of, middle_pose, sketch }
+import ./hand { Pose, Route }
+import ./reading { interpret }
+import ./wishes { Wish }
+
+fn best_kind(strokes: [Stroke]) -> Text? {
+  guesses_alone(Pool(strokes), 0).first().map(guess => guess.symmetry.kind.label())
+}
+
+// Each corner is given twice, to keep it sharp.
+fn star(points: Int) -> Route {
+  List.filled_by(4 * points + 1, i => {
+    corner = (i + 1) / 2
+    angle = tau * F64(corner) / F64(2 * points)
+    radius = if corner % 2 == 0 { 160.0 } else { 70.0 }
+    (radius * angle.sin(), -radius * angle.cos())
+  })
+}
+
+test "a heart has a mirror, a star has one for each point, and a petal isn't asked about" {
+  seed = each(0..8)
+  pose = Pose { ..middle_pose, degrees: F64(seed * 37) }
+  expect best_kind(sketch(seed, 1.0, hand => doodles.heart(edit hand, pose))) == "Mirror"
+  expect best_kind(sketch(seed, 0.8, hand => hand.draw(pose, Style {}, star(5))))
+    == "5-fold kaleidoscope"
+  expect best_kind(sketch(seed, 1.0, hand => doodles.flower(edit hand, pose, 6, 1))[1..]) is none
+}
+
+test "a lone heart is left alone until it's asked for" {
+  drawing = drawing_of(sketch(1, 1.0, hand => doodles.heart(edit hand, middle_pose)))
+  expect interpret(drawing).grouping.picture(drawing.strokes, 100) == drawing.strokes
+  about_erased_pair = interpret(drawing, wishes: [Wish { strokes: [0, 7], choice: :best_guess }])
+  expect about_erased_pair.grouping.groups.map(group => group.is_resting) == [true]
+  asked = interpret(drawing, wishes: [Wish { strokes: [0], choice: :best_guess }])
+  expect asked.grouping.picture(drawing.strokes, 100) != drawing.strokes and asked.ghosts.is_empty()
+}

@@ -1,6 +1,6 @@
 // The drawing as it was made. Tidying never changes it, and only changes how it's shown.
 import json { Json }
-import ./curve { Point }
+import ./curve { Point, distance, distance_to, resample }
 
 pub const line_width = 4.5
 pub const wash_opacity = 0.2
@@ -64,4 +64,10 @@ pub fn Drawing.erase(edit self, ids: [StrokeId]) {
   claim identical(@strokes, (old @strokes).filter(stroke => not ids.has(stroke.id)))
 
   @strokes.retain(stroke => not ids.has(stroke.id))
+}
+
+// Returns the strokes that come within `reach` of an eraser that's swept from `start` to `end`.
+pub fn swept(strokes: [Stroke], start: Point, end: Point, reach: F64) -> List<StrokeId> {
+  stops = resample([start, end], (distance(start, end) / reach).to_int_clamped(0, 200) + 2)
+  strokes.filter(stroke => stops.any(stop => distance_to(stroke.points, stop) <= reach)).map(stroke => stroke.id)
 }

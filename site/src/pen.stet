@@ -1,6 +1,6 @@
 // The chosen tool, and what the pointer is doing on the sheet.
-import ./curve { Point, distance, point }
-import ./drawing { Ink, Points, Style }
+import ./curve { Point, distance, farthest, point }
+import ./drawing { Ink, Points, StrokeId, Style, swept }
 import ./ghosts { Ghost, ghost_at }
 import ./studio
 import ./tidying
@@ -8,53 +8,74 @@ import ./tidying
 // These are in the screen's pixels, since they're about fingers and not about the paper.
 const tap_wobble = 6.0
 const tap_reach = 14.0
+const eraser_reach = 8.0
 
 pub table Tool | label: Str {
   line         | "Pen"
   wash         | "Pen with fill"
+  eraser       | "Eraser"
 }
 
-// This lasts from when a pointer goes down until it's lifted. `ghost` is the one that it went
-// down on, and `pixel` is a screen pixel's size on the paper.
-data Gesture { pointer: Int, style: Style, trail: Points, ghost: Ghost?, pixel: F64 }
+// A pen remembers the ghost that it went down on, and an eraser the strokes that it has crossed.
+type Job = inking(style: Style, ghost: Ghost?) | erasing(crossed: List<StrokeId>)
 
-fn Gesture.is_tap(self) -> Bool {
-  @trail.all(place => distance(place, @trail[0]) <= tap_wobble * @pixel)
-}
+// This lasts from when a pointer goes down until it's lifted. `pixel` is a screen pixel's size on
+// the paper.
+data Gesture { pointer: Int, job: Job, trail: Points, pixel: F64 }
+
+fn Gesture.is_tap(self) -> Bool { farthest(@trail, @trail[0]) <= tap_wobble * @pixel }
 
 pub var tool = Tool.line
 pub var ink = Ink.night
 
-var gesture: Gesture? = none
-
 // The handle of the ghost that the pointer is over.
 pub var hovered: Point? = none
 
-pub live wet_stroke = @gesture.map(it => (it.style, it.trail))
+var gesture: Gesture? = none
+
+pub live wet_stroke = match @gesture {
+  some(Gesture { job: :inking(style, _), trail, .. }) => some((style, copy trail))
+  else => none
+}
+
+pub live crossed_out: List<StrokeId> = if @gesture?.job is some(:erasing(crossed)) {
+  copy crossed
+} else {
+  []
+}
 
 pub fn choose_tool(chosen: Tool) { @tool = chosen }
-pub fn choose_ink(chosen: Ink) { @ink = chosen }
+
+pub fn choose_ink(chosen: Ink) {
+  @ink = chosen
+  if @tool == :eraser { @tool = :line }
+}
 
 pub fn press(event: PointerEvent) {
   // A second finger, or a palm, doesn't take over from the first.
   if event.button != 0 or (@gesture is some(held) and held.pointer != event.id) { return }
-  style = Style { ink: @ink, is_filled: @tool == :wash }
-  @gesture = Gesture {
-    pointer: event.id,
-    style,
-    trail: [place_of(event)],
-    ghost: ghost_under(event),
-    pixel: pixel_of(event),
+  job: Job = match @tool {
+    :eraser => :erasing([])
+    else => :inking(Style { ink: @ink, is_filled: @tool == :wash }, ghost_under(event))
   }
 
+  @gesture = Gesture { pointer: event.id, job, trail: [place_of(event)], pixel: pixel_of(event) }
   @hovered = none
+  drag(event)
 }
 
 pub fn drag(event: PointerEvent) {
-  if @gesture is none { @hovered = ghost_under(event)?.handle }
+  if @gesture is none and @tool != :eraser { @hovered = ghost_under(event)?.handle }
   place = place_of(event)
   if edit @gesture is some(held) and held.pointer == event.id {
-    if distance(held.trail[held.trail.size - 1], place) >= 1.0 { held.trail.push(place) }
+    last = copy held.trail[held.trail.size - 1]
+    if distance(last, place) >= 1.0 { held.trail.push(place) }
+
+    // The eraser goes by where the strokes are shown, which the slider may have changed.
+    if edit held.job is :erasing(crossed) {
+      under = swept(tidying.picture, last, place, eraser_reach * held.pixel)
+      crossed += under.filter(id => not crossed.has(id))
+    }
   }
 }
 
@@ -64,12 +85,22 @@ pub fn leave() { @hovered = none }
 pub fn lift(event: PointerEvent) {
   drag(event)
   finished = end_gesture(event) else return
-  if finished.ghost is some(ghost) and finished.is_tap() {
-    studio.accept([ghost])
-    await_second_tap()
-  } else if not (await_second_tap.running and finished.is_tap()) {
-    studio.add_stroke(finished.style, finished.trail)
+  match finished.job {
+    :erasing(crossed) => studio.erase(crossed)
+    :inking(_, some(ghost)) if finished.is_tap() => {
+      studio.accept([ghost])
+      await_second_tap()
+    }
+    :inking(_, _) if await_second_tap.running and finished.is_tap() => return
+    :inking(style, _) => studio.add_stroke(style, finished.trail)
   }
+}
+
+// If the drawing changes under the eraser, as from another tab, its ids may name other strokes.
+task drop_stale_gesture {
+  restart on studio.current
+
+  if @gesture?.job is some(:erasing(_)) { @gesture = none }
 }
 
 // While this runs, a tap on bare paper is taken for the end of a double tap, and leaves no dot.

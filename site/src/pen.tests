@@ -1,5 +1,5 @@
-import test_tabs { BrowserTab, css, wait }
-import ./visitor { draw, open_garden, paths, point_at, settle }
+import test_tabs { BrowserTab, css, open_tab, wait }
+import ./visitor { draw, open_garden, open_wings, paths, point_at, settle }
 
 with test_tabs
 
@@ -65,4 +65,38 @@ test "a double tap on a ghost adds it once, and leaves no dot" {
   expect paths(tab).size == 19
   draw(tab, [right_petal])
   expect paths(tab)[19..] == ["M975 395L975 395"]
+}
+
+test "one quick sweep of the eraser takes every stroke that it crosses, as one step" {
+  tab = open_wings()
+  draw(tab, [point(100.0, 700.0), point(200.0, 700.0)])
+  before = paths(tab)
+  tab.click("Eraser")
+  draw(tab, [point(300.0, 400.0), point(900.0, 400.0)])
+  expect paths(tab) == ["M100 700L200 700"]
+  draw(tab, [point(900.0, 700.0)])
+  tab.click("Undo")
+  expect paths(tab) == before
+}
+
+test "the eraser accepts no ghost, and choosing an ink goes back to the pen" {
+  tab = open_garden()
+  tab.click("Eraser")
+  draw(tab, [right_petal])
+  expect paths(tab).size == 18 and tab.is_disabled("Undo")
+  tab.click("Lake ink")
+  expect tab.attribute("Pen", "aria-pressed") == "true"
+}
+
+test "an erasure is dropped if another tab replaces the drawing meanwhile" {
+  tab = open_wings()
+  other = open_tab("/")
+  tab.click("Eraser")
+  point_at(tab, point(780.0, 300.0))
+  tab.pointer_down()
+  other.click("Examples")
+  other.click("Cat and heart")
+  settle()
+  tab.pointer_up()
+  expect paths(tab).size == 12
 }

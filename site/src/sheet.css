@@ -46,6 +46,7 @@ path { stroke-linecap: round; stroke-linejoin: round }
   dominant-baseline: central;
 }
 
+.erasing { cursor: cell }
 .over-ghost { cursor: pointer }
 
 .ghostly { animation: appear 0.4s }

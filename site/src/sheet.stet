@@ -14,6 +14,7 @@ pub view Sheet() {
   <div class="easel">
     <svg
       class="sheet"
+      class.erasing={pen.tool == :eraser}
       class.over-ghost={pen.hovered is not none}
       viewBox="0 0 {@paper.width} {@paper.height}"
       style.--shape={@paper.width / @paper.height}
@@ -38,7 +39,7 @@ pub view Sheet() {
       }
       <g class="picture">
         for stroke in tidying.picture {
-          <Line look={stroke.style} points={stroke.points}/>
+          <Line look={stroke.style} points={stroke.points} opacity={if pen.crossed_out.has(stroke.id) { 0.15 } else { 1.0 }}/>
         }
       </g>
       for i, ghost in tidying.ghosts key i {
@@ -88,12 +89,13 @@ view GhostStroke(ghost: Ghost) {
   </g>
 }
 
-pub view Line(look: Style, points: [Point]) {
+pub view Line(look: Style, points: [Point], ...path) {
   <path
     d={path_data(points)}
     stroke={look.ink.color}
     stroke-width={line_width}
     fill={if look.is_filled { look.ink.color } else { "none" }}
     fill-opacity={wash_opacity}
+    ...
   />
 }

@@ -2,7 +2,7 @@
 import json { Json }
 import storage
 import extra/undo { History }
-import ./drawing { Drawing, Paper, Points, Style }
+import ./drawing { Drawing, Paper, Points, StrokeId, Style }
 import ./examples { Example }
 import ./ghosts { Ghost }
 import ./grouping { Group }
@@ -30,6 +30,8 @@ fn change(make_change: pure fn(edit Work)) {
 }
 
 pub fn add_stroke(style: Style, points: Points) { change(work => work.drawing.add(style, points)) }
+
+pub fn erase(ids: [StrokeId]) { change(work => work.drawing.erase(ids)) }
 
 pub fn accept(ghosts: [Ghost]) {
   change(work => for ghost in ghosts { ghost.accept(edit work.drawing) })

@@ -63,6 +63,7 @@ fn icon_of(tool: Tool) -> icons.Drawing {
   match tool {
     :line => icons.pen_line
     :wash => icons.paintbrush
+    :eraser => icons.eraser
   }
 }
 

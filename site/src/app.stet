@@ -1,4 +1,5 @@
 import widgets/shortcuts { Command }
+import widgets/toasts
 import widgets/tooltips
 import ./guesses { Guesses }
 import ./sheet { Sheet }
@@ -31,5 +32,6 @@ view Page() {
     <Slider/>
     <Guesses/>
     <tooltips.Tooltips/>
+    <toasts.ToastList/>
   </main>
 }

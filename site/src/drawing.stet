@@ -2,6 +2,7 @@
 import json { Json }
 import ./curve { Point, distance, distance_to, resample }
 
+pub const paper_color = "#fffdf8"
 pub const line_width = 4.5
 pub const wash_opacity = 0.2
 

@@ -9,6 +9,8 @@ header {
 h1 { margin: 0 auto 0 0; font-size: 1.55rem; font-weight: 500 }
 h1 em { color: var(--primary-text) }
 
+.save { background: var(--card); box-shadow: var(--lift) }
+
 .tools {
   grid-area: tools;
   align-self: start;

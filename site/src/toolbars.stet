@@ -4,9 +4,12 @@ import widgets/menus { Menu, MenuItem }
 import ./drawing { Ink }
 import ./examples { Example }
 import ./pen { Tool }
+import ./saving
 import ./studio
 
 pub view TopBar() {
+  live is_blank = studio.current.strokes.is_empty()
+
   <header>
     <h1>"The Mirror You " <em>"Implied"</em></h1>
     <IconButton
@@ -27,9 +30,14 @@ pub view TopBar() {
         <MenuItem on.click={studio.open_example(example)}>{example.label}</MenuItem>
       }
     </Menu>
-    <button disabled={studio.current.strokes.is_empty()} on.click={studio.start_sheet()}>
-      <Icon name={icons.file_plus}/>"New sheet"
+    <button class="ghost" disabled={@is_blank} on.click={studio.start_sheet()}>
+      <Icon name={icons.file_plus} class="wide-only"/>"New sheet"
     </button>
+    <Menu class="save" disabled={@is_blank}>
+      view label() { <Icon name={icons.download} class="wide-only"/>"Save" }
+      <MenuItem on.click={saving.save_png()}>"PNG, for sharing"</MenuItem>
+      <MenuItem on.click={saving.save_svg()}>"SVG, for editing"</MenuItem>
+    </Menu>
   </header>
 }
 

@@ -22,18 +22,33 @@ fn Alignment.source(self, i: Int, size: Int) -> Int {
 pub fn best_alignment(points: [Point], guide: [Point], is_ring: Bool) -> Alignment {
   require points.size == guide.size
 
-  // The sum of the squared distances is least where the sum of the dot products is greatest.
+  // A ring is tried at ten shifts in each direction, and then at those around the best of them.
+  size = points.size
+  stride = if is_ring { max(size / 10, 1) } else { size }
   var best = Alignment {}, most = -F64.infinity()
-  for alignment in alignments(points.size, is_ring) {
-    var agreement = 0.0
-    for i, mark in guide {
-      agreement += mark.dot(points[alignment.source(i, points.size)])
+  for shift in 0..size by stride {
+    for is_reversed in [false, true] {
+      score = agreement(points, guide, Alignment { shift, is_reversed })
+      if score > most { (best, most) = (Alignment { shift, is_reversed }, score) }
     }
+  }
 
-    if agreement > most { (best, most) = (alignment, agreement) }
+  if not is_ring { return best }
+  rough = copy best
+  for nudge in 1 - stride..stride {
+    nearby = Alignment { ..rough, shift: (rough.shift + nudge).floor_mod(size) }
+    score = agreement(points, guide, nearby)
+    if score > most { (best, most) = (nearby, score) }
   }
 
   best
+}
+
+// The sum of the squared distances is least where this sum of dot products is greatest.
+fn agreement(points: [Point], guide: [Point], alignment: Alignment) -> F64 {
+  var total = 0.0
+  for i, mark in guide { total += mark.dot(points[alignment.source(i, points.size)]) }
+  total
 }
 
 pub fn align(points: [Point], guide: [Point], is_ring: Bool) -> List<Point> {

@@ -70,5 +70,7 @@ pub fn Drawing.erase(edit self, ids: [StrokeId]) {
 // Returns the strokes that come within `reach` of an eraser that's swept from `start` to `end`.
 pub fn swept(strokes: [Stroke], start: Point, end: Point, reach: F64) -> List<StrokeId> {
   stops = resample([start, end], (distance(start, end) / reach).to_int_clamped(0, 200) + 2)
-  strokes.filter(stroke => stops.any(stop => distance_to(stroke.points, stop) <= reach)).map(stroke => stroke.id)
+  strokes
+    .filter(stroke => stops.any(stop => distance_to(stroke.points, stop) <= reach))
+    .map(stroke => stroke.id)
 }

@@ -44,7 +44,11 @@ pub fn gather_alone(pool: Pool, symmetry: Symmetry, stroke: Int) -> Family? {
 
 // Returns the best partner for each motion, using no stroke twice.
 fn find_partners(pool: Pool, symmetry: Symmetry, first: Int, used: [Int]) -> List<Member> {
-  lookalikes = pool.lookalikes_of(first).filter(other => not used.has(other))
+  lookalikes = pool.lookalikes_of(first).filter(other => {
+    pool.outlines[first].is_level_with(pool.outlines[other], symmetry.center)
+      and not used.has(other)
+  })
+
   var offers = List<(F64, Member)>()
   for motion in symmetry.kind.motions()[1..] {
     transform = symmetry.transform(motion)

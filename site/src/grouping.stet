@@ -1,6 +1,6 @@
 // Which strokes are in which symmetry group, and where the slider puts them. The search only
 // proposes groups, and the page's rules are kept here, whatever it proposes.
-import ./curve { Point }
+
 import ./drawing { Points, Stroke, StrokeId }
 import ./symmetry { Kind, Symmetry }
 

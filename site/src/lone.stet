@@ -10,7 +10,7 @@ import ./pool { Pool }
 import ./symmetry { Order, Symmetry, kaleidoscope, turn }
 
 const smallest_size = 30.0
-const worst_mismatch = 0.7
+const worst_mismatch = 0.55
 
 // Returns the symmetries that a stroke has by itself, with the best first.
 pub fn guesses_alone(pool: Pool, stroke: Int) -> List<Guess> {
@@ -49,7 +49,10 @@ fn judge(pool: Pool, symmetry: Symmetry, stroke: Int) -> Guess? {
 // Nearly any oval, leaf or petal could be folded in half, so only a ring with a dent or a loop in
 // it is worth asking about. Its bends add up to more than the one full turn of those.
 fn is_figure(outline: Outline) -> Bool {
-  outline.is_ring and outline.size >= smallest_size and total_bend(outline.samples) > 1.35 * tau
+  outline.is_ring
+    and not outline.is_plain
+    and outline.size >= smallest_size
+    and total_bend(outline.samples) > 1.35 * tau
 }
 
 fn total_bend(ring: [Point]) -> F64 {

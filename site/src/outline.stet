@@ -60,6 +60,15 @@ pub fn Outline.gap(self, other: Outline) -> F64 {
   (@low - other.high).max(other.low - @high).max(point(0.0, 0.0)).length()
 }
 
+// Whether the two are open lines that run in clearly different directions.
+pub fn Outline.splays_from(self, other: Outline) -> Bool {
+  not @is_ring and not other.is_ring and @heading().cross(other.heading()).abs() > 0.35
+}
+
+fn Outline.heading(self) -> Point {
+  (@open_samples[sample_count - 1] - @open_samples[0]).normalize_or_zero()
+}
+
 // A quick test that rules out most pairs, wherever they are and however they're turned.
 pub fn Outline.resembles(self, other: Outline) -> Bool {
   are_within(@size + tremor, other.size + tremor, 1.6)
@@ -79,10 +88,8 @@ pub fn Outline.samples_beside(self, other: Outline) -> ([Point], [Point], Bool) 
 pub fn Outline.mismatch(self, other: Outline, transform: Transform, limit: F64 = 1.0) -> F64 {
   size = (@size + other.size) / 2.0 + tremor
 
-  // It's harder to place a copy well when it's far from what it copies.
   landing = transform.move(@middle)
-  misplaced =
-    distance(landing, other.middle) / (tremor + 0.5 * size + 0.15 * distance(@middle, landing))
+  misplaced = distance(landing, other.middle) / leeway(size, distance(@middle, landing))
   if misplaced >= limit { return misplaced }
 
   (ours, theirs, is_ring) = @samples_beside(other)
@@ -90,4 +97,15 @@ pub fn Outline.mismatch(self, other: Outline, transform: Transform, limit: F64 =
   var squares = 0.0
   for i, p in align(theirs, moved, is_ring) { squares += (p - moved[i]).length_squared() }
   misplaced.hypot((squares / F64(sample_count)).sqrt() / (shape_tolerance * size))
+}
+
+// How far from its place a copy may land. It's harder to place one that's far from what it copies.
+fn leeway(size: F64, journey: F64) -> F64 {
+  tremor + 0.5 * size + min(0.15 * journey, 16.0 + 0.6 * size)
+}
+
+// Every motion keeps a stroke's distance from the center, which rules out most partners at once.
+pub fn Outline.is_level_with(self, other: Outline, center: Point) -> Bool {
+  (ours, theirs) = (distance(@middle, center), distance(other.middle, center))
+  (ours - theirs).abs() < leeway((@size + other.size) / 2.0 + tremor, 2.0 * ours)
 }

@@ -33,6 +33,13 @@ pub fn Pool.lookalikes_of(self, stroke: Int) -> List<Int> {
   @lookalikes[stroke].filter(other => @is_free(other))
 }
 
+// Returns the lookalikes that are close enough to be part of the same object, with the nearest
+// first.
+pub fn Pool.neighbors_like(self, stroke: Int) -> List<Int> {
+  ours = @outlines[stroke]
+  @lookalikes[stroke].filter(other => ours.gap(@outlines[other]) <= ours.extent() + 40.0)
+}
+
 pub fn Pool.take_out(edit self, strokes: [Int]) {
   for stroke in strokes { @is_taken[stroke] = true }
 }

@@ -2,11 +2,14 @@
 import ./fitting { mirror_between, tilt_through, turn_between }
 import ./guess { Guess, grow }
 import ./pool { Pool }
-import ./symmetry { Kind, Order, Symmetry, highest_order, kaleidoscope, mirror, turn }
+import ./symmetry { Kind, Motion, Order, Symmetry, highest_order, kaleidoscope, mirror, turn }
 
 // A stroke is tried against only its nearest lookalikes, which keeps a crowded sheet quick.
 const mirror_tries = 8
 const turn_tries = 4
+
+// A turn is followed up only if the two strokes that suggest it have at most this mismatch.
+const worst_start = 0.7
 
 pub fn propose(pool: Pool) -> List<Guess> {
   var guesses = List<Guess>()
@@ -14,6 +17,7 @@ pub fn propose(pool: Pool) -> List<Guess> {
     ours = pool.outlines[stroke]
     for rank, other in pool.lookalikes_of(stroke) {
       theirs = pool.outlines[other]
+      if ours.gap(theirs) > 2.0 * ours.extent() + 150.0 { break }
       if rank < mirror_tries and not is_known(guesses, mirror, stroke, other) {
         if grow(pool, mirror_between(ours, theirs), stroke) is some(guess) { guesses.push(guess) }
       }
@@ -29,7 +33,9 @@ fn propose_turns(edit guesses: List<Guess>, pool: Pool, stroke: Int, other: Int)
   for count in 2..=highest_order {
     order: Order = count
     if is_known(guesses, turn(order), stroke, other) { continue }
-    rough = turn_between(pool.outlines[stroke], pool.outlines[other], order)
+    (ours, theirs) = (pool.outlines[stroke], pool.outlines[other])
+    rough = turn_between(ours, theirs, order)
+    if ours.mismatch(theirs, rough.transform(Motion { steps: 1 })) > worst_start { continue }
     guess = grow(pool, rough, stroke) else continue
     if with_mirrors(pool, guess) is some(richer) { guesses.push(richer) }
     guesses.push(guess)

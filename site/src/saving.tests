@@ -1,5 +1,4 @@
 import test_tabs { BrowserTab, becomes_true }
-import ./curve { point }
 import ./visitor { draw, open_blank_sheet, open_garden, open_wings, paths, settle }
 
 with test_tabs

@@ -21,7 +21,7 @@ pub fn search(strokes: [Stroke], wishes: [Wish] = []) -> List<Finding> {
     wished = guesses.find_where(
       guess => choice_for(placed, guess.strokes) == some(:rival(guess.symmetry.kind))
     )
-    if wished is none and is_several_objects(guesses[0], guesses[1..]) {
+    if wished is none and is_several_objects(guesses[0], guesses) {
       _ = guesses.remove(0)
       continue
     }
@@ -39,23 +39,29 @@ pub fn search(strokes: [Stroke], wishes: [Wish] = []) -> List<Finding> {
 fn find_alone(pool: Pool, wishes: [PlacedWish], stroke: Int) -> Finding? {
   guesses = guesses_alone(pool, stroke)
   choice = choice_about_only(wishes, stroke) else Choice.as_drawn
-  best =
-    try (guesses.first_where(guess => choice == :rival(guess.symmetry.kind)) else guesses.first())
+  best = try guesses.get(guesses.find_where(guess => choice == :rival(guess.symmetry.kind)) else 0)
   Finding { guess: copy best, kinds: kinds_for(best, guesses), is_resting: choice == :as_drawn }
 }
 
-// A large figure's guess may take in a few of its neighbor's strokes, as poor partners. If the
-// first guess has done that, this finds the neighbor's own guess, which should be settled before
-// it.
+// A large figure's guess may take in a few of its neighbor's strokes, as poor partners or as their
+// own. If the first guess has done that, this finds the neighbor's own guess, which should be
+// settled before it.
 fn robbed_neighbor(guesses: [Guess]) -> Int? {
   first = guesses[0]
-  core = first.families.filter(family => family.mismatch < 0.6).flat_map(family => family.strokes())
+  core = first.families
+    .filter(family => family.members.size >= 2 and family.mismatch < 0.6)
+    .flat_map(family => family.strokes())
   if core.is_empty() { return none }
 
   var spoken_for = List<Int>()
   for i, other in guesses {
     if other.score < 1.2 or other.share_in(core) > 0.0 { continue }
-    if other.share_in(first.strokes) > 0.0 and other.share_in(spoken_for) == 0.0 { return i }
+    if other.share_in(first.strokes) > 0.0
+        and other.share_in(spoken_for) == 0.0
+        and not is_several_objects(other, guesses) {
+      return i
+    }
+
     spoken_for += other.strokes
   }
 
@@ -65,14 +71,18 @@ fn robbed_neighbor(guesses: [Guess]) -> Int? {
 // Two butterflies side by side mirror each other, but each one's own mirror explains nearly as
 // much.
 fn is_several_objects(whole: Guess, others: [Guess]) -> Bool {
-  if whole.symmetry.kind.order > 2 { return false }
+  // One arm of a snowflake isn't an object, so a turn's parts have to be much smaller than it is.
+  largest_part = if whole.symmetry.kind.order > 2 { 0.2 } else { 0.7 }
   var covered = List<Int>(), parts = 0, score = 0.0
-  for part in others {
-    is_part = part.share_in(whole.strokes) >= 0.6 and whole.share_in(part.strokes) <= 0.7
+  for part in others.sorted_by(
+    guess => (-guess.score / F64(guess.strokes.size).pow(0.7)).ordered_bits()
+  ) {
+    inside = part.share_in(whole.strokes)
+    is_part = inside >= 0.3 and whole.share_in(part.strokes) <= largest_part
     if not is_part or part.share_in(covered) > 0.0 { continue }
     covered += part.strokes
     parts += 1
-    score += part.score
+    score += inside * part.score
   }
 
   parts >= 2 and score >= 0.7 * whole.score

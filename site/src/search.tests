@@ -85,3 +85,67 @@ test "of 300 random scribbles, only a few pair up by chance" {
 }
 
 expect search([]).is_empty()
+
+fn stick_figure(edit hand: Hand, pose: Pose) {
+  hand.draw(pose, Style {}, doodles.oval(0.0, -130.0, 40.0, 40.0))
+  hand.draw(pose, Style {}, [(0, -90), (0, -20), (0, 60)])
+  hand.draw_both(pose, Style {}, [(0, -55), (45, -35), (90, -15)])
+  hand.draw_both(pose, Style {}, [(0, 60), (30, 120), (60, 180)])
+}
+
+fn sun(edit hand: Hand, pose: Pose) {
+  hand.draw(pose, Style {}, doodles.oval(0.0, 0.0, 70.0, 70.0))
+  for ray in 0..6 {
+    hand.draw(Pose { ..pose, degrees: F64(ray) * 45.0 }, Style {}, [(0, -90), (0, -130), (0, -170)])
+  }
+}
+
+test "a figure can be made of nothing but plain lines and circles" {
+  expect times_read_as(["Mirror"], (edit hand, pose) => stick_figure(edit hand, pose)) == 10
+  expect times_read_as(["8-fold kaleidoscope"], (edit hand, pose) => sun(edit hand, pose)) == 10
+}
+
+test "hatching is left alone" {
+  hatching = sketch(
+    1,
+    1.0,
+    hand => for i in 0..60 {
+      pose = Pose { x: 100.0 + F64(i % 20) * 22.0, y: 200.0 + F64(i / 20) * 90.0 }
+      hand.draw(pose, Style {}, [(0, 0), (10, 40), (20, 80)])
+    },
+  )
+  expect summary(hatching).is_empty()
+}
+
+test "nine in ten of a spray of bubbles are left alone" {
+  var dice = random.new(1)
+  bubbles = sketch(
+    1,
+    1.0,
+    hand => for _ in 0..120 {
+      pose = Pose { x: dice.float() * 1200.0, y: dice.float() * 800.0 }
+      hand.draw(pose, Style {}, doodles.oval(0.0, 0.0, 30.0, 30.0))
+    },
+  )
+  expect search(bubbles).sum(finding => finding.guess.strokes.size) <= 12
+}
+
+test "in a meadow of twelve flowers and butterflies, each is a group of its own" {
+  meadow = sketch(
+    1,
+    1.0,
+    hand => for i in 0..12 {
+      (x, y) = (150.0 + F64(i % 4) * 270.0, 140.0 + F64(i / 4) * 260.0)
+      pose = Pose { x, y, scale: 0.55, degrees: F64(i * 37) }
+      if i % 2 == 0 {
+        doodles.flower(edit hand, pose, 6, 5)
+      } else {
+        doodles.butterfly(edit hand, pose)
+      }
+    },
+  )
+
+  // Each flower and the butterfly after it take 6 and 10 strokes.
+  objects = search(meadow).map(it => Set.of(it.guess.strokes.map(i => (i / 16, i % 16 < 6))))
+  expect objects.size == 12 and objects.all(owners => owners.size == 1)
+}

@@ -39,7 +39,11 @@ pub view Sheet() {
       }
       <g class="picture">
         for stroke in tidying.picture {
-          <Line look={stroke.style} points={stroke.points} opacity={if pen.crossed_out.has(stroke.id) { 0.15 } else { 1.0 }}/>
+          <Line
+            look={stroke.style}
+            points={stroke.points}
+            opacity={if pen.crossed_out.has(stroke.id) { 0.15 } else { 1.0 }}
+          />
         }
       </g>
       for i, ghost in tidying.ghosts key i {

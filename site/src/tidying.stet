@@ -35,7 +35,10 @@ task look_for_symmetry {
   restart on studio.current, studio.wishes
 
   (drawing, wishes) = (copy studio.current, copy studio.wishes)
-  @latest = await worker.run(() => interpret(drawing, wishes: wishes))
+  found = await worker.run(() => interpret(drawing, wishes: wishes))
+
+  // If the worker's script couldn't be loaded, the page does the work itself.
+  @latest = found else interpret(drawing, wishes: wishes)
 }
 
 pub fn set_ease(chosen: Ease) {

@@ -1,0 +1,109 @@
+// Weighs how strongly some families bear out a symmetry.
+import ./curve { distance }
+import ./family { Family }
+import ./pool { Pool }
+import ./symmetry { Kind, Symmetry, mirror }
+
+// One fair pair of copies is enough to reach this.
+const least_score = 0.42
+
+// Returns a score that grows with the number of good copies, or none if they aren't convincing.
+// The first family is the one that suggested the symmetry.
+pub fn weigh(pool: Pool, symmetry: Symmetry, families: [Family]) -> F64? {
+  kind = symmetry.kind
+  if not can_anchor(pool, kind, families[0]) { return none }
+  if families.size == 1 and is_chance_pair(pool, families[0]) { return none }
+
+  strokes = families.flat_map(family => family.strokes())
+  var score = families.sum(family => support(kind, family) * rarity(pool, family, strokes))
+  score *= likelihood(kind)
+  if kind.order > 2 and has_odd_stroke_at_center(pool, symmetry, strokes) { score *= 0.55 }
+
+  // A turn that's thinly supported over many strokes has only swept up chance matches.
+  needed = least_score + (if kind.order > 2 { 0.18 * F64(max(strokes.size - 5, 0)) } else { 0.0 })
+  if score >= needed { score } else { none }
+}
+
+// Whether a family is enough to suggest a symmetry, and to look for more of it around them.
+pub fn can_anchor(pool: Pool, kind: Kind, family: Family) -> Bool {
+  if not is_promising(kind, family) or family.mismatch > 0.8 { return false }
+  not is_crowded(pool, kind, family) or (family.members.size >= 5 and family.mismatch < 0.45)
+}
+
+// In hatching or a spray of bubbles, nearly every stroke has some partner, so only a close one
+// counts.
+pub fn is_lost_in_crowd(pool: Pool, kind: Kind, family: Family) -> Bool {
+  is_crowded(pool, kind, family) and (family.mismatch > 0.6 or is_sparse(kind, family))
+}
+
+// Whether the family's strokes are plain ones, among several others like them.
+fn is_crowded(pool: Pool, kind: Kind, family: Family) -> Bool {
+  first = pool.outlines[family.members[0].stroke]
+  if not first.is_plain { return false }
+
+  // Lines that splay apart, like a stick figure's legs or a fir's branches, aren't hatching.
+  if kind == mirror and family.strokes().any(other => first.splays_from(pool.outlines[other])) {
+    return false
+  }
+
+  others = family.strokes()
+    .sum(stroke => pool.neighbors_like(stroke).count(other => not family.has(other)))
+  others >= 2 * family.members.size
+}
+
+// Any two copies are some turn apart, so it takes three to suggest a center.
+fn is_promising(kind: Kind, family: Family) -> Bool {
+  family.members.size >= (if kind.order <= 2 { 2 } else { max(3, kind.order.ceil_div(3)) })
+}
+
+// A sparse family has only a couple of a turn's many places.
+pub fn is_sparse(kind: Kind, family: Family) -> Bool {
+  family.fullness(kind) <= 0.4 and not is_promising(kind, family)
+}
+
+// With nothing else to tie them together, two strokes that are plain or far apart are two things.
+fn is_chance_pair(pool: Pool, family: Family) -> Bool {
+  [a, b] = family.strokes() else return false
+  (ours, theirs) = (pool.outlines[a], pool.outlines[b])
+  ours.is_plain or theirs.is_plain or ours.gap(theirs) > ours.extent()
+}
+
+// Each copy after the first counts, and so does a stroke's likeness to itself, though for less.
+// They count for less again if they're poor, or if many of their partners are missing.
+fn support(kind: Kind, family: Family) -> F64 {
+  // A butterfly's two feelers speak against a five-petaled flower, which would need ten.
+  if is_sparse(kind, family) { return -0.4 }
+
+  size = F64(family.members.size)
+  copies = size - 1.0 + (if family.own_motions.is_empty() { 0.0 } else { max(0.2 * size, 0.4) })
+  copies * family.fullness(kind).sqrt() * (1.0 - family.mismatch.powi(2)).powi(2)
+}
+
+// Plain strokes match by chance, and all the more in a crowd of others like them, as in hatching.
+fn rarity(pool: Pool, family: Family, explained: [Int]) -> F64 {
+  first = family.members[0].stroke
+  if not pool.outlines[first].is_plain { return 1.0 }
+  crowd = pool.neighbors_like(first).count(other => not explained.has(other))
+  0.55 / (1.0 + F64(crowd))
+}
+
+// People seldom aim for some symmetries, so a near tie goes to the more usual one.
+fn likelihood(kind: Kind) -> F64 {
+  match kind.order {
+    1 => 1.0
+    2 => 0.75
+    4..=6 | 8 | 12 => 1.2
+    else => 1.1
+  }
+}
+
+// Four wings could be petals, but a body that lies across their center says that they aren't.
+fn has_odd_stroke_at_center(pool: Pool, symmetry: Symmetry, explained: [Int]) -> Bool {
+  pool.free_strokes().any(stroke => {
+    outline = pool.outlines[stroke]
+    is_circle = outline.is_ring and outline.is_plain
+    distance(outline.middle, symmetry.center) < 1.4 * outline.size
+      and not is_circle
+      and not explained.has(stroke)
+  })
+}

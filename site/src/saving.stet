@@ -55,7 +55,8 @@ fn paint(brush: OffscreenCanvasRenderingContext2D, paper: Paper, strokes: [Strok
   brush.line_cap = :round
   brush.line_join = :round
   for stroke in strokes {
-    path = Path2D(path_data(stroke.points))
+    // A canvas skips a line that has no length, which would lose a dot.
+    path = Path2D("{path_data(stroke.points)}h0.01")
     brush.fill_style = stroke.style.ink.color
     brush.stroke_style = stroke.style.ink.color
     brush.global_alpha = wash_opacity

@@ -1,5 +1,6 @@
 import test_tabs { BrowserTab, becomes_true }
-import ./visitor { draw, open_blank_sheet, open_garden, open_wings, paths, settle }
+import ./curve { point }
+import ./visitor { draw, open_blank_sheet, open_garden, open_wings, paths }
 
 with test_tabs
 
@@ -30,6 +31,13 @@ test "the PNG is twice the paper's size, and follows the slider" {
   expect save(tab, "PNG, for sharing") != as_drawn
   tab.type("Evenness", "0")
   expect save(tab, "PNG, for sharing") == as_drawn
+}
+
+test "a dot shows in the PNG" {
+  tab = open_wings()
+  without_dot = save(tab, "PNG, for sharing")
+  draw(tab, [point(100.0, 100.0)])
+  expect save(tab, "PNG, for sharing") != without_dot
 }
 
 test "an empty sheet can't be saved" { expect open_blank_sheet().is_disabled("Save") }

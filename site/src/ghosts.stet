@@ -15,6 +15,8 @@ data Model { source: Stroke, points: Points, group: Int }
 // fills more room, since it may be a poor try at the very partner that seems to be missing.
 data Occupant { outline: Outline, room: F64 }
 
+pub const handle_radius = 12.0
+
 const partner_room = 0.8
 const stranger_room = 1.7
 
@@ -37,13 +39,24 @@ pub fn find_ghosts(drawing: Drawing, grouping: Grouping) -> List<Ghost> {
         continue
       }
 
-      handle = if outline.is_ring { outline.middle } else { resample(points, 3)[1] }
+      handle = free_handle(points, outline, ghosts)
       ghosts.push(Ghost { source: model.source, points, group: model.group, handle })
       occupants.push(Occupant { outline, room: partner_room })
     }
   }
 
   ghosts
+}
+
+// A plus sign goes inside a ring or halfway along a line, unless another is already there.
+fn free_handle(points: Points, outline: Outline, others: [Ghost]) -> Point {
+  along = resample(points, 9)
+  places = [if outline.is_ring { outline.middle } else { along[4] }, along[2], along[6], along[0]]
+  places[
+    places.find_where(
+      place => others.all(other => distance(other.handle, place) >= 2.2 * handle_radius)
+    ) else 0
+  ]
 }
 
 fn Occupant.is_under(self, ghost: Outline, symmetry: Symmetry) -> Bool {
@@ -123,16 +136,18 @@ pub fn Ghost.accept(self, edit drawing: Drawing) {
   if @is_wanted_by(drawing) { drawing.add(@source.style, @points) }
 }
 
-// Returns the ghost that a tap here is meant for: the nearest whose line or plus sign is within
-// `reach`, or else one that's a ring around the place.
+// Returns the ghost that a tap here is meant for. That's the nearest whose plus sign is within
+// `reach`, or else the nearest whose line is, or else one that's a ring around the place.
 pub fn ghost_at(ghosts: [Ghost], place: Point, reach: F64) -> Ghost? {
-  if ghosts.min_by(ghost => ghost.distance_from(place).ordered_bits()) is some(nearest) {
-    if nearest.distance_from(place) <= reach { return copy nearest }
-  }
-
-  copy ghosts.first_where(ghost => encloses(ghost.points, place) and Outline(ghost.points).is_ring)
+  index = nearest(ghosts.map(ghost => distance(ghost.handle, place)), reach)
+    else nearest(ghosts.map(ghost => distance_to(ghost.points, place)), reach)
+    else try ghosts.find_where(
+      ghost => encloses(ghost.points, place) and Outline(ghost.points).is_ring
+    )
+  copy ghosts[index]
 }
 
-fn Ghost.distance_from(self, place: Point) -> F64 {
-  min(distance_to(@points, place), distance(@handle, place))
+fn nearest(distances: [F64], reach: F64) -> Int? {
+  least = try distances.min()
+  if least <= reach { distances.find(least) } else { none }
 }

@@ -67,3 +67,13 @@ test "a ghost that's accepted twice is added once, and an orphan not at all" {
   for ghost in [petal, petal, spot] { ghost.accept(edit drawing) }
   expect drawing.strokes.size == 18 and drawing.strokes[17].points == petal.points
 }
+
+test "where ghosts cross, each has a plus sign of its own, and a tap on it picks that ghost" {
+  ghosts = interpret(Example.weather.draw(:wide)).ghosts
+  for ghost in ghosts {
+    expect ghosts.count(other => distance(other.handle, ghost.handle) < 24.0) == 1
+    expect ghost_at(ghosts, ghost.handle + point(3.0, 3.0), 14.0) == ghost
+  }
+
+  expect ghost_at(ghosts, point(10.0, 10.0), 14.0) is none
+}

@@ -1,7 +1,7 @@
 // The paper and all that's drawn on it.
 import ./curve { Point, path_data, point }
 import ./drawing { Style, line_width, wash_opacity }
-import ./ghosts { Ghost }
+import ./ghosts { Ghost, handle_radius }
 import ./grouping { Group }
 import ./guides { guide_for }
 import ./pen
@@ -87,7 +87,7 @@ view GhostStroke(ghost: Ghost) {
   >
     <g class="outline"><Line look={ghost.source.style} points={ghost.points}/></g>
     <g class="plus" transform="translate({ghost.handle.x} {ghost.handle.y})">
-      <circle r="12"/>
+      <circle r={handle_radius}/>
       <path d="M-5.5 0H5.5M0 -5.5V5.5"/>
     </g>
   </g>

@@ -1,11 +1,21 @@
 import widgets/shortcuts { Command }
 import widgets/toasts
 import widgets/tooltips
+import ./ghosts
 import ./guesses { Guesses }
+import ./pen
 import ./sheet { Sheet }
 import ./slider { Slider }
 import ./studio
 import ./toolbars { Tools, TopBar }
+
+// A ghost becomes a stroke only by a tap on the sheet, or by the button on its guess's card. These
+// cover every handler and task, including any that's added later.
+claim before studio.accept(_) { pen.Gesture.is_tap returned true }
+claim never uses ghosts.Ghost.accept except [studio.accept, studio.accept_all]
+claim never uses studio.accept_all except [guesses.Card]
+claim never uses studio.add_stroke except [pen.lift]
+claim never uses pen.lift except [sheet.Sheet]
 
 type Shortcut = undo | redo
 

@@ -79,7 +79,7 @@ view Card(group: Group, index: Int, ghosts: [Ghost]) {
       </button>
     </div>
     if not ghosts.is_empty() {
-      <button class="complete" on.click={studio.accept(ghosts)}>
+      <button class="complete" on.click={studio.accept_all(ghosts)}>
         <Icon name={icons.plus}/>"Add {ghosts.size.with_noun("missing stroke", "missing strokes")}"
       </button>
     }

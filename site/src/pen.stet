@@ -21,9 +21,9 @@ type Job = inking(style: Style, ghost: Ghost?) | erasing(crossed: List<StrokeId>
 
 // This lasts from when a pointer goes down until it's lifted. `pixel` is a screen pixel's size on
 // the paper.
-data Gesture { pointer: Int, job: Job, trail: Points, pixel: F64 }
+pub type Gesture { pointer: Int, job: Job, trail: Points, pixel: F64 }
 
-fn Gesture.is_tap(self) -> Bool { farthest(@trail, @trail[0]) <= tap_wobble * @pixel }
+pub fn Gesture.is_tap(self) -> Bool { farthest(@trail, @trail[0]) <= tap_wobble * @pixel }
 
 pub var tool = Tool.line
 pub var ink = Ink.night
@@ -88,7 +88,7 @@ pub fn lift(event: PointerEvent) {
   match finished.job {
     :erasing(crossed) => studio.erase(crossed)
     :inking(_, some(ghost)) if finished.is_tap() => {
-      studio.accept([ghost])
+      studio.accept(ghost)
       await_second_tap()
     }
     :inking(_, _) if await_second_tap.running and finished.is_tap() => return

@@ -33,7 +33,9 @@ pub fn add_stroke(style: Style, points: Points) { change(work => work.drawing.ad
 
 pub fn erase(ids: [StrokeId]) { change(work => work.drawing.erase(ids)) }
 
-pub fn accept(ghosts: [Ghost]) {
+pub fn accept(ghost: Ghost) { change(work => ghost.accept(edit work.drawing)) }
+
+pub fn accept_all(ghosts: [Ghost]) {
   change(work => for ghost in ghosts { ghost.accept(edit work.drawing) })
 }
 

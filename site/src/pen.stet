@@ -73,7 +73,7 @@ pub fn drag(event: PointerEvent) {
 
     // The eraser goes by where the strokes are shown, which the slider may have changed.
     if edit held.job is :erasing(crossed) {
-      under = swept(tidying.picture, last, place, eraser_reach * held.pixel)
+      under = swept(tidying.picture_on_sheet, last, place, eraser_reach * held.pixel)
       crossed += under.filter(id => not crossed.has(id))
     }
   }
@@ -118,7 +118,7 @@ fn end_gesture(event: PointerEvent) -> Gesture? {
 }
 
 fn ghost_under(event: PointerEvent) -> Ghost? {
-  ghost_at(tidying.ghosts, place_of(event), tap_reach * pixel_of(event))
+  ghost_at(tidying.ghosts_on_sheet, place_of(event), tap_reach * pixel_of(event))
 }
 
 fn pixel_of(event: PointerEvent) -> F64 { studio.current.paper.width / max(event.width, 1.0) }

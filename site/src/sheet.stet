@@ -27,7 +27,7 @@ pub view Sheet() {
       on.pointercancel={pen.cancel(event)}
     >
       for i, group in tidying.grouping.groups key i {
-        <Guides group={group} number={i + 1}/>
+        if tidying.shows_hints { <Guides group={group} number={i + 1}/> }
       }
       if tidying.spotlit is some(group) {
         for i, move in group.moves key i {
@@ -38,7 +38,7 @@ pub view Sheet() {
         }
       }
       <g class="picture">
-        for stroke in tidying.picture {
+        for stroke in tidying.picture_on_sheet {
           <Line
             look={stroke.style}
             points={stroke.points}
@@ -46,7 +46,7 @@ pub view Sheet() {
           />
         }
       </g>
-      for i, ghost in tidying.ghosts key i {
+      for i, ghost in tidying.ghosts_on_sheet key i {
         <GhostStroke ghost={ghost}/>
       }
       <g class="wet">

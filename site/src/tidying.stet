@@ -1,26 +1,42 @@
 // What the page has made of the drawing, and how far the slider has eased it.
 import worker
+import ./drawing { StrokeId }
+import ./ghosts { Ghost }
 import ./grouping { Ease }
 import ./reading { Reading, interpret }
 import ./studio
 
 const glide_ms = 700.0
+const arrival_ms = 450.0
 
 pub var ease: Ease = 0
+pub var shows_hints = true
 
 // This is none until the first search ends, and is a moment behind the drawing after each change.
 var latest: Reading? = none
 
+// Strokes that have just found a partner glide to where the slider has the others.
+var newcomers: List<StrokeId> = []
+var arrival = 1.0
+
 // The position of the group whose card is being pointed at.
 var spotlit_index: Int? = none
 
+live reading = @latest else Reading {}
+
 pub live is_looking = @latest is none
-pub live grouping = (@latest else Reading {}).grouping
-
-pub live ghosts =
-  (@latest else Reading {}).ghosts.filter(ghost => ghost.is_wanted_by(studio.current))
-
+pub live grouping = @reading.grouping
+pub live ghosts = @reading.ghosts.filter(ghost => ghost.is_wanted_by(studio.current))
 pub live picture = @grouping.picture(studio.current.strokes, @ease)
+
+// A ghost that's hidden can't be tapped.
+pub live ghosts_on_sheet: List<Ghost> = if @shows_hints { copy @ghosts } else { [] }
+
+// This is the picture, except during the moment that newcomers take to arrive.
+pub live picture_on_sheet = studio.current.strokes.map(stroke => {
+  share = if @newcomers.has(stroke.id) { @arrival } else { 1.0 }
+  @grouping.show(stroke, (F64(@ease) * share).to_int_clamped(0, 100))
+})
 
 pub live spotlit = if @spotlit_index is some(index) {
   copy @grouping.groups.get(index)
@@ -29,6 +45,7 @@ pub live spotlit = if @spotlit_index is some(index) {
 }
 
 pub fn spotlight(index: Int?) { @spotlit_index = index }
+pub fn toggle_hints() { @shows_hints = not @shows_hints }
 
 // The search runs in a worker, so that a crowded sheet never holds up the pen.
 task look_for_symmetry {
@@ -36,9 +53,20 @@ task look_for_symmetry {
 
   (drawing, wishes) = (copy studio.current, copy studio.wishes)
   found = await worker.run(() => interpret(drawing, wishes: wishes))
+  settled = @grouping.groups.filter(group => not group.is_resting).flat_map(group => group.ids())
 
   // If the worker's script couldn't be loaded, the page does the work itself.
   @latest = found else interpret(drawing, wishes: wishes)
+  if @ease > 0 {
+    welcome(drawing.strokes.map(stroke => stroke.id).filter(id => not settled.has(id)))
+  }
+}
+
+action welcome(ids: List<StrokeId>) {
+  restart if running
+
+  (@newcomers, @arrival) = (ids, 0.0)
+  await animate(arrival_ms, share => @arrival = share)
 }
 
 pub fn set_ease(chosen: Ease) {
@@ -49,15 +77,23 @@ pub fn set_ease(chosen: Ease) {
 pub action glide_to(goal: Ease) {
   restart if running
 
+  from = @ease
+  await animate(
+    glide_ms,
+    share => @ease = (F64(from) + F64(goal - from) * share).to_int_clamped(0, 100),
+  )
+}
+
+// Calls `step` on each frame with a share that rises smoothly, and last of all with exactly 1.
+fn animate(duration_ms: F64, step: fn(F64)) {
   if not Window.matches_media("(prefers-reduced-motion: reduce)") {
-    (from, started) = (@ease, await Window.next_frame())
+    started = await Window.next_frame()
     loop {
-      share = (await Window.next_frame() - started) / glide_ms
-      if share >= 1.0 { break }
-      smooth = share * share * (3.0 - 2.0 * share)
-      @ease = (F64(from) + F64(goal - from) * smooth).to_int_clamped(0, 100)
+      time = (await Window.next_frame() - started) / duration_ms
+      if time >= 1.0 { break }
+      step(time * time * (3.0 - 2.0 * time))
     }
   }
 
-  @ease = goal
+  step(1.0)
 }

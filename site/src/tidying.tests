@@ -1,6 +1,9 @@
 import test_tabs { css, wait }
 import ./curve { point }
-import ./visitor { draw, number_in, open_garden, open_wings, paths, points_of, settle }
+import ./visitor {
+  draw, large_wing, number_in, open_blank_sheet, small_wing, open_garden, open_wings, paths,
+  points_of, settle,
+}
 
 with test_tabs
 
@@ -68,4 +71,27 @@ test "the garden has a mirror line for the butterfly, and six and a center for t
   expect tab.texts(css(".guide text")) == ["1", "2"] and tab.count(css(".guide line")) == 7
   expect number_in(tab, ".guide .center", "cx").is_near(920.0, 12.0)
   expect number_in(tab, ".guide .center", "cy").is_near(300.0, 12.0)
+}
+
+test "with the slider up, a new partner glides into place" {
+  tab = open_blank_sheet()
+  tab.type("Evenness", "100")
+  draw(tab, small_wing)
+  draw(tab, large_wing)
+  wait(250ms)
+  on_the_way = paths(tab)
+  settle()
+  expect on_the_way != wings_as_drawn and on_the_way != paths(tab)
+}
+
+test "hidden ghosts can't be tapped, and come back with the guides" {
+  tab = open_garden()
+  tab.click("Hide guides and ghosts")
+  expect tab.count(css(".guide, .ghostly")) == 0
+  draw(tab, [point(975.0, 395.0)])
+  expect paths(tab)[18..] == ["M975 395L975 395"]
+  tab.click("Undo")
+  tab.click("Show guides and ghosts")
+  settle()
+  expect tab.count(css(".guide")) == 2 and tab.count(css(".ghostly")) == 3
 }

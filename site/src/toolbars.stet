@@ -6,6 +6,7 @@ import ./examples { Example }
 import ./pen { Tool }
 import ./saving
 import ./studio
+import ./tidying
 
 pub view TopBar() {
   live is_blank = studio.current.strokes.is_empty()
@@ -23,6 +24,11 @@ pub view TopBar() {
       icon={icons.redo_2}
       disabled={not studio.can_redo}
       on.click={studio.redo()}
+    />
+    <IconButton
+      label={if tidying.shows_hints { "Hide guides and ghosts" } else { "Show guides and ghosts" }}
+      icon={if tidying.shows_hints { icons.eye } else { icons.eye_off }}
+      on.click={tidying.toggle_hints()}
     />
     <Menu class="ghost">
       view label() { "Examples" }

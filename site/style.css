@@ -10,7 +10,7 @@
   --resting-ink: #7d7668;
   --accent-ink: light-dark(var(--guide-ink), #a79cf5);
   --lift: 0 1px 2px rgb(40 30 20 / 0.14);
-  --desk: light-dark(#efeae1, #1b1a21);
+  --desk: light-dark(#efeae1, #0d0b09);
 }
 
 body { background: var(--desk) }

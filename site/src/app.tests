@@ -1,6 +1,6 @@
-import test_tabs { css, open_tab }
+import test_tabs { css, open_blank_tab, open_tab }
 import ./curve { Point, point }
-import ./visitor { draw, open_blank_sheet, paths, point_at }
+import ./visitor { draw, open_blank_sheet, open_garden, paths, point_at, settle }
 
 with test_tabs
 
@@ -67,4 +67,39 @@ test "a first visit opens on an example, and opening another can be undone" {
   expect paths(tab).size == 12
   tab.click("Undo")
   expect paths(tab) == garden
+}
+
+test "a phone gets tall paper, and the sheet and the slider are both in view" {
+  tab = open_blank_tab()
+  tab.resize(360, 740)
+  tab.visit("/")
+  settle()
+  expect tab.attribute(css(".sheet"), "viewBox") == "0 0 720 960"
+  expect not tab.overflows_horizontally(css("html"))
+  slider = tab.bounding_box("Evenness")
+  expect slider.y + slider.height <= 740.0 and slider.width >= 140.0
+}
+
+test "saved work that can't be read gives way to the example" {
+  tab = open_blank_tab()
+  no_points = `{"drawing":{"paper":"wide","strokes":[{"id":0,"style":{},"points":[]}],"next_id":1}}`
+  tab.store(:local, "work", each("nonsense", no_points))
+  tab.visit("/")
+  settle()
+  expect paths(tab).size == 18
+}
+
+test "drawing goes on when the browser's storage is full" {
+  tab = open_blank_sheet()
+  tab.set_storage_full(true)
+  draw(tab, tick)
+  draw(tab, [point(700.0, 300.0)])
+  expect paths(tab) == [tick_path, "M700 300L700 300"]
+}
+
+test "clicking about at random breaks nothing" {
+  set_time_limit(120s)
+  tab = open_garden()
+  tab.run_random_steps(60)
+  expect tab.is_visible("Best guesses")
 }

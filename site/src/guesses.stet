@@ -12,7 +12,7 @@ pub view Guesses() {
   live strokes = studio.current.strokes
   live left_alone = @strokes.count(stroke => not tidying.grouping.has(stroke.id))
 
-  <aside aria-label="Best guesses">
+  <aside aria-label="Best guesses" on.pointerleave={tidying.spotlight(none)}>
     <h2>"Best guesses"</h2>
     for index, group in tidying.grouping.groups key index {
       <Card
@@ -36,8 +36,11 @@ pub view Guesses() {
         "{@left_alone} strokes have no partner, and are left alone."
       }
     </p>
-    if not tidying.grouping.groups.is_empty() {
-      <p class="muted">"Slide to even the partners out, and tap a dotted ghost to add it."</p>
+    if tidying.grouping.groups.any(group => not group.is_resting) {
+      <p class="muted">
+        "Use the slider to even the partners out."
+        if not tidying.ghosts_on_sheet.is_empty() { " Tap a dotted ghost to add it." }
+      </p>
     }
   </aside>
 }

@@ -20,7 +20,7 @@ pub fn guide_for(group: Group) -> Guide {
     return Guide { lines: [(a, b)], center, circle: none, tag: if a.y < b.y { a } else { b } }
   }
 
-  radius = farthest(points, center) + overhang / 2.0
+  radius = farthest(points, center) + overhang
   lines = group.symmetry.mirror_angles()
     .map(angle => (center - direction(angle) * radius, center + direction(angle) * radius))
   Guide { lines, center, circle: radius, tag: center - point(0.0, radius) }

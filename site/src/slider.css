@@ -40,3 +40,9 @@ input::-moz-range-thumb {
   border-radius: 50%;
   background: white;
 }
+
+@media (max-width: 480px) {
+  .slider { gap: 0.4rem }
+  button { padding-inline: 0.55rem }
+  output { display: none }
+}

@@ -6,7 +6,9 @@ header {
   gap: 0.4rem;
 }
 
-h1 { margin: 0 auto 0 0; font-size: 1.55rem; font-weight: 500 }
+hgroup { flex: 1; display: flex; flex-wrap: wrap; align-items: baseline; gap: 0 1rem }
+hgroup p { margin: 0 }
+h1 { margin: 0; font-size: 1.55rem; font-weight: 500 }
 h1 em { color: var(--primary-text) }
 
 .save { background: var(--card); box-shadow: var(--lift) }
@@ -39,7 +41,11 @@ h1 em { color: var(--primary-text) }
 .swatch[aria-pressed="true"] { border-color: var(--foreground) }
 
 @media (max-width: 860px) {
-  h1 { flex-basis: 100%; font-size: 1.25rem }
+  header { justify-content: space-between; gap: 0.2rem 0 }
+  header > :global(button:not(.icon)) { padding-inline: 0.55rem }
+  hgroup { flex-basis: 100% }
+  hgroup p { display: none }
+  h1 { font-size: 1.25rem }
   .tools { flex-flow: row wrap; justify-content: space-between; gap: 0.2rem; padding: 0.25rem 0.4rem }
   .tools > div { flex-direction: row; gap: 0.1rem }
 }

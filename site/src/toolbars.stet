@@ -12,7 +12,10 @@ pub view TopBar() {
   live is_blank = studio.current.strokes.is_empty()
 
   <header>
-    <h1>"The Mirror You " <em>"Implied"</em></h1>
+    <hgroup>
+      <h1>"The Mirror You " <em>"Implied"</em></h1>
+      <p class="muted">"Draw freehand. The page finds the symmetry you were aiming for."</p>
+    </hgroup>
     <IconButton
       label="Undo"
       icon={icons.undo_2}

@@ -64,3 +64,16 @@ test "any strokes at all can be read, and they stay finite" (lines: List<List<(u
   picture = interpret(drawing).grouping.picture(drawing.strokes, 60)
   expect picture.all(stroke => stroke.points.all(p => p.is_finite()))
 }
+
+test "a tremor that both copies have is ironed out" {
+  var drawing = Drawing(:wide)
+  for side in [1.0, -1.0] {
+    shaky =
+      List.filled_by(41, i => point(600.0 + side * (20.0 + F64(i) * 5.0), 400.0 + F64(i % 2) * 2.0))
+    drawing.add(Style {}, shaky + [point(600.0 + side * 190.0, 520.0)])
+  }
+
+  evened = interpret(drawing).grouping.show(drawing.strokes[0], 100).points
+  level_part = evened.filter(p => 650.0 < p.x < 780.0)
+  expect level_part.size > 20 and level_part.all(p => p.y.is_near(401.0, 0.3))
+}

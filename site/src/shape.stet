@@ -1,7 +1,7 @@
 // Works out the shape that a family shares, and each member's way to it.
 import ./alignment { align, best_alignment }
 import ./curve { Point, distance, length, resample }
-import ./drawing { Points, Stroke }
+import ./drawing { Stroke }
 import ./family { Family }
 import ./grouping { Move }
 import ./ring { around, ring_of }
@@ -9,6 +9,7 @@ import ./symmetry { Motion, Symmetry }
 import ./warp { follow }
 
 const point_spacing = 3.5
+const steadying_passes = 5
 
 // Evenly spaced points, lying where the family's first stroke does.
 pub type Shape { points: List<Point>, is_ring: Bool }
@@ -19,11 +20,13 @@ pub fn shared_shape(strokes: [Stroke], symmetry: Symmetry, family: Family) -> Sh
   })
 
   longest = copies.map(points => length(points)).max() else panic("a family has members")
-  count = (longest / point_spacing).to_int_clamped(12, 300)
+  count = (longest / point_spacing).to_int_clamped(12, 600)
   rings = copies.filter_map(points => ring_of(points, count))
   is_ring = rings.size == copies.size and needs_closing(copies, rings, symmetry, family.own_motions)
   var shape =
     average(if is_ring { rings } else { copies.map(points => resample(points, count)) }, is_ring)
+
+  shape.points = steadied(shape.points, is_ring)
 
   // A shape that's its own partner is averaged with its images. Each round leaves it more even.
   for _ in 0..(if family.own_motions.is_empty() { 0 } else { 3 }) {
@@ -64,15 +67,33 @@ fn average(lines: [List<Point>], is_ring: Bool) -> Shape {
   Shape { points: if is_ring { around(mean, count) } else { resample(mean, count) }, is_ring }
 }
 
+// Irons out the tremor that averaging leaves, but not the corners or an open line's ends.
+fn steadied(points: [Point], is_ring: Bool) -> List<Point> {
+  size = points.size
+  is_fixed = List.filled_by(size, i => {
+    (before, after) = (points[(i - 3).floor_mod(size)], points[(i + 3) % size])
+    is_corner =
+      (points[i] - before).normalize_or_zero().dot((after - points[i]).normalize_or_zero()) < 0.5
+    is_corner or (not is_ring and (i == 0 or i == size - 1))
+  })
+
+  var line = points.list()
+  for _ in 0..steadying_passes {
+    line = List.filled_by(size, i => {
+      between = line[(i - 1).floor_mod(size)].mix(line[(i + 1) % size], 0.5)
+      line[i].mix(between, if is_fixed[i] { 0.0 } else { 0.5 })
+    })
+  }
+
+  line
+}
+
 // A ring is drawn back to its first point.
 fn drawn(points: [Point], is_ring: Bool) -> List<Point> {
   if is_ring { points + [points[0]] } else { points.list() }
 }
 
-// Returns the shape as it's drawn in one of its places.
-pub fn Shape.placed(self, symmetry: Symmetry, motion: Motion) -> Points {
-  drawn(symmetry.carry(motion, @points), @is_ring)
-}
+
 
 pub fn Shape.move_for(
   self,

@@ -119,6 +119,9 @@ fn keeps_to_one_side(points: [Point], symmetry: Symmetry) -> Bool {
 
 // The search runs behind the drawing, so a ghost may have been accepted or orphaned since.
 pub fn Ghost.is_wanted_by(self, drawing: Drawing) -> Bool {
+  spec has_model = any stroke in drawing.strokes { stroke == @source }
+  claim result == (has_model and (every stroke in drawing.strokes { stroke.points != @points }))
+
   drawing.strokes.has(@source) and not drawing.strokes.any(stroke => stroke.points == @points)
 }
 

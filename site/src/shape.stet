@@ -93,8 +93,6 @@ fn drawn(points: [Point], is_ring: Bool) -> List<Point> {
   if is_ring { points + [points[0]] } else { points.list() }
 }
 
-
-
 pub fn Shape.move_for(
   self,
   stroke: Stroke,

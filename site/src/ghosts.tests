@@ -77,3 +77,13 @@ test "where ghosts cross, each has a plus sign of its own, and a tap on it picks
 
   expect ghost_at(ghosts, point(10.0, 10.0), 14.0) is none
 }
+
+test "no ghost is laid over a poor try at the same partner" {
+  upper: Route = [(20, 0), (220, -150), (190, 90)]
+  stripe: Route = [(90, -10), (170, -10)]
+  crooked_stripe: Route = [(-98, 14), (-162, -34)]
+  wings: List<Route> = [upper, upper.map(((x, y)) => (-x, y))]
+  expect ghosts_of(traced(wings + [stripe])).size == 1
+  reading = interpret(drawing_of(traced(wings + [stripe, crooked_stripe])))
+  expect not reading.grouping.has(3) and reading.ghosts.is_empty()
+}

@@ -100,3 +100,15 @@ test "an erasure is dropped if another tab replaces the drawing meanwhile" {
   tab.pointer_up()
   expect paths(tab).size == 12
 }
+
+test "the eraser takes a stroke where the slider shows it, and not where it was drawn" {
+  tab = open_wings()
+  tab.type("Evenness", "100")
+  tab.click("Eraser")
+
+  // The large wing's tip was drawn at (380, 284), and is shown at about (390, 292).
+  draw(tab, [point(374.0, 279.0)])
+  expect paths(tab).size == 2
+  draw(tab, [point(391.0, 293.0)])
+  expect paths(tab).size == 1
+}

@@ -77,3 +77,9 @@ test "a tremor that both copies have is ironed out" {
   level_part = evened.filter(p => 650.0 < p.x < 780.0)
   expect level_part.size > 20 and level_part.all(p => p.y.is_near(401.0, 0.3))
 }
+
+test "petals keep the opening at their base, and a flower's center is closed" {
+  flower = interpret(Example.garden.draw(:wide)).grouping.groups[1]
+  is_closed = flower.moves.map(move => move.to[0] == move.to[move.to.size - 1])
+  expect is_closed == flower.ids().map(id => id == 12)
+}

@@ -74,9 +74,7 @@ fn is_several_objects(whole: Guess, others: [Guess]) -> Bool {
   // One arm of a snowflake isn't an object, so a turn's parts have to be much smaller than it is.
   largest_part = if whole.symmetry.kind.order > 2 { 0.2 } else { 0.7 }
   var covered = List<Int>(), parts = 0, score = 0.0
-  for part in others.sorted_by(
-    guess => (-guess.score / F64(guess.strokes.size).pow(0.7)).ordered_bits()
-  ) {
+  for part in others.sorted_by(guess => (-density(guess)).ordered_bits()) {
     inside = part.share_in(whole.strokes)
     is_part = inside >= 0.3 and whole.share_in(part.strokes) <= largest_part
     if not is_part or part.share_in(covered) > 0.0 { continue }
@@ -87,6 +85,9 @@ fn is_several_objects(whole: Guess, others: [Guess]) -> Bool {
 
   parts >= 2 and score >= 0.7 * whole.score
 }
+
+// A real object scores well for its size, and a sweep of chance matches doesn't.
+fn density(guess: Guess) -> F64 { guess.score / F64(guess.strokes.size).pow(0.7) }
 
 fn kinds_for(chosen: Guess, guesses: [Guess]) -> List<Kind> {
   var kinds = List<Kind>()

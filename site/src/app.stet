@@ -9,12 +9,23 @@ import ./slider { Slider }
 import ./studio
 import ./toolbars { Tools, TopBar }
 
-// A ghost becomes a stroke only by a tap on the sheet, or by the button on its guess's card. These
-// cover every handler and task, including any that's added later.
-claim before studio.accept(_) { pen.Gesture.is_tap returned true }
+// These claims cover every handler and task, including any that's added later.
+
+// A ghost becomes a stroke only by a tap that went down on it, or by the button on its guess's card.
+claim before studio.accept(ghost) {
+  any pen.end_gesture(_) returned some(gesture) { gesture.is_tap_on(ghost) }
+}
+
 claim never uses ghosts.Ghost.accept except [studio.accept, studio.accept_all]
 claim never uses studio.accept_all except [guesses.Card]
+
+// Any other new stroke is the trail of a pen that has just been lifted.
+claim before studio.add_stroke(style, points) {
+  any pen.end_gesture(_) returned some(gesture) { gesture.drew(style, points) }
+}
+
 claim never uses studio.add_stroke except [pen.lift]
+claim never uses studio.accept except [pen.lift]
 claim never uses pen.lift except [sheet.Sheet]
 
 type Shortcut = undo | redo

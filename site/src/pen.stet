@@ -1,5 +1,5 @@
 // The chosen tool, and what the pointer is doing on the sheet.
-import ./curve { Point, distance, farthest, point }
+import ./curve { Point, distance, point }
 import ./drawing { Ink, Points, StrokeId, Style, swept }
 import ./ghosts { Ghost, ghost_at }
 import ./studio
@@ -23,7 +23,25 @@ type Job = inking(style: Style, ghost: Ghost?) | erasing(crossed: List<StrokeId>
 // the paper.
 pub type Gesture { pointer: Int, job: Job, trail: Points, pixel: F64 }
 
-pub fn Gesture.is_tap(self) -> Bool { farthest(@trail, @trail[0]) <= tap_wobble * @pixel }
+pub fn Gesture.is_tap(self) -> Bool {
+  // A tap never strays more than 6 pixels from where it began.
+  claim result == (every place in @trail { is_within(place, @trail[0], 6.0 * @pixel) })
+
+  @trail.all(place => distance(place, @trail[0]) <= tap_wobble * @pixel)
+}
+
+spec fn is_within(a: Point, b: Point, reach: F64) -> Bool {
+  (across, down) = (a.x - b.x, a.y - b.y)
+  (across * across + down * down).sqrt() <= reach
+}
+
+pub spec fn Gesture.is_tap_on(self, ghost: Ghost) -> Bool {
+  @job is :inking(_, some(under)) and identical(under, ghost) and @is_tap()
+}
+
+pub spec fn Gesture.drew(self, style: Style, points: [Point]) -> Bool {
+  @job is :inking(chosen, _) and chosen == style and identical(@trail, points)
+}
 
 pub var tool = Tool.line
 pub var ink = Ink.night

@@ -1,5 +1,6 @@
 import test_tabs { BrowserTab, css, open_tab, wait }
-import ./visitor { draw, open_garden, open_wings, paths, point_at, settle }
+import ./curve { encloses }
+import ./visitor { draw, open_garden, open_wings, paths, point_at, points_of, settle }
 
 with test_tabs
 
@@ -39,6 +40,32 @@ test "a line that starts on a ghost is drawn, even if it comes back, and the gho
   tab = open_garden()
   draw(tab, [right_petal, point(1150.0, 700.0), right_petal])
   expect paths(tab)[18..] == ["M975 395L1150 700L975 395"]
+}
+
+test "a tap may wobble by six of the screen's pixels, whatever size the sheet is" {
+  (window_width, wobble) = (each(1280, 500), each(5.0, 7.0))
+  tab = open_garden()
+  tab.resize(window_width, 800)
+  pixel = 1200.0 / tab.bounding_box(css(".sheet")).width
+  draw(tab, [right_petal, right_petal + point(0.6, -0.8) * wobble * pixel, right_petal])
+  added = points_of(paths(tab)[18])
+  expect if wobble < 6.0 { added.size > 50 } else { added.size == 3 }
+}
+
+test "a tap adds the ghost that's under it, and only once the pen is lifted" {
+  tab = open_garden()
+  petal = each(right_petal, left_petal)
+  point_at(tab, petal)
+  tab.pointer_down()
+  expect paths(tab).size == 18
+  tab.pointer_up()
+  expect paths(tab).size == 19 and encloses(points_of(paths(tab)[18]), petal)
+}
+
+test "a line that ends on a ghost doesn't add it" {
+  tab = open_garden()
+  draw(tab, [point(1150.0, 700.0), right_petal])
+  expect paths(tab)[18..] == ["M1150 700L975 395"]
 }
 
 test "a touch on a ghost that's canceled adds nothing" {

@@ -1,6 +1,8 @@
 import widgets/shortcuts { Command }
 import widgets/toasts
 import widgets/tooltips
+import ./drawing { Drawing }
+import ./examples { Example }
 import ./ghosts
 import ./guesses { Guesses }
 import ./pen
@@ -8,25 +10,40 @@ import ./sheet { Sheet }
 import ./slider { Slider }
 import ./studio
 import ./toolbars { Tools, TopBar }
+import ./work { Work }
 
 // These claims cover every handler and task, including any that's added later.
 
-// A ghost becomes a stroke only by a tap that went down on it, or by the button on its guess's card.
-claim before studio.accept(ghost) {
+// A ghost becomes a stroke only by a tap that went down on it, or from its guess's card.
+claim before Work.accept(_, ghost) {
   any pen.end_gesture(_) returned some(gesture) { gesture.is_tap_on(ghost) }
 }
 
-claim never uses ghosts.Ghost.accept except [studio.accept, studio.accept_all]
-claim never uses studio.accept_all except [guesses.Card]
+claim never uses Work.accept_all except [guesses.Card]
+claim never uses ghosts.Ghost.accept except [Work.accept, Work.accept_all]
 
-// Any other new stroke is the trail of a pen that has just been lifted.
-claim before studio.add_stroke(style, points) {
+// Any other new stroke is the trail of a pen that has just been lifted, or is part of an example.
+claim before Work.draw(_, style, points) {
   any pen.end_gesture(_) returned some(gesture) { gesture.drew(style, points) }
 }
 
-claim never uses studio.add_stroke except [pen.lift]
-claim never uses studio.accept except [pen.lift]
+claim never uses Drawing.add except [Work.draw, ghosts.Ghost.accept, Example.draw]
+claim never uses Work.draw except [pen.lift]
+claim never uses Work.accept except [pen.lift]
 claim never uses pen.lift except [sheet.Sheet]
+
+// Nothing else changes the saved work, replaces it, or writes to the browser's storage.
+claim never uses studio.change except [
+  studio.add_stroke,
+  studio.erase,
+  studio.accept,
+  studio.accept_all,
+  studio.wish,
+  studio.replace_with,
+]
+
+claim never uses studio.replace_with except [studio.start_sheet, studio.open_example]
+claim never uses Storage.set except [studio.change, studio.undo, studio.redo]
 
 type Shortcut = undo | redo
 

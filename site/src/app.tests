@@ -1,6 +1,6 @@
-import test_tabs { css, open_blank_tab, open_tab }
+import test_tabs { css, open_blank_tab, open_tab, wait }
 import ./curve { Point, point }
-import ./visitor { draw, open_blank_sheet, open_garden, paths, point_at, settle }
+import ./visitor { draw, open_blank_sheet, open_garden, open_wings, paths, point_at, save, settle }
 
 with test_tabs
 
@@ -78,6 +78,33 @@ test "a phone gets tall paper, and the sheet and the slider are both in view" {
   expect not tab.overflows_horizontally(css("html"))
   slider = tab.bounding_box("Evenness")
   expect slider.y + slider.height <= 740.0 and slider.width >= 140.0
+}
+
+test "work that was saved on an earlier visit opens as it was" {
+  tab = open_blank_tab()
+  points = `[{"x":10.5,"y":20},{"x":300,"y":40.1}]`
+  stroke = `{"id":4,"style":{"ink":"fern","is_filled":true},"points":` + points + "}"
+  tab.store(
+    :local,
+    "work",
+    `{"drawing":{"paper":"tall","strokes":[` + stroke + `],"next_id":5},"wishes":[]}`,
+  )
+  tab.visit("/")
+  expect paths(tab) == ["M10.5 20L300 40.1"]
+  expect tab.attribute(css(".picture path"), "fill") == "#3b8a55"
+}
+
+test "sliding, waiting and saving a picture leave the stored work as it was" {
+  tab = open_wings()
+  stored = tab.stored(:local, "work") else panic("nothing is stored")
+  tab.click("Even out")
+  settle()
+  for format in ["SVG, for editing", "PNG, for sharing"] { _ = save(tab, format) }
+  tab.type("Evenness", "40")
+  tab.click("Hide guides and ghosts")
+  tab.hide()
+  wait(10m)
+  expect tab.stored(:local, "work") == stored and tab.stored_keys(:local) == ["work"]
 }
 
 test "saved work that can't be read gives way to the example" {

@@ -132,6 +132,7 @@ pub fn Ghost.accept(self, edit drawing: Drawing) {
     drawing.strokes.size == before.size + 1
       and identical(drawing.strokes[..before.size], before)
       and identical(drawing.strokes[before.size].points, @points)
+      and drawing.strokes[before.size].style == @source.style
   } else {
     identical(drawing, old drawing)
   }

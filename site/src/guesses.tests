@@ -42,6 +42,24 @@ test "a card's button adds only its own ghosts, as one step" {
   expect paths(tab).size == 18
 }
 
+test "nothing on a card adds a ghost, other than a press of its button" {
+  tab = open_garden()
+  tab.click(css(".guess:nth-of-type(2) .preview"))
+  tab.double_click(role(:heading, "2 6-fold kaleidoscope"))
+  for label in ["6-fold turn", "Leave as drawn", "6-fold kaleidoscope"] {
+    tab.click(choice(2, label))
+    settle()
+  }
+
+  tab.hover("Add 2 missing strokes")
+  tab.focus("Add 2 missing strokes")
+  tab.pointer_down()
+  settle()
+  expect paths(tab).size == 18
+  tab.pointer_up()
+  expect paths(tab).size == 20
+}
+
 test "another guess can be chosen, and it holds as its ghosts are added and after a reload" {
   tab = open_garden()
   tab.click(choice(2, "6-fold turn"))

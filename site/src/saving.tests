@@ -1,16 +1,8 @@
-import test_tabs { BrowserTab, becomes_true }
+import test_tabs
 import ./curve { point }
-import ./visitor { draw, open_blank_sheet, open_garden, open_wings, paths }
+import ./visitor { draw, open_blank_sheet, open_garden, open_wings, paths, save }
 
 with test_tabs
-
-fn save(tab: BrowserTab, format: Str) -> List<u8> {
-  count = tab.downloads().size
-  tab.click("Save")
-  tab.click(format)
-  expect becomes_true(10s, () => tab.downloads().size > count)
-  copy tab.downloads()[count].body
-}
 
 test "the SVG has just the strokes on the sheet, as the slider has them" {
   tab = open_garden()

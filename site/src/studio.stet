@@ -1,17 +1,14 @@
 // The work in hand, which the browser keeps between visits, and its history.
-import json { Json }
 import storage
 import extra/undo { History }
-import ./drawing { Drawing, Paper, Points, StrokeId, Style }
+import ./drawing { Paper, Points, StrokeId, Style }
 import ./examples { Example }
 import ./ghosts { Ghost }
 import ./grouping { Group }
-import ./wishes { Choice, Wish, make_wish }
+import ./wishes { Choice, Wish }
+import ./work { Work }
 
-data Work { drawing: Drawing, wishes: List<Wish> = [] }
-Work is Json
-
-var first_work = Work { drawing: Example.garden.draw(fitting_paper()) }
+var first_work = Work.from_example(:garden, fitting_paper())
 var history = History<Work>.new(max_steps: 200)
 
 // Undo mustn't erase what was drawn in another tab.
@@ -29,24 +26,22 @@ fn change(make_change: pure fn(edit Work)) {
   if @saved.value != before { @history.record(before) }
 }
 
-pub fn add_stroke(style: Style, points: Points) { change(work => work.drawing.add(style, points)) }
+pub fn add_stroke(style: Style, points: Points) { change(work => work.draw(style, points)) }
 
-pub fn erase(ids: [StrokeId]) { change(work => work.drawing.erase(ids)) }
+pub fn erase(ids: [StrokeId]) { change(work => work.erase(ids)) }
 
-pub fn accept(ghost: Ghost) { change(work => ghost.accept(edit work.drawing)) }
+pub fn accept(ghost: Ghost) { change(work => work.accept(ghost)) }
 
-pub fn accept_all(ghosts: [Ghost]) {
-  change(work => for ghost in ghosts { ghost.accept(edit work.drawing) })
-}
+pub fn accept_all(ghosts: [Ghost]) { change(work => work.accept_all(ghosts)) }
 
 pub fn wish(group: Group, choice: Choice) {
-  change(work => make_wish(edit work.wishes, Wish { strokes: group.ids().sorted(), choice }))
+  change(work => work.wish(Wish { strokes: group.ids().sorted(), choice }))
 }
 
-pub fn start_sheet() { replace_with(Drawing(fitting_paper())) }
-pub fn open_example(example: Example) { replace_with(example.draw(fitting_paper())) }
+pub fn start_sheet() { replace_with(Work.blank(fitting_paper())) }
+pub fn open_example(example: Example) { replace_with(Work.from_example(example, fitting_paper())) }
 
-fn replace_with(drawing: Drawing) { change(work => work = Work { drawing }) }
+fn replace_with(fresh: Work) { change(work => work = fresh) }
 
 fn fitting_paper() -> Paper {
   (width, height) = Window.size()

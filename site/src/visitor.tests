@@ -1,5 +1,5 @@
 // What the page tests do to the sheet, and read from it, in the paper's own units.
-import test_tabs { BrowserTab, css, open_tab, wait }
+import test_tabs { BrowserTab, becomes_true, css, open_tab, wait }
 import ./curve { Point, point }
 
 // Waits for the search to catch up with the drawing, and for any glide to end.
@@ -54,4 +54,13 @@ pub fn paths(tab: BrowserTab) -> List<Text> {
   List.filled_by(tab.count(css(".picture path")), i => {
     tab.attribute(css(".picture path:nth-of-type({i + 1})"), "d") else panic("a path has no d")
   })
+}
+
+// Returns the file that an item of the Save menu gives.
+pub fn save(tab: BrowserTab, format: Str) -> List<u8> {
+  count = tab.downloads().size
+  tab.click("Save")
+  tab.click(format)
+  expect becomes_true(10s, () => tab.downloads().size > count)
+  copy tab.downloads()[count].body
 }

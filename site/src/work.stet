@@ -1,0 +1,71 @@
+// A person's work, and every way that it can change. Other files can't write its fields, or make
+// one from a drawing of their own, so they can't slip a ghost or an evened stroke into it.
+import json { Json }
+import ./drawing { Drawing, Paper, Points, StrokeId, Style }
+import ./examples { Example }
+import ./ghosts { Ghost }
+import ./wishes { Wish, make_wish }
+
+pub type Work { pub readonly drawing: Drawing, pub readonly wishes: List<Wish> = [] }
+  // No other method adds a stroke or alters one, including any that's added later.
+  claim every method except [draw, accept, accept_all] {
+    every stroke in @drawing.strokes {
+      any earlier in old @drawing.strokes { identical(stroke, earlier) }
+    }
+  }
+
+pub Work is Json
+
+pub fn Work.blank(paper: Paper) -> Work {
+  claim result.drawing.strokes.is_empty() and result.wishes.is_empty()
+
+  Work { drawing: Drawing(paper) }
+}
+
+pub fn Work.from_example(example: Example, paper: Paper) -> Work {
+  Work { drawing: example.draw(paper) }
+}
+
+pub fn Work.draw(edit self, style: Style, points: Points) {
+  spec before = old @drawing.strokes
+  claim @drawing.strokes.size == before.size + 1
+    and identical(@drawing.strokes[..before.size], before)
+    and @drawing.strokes[before.size].style == style
+    and identical(@drawing.strokes[before.size].points, points)
+
+  @drawing.add(style, points)
+}
+
+pub fn Work.erase(edit self, ids: [StrokeId]) {
+  claim identical(@drawing.strokes, (old @drawing.strokes).filter(stroke => not ids.has(stroke.id)))
+
+  @drawing.erase(ids)
+}
+
+pub fn Work.accept(edit self, ghost: Ghost) {
+  claim adds_only([ghost], old @drawing, @drawing)
+
+  ghost.accept(edit @drawing)
+}
+
+pub fn Work.accept_all(edit self, ghosts: [Ghost]) {
+  claim adds_only(ghosts, old @drawing, @drawing)
+
+  for ghost in ghosts { ghost.accept(edit @drawing) }
+}
+
+// The strokes that were there are untouched, and each new one is one of these ghosts.
+spec fn adds_only(ghosts: [Ghost], before: Drawing, after: Drawing) -> Bool {
+  kept = before.strokes.size
+  kept <= after.strokes.size <= kept + ghosts.size
+    and identical(after.strokes[..kept], before.strokes)
+    and (every i in kept..after.strokes.size {
+      any ghost in ghosts { identical(after.strokes[i].points, ghost.points) }
+    })
+}
+
+pub fn Work.wish(edit self, take wish: Wish) {
+  claim identical(@drawing, old @drawing)
+
+  make_wish(edit @wishes, wish)
+}

@@ -84,15 +84,37 @@ pub fn Grouping.show(self, stroke: Stroke, ease: Ease) -> Stroke {
   stroke
 }
 
-// Returns the whole picture. It has the drawing's strokes and no others, so it never has a ghost.
-pub fn Grouping.picture(self, strokes: [Stroke], ease: Ease) -> List<Stroke> {
+// Strokes that have just found a partner glide to where the slider has the others. `share` is how
+// much of the way they've come.
+pub data Arrival { newcomers: List<StrokeId> = [], share: F64 = 1.0 }
+
+fn Arrival.ease_of(self, id: StrokeId, slider: Ease) -> Ease {
+  // No stroke is ever ahead of the slider, and only one that's still arriving is behind it.
+  claim result <= slider
+  claim if @share == 1.0 or not @newcomers.has(id) { result == slider }
+
+  if @share >= 1.0 or not @newcomers.has(id) { return slider }
+  (F64(slider) * @share).to_int_clamped(0, slider)
+}
+
+// Returns the whole picture, for the sheet or for a file. It has the drawing's strokes and no
+// others, so it never has a ghost.
+pub fn Grouping.picture(
+  self,
+  strokes: [Stroke],
+  ease: Ease,
+  arrival: Arrival = Arrival {},
+) -> List<Stroke> {
   claim result.size == strokes.size
-  claim every i in 0..strokes.size { identical(result[i], @show(strokes[i], ease)) }
+  claim every i, stroke in strokes {
+    identical(result[i], @show(stroke, arrival.ease_of(stroke.id, ease)))
+  }
+
   claim if ease == 0 {
     every i in 0..strokes.size { identical(result[i], strokes[i]) }
   }
 
-  strokes.map(stroke => @show(stroke, ease))
+  strokes.map(stroke => @show(stroke, arrival.ease_of(stroke.id, ease)))
 }
 
 fn Move.points_at(self, ease: Ease) -> Points {

@@ -36,6 +36,14 @@ test "the slider moves a grouped stroke in proportion, and no other stroke" {
   }
 }
 
+test "a newcomer lags behind the slider, while its partner keeps up" {
+  var grouping = Grouping()
+  expect grouping.add(tipping([1, 2]))
+  picture =
+    grouping.picture([line(1), line(2)], 50, arrival: Arrival { newcomers: [2], share: 0.5 })
+  expect picture.map(stroke => path_data(stroke.points)) == ["M0 0L80 40", "M0 0L90 20"]
+}
+
 test "a new stroke that has an undone one's id doesn't take its move" {
   var grouping = Grouping()
   expect grouping.add(tipping([1, 2]))

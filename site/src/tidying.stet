@@ -2,7 +2,7 @@
 import worker
 import ./drawing { StrokeId }
 import ./ghosts { Ghost }
-import ./grouping { Ease }
+import ./grouping { Arrival, Ease }
 import ./reading { Reading, interpret }
 import ./studio
 
@@ -15,9 +15,7 @@ pub var shows_hints = true
 // This is none until the first search ends, and is a moment behind the drawing after each change.
 var latest: Reading? = none
 
-// Strokes that have just found a partner glide to where the slider has the others.
-var newcomers: List<StrokeId> = []
-var arrival = 1.0
+var arrival = Arrival {}
 
 // The position of the group whose card is being pointed at.
 var spotlit_index: Int? = none
@@ -33,10 +31,11 @@ pub live picture = @grouping.picture(studio.current.strokes, @ease)
 pub live ghosts_on_sheet: List<Ghost> = if @shows_hints { copy @ghosts } else { [] }
 
 // This is the picture, except during the moment that newcomers take to arrive.
-pub live picture_on_sheet = studio.current.strokes.map(stroke => {
-  share = if @newcomers.has(stroke.id) { @arrival } else { 1.0 }
-  @grouping.show(stroke, (F64(@ease) * share).to_int_clamped(0, 100))
-})
+pub live picture_on_sheet = @grouping.picture(studio.current.strokes, @ease, arrival: @arrival)
+
+// `Grouping.picture` is proved. These check what it's given, after each event of every page test.
+tested claim if @ease == 0 { @picture_on_sheet == studio.current.strokes }
+tested claim if not welcome.running { @picture_on_sheet == @picture }
 
 pub live spotlit = if @spotlit_index is some(index) {
   copy @grouping.groups.get(index)
@@ -65,8 +64,8 @@ task look_for_symmetry {
 action welcome(ids: List<StrokeId>) {
   restart if running
 
-  (@newcomers, @arrival) = (ids, 0.0)
-  await animate(arrival_ms, share => @arrival = share)
+  @arrival = Arrival { newcomers: ids, share: 0.0 }
+  await animate(arrival_ms, share => @arrival.share = share)
 }
 
 pub fn set_ease(chosen: Ease) {

@@ -84,6 +84,17 @@ test "with the slider up, a new partner glides into place" {
   expect on_the_way != wings_as_drawn and on_the_way != paths(tab)
 }
 
+test "zero is exact even while a new partner is gliding" {
+  tab = open_blank_sheet()
+  tab.type("Evenness", "100")
+  draw(tab, small_wing)
+  draw(tab, large_wing)
+  wait(250ms)
+  expect paths(tab) != wings_as_drawn
+  tab.type("Evenness", "0")
+  always(() => paths(tab) == wings_as_drawn, () => wait(300ms))
+}
+
 test "hidden ghosts can't be tapped, and come back with the guides" {
   tab = open_garden()
   tab.click("Hide guides and ghosts")

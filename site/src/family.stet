@@ -11,14 +11,24 @@ pub type Convincing = F64 where it < 1.0
 
 // `own_motions` carry the first stroke onto itself, as a flip does for a petal with even sides. A
 // stroke that's alone in its family, such as a butterfly's body, is its own partner.
-pub data Family { members: List<Member>, own_motions: List<Motion>, mismatch: Convincing }
-  where members.size >= 2 or (members.size == 1 and own_motions.size >= 1)
+pub type Family {
+  pub readonly members: List<Member>,
+  pub readonly own_motions: List<Motion>,
+  pub readonly mismatch: Convincing,
+} where members.size >= 2 or (members.size == 1 and own_motions.size >= 1)
+  claim @members.all_distinct(member => member.stroke)
 
 // One stroke should land on another, or on itself, by this motion.
 pub data Link { from: Int, to: Int, motion: Motion }
 
 // Returns the family that `first` has among the free strokes, apart from those that are `used`.
 pub fn gather(pool: Pool, symmetry: Symmetry, first: Int, used: [Int]) -> Family? {
+  claim if result is some(family) {
+    every member in family.members {
+      member.stroke == first or (pool.has(member.stroke) and not used.has(member.stroke))
+    }
+  }
+
   members = [Member { stroke: first, motion: stay }] + find_partners(pool, symmetry, first, used)
   if members.size == 1 { return gather_alone(pool, symmetry, first) }
 
@@ -35,6 +45,8 @@ pub fn gather(pool: Pool, symmetry: Symmetry, first: Int, used: [Int]) -> Family
 
 // Returns a family of one, if every motion carries the stroke onto itself.
 pub fn gather_alone(pool: Pool, symmetry: Symmetry, stroke: Int) -> Family? {
+  claim if result is some(family) { family.strokes() == [stroke] }
+
   members: List<Member> = [Member { stroke, motion: stay }]
   own_motions = motions_in_place(pool, symmetry, stroke)
   if own_motions.size < symmetry.kind.motions().size - 1 { return none }
@@ -44,6 +56,11 @@ pub fn gather_alone(pool: Pool, symmetry: Symmetry, stroke: Int) -> Family? {
 
 // Returns the best partner for each motion, using no stroke twice.
 fn find_partners(pool: Pool, symmetry: Symmetry, first: Int, used: [Int]) -> List<Member> {
+  claim result.all_distinct(partner => partner.stroke)
+  claim every partner in result {
+    partner.stroke != first and pool.has(partner.stroke) and not used.has(partner.stroke)
+  }
+
   lookalikes = pool.lookalikes_of(first).filter(other => {
     pool.outlines[first].is_level_with(pool.outlines[other], symmetry.center)
       and not used.has(other)
@@ -51,8 +68,12 @@ fn find_partners(pool: Pool, symmetry: Symmetry, first: Int, used: [Int]) -> Lis
 
   var offers = List<(F64, Member)>()
   for motion in symmetry.kind.motions()[1..] {
+    invariant every made in offers { lookalikes.has(made.1.stroke) }
+
     transform = symmetry.transform(motion)
     for stroke in lookalikes {
+      invariant every made in offers { lookalikes.has(made.1.stroke) }
+
       mismatch = pool.outlines[first].mismatch(pool.outlines[stroke], transform)
       if mismatch < 1.0 { offers.push((mismatch, Member { stroke, motion })) }
     }
@@ -60,6 +81,8 @@ fn find_partners(pool: Pool, symmetry: Symmetry, first: Int, used: [Int]) -> Lis
 
   var partners = List<Member>()
   for (mismatch, offer) in offers.sorted_by(it => it.0.ordered_bits()) {
+    invariant every partner in partners { lookalikes.has(partner.stroke) }
+
     if partners.any(it => it.stroke == offer.stroke or it.motion == offer.motion) { continue }
     target = pool.outlines[offer.stroke]
 

@@ -10,10 +10,35 @@ import ./symmetry { Symmetry }
 // Strokes whose boxes are this close count as touching.
 const touching = 20.0
 
-pub data Guess { symmetry: Symmetry, families: List<Family>, strokes: List<Int>, score: F64 }
+pub type Guess {
+  pub readonly symmetry: Symmetry,
+  pub readonly families: List<Family>,
+  pub readonly strokes: List<Int>,
+  pub readonly score: F64,
+}
+  claim @strokes == strokes_in(@families)
+  claim @strokes.all_distinct(stroke => stroke)
+
+pub spec fn strokes_in(families: [Family]) -> [Int] {
+  families.flat_map(family => family.members.map(member => member.stroke))
+}
+
+pub fn Guess.new(symmetry: Symmetry, take families: List<Family>, score: F64) -> Guess {
+  proved require strokes_in(families).all_distinct(stroke => stroke)
+
+  strokes = families.flat_map(family => family.strokes())
+  Guess { symmetry, families, strokes, score }
+}
+
+pub spec fn Guess.is_within(self, pool: Pool) -> Bool {
+  every stroke in @strokes { pool.has(stroke) }
+}
 
 // Tests a rough symmetry on the strokes around `anchor`, and returns it refined if it's convincing.
 pub fn grow(pool: Pool, rough: Symmetry, anchor: Int) -> Guess? {
+  proved require pool.has(anchor)
+  claim if result is some(guess) { guess.is_within(pool) }
+
   var symmetry = copy rough
   var families: List<Family> = [try gather(pool, symmetry, anchor, [])]
   if not can_anchor(pool, symmetry.kind, families[0]) { return none }
@@ -23,22 +48,35 @@ pub fn grow(pool: Pool, rough: Symmetry, anchor: Int) -> Guess? {
   }
 
   score = try weigh(pool, symmetry, families)
-  Guess { symmetry, families, strokes: families.flat_map(family => family.strokes()), score }
+  Guess(symmetry, families, score)
 }
 
 // Gathers families outward from the anchor. It stops at open paper, so that another object doesn't
 // join this one just because it happens to lie on the same line. It also goes no further from a
 // poor family, or on a crowded sheet it would creep from one chance match to the next.
 fn spread_out(pool: Pool, symmetry: Symmetry, anchor: Int) -> List<Family>? {
+  proved require pool.has(anchor)
+  claim if result is some(found) {
+    strokes_in(found).all_distinct(stroke => stroke)
+      and (every stroke in strokes_in(found) { pool.has(stroke) })
+  }
+
   var families: List<Family> = [try gather(pool, symmetry, anchor, [])]
 
   var used = families[0].strokes(), footholds = families[0].strokes()
   var untried = pool.free_strokes(), next = 0
   while next < footholds.size {
+    invariant used == strokes_in(families) and used.all_distinct(it => it)
+    invariant every it in used { pool.has(it) }
+    invariant every it in untried { pool.has(it) }
+
     from = pool.outlines[footholds[next]]
     near = untried.filter(stroke => is_within_reach(from, pool.outlines[stroke], symmetry))
     if not near.is_empty() { untried.retain(stroke => not near.has(stroke)) }
     for stroke in near {
+      invariant used == strokes_in(families) and used.all_distinct(it => it)
+      invariant every it in used { pool.has(it) }
+
       if used.has(stroke) { continue }
       family = gather(pool, symmetry, stroke, used) else continue
 

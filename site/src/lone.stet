@@ -14,6 +14,8 @@ const worst_mismatch = 0.55
 
 // Returns the symmetries that a stroke has by itself, with the best first.
 pub fn guesses_alone(pool: Pool, stroke: Int) -> List<Guess> {
+  claim every guess in result { guess.strokes == [stroke] }
+
   outline = pool.outlines[stroke]
   if not is_figure(outline) { return [] }
 
@@ -33,17 +35,14 @@ pub fn guesses_alone(pool: Pool, stroke: Int) -> List<Guess> {
 }
 
 fn judge(pool: Pool, symmetry: Symmetry, stroke: Int) -> Guess? {
+  claim if result is some(guess) { guess.strokes == [stroke] }
+
   family = try gather_alone(pool, symmetry, stroke)
   if family.mismatch > worst_mismatch { return none }
 
   // Of two symmetries that fit about as well, the richer says more.
   richness = F64(symmetry.kind.motions().size).pow(0.3)
-  Guess {
-    symmetry,
-    families: [copy family],
-    strokes: [stroke],
-    score: richness * (1.0 - family.mismatch),
-  }
+  Guess(symmetry, [copy family], richness * (1.0 - family.mismatch))
 }
 
 // Nearly any oval, leaf or petal could be folded in half, so only a ring with a dent or a loop in

@@ -7,14 +7,22 @@ pub type Pool {
   lookalikes: List<List<Int>>,
   is_taken: List<Bool>,
 }
+  claim @is_taken.size == @outlines.size
+  claim every stroke, others in @lookalikes {
+    every other in others { other != stroke and 0 <= other < @outlines.size }
+  }
 
 pub fn Pool.new(strokes: [Stroke]) -> Pool {
+  claim result.outlines.size == strokes.size
+
   outlines = strokes.map(stroke => Outline(stroke.points))
   lookalikes = List.filled_by(strokes.size, i => find_lookalikes(outlines, i))
   Pool { outlines, lookalikes, is_taken: List.filled(strokes.size, false) }
 }
 
 fn find_lookalikes(outlines: [Outline], stroke: Int) -> List<Int> {
+  claim every other in result { other != stroke and 0 <= other < outlines.size }
+
   ours = outlines[stroke]
   List
     .filled_by(outlines.size, i => i)
@@ -24,12 +32,22 @@ fn find_lookalikes(outlines: [Outline], stroke: Int) -> List<Int> {
 
 pub fn Pool.is_free(self, stroke: Int) -> Bool { not @is_taken[stroke] }
 
+// Whether there's such a stroke, and it's free.
+pub spec fn Pool.has(self, stroke: Int) -> Bool {
+  0 <= stroke < @is_taken.size and not @is_taken[stroke]
+}
+
 pub fn Pool.free_strokes(self) -> List<Int> {
+  claim result.all_distinct(stroke => stroke)
+  claim every stroke in result { @has(stroke) }
+
   List.filled_by(@outlines.size, i => i).filter(stroke => @is_free(stroke))
 }
 
 // Returns the free strokes that could be copies of this one, with the nearest first.
 pub fn Pool.lookalikes_of(self, stroke: Int) -> List<Int> {
+  claim every other in result { other != stroke and @has(other) }
+
   @lookalikes[stroke].filter(other => @is_free(other))
 }
 

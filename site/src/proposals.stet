@@ -12,6 +12,8 @@ const turn_tries = 4
 const worst_start = 0.7
 
 pub fn propose(pool: Pool) -> List<Guess> {
+  claim every guess in result { guess.is_within(pool) }
+
   var guesses = List<Guess>()
   for stroke in pool.free_strokes() {
     ours = pool.outlines[stroke]
@@ -30,6 +32,9 @@ pub fn propose(pool: Pool) -> List<Guess> {
 }
 
 fn propose_turns(edit guesses: List<Guess>, pool: Pool, stroke: Int, other: Int) {
+  proved require pool.has(stroke), every guess in guesses { guess.is_within(pool) }
+  claim every guess in guesses { guess.is_within(pool) }
+
   for count in 2..=highest_order {
     order: Order = count
     if is_known(guesses, turn(order), stroke, other) { continue }
@@ -45,6 +50,9 @@ fn propose_turns(edit guesses: List<Guess>, pool: Pool, stroke: Int, other: Int)
 // Returns the best kaleidoscope about a turn's center. Its mirror would have to fold a stroke onto
 // itself, or onto one that's near it.
 fn with_mirrors(pool: Pool, guess: Guess) -> Guess? {
+  proved require guess.is_within(pool)
+  claim if result is some(richer) { richer.is_within(pool) }
+
   anchor = guess.strokes[0]
   center = guess.symmetry.center
   others = pool.lookalikes_of(anchor).filter(other => not guess.families[0].strokes().has(other))

@@ -104,6 +104,8 @@ fn kinds_for(chosen: Guess, guesses: [Guess]) -> List<Kind> {
 
 // A guess that has lost strokes to a better one is tried again on those that are left.
 fn on_free_strokes(pool: Pool, guess: Guess) -> Guess? {
+  claim if result is some(kept) { kept.is_within(pool) }
+
   if guess.strokes.all(stroke => pool.is_free(stroke)) { return guess }
   left = guess.families.map(family => family.strokes().filter(stroke => pool.is_free(stroke)))
   anchors = try left.first_where(strokes => strokes.size >= 2)

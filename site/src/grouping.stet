@@ -30,7 +30,9 @@ pub fn Group.has(self, id: StrokeId) -> Bool {
 
 pub fn Group.ids(self) -> List<StrokeId> { @moves.map(move => move.stroke.id) }
 
-spec fn are_apart(a: Group, b: Group) -> Bool {
+pub spec fn Group.has_no_repeats(self) -> Bool { @moves.all_distinct(move => move.stroke.id) }
+
+pub spec fn are_apart(a: Group, b: Group) -> Bool {
   every ours in a.moves {
     every theirs in b.moves { ours.stroke.id != theirs.stroke.id }
   }
@@ -41,6 +43,8 @@ pub type Grouping { pub readonly groups: List<Group> = [] }
   claim every later in 0..@groups.size {
     every earlier in 0..later { are_apart(@groups[earlier], @groups[later]) }
   }
+  // And it's in that group only once.
+  claim every group in @groups { group.has_no_repeats() }
 
 pub fn Grouping.new() -> Grouping { Grouping {} }
 
@@ -50,12 +54,18 @@ pub fn Grouping.has(self, id: StrokeId) -> Bool {
   @groups.any(group => group.has(id))
 }
 
-// Returns false, and adds nothing, if one of the group's strokes is already taken.
+// Returns false, and adds nothing, if one of the group's strokes is already taken, or is in it
+// twice.
 pub fn Grouping.add(edit self, take group: Group) -> Bool {
-  claim result == (every other in old @groups { are_apart(other, group) })
+  claim result
+    == (group.has_no_repeats() and (every other in old @groups { are_apart(other, group) }))
   claim identical(@groups, if result { old @groups + [group] } else { old @groups })
 
-  if group.moves.any(move => @has(move.stroke.id)) { return false }
+  for at, move in group.moves {
+    id = move.stroke.id
+    if @has(id) or group.moves[..at].any(earlier => earlier.stroke.id == id) { return false }
+  }
+
   @groups.push(group)
   true
 }

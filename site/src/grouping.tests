@@ -25,6 +25,12 @@ test "a group that wants a stroke that's taken is refused whole" {
   expect grouping.groups.map(group => group.ids()) == [[1, 2], [3, 4]]
 }
 
+test "so is a group that has the same stroke twice" {
+  var grouping = Grouping()
+  expect not grouping.add(tipping([1, 2, 1]))
+  expect grouping.groups.is_empty()
+}
+
 test "the slider moves a grouped stroke in proportion, and no other stroke" {
   var grouping = Grouping()
   expect grouping.add(tipping([1, 2]))

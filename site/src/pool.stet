@@ -59,5 +59,8 @@ pub fn Pool.neighbors_like(self, stroke: Int) -> List<Int> {
 }
 
 pub fn Pool.take_out(edit self, strokes: [Int]) {
+  claim identical(@outlines, old @outlines)
+  claim every it: Int { @has(it) == ((old self).has(it) and not strokes.has(it)) }
+
   for stroke in strokes { @is_taken[stroke] = true }
 }

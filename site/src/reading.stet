@@ -2,18 +2,28 @@
 import ./drawing { Drawing, Stroke }
 import ./ghosts { Ghost, find_ghosts }
 import ./grouping { Group, Grouping, Move }
-import ./search { Finding, search }
+import ./guess { strokes_in }
+import ./search { Finding, are_separate, search }
 import ./shape { shared_shape }
 import ./wishes { Wish }
 
 pub data Reading { grouping: Grouping = Grouping(), ghosts: List<Ghost> = [] }
 
 pub fn interpret(drawing: Drawing, wishes: [Wish] = []) -> Reading {
+  // The search never uses a stroke twice, so no group is refused and the panic below can't happen.
+  claim Grouping.add never returned false
+
   var grouping = Grouping()
 
   // In the order that they were drawn, the groups keep their places as the drawing grows.
-  for finding in search(drawing.strokes, wishes: wishes)
-      .sorted_by(it => it.guess.strokes.min() else 0) {
+  findings = search(drawing.strokes, wishes: wishes).sorted_by(it => it.guess.strokes.min() else 0)
+  prove are_separate(findings)
+  for at, finding in findings {
+    invariant grouping.groups.size == at
+    invariant every i in 0..at {
+      has_just(grouping.groups[i].moves, drawing.strokes, findings[i].guess.strokes)
+    }
+
     if not grouping.add(group_of(drawing.strokes, finding)) {
       panic("the search used a stroke twice")
     }
@@ -22,12 +32,31 @@ pub fn interpret(drawing: Drawing, wishes: [Wish] = []) -> Reading {
   Reading { grouping, ghosts: find_ghosts(drawing, grouping) }
 }
 
+// Whether there's one move for each of these positions in the drawing, in order.
+spec fn has_just(moves: [Move], strokes: [Stroke], positions: [Int]) -> Bool {
+  moves.size == positions.size
+    and (every i, position in positions {
+      0 <= position < strokes.size and identical(moves[i].stroke, strokes[position])
+    })
+}
+
 fn group_of(strokes: [Stroke], finding: Finding) -> Group {
+  claim has_just(result.moves, strokes, finding.guess.strokes)
+  claim result.is_resting == finding.is_resting
+
   symmetry = finding.guess.symmetry
   var moves = List<Move>()
   for number, family in finding.guess.families {
+    invariant has_just(moves, strokes, strokes_in(finding.guess.families[..number]))
+
     shape = shared_shape(strokes, symmetry, family)
-    for member in family.members {
+    for at, member in family.members {
+      invariant has_just(
+        moves,
+        strokes,
+        strokes_in(finding.guess.families[..number]) + family.members[..at].map(it => it.stroke),
+      )
+
       moves.push(shape.move_for(strokes[member.stroke], symmetry, member.motion, number))
     }
   }

@@ -12,11 +12,27 @@ const most_kinds = 3
 // `kinds` are those that the guess's strokes would bear out, with the likeliest first.
 pub data Finding { guess: Guess, kinds: List<Kind>, is_resting: Bool }
 
+pub spec fn are_separate(findings: [Finding]) -> Bool {
+  every i, ours in findings {
+    every j, theirs in findings {
+      i == j or (every stroke in ours.guess.strokes { not theirs.guess.strokes.has(stroke) })
+    }
+  }
+}
+
 pub fn search(strokes: [Stroke], wishes: [Wish] = []) -> List<Finding> {
+  claim are_separate(result)
+
   placed = place(wishes, strokes)
   var pool = Pool(strokes), findings = List<Finding>()
   var guesses = propose(pool)
   while not guesses.is_empty() {
+    invariant are_separate(findings)
+    invariant every guess in guesses { guess.is_within(pool) }
+    invariant every found in findings {
+      every stroke in found.guess.strokes { not pool.has(stroke) }
+    }
+
     guesses.sort_by(guess => (-guess.score).ordered_bits())
     wished = guesses.find_where(
       guess => choice_for(placed, guess.strokes) == some(:rival(guess.symmetry.kind))
@@ -33,10 +49,22 @@ pub fn search(strokes: [Stroke], wishes: [Wish] = []) -> List<Finding> {
     guesses = guesses.filter_map(guess => on_free_strokes(pool, guess))
   }
 
-  findings + pool.free_strokes().filter_map(stroke => find_alone(pool, placed, stroke))
+  left_over = pool.free_strokes()
+  for at, stroke in left_over {
+    invariant are_separate(findings)
+    invariant every found in findings {
+      every later in at..left_over.size { not found.guess.strokes.has(left_over[later]) }
+    }
+
+    if find_alone(pool, placed, stroke) is some(finding) { findings.push(finding) }
+  }
+
+  findings
 }
 
 fn find_alone(pool: Pool, wishes: [PlacedWish], stroke: Int) -> Finding? {
+  claim if result is some(finding) { finding.guess.strokes == [stroke] }
+
   guesses = guesses_alone(pool, stroke)
   choice = choice_about_only(wishes, stroke) else Choice.as_drawn
   best = try guesses.get(guesses.find_where(guess => choice == :rival(guess.symmetry.kind)) else 0)

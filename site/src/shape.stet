@@ -100,6 +100,8 @@ pub fn Shape.move_for(
   motion: Motion,
   family: Int,
 ) -> Move {
+  claim identical(result.stroke, stroke)
+
   goal = symmetry.carry(motion, @points)
   to = drawn(align(goal, resample(stroke.points, goal.size), @is_ring), @is_ring)
   Move { stroke, family, from: follow(resample(stroke.points, to.size), to), to }

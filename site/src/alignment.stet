@@ -1,6 +1,6 @@
 // Two copies of a line may have been drawn in opposite directions, and two copies of a ring may
 // begin anywhere. An alignment says which point of one goes with which point of the other.
-import ./curve { Point }
+import ./curve { Point, have_same_points }
 
 pub data Alignment { shift: Int = 0, is_reversed: Bool = false }
 
@@ -10,7 +10,20 @@ pub fn alignments(size: Int, is_ring: Bool) -> List<Alignment> {
 }
 
 pub fn Alignment.apply(self, points: [Point]) -> List<Point> {
-  List.filled_by(points.size, i => points[@source(i, points.size)])
+  claim if 0 <= @shift < points.size { have_same_points(result, points) }
+
+  aligned = List.filled_by(points.size, i => points[@source(i, points.size)])
+  prove if 0 <= @shift < points.size {
+    every j, q in points { identical(aligned[@destination(j, points.size)], q) }
+  }
+
+  aligned
+}
+
+// This undoes `source`.
+spec fn Alignment.destination(self, j: Int, size: Int) -> Int {
+  shifted = if @is_reversed { size - 1 - j } else { j }
+  if shifted >= @shift { shifted - @shift } else { shifted - @shift + size }
 }
 
 fn Alignment.source(self, i: Int, size: Int) -> Int {
@@ -21,6 +34,7 @@ fn Alignment.source(self, i: Int, size: Int) -> Int {
 // Returns the alignment that brings the points nearest to the guide's, wherever the two lie.
 pub fn best_alignment(points: [Point], guide: [Point], is_ring: Bool) -> Alignment {
   require points.size == guide.size
+  claim points.is_empty() or 0 <= result.shift < points.size
 
   // A ring is tried at ten shifts in each direction, and then at those around the best of them.
   size = points.size
@@ -52,5 +66,7 @@ fn agreement(points: [Point], guide: [Point], alignment: Alignment) -> F64 {
 }
 
 pub fn align(points: [Point], guide: [Point], is_ring: Bool) -> List<Point> {
+  claim result.size == points.size and have_same_points(result, points)
+
   best_alignment(points, guide, is_ring).apply(points)
 }

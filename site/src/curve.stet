@@ -11,6 +11,16 @@ pub fn distance(a: Point, b: Point) -> F64 { (a - b).length() }
 pub fn direction(angle: F64) -> Point { point(angle.cos(), angle.sin()) }
 pub fn angle_of(step: Point) -> F64 { step.y.atan2(step.x) }
 
+// Whether two lines go through just the same points, in whatever order.
+pub spec fn have_same_points(a: [Point], b: [Point]) -> Bool {
+  (every p in a {
+    any q in b { identical(p, q) }
+  })
+    and (every q in b {
+      any p in a { identical(p, q) }
+    })
+}
+
 pub fn length(points: [Point]) -> F64 {
   var total = 0.0
   for i in 1..points.size { total += distance(points[i - 1], points[i]) }

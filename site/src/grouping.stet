@@ -1,6 +1,7 @@
 // Which strokes are in which symmetry group, and where the slider puts them. The search only
 // proposes groups, and the page's rules are kept here, whatever it proposes.
 
+import ./curve { Point, point }
 import ./drawing { Points, Stroke, StrokeId }
 import ./symmetry { Kind, Symmetry }
 
@@ -80,6 +81,15 @@ pub fn Grouping.show(self, stroke: Stroke, ease: Ease) -> Stroke {
     identical(result, stroke)
   }
 
+  // Any other goes the slider's share of its way, and at 100 it has arrived.
+  claim every group in @groups {
+    every move in group.moves {
+      if ease > 0 and not group.is_resting and move.stroke == stroke {
+        move.has_reached(result.points, ease)
+      }
+    }
+  }
+
   claim result.id == stroke.id and result.style == stroke.style
 
   if ease == 0 { return stroke }
@@ -127,9 +137,38 @@ pub fn Grouping.picture(
   strokes.map(stroke => @show(stroke, arrival.ease_of(stroke.id, ease)))
 }
 
+spec fn Move.has_reached(self, points: [Point], ease: Ease) -> Bool {
+  if ease == 100 { return identical(points, @to) }
+  points.size == @from.size
+    and (every i, place in points {
+      is_part_way(place.x, @from[i].x, @to[i].x, ease)
+        and is_part_way(place.y, @from[i].y, @to[i].y, ease)
+    })
+}
+
+// Rounding can only be bounded for numbers of a bounded size. The paper is at most 1200 across.
+spec fn is_part_way(value: F64, from: F64, to: F64, percent: Ease) -> Bool {
+  weighted = (from * (100.0 - F64(percent)) + to * F64(percent)) / 100.0
+  not (from.abs() <= 1e6 and to.abs() <= 1e6) or (value - weighted).abs() <= 1e-6
+}
+
+fn part_way(from: F64, to: F64, ease: Ease) -> F64 {
+  claim is_part_way(result, from, to, ease)
+
+  // A point never goes behind its start, or past its goal.
+  claim if from.abs() <= 1e6 and to.abs() <= 1e6 {
+    min(from, to) - 1e-6 <= result <= max(from, to) + 1e-6
+  }
+
+  from + (to - from) * (F64(ease) / 100.0)
+}
+
 fn Move.points_at(self, ease: Ease) -> Points {
-  claim if ease == 100 { identical(result, @to) }
+  claim @has_reached(result, ease)
 
   if ease == 100 { return @to }
-  List.filled_by(@from.size, i => @from[i].mix(@to[i], F64(ease) / 100.0))
+  List.filled_by(
+    @from.size,
+    i => point(part_way(@from[i].x, @to[i].x, ease), part_way(@from[i].y, @to[i].y, ease)),
+  )
 }

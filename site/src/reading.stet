@@ -2,7 +2,7 @@
 import ./drawing { Drawing, Stroke }
 import ./ghosts { Ghost, find_ghosts }
 import ./grouping { Group, Grouping, Move }
-import ./guess { strokes_in }
+import ./guess { Guess, strokes_in }
 import ./search { Finding, are_separate, search }
 import ./shape { shared_shape }
 import ./wishes { Wish }
@@ -40,17 +40,30 @@ spec fn has_just(moves: [Move], strokes: [Stroke], positions: [Int]) -> Bool {
     })
 }
 
+// Partners all head for the one shape that their family shares, each in its own place.
+spec fn ends_on_shared_shape(move: Move, strokes: [Stroke], guess: Guess) -> Bool {
+  family = guess.families.get(move.family) else return false
+  any member in family.members {
+    identical(strokes.get(member.stroke), some(move.stroke))
+      and shared_shape(strokes, guess.symmetry, family)
+        .is_goal_of(move, guess.symmetry, member.motion)
+  }
+}
+
 fn group_of(strokes: [Stroke], finding: Finding) -> Group {
   claim has_just(result.moves, strokes, finding.guess.strokes)
   claim result.is_resting == finding.is_resting
+  claim every move in result.moves { ends_on_shared_shape(move, strokes, finding.guess) }
 
   symmetry = finding.guess.symmetry
   var moves = List<Move>()
   for number, family in finding.guess.families {
+    invariant every move in moves { ends_on_shared_shape(move, strokes, finding.guess) }
     invariant has_just(moves, strokes, strokes_in(finding.guess.families[..number]))
 
     shape = shared_shape(strokes, symmetry, family)
     for at, member in family.members {
+      invariant every move in moves { ends_on_shared_shape(move, strokes, finding.guess) }
       invariant has_just(
         moves,
         strokes,

@@ -27,6 +27,18 @@ test "a stroke doesn't jump as the slider leaves zero" (example: Example) {
   }
 }
 
+test "every step of the slider brings each point nearer to its goal" (example: Example) {
+  grouping = interpret(example.draw(:wide)).grouping
+  for move in grouping.groups.filter(group => not group.is_resting).flat_map(group => group.moves) {
+    var before = copy move.from
+    for ease in 1..=100 {
+      now = grouping.show(move.stroke, ease).points
+      for i, goal in move.to { expect distance(now[i], goal) <= distance(before[i], goal) }
+      before = now
+    }
+  }
+}
+
 test "a small wing and a large one meet halfway, and keep their corners" {
   drawing = drawing_of(traced([
     [(20, -80), (180, 0), (180, 0), (20, 80)],

@@ -1,6 +1,6 @@
 // Works out the shape that a family shares, and each member's way to it.
 import ./alignment { align, best_alignment }
-import ./curve { Point, distance, length, resample }
+import ./curve { Point, distance, have_same_points, length, resample }
 import ./drawing { Stroke }
 import ./family { Family }
 import ./grouping { Move }
@@ -93,6 +93,11 @@ fn drawn(points: [Point], is_ring: Bool) -> List<Point> {
   if is_ring { points + [points[0]] } else { points.list() }
 }
 
+// Whether the move ends on this shape, once the motion has carried that to the stroke's place.
+pub spec fn Shape.is_goal_of(self, move: Move, symmetry: Symmetry, motion: Motion) -> Bool {
+  have_same_points(move.to, symmetry.carry(motion, @points))
+}
+
 pub fn Shape.move_for(
   self,
   stroke: Stroke,
@@ -100,7 +105,8 @@ pub fn Shape.move_for(
   motion: Motion,
   family: Int,
 ) -> Move {
-  claim identical(result.stroke, stroke)
+  claim identical(result.stroke, stroke) and result.family == family
+  claim @is_goal_of(result, symmetry, motion)
 
   goal = symmetry.carry(motion, @points)
   to = drawn(align(goal, resample(stroke.points, goal.size), @is_ring), @is_ring)

@@ -34,10 +34,16 @@ pub spec fn Guess.is_within(self, pool: Pool) -> Bool {
   every stroke in @strokes { pool.has(stroke) }
 }
 
+// Whether it rests on different strokes that are copies of each other, and not on one stroke's
+// likeness to itself.
+pub spec fn Guess.has_partners(self) -> Bool {
+  @families.size >= 1 and @families[0].members.size >= 2 and @strokes.size >= 2
+}
+
 // Tests a rough symmetry on the strokes around `anchor`, and returns it refined if it's convincing.
 pub fn grow(pool: Pool, rough: Symmetry, anchor: Int) -> Guess? {
   proved require pool.has(anchor)
-  claim if result is some(guess) { guess.is_within(pool) }
+  claim if result is some(guess) { guess.is_within(pool) and guess.has_partners() }
 
   var symmetry = copy rough
   var families: List<Family> = [try gather(pool, symmetry, anchor, [])]

@@ -12,7 +12,7 @@ const turn_tries = 4
 const worst_start = 0.7
 
 pub fn propose(pool: Pool) -> List<Guess> {
-  claim every guess in result { guess.is_within(pool) }
+  claim every guess in result { guess.is_within(pool) and guess.has_partners() }
 
   var guesses = List<Guess>()
   for stroke in pool.free_strokes() {
@@ -32,8 +32,9 @@ pub fn propose(pool: Pool) -> List<Guess> {
 }
 
 fn propose_turns(edit guesses: List<Guess>, pool: Pool, stroke: Int, other: Int) {
-  proved require pool.has(stroke), every guess in guesses { guess.is_within(pool) }
-  claim every guess in guesses { guess.is_within(pool) }
+  proved require pool.has(stroke),
+    every guess in guesses { guess.is_within(pool) and guess.has_partners() }
+  claim every guess in guesses { guess.is_within(pool) and guess.has_partners() }
 
   for count in 2..=highest_order {
     order: Order = count
@@ -51,17 +52,18 @@ fn propose_turns(edit guesses: List<Guess>, pool: Pool, stroke: Int, other: Int)
 // itself, or onto one that's near it.
 fn with_mirrors(pool: Pool, guess: Guess) -> Guess? {
   proved require guess.is_within(pool)
-  claim if result is some(richer) { richer.is_within(pool) }
+  claim if result is some(richer) { richer.is_within(pool) and richer.has_partners() }
 
   anchor = guess.strokes[0]
   center = guess.symmetry.center
   others = pool.lookalikes_of(anchor).filter(other => not guess.families[0].strokes().has(other))
-  ([anchor] + others[..min(others.size, 2)])
-    .filter_map(other => {
-      tilt = tilt_through(center, pool.outlines[anchor], pool.outlines[other])
-      grow(pool, Symmetry { kind: kaleidoscope(guess.symmetry.kind.order), center, tilt }, anchor)
-    })
-    .max_by(it => it.score.ordered_bits())
+  tries = ([anchor] + others[..min(others.size, 2)]).filter_map(other => {
+    tilt = tilt_through(center, pool.outlines[anchor], pool.outlines[other])
+    grow(pool, Symmetry { kind: kaleidoscope(guess.symmetry.kind.order), center, tilt }, anchor)
+  })
+
+  prove every tried in tries { tried.is_within(pool) and tried.has_partners() }
+  tries.max_by(it => it.score.ordered_bits())
 }
 
 fn is_known(guesses: [Guess], kind: Kind, stroke: Int, other: Int) -> Bool {

@@ -13,6 +13,11 @@ pub fn interpret(drawing: Drawing, wishes: [Wish] = []) -> Reading {
   // The search never uses a stroke twice, so no group is refused and the panic below can't happen.
   claim Grouping.add never returned false
 
+  // Unless the person asks, no stroke is evened that has no other stroke in its group.
+  claim if wishes.is_empty() {
+    every group in result.grouping.groups { group.is_resting or group.moves.size >= 2 }
+  }
+
   var grouping = Grouping()
 
   // In the order that they were drawn, the groups keep their places as the drawing grows.
@@ -20,6 +25,7 @@ pub fn interpret(drawing: Drawing, wishes: [Wish] = []) -> Reading {
   prove are_separate(findings)
   for at, finding in findings {
     invariant grouping.groups.size == at
+    invariant every i in 0..at { grouping.groups[i].is_resting == findings[i].is_resting }
     invariant every i in 0..at {
       has_just(grouping.groups[i].moves, drawing.strokes, findings[i].guess.strokes)
     }

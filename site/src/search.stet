@@ -22,13 +22,17 @@ pub spec fn are_separate(findings: [Finding]) -> Bool {
 
 pub fn search(strokes: [Stroke], wishes: [Wish] = []) -> List<Finding> {
   claim are_separate(result)
+  claim if wishes.is_empty() {
+    every found in result { found.is_resting or found.guess.has_partners() }
+  }
 
   placed = place(wishes, strokes)
   var pool = Pool(strokes), findings = List<Finding>()
   var guesses = propose(pool)
   while not guesses.is_empty() {
     invariant are_separate(findings)
-    invariant every guess in guesses { guess.is_within(pool) }
+    invariant every found in findings { found.guess.has_partners() }
+    invariant every guess in guesses { guess.is_within(pool) and guess.has_partners() }
     invariant every found in findings {
       every stroke in found.guess.strokes { not pool.has(stroke) }
     }
@@ -51,6 +55,10 @@ pub fn search(strokes: [Stroke], wishes: [Wish] = []) -> List<Finding> {
 
   left_over = pool.free_strokes()
   for at, stroke in left_over {
+    invariant if wishes.is_empty() {
+      every found in findings { found.is_resting or found.guess.has_partners() }
+    }
+
     invariant are_separate(findings)
     invariant every found in findings {
       every later in at..left_over.size { not found.guess.strokes.has(left_over[later]) }
@@ -64,6 +72,7 @@ pub fn search(strokes: [Stroke], wishes: [Wish] = []) -> List<Finding> {
 
 fn find_alone(pool: Pool, wishes: [PlacedWish], stroke: Int) -> Finding? {
   claim if result is some(finding) { finding.guess.strokes == [stroke] }
+  claim if wishes.is_empty() and result is some(finding) { finding.is_resting }
 
   guesses = guesses_alone(pool, stroke)
   choice = choice_about_only(wishes, stroke) else Choice.as_drawn
@@ -132,7 +141,8 @@ fn kinds_for(chosen: Guess, guesses: [Guess]) -> List<Kind> {
 
 // A guess that has lost strokes to a better one is tried again on those that are left.
 fn on_free_strokes(pool: Pool, guess: Guess) -> Guess? {
-  claim if result is some(kept) { kept.is_within(pool) }
+  proved require guess.has_partners()
+  claim if result is some(kept) { kept.is_within(pool) and kept.has_partners() }
 
   if guess.strokes.all(stroke => pool.is_free(stroke)) { return guess }
   left = guess.families.map(family => family.strokes().filter(stroke => pool.is_free(stroke)))

@@ -43,7 +43,11 @@ fn unfilter(edit rows: List<u8>, row_size: Int) {
         1 => left
         2 => above
         3 => (left + above) / 2
-        4 => paeth(left, above, if start > 0 and at > start + 4 { Int(rows[at - row_size - 4]) } else { 0 })
+        4 => paeth(
+          left,
+          above,
+          if start > 0 and at > start + 4 { Int(rows[at - row_size - 4]) } else { 0 },
+        )
         else => panic("there's no such filter")
       }
 

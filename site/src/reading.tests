@@ -2,6 +2,8 @@ import ./curve { Point, distance, distance_to, point }
 import ./drawing { Paper, Points, Style }
 import ./examples { Example }
 import ./figures { drawing_of, traced }
+import ./symmetry { Kind, Symmetry }
+import ./wishes { Choice }
 
 // Returns the farthest that either line strays from the other.
 fn stray(a: [Point], b: [Point]) -> F64 {
@@ -94,4 +96,40 @@ test "petals keep the opening at their base, and a flower's center is closed" {
   flower = interpret(Example.garden.draw(:wide)).grouping.groups[1]
   is_closed = flower.moves.map(move => move.to[0] == move.to[move.to.size - 1])
   expect is_closed == flower.ids().map(id => id == 12)
+}
+
+// A few strokes on a coarse grid, so that there are dots, ties and lines that double back.
+type Coordinate = Int where -4 <= it <= 4
+type Scribble = List<(Coordinate, Coordinate)> where 1 <= it.size <= 5
+type Motif = List<Scribble> where it.size <= 3
+type Copies = Int where 1 <= it <= 4
+
+test "any motif, copied in any symmetry and with any wish, can be read" (
+  motif: Motif,
+  kind: Kind,
+  copies: Copies,
+  choice: Choice,
+) {
+  set_time_limit(120s)
+  var drawing = Drawing(:wide)
+  around = Symmetry { kind, center: point(600.0, 400.0) }
+  for motion in kind.motions()[..min(copies, kind.motions().size)] {
+    for scribble in motif {
+      points = scribble.map(((x, y)) => around.center + point(F64(x), F64(y)) * 20.0)
+      drawing.add(Style {}, around.carry(motion, points))
+    }
+  }
+
+  wish = Wish { strokes: drawing.strokes.map(stroke => stroke.id), choice }
+  reading = interpret(drawing, wishes: [wish])
+  evened = reading.grouping.picture(drawing.strokes, 100)
+  if choice == :as_drawn {
+    expect evened == drawing.strokes and reading.ghosts.is_empty()
+  }
+
+  // The motif is within 114 of the center, and evening mustn't fling it across the paper.
+  expect evened.all(stroke => stroke.points.all(p => distance(p, around.center) < 200.0))
+  expect reading.ghosts.all(
+    ghost => drawing.strokes.has(ghost.source) and ghost.points.all(p => p.is_finite())
+  )
 }

@@ -5,7 +5,7 @@ import ./lone { guesses_alone }
 import ./pool { Pool }
 import ./proposals { propose }
 import ./symmetry { Kind }
-import ./wishes { Choice, PlacedWish, Wish, choice_about_only, choice_for, place }
+import ./wishes { Choice, PlacedWish, Wish, choice_about_only, choice_for, is_left_as_drawn, place }
 
 const most_kinds = 3
 
@@ -47,7 +47,7 @@ pub fn search(strokes: [Stroke], wishes: [Wish] = []) -> List<Finding> {
     }
 
     best = copy guesses[wished else robbed_neighbor(guesses) else 0]
-    is_resting = choice_for(placed, best.strokes) is some(:as_drawn)
+    is_resting = is_left_as_drawn(placed, best.strokes)
     findings.push(Finding { guess: best, kinds: kinds_for(best, guesses), is_resting })
     pool.take_out(best.strokes)
     guesses = guesses.filter_map(guess => on_free_strokes(pool, guess))

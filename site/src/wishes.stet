@@ -10,9 +10,16 @@ pub data Wish { strokes: List<StrokeId>, choice: Choice }
 pub Choice is Json
 pub Wish is Json
 
-// A new wish takes the place of any that were about the same strokes.
+// A new wish takes the place of any that were about the same strokes. But an object that was left
+// as drawn may have come apart since, and a choice about one part mustn't set the others moving.
 pub fn make_wish(edit wishes: List<Wish>, take wish: Wish) {
-  wishes.retain(older => not older.strokes.any(id => wish.strokes.has(id)))
+  for edit older in wishes {
+    if older.choice == :as_drawn { older.strokes.retain(id => not wish.strokes.has(id)) }
+  }
+
+  wishes.retain(
+    older => not older.strokes.is_empty() and not older.strokes.any(id => wish.strokes.has(id))
+  )
   wishes.push(wish)
 }
 
@@ -32,6 +39,14 @@ pub fn choice_for(wishes: [PlacedWish], strokes: [Int]) -> Choice? {
   wishes.last_where(
     wish => 2 * wish.strokes.count(it => strokes.has(it)) > wish.strokes.size
   )?.choice
+}
+
+// An object that's left as drawn stays so, even if only a small part of it still pairs up.
+pub fn is_left_as_drawn(wishes: [PlacedWish], strokes: [Int]) -> Bool {
+  if choice_for(wishes, strokes) is some(choice) { return choice == :as_drawn }
+  wishes.any(wish => {
+    wish.choice == :as_drawn and 2 * strokes.count(it => wish.strokes.has(it)) > strokes.size
+  })
 }
 
 // A wish that was made about a pair says nothing about the one that's left after an erasure.

@@ -1,0 +1,40 @@
+import ./examples { Example }
+import ./reading { interpret }
+import ./symmetry { mirror }
+
+fn placed(strokes: List<Int>, choice: Choice) -> PlacedWish {
+  PlacedWish { strokes, was_about_several: true, choice }
+}
+
+test "an object that's left as drawn stays so when some of its partners are erased" {
+  var drawing = Example.garden.draw(:wide)
+  wish = Wish { strokes: interpret(drawing).grouping.groups[0].ids(), choice: :as_drawn }
+  drawing.erase([4, 6, 8])
+  reading = interpret(drawing, wishes: [wish])
+  expect reading.grouping.groups[0].ids().sorted() == [0, 1, 2]
+  expect reading.grouping.groups.map(group => group.is_resting) == [true, false]
+}
+
+test "a wish follows most of its strokes, and half isn't enough" {
+  wishes = [placed([0, 1, 2, 3], :rival(mirror))]
+  expect choice_for(wishes, [0, 1, 2, 7, 8, 9]) == some(:rival(mirror))
+  expect choice_for(wishes, [0, 1]) is none
+}
+
+test "a group isn't left as drawn for sharing a few strokes with one that was" {
+  wishes = [placed([0, 1, 2, 3, 4, 5], :as_drawn)]
+  expect is_left_as_drawn(wishes, [0, 1, 9]) and not is_left_as_drawn(wishes, [0, 1, 8, 9])
+  expect not is_left_as_drawn(wishes + [placed([9], :best_guess)], [0, 1, 9])
+}
+
+test "a new wish replaces those about its strokes, but the rest of an object stays as drawn" {
+  var wishes: List<Wish> = [
+    Wish { strokes: [0, 1, 2, 3], choice: :as_drawn },
+    Wish { strokes: [4, 5], choice: :rival(mirror) },
+    Wish { strokes: [6], choice: :as_drawn },
+    Wish { strokes: [7, 8], choice: :rival(mirror) },
+  ]
+
+  make_wish(edit wishes, Wish { strokes: [2, 3, 4, 6], choice: :best_guess })
+  expect wishes.map(wish => wish.strokes) == [[0, 1], [7, 8], [2, 3, 4, 6]]
+}

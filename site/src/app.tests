@@ -1,6 +1,11 @@
+import json
 import test_tabs { css, open_blank_tab, open_tab, wait }
 import ./curve { Point, point }
-import ./visitor { draw, open_blank_sheet, open_garden, open_wings, paths, point_at, save, settle }
+import ./drawing { Style }
+import ./visitor {
+  draw, large_wing, open_blank_sheet, open_garden, open_wings, paths, point_at, save, settle,
+  small_wing,
+}
 
 with test_tabs
 
@@ -16,6 +21,34 @@ test "a stroke lands where it's drawn, in the chosen ink, and outlasts a reload"
   expect paths(tab) == [tick_path]
   expect tab.attribute(css(".picture path"), "stroke") == "#c93a6b"
   expect tab.attribute(css(".picture path"), "fill") == "#c93a6b"
+}
+
+test "the pen keeps small steps, to a tenth of a unit" {
+  tab = open_blank_sheet()
+  draw(tab, [point(100.3, 200.7), point(101.5, 200.7), point(101.5, 201.9)])
+  expect paths(tab) == ["M100.3 200.7L101.5 200.7L101.5 201.9"]
+}
+
+test "Undo goes back 200 steps and no further, and not into an earlier visit" {
+  set_time_limit(120s)
+
+  // Wings that are stored, and not drawn, keep these many steps in the quick simulated browser.
+  var wings = Work.blank(:wide)
+  for wing in [small_wing, large_wing] { wings.draw(Style {}, wing) }
+  tab = open_blank_tab()
+  tab.store(:local, "work", json.encode(wings))
+  tab.visit("/")
+  settle()
+  for step in 0..201 {
+    label = if step % 2 == 0 { "Leave as drawn" } else { "Mirror" }
+    tab.click(css(".guess:nth-of-type(1) .choices button", text: label))
+  }
+
+  for _ in 0..200 { tab.click("Undo") }
+  expect tab.is_disabled("Undo")
+  tab.click("Redo")
+  tab.reload()
+  expect tab.is_disabled("Undo")
 }
 
 test "a stroke and a new sheet can each be undone and redone" {

@@ -3,6 +3,7 @@ import ./examples { Example }
 import ./figures { drawing_of, middle_pose, sketch, traced }
 import ./hand { Pose, Route }
 import ./reading { interpret }
+import ./wishes { Wish }
 
 fn ghosts_of(strokes: [Stroke]) -> List<Ghost> { interpret(drawing_of(strokes)).ghosts }
 
@@ -16,6 +17,13 @@ test "four petals of six get the other two, just where they'd have been drawn" {
   for petal in whole[5..] {
     expect ghosts.any(ghost => distance(ghost.handle, Outline(petal.points).middle) < 2.0)
   }
+}
+
+test "a flower that's left as drawn is offered no petals" {
+  flower = drawing_of(sketch(0, 0.0, hand => doodles.flower(edit hand, middle_pose, 6, 4)))
+  expect interpret(flower).ghosts.size == 2
+  wish = Wish { strokes: [0, 1, 2, 3, 4], choice: :as_drawn }
+  expect interpret(flower, wishes: [wish]).ghosts.is_empty()
 }
 
 test "a spot on one wing is offered on the other" {

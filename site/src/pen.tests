@@ -68,6 +68,12 @@ test "a line that ends on a ghost doesn't add it" {
   expect paths(tab)[18..] == ["M1150 700L975 395"]
 }
 
+test "a right click on the sheet adds nothing" {
+  tab = open_garden()
+  tab.right_click(css(".sheet"))
+  expect paths(tab).size == 18
+}
+
 test "a touch on a ghost that's canceled adds nothing" {
   tab = open_garden()
   tab.finger_down(css(".sheet"), right_petal.x, right_petal.y)

@@ -23,6 +23,20 @@ test "the SVG has just the strokes on the sheet, as the slider has them" {
   expect tab.downloads()[0].name == "the-mirror-you-implied.svg"
 }
 
+test "the SVG has the paper, the line's width and the fill's strength, and nothing else" {
+  tab = open_blank_sheet()
+  tab.click("Pen with fill")
+  draw(tab, [point(100.0, 100.0), point(400.0, 100.0), point(400.0, 400.0)])
+  expect save(tab, "SVG, for editing").utf8_lossy() == """
+    <svg xmlns="http://www.w3.org/2000/svg" viewBox="0 0 1200 800">
+    <rect width="100%" height="100%" fill="#fffdf8"/>
+    <g stroke-width="4.5" stroke-linecap="round" stroke-linejoin="round" fill-opacity="0.2">
+    <path d="M100 100L400 100L400 400" stroke="#2b2a40" fill="#2b2a40"/>
+    </g>
+    </svg>
+    """
+}
+
 test "the PNG is twice the paper's size, and follows the slider" {
   tab = open_wings()
   as_drawn = save(tab, "PNG, for sharing")

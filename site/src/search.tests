@@ -4,6 +4,7 @@ import ./drawing { Paper, Style }
 import ./examples { Example }
 import ./figures { middle_pose, sketch, traced }
 import ./hand { Hand, Pose }
+import ./symmetry { turn }
 
 fn summary(strokes: [Stroke]) -> List<Text> {
   search(strokes).map(it => "{it.guess.symmetry.kind.label()} of {it.guess.strokes.size}").sorted()
@@ -31,6 +32,21 @@ test "a flower's order is found from some of its petals" {
     ["{order}-fold kaleidoscope"],
     (edit hand, pose) => doodles.flower(edit hand, pose, order, petals),
   ) == 10
+}
+
+test "a turn of every order from 2 to 12 is found" {
+  order = each(2..=12)
+  hooks = sketch(
+    0,
+    0.0,
+    hand => for i in 0..order {
+      pose = Pose { ..middle_pose, degrees: 360.0 * F64(i) / F64(order) }
+      hand.draw(pose, Style {}, [(0, -60), (0, -280), (0, -280), (60, -230)])
+    },
+  )
+
+  expect search(hooks).map(it => (it.guess.symmetry.kind, it.guess.strokes.size))
+    == [(turn(order), order)]
 }
 
 test "each object in an example gets its own symmetry" (paper: Paper) {

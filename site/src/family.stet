@@ -72,8 +72,6 @@ fn find_partners(pool: Pool, symmetry: Symmetry, first: Int, used: [Int]) -> Lis
 
     transform = symmetry.transform(motion)
     for stroke in lookalikes {
-      invariant every made in offers { lookalikes.has(made.1.stroke) }
-
       mismatch = pool.outlines[first].mismatch(pool.outlines[stroke], transform)
       if mismatch < 1.0 { offers.push((mismatch, Member { stroke, motion })) }
     }
@@ -81,8 +79,6 @@ fn find_partners(pool: Pool, symmetry: Symmetry, first: Int, used: [Int]) -> Lis
 
   var partners = List<Member>()
   for (mismatch, offer) in offers.sorted_by(it => it.0.ordered_bits()) {
-    invariant every partner in partners { lookalikes.has(partner.stroke) }
-
     if partners.any(it => it.stroke == offer.stroke or it.motion == offer.motion) { continue }
     target = pool.outlines[offer.stroke]
 

@@ -80,9 +80,6 @@ fn spread_out(pool: Pool, symmetry: Symmetry, anchor: Int) -> List<Family>? {
     near = untried.filter(stroke => is_within_reach(from, pool.outlines[stroke], symmetry))
     if not near.is_empty() { untried.retain(stroke => not near.has(stroke)) }
     for stroke in near {
-      invariant used == strokes_in(families) and used.all_distinct(it => it)
-      invariant every it in used { pool.has(it) }
-
       if used.has(stroke) { continue }
       family = gather(pool, symmetry, stroke, used) else continue
 

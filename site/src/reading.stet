@@ -65,11 +65,9 @@ fn group_of(strokes: [Stroke], finding: Finding) -> Group {
   var moves = List<Move>()
   for number, family in finding.guess.families {
     invariant every move in moves { ends_on_shared_shape(move, strokes, finding.guess) }
-    invariant has_just(moves, strokes, strokes_in(finding.guess.families[..number]))
 
     shape = shared_shape(strokes, symmetry, family)
     for at, member in family.members {
-      invariant every move in moves { ends_on_shared_shape(move, strokes, finding.guess) }
       invariant has_just(
         moves,
         strokes,

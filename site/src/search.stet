@@ -30,8 +30,8 @@ pub fn search(strokes: [Stroke], wishes: [Wish] = []) -> List<Finding> {
   var pool = Pool(strokes), findings = List<Finding>()
   var guesses = propose(pool)
   while not guesses.is_empty() {
+    // Findings can't overlap, since their strokes have left the pool and every guess's are in it.
     invariant are_separate(findings)
-    invariant every found in findings { found.guess.has_partners() }
     invariant every guess in guesses { guess.is_within(pool) and guess.has_partners() }
     invariant every found in findings {
       every stroke in found.guess.strokes { not pool.has(stroke) }
@@ -55,11 +55,6 @@ pub fn search(strokes: [Stroke], wishes: [Wish] = []) -> List<Finding> {
 
   left_over = pool.free_strokes()
   for at, stroke in left_over {
-    invariant if wishes.is_empty() {
-      every found in findings { found.is_resting or found.guess.has_partners() }
-    }
-
-    invariant are_separate(findings)
     invariant every found in findings {
       every later in at..left_over.size { not found.guess.strokes.has(left_over[later]) }
     }

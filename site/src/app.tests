@@ -102,6 +102,14 @@ test "a first visit opens on an example, and opening another can be undone" {
   expect paths(tab) == garden
 }
 
+test "one click on an example, or on New sheet, doesn't cost a person their drawing" {
+  tab = open_wings()
+  wings = paths(tab)
+  for label in each<List<Text>>(["New sheet"], ["Examples", "Cat and heart"]) { tab.click(label) }
+  tab.reload()
+  expect paths(tab) == wings
+}
+
 test "a phone gets tall paper, and the sheet and the slider are both in view" {
   tab = open_blank_tab()
   tab.resize(360, 740)

@@ -1,3 +1,4 @@
+import widgets/dialog
 import widgets/shortcuts { Command }
 import widgets/toasts
 import widgets/tooltips
@@ -44,6 +45,11 @@ claim never uses studio.change except [
 
 claim never uses studio.replace_with except [studio.start_sheet, studio.open_example]
 claim never uses Storage.set except [studio.change, studio.undo, studio.redo]
+
+// Undo doesn't outlast the visit, so what a person drew is replaced only once they've agreed.
+claim before studio.replace_with(_) {
+  Work.has_own_strokes returned false or dialog.confirm returned true
+}
 
 type Shortcut = undo | redo
 

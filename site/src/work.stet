@@ -26,6 +26,12 @@ pub fn Work.from_example(example: Example, paper: Paper) -> Work {
   Work { drawing: example.draw(paper) }
 }
 
+// Whether it's anything other than a blank sheet or an example, which can be had again.
+pub fn Work.has_own_strokes(self) -> Bool {
+  not @drawing.strokes.is_empty()
+    and Example.all.all(example => example.draw(@drawing.paper).strokes != @drawing.strokes)
+}
+
 pub fn Work.draw(edit self, style: Style, points: Points) {
   spec before = old @drawing.strokes
   claim @drawing.strokes.size == before.size + 1

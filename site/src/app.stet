@@ -43,7 +43,7 @@ claim never uses studio.change except [
   studio.replace_with,
 ]
 
-claim never uses studio.replace_with except [studio.start_sheet, studio.open_example]
+claim never uses studio.replace_with except [studio.ask_to_replace]
 claim never uses Storage.set except [studio.change, studio.undo, studio.redo]
 
 // Undo doesn't outlast the visit, so what a person drew is replaced only once they've agreed.
@@ -75,6 +75,7 @@ view Page() {
     <Sheet/>
     <Slider/>
     <Guesses/>
+    <dialog.ConfirmDialog/>
     <tooltips.Tooltips/>
     <toasts.ToastList/>
   </main>

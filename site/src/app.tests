@@ -56,6 +56,7 @@ test "a stroke and a new sheet can each be undone and redone" {
   draw(tab, tick)
   draw(tab, [point(700.0, 600.0)])
   tab.click("New sheet")
+  tab.click("Replace it")
   expect paths(tab).is_empty()
   tab.click("Undo")
   expect paths(tab) == [tick_path, "M700 600L700 600"]
@@ -108,6 +109,14 @@ test "one click on an example, or on New sheet, doesn't cost a person their draw
   for label in each<List<Text>>(["New sheet"], ["Examples", "Cat and heart"]) { tab.click(label) }
   tab.reload()
   expect paths(tab) == wings
+}
+
+test "an example that's been added to is asked about too, and can be kept" {
+  tab = open_tab("/")
+  draw(tab, tick)
+  tab.click("New sheet")
+  tab.click("Keep it")
+  expect paths(tab).size == 19
 }
 
 test "a phone gets tall paper, and the sheet and the slider are both in view" {

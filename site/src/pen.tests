@@ -129,6 +129,7 @@ test "an erasure is dropped if another tab replaces the drawing meanwhile" {
   tab.pointer_down()
   other.click("Examples")
   other.click("Cat and heart")
+  other.click("Replace it")
   settle()
   tab.pointer_up()
   expect paths(tab).size == 12

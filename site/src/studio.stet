@@ -1,6 +1,7 @@
 // The work in hand, which the browser keeps between visits, and its history.
 import storage
 import extra/undo { History }
+import widgets/dialog
 import ./drawing { Paper, Points, StrokeId, Style }
 import ./examples { Example }
 import ./ghosts { Ghost }
@@ -38,8 +39,25 @@ pub fn wish(group: Group, choice: Choice) {
   change(work => work.wish(Wish { strokes: group.ids().sorted(), choice }))
 }
 
-pub fn start_sheet() { replace_with(Work.blank(fitting_paper())) }
-pub fn open_example(example: Example) { replace_with(Work.from_example(example, fitting_paper())) }
+pub fn start_sheet() { ask_to_replace(Work.blank(fitting_paper())) }
+
+pub fn open_example(example: Example) {
+  ask_to_replace(Work.from_example(example, fitting_paper()))
+}
+
+action ask_to_replace(fresh: Work) {
+  skip if running
+
+  may_replace = not @saved.value.has_own_strokes()
+    or await dialog.confirm(
+      "Replace your drawing?",
+      detail: "Undo can bring it back, but only until you close or reload this page.",
+      accept: "Replace it",
+      decline: "Keep it",
+      is_destructive: true,
+    )
+  if may_replace { replace_with(fresh) }
+}
 
 fn replace_with(fresh: Work) { change(work => work = fresh) }
 

@@ -1,4 +1,8 @@
+import ./doodles
+import ./drawing { Style }
 import ./examples { Example }
+import ./figures { drawing_of, middle_pose, sketch }
+import ./hand { Pose }
 import ./reading { interpret }
 import ./symmetry { mirror }
 
@@ -13,6 +17,17 @@ test "an object that's left as drawn stays so when some of its partners are eras
   reading = interpret(drawing, wishes: [wish])
   expect reading.grouping.groups[0].ids().sorted() == [0, 1, 2]
   expect reading.grouping.groups.map(group => group.is_resting) == [true, false]
+}
+
+test "wings that are left as drawn stay so when a heart that's being evened joins them" {
+  drawing = drawing_of(sketch(0, 0.5, hand => {
+    hand.draw_both(middle_pose, Style {}, [(20, 0), (250, -190), (220, 130)])
+    for x in [760.0, 440.0] { doodles.heart(edit hand, Pose { x, y: 380.0, scale: 0.45 }) }
+  }))
+
+  wishes = [Wish { strokes: [0, 1], choice: :as_drawn }, Wish { strokes: [2], choice: :best_guess }]
+  evened = interpret(drawing, wishes: wishes).grouping.picture(drawing.strokes, 100)
+  expect evened[..2] == drawing.strokes[..2]
 }
 
 test "a wish follows most of its strokes, and half isn't enough" {

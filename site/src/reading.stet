@@ -18,6 +18,15 @@ pub fn interpret(drawing: Drawing, wishes: [Wish] = []) -> Reading {
     every group in result.grouping.groups { group.is_resting or group.moves.size >= 2 }
   }
 
+  // A stroke that's been left as drawn is in no group that moves, whatever else was chosen.
+  claim every group in result.grouping.groups {
+    every wish in wishes {
+      if wish.choice == :as_drawn and not group.is_resting {
+        every move in group.moves { not wish.strokes.has(move.stroke.id) }
+      }
+    }
+  }
+
   var grouping = Grouping()
 
   // In the order that they were drawn, the groups keep their places as the drawing grows.

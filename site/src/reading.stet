@@ -5,7 +5,7 @@ import ./grouping { Group, Grouping, Move }
 import ./guess { Guess, strokes_in }
 import ./search { Finding, are_separate, search }
 import ./shape { shared_shape }
-import ./wishes { Wish }
+import ./wishes { Wish, is_left_as_drawn }
 
 pub data Reading { grouping: Grouping = Grouping(), ghosts: List<Ghost> = [] }
 
@@ -34,12 +34,15 @@ pub fn interpret(drawing: Drawing, wishes: [Wish] = []) -> Reading {
   prove are_separate(findings)
   for at, finding in findings {
     invariant grouping.groups.size == at
-    invariant every i in 0..at { grouping.groups[i].is_resting == findings[i].is_resting }
+    invariant every i in 0..at {
+      grouping.groups[i].is_resting == should_rest(findings[i], grouping.groups[i].moves, wishes)
+    }
+
     invariant every i in 0..at {
       has_just(grouping.groups[i].moves, drawing.strokes, findings[i].guess.strokes)
     }
 
-    if not grouping.add(group_of(drawing.strokes, finding)) {
+    if not grouping.add(group_of(drawing.strokes, finding, wishes)) {
       panic("the search used a stroke twice")
     }
   }
@@ -65,9 +68,14 @@ spec fn ends_on_shared_shape(move: Move, strokes: [Stroke], guess: Guess) -> Boo
   }
 }
 
-fn group_of(strokes: [Stroke], finding: Finding) -> Group {
+// One stroke that's left as drawn keeps its whole group still, since partners move together.
+fn should_rest(finding: Finding, moves: [Move], wishes: [Wish]) -> Bool {
+  finding.is_only_offered or moves.any(move => is_left_as_drawn(wishes, move.stroke.id))
+}
+
+fn group_of(strokes: [Stroke], finding: Finding, wishes: [Wish]) -> Group {
   claim has_just(result.moves, strokes, finding.guess.strokes)
-  claim result.is_resting == finding.is_resting
+  claim result.is_resting == should_rest(finding, result.moves, wishes)
   claim every move in result.moves { ends_on_shared_shape(move, strokes, finding.guess) }
 
   symmetry = finding.guess.symmetry
@@ -92,6 +100,6 @@ fn group_of(strokes: [Stroke], finding: Finding) -> Group {
     moves,
     closeness: finding.guess.closeness(),
     kinds: finding.kinds,
-    is_resting: finding.is_resting,
+    is_resting: should_rest(finding, moves, wishes),
   }
 }

@@ -5,12 +5,13 @@ import ./lone { guesses_alone }
 import ./pool { Pool }
 import ./proposals { propose }
 import ./symmetry { Kind }
-import ./wishes { Choice, PlacedWish, Wish, choice_about_only, choice_for, is_left_as_drawn, place }
+import ./wishes { Choice, PlacedWish, Wish, choice_about_only, choice_for, place }
 
 const most_kinds = 3
 
-// `kinds` are those that the guess's strokes would bear out, with the likeliest first.
-pub data Finding { guess: Guess, kinds: List<Kind>, is_resting: Bool }
+// `kinds` are those that the guess's strokes would bear out, with the likeliest first. A lone
+// stroke's symmetry is only offered, until the person chooses it.
+pub data Finding { guess: Guess, kinds: List<Kind>, is_only_offered: Bool = false }
 
 pub spec fn are_separate(findings: [Finding]) -> Bool {
   every i, ours in findings {
@@ -23,7 +24,7 @@ pub spec fn are_separate(findings: [Finding]) -> Bool {
 pub fn search(strokes: [Stroke], wishes: [Wish] = []) -> List<Finding> {
   claim are_separate(result)
   claim if wishes.is_empty() {
-    every found in result { found.is_resting or found.guess.has_partners() }
+    every found in result { found.is_only_offered or found.guess.has_partners() }
   }
 
   placed = place(wishes, strokes)
@@ -47,8 +48,7 @@ pub fn search(strokes: [Stroke], wishes: [Wish] = []) -> List<Finding> {
     }
 
     best = copy guesses[wished else robbed_neighbor(guesses) else 0]
-    is_resting = is_left_as_drawn(placed, best.strokes)
-    findings.push(Finding { guess: best, kinds: kinds_for(best, guesses), is_resting })
+    findings.push(Finding { guess: best, kinds: kinds_for(best, guesses) })
     pool.take_out(best.strokes)
     guesses = guesses.filter_map(guess => on_free_strokes(pool, guess))
   }
@@ -67,12 +67,12 @@ pub fn search(strokes: [Stroke], wishes: [Wish] = []) -> List<Finding> {
 
 fn find_alone(pool: Pool, wishes: [PlacedWish], stroke: Int) -> Finding? {
   claim if result is some(finding) { finding.guess.strokes == [stroke] }
-  claim if wishes.is_empty() and result is some(finding) { finding.is_resting }
+  claim if wishes.is_empty() and result is some(finding) { finding.is_only_offered }
 
   guesses = guesses_alone(pool, stroke)
   choice = choice_about_only(wishes, stroke) else Choice.as_drawn
   best = try guesses.get(guesses.find_where(guess => choice == :rival(guess.symmetry.kind)) else 0)
-  Finding { guess: copy best, kinds: kinds_for(best, guesses), is_resting: choice == :as_drawn }
+  Finding { guess: copy best, kinds: kinds_for(best, guesses), is_only_offered: choice == :as_drawn }
 }
 
 // A large figure's guess may take in a few of its neighbor's strokes, as poor partners or as their

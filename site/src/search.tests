@@ -93,7 +93,7 @@ test "of 300 random scribbles, only a few pair up by chance" {
       },
     )
     paired += search(scribbles)
-      .filter(finding => not finding.is_resting)
+      .filter(finding => not finding.is_only_offered)
       .sum(finding => finding.guess.strokes.size)
   }
 

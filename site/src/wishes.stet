@@ -23,6 +23,10 @@ pub fn make_wish(edit wishes: List<Wish>, take wish: Wish) {
   wishes.push(wish)
 }
 
+pub fn is_left_as_drawn(wishes: [Wish], id: StrokeId) -> Bool {
+  wishes.any(wish => wish.choice == :as_drawn and wish.strokes.has(id))
+}
+
 // A wish that knows its strokes by their positions in the drawing, as the search does.
 pub type PlacedWish { strokes: List<Int>, was_about_several: Bool, choice: Choice }
 
@@ -39,14 +43,6 @@ pub fn choice_for(wishes: [PlacedWish], strokes: [Int]) -> Choice? {
   wishes.last_where(
     wish => 2 * wish.strokes.count(it => strokes.has(it)) > wish.strokes.size
   )?.choice
-}
-
-// An object that's left as drawn stays so, even if only a small part of it still pairs up.
-pub fn is_left_as_drawn(wishes: [PlacedWish], strokes: [Int]) -> Bool {
-  if choice_for(wishes, strokes) is some(choice) { return choice == :as_drawn }
-  wishes.any(wish => {
-    wish.choice == :as_drawn and 2 * strokes.count(it => wish.strokes.has(it)) > strokes.size
-  })
 }
 
 // A wish that was made about a pair says nothing about the one that's left after an erasure.

@@ -36,10 +36,13 @@ test "a wish follows most of its strokes, and half isn't enough" {
   expect choice_for(wishes, [0, 1]) is none
 }
 
-test "a group isn't left as drawn for sharing a few strokes with one that was" {
-  wishes = [placed([0, 1, 2, 3, 4, 5], :as_drawn)]
-  expect is_left_as_drawn(wishes, [0, 1, 9]) and not is_left_as_drawn(wishes, [0, 1, 8, 9])
-  expect not is_left_as_drawn(wishes + [placed([9], :best_guess)], [0, 1, 9])
+test "one stroke that's left as drawn keeps its group still, until a choice on that group's card" {
+  drawing = Example.garden.draw(:wide)
+  var wishes: List<Wish> = [Wish { strokes: [1], choice: :as_drawn }]
+  groups = interpret(drawing, wishes: wishes).grouping.groups
+  expect groups.map(group => group.is_resting) == [true, false]
+  make_wish(edit wishes, Wish { strokes: groups[0].ids(), choice: :best_guess })
+  expect interpret(drawing, wishes: wishes).grouping.groups.all(group => not group.is_resting)
 }
 
 test "a new wish replaces those about its strokes, but the rest of an object stays as drawn" {

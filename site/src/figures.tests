@@ -1,4 +1,6 @@
 // Figures that several modules' tests look for.
+import random
+import ./doodles
 import ./drawing { Drawing, Stroke, Style }
 import ./hand { Hand, Pose, Route }
 
@@ -14,6 +16,28 @@ pub fn sketch(seed: Int, shakiness: F64, steps: fn(edit Hand)) -> List<Stroke> {
 // Returns a stroke that follows each route exactly, around the middle of the paper.
 pub fn traced(routes: [Route]) -> List<Stroke> {
   sketch(0, 0.0, hand => for route in routes { hand.draw(middle_pose, Style {}, route) })
+}
+
+// Returns two figures side by side. The seed picks which they are, and how near and how turned.
+pub fn two_figures(seed: Int) -> List<Stroke> {
+  var dice = random.new(seed)
+  sketch(
+    seed,
+    1.0,
+    hand => for i in 0..2 {
+      x = 330.0 + F64(i * (330 + dice.below(200)))
+      degrees = if seed % 2 == 0 { 0.0 } else { F64(dice.below(360)) }
+      pose = Pose { x, y: 400.0, scale: 0.8, degrees }
+      match dice.below(6) {
+        0 => doodles.butterfly(edit hand, pose)
+        1 => doodles.cat(edit hand, pose)
+        2 => doodles.flower(edit hand, pose, 6, 3 + dice.below(4))
+        3 => doodles.flower(edit hand, pose, 4 + dice.below(2), 4)
+        4 => doodles.pinwheel(edit hand, pose, 5, 3 + dice.below(3))
+        else => doodles.snowflake(edit hand, pose, 3 + dice.below(4))
+      }
+    },
+  )
 }
 
 pub fn drawing_of(strokes: [Stroke]) -> Drawing {

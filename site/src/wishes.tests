@@ -1,7 +1,7 @@
 import ./doodles
 import ./drawing { Style }
 import ./examples { Example }
-import ./figures { drawing_of, middle_pose, sketch }
+import ./figures { drawing_of, middle_pose, sketch, two_figures }
 import ./hand { Pose }
 import ./reading { interpret }
 import ./symmetry { mirror }
@@ -28,6 +28,14 @@ test "wings that are left as drawn stay so when a heart that's being evened join
   wishes = [Wish { strokes: [0, 1], choice: :as_drawn }, Wish { strokes: [2], choice: :best_guess }]
   evened = interpret(drawing, wishes: wishes).grouping.picture(drawing.strokes, 100)
   expect evened[..2] == drawing.strokes[..2]
+}
+
+test "choosing a mirror for one flower doesn't pair it with the flower beside it" {
+  flowers = drawing_of(two_figures(5))
+  [left, right] = interpret(flowers).grouping.groups else panic("there aren't two")
+  expect left.kinds.has(mirror)
+  chosen = interpret(flowers, wishes: [Wish { strokes: left.ids(), choice: :rival(mirror) }])
+  expect chosen.grouping.groups.map(group => group.symmetry.kind) == [mirror, right.symmetry.kind]
 }
 
 test "a wish follows most of its strokes, and half isn't enough" {

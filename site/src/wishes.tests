@@ -38,6 +38,28 @@ test "choosing a mirror for one flower doesn't pair it with the flower beside it
   expect chosen.grouping.groups.map(group => group.symmetry.kind) == [mirror, right.symmetry.kind]
 }
 
+test "each button on a card gives the symmetry that it names, and changes no other card" (
+  seed: u16,
+  card: u8,
+  clicks: (u8, u8),
+) {
+  set_time_limit(120s)
+  drawing = drawing_of(two_figures(seed))
+  var others = interpret(drawing).grouping.groups.filter(group => group.moves.size > 1)
+  var group = others.remove(Int(card) % others.size), wishes = List<Wish>()
+  for click in [clicks.0, clicks.1] {
+    rank = Int(click) % group.kinds.size
+    kind = copy group.kinds[rank]
+    choice: Choice = if rank == 0 { :best_guess } else { :rival(kind) }
+    make_wish(edit wishes, Wish { strokes: group.ids(), choice })
+    groups = interpret(drawing, wishes: wishes).grouping.groups
+    expect others.all(other => groups.any(it => it.moves == other.moves))
+    ids = group.ids()
+    group = groups.max_by(it => ids.count(id => it.has(id))) else panic("there are no cards")
+    expect group.symmetry.kind == kind and not group.is_resting
+  }
+}
+
 test "a wish follows most of its strokes, and half isn't enough" {
   wishes = [placed([0, 1, 2, 3], :rival(mirror))]
   expect choice_for(wishes, [0, 1, 2, 7, 8, 9]) == some(:rival(mirror))

@@ -34,6 +34,14 @@ pub spec fn Guess.is_within(self, pool: Pool) -> Bool {
   every stroke in @strokes { pool.has(stroke) }
 }
 
+pub spec fn Guess.has_left(self, pool: Pool) -> Bool {
+  every stroke in @strokes { not pool.has(stroke) }
+}
+
+pub spec fn Guess.is_apart_from(self, other: Guess) -> Bool {
+  every stroke in @strokes { not other.strokes.has(stroke) }
+}
+
 // Whether it rests on different strokes that are copies of each other, and not on one stroke's
 // likeness to itself.
 pub spec fn Guess.has_partners(self) -> Bool {

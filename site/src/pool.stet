@@ -64,3 +64,10 @@ pub fn Pool.take_out(edit self, strokes: [Int]) {
 
   for stroke in strokes { @is_taken[stroke] = true }
 }
+
+pub fn Pool.put_back(edit self, strokes: [Int]) {
+  claim identical(@outlines, old @outlines)
+  claim every it: Int { @has(it) == ((old self).has(it) or strokes.has(it)) }
+
+  for stroke in strokes { @is_taken[stroke] = false }
+}

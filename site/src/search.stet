@@ -29,28 +29,38 @@ pub fn search(strokes: [Stroke], wishes: [Wish] = []) -> List<Finding> {
 
   placed = place(wishes, strokes)
   var pool = Pool(strokes), findings = List<Finding>()
-  var guesses = propose(pool)
-  while not guesses.is_empty() {
+  proposals = propose(pool)
+  var untried = copy proposals
+  while not untried.is_empty() {
     // Findings can't overlap, since their strokes have left the pool and every guess's are in it.
     invariant are_separate(findings)
-    invariant every guess in guesses { guess.is_within(pool) and guess.has_partners() }
-    invariant every found in findings {
-      every stroke in found.guess.strokes { not pool.has(stroke) }
+    invariant every guess in untried { guess.is_within(pool) and guess.has_partners() }
+    invariant every found in findings { found.guess.has_left(pool) and found.guess.has_partners() }
+
+    // Objects are told apart first, so that a choice about one can't take another's strokes.
+    objects = take_objects(edit pool, untried)
+    for at, object in objects {
+      invariant are_separate(findings)
+      invariant every found in findings {
+        found.guess.has_left(pool) and found.guess.has_partners()
+      }
+
+      invariant every later in at..objects.size {
+        objects[later].has_left(pool)
+          and (every found in findings { found.guess.is_apart_from(objects[later]) })
+      }
+
+      pool.put_back(object.strokes)
+      finding = read_as_wished(pool, object, proposals, placed)
+      pool.take_out(finding.guess.strokes)
+      findings.push(finding)
     }
 
-    guesses.sort_by(guess => (-guess.score).ordered_bits())
-    wished = guesses.find_where(
-      guess => choice_for(placed, guess.strokes) == some(:rival(guess.symmetry.kind))
-    )
-    if wished is none and is_several_objects(guesses[0], guesses) {
-      _ = guesses.remove(0)
-      continue
-    }
-
-    best = copy guesses[wished else robbed_neighbor(guesses) else 0]
-    findings.push(Finding { guess: best, kinds: kinds_for(best, guesses) })
-    pool.take_out(best.strokes)
-    guesses = guesses.filter_map(guess => on_free_strokes(pool, guess))
+    // The strokes that a runner-up has no use for may be an object of their own.
+    given_up = objects.flat_map(object => object.strokes).filter(stroke => pool.is_free(stroke))
+    untried = proposals
+      .filter(guess => guess.share_in(given_up) > 0.0)
+      .filter_map(guess => on_free_strokes(pool, guess))
   }
 
   left_over = pool.free_strokes()
@@ -65,6 +75,61 @@ pub fn search(strokes: [Stroke], wishes: [Wish] = []) -> List<Finding> {
   findings
 }
 
+// Returns the best guess for each object, and takes its strokes out of the pool.
+fn take_objects(edit pool: Pool, take guesses: List<Guess>) -> List<Guess> {
+  proved require every guess in guesses { guess.is_within(pool) and guess.has_partners() }
+  claim every stroke: Int {
+    if pool.has(stroke) { (old pool).has(stroke) }
+  }
+
+  claim every object in result {
+    object.is_within(old pool) and object.has_left(pool) and object.has_partners()
+  }
+
+  claim every later in 0..result.size {
+    every earlier in 0..later { result[earlier].is_apart_from(result[later]) }
+  }
+
+  var objects = List<Guess>()
+  while not guesses.is_empty() {
+    invariant every guess in guesses { guess.is_within(pool) and guess.has_partners() }
+
+    guesses.sort_by(guess => (-guess.score).ordered_bits())
+    if is_several_objects(guesses[0], guesses) {
+      _ = guesses.remove(0)
+      continue
+    }
+
+    best = copy guesses[robbed_neighbor(guesses) else 0]
+    pool.take_out(best.strokes)
+    objects.push(best)
+    guesses = guesses.filter_map(guess => on_free_strokes(pool, guess))
+  }
+
+  objects
+}
+
+// Returns an object's best guess, unless the person has chosen one of its runners-up.
+fn read_as_wished(pool: Pool, object: Guess, proposals: [Guess], wishes: [PlacedWish]) -> Finding {
+  proved require object.is_within(pool),
+    object.has_partners(),
+    every guess in proposals { guess.has_partners() }
+  claim result.guess.is_within(pool) and result.guess.has_partners()
+
+  runners_up = proposals
+    .filter(guess => object.share_in(guess.strokes) > 0.5)
+    .filter_map(guess => on_free_strokes(pool, guess))
+    .filter(guess => object.share_in(guess.strokes) > 0.5)
+    .sorted_by(guess => (-guess.score).ordered_bits())
+  guesses = [copy object] + runners_up
+  prove every guess in guesses { guess.is_within(pool) and guess.has_partners() }
+  wished = guesses.find_where(
+    guess => choice_for(wishes, guess.strokes) == some(:rival(guess.symmetry.kind))
+  )
+  chosen = guesses[wished else 0]
+  Finding { guess: copy chosen, kinds: kinds_for(chosen, guesses) }
+}
+
 fn find_alone(pool: Pool, wishes: [PlacedWish], stroke: Int) -> Finding? {
   claim if result is some(finding) { finding.guess.strokes == [stroke] }
   claim if wishes.is_empty() and result is some(finding) { finding.is_only_offered }
@@ -72,7 +137,11 @@ fn find_alone(pool: Pool, wishes: [PlacedWish], stroke: Int) -> Finding? {
   guesses = guesses_alone(pool, stroke)
   choice = choice_about_only(wishes, stroke) else Choice.as_drawn
   best = try guesses.get(guesses.find_where(guess => choice == :rival(guess.symmetry.kind)) else 0)
-  Finding { guess: copy best, kinds: kinds_for(best, guesses), is_only_offered: choice == :as_drawn }
+  Finding {
+    guess: copy best,
+    kinds: kinds_for(best, guesses),
+    is_only_offered: choice == :as_drawn,
+  }
 }
 
 // A large figure's guess may take in a few of its neighbor's strokes, as poor partners or as their
@@ -121,8 +190,9 @@ fn is_several_objects(whole: Guess, others: [Guess]) -> Bool {
 // A real object scores well for its size, and a sweep of chance matches doesn't.
 fn density(guess: Guess) -> F64 { guess.score / F64(guess.strokes.size).pow(0.7) }
 
+// The first guess is always listed, since it's the way back from a runner-up.
 fn kinds_for(chosen: Guess, guesses: [Guess]) -> List<Kind> {
-  var kinds = List<Kind>()
+  var kinds: List<Kind> = [guesses[0].symmetry.kind]
   for guess in guesses {
     kind = guess.symmetry.kind
     is_listed = kind == chosen.symmetry.kind or kinds.size < most_kinds

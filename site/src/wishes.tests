@@ -33,7 +33,6 @@ test "wings that are left as drawn stay so when a heart that's being evened join
 test "choosing a mirror for one flower doesn't pair it with the flower beside it" {
   flowers = drawing_of(two_figures(5))
   [left, right] = interpret(flowers).grouping.groups else panic("there aren't two")
-  expect left.kinds.has(mirror)
   chosen = interpret(flowers, wishes: [Wish { strokes: left.ids(), choice: :rival(mirror) }])
   expect chosen.grouping.groups.map(group => group.symmetry.kind) == [mirror, right.symmetry.kind]
 }

@@ -3,7 +3,7 @@ import ./doodles
 import ./drawing { Paper, Style }
 import ./examples { Example }
 import ./figures { middle_pose, sketch, traced }
-import ./hand { Hand, Pose }
+import ./hand { Hand, Pose, Route }
 import ./symmetry { turn }
 
 fn summary(strokes: [Stroke]) -> List<Text> {
@@ -145,6 +145,21 @@ test "nine in ten of a spray of bubbles are left alone" {
   )
   expect search(bubbles).sum(finding => finding.guess.strokes.size) <= 12
 }
+
+// Returns marks that are strewn over the paper at random. With a radius of 0, they're dots.
+fn sky(seed: Int, count: Int, radius: F64) -> List<Stroke> {
+  var dice = random.new(seed)
+  route: Route = if radius == 0.0 { [(0, 0)] } else { doodles.oval(0.0, 0.0, radius, radius) }
+  sketch(
+    seed,
+    1.0,
+    hand => for _ in 0..count {
+      hand.draw(Pose { x: dice.float() * 1200.0, y: dice.float() * 800.0 }, Style {}, route)
+    },
+  )
+}
+
+test "a night sky of twenty dots is left alone" { expect summary(sky(1, 20, 0.0)).is_empty() }
 
 test "in a meadow of twelve flowers and butterflies, each is a group of its own" {
   meadow = sketch(

@@ -161,6 +161,35 @@ fn sky(seed: Int, count: Int, radius: F64) -> List<Stroke> {
 
 test "a night sky of twenty dots is left alone" { expect summary(sky(1, 20, 0.0)).is_empty() }
 
+test "however many dots or bubbles are strewn about, five in six are left alone" {
+  set_time_limit(120s)
+  (count, radius) = (each(5, 10, 20, 40), each(0.0, 6.0, 15.0))
+  grouped = List
+    .filled_by(10, seed => search(sky(seed, count, radius)))
+    .sum(findings => findings.sum(finding => finding.guess.strokes.size))
+  expect 6 * grouped <= 10 * count
+}
+
+fn daisy(edit hand: Hand, pose: Pose) {
+  hand.draw(pose, Style {}, doodles.oval(0.0, 0.0, 30.0, 30.0))
+  for petal in 0..4 {
+    turned = Pose { ..pose, degrees: pose.degrees + F64(petal) * 60.0 }
+    hand.draw(turned, Style {}, doodles.oval(0.0, -72.0, 36.0, 36.0))
+  }
+}
+
+fn ring_of_dots(edit hand: Hand, pose: Pose) {
+  for dot in 0..6 {
+    hand.draw(Pose { ..pose, degrees: pose.degrees + F64(dot) * 45.0 }, Style {}, [(0, -150)])
+  }
+}
+
+test "a figure can be made of nothing but circles, or nothing but dots" {
+  expect times_read_as(["6-fold kaleidoscope"], (edit hand, pose) => daisy(edit hand, pose)) == 10
+  expect times_read_as(["8-fold kaleidoscope"], (edit hand, pose) => ring_of_dots(edit hand, pose))
+    == 10
+}
+
 test "in a meadow of twelve flowers and butterflies, each is a group of its own" {
   meadow = sketch(
     1,

@@ -15,6 +15,10 @@ pub fn weigh(pool: Pool, symmetry: Symmetry, families: [Family]) -> F64? {
   if families.size == 1 and is_chance_pair(pool, families[0]) { return none }
 
   strokes = families.flat_map(family => family.strokes())
+  if is_scatter(pool, families[0], strokes) and not is_mostly_neat_rings(kind, families) {
+    return none
+  }
+
   var score = families.sum(family => support(kind, family) * rarity(pool, family, strokes))
   score *= likelihood(kind)
   if kind.order > 2 and has_odd_stroke_at_center(pool, symmetry, strokes) { score *= 0.55 }
@@ -66,6 +70,22 @@ fn is_chance_pair(pool: Pool, family: Family) -> Bool {
   [a, b] = family.strokes() else return false
   (ours, theirs) = (pool.outlines[a], pool.outlines[b])
   ours.is_plain or theirs.is_plain or ours.gap(theirs) > ours.extent()
+}
+
+// Whether they're all dots or circles, and the anchor's stand clear of the rest. Those have no
+// heading to agree on, so among stars or bubbles there are always a few that fit some symmetry.
+fn is_scatter(pool: Pool, anchor: Family, strokes: [Int]) -> Bool {
+  strokes.all(stroke => pool.outlines[stroke].is_round()) and anchor.strokes().any(stroke => {
+    ours = pool.outlines[stroke]
+    strokes.all(other => other == stroke or ours.gap(pool.outlines[other]) > 0.25 * ours.extent())
+  })
+}
+
+// Dots by themselves are a figure if they closely fill most of a ring, as on a clock's face.
+fn is_mostly_neat_rings(kind: Kind, families: [Family]) -> Bool {
+  least = max(5, (2 * kind.order).ceil_div(3))
+  neat = families.filter(family => family.members.size >= least and family.mismatch < 0.35)
+  2 * neat.sum(family => family.members.size) > families.sum(family => family.members.size)
 }
 
 // Each copy after the first counts, and so does a stroke's likeness to itself, though for less.

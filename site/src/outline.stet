@@ -52,6 +52,9 @@ pub fn Outline.new(points: [Point]) -> Outline {
   }
 }
 
+// Whether it's a dot or a circle, which looks the same however it's turned.
+pub fn Outline.is_round(self) -> Bool { @is_plain and (@is_ring or @size < tremor) }
+
 // The longer side of the box around the stroke.
 pub fn Outline.extent(self) -> F64 { (@high - @low).max_abs_component() }
 

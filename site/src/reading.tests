@@ -1,4 +1,5 @@
-import ./curve { Point, distance, distance_to, point }
+import math { tau }
+import ./curve { Point, direction, distance, distance_to, length, point, resample }
 import ./drawing { Paper, Points, Style }
 import ./examples { Example }
 import ./figures { drawing_of, traced }
@@ -96,6 +97,40 @@ test "petals keep the opening at their base, and a flower's center is closed" {
   flower = interpret(Example.garden.draw(:wide)).grouping.groups[1]
   is_closed = flower.moves.map(move => move.to[0] == move.to[move.to.size - 1])
   expect is_closed == flower.ids().map(id => id == 12)
+}
+
+// Draws a line and its exact mirror image, and returns the line before and after it's evened.
+fn even_beside_image(line: Points) -> (List<Point>, List<Point>) {
+  var drawing = Drawing(:wide)
+  for side in [1.0, -1.0] {
+    drawing.add(Style {}, line.map(p => point(600.0 + side * (150.0 + p.x), 400.0 + p.y)))
+  }
+
+  drawn = drawing.strokes[0]
+  grouping = interpret(drawing).grouping
+  expect grouping.has(drawn.id)
+  (resample(drawn.points, 200), copy grouping.show(drawn, 100).points)
+}
+
+const leaf: List<Point> = [
+  point(0.0, 70.0), point(60.0, 0.0), point(0.0, -120.0), point(-60.0, 0.0), point(0.0, 70.0),
+]
+
+fn spiral(inner: F64, outer: F64, turns: F64) -> Points {
+  List.filled_by(601, i => {
+    share = F64(i) / 600.0
+    direction(tau * turns * share) * (inner + (outer - inner) * share)
+  })
+}
+
+test "a pair of leaves keep their stalks" {
+  (drawn, evened) = even_beside_image([point(0.0, 120.0)] + leaf)
+  expect distance_to(evened, drawn[0]) < 10.0
+}
+
+test "a pair of spirals get no line from their middle to their end" {
+  (drawn, evened) = even_beside_image(spiral(0.0, 140.0, 10.0))
+  expect distance(evened[0], evened[evened.size - 1]).is_near(distance(drawn[0], drawn[199]), 10.0)
 }
 
 // A few strokes on a coarse grid, so that there are dots, ties and lines that double back.

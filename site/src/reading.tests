@@ -1,5 +1,5 @@
 import math { tau }
-import ./curve { Point, direction, distance, distance_to, length, point, resample }
+import ./curve { Point, direction, distance, distance_to, point, resample }
 import ./drawing { Paper, Points, Style }
 import ./examples { Example }
 import ./figures { drawing_of, traced }
@@ -103,7 +103,7 @@ test "petals keep the opening at their base, and a flower's center is closed" {
 fn even_beside_image(line: Points) -> (List<Point>, List<Point>) {
   var drawing = Drawing(:wide)
   for side in [1.0, -1.0] {
-    drawing.add(Style {}, line.map(p => point(600.0 + side * (150.0 + p.x), 400.0 + p.y)))
+    drawing.add(Style {}, line.map(p => point(600.0 + side * (130.0 + p.x), 400.0 + p.y)))
   }
 
   drawn = drawing.strokes[0]
@@ -131,6 +131,32 @@ test "a pair of leaves keep their stalks" {
 test "a pair of spirals get no line from their middle to their end" {
   (drawn, evened) = even_beside_image(spiral(0.0, 140.0, 10.0))
   expect distance(evened[0], evened[evened.size - 1]).is_near(distance(drawn[0], drawn[199]), 10.0)
+}
+
+type TailLength = Int where 55 <= it <= 120
+type InnerRadius = Int where 0 <= it <= 50
+type QuarterTurns = Int where 8 <= it <= 48
+
+test "a loop that's already even with its partner keeps a tail that leaves it in any direction" (
+  size: TailLength,
+  bearing: u8,
+  is_tail_first: Bool,
+) {
+  tip = leaf[0] + direction(tau * F64(bearing) / 512.0) * F64(size)
+  (drawn, evened) = even_beside_image(if is_tail_first { [tip] + leaf } else { leaf + [tip] })
+
+  // A tail that stays near the loop may be the pen running over, and it's fair to trim that.
+  if distance_to(leaf, tip) > 50.0 { expect stray(drawn, evened) < 20.0 }
+}
+
+test "a spiral that's already even with its partner keeps both of its ends" (
+  inner: InnerRadius,
+  quarters: QuarterTurns,
+) {
+  set_time_limit(120s)
+  (drawn, evened) = even_beside_image(spiral(F64(inner), 140.0, F64(quarters) / 4.0))
+  expect distance(evened[0], drawn[0]) < 10.0
+  expect distance(evened[evened.size - 1], drawn[199]) < 10.0
 }
 
 // A few strokes on a coarse grid, so that there are dots, ties and lines that double back.

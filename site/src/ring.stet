@@ -1,6 +1,7 @@
 // A stroke that comes back to where it began is a ring. Nobody closes one exactly, and two copies
 // of one may begin in different places. A ring's points don't repeat the first at the end.
-import ./curve { Point, distance, length, resample }
+import math { tau }
+import ./curve { Point, distance, distance_to, length, middle, resample }
 
 const samples = 100
 const widest_gap = 0.2  // This is a share of the stroke's length.
@@ -13,6 +14,7 @@ pub fn ring_of(points: [Point], count: Int) -> List<Point>? {
   (start, end) = closest_ends(line)
   gap = line[start] - line[end]
   if gap.length() >= widest_gap * length(line[start..end + 1]) { return none }
+  if has_meant_ends(line, start, end) { return none }
   if start == 0 and end == samples - 1 { return around(points, count) }
 
   // The ends ran past each other. Joining them directly would leave a step, so the gap is spread.
@@ -28,6 +30,18 @@ pub fn around(points: [Point], count: Int) -> List<Point> {
   var ring = resample(points + [points[0]], count + 1)
   ring.truncate(count)
   ring
+}
+
+// Whether closing the line between these points would do more than mend a slip of the hand, as by
+// cutting off a leaf's stalk. A spiral is so long that any gap is a small share of it.
+fn has_meant_ends(line: [Point], start: Int, end: Int) -> Bool {
+  kept = line[start..end + 1]
+  center = middle(kept)
+  radius = kept.sum(p => distance(p, center)) / F64(kept.size)
+  slip = 8.0 + 0.45 * radius
+  has_tail = (line[..start] + line[end + 1..]).any(p => distance_to(kept, p) > slip)
+  is_wound = length(kept) > 1.5 * tau * radius
+  has_tail or (is_wound and distance(line[0], line[samples - 1]) > slip)
 }
 
 // Returns where to cut the line so that its ends are closest, if that's much closer than they are.

@@ -37,6 +37,14 @@ test "the SVG has the paper, the line's width and the fill's strength, and nothi
     """
 }
 
+test "a picture that's saved just after Leave as drawn has that object as drawn" {
+  tab = open_wings()
+  as_drawn = save(tab, "SVG, for editing").utf8_lossy()
+  tab.type("Evenness", "100")
+  tab.click("Leave as drawn")
+  expect save(tab, "SVG, for editing").utf8_lossy() == as_drawn
+}
+
 test "the PNG is twice the paper's size, and follows the slider" {
   tab = open_wings()
   as_drawn = save(tab, "PNG, for sharing")

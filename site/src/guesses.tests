@@ -88,6 +88,16 @@ test "an object that's left as drawn keeps still and offers no ghosts, while the
   expect paths(tab)[1] != as_drawn[1]
 }
 
+test "a card that's left over from the last drawing makes no choice about this one" {
+  tab = open_garden()
+  tab.click("Examples")
+  tab.click("Cat and heart")
+  stored = tab.stored(:local, "work")
+  expect names(tab) == ["Mirror", "6-fold kaleidoscope"]
+  tab.click(choice(1, "Leave as drawn"))
+  expect tab.stored(:local, "work") == stored
+}
+
 test "pointing at a card lights its strokes, with partners in the same color" {
   tab = open_garden()
   tab.hover(role(:heading, "2 6-fold kaleidoscope"))

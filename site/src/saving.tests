@@ -45,6 +45,30 @@ test "a picture that's saved just after Leave as drawn has that object as drawn"
   expect save(tab, "SVG, for editing").utf8_lossy() == as_drawn
 }
 
+type Change = erase | accept | runner_up | rest | example | reload
+
+test "whatever has just changed, Save gives what it would once the search has caught up" {
+  set_time_limit(120s)
+  (change, format) = (each(Change.all), each("SVG, for editing", "PNG, for sharing"))
+  tab = open_garden()
+  match change {
+    :erase => {
+      tab.click("Eraser")
+      draw(tab, [point(1000.0, 240.0), point(1000.0, 350.0)])
+    }
+    :accept => tab.click("Add 2 missing strokes")
+    :runner_up => tab.click("6-fold turn")
+    :rest => tab.click(css(".guess:nth-of-type(1) button", text: "Leave as drawn"))
+    :example => for label in ["Examples", "Cat and heart"] { tab.click(label) }
+    :reload => tab.reload()
+  }
+
+  tab.type("Evenness", "100")
+  at_once = save(tab, format)
+  settle()
+  expect at_once == save(tab, format)
+}
+
 test "the PNG is twice the paper's size, and follows the slider" {
   tab = open_wings()
   as_drawn = save(tab, "PNG, for sharing")

@@ -10,8 +10,17 @@ import ./tidying
 const file_name = "the-mirror-you-implied"
 const pixels_per_unit = 2.0
 
-pub fn save_svg() {
-  svg = svg_of(studio.current.paper, tidying.picture)
+fn picture_to_save() -> (Paper, List<Stroke>) {
+  paper = studio.current.paper
+  if not tidying.is_picture_final { toasts.show("Saving as soon as the search has caught up…") }
+  (paper, await tidying.final_picture())
+}
+
+pub action save_svg() {
+  overlap if running
+
+  (paper, strokes) = await picture_to_save()
+  svg = svg_of(paper, strokes)
   Files.download(File([svg.text()], "{file_name}.svg", type: "image/svg+xml"))
 }
 
@@ -33,16 +42,16 @@ fn svg_of(paper: Paper, strokes: [Stroke]) -> Html {
 }
 
 pub action save_png() {
-  skip if running
+  overlap if running
 
-  paper = studio.current.paper
+  (paper, strokes) = await picture_to_save()
   canvas = OffscreenCanvas(paper.width * pixels_per_unit, paper.height * pixels_per_unit)
   brush = canvas.get_context("2d") else {
     toasts.show("This browser couldn't make a PNG. Try saving an SVG.", kind: :error)
     return
   }
 
-  paint(brush, paper, tidying.picture)
+  paint(brush, paper, strokes)
   png = await canvas.convert_to_blob(type: "image/png")
   Files.download(File([png], "{file_name}.png", type: "image/png"))
 }

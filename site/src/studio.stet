@@ -6,7 +6,7 @@ import ./drawing { Paper, Points, StrokeId, Style }
 import ./examples { Example }
 import ./ghosts { Ghost }
 import ./grouping { Group }
-import ./wishes { Choice, Wish }
+import ./wishes { Choice }
 import ./work { Work }
 
 var first_work = Work.from_example(:garden, fitting_paper())
@@ -35,9 +35,7 @@ pub fn accept(ghost: Ghost) { change(work => work.accept(ghost)) }
 
 pub fn accept_all(ghosts: [Ghost]) { change(work => work.accept_all(ghosts)) }
 
-pub fn wish(group: Group, choice: Choice) {
-  change(work => work.wish(Wish { strokes: group.ids().sorted(), choice }))
-}
+pub fn wish(group: Group, choice: Choice) { change(work => work.wish(group, choice)) }
 
 pub fn start_sheet() { ask_to_replace(Work.blank(fitting_paper())) }
 

@@ -1,10 +1,11 @@
 // What the page has made of the drawing, and how far the slider has eased it.
 import worker
-import ./drawing { StrokeId }
+import ./drawing { Drawing, Stroke, StrokeId }
 import ./ghosts { Ghost }
 import ./grouping { Arrival, Ease }
 import ./reading { Reading, interpret }
 import ./studio
+import ./wishes { Wish }
 
 const glide_ms = 700.0
 const arrival_ms = 450.0
@@ -12,20 +13,28 @@ const arrival_ms = 450.0
 pub var ease: Ease = 0
 pub var shows_hints = true
 
+data Search { drawing: Drawing, wishes: List<Wish>, reading: Reading }
+
 // This is none until the first search ends, and is a moment behind the drawing after each change.
-var latest: Reading? = none
+var latest: Search? = none
 
 var arrival = Arrival {}
 
 // The position of the group whose card is being pointed at.
 var spotlit_index: Int? = none
 
-live reading = @latest else Reading {}
+live reading = @latest?.reading else Reading {}
 
 pub live is_looking = @latest is none
 pub live grouping = @reading.grouping
 pub live ghosts = @reading.ghosts.filter(ghost => ghost.is_wanted_by(studio.current))
-pub live picture = @grouping.picture(studio.current.strokes, @ease)
+live picture = @grouping.picture(studio.current.strokes, @ease)
+
+// Whether the picture is as it will stay. At zero, it doesn't depend on the search.
+pub live is_picture_final = @ease == 0
+  or (@latest is some(search)
+    and search.drawing == studio.current
+    and search.wishes == studio.wishes)
 
 // A ghost that's hidden can't be tapped.
 pub live ghosts_on_sheet: List<Ghost> = if @shows_hints { copy @ghosts } else { [] }
@@ -46,18 +55,31 @@ pub live spotlit = if @spotlit_index is some(index) {
 pub fn spotlight(index: Int?) { @spotlit_index = index }
 pub fn toggle_hints() { @shows_hints = not @shows_hints }
 
+// Returns the picture to save, for the work and the slider as they are when it's called.
+pub fn final_picture() -> List<Stroke> {
+  if @is_picture_final { return @picture }
+  chosen = @ease
+  search = await search_work()
+  search.reading.grouping.picture(search.drawing.strokes, chosen)
+}
+
 // The search runs in a worker, so that a crowded sheet never holds up the pen.
+fn search_work() -> Search {
+  (drawing, wishes) = (copy studio.current, copy studio.wishes)
+  found = await worker.run(() => interpret(drawing, wishes: wishes))
+
+  // If the worker's script couldn't be loaded, the page does the work itself.
+  Search { reading: found else interpret(drawing, wishes: wishes), drawing, wishes }
+}
+
 task look_for_symmetry {
   restart on studio.current, studio.wishes
 
-  (drawing, wishes) = (copy studio.current, copy studio.wishes)
-  found = await worker.run(() => interpret(drawing, wishes: wishes))
+  search = await search_work()
   settled = @grouping.groups.filter(group => not group.is_resting).flat_map(group => group.ids())
-
-  // If the worker's script couldn't be loaded, the page does the work itself.
-  @latest = found else interpret(drawing, wishes: wishes)
+  @latest = copy search
   if @ease > 0 {
-    welcome(drawing.strokes.map(stroke => stroke.id).filter(id => not settled.has(id)))
+    welcome(search.drawing.strokes.map(stroke => stroke.id).filter(id => not settled.has(id)))
   }
 }
 

@@ -4,7 +4,8 @@ import json { Json }
 import ./drawing { Drawing, Paper, Points, StrokeId, Style }
 import ./examples { Example }
 import ./ghosts { Ghost }
-import ./wishes { Wish, make_wish }
+import ./grouping { Group }
+import ./wishes { Choice, Wish, make_wish }
 
 pub type Work { pub readonly drawing: Drawing, pub readonly wishes: List<Wish> = [] }
   // No other method adds a stroke or alters one, including any that's added later.
@@ -70,8 +71,13 @@ spec fn adds_only(ghosts: [Ghost], before: Drawing, after: Drawing) -> Bool {
     })
 }
 
-pub fn Work.wish(edit self, take wish: Wish) {
+// The group may have been found in an earlier drawing, where the same ids named other strokes.
+pub fn Work.wish(edit self, group: Group, choice: Choice) {
   claim identical(@drawing, old @drawing)
 
-  make_wish(edit @wishes, wish)
+  strokes =
+    group.moves.filter(move => @drawing.strokes.has(move.stroke)).map(move => move.stroke.id)
+  if not strokes.is_empty() {
+    make_wish(edit @wishes, Wish { strokes: strokes.sorted(), choice })
+  }
 }

@@ -1,5 +1,7 @@
 import test_tabs { BrowserTab, css, open_tab, wait }
 import ./curve { encloses }
+import ./examples { Example }
+import ./reading { interpret }
 import ./visitor { draw, open_garden, open_wings, paths, point_at, points_of, settle }
 
 with test_tabs
@@ -98,6 +100,24 @@ test "a double tap on a ghost adds it once, and leaves no dot" {
   expect paths(tab).size == 19
   draw(tab, [right_petal])
   expect paths(tab)[19..] == ["M975 395L975 395"]
+}
+
+// Opens an example, and returns where its ghosts' plus signs are.
+fn open_example(tab: BrowserTab, example: Example) -> List<Point> {
+  tab.click("Examples")
+  tab.click(example.label)
+  settle()
+  interpret(example.draw(:wide)).ghosts.map(ghost => ghost.handle)
+}
+
+test "a double tap where two ghosts cross adds just one" {
+  tab = open_tab("/")
+  plus = open_example(tab, :weather)[0]
+  count = paths(tab).size
+  draw(tab, [plus])
+  wait(150ms)
+  draw(tab, [plus])
+  expect paths(tab).size == count + 1
 }
 
 test "one quick sweep of the eraser takes every stroke that it crosses, as one step" {

@@ -120,6 +120,23 @@ test "a double tap where two ghosts cross adds just one" {
   expect paths(tab).size == count + 1
 }
 
+test "a quick second tap adds nothing in the same place, and counts as usual anywhere else" {
+  set_time_limit(120s)
+  tab = open_tab("/")
+  pluses = open_example(tab, each(Example.all))
+  count = paths(tab).size
+  for plus in pluses {
+    draw(tab, [plus])
+    wait(150ms)
+    draw(tab, [plus + point(4.0, -3.0)])
+    expect paths(tab).size == count + 1
+    draw(tab, [point(30.0, 30.0)])
+    expect paths(tab)[count + 1..] == ["M30 30L30 30"]
+    for _ in 0..2 { tab.click("Undo") }
+    settle()
+  }
+}
+
 test "one quick sweep of the eraser takes every stroke that it crosses, as one step" {
   tab = open_wings()
   draw(tab, [point(100.0, 700.0), point(200.0, 700.0)])

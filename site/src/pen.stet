@@ -8,6 +8,7 @@ import ./tidying
 // These are in the screen's pixels, since they're about fingers and not about the paper.
 const tap_wobble = 6.0
 const tap_reach = 14.0
+const double_tap_reach = 24.0
 const eraser_reach = 8.0
 
 pub table Tool | label: Str {
@@ -50,6 +51,9 @@ pub var ink = Ink.night
 pub var hovered: Point? = none
 
 var gesture: Gesture? = none
+
+// Where a tap has added a ghost, for the moment in which it could still turn into a double tap.
+var first_tap: Point? = none
 
 pub live wet_stroke = match @gesture {
   some(Gesture { job: :inking(style, _), trail, .. }) => some((style, copy trail))
@@ -105,11 +109,11 @@ pub fn lift(event: PointerEvent) {
   finished = end_gesture(event) else return
   match finished.job {
     :erasing(crossed) => studio.erase(crossed)
+    :inking(_, _) if is_second_tap(finished) => return
     :inking(_, some(ghost)) if finished.is_tap() => {
       studio.accept(ghost)
-      await_second_tap()
+      await_second_tap(finished.trail[0])
     }
-    :inking(_, _) if await_second_tap.running and finished.is_tap() => return
     :inking(style, _) => studio.add_stroke(style, finished.trail)
   }
 }
@@ -121,11 +125,18 @@ task drop_stale_gesture {
   if @gesture?.job is some(:erasing(_)) { @gesture = none }
 }
 
-// While this runs, a tap on bare paper is taken for the end of a double tap, and leaves no dot.
-action await_second_tap() {
+action await_second_tap(place: Point) {
   restart if running
 
+  @first_tap = place
   await sleep(400ms)
+  @first_tap = none
+}
+
+// The end of a double tap leaves no dot, and doesn't add a ghost that lay under the first.
+fn is_second_tap(finished: Gesture) -> Bool {
+  first = @first_tap else return false
+  finished.is_tap() and distance(first, finished.trail[0]) <= double_tap_reach * finished.pixel
 }
 
 // The browser has taken the pointer away, so what it began is dropped.

@@ -110,6 +110,14 @@ fn open_example(tab: BrowserTab, example: Example) -> List<Point> {
   interpret(example.draw(:wide)).ghosts.map(ghost => ghost.handle)
 }
 
+test "on a large screen, a tap just inside the rim of a plus sign adds its ghost" {
+  tab = open_tab("/")
+  tab.resize(2560, 1440)
+  whisker = open_example(tab, :cat)[0]
+  draw(tab, [whisker + point(4.0, 10.0)])
+  expect points_of(paths(tab)[12]).size > 2
+}
+
 test "a double tap where two ghosts cross adds just one" {
   tab = open_tab("/")
   plus = open_example(tab, :weather)[0]

@@ -1,3 +1,4 @@
+import math { tau }
 import ./doodles
 import ./examples { Example }
 import ./figures { drawing_of, middle_pose, sketch, traced }
@@ -84,6 +85,22 @@ test "where ghosts cross, each has a plus sign of its own, and a tap on it picks
   }
 
   expect ghost_at(ghosts, point(10.0, 10.0), 14.0) is none
+}
+
+type Depth = Int where 0 <= it <= 11
+
+test "a tap anywhere on a plus sign picks its ghost, however short the tap's reach" (
+  example: Example,
+  bearing: u8,
+  depth: Depth,
+  reach: u8,
+) {
+  set_time_limit(120s)
+  ghosts = interpret(example.draw(:wide)).ghosts
+  offset = direction(tau * F64(bearing) / 256.0) * (handle_radius - 0.1 - F64(depth))
+  for ghost in ghosts {
+    expect ghost_at(ghosts, ghost.handle + offset, F64(reach)) == ghost
+  }
 }
 
 test "no ghost is laid over a poor try at the same partner" {

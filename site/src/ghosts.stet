@@ -140,10 +140,10 @@ pub fn Ghost.accept(self, edit drawing: Drawing) {
   if @is_wanted_by(drawing) { drawing.add(@source.style, @points) }
 }
 
-// Returns the ghost that a tap here is meant for. That's the nearest whose plus sign is within
-// `reach`, or else the nearest whose line is, or else one that's a ring around the place.
+// Returns the ghost that a tap here is meant for. That's the nearest whose plus sign is under it
+// or within `reach`, or else the nearest whose line is, or else one that's a ring around the place.
 pub fn ghost_at(ghosts: [Ghost], place: Point, reach: F64) -> Ghost? {
-  index = nearest(ghosts.map(ghost => distance(ghost.handle, place)), reach)
+  index = nearest(ghosts.map(ghost => distance(ghost.handle, place)), max(reach, handle_radius))
     else nearest(ghosts.map(ghost => distance_to(ghost.points, place)), reach)
     else try ghosts.find_where(
       ghost => encloses(ghost.points, place) and Outline(ghost.points).is_ring

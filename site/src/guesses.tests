@@ -106,6 +106,22 @@ test "pointing at a card lights its strokes, with partners in the same color" {
   expect tab.count(css(".halo")) == 0
 }
 
+test "tabbing through the cards lights each one's strokes, and adds no ghost" {
+  tab = open_garden()
+  tab.focus("Even out")
+  var lit = List<Int>()
+  for _ in 0..tab.count(css(".guess button")) {
+    tab.press("tab")
+    lit.push(tab.count(css(".halo")))
+  }
+
+  expect lit
+    == List.filled(tab.count(css(".guess:nth-of-type(1) button")), 9)
+      + List.filled(tab.count(css(".guess:nth-of-type(2) button")), 5)
+  tab.focus("Even out")
+  expect tab.count(css(".halo")) == 0 and paths(tab).size == 18
+}
+
 test "a heart in one stroke is offered a mirror, and moves only once that's chosen" {
   tab = open_garden()
   tab.click("Examples")

@@ -52,6 +52,8 @@ view Card(group: Group, index: Int, ghosts: [Ghost]) {
     aria-label="Guess {index + 1}"
     on.pointerenter={tidying.spotlight(index)}
     on.pointerleave={tidying.spotlight(none)}
+    on.keyup={tidying.tab_to(index)}
+    on.focusout={tidying.tab_to(none)}
   >
     <div class="about">
       <Preview group={group} ghosts={ghosts}/>

@@ -122,6 +122,33 @@ test "tabbing through the cards lights each one's strokes, and adds no ghost" {
   expect tab.count(css(".halo")) == 0 and paths(tab).size == 18
 }
 
+test "a card's lights go out once the keyboard or a finger has left it" {
+  tab = open_garden()
+  if each(true, false) {
+    tab.press_in("Add 2 missing strokes", "enter")
+    settle()
+    tab.focus("Even out")
+  } else {
+    tab.tap("6-fold turn")
+    settle()
+  }
+
+  expect tab.count(css(".halo")) == 0
+}
+
+test "a card that's undone from under the keyboard doesn't light the next to take its place" {
+  tab = open_wings()
+  tab.focus("Even out")
+  tab.press("tab")
+  expect tab.count(css(".halo")) == 2
+  for keys in ["control+z", "control+y"] {
+    tab.press(keys)
+    settle()
+  }
+
+  expect names(tab) == ["Mirror"] and tab.count(css(".halo")) == 0
+}
+
 test "a heart in one stroke is offered a mirror, and moves only once that's chosen" {
   tab = open_garden()
   tab.click("Examples")

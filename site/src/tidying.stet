@@ -20,8 +20,9 @@ var latest: Search? = none
 
 var arrival = Arrival {}
 
-// The position of the group whose card is being pointed at.
+// The positions of the groups whose cards the pointer and the keyboard are on.
 var spotlit_index: Int? = none
+var tabbed_index: Int? = none
 
 live reading = @latest?.reading else Reading {}
 
@@ -46,13 +47,14 @@ pub live picture_on_sheet = @grouping.picture(studio.current.strokes, @ease, arr
 tested claim if @ease == 0 { @picture_on_sheet == studio.current.strokes }
 tested claim if not welcome.running { @picture_on_sheet == @picture }
 
-pub live spotlit = if @spotlit_index is some(index) {
+pub live spotlit = if (@spotlit_index else @tabbed_index) is some(index) {
   copy @grouping.groups.get(index)
 } else {
   none
 }
 
 pub fn spotlight(index: Int?) { @spotlit_index = index }
+pub fn tab_to(index: Int?) { @tabbed_index = index }
 pub fn toggle_hints() { @shows_hints = not @shows_hints }
 
 // Returns the picture to save, for the work and the slider as they are when it's called.
@@ -81,6 +83,13 @@ task look_for_symmetry {
   if @ease > 0 {
     welcome(search.drawing.strokes.map(stroke => stroke.id).filter(id => not settled.has(id)))
   }
+}
+
+// A card that's removed while it has the focus is never told that the keyboard has left it.
+task forget_tabbed_card {
+  restart on @grouping.groups.size
+
+  @tabbed_index = none
 }
 
 action welcome(ids: List<StrokeId>) {

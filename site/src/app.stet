@@ -15,12 +15,12 @@ import ./work { Work }
 
 // These claims cover every handler and task, including any that's added later.
 
-// A ghost becomes a stroke only by a tap that went down on it, or from its guess's card.
+// A ghost becomes a stroke only by a tap that went down on it, or by its card's button.
 claim before Work.accept(_, ghost) {
   any pen.end_gesture(_) returned some(gesture) { gesture.is_tap_on(ghost) }
 }
 
-claim never uses Work.accept_all except [guesses.Card]
+claim never uses Work.accept_all except [guesses.AddButton]
 claim never uses ghosts.Ghost.accept except [Work.accept, Work.accept_all]
 
 // Any other new stroke is the trail of a pen that has just been lifted, or is part of an example.

@@ -83,12 +83,15 @@ view Card(group: Group, index: Int, ghosts: [Ghost]) {
         "Leave as drawn"
       </button>
     </div>
-    if not ghosts.is_empty() {
-      <button class="complete" on.click={studio.accept_all(ghosts)}>
-        <Icon name={icons.plus}/>"Add {ghosts.size.with_noun("missing stroke", "missing strokes")}"
-      </button>
-    }
+    if not ghosts.is_empty() { <AddButton ghosts={ghosts}/> }
   </section>
+}
+
+// This is a view of its own, so that a claim can keep the card's other handlers from adding ghosts.
+view AddButton(ghosts: [Ghost]) {
+  <button class="complete" on.click={studio.accept_all(ghosts)}>
+    <Icon name={icons.plus}/>"Add {ghosts.size.with_noun("missing stroke", "missing strokes")}"
+  </button>
 }
 
 fn describe(group: Group) -> Text {

@@ -51,6 +51,8 @@ pub fn Work.erase(edit self, ids: [StrokeId]) {
 
 pub fn Work.accept(edit self, ghost: Ghost) {
   claim adds_only([ghost], old @drawing, @drawing)
+  claim @drawing.strokes.size
+    == (old @drawing).strokes.size + (if ghost.is_wanted_by(old @drawing) { 1 } else { 0 })
 
   ghost.accept(edit @drawing)
 }
@@ -67,7 +69,10 @@ spec fn adds_only(ghosts: [Ghost], before: Drawing, after: Drawing) -> Bool {
   kept <= after.strokes.size <= kept + ghosts.size
     and identical(after.strokes[..kept], before.strokes)
     and (every i in kept..after.strokes.size {
-      any ghost in ghosts { identical(after.strokes[i].points, ghost.points) }
+      any ghost in ghosts {
+        identical(after.strokes[i].points, ghost.points)
+          and after.strokes[i].style == ghost.source.style
+      }
     })
 }
 

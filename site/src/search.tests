@@ -1,4 +1,5 @@
 import random
+import sim
 import ./doodles
 import ./drawing { Paper, Style }
 import ./examples { Example }
@@ -147,14 +148,20 @@ test "nine in ten of a spray of bubbles are left alone" {
 }
 
 // Returns marks that are strewn over the paper at random. With a radius of 0, they're dots.
-fn sky(seed: Int, count: Int, radius: F64) -> List<Stroke> {
+fn sky(
+  seed: Int,
+  count: Int,
+  radius: F64,
+  width: F64 = 1200.0,
+  height: F64 = 800.0,
+) -> List<Stroke> {
   var dice = random.new(seed)
   route: Route = if radius == 0.0 { [(0, 0)] } else { doodles.oval(0.0, 0.0, radius, radius) }
   sketch(
     seed,
     1.0,
     hand => for _ in 0..count {
-      hand.draw(Pose { x: dice.float() * 1200.0, y: dice.float() * 800.0 }, Style {}, route)
+      hand.draw(Pose { x: dice.float() * width, y: dice.float() * height }, Style {}, route)
     },
   )
 }
@@ -168,6 +175,18 @@ test "however many dots or bubbles are strewn about, five in six are left alone"
     .filled_by(10, seed => search(sky(seed, count, radius)))
     .sum(findings => findings.sum(finding => finding.guess.strokes.size))
   expect 6 * grouped <= 10 * count
+}
+
+// Measures the search's work on a patch of stippling by what it allocates, which unlike its time is
+// the same on every machine.
+fn work_on_stipple(count: Int, radius: F64) -> Int {
+  patch = sky(1, count, radius, width: 300.0, height: 300.0)
+  sim.bytes_allocated(() => _ = search(patch))
+}
+
+test "twice as many dots in a patch take at most five times the work" {
+  set_time_limit(120s)
+  expect work_on_stipple(200, 0.0) <= 5 * work_on_stipple(100, 0.0)
 }
 
 fn daisy(edit hand: Hand, pose: Pose) {

@@ -184,9 +184,10 @@ fn work_on_stipple(count: Int, radius: F64) -> Int {
   sim.bytes_allocated(() => _ = search(patch))
 }
 
-test "twice as many dots in a patch take at most five times the work" {
-  set_time_limit(120s)
-  expect work_on_stipple(200, 0.0) <= 5 * work_on_stipple(100, 0.0)
+test "twice as many dots or bubbles in a patch take at most five times the work" {
+  set_time_limit(240s)
+  (count, radius) = (each(60, 100), each(0.0, 10.0))
+  expect work_on_stipple(2 * count, radius) <= 5 * work_on_stipple(count, radius)
 }
 
 fn daisy(edit hand: Hand, pose: Pose) {

@@ -31,28 +31,31 @@ pub fn weigh(pool: Pool, symmetry: Symmetry, families: [Family]) -> F64? {
 // Whether a family is enough to suggest a symmetry, and to look for more of it around them.
 pub fn can_anchor(pool: Pool, kind: Kind, family: Family) -> Bool {
   if not is_promising(kind, family) or family.mismatch > 0.8 { return false }
-  not is_crowded(pool, kind, family) or (family.members.size >= 5 and family.mismatch < 0.45)
+
+  // In a denser crowd some stroke lies nearer to any place, so the copies have to be closer.
+  crowd = crowd_around(pool, kind, family)
+  crowd < 2.0 or (family.members.size >= 5 and family.mismatch < 0.64 / crowd.sqrt())
 }
 
 // In hatching or a spray of bubbles, nearly every stroke has some partner, so only a close one
 // counts.
 pub fn is_lost_in_crowd(pool: Pool, kind: Kind, family: Family) -> Bool {
-  is_crowded(pool, kind, family) and (family.mismatch > 0.6 or is_sparse(kind, family))
+  crowd_around(pool, kind, family) >= 2.0 and (family.mismatch > 0.6 or is_sparse(kind, family))
 }
 
-// Whether the family's strokes are plain ones, among several others like them.
-fn is_crowded(pool: Pool, kind: Kind, family: Family) -> Bool {
+// Returns how many others like them a family's strokes each have nearby, if they're plain ones.
+fn crowd_around(pool: Pool, kind: Kind, family: Family) -> F64 {
   first = pool.outlines[family.members[0].stroke]
-  if not first.is_plain { return false }
+  if not first.is_plain { return 0.0 }
 
   // Lines that splay apart, like a stick figure's legs or a fir's branches, aren't hatching.
   if kind == mirror and family.strokes().any(other => first.splays_from(pool.outlines[other])) {
-    return false
+    return 0.0
   }
 
   others = family.strokes()
     .sum(stroke => pool.neighbors_like(stroke).count(other => not family.has(other)))
-  others >= 2 * family.members.size
+  F64(others) / F64(family.members.size)
 }
 
 // Any two copies are some turn apart, so it takes three to suggest a center.

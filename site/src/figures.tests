@@ -1,7 +1,8 @@
 // Figures that several modules' tests look for.
 import random
+import ./curve { Point, direction, point }
 import ./doodles
-import ./drawing { Drawing, Stroke, Style }
+import ./drawing { Drawing, Points, Stroke, Style }
 import ./hand { Hand, Pose, Route }
 
 pub const middle_pose = Pose { x: 600.0, y: 400.0 }
@@ -44,4 +45,30 @@ pub fn drawing_of(strokes: [Stroke]) -> Drawing {
   var drawing = Drawing(:wide)
   for stroke in strokes { drawing.add(stroke.style, stroke.points) }
   drawing
+}
+
+// Returns a drawing of these very lines, with no hand to bend them.
+pub fn ruled(lines: [Points]) -> Drawing {
+  var drawing = Drawing(:wide)
+  for line in lines { drawing.add(Style {}, line) }
+  drawing
+}
+
+pub fn dash(from: (F64, F64), to: (F64, F64)) -> Points { [point(from.0, from.1), point(to.0, to.1)] }
+
+// Six of a sun's eight rays.
+pub fn six_rays() -> List<Points> {
+  List.filled_by(6, i => {
+    heading = direction((45.0 * F64(i)).to_radians())
+    [point(600.0, 400.0) + heading * 75.0, point(600.0, 400.0) + heading * 150.0]
+  })
+}
+
+pub fn fir() -> List<Points> {
+  var lines: List<Points> = [dash((600.0, 240.0), (600.0, 570.0))]
+  for (y, reach) in [(270.0, 50.0), (340.0, 75.0), (410.0, 100.0), (480.0, 125.0)] {
+    for side in [-1.0, 1.0] { lines.push(dash((600.0, y), (600.0 + side * reach, y + 50.0))) }
+  }
+
+  lines
 }

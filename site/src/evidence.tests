@@ -1,5 +1,9 @@
+import ./curve { distance_to, length, point, resample }
+import ./doodles
 import ./drawing { Points }
-import ./figures { dash, fir, ruled, six_rays }
+import ./figures { dash, fir, grass, ruled, six_rays, sketch, sprinkles }
+import ./grouping { Group }
+import ./hand { Pose }
 import ./reading { interpret }
 
 // Returns each card's symmetry, with its numbers of strokes and of ghosts.
@@ -28,4 +32,67 @@ test "four stray dashes get no card and no ghost, and stay as drawn" {
 test "six bare rays fill most of a ring, and a fir's lines hang together" {
   expect cards(six_rays()) == [("8-fold kaleidoscope", 6, 2)]
   expect cards(fir()) == [("Mirror", 9, 0)]
+}
+
+// The rule for lines, worked out slowly, by walking along each. A step is under a unit long.
+fn lines_hang_together(lines: [Points]) -> Bool {
+  var reached: List<Points> = [copy lines[0]]
+  for _ in lines {
+    reached = lines.filter(line => reached.any(other => {
+      widest = max(length(line), length(other)) / 4.0
+      resample(line, 200).any(p => distance_to(other, p) <= widest + 0.5)
+    }))
+  }
+
+  reached.size == lines.size
+}
+
+fn fills_most_of_a_ring(group: Group) -> Bool {
+  group.moves.any(move => {
+    copies = group.moves.count(other => other.family == move.family)
+    copies >= 5 and 2 * copies > group.symmetry.kind.order
+  })
+}
+
+type DashCount = Int where 3 <= it <= 24
+type PatchSide = Int where 60 <= it <= 700
+type LongestDash = Int where 20 <= it <= 150
+
+test "however dashes are strewn, those in a group hang together or fill most of a ring" (
+  seed: u16,
+  count: DashCount,
+  side: PatchSide,
+  longest: LongestDash,
+) {
+  set_time_limit(120s)
+  for group in interpret(ruled(sprinkles(seed, count, F64(side), F64(longest)))).grouping.groups {
+    expect fills_most_of_a_ring(group)
+      or lines_hang_together(group.moves.map(move => move.stroke.points))
+  }
+}
+
+test "of forty sheets of twelve dashes, hardly any has a card" {
+  set_time_limit(120s)
+  sheets = List.filled_by(40, seed => sprinkles(seed, 12, 400.0, 60.0))
+  expect sheets.count(lines => not cards(lines).is_empty()) <= 2
+}
+
+test "on nine sheets in ten, the grass under a butterfly has no card and stays as drawn" {
+  set_time_limit(120s)
+  left_alone = List.filled_by(40, seed => seed).count(seed => {
+    butterfly = sketch(seed, 1.0, hand => doodles.butterfly(edit hand, Pose { x: 600.0, y: 230.0 }))
+    drawing = ruled(grass(seed) + butterfly.map(stroke => stroke.points))
+    grouping = interpret(drawing).grouping
+    grouping.groups.map(group => group.symmetry.kind.label()) == ["Mirror"]
+      and grouping.picture(drawing.strokes, 100)[..40] == drawing.strokes[..40]
+  })
+
+  expect left_alone >= 36
+}
+
+test "a fir keeps its mirror, and doesn't take in two dashes that stand apart from it" {
+  dashes =
+    [-1.0, 1.0].map(side => dash((600.0 + side * 90.0, 600.0), (600.0 + side * 110.0, 570.0)))
+  expect interpret(ruled(fir() + dashes)).grouping.groups.map(group => group.ids().sorted())
+    == [[0, 1, 2, 3, 4, 5, 6, 7, 8]]
 }

@@ -1,4 +1,5 @@
 // Figures that several modules' tests look for.
+import math { tau }
 import random
 import ./curve { Point, direction, point }
 import ./doodles
@@ -71,4 +72,24 @@ pub fn fir() -> List<Points> {
   }
 
   lines
+}
+
+// Returns dashes at any angle, strewn over a square patch in the middle of the paper. Each is from
+// half of `longest` to all of it.
+pub fn sprinkles(seed: Int, count: Int, side: F64, longest: F64) -> List<Points> {
+  var dice = random.new(seed)
+  List.filled_by(count, _ => {
+    start = point(600.0, 400.0) + point(dice.float() - 0.5, dice.float() - 0.5) * side
+    [start, start + direction(tau * dice.float()) * (longest * (0.5 + 0.5 * dice.float()))]
+  })
+}
+
+// Returns forty blades along the bottom of the paper, which lean by up to 30 degrees.
+pub fn grass(seed: Int) -> List<Points> {
+  var dice = random.new(seed)
+  List.filled_by(40, _ => {
+    root = point(50.0 + 1100.0 * dice.float(), 700.0 + 60.0 * dice.float())
+    heading = direction((-120.0 + 60.0 * dice.float()).to_radians())
+    [root, root + heading * (30.0 + 30.0 * dice.float())]
+  })
 }

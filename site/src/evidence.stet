@@ -15,9 +15,9 @@ pub fn weigh(pool: Pool, symmetry: Symmetry, families: [Family]) -> F64? {
   if families.size == 1 and is_chance_pair(pool, families[0]) { return none }
 
   strokes = families.flat_map(family => family.strokes())
-  if is_scatter(pool, families[0], strokes) and not is_mostly_neat_rings(kind, families) {
-    return none
-  }
+  stands_apart = is_scatter(pool, families[0], strokes)
+    or (are_all_lines(pool, strokes) and hanging_together(pool, strokes).size < strokes.size)
+  if stands_apart and not is_mostly_neat_rings(kind, families) { return none }
 
   var score = families.sum(family => support(kind, family) * rarity(pool, family, strokes))
   score *= likelihood(kind)
@@ -84,7 +84,35 @@ fn is_scatter(pool: Pool, anchor: Family, strokes: [Int]) -> Bool {
   })
 }
 
-// Dots by themselves are a figure if they closely fill most of a ring, as on a clock's face.
+// Leaves out the families that stand apart from a figure of lines, so that a fir isn't lost because
+// two blades of the grass below it happen to match.
+pub fn without_stray_lines(pool: Pool, kind: Kind, families: [Family]) -> List<Family> {
+  strokes = families.flat_map(family => family.strokes())
+  if not are_all_lines(pool, strokes) or is_mostly_neat_rings(kind, families) { return families }
+
+  figure = hanging_together(pool, strokes)
+  [copy families[0]] + families[1..].filter(family => family.strokes().all(it => figure.has(it)))
+}
+
+fn are_all_lines(pool: Pool, strokes: [Int]) -> Bool {
+  strokes.all(stroke => pool.outlines[stroke].is_line)
+}
+
+// Returns the lines that can be reached from the first, as a fir's can. Among grass or rain there
+// are always a few that fit some symmetry, but they stand apart.
+fn hanging_together(pool: Pool, lines: [Int]) -> List<Int> {
+  var reached: List<Int> = [lines[0]], next = 0
+  while next < reached.size {
+    from = pool.outlines[reached[next]]
+    reached += lines.filter(line => from.hangs_on(pool.outlines[line]) and not reached.has(line))
+    next += 1
+  }
+
+  reached
+}
+
+// Dots or lines that stand apart are a figure if they closely fill most of a ring, as on a clock's
+// face.
 fn is_mostly_neat_rings(kind: Kind, families: [Family]) -> Bool {
   least = max(5, (2 * kind.order).ceil_div(3))
   neat = families.filter(family => family.members.size >= least and family.mismatch < 0.35)

@@ -1,6 +1,6 @@
 // A guess is one symmetry, with the families near each other that bear it out.
 import ./curve { distance }
-import ./evidence { can_anchor, is_lost_in_crowd, is_sparse, weigh }
+import ./evidence { can_anchor, is_lost_in_crowd, is_sparse, weigh, without_stray_lines }
 import ./family { Family, gather }
 import ./fitting { refit }
 import ./outline { Outline }
@@ -58,7 +58,7 @@ pub fn grow(pool: Pool, rough: Symmetry, anchor: Int) -> Guess? {
   if not can_anchor(pool, symmetry.kind, families[0]) { return none }
   for _ in 0..2 {
     symmetry = refit(pool, symmetry, families.flat_map(family => family.links(symmetry.kind)))
-    families = try spread_out(pool, symmetry, anchor)
+    families = without_stray_lines(pool, symmetry.kind, try spread_out(pool, symmetry, anchor))
   }
 
   score = try weigh(pool, symmetry, families)

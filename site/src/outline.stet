@@ -1,6 +1,6 @@
 // A stroke reduced to a few points and measures, for judging whether another is a copy of it.
 import ./alignment { align }
-import ./curve { Point, distance, length, middle, point, resample }
+import ./curve { Point, distance, distance_to, length, middle, point, resample }
 import ./ring { ring_of }
 import ./symmetry { Transform }
 
@@ -13,13 +13,15 @@ const tremor = 8.0
 const shape_tolerance = 0.42
 
 // `samples` are measured from `middle`, and `size` is how far they typically are from it. A plain
-// stroke is a dot, a straight line or a circle, which looks like many others by chance.
+// stroke is a dot, a straight line or a circle, which looks like many others by chance. A line is
+// any straight stroke that's longer than a slip of the hand.
 pub type Outline {
   pub readonly middle: Point,
   pub readonly samples: List<Point>,
   pub readonly is_ring: Bool,
   pub readonly size: F64,
   pub readonly is_plain: Bool,
+  pub readonly is_line: Bool,
   open_samples: List<Point>,
   length: F64,
   low: Point,
@@ -45,6 +47,7 @@ pub fn Outline.new(points: [Point]) -> Outline {
     is_ring: ring is not none,
     size,
     is_plain: size < tremor or is_round or is_straight,
+    is_line: is_straight and length(open) > tremor,
     open_samples: open.map(p => p - center),
     length: length(placed),
     low,
@@ -61,6 +64,18 @@ pub fn Outline.extent(self) -> F64 { (@high - @low).max_abs_component() }
 // The distance between the boxes around two strokes, which is 0 if they overlap.
 pub fn Outline.gap(self, other: Outline) -> F64 {
   (@low - other.high).max(other.low - @high).max(point(0.0, 0.0)).length()
+}
+
+// Whether two lines come within a quarter of the longer one's length of each other.
+pub fn Outline.hangs_on(self, other: Outline) -> Bool {
+  reach = 0.25 * max(@length, other.length)
+  @gap(other) <= reach and (@comes_within(reach, other) or other.comes_within(reach, self))
+}
+
+// Lines that don't cross are nearest at an end, and where they do, one of these points is in reach.
+fn Outline.comes_within(self, reach: F64, other: Outline) -> Bool {
+  resample(@open_samples, 5)
+    .any(p => distance_to(other.open_samples, p + @middle - other.middle) <= reach)
 }
 
 // Whether the two are open lines that run in clearly different directions.

@@ -1,9 +1,9 @@
 import random
 import sim
 import ./doodles
-import ./drawing { Paper, Style }
+import ./drawing { Paper, Points, Style }
 import ./examples { Example }
-import ./figures { middle_pose, sketch, traced }
+import ./figures { middle_pose, ruled, sketch, sprinkles, traced }
 import ./hand { Hand, Pose, Route }
 import ./symmetry { turn }
 
@@ -188,6 +188,16 @@ test "twice as many dots or bubbles in a patch take at most five times the work"
   set_time_limit(240s)
   (count, radius) = (each(60, 100), each(0.0, 10.0))
   expect work_on_stipple(2 * count, radius) <= 5 * work_on_stipple(count, radius)
+}
+
+fn work_on_lines(lines: [Points]) -> Int {
+  patch = ruled(lines).strokes
+  sim.bytes_allocated(() => _ = search(patch))
+}
+
+test "400 crisscrossing dashes in a patch take no more work than 400 dots" {
+  set_time_limit(240s)
+  expect work_on_lines(sprinkles(1, 400, 300.0, 60.0)) <= work_on_stipple(400, 0.0)
 }
 
 fn daisy(edit hand: Hand, pose: Pose) {

@@ -1,5 +1,6 @@
 import random
 import sim
+import ./curve { direction, point }
 import ./doodles
 import ./drawing { Paper, Points, Style }
 import ./examples { Example }
@@ -198,6 +199,45 @@ fn work_on_lines(lines: [Points]) -> Int {
 test "400 crisscrossing dashes in a patch take no more work than 400 dots" {
   set_time_limit(240s)
   expect work_on_lines(sprinkles(1, 400, 300.0, 60.0)) <= work_on_stipple(400, 0.0)
+}
+
+type PatchSide = Int where 150 <= it <= 400
+type DashLength = Int where 20 <= it <= 120
+type Texture = any_angle | crosshatch | lawn
+
+test "a patch of dashes of any texture, length and density takes about the work of dots" (
+  seed: u16,
+  texture: Texture,
+  side: PatchSide,
+  size: DashLength,
+) {
+  set_time_limit(240s)
+  var dice = random.new(seed)
+  roots = List.filled_by(150, _ => point(dice.float(), dice.float()) * F64(side))
+  dashes: List<Points> = roots.map(root => {
+    degrees = match texture {
+      :any_angle => 360.0 * dice.float()
+      :crosshatch => 45.0 + 90.0 * F64(dice.below(2))
+      :lawn => 60.0 + 60.0 * dice.float()
+    }
+
+    [root, root + direction(degrees.to_radians()) * F64(size)]
+  })
+
+  expect work_on_lines(dashes) <= 2 * work_on_lines(roots.map(root => [root]))
+}
+
+fn feather(edit hand: Hand, pose: Pose) {
+  hand.draw(pose, Style {}, [(0, -220), (0, 0), (0, 220)])
+  for barb in 0..20 {
+    y = F64(barb) * 20.0 - 180.0
+    hand.draw_both(pose, Style {}, [(0, y), (40, y - 25.0), (80, y - 50.0)])
+  }
+}
+
+test "a feather's forty barbs are close together, but they're no patch of dashes" {
+  set_time_limit(120s)
+  expect times_read_as(["Mirror"], (edit hand, pose) => feather(edit hand, pose)) == 10
 }
 
 fn daisy(edit hand: Hand, pose: Pose) {

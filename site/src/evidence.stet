@@ -31,10 +31,28 @@ pub fn weigh(pool: Pool, symmetry: Symmetry, families: [Family]) -> F64? {
 // Whether a family is enough to suggest a symmetry, and to look for more of it around them.
 pub fn can_anchor(pool: Pool, kind: Kind, family: Family) -> Bool {
   if not is_promising(kind, family) or family.mismatch > 0.8 { return false }
+  if kind == mirror and is_in_thicket(pool, family) { return false }
 
   // In a denser crowd some stroke lies nearer to any place, so the copies have to be closer.
   crowd = crowd_around(pool, kind, family)
   crowd < 2.0 or (family.members.size >= 5 and family.mismatch < 0.64 / crowd.sqrt())
+}
+
+// On each side of a fir or a feather, the lines run the same way. Where they crisscross, every two
+// suggest a mirror, and following each of those up would sweep the whole patch.
+fn is_in_thicket(pool: Pool, family: Family) -> Bool {
+  [a, b] = family.strokes() else return false
+  are_all_lines(pool, [a, b]) and count_crosswise(pool, a, b) + count_crosswise(pool, b, a) >= 10
+}
+
+// Counts the lines near this one, on its side of the mirror, that run in another direction.
+fn count_crosswise(pool: Pool, line: Int, partner: Int) -> Int {
+  (ours, theirs) = (pool.outlines[line], pool.outlines[partner])
+  pool.neighbors_like(line).count(neighbor => {
+    other = pool.outlines[neighbor]
+    distance(other.middle, ours.middle) < distance(other.middle, theirs.middle)
+      and ours.splays_from(other)
+  })
 }
 
 // In hatching or a spray of bubbles, nearly every stroke has some partner, so only a close one

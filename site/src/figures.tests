@@ -65,6 +65,12 @@ pub fn six_rays() -> List<Points> {
   })
 }
 
+// The same, with a disc between them.
+pub fn unfinished_sun() -> List<Points> {
+  disc: Points = List.filled_by(37, i => point(600.0, 400.0) + direction(tau * F64(i) / 36.0) * 58.0)
+  six_rays() + [disc]
+}
+
 pub fn fir() -> List<Points> {
   var lines: List<Points> = [dash((600.0, 240.0), (600.0, 570.0))]
   for (y, reach) in [(270.0, 50.0), (340.0, 75.0), (410.0, 100.0), (480.0, 125.0)] {

@@ -1,5 +1,6 @@
 import test_tabs { BrowserTab, css, role }
 import ./curve { point }
+import ./figures { unfinished_sun }
 import ./visitor { draw, open_blank_sheet, open_garden, open_wings, paths, settle, small_wing }
 
 with test_tabs
@@ -72,6 +73,38 @@ test "another guess can be chosen, and it holds as its ghosts are added and afte
   tab.click(choice(2, "6-fold kaleidoscope"))
   settle()
   expect names(tab) == ["Mirror", "6-fold kaleidoscope"]
+}
+
+test "a sun that's read as 4-fold stays so when its ghosts are added, and can go back to 8-fold" {
+  set_time_limit(120s)
+  tab = open_blank_sheet()
+  for line in unfinished_sun() { draw(tab, line) }
+  settle()
+  tab.click(choice(1, "4-fold kaleidoscope"))
+  settle()
+  if each(true, false) {
+    tab.click("Add 2 missing strokes")
+  } else {
+    for ghost in [point(600.0, 288.0), point(680.0, 320.0)] {
+      draw(tab, [ghost])
+      settle()
+      expect names(tab) == ["4-fold kaleidoscope"]
+    }
+  }
+
+  for _ in 0..2 {
+    settle()
+    expect tab.texts(css(".choices [aria-pressed=true]")) == ["4-fold kaleidoscope"]
+    expect tab.texts(css(".about p")) == ["9 strokes, very alike"]
+      and tab.count(css(".ghostly")) == 0
+    tab.reload()
+  }
+
+  settle()
+  tab.click(choice(1, "8-fold kaleidoscope"))
+  settle()
+  expect names(tab) == ["8-fold kaleidoscope"]
+  expect tab.texts(css(".about p")) == ["9 strokes, very alike"]
 }
 
 test "an object that's left as drawn keeps still and offers no ghosts, while the other is evened" {

@@ -20,6 +20,16 @@ pub fn traced(routes: [Route]) -> List<Stroke> {
   sketch(0, 0.0, hand => for route in routes { hand.draw(middle_pose, Style {}, route) })
 }
 
+// Each corner is given twice, to keep it sharp.
+pub fn star(points: Int) -> Route {
+  List.filled_by(4 * points + 1, i => {
+    corner = (i + 1) / 2
+    angle = tau * F64(corner) / F64(2 * points)
+    radius = if corner % 2 == 0 { 160.0 } else { 70.0 }
+    (radius * angle.sin(), -radius * angle.cos())
+  })
+}
+
 // Returns two figures side by side. The seed picks which they are, and how near and how turned.
 pub fn two_figures(seed: Int) -> List<Stroke> {
   var dice = random.new(seed)

@@ -1,22 +1,12 @@
 import ./doodles
 import ./drawing { Stroke, Style }
-import ./figures { drawing_of, middle_pose, sketch }
-import ./hand { Pose, Route }
+import ./figures { drawing_of, middle_pose, sketch, star }
+import ./hand { Pose }
 import ./reading { interpret }
 import ./wishes { Wish }
 
 fn best_kind(strokes: [Stroke]) -> Text? {
   guesses_alone(Pool(strokes), 0).first().map(guess => guess.symmetry.kind.label())
-}
-
-// Each corner is given twice, to keep it sharp.
-fn star(points: Int) -> Route {
-  List.filled_by(4 * points + 1, i => {
-    corner = (i + 1) / 2
-    angle = tau * F64(corner) / F64(2 * points)
-    radius = if corner % 2 == 0 { 160.0 } else { 70.0 }
-    (radius * angle.sin(), -radius * angle.cos())
-  })
 }
 
 test "a heart has a mirror, a star has one for each point, and a petal isn't asked about" {

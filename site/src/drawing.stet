@@ -33,7 +33,7 @@ pub data Stroke { key id: StrokeId, style: Style, points: Points }
 pub type Drawing {
   pub readonly paper: Paper,
   pub readonly strokes: List<Stroke> = [],
-  next_id: StrokeId = 0,
+  pub readonly next_id: StrokeId = 0,
 }
   // Ids only go up, so that each names just one stroke.
   claim every stroke in @strokes { stroke.id < @next_id }

@@ -43,6 +43,12 @@ pub fn gather(pool: Pool, symmetry: Symmetry, first: Int, used: [Int]) -> Family
   Family { members, own_motions, mismatch }
 }
 
+// Returns this family with any new partners, unless one of those would take a member's place.
+pub fn Family.regathered(self, pool: Pool, symmetry: Symmetry, used: [Int]) -> Family {
+  grown = gather(pool, symmetry, @members[0].stroke, used) else return self
+  if @members.all(member => grown.has(member.stroke)) { grown } else { self }
+}
+
 // Returns a family of one, if every motion carries the stroke onto itself.
 pub fn gather_alone(pool: Pool, symmetry: Symmetry, stroke: Int) -> Family? {
   claim if result is some(family) { family.strokes() == [stroke] }

@@ -65,7 +65,9 @@ pub fn ruled(lines: [Points]) -> Drawing {
   drawing
 }
 
-pub fn dash(from: (F64, F64), to: (F64, F64)) -> Points { [point(from.0, from.1), point(to.0, to.1)] }
+pub fn dash(from: (F64, F64), to: (F64, F64)) -> Points {
+  [point(from.0, from.1), point(to.0, to.1)]
+}
 
 // Six of a sun's eight rays.
 pub fn six_rays() -> List<Points> {
@@ -77,14 +79,17 @@ pub fn six_rays() -> List<Points> {
 
 // The same, with a disc between them.
 pub fn unfinished_sun() -> List<Points> {
-  disc: Points = List.filled_by(37, i => point(600.0, 400.0) + direction(tau * F64(i) / 36.0) * 58.0)
+  disc: Points =
+    List.filled_by(37, i => point(600.0, 400.0) + direction(tau * F64(i) / 36.0) * 58.0)
   six_rays() + [disc]
 }
 
 pub fn fir() -> List<Points> {
   var lines: List<Points> = [dash((600.0, 240.0), (600.0, 570.0))]
   for (y, reach) in [(270.0, 50.0), (340.0, 75.0), (410.0, 100.0), (480.0, 125.0)] {
-    for side in [-1.0, 1.0] { lines.push(dash((600.0, y), (600.0 + side * reach, y + 50.0))) }
+    for side in [-1.0, 1.0] {
+      lines.push(dash((600.0, y), (600.0 + side * reach, y + 50.0)))
+    }
   }
 
   lines

@@ -1,13 +1,13 @@
 // Works out which partners are missing. A ghost is only an offer, and isn't part of the drawing.
 import ./curve { Point, direction, distance, distance_to, encloses, farthest, point, resample }
-import ./drawing { Drawing, Paper, Points, Stroke }
+import ./drawing { Drawing, Paper, Points, Stroke, StrokeId }
 import ./grouping { Group, Grouping }
 import ./outline { Outline }
 import ./symmetry { Symmetry, mirror, stay }
 
-// The missing partner of `source`, in the group at position `group`. `handle` is where its plus
-// sign goes.
-pub data Ghost { source: Stroke, points: Points, group: Int, handle: Point }
+// The missing partner of `source`, in the group at position `group`. `object` has that group's
+// founders, and `handle` is where the ghost's plus sign goes.
+pub data Ghost { source: Stroke, points: Points, group: Int, object: List<StrokeId>, handle: Point }
 
 data Model { source: Stroke, points: Points, group: Int }
 
@@ -30,6 +30,7 @@ pub fn find_ghosts(drawing: Drawing, grouping: Grouping) -> List<Ghost> {
   var ghosts = List<Ghost>()
   for model in models(drawing, grouping) {
     symmetry = grouping.groups[model.group].symmetry
+    object = grouping.groups[model.group].founders()
     for motion in symmetry.kind.motions()[1..] {
       points: Points =
         symmetry.carry(motion, model.points).map(p => point(p.x.round_to(1), p.y.round_to(1)))
@@ -40,7 +41,7 @@ pub fn find_ghosts(drawing: Drawing, grouping: Grouping) -> List<Ghost> {
       }
 
       handle = free_handle(points, outline, ghosts)
-      ghosts.push(Ghost { source: model.source, points, group: model.group, handle })
+      ghosts.push(Ghost { source: model.source, points, group: model.group, object, handle })
       occupants.push(Occupant { outline, room: partner_room })
     }
   }

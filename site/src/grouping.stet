@@ -15,12 +15,14 @@ pub data Move { stroke: Stroke, family: Int, from: Points, to: Points } where fr
 // `closeness` is from 0 to 1, where 1 means that the partners were drawn as perfect copies.
 // `kinds` are the kinds of symmetry that these strokes could have, with the likeliest first.
 // A group that's resting has been found, but its strokes are left as they were drawn.
+// `latecomers` joined it when ghosts were added, and had no part in finding it.
 pub data Group {
   symmetry: Symmetry,
   moves: List<Move>,
   closeness: F64 = 1.0,
   kinds: List<Kind> = [],
   is_resting: Bool = false,
+  latecomers: List<StrokeId> = [],
 }
 
 pub fn Group.has(self, id: StrokeId) -> Bool {
@@ -30,6 +32,8 @@ pub fn Group.has(self, id: StrokeId) -> Bool {
 }
 
 pub fn Group.ids(self) -> List<StrokeId> { @moves.map(move => move.stroke.id) }
+
+pub fn Group.founders(self) -> List<StrokeId> { @ids().filter(id => not @latecomers.has(id)) }
 
 pub spec fn Group.has_no_repeats(self) -> Bool { @moves.all_distinct(move => move.stroke.id) }
 

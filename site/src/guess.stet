@@ -119,6 +119,29 @@ fn is_outside(pool: Pool, symmetry: Symmetry, stroke: Int, figure: [Int]) -> Boo
   })
 }
 
+// Returns the same symmetry, with any of the newcomers that have partners under it. It isn't
+// weighed again, and it loses no stroke.
+pub fn Guess.joined_by(self, pool: Pool, newcomers: [Int]) -> Guess {
+  if newcomers.is_empty() { return self }
+
+  var families = List<Family>(), used = List<Int>()
+  for family in @families {
+    others = used + @strokes.filter(stroke => not family.has(stroke))
+    kept = family.regathered(pool, @symmetry, others)
+    used += kept.strokes()
+    families.push(kept)
+  }
+
+  for stroke in newcomers {
+    if used.has(stroke) or not pool.is_free(stroke) { continue }
+    family = gather(pool, @symmetry, stroke, used) else continue
+    used += family.strokes()
+    families.push(family)
+  }
+
+  Guess(@symmetry, families, @score)
+}
+
 // Returns how much of this guess the other one covers, from 0 to 1.
 pub fn Guess.share_in(self, strokes: [Int]) -> F64 {
   F64(@strokes.count(stroke => strokes.has(stroke))) / F64(@strokes.size)

@@ -66,6 +66,8 @@ pub fn Outline.gap(self, other: Outline) -> F64 {
   (@low - other.high).max(other.low - @high).max(point(0.0, 0.0)).length()
 }
 
+pub fn Outline.gap_to(self, place: Point) -> F64 { distance(place, place.max(@low).min(@high)) }
+
 // Whether two lines come within a quarter of the longer one's length of each other.
 pub fn Outline.hangs_on(self, other: Outline) -> Bool {
   reach = 0.25 * max(@length, other.length)

@@ -1,4 +1,5 @@
 // All that the page makes of a drawing.
+import ./completions { Completion, complete, is_added, strokes_to_search }
 import ./drawing { Drawing, Stroke }
 import ./ghosts { Ghost, find_ghosts }
 import ./grouping { Group, Grouping, Move }
@@ -9,7 +10,7 @@ import ./wishes { Wish, is_left_as_drawn }
 
 pub data Reading { grouping: Grouping = Grouping(), ghosts: List<Ghost> = [] }
 
-pub fn interpret(drawing: Drawing, wishes: [Wish] = []) -> Reading {
+pub fn interpret(drawing: Drawing, wishes: [Wish] = [], completions: [Completion] = []) -> Reading {
   // The search never uses a stroke twice, so no group is refused and the panic below can't happen.
   claim Grouping.add never returned false
 
@@ -28,9 +29,12 @@ pub fn interpret(drawing: Drawing, wishes: [Wish] = []) -> Reading {
   }
 
   var grouping = Grouping()
+  searched = strokes_to_search(drawing.strokes, completions)
+  strokes = searched + drawing.strokes.filter(stroke => is_added(completions, stroke.id))
 
   // In the order that they were drawn, the groups keep their places as the drawing grows.
-  findings = search(drawing.strokes, wishes: wishes).sorted_by(it => it.guess.strokes.min() else 0)
+  findings = complete(search(searched, wishes: wishes), strokes, completions)
+    .sorted_by(it => it.guess.strokes.min() else 0)
   prove are_separate(findings)
   for at, finding in findings {
     invariant grouping.groups.size == at
@@ -39,10 +43,10 @@ pub fn interpret(drawing: Drawing, wishes: [Wish] = []) -> Reading {
     }
 
     invariant every i in 0..at {
-      has_just(grouping.groups[i].moves, drawing.strokes, findings[i].guess.strokes)
+      has_just(grouping.groups[i].moves, strokes, findings[i].guess.strokes)
     }
 
-    if not grouping.add(group_of(drawing.strokes, finding, wishes)) {
+    if not grouping.add(group_of(strokes, finding, wishes)) {
       panic("the search used a stroke twice")
     }
   }
@@ -101,5 +105,6 @@ fn group_of(strokes: [Stroke], finding: Finding, wishes: [Wish]) -> Group {
     closeness: finding.guess.closeness(),
     kinds: finding.kinds,
     is_resting: should_rest(finding, moves, wishes),
+    latecomers: finding.latecomers.map(stroke => strokes[stroke].id),
   }
 }

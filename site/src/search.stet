@@ -10,8 +10,14 @@ import ./wishes { Choice, PlacedWish, Wish, choice_about_only, choice_for, place
 const most_kinds = 3
 
 // `kinds` are those that the guess's strokes would bear out, with the likeliest first. A lone
-// stroke's symmetry is only offered, until the person chooses it.
-pub data Finding { guess: Guess, kinds: List<Kind>, is_only_offered: Bool = false }
+// stroke's symmetry is only offered, until the person chooses it. `latecomers` joined the guess
+// after the search.
+pub data Finding {
+  guess: Guess,
+  kinds: List<Kind>,
+  is_only_offered: Bool = false,
+  latecomers: List<Int> = [],
+}
 
 pub spec fn are_separate(findings: [Finding]) -> Bool {
   every i, ours in findings {

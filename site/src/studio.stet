@@ -15,8 +15,8 @@ var history = History<Work>.new(max_steps: 200)
 // Undo mustn't erase what was drawn in another tab.
 live saved = storage.slot("work", @first_work, on.outside_change: @history.clear())
 
+pub live in_hand = @saved.value
 pub live current = @saved.value.drawing
-pub live wishes = @saved.value.wishes
 pub live can_undo = @history.can_undo()
 pub live can_redo = @history.can_redo()
 

@@ -1,11 +1,11 @@
 // What the page has made of the drawing, and how far the slider has eased it.
 import worker
-import ./drawing { Drawing, Stroke, StrokeId }
+import ./drawing { Stroke, StrokeId }
 import ./ghosts { Ghost }
 import ./grouping { Arrival, Ease }
-import ./reading { Reading, interpret }
+import ./reading { Reading }
 import ./studio
-import ./wishes { Wish }
+import ./work { Work }
 
 const glide_ms = 700.0
 const arrival_ms = 450.0
@@ -13,7 +13,7 @@ const arrival_ms = 450.0
 pub var ease: Ease = 0
 pub var shows_hints = true
 
-data Search { drawing: Drawing, wishes: List<Wish>, reading: Reading }
+data Search { work: Work, reading: Reading }
 
 // This is none until the first search ends, and is a moment behind the drawing after each change.
 var latest: Search? = none
@@ -32,10 +32,8 @@ pub live ghosts = @reading.ghosts.filter(ghost => ghost.is_wanted_by(studio.curr
 live picture = @grouping.picture(studio.current.strokes, @ease)
 
 // Whether the picture is as it will stay. At zero, it doesn't depend on the search.
-pub live is_picture_final = @ease == 0
-  or (@latest is some(search)
-    and search.drawing == studio.current
-    and search.wishes == studio.wishes)
+pub live is_picture_final =
+  @ease == 0 or (@latest is some(search) and search.work == studio.in_hand)
 
 // A ghost that's hidden can't be tapped.
 pub live ghosts_on_sheet: List<Ghost> = if @shows_hints { copy @ghosts } else { [] }
@@ -62,26 +60,26 @@ pub fn final_picture() -> List<Stroke> {
   if @is_picture_final { return @picture }
   chosen = @ease
   search = await search_work()
-  search.reading.grouping.picture(search.drawing.strokes, chosen)
+  search.reading.grouping.picture(search.work.drawing.strokes, chosen)
 }
 
 // The search runs in a worker, so that a crowded sheet never holds up the pen.
 fn search_work() -> Search {
-  (drawing, wishes) = (copy studio.current, copy studio.wishes)
-  found = await worker.run(() => interpret(drawing, wishes: wishes))
+  work = copy studio.in_hand
+  found = await worker.run(() => work.interpret())
 
   // If the worker's script couldn't be loaded, the page does the work itself.
-  Search { reading: found else interpret(drawing, wishes: wishes), drawing, wishes }
+  Search { reading: found else work.interpret(), work }
 }
 
 task look_for_symmetry {
-  restart on studio.current, studio.wishes
+  restart on studio.in_hand
 
   search = await search_work()
   settled = @grouping.groups.filter(group => not group.is_resting).flat_map(group => group.ids())
   @latest = copy search
   if @ease > 0 {
-    welcome(search.drawing.strokes.map(stroke => stroke.id).filter(id => not settled.has(id)))
+    welcome(search.work.drawing.strokes.map(stroke => stroke.id).filter(id => not settled.has(id)))
   }
 }
 

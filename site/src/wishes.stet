@@ -5,7 +5,9 @@ import ./drawing { Stroke, StrokeId }
 import ./symmetry { Kind }
 
 pub type Choice = best_guess | rival(kind: Kind) | as_drawn
-pub data Wish { strokes: List<StrokeId>, choice: Choice }
+
+// `latecomers` are those of its strokes that weren't in the group when the search found it.
+pub data Wish { strokes: List<StrokeId>, choice: Choice, latecomers: List<StrokeId> = [] }
 
 pub Choice is Json
 pub Wish is Json
@@ -27,14 +29,21 @@ pub fn is_left_as_drawn(wishes: [Wish], id: StrokeId) -> Bool {
   wishes.any(wish => wish.choice == :as_drawn and wish.strokes.has(id))
 }
 
+pub fn has_chosen_symmetry(wishes: [Wish], object: [StrokeId]) -> Bool {
+  wishes.any(wish => wish.choice != :as_drawn and wish.strokes.any(id => object.has(id)))
+}
+
 // A wish that knows its strokes by their positions in the drawing, as the search does.
 pub type PlacedWish { strokes: List<Int>, was_about_several: Bool, choice: Choice }
 
 pub fn place(wishes: [Wish], strokes: [Stroke]) -> List<PlacedWish> {
-  wishes.map(wish => PlacedWish {
-    strokes: wish.strokes.filter_map(id => strokes.find_where(stroke => stroke.id == id)),
-    was_about_several: wish.strokes.size > 1,
-    choice: wish.choice,
+  wishes.map(wish => {
+    founders = wish.strokes.filter(id => not wish.latecomers.has(id))
+    PlacedWish {
+      strokes: founders.filter_map(id => strokes.find_where(stroke => stroke.id == id)),
+      was_about_several: founders.size > 1,
+      choice: wish.choice,
+    }
   })
 }
 

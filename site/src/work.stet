@@ -1,13 +1,19 @@
 // A person's work, and every way that it can change. Other files can't write its fields, or make
 // one from a drawing of their own, so they can't slip a ghost or an evened stroke into it.
 import json { Json }
+import ./completions { Completion, record }
 import ./drawing { Drawing, Paper, Points, StrokeId, Style }
 import ./examples { Example }
 import ./ghosts { Ghost }
 import ./grouping { Group }
-import ./wishes { Choice, Wish, make_wish }
+import ./reading { Reading, interpret }
+import ./wishes { Choice, Wish, has_chosen_symmetry, make_wish }
 
-pub type Work { pub readonly drawing: Drawing, pub readonly wishes: List<Wish> = [] }
+pub type Work {
+  pub readonly drawing: Drawing,
+  pub readonly wishes: List<Wish> = [],
+  pub readonly completions: List<Completion> = [],
+}
   // No other method adds a stroke or alters one, including any that's added later.
   claim every method except [draw, accept, accept_all] {
     every stroke in @drawing.strokes {
@@ -33,6 +39,10 @@ pub fn Work.has_own_strokes(self) -> Bool {
     and Example.all.all(example => example.draw(@drawing.paper).strokes != @drawing.strokes)
 }
 
+pub fn Work.interpret(self) -> Reading {
+  interpret(@drawing, wishes: @wishes, completions: @completions)
+}
+
 pub fn Work.draw(edit self, style: Style, points: Points) {
   spec before = old @drawing.strokes
   claim @drawing.strokes.size == before.size + 1
@@ -40,12 +50,15 @@ pub fn Work.draw(edit self, style: Style, points: Points) {
     and @drawing.strokes[before.size].style == style
     and identical(@drawing.strokes[before.size].points, points)
 
+  // An object that's been drawn on, or erased from, is searched afresh with all of its strokes.
+  @completions.retain(completion => not completion.is_drawn_on(@drawing.strokes, points))
   @drawing.add(style, points)
 }
 
 pub fn Work.erase(edit self, ids: [StrokeId]) {
   claim identical(@drawing.strokes, (old @drawing.strokes).filter(stroke => not ids.has(stroke.id)))
 
+  @completions.retain(completion => not completion.object.any(id => ids.has(id)))
   @drawing.erase(ids)
 }
 
@@ -54,13 +67,24 @@ pub fn Work.accept(edit self, ghost: Ghost) {
   claim @drawing.strokes.size
     == (old @drawing).strokes.size + (if ghost.is_wanted_by(old @drawing) { 1 } else { 0 })
 
+  @guard_choice(ghost)
   ghost.accept(edit @drawing)
 }
 
 pub fn Work.accept_all(edit self, ghosts: [Ghost]) {
   claim adds_only(ghosts, old @drawing, @drawing)
 
-  for ghost in ghosts { ghost.accept(edit @drawing) }
+  for ghost in ghosts {
+    @guard_choice(ghost)
+    ghost.accept(edit @drawing)
+  }
+}
+
+// If a symmetry was chosen for the ghost's object, keeps its coming stroke out of the search.
+fn Work.guard_choice(edit self, ghost: Ghost) {
+  if ghost.is_wanted_by(@drawing) and has_chosen_symmetry(@wishes, ghost.object) {
+    record(edit @completions, ghost.object, @drawing.next_id)
+  }
 }
 
 // The strokes that were there are untouched, and each new one is one of these ghosts.
@@ -83,6 +107,10 @@ pub fn Work.wish(edit self, group: Group, choice: Choice) {
   strokes =
     group.moves.filter(move => @drawing.strokes.has(move.stroke)).map(move => move.stroke.id)
   if not strokes.is_empty() {
-    make_wish(edit @wishes, Wish { strokes: strokes.sorted(), choice })
+    make_wish(edit @wishes, Wish {
+      strokes: strokes.sorted(),
+      choice,
+      latecomers: group.latecomers,
+    })
   }
 }

@@ -1,17 +1,15 @@
 import json
 import ./doodles
 import ./drawing { Stroke }
-import ./figures { middle_pose, sketch, star, two_figures }
+import ./figures { dash, middle_pose, sketch, star, two_figures, unfinished_sun }
 import ./hand { Pose }
-import ./reading { Reading, interpret }
+import ./symmetry { kaleidoscope }
 
 fn work_of(lines: [Points]) -> Work {
   var work = Work.blank(:wide)
   for line in lines { work.draw(Style {}, line) }
   work
 }
-
-fn reading_of(work: Work) -> Reading { interpret(work.drawing, wishes: work.wishes) }
 
 // Returns the position of the card that has the most of these strokes.
 fn card_about(ids: [StrokeId], reading: Reading) -> Int {
@@ -53,15 +51,15 @@ fn draw_subject(subject: Subject, seed: Int) -> List<Stroke> {
 // Chooses a symmetry on some card, and adds `batch` ghosts at a time, with a reload after each lot.
 fn choose_and_complete(subject: Subject, seed: Int, card: Int, ranks: [Int], batch: Int) {
   var work = work_of(draw_subject(subject, seed).map(stroke => stroke.points))
-  var reading = reading_of(work)
+  var reading = work.interpret()
   if reading.grouping.groups.is_empty() { return }
   var group = copy reading.grouping.groups[card % reading.grouping.groups.size]
   for rank in ranks {
     chosen = copy group.kinds[rank % group.kinds.size]
     press(edit work, group, rank % group.kinds.size)
     for _ in 0..8 {
-      reading = reading_of(work)
-      index = card_about(group.ids(), reading)
+      reading = work.interpret()
+      index = card_about(group.founders(), reading)
       group = copy reading.grouping.groups[index]
       expect group.symmetry.kind == chosen and group.kinds.has(chosen) and not group.is_resting
       ghosts = reading.ghosts.filter(ghost => ghost.group == index)
@@ -92,4 +90,85 @@ test "whatever is chosen on any card stays chosen as its ghosts are added, and s
     [Int(ranks.0), Int(ranks.1)],
     if is_singly { 1 } else { 99 },
   )
+}
+
+// Returns the sun with 4-fold chosen, and the ghosts that were on offer just before that.
+fn four_fold_sun() -> (Work, List<Ghost>) {
+  var work = work_of(unfinished_sun())
+  before = work.interpret()
+  work.wish(before.grouping.groups[0], :rival(kaleidoscope(4)))
+  (work, copy before.ghosts)
+}
+
+fn cards(work: Work) -> List<Text> {
+  work.interpret().grouping.groups.map(it => "{it.symmetry.kind.label()} of {it.moves.size}")
+}
+
+test "a choice outlasts ghosts that were tapped before the search had caught up with it" {
+  (chosen, stale_ghosts) = four_fold_sun()
+  var work = copy chosen
+  for ghost in stale_ghosts { work.accept(ghost) }
+  expect cards(work) == ["4-fold kaleidoscope of 9"]
+}
+
+test "a completed object keeps its choice while other things are drawn and erased" {
+  var work = four_fold_sun().0
+  work.accept_all(work.interpret().ghosts)
+  work.draw(Style {}, dash((730.0, 540.0), (1000.0, 700.0)))
+  expect cards(work) == ["4-fold kaleidoscope of 9"]
+  work.erase([9])
+  expect cards(work) == ["4-fold kaleidoscope of 9"]
+}
+
+test "once an object is drawn on or erased from, the search sees its added strokes again" {
+  var work = four_fold_sun().0
+  work.accept_all(work.interpret().ghosts)
+  if each(true, false) {
+    work.draw(Style {}, dash((600.0, 395.0), (600.0, 405.0)))
+    expect work.completions.is_empty()
+  } else {
+    // The two rays that are left of the first six couldn't suggest a center by themselves.
+    work.erase([1, 2, 3, 4])
+    expect work.interpret().grouping.groups.any(group => group.has(7) and group.has(8))
+  }
+}
+
+test "the ghosts of an object that has no choice are ordinary strokes at once" {
+  var work = work_of(unfinished_sun())
+  work.accept_all(work.interpret().ghosts)
+  expect work.completions.is_empty() and cards(work) == ["8-fold kaleidoscope of 9"]
+}
+
+test "a choice that an earlier version stored outlasts its ghosts too" {
+  drawing = json.encode(work_of(unfinished_sun()).drawing)
+  choice = json.encode(Choice.rival(kaleidoscope(4)))
+  stored =
+    `{"drawing":` + drawing + `,"wishes":[{"strokes":[0,1,2,3,4,5,6],"choice":` + choice + "}]}"
+  var work = json.try_decode<Work>(stored) else panic("it can't be read")
+  work.accept_all(work.interpret().ghosts)
+  expect cards(work) == ["4-fold kaleidoscope of 9"]
+}
+
+test "a heart that's drawn on one wing joins the butterfly with its ghost" {
+  strokes = sketch(0, 0.0, hand => {
+    hand.draw_both(middle_pose, Style {}, [(20, 0), (150, -90), (120, 30)])
+    doodles.heart(edit hand, Pose { x: 720.0, y: 380.0, scale: 0.45 })
+  })
+
+  var work = work_of(strokes.map(stroke => stroke.points))
+  press(edit work, work.interpret().grouping.groups[0], 0)
+  expect cards(work) == ["Mirror of 2", "Mirror of 1"]
+  work.accept_all(work.interpret().ghosts)
+  expect cards(work) == ["Mirror of 4"]
+}
+
+test "a heart whose spot was completed can be left as drawn, and then chosen again" {
+  var work = work_of(draw_subject(:spotted_heart, 0).map(stroke => stroke.points))
+  press(edit work, work.interpret().grouping.groups[0], 0)
+  work.accept_all(work.interpret().ghosts)
+  for choice in [Choice.as_drawn, :best_guess] {
+    work.wish(work.interpret().grouping.groups[0], choice)
+    expect cards(work) == ["Mirror of 3"]
+    expect work.interpret().grouping.groups[0].is_resting == (choice == :as_drawn)
+  }
 }

@@ -1,0 +1,75 @@
+// Adding an object's ghosts mustn't change the symmetry that was chosen for it. So the search
+// doesn't see those strokes, and finds just what it found before. They join their group afterward.
+import json { Json }
+import ./drawing { Points, Stroke, StrokeId }
+import ./outline { Outline }
+import ./pool { Pool }
+import ./search { Finding, are_separate }
+
+// A stroke that comes this close to the box around one of an object's is drawn on that object.
+const margin = 10.0
+
+// The strokes that the search found in a chosen object, and the ghosts that were added to them.
+pub data Completion { object: List<StrokeId>, added: List<StrokeId> }
+pub Completion is Json
+
+pub fn record(edit completions: List<Completion>, object: [StrokeId], id: StrokeId) {
+  if completions.find_where(it => it.object == object) is some(at) {
+    completions[at].added.push(id)
+  } else {
+    completions.push(Completion { object, added: [id] })
+  }
+}
+
+pub fn is_added(completions: [Completion], id: StrokeId) -> Bool {
+  completions.any(completion => completion.added.has(id))
+}
+
+pub fn strokes_to_search(strokes: [Stroke], completions: [Completion]) -> List<Stroke> {
+  strokes.filter(stroke => not is_added(completions, stroke.id))
+}
+
+pub fn Completion.is_drawn_on(self, strokes: [Stroke], trail: Points) -> Bool {
+  strokes.filter(stroke => @object.has(stroke.id) or @added.has(stroke.id)).any(stroke => {
+    outline = Outline(stroke.points)
+    trail.any(place => outline.gap_to(place) <= margin)
+  })
+}
+
+// Returns the findings, once the added strokes have joined them. `strokes` are those that were
+// searched, and then the added ones.
+pub fn complete(
+  findings: [Finding],
+  strokes: [Stroke],
+  completions: [Completion],
+) -> List<Finding> {
+  if completions.is_empty() { return findings }
+
+  // A heart on a wing was only offered its own mirror, and gives that up if it now has a partner.
+  is_settled = findings.map(found => {
+    not found.is_only_offered or not added_to(found, strokes, completions).is_empty()
+  })
+
+  var pool = Pool(strokes), completed = List<Finding>()
+  for at, found in findings {
+    if is_settled[at] { pool.take_out(found.guess.strokes) }
+  }
+
+  for at, found in findings {
+    if not is_settled[at] { continue }
+    pool.put_back(found.guess.strokes)
+    guess = found.guess.joined_by(pool, added_to(found, strokes, completions))
+    pool.take_out(guess.strokes)
+    latecomers = guess.strokes.filter(stroke => not found.guess.strokes.has(stroke))
+    completed.push(Finding { ..found, guess, latecomers })
+  }
+
+  completed + findings.filter(found => found.guess.strokes.all(stroke => pool.is_free(stroke)))
+}
+
+// Returns the positions of the strokes that were added to this finding's object.
+fn added_to(found: Finding, strokes: [Stroke], completions: [Completion]) -> List<Int> {
+  completions
+    .filter(it => found.guess.strokes.any(stroke => it.object.has(strokes[stroke].id)))
+    .flat_map(it => it.added.filter_map(id => strokes.find_where(stroke => stroke.id == id)))
+}

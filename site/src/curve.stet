@@ -39,21 +39,57 @@ pub fn farthest(points: [Point], center: Point) -> F64 {
 
 // Returns `count` points that are evenly spaced along the line, from one end to the other.
 pub fn resample(points: [Point], count: Int) -> List<Point> {
-  require points.size > 0, count >= 2
+  even_positions(points, count).map(position => point_at(points, position))
+}
 
-  spacing = length(points) / F64(count - 1)
-  var samples: List<Point> = [points[0]], walked = 0.0
-  for i in 1..points.size {
-    step = distance(points[i - 1], points[i])
-    while samples.size < count - 1 and F64(samples.size) * spacing < walked + step {
-      samples.push(points[i - 1].mix(points[i], (F64(samples.size) * spacing - walked) / step))
+// The same, but with no corner cut. `count` should be enough to put the points close together.
+pub fn retrace(points: [Point], count: Int) -> List<Point> {
+  pick(points, even_positions(points, count))
+}
+
+// A position of 1.5 is halfway from `line[1]` to `line[2]`.
+fn point_at(line: [Point], position: F64) -> Point {
+  i = index_before(line, position)
+  line[i].mix(line[min(i + 1, line.size - 1)], position - F64(i))
+}
+
+fn index_before(line: [Point], position: F64) -> Int {
+  position.floor().to_int_clamped(0, line.size - 1)
+}
+
+fn even_positions(line: [Point], count: Int) -> List<F64> {
+  require line.size > 0, count >= 2
+
+  spacing = length(line) / F64(count - 1)
+  var positions: List<F64> = [0.0], walked = 0.0
+  for i in 1..line.size {
+    step = distance(line[i - 1], line[i])
+    while positions.size < count - 1 and F64(positions.size) * spacing < walked + step {
+      positions.push(F64(i - 1) + (F64(positions.size) * spacing - walked) / step)
     }
 
     walked += step
   }
 
-  while samples.size < count { samples.push(points[points.size - 1]) }
-  samples
+  while positions.size < count { positions.push(F64(line.size - 1)) }
+  positions
+}
+
+// Returns the points at these rising positions. If two would cut a corner, the nearer moves onto
+// it.
+pub fn pick(line: [Point], positions: [F64]) -> List<Point> {
+  var picked = positions.map(position => point_at(line, position))
+  for i in 1..picked.size {
+    (start, end) = (picked[i - 1], picked[i])
+    passed = line[index_before(line, positions[i - 1]) + 1..index_before(line, positions[i]) + 1]
+    corner = passed.max_by(p => distance_to_segment(start, end, p).ordered_bits()) else continue
+    nearer = if distance(corner, start) < distance(corner, end) { i - 1 } else { i }
+    if distance_to_segment(start, end, corner) > 0.5 and 0 < nearer < picked.size - 1 {
+      picked[nearer] = corner
+    }
+  }
+
+  picked
 }
 
 // Returns how far `target` is from the nearest part of the line.

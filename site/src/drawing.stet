@@ -1,6 +1,6 @@
 // The drawing as it was made. Tidying never changes it, and only changes how it's shown.
 import json { Json }
-import ./curve { Point, distance, distance_to, resample }
+import ./curve { Point, distance, distance_to, length, resample }
 
 pub const paper_color = "#fffdf8"
 pub const line_width = 4.5
@@ -24,11 +24,17 @@ pub fn Paper.has(self, place: Point) -> Bool {
   0.0 <= place.x <= @width and 0.0 <= place.y <= @height
 }
 
+// A stroke that's longer than this, in the paper's units, is left alone. Evening one takes a point
+// for every few units.
+const longest_evened = 30_000.0
+
 pub type StrokeId = Int
 pub type Points = List<Point> where it.size > 0
 
 pub data Style { ink: Ink = :night, is_filled: Bool = false }
 pub data Stroke { key id: StrokeId, style: Style, points: Points }
+
+pub fn Stroke.is_too_long(self) -> Bool { length(@points) > longest_evened }
 
 pub type Drawing {
   pub readonly paper: Paper,

@@ -145,7 +145,15 @@ fn support(kind: Kind, family: Family) -> F64 {
 
   size = F64(family.members.size)
   copies = size - 1.0 + (if family.own_motions.is_empty() { 0.0 } else { max(0.2 * size, 0.4) })
-  copies * family.fullness(kind).sqrt() * (1.0 - family.mismatch.powi(2)).powi(2)
+
+  // An exact fit wins a near tie with a richer symmetry, which would bend the copies.
+  fit = if size > 1.0 and family.mismatch < 0.01 {
+    1.1
+  } else {
+    (1.0 - family.mismatch.powi(2)).powi(2)
+  }
+
+  copies * family.fullness(kind).sqrt() * fit
 }
 
 // Plain strokes match by chance, and all the more in a crowd of others like them, as in hatching.

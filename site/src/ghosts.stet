@@ -80,7 +80,7 @@ fn models(drawing: Drawing, grouping: Grouping) -> List<Model> {
   }
 
   for stroke in drawing.strokes {
-    if not is_loose(stroke, grouping) { continue }
+    if not is_loose(stroke, grouping) or stroke.is_too_long() { continue }
     index = grouping.groups.find_where(group => not group.is_resting and is_part_of(stroke, group))
       else continue
     found.push(Model { source: stroke, points: stroke.points, group: index })

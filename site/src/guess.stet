@@ -126,7 +126,7 @@ pub fn Guess.joined_by(self, pool: Pool, newcomers: [Int]) -> Guess {
 
   var families = List<Family>(), used = List<Int>()
   for family in @families {
-    others = used + @strokes.filter(stroke => not family.has(stroke))
+    others = copy used + @strokes.filter(stroke => not family.has(stroke))
     kept = family.regathered(pool, @symmetry, others)
     used += kept.strokes()
     families.push(kept)

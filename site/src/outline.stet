@@ -32,7 +32,7 @@ pub fn Outline.new(points: [Point]) -> Outline {
   require points.size > 0
 
   open = resample(points, sample_count)
-  ring = ring_of(points, sample_count)
+  ring = ring_of(points, sample_count, resample)
   placed = ring else open
   center = middle(placed)
   samples = placed.map(p => p - center)
@@ -87,6 +87,20 @@ pub fn Outline.splays_from(self, other: Outline) -> Bool {
 
 fn Outline.heading(self) -> Point {
   (@open_samples[sample_count - 1] - @open_samples[0]).normalize_or_zero()
+}
+
+// Whether this is an exact copy of the other, however placed, that was begun at the far end.
+pub fn Outline.is_reverse_of(self, other: Outline) -> Bool {
+  are_congruent(@open_samples, other.open_samples.reversed())
+    and not are_congruent(@open_samples, other.open_samples)
+}
+
+fn are_congruent(ours: [Point], theirs: [Point]) -> Bool {
+  for i, p in ours {
+    if not distance(ours[0], p).is_near(distance(theirs[0], theirs[i]), 0.5) { return false }
+  }
+
+  true
 }
 
 // A quick test that rules out most pairs, wherever they are and however they're turned.

@@ -1,4 +1,5 @@
-// The strokes that the search has to work with. It knows each by its position in the drawing.
+// The strokes that the search has to work with. It knows each by its position in the drawing. One
+// that's too long to even is never free.
 import ./drawing { Stroke }
 import ./outline { Outline }
 
@@ -15,9 +16,17 @@ pub type Pool {
 pub fn Pool.new(strokes: [Stroke]) -> Pool {
   claim result.outlines.size == strokes.size
 
-  outlines = strokes.map(stroke => Outline(stroke.points))
+  // A loop's samples depend on where it was begun, which would skew the mirror between exact
+  // copies.
+  var outlines = List<Outline>()
+  for stroke in strokes {
+    outline = Outline(stroke.points)
+    is_backward = outlines.any(earlier => outline.is_reverse_of(earlier))
+    outlines.push(if is_backward { Outline(stroke.points.reversed()) } else { outline })
+  }
+
   lookalikes = List.filled_by(strokes.size, i => find_lookalikes(outlines, i))
-  Pool { outlines, lookalikes, is_taken: List.filled(strokes.size, false) }
+  Pool { outlines, lookalikes, is_taken: strokes.map(stroke => stroke.is_too_long()) }
 }
 
 fn find_lookalikes(outlines: [Outline], stroke: Int) -> List<Int> {

@@ -6,8 +6,13 @@ import ./curve { Point, distance, distance_to, length, middle, resample }
 const samples = 100
 const widest_gap = 0.2  // This is a share of the stroke's length.
 
-// Returns `count` evenly spaced points around the stroke, or none if it doesn't come back.
-pub fn ring_of(points: [Point], count: Int) -> List<Point>? {
+// Returns `count` evenly spaced points around the stroke, or none if it doesn't come back. `space`
+// is `resample` or `retrace`.
+pub fn ring_of(
+  points: [Point],
+  count: Int,
+  space: fn([Point], Int) -> List<Point>,
+) -> List<Point>? {
   require points.size > 0, count >= 2
 
   line = resample(points, samples)
@@ -15,25 +20,25 @@ pub fn ring_of(points: [Point], count: Int) -> List<Point>? {
   gap = line[start] - line[end]
   if gap.length() >= widest_gap * length(line[start..end + 1]) { return none }
   if has_meant_ends(line, start, end) { return none }
-  if start == 0 and end == samples - 1 { return around(points, count) }
+  if start == 0 and end == samples - 1 { return around(points, count, space) }
 
   // The ends ran past each other. Joining them directly would leave a step, so the gap is spread.
-  around(
-    List.filled_by(end - start, i => line[start + i] + gap * (F64(i) / F64(end - start))),
-    count,
-  )
+  fineness = count.ceil_div(samples - 1)
+  kept = space(points, fineness * (samples - 1) + 1)[fineness * start..fineness * end]
+  around(List.filled_by(kept.size, i => kept[i] + gap * (F64(i) / F64(kept.size))), count, space)
 }
 
 // Returns `count` evenly spaced points on a line that goes through the points and back to the
 // first.
-pub fn around(points: [Point], count: Int) -> List<Point> {
-  var ring = resample(points + [points[0]], count + 1)
+pub fn around(points: [Point], count: Int, space: fn([Point], Int) -> List<Point>) -> List<Point> {
+  var ring = space(points + [points[0]], count + 1)
   ring.truncate(count)
   ring
 }
 
 // Whether closing the line between these points would do more than mend a slip of the hand, as by
-// cutting off a leaf's stalk. A spiral is so long that any gap is a small share of it.
+// cutting off a leaf's stalk. A spiral is so long that any gap is a small share of it, and
+// shading crosses itself so often that whole passes of it could be taken for the pen running over.
 fn has_meant_ends(line: [Point], start: Int, end: Int) -> Bool {
   kept = line[start..end + 1]
   center = middle(kept)
@@ -41,7 +46,8 @@ fn has_meant_ends(line: [Point], start: Int, end: Int) -> Bool {
   slip = 8.0 + 0.45 * radius
   has_tail = (line[..start] + line[end + 1..]).any(p => distance_to(kept, p) > slip)
   is_wound = length(kept) > 1.5 * tau * radius
-  has_tail or (is_wound and distance(line[0], line[samples - 1]) > slip)
+  has_extra_pass = length(line) - length(kept) > (if is_wound { 2.0 } else { 3.5 }) * radius
+  has_tail or has_extra_pass or (is_wound and distance(line[0], line[samples - 1]) > slip)
 }
 
 // Returns where to cut the line so that its ends are closest, if that's much closer than they are.

@@ -7,11 +7,11 @@ fn arc(turns: F64) -> List<Point> {
 
 test "a circle is a ring, whether it stops short or runs over" {
   turns = each(0.9, 1.0, 1.1, 1.25)
-  ring = ring_of(arc(turns), 40) else panic("it isn't a ring")
+  ring = ring_of(arc(turns), 40, resample) else panic("it isn't a ring")
   expect ring.size == 40 and ring.all(p => p.length().is_near(100.0, 6.0))
   expect length(ring + [ring[0]]).is_near(tau * 100.0, 20.0)
 }
 
-expect ring_of(arc(0.7), 40) is none
-expect ring_of([point(0.0, 0.0), point(90.0, 0.0)], 40) is none
-expect ring_of([point(3.0, 3.0)], 40) is none
+expect ring_of(arc(0.7), 40, resample) is none
+expect ring_of([point(0.0, 0.0), point(90.0, 0.0)], 40, resample) is none
+expect ring_of([point(3.0, 3.0)], 40, resample) is none

@@ -1,6 +1,6 @@
 // Works out the shape that a family shares, and each member's way to it.
 import ./alignment { align, best_alignment }
-import ./curve { Point, distance, have_same_points, length, resample }
+import ./curve { Point, distance, distance_to, have_same_points, length, resample, retrace }
 import ./drawing { Stroke }
 import ./family { Family }
 import ./grouping { Move }
@@ -20,17 +20,58 @@ pub fn shared_shape(strokes: [Stroke], symmetry: Symmetry, family: Family) -> Sh
   })
 
   longest = copies.map(points => length(points)).max() else panic("a family has members")
-  count = (longest / point_spacing).to_int_clamped(12, 600)
-  rings = copies.filter_map(points => ring_of(points, count))
-  is_ring = rings.size == copies.size and needs_closing(copies, rings, symmetry, family.own_motions)
+  steps = (longest / point_spacing).to_int() else panic("the search takes no endless stroke")
+  count = max(steps, 12)
+  evened = even_out(copies, count, symmetry, family.own_motions)
+
+  // Closing a loop or folding a stroke on itself can move a corner that every copy agrees on.
+  if are_exact(copies) and not copies.all(points => evened.keeps_corners_of(points)) {
+    return Shape { points: retrace(copies[0], count), is_ring: false }
+  }
+
+  evened
+}
+
+fn are_exact(copies: [List<Point>]) -> Bool {
+  first = resample(copies[0], 100)
+  copies.size >= 2 and copies[1..].all(points => {
+    other = align(resample(points, 100), first, false)
+    List.filled_by(100, i => distance(first[i], other[i])).all(gap => gap <= 2.0)
+  })
+}
+
+// Whether the stroke would stay where it is, both halfway and at the end. A smooth loop has no
+// corners to keep, so its ends can still be trimmed.
+fn Shape.keeps_corners_of(self, points: [Point]) -> Bool {
+  line = retrace(points, @points.size)
+  var corners = List<Point>()
+  for i in 1..line.size - 1 {
+    if bend_at(line, i, 1) < 0.87 { corners.push(line[i]) }
+  }
+
+  if corners.is_empty() { return true }
+  (from, to) = way_to(@points, @is_ring, points)
+  halfway = List.filled_by(to.size, i => from[i].mix(to[i], 0.5))
+  (corners + resample(line, 100)).all(p => max(distance_to(halfway, p), distance_to(to, p)) <= 2.0)
+}
+
+// Returns the cosine of the line's turn at a point, judged from those `reach` away on each side.
+fn bend_at(points: [Point], i: Int, reach: Int) -> F64 {
+  (before, after) = (points[(i - reach).floor_mod(points.size)], points[(i + reach) % points.size])
+  (points[i] - before).normalize_or_zero().dot((after - points[i]).normalize_or_zero())
+}
+
+fn even_out(copies: [List<Point>], count: Int, symmetry: Symmetry, own_motions: [Motion]) -> Shape {
+  rings = copies.filter_map(points => ring_of(points, count, retrace))
+  is_ring = rings.size == copies.size and needs_closing(copies, rings, symmetry, own_motions)
   var shape =
-    average(if is_ring { rings } else { copies.map(points => resample(points, count)) }, is_ring)
+    average(if is_ring { rings } else { copies.map(points => retrace(points, count)) }, is_ring)
 
   shape.points = steadied(shape.points, is_ring)
 
   // A shape that's its own partner is averaged with its images. Each round leaves it more even.
-  for _ in 0..(if family.own_motions.is_empty() { 0 } else { 3 }) {
-    images = family.own_motions.map(own => symmetry.carry(own, shape.points))
+  for _ in 0..(if own_motions.is_empty() { 0 } else { 3 }) {
+    images = own_motions.map(own => symmetry.carry(own, shape.points))
     shape = average([copy shape.points] + images, is_ring)
   }
 
@@ -64,17 +105,17 @@ fn average(lines: [List<Point>], is_ring: Bool) -> Shape {
 
   mean = total.map(p => p / F64(lines.size))
   count = lines[0].size
-  Shape { points: if is_ring { around(mean, count) } else { resample(mean, count) }, is_ring }
+  Shape {
+    points: if is_ring { around(mean, count, retrace) } else { retrace(mean, count) },
+    is_ring,
+  }
 }
 
 // Irons out the tremor that averaging leaves, but not the corners or an open line's ends.
 fn steadied(points: [Point], is_ring: Bool) -> List<Point> {
   size = points.size
   is_fixed = List.filled_by(size, i => {
-    (before, after) = (points[(i - 3).floor_mod(size)], points[(i + 3) % size])
-    is_corner =
-      (points[i] - before).normalize_or_zero().dot((after - points[i]).normalize_or_zero()) < 0.5
-    is_corner or (not is_ring and (i == 0 or i == size - 1))
+    bend_at(points, i, 3) < 0.5 or (not is_ring and (i == 0 or i == size - 1))
   })
 
   var line = points.list()
@@ -108,7 +149,12 @@ pub fn Shape.move_for(
   claim identical(result.stroke, stroke) and result.family == family
   claim @is_goal_of(result, symmetry, motion)
 
-  goal = symmetry.carry(motion, @points)
-  to = drawn(align(goal, resample(stroke.points, goal.size), @is_ring), @is_ring)
-  Move { stroke, family, from: follow(resample(stroke.points, to.size), to), to }
+  (from, to) = way_to(symmetry.carry(motion, @points), @is_ring, stroke.points)
+  Move { stroke, family, from, to }
+}
+
+// Returns points along the stroke, and the point of the goal that each one heads for.
+fn way_to(goal: [Point], is_ring: Bool, stroke: [Point]) -> (List<Point>, List<Point>) {
+  to = drawn(align(goal, retrace(stroke, goal.size), is_ring), is_ring)
+  (follow(retrace(stroke, to.size), to), to)
 }

@@ -1,19 +1,20 @@
 import math { tau }
 import random
-import ./curve { direction, distance_to, point }
+import ./curve { direction, distance_to, length, point }
 import ./drawing { Points }
 import ./figures { ruled }
+import ./grouping { Ease }
 import ./reading { interpret }
 import ./symmetry { Symmetry, mirror, turn }
 
 fn beside_image(line: Points) -> List<Points> { [line, line.map(p => point(1200.0 - p.x, p.y))] }
 
-// Returns the farthest that any of the lines passes from one of its corners, at a few settings.
-fn worst_miss(lines: [Points]) -> F64 {
+// Returns the farthest that any of the lines passes from one of its corners, at these settings.
+fn worst_miss(lines: [Points], settings: [Ease] = [1, 50, 100]) -> F64 {
   drawing = ruled(lines)
   grouping = interpret(drawing).grouping
   var worst = 0.0
-  for ease in [1, 50, 100] {
+  for ease in settings {
     for i, shown in grouping.picture(drawing.strokes, ease) {
       for corner in lines[i] { worst = max(worst, distance_to(shown.points, corner)) }
     }
@@ -39,9 +40,10 @@ type Pattern = shading | there_and_back | stitches | scribble | run_over
 type CornerCount = Int where 3 <= it <= 70
 
 // Returns a line of sharp corners, to the right of the paper's middle.
-fn corners_of(pattern: Pattern, count: Int, seed: Int) -> Points {
+fn corners_of(pattern: Pattern, most: Int, seed: Int) -> Points {
   var dice = random.new(seed)
   (width, step, slant) = (60.0 + 200.0 * dice.float(), 1.0 + 3.0 * dice.float(), dice.below(2))
+  count = if pattern == :run_over { 4 + most % 8 } else { most }
   List.filled_by(count, i => {
     across = F64(i % 2) * (width - F64(slant * i) * 0.5)
     point(640.0, 300.0) + match pattern {
@@ -50,10 +52,10 @@ fn corners_of(pattern: Pattern, count: Int, seed: Int) -> Points {
       :stitches => point(step * F64(i), F64(i % 2) * width / 20.0 + 0.03 * F64(i * i))
       :scribble => point(dice.float(), dice.float()) * width
       :run_over => {
-        // It goes round a polygon, and on past its start, a little farther out.
+        // It goes round a lopsided polygon, and on past its start, a little farther out.
         angle = tau * F64(i) / F64(max(count - 2, 3))
-        point(0.6 * width, 0.0)
-          + direction(angle) * (0.5 * width + 3.0 * step * F64(i) / F64(count))
+        radius = width * (0.4 + 0.15 * (2.0 * angle).cos() + 0.1 * (3.0 * angle + 1.0).sin())
+        point(0.6 * width, 0.0) + direction(angle) * (radius + 3.0 * step * F64(i) / F64(count))
       }
     }
   })
@@ -82,4 +84,62 @@ fn copied(line: Points, copies: Copies, is_reversed: Bool) -> List<Points> {
   symmetry = Symmetry { kind, center: point(600.0, 350.0), tilt: tau / 4.0 }
   original = if is_reversed { line.reversed() } else { line }
   [line] + kind.motions()[1..].map(motion => symmetry.carry(motion, original))
+}
+
+// Moves each corner sideways by up to `most`.
+fn unsteady(lines: [Points], seed: Int, most: F64) -> List<Points> {
+  var dice = random.new(seed)
+  lines.map(line => line.map(p => p + point(most * dice.float(), 0.0)))
+}
+
+test "copies that differ keep their corners as the slider leaves zero" (
+  pattern: Pattern,
+  count: CornerCount,
+  seed: u16,
+) {
+  set_time_limit(120s)
+  lines = unsteady(beside_image(corners_of(pattern, count, seed)), seed, 20.0)
+  expect worst_miss(lines, settings: [1]) <= 4.0
+}
+
+// Each pass is from about 230 to 260 long.
+fn shading_of(passes: Int) -> Points {
+  List.filled_by(passes + 1, i => {
+    share = F64(i) / F64(passes)
+    point(if i % 2 == 0 { 640.0 } else { 900.0 - 30.0 * share }, 200.0 + 360.0 * share)
+  })
+}
+
+test "long shading that's done by hand meets its partner's pass for pass" {
+  set_time_limit(120s)
+  shading = beside_image(shading_of(each(40, 80)))
+  misses = List.filled_by(4, seed => worst_miss(unsteady(shading, seed, 10.0)))
+
+  // Two corners that are up to 10 apart should each go halfway. The search doesn't pair every try.
+  expect misses.all(miss => miss <= 5.0 + 4.0) and misses.any(miss => miss > 1.0)
+}
+
+test "strokes of up to 30,000 units are evened, and longer ones get no group and no ghost" {
+  set_time_limit(120s)
+  (within, beyond) = (shading_of(122), shading_of(123))
+  expect length(within) < 30_000.0 < length(beyond)
+  expect interpret(ruled(beside_image(within))).grouping.groups.size == 1
+  expect worst_miss(beside_image(within)) <= 4.0
+  expect interpret(ruled(beside_image(beyond))).grouping.groups.is_empty()
+
+  wings = beside_image([point(620.0, 190.0), point(920.0, 150.0), point(880.0, 580.0)])
+  expect interpret(ruled(wings + [within])).ghosts.size == 1
+  expect interpret(ruled(wings + [beyond])).ghosts.is_empty()
+}
+
+test "exact copies of a smooth loop are still closed, and trimmed where the pen ran over" {
+  egg: Points = List.filled_by(89, i => {
+    reach = 1.0 + 0.001 * F64(i)
+    point(720.0, 400.0) + direction(tau * F64(i) / 80.0).times(point(100.0, 40.0)) * reach
+  })
+
+  [ours, theirs] =
+    interpret(ruled(beside_image(egg))).grouping.groups[0].moves else panic("no pair")
+  expect ours.to.first() == ours.to.last() and theirs.to.first() == theirs.to.last()
+  expect length(ours.to) < 0.95 * length(egg)
 }

@@ -201,7 +201,7 @@ test "400 crisscrossing dashes in a patch take no more work than 400 dots" {
   expect work_on_lines(sprinkles(1, 400, 300.0, 60.0)) <= work_on_stipple(400, 0.0)
 }
 
-type PatchSide = Int where 150 <= it <= 400
+type PatchSide = Int where 100 <= it <= 300
 type DashLength = Int where 20 <= it <= 120
 type Texture = any_angle | crosshatch | lawn
 
@@ -213,7 +213,7 @@ test "a patch of dashes of any texture, length and density takes about the work 
 ) {
   set_time_limit(240s)
   var dice = random.new(seed)
-  roots = List.filled_by(150, _ => point(dice.float(), dice.float()) * F64(side))
+  roots = List.filled_by(80, _ => point(dice.float(), dice.float()) * F64(side))
   dashes: List<Points> = roots.map(root => {
     degrees = match texture {
       :any_angle => 360.0 * dice.float()

@@ -166,6 +166,23 @@ test "saved work that can't be read gives way to the example" {
   expect paths(tab).size == 18
 }
 
+const unread_notice = "Your saved drawing couldn't be read, so this is the example."
+
+test "a drawing that can't be read is reported until the sheet changes, and its text is kept" {
+  tab = open_blank_sheet()
+  tab.store(:local, "work", "not a drawing")
+  tab.reload()
+  wait(10m)
+  expect paths(tab).size == 18 and tab.is_visible(unread_notice)
+  draw(tab, tick)
+  settle()
+  expect not tab.is_visible(unread_notice)
+  tab.reload()
+  settle()
+  expect paths(tab)[18..] == [tick_path] and not tab.is_visible(unread_notice)
+  expect tab.stored(:local, "work.unread") == "not a drawing"
+}
+
 test "drawing goes on when the browser's storage is full" {
   tab = open_blank_sheet()
   tab.set_storage_full(true)

@@ -1,5 +1,5 @@
 import json
-import test_tabs { css, open_blank_tab, open_tab, wait }
+import test_tabs { BrowserTab, css, open_blank_tab, open_tab, wait }
 import ./curve { Point, point }
 import ./drawing { Style }
 import ./visitor {
@@ -181,6 +181,82 @@ test "a drawing that can't be read is reported until the sheet changes, and its 
   settle()
   expect paths(tab)[18..] == [tick_path] and not tab.is_visible(unread_notice)
   expect tab.stored(:local, "work.unread") == "not a drawing"
+}
+
+// Returns the text of a drawing that an earlier visit saved.
+fn stored_wing() -> Text {
+  var work = Work.blank(:wide)
+  work.draw(Style {}, small_wing)
+  json.encode(work)
+}
+
+test "whatever is stored, the page shows that drawing or says that it can't, and never both" {
+  whole = stored_wing()
+  text = each(
+    whole,
+    "",
+    "null",
+    "[]",
+    whole[..whole.size / 2],
+    whole.replace("night", "gold"),
+    whole.replace(`"next_id":1`, `"next_id":0`),
+  )
+
+  tab = open_blank_tab()
+  if each(true, false) {
+    tab.store(:local, "work", text)
+    tab.visit("/")
+  } else {
+    // Another tab writes it while this one is open.
+    tab.visit("/")
+    settle()
+    expect not tab.is_visible(unread_notice)
+    tab.store(:local, "work", text)
+  }
+
+  settle()
+  expect (paths(tab).size == 1) == (text == whole)
+  expect tab.is_visible(unread_notice) == (text != whole)
+}
+
+fn open_unreadable() -> BrowserTab {
+  tab = open_blank_tab()
+  tab.store(:local, "work", "not a drawing")
+  tab.visit("/")
+  settle()
+  expect tab.is_visible(unread_notice)
+  tab
+}
+
+test "the notice outlasts all that leaves the sheet as it is, and then can be dismissed" {
+  tab = open_unreadable()
+  tab.type("Evenness", "50")
+  tab.click("Eraser")
+  draw(tab, [point(20.0, 20.0)])
+  wait(10m)
+  expect tab.is_visible(unread_notice)
+  tab.click(each("OK", "Dismiss"))
+  settle()
+  expect not tab.is_visible(unread_notice)
+  expect ["work", "work.unread"].any(key => tab.stored(:local, key) == "not a drawing")
+}
+
+test "any change to the sheet ends the notice, even if it can't be saved, and Undo doesn't revive it" {
+  tab = open_unreadable()
+  tab.set_storage_full(each(false, true))
+  tab.click(each("New sheet", "Add 2 missing strokes"))
+  settle()
+  expect not tab.is_visible(unread_notice)
+  tab.click("Undo")
+  settle()
+  expect not tab.is_visible(unread_notice)
+}
+
+test "the notice goes when another tab saves a drawing" {
+  tab = open_unreadable()
+  tab.store(:local, "work", stored_wing())
+  settle()
+  expect paths(tab).size == 1 and not tab.is_visible(unread_notice)
 }
 
 test "drawing goes on when the browser's storage is full" {

@@ -2,6 +2,7 @@
 import storage
 import extra/undo { History }
 import widgets/dialog
+import widgets/toasts
 import ./drawing { Paper, Points, StrokeId, Style }
 import ./examples { Example }
 import ./ghosts { Ghost }
@@ -19,6 +20,19 @@ pub live in_hand = @saved.value
 pub live current = @saved.value.drawing
 pub live can_undo = @history.can_undo()
 pub live can_redo = @history.can_redo()
+
+// The notice goes when this task stops. If storage is full, a change leaves the unread text in
+// place, so it's the history that tells whether the sheet has been changed.
+task report_unread_work {
+  run while @saved.is_unreadable and not @can_undo and not @can_redo
+
+  _ = await toasts.show_with_button(
+    "Your saved drawing couldn't be read, so this is the example.",
+    "OK",
+    kind: :warning,
+    duration: 0s,
+  )
+}
 
 // Makes one step of the history, unless nothing changes.
 fn change(make_change: pure fn(edit Work)) {

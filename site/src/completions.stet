@@ -43,6 +43,18 @@ pub fn complete(
   strokes: [Stroke],
   completions: [Completion],
 ) -> List<Finding> {
+  proved require are_separate(findings)
+  claim are_separate(result)
+
+  // Every card is one that the search found, and only one that was just an offer can go.
+  claim every after in result {
+    any before in findings { continues(after, before) }
+  }
+
+  claim every before in findings {
+    before.is_only_offered or (any after in result { continues(after, before) })
+  }
+
   if completions.is_empty() { return findings }
 
   // A heart on a wing was only offered its own mirror, and gives that up if it now has a partner.
@@ -52,10 +64,21 @@ pub fn complete(
 
   var pool = Pool(strokes), completed = List<Finding>()
   for at, found in findings {
+    invariant every i in 0..at { not is_settled[i] or findings[i].guess.has_left(pool) }
+
     if is_settled[at] { pool.take_out(found.guess.strokes) }
   }
 
   for at, found in findings {
+    invariant are_separate(completed)
+    invariant every done in completed { done.guess.has_left(pool) }
+    invariant every later in at..findings.size {
+      if is_settled[later] {
+        findings[later].guess.has_left(pool)
+          and (every done in completed { done.guess.is_apart_from(findings[later].guess) })
+      }
+    }
+
     if not is_settled[at] { continue }
     pool.put_back(found.guess.strokes)
     guess = found.guess.joined_by(pool, added_to(found, strokes, completions))
@@ -64,7 +87,16 @@ pub fn complete(
     completed.push(Finding { ..found, guess, latecomers })
   }
 
-  completed + findings.filter(found => found.guess.strokes.all(stroke => pool.is_free(stroke)))
+  offers = findings.filter(found => found.guess.strokes.all(stroke => pool.is_free(stroke)))
+  prove are_separate(offers)
+  completed + offers
+}
+
+// Whether it's the same card, with the same symmetry and buttons, and at least the same strokes.
+pub spec fn continues(after: Finding, before: Finding) -> Bool {
+  after.guess.extends(before.guess)
+    and identical(after.kinds, before.kinds)
+    and after.is_only_offered == before.is_only_offered
 }
 
 // Returns the positions of the strokes that were added to this finding's object.

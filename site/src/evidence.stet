@@ -1,6 +1,6 @@
 // Weighs how strongly some families bear out a symmetry.
 import ./curve { distance }
-import ./family { Family }
+import ./family { Family, has_own_strokes, strokes_in }
 import ./pool { Pool }
 import ./symmetry { Kind, Symmetry, mirror }
 
@@ -105,11 +105,24 @@ fn is_scatter(pool: Pool, anchor: Family, strokes: [Int]) -> Bool {
 // Leaves out the families that stand apart from a figure of lines, so that a fir isn't lost because
 // two blades of the grass below it happen to match.
 pub fn without_stray_lines(pool: Pool, kind: Kind, families: [Family]) -> List<Family> {
+  proved require strokes_in(families).all_distinct(stroke => stroke)
+  claim strokes_in(result).all_distinct(stroke => stroke)
+  claim every stroke in strokes_in(result) { strokes_in(families).has(stroke) }
+
   strokes = families.flat_map(family => family.strokes())
   if not are_all_lines(pool, strokes) or is_mostly_neat_rings(kind, families) { return families }
 
   figure = hanging_together(pool, strokes)
-  [copy families[0]] + families[1..].filter(family => family.strokes().all(it => figure.has(it)))
+  var kept = List<Family>()
+  for at, family in families {
+    invariant strokes_in(kept).all_distinct(stroke => stroke)
+    invariant every stroke in strokes_in(kept) { strokes_in(families[..at]).has(stroke) }
+
+    proof has_own_strokes(families, at)
+    if at == 0 or family.strokes().all(line => figure.has(line)) { kept.push(family) }
+  }
+
+  kept
 }
 
 fn are_all_lines(pool: Pool, strokes: [Int]) -> Bool {

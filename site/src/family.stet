@@ -18,6 +18,21 @@ pub type Family {
 } where members.size >= 2 or (members.size == 1 and own_motions.size >= 1)
   claim @members.all_distinct(member => member.stroke)
 
+pub spec fn strokes_in(families: [Family]) -> [Int] {
+  families.flat_map(family => family.members.map(member => member.stroke))
+}
+
+// If no stroke is listed twice, then a family shares none with those before it.
+pub proof fn has_own_strokes(families: [Family], at: Int) {
+  require 0 <= at < families.size, strokes_in(families).all_distinct(stroke => stroke)
+  claim every member in families[at].members { not strokes_in(families[..at]).has(member.stroke) }
+
+  prove strokes_in(families)
+    == strokes_in(families[..at])
+      + families[at].members.map(member => member.stroke)
+      + strokes_in(families[at + 1..])
+}
+
 // One stroke should land on another, or on itself, by this motion.
 pub data Link { from: Int, to: Int, motion: Motion }
 
@@ -45,8 +60,18 @@ pub fn gather(pool: Pool, symmetry: Symmetry, first: Int, used: [Int]) -> Family
 
 // Returns this family with any new partners, unless one of those would take a member's place.
 pub fn Family.regathered(self, pool: Pool, symmetry: Symmetry, used: [Int]) -> Family {
+  claim result.members.size >= @members.size
+  claim every member in @members { result.has(member.stroke) }
+  claim every member in result.members {
+    @has(member.stroke) or (pool.has(member.stroke) and not used.has(member.stroke))
+  }
+
   grown = gather(pool, symmetry, @members[0].stroke, used) else return self
-  if @members.all(member => grown.has(member.stroke)) { grown } else { self }
+  if grown.members.size > @members.size and @members.all(member => grown.has(member.stroke)) {
+    grown
+  } else {
+    self
+  }
 }
 
 // Returns a family of one, if every motion carries the stroke onto itself.

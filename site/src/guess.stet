@@ -1,7 +1,7 @@
 // A guess is one symmetry, with the families near each other that bear it out.
 import ./curve { distance }
 import ./evidence { can_anchor, is_lost_in_crowd, is_sparse, weigh, without_stray_lines }
-import ./family { Family, gather }
+import ./family { Family, gather, has_own_strokes, strokes_in }
 import ./fitting { refit }
 import ./outline { Outline }
 import ./pool { Pool }
@@ -18,10 +18,6 @@ pub type Guess {
 }
   claim @strokes == strokes_in(@families)
   claim @strokes.all_distinct(stroke => stroke)
-
-pub spec fn strokes_in(families: [Family]) -> [Int] {
-  families.flat_map(family => family.members.map(member => member.stroke))
-}
 
 pub fn Guess.new(symmetry: Symmetry, take families: List<Family>, score: F64) -> Guess {
   proved require strokes_in(families).all_distinct(stroke => stroke)
@@ -40,6 +36,12 @@ pub spec fn Guess.has_left(self, pool: Pool) -> Bool {
 
 pub spec fn Guess.is_apart_from(self, other: Guess) -> Bool {
   every stroke in @strokes { not other.strokes.has(stroke) }
+}
+
+pub spec fn Guess.extends(self, earlier: Guess) -> Bool {
+  identical(@symmetry, earlier.symmetry)
+    and @strokes.size >= earlier.strokes.size
+    and (every stroke in earlier.strokes { @strokes.has(stroke) })
 }
 
 // Whether it rests on different strokes that are copies of each other, and not on one stroke's
@@ -122,10 +124,21 @@ fn is_outside(pool: Pool, symmetry: Symmetry, stroke: Int, figure: [Int]) -> Boo
 // Returns the same symmetry, with any of the newcomers that have partners under it. It isn't
 // weighed again, and it loses no stroke.
 pub fn Guess.joined_by(self, pool: Pool, newcomers: [Int]) -> Guess {
+  proved require @is_within(pool)
+  claim result.is_within(pool) and result.extends(self)
+
   if newcomers.is_empty() { return self }
 
   var families = List<Family>(), used = List<Int>()
-  for family in @families {
+  for at, family in @families {
+    invariant used == strokes_in(families) and used.all_distinct(it => it)
+    invariant used.size >= strokes_in(@families[..at]).size
+    invariant every it in strokes_in(@families[..at]) { used.has(it) }
+    invariant every it in used {
+      pool.has(it) and (strokes_in(@families[..at]).has(it) or not @strokes.has(it))
+    }
+
+    proof has_own_strokes(@families, at)
     others = copy used + @strokes.filter(stroke => not family.has(stroke))
     kept = family.regathered(pool, @symmetry, others)
     used += kept.strokes()
@@ -133,6 +146,10 @@ pub fn Guess.joined_by(self, pool: Pool, newcomers: [Int]) -> Guess {
   }
 
   for stroke in newcomers {
+    invariant used == strokes_in(families) and used.all_distinct(it => it)
+    invariant used.size >= @strokes.size and (every it in @strokes { used.has(it) })
+    invariant every it in used { pool.has(it) }
+
     if used.has(stroke) or not pool.is_free(stroke) { continue }
     family = gather(pool, @symmetry, stroke, used) else continue
     used += family.strokes()

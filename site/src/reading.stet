@@ -1,9 +1,10 @@
 // All that the page makes of a drawing.
 import ./completions { Completion, complete, is_added, strokes_to_search }
 import ./drawing { Drawing, Stroke }
+import ./family { strokes_in }
 import ./ghosts { Ghost, find_ghosts }
 import ./grouping { Group, Grouping, Move }
-import ./guess { Guess, strokes_in }
+import ./guess { Guess }
 import ./search { Finding, are_separate, search }
 import ./shape { shared_shape }
 import ./wishes { Wish, is_left_as_drawn }
@@ -30,12 +31,20 @@ pub fn interpret(drawing: Drawing, wishes: [Wish] = [], completions: [Completion
 
   var grouping = Grouping()
   searched = strokes_to_search(drawing.strokes, completions)
-  strokes = searched + drawing.strokes.filter(stroke => is_added(completions, stroke.id))
+  added = drawing.strokes.filter(stroke => is_added(completions, stroke.id))
+  prove drawing.strokes.all_distinct(stroke => stroke.id)
+  prove searched.all_distinct(stroke => stroke.id) and added.all_distinct(stroke => stroke.id)
+  strokes = searched + added
+  prove strokes.all_distinct(stroke => stroke.id)
 
   // In the order that they were drawn, the groups keep their places as the drawing grows.
   findings = complete(search(searched, wishes: wishes), strokes, completions)
     .sorted_by(it => it.guess.strokes.min() else 0)
   prove are_separate(findings)
+  prove if wishes.is_empty() {
+    every found in findings { found.is_only_offered or found.guess.strokes.size >= 2 }
+  }
+
   for at, finding in findings {
     invariant grouping.groups.size == at
     invariant every i in 0..at {

@@ -1,6 +1,9 @@
 import test_tabs { BrowserTab, css, role }
 import ./curve { point }
-import ./figures { unfinished_sun }
+import ./doodles
+import ./drawing { Style }
+import ./figures { sketch, star, unfinished_sun }
+import ./hand { Pose }
 import ./visitor { draw, open_blank_sheet, open_garden, open_wings, paths, settle, small_wing }
 
 with test_tabs
@@ -194,4 +197,22 @@ test "a heart in one stroke is offered a mirror, and moves only once that's chos
   tab.click(choice(2, "Mirror"))
   settle()
   expect paths(tab)[11] != heart and tab.is_visible("1 stroke, evened against itself")
+}
+
+test "choosing a mirror for a heart doesn't even a star across the sheet" {
+  set_time_limit(120s)
+  tab = open_blank_sheet()
+  figures = sketch(1, 0.8, hand => {
+    doodles.heart(edit hand, Pose { x: 300.0, y: 400.0 })
+    hand.draw(Pose { x: 900.0, y: 400.0 }, Style {}, star(5))
+  })
+
+  for stroke in figures { draw(tab, stroke.points) }
+  settle()
+  as_drawn = paths(tab)
+  tab.click(choice(1, "Mirror"))
+  tab.type("Evenness", "100")
+  settle()
+  expect paths(tab)[0] != as_drawn[0] and paths(tab)[1] == as_drawn[1]
+  expect tab.texts(css(".choices [aria-pressed=true]")) == ["Mirror", "Leave as drawn"]
 }

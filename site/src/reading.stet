@@ -7,7 +7,7 @@ import ./grouping { Group, Grouping, Move }
 import ./guess { Guess }
 import ./search { Finding, are_separate, search }
 import ./shape { shared_shape }
-import ./wishes { Wish, is_left_as_drawn }
+import ./wishes { Wish, is_left_as_drawn, was_chosen_alone }
 
 pub data Reading { grouping: Grouping = Grouping(), ghosts: List<Ghost> = [] }
 
@@ -15,9 +15,11 @@ pub fn interpret(drawing: Drawing, wishes: [Wish] = [], completions: [Completion
   // The search never uses a stroke twice, so no group is refused and the panic below can't happen.
   claim Grouping.add never returned false
 
-  // Unless the person asks, no stroke is evened that has no other stroke in its group.
-  claim if wishes.is_empty() {
-    every group in result.grouping.groups { group.is_resting or group.moves.size >= 2 }
+  // A stroke that has no other in its group is evened only if that was chosen on its own card.
+  claim every group in result.grouping.groups {
+    group.is_resting
+      or group.moves.size >= 2
+      or (group.moves.size == 1 and was_chosen_alone(wishes, group.moves[0].stroke.id))
   }
 
   // A stroke that's been left as drawn is in no group that moves, whatever else was chosen.
@@ -41,9 +43,7 @@ pub fn interpret(drawing: Drawing, wishes: [Wish] = [], completions: [Completion
   findings = complete(search(searched, wishes: wishes), strokes, completions)
     .sorted_by(it => it.guess.strokes.min() else 0)
   prove are_separate(findings)
-  prove if wishes.is_empty() {
-    every found in findings { found.is_only_offered or found.guess.strokes.size >= 2 }
-  }
+  prove every found in findings { found.is_warranted(strokes, wishes) }
 
   for at, finding in findings {
     invariant grouping.groups.size == at

@@ -5,7 +5,7 @@ import ./lone { guesses_alone }
 import ./pool { Pool }
 import ./proposals { propose }
 import ./symmetry { Kind }
-import ./wishes { Choice, PlacedWish, Wish, choice_about_only, choice_for, place }
+import ./wishes { Choice, PlacedWish, Wish, choice_about_only, choice_for, place, was_chosen_alone }
 
 const most_kinds = 3
 
@@ -27,11 +27,18 @@ pub spec fn are_separate(findings: [Finding]) -> Bool {
   }
 }
 
+// A finding moves its strokes only if they have partners, or it's one stroke that was asked for.
+pub spec fn Finding.is_warranted(self, strokes: [Stroke], wishes: [Wish]) -> Bool {
+  @is_only_offered
+    or @guess.strokes.size >= 2
+    or (any at, stroke in strokes {
+      @guess.strokes == [at] and was_chosen_alone(wishes, stroke.id)
+    })
+}
+
 pub fn search(strokes: [Stroke], wishes: [Wish] = []) -> List<Finding> {
   claim are_separate(result)
-  claim if wishes.is_empty() {
-    every found in result { found.is_only_offered or found.guess.has_partners() }
-  }
+  claim every found in result { found.is_warranted(strokes, wishes) }
 
   placed = place(wishes, strokes)
   var pool = Pool(strokes), findings = List<Finding>()
@@ -138,7 +145,9 @@ fn read_as_wished(pool: Pool, object: Guess, proposals: [Guess], wishes: [Placed
 
 fn find_alone(pool: Pool, wishes: [PlacedWish], stroke: Int) -> Finding? {
   claim if result is some(finding) { finding.guess.strokes == [stroke] }
-  claim if wishes.is_empty() and result is some(finding) { finding.is_only_offered }
+  claim if result is some(finding) {
+    finding.is_only_offered or (any wish in wishes { wish.asks_to_even_only(stroke) })
+  }
 
   guesses = guesses_alone(pool, stroke)
   choice = choice_about_only(wishes, stroke) else Choice.as_drawn

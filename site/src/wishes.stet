@@ -33,10 +33,29 @@ pub fn has_chosen_symmetry(wishes: [Wish], object: [StrokeId]) -> Bool {
   wishes.any(wish => wish.choice != :as_drawn and wish.strokes.any(id => object.has(id)))
 }
 
+// Whether a symmetry was chosen on the card that this stroke had to itself.
+pub spec fn was_chosen_alone(wishes: [Wish], id: StrokeId) -> Bool {
+  any wish in wishes { wish.choice != :as_drawn and wish.is_about_only(id) }
+}
+
+spec fn Wish.is_about_only(self, id: StrokeId) -> Bool {
+  @strokes.has(id) and (every other in @strokes { other == id or @latecomers.has(other) })
+}
+
 // A wish that knows its strokes by their positions in the drawing, as the search does.
 pub type PlacedWish { strokes: List<Int>, was_about_several: Bool, choice: Choice }
 
+pub spec fn PlacedWish.asks_to_even_only(self, stroke: Int) -> Bool {
+  @choice != :as_drawn and not @was_about_several and @strokes.has(stroke)
+}
+
 pub fn place(wishes: [Wish], strokes: [Stroke]) -> List<PlacedWish> {
+  claim every placed in result {
+    every at, stroke in strokes {
+      if placed.asks_to_even_only(at) { was_chosen_alone(wishes, stroke.id) }
+    }
+  }
+
   wishes.map(wish => {
     founders = wish.strokes.filter(id => not wish.latecomers.has(id))
     PlacedWish {

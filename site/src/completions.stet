@@ -14,6 +14,10 @@ pub data Completion { object: List<StrokeId>, added: List<StrokeId> }
 pub Completion is Json
 
 pub fn record(edit completions: List<Completion>, object: [StrokeId], id: StrokeId) {
+  claim every other: StrokeId {
+    is_added(completions, other) == (other == id or is_added(old completions, other))
+  }
+
   if completions.find_where(it => it.object == object) is some(at) {
     completions[at].added.push(id)
   } else {
@@ -27,6 +31,15 @@ pub fn is_added(completions: [Completion], id: StrokeId) -> Bool {
 
 pub fn strokes_to_search(strokes: [Stroke], completions: [Completion]) -> List<Stroke> {
   strokes.filter(stroke => not is_added(completions, stroke.id))
+}
+
+pub proof fn searches_the_same(strokes: [Stroke], before: [Completion], after: [Completion]) {
+  require every stroke in strokes { is_added(before, stroke.id) == is_added(after, stroke.id) }
+  claim identical(strokes_to_search(strokes, before), strokes_to_search(strokes, after))
+
+  if strokes.size > 0 {
+    searches_the_same(strokes[..strokes.size - 1], before, after)
+  }
 }
 
 pub fn Completion.is_drawn_on(self, strokes: [Stroke], trail: Points) -> Bool {

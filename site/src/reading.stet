@@ -31,6 +31,12 @@ pub fn interpret(drawing: Drawing, wishes: [Wish] = [], completions: [Completion
     }
   }
 
+  // Strokes that were added to a chosen object have no say in which symmetries there are.
+  claim every found in search(strokes_to_search(drawing.strokes, completions), wishes: wishes) {
+    found.is_only_offered
+      or (any group in result.grouping.groups { identical(group.symmetry, found.guess.symmetry) })
+  }
+
   var grouping = Grouping()
   searched = strokes_to_search(drawing.strokes, completions)
   added = drawing.strokes.filter(stroke => is_added(completions, stroke.id))
@@ -47,6 +53,10 @@ pub fn interpret(drawing: Drawing, wishes: [Wish] = [], completions: [Completion
 
   for at, finding in findings {
     invariant grouping.groups.size == at
+    invariant every i in 0..at {
+      identical(grouping.groups[i].symmetry, findings[i].guess.symmetry)
+    }
+
     invariant every i in 0..at {
       grouping.groups[i].is_resting == should_rest(findings[i], grouping.groups[i].moves, wishes)
     }
@@ -88,6 +98,7 @@ fn should_rest(finding: Finding, moves: [Move], wishes: [Wish]) -> Bool {
 
 fn group_of(strokes: [Stroke], finding: Finding, wishes: [Wish]) -> Group {
   claim has_just(result.moves, strokes, finding.guess.strokes)
+  claim identical(result.symmetry, finding.guess.symmetry)
   claim result.is_resting == should_rest(finding, result.moves, wishes)
   claim every move in result.moves { ends_on_shared_shape(move, strokes, finding.guess) }
 

@@ -1,7 +1,7 @@
 // A person's work, and every way that it can change. Other files can't write its fields, or make
 // one from a drawing of their own, so they can't slip a ghost or an evened stroke into it.
 import json { Json }
-import ./completions { Completion, record }
+import ./completions { Completion, record, searches_the_same, strokes_to_search }
 import ./drawing { Drawing, Paper, Points, StrokeId, Style }
 import ./examples { Example }
 import ./ghosts { Ghost }
@@ -66,25 +66,53 @@ pub fn Work.accept(edit self, ghost: Ghost) {
   claim adds_only([ghost], old @drawing, @drawing)
   claim @drawing.strokes.size
     == (old @drawing).strokes.size + (if ghost.is_wanted_by(old @drawing) { 1 } else { 0 })
+  claim if has_chosen_symmetry(old @wishes, ghost.object) { @is_searched_like(old self) }
 
-  @guard_choice(ghost)
-  ghost.accept(edit @drawing)
+  add_ghost(edit @drawing, edit @completions, @wishes, ghost)
 }
 
 pub fn Work.accept_all(edit self, ghosts: [Ghost]) {
   claim adds_only(ghosts, old @drawing, @drawing)
+  claim if (every ghost in ghosts { has_chosen_symmetry(old @wishes, ghost.object) }) {
+    @is_searched_like(old self)
+  }
 
-  for ghost in ghosts {
-    @guard_choice(ghost)
-    ghost.accept(edit @drawing)
+  for at, ghost in ghosts {
+    invariant if (every earlier in ghosts[..at] { has_chosen_symmetry(@wishes, earlier.object) }) {
+      @is_searched_like(old self)
+    }
+
+    add_ghost(edit @drawing, edit @completions, @wishes, ghost)
   }
 }
 
-// If a symmetry was chosen for the ghost's object, keeps its coming stroke out of the search.
-fn Work.guard_choice(edit self, ghost: Ghost) {
-  if ghost.is_wanted_by(@drawing) and has_chosen_symmetry(@wishes, ghost.object) {
-    record(edit @completions, ghost.object, @drawing.next_id)
+// If a symmetry was chosen for the ghost's object, its stroke is kept out of the search.
+fn add_ghost(
+  edit drawing: Drawing,
+  edit completions: List<Completion>,
+  wishes: [Wish],
+  ghost: Ghost,
+) {
+  spec searched = strokes_to_search(old drawing.strokes, old completions)
+  claim if has_chosen_symmetry(wishes, ghost.object) {
+    identical(strokes_to_search(drawing.strokes, completions), searched)
   }
+
+  if ghost.is_wanted_by(drawing) and has_chosen_symmetry(wishes, ghost.object) {
+    record(edit completions, ghost.object, drawing.next_id)
+    proof searches_the_same(drawing.strokes, old completions, completions)
+  }
+
+  ghost.accept(edit drawing)
+}
+
+// Whether the search is given just the same strokes and wishes, and so finds the same symmetries.
+spec fn Work.is_searched_like(self, before: Work) -> Bool {
+  identical(@wishes, before.wishes)
+    and identical(
+      strokes_to_search(@drawing.strokes, @completions),
+      strokes_to_search(before.drawing.strokes, before.completions),
+    )
 }
 
 // The strokes that were there are untouched, and each new one is one of these ghosts.

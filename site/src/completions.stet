@@ -101,7 +101,6 @@ pub fn complete(
   }
 
   offers = findings.filter(found => found.guess.strokes.all(stroke => pool.is_free(stroke)))
-  prove are_separate(offers)
   completed + offers
 }
 

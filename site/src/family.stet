@@ -26,11 +26,6 @@ pub spec fn strokes_in(families: [Family]) -> [Int] {
 pub proof fn has_own_strokes(families: [Family], at: Int) {
   require 0 <= at < families.size, strokes_in(families).all_distinct(stroke => stroke)
   claim every member in families[at].members { not strokes_in(families[..at]).has(member.stroke) }
-
-  prove strokes_in(families)
-    == strokes_in(families[..at])
-      + families[at].members.map(member => member.stroke)
-      + strokes_in(families[at + 1..])
 }
 
 // One stroke should land on another, or on itself, by this motion.

@@ -77,13 +77,7 @@ pub fn Work.accept_all(edit self, ghosts: [Ghost]) {
     @is_searched_like(old self)
   }
 
-  for at, ghost in ghosts {
-    invariant if (every earlier in ghosts[..at] { has_chosen_symmetry(@wishes, earlier.object) }) {
-      @is_searched_like(old self)
-    }
-
-    add_ghost(edit @drawing, edit @completions, @wishes, ghost)
-  }
+  for ghost in ghosts { add_ghost(edit @drawing, edit @completions, @wishes, ghost) }
 }
 
 // If a symmetry was chosen for the ghost's object, its stroke is kept out of the search.

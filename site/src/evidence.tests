@@ -90,6 +90,19 @@ test "on nine sheets in ten, the grass under a butterfly has no card and stays a
   expect left_alone >= 36
 }
 
+// A mouse that moves slowly goes from one screen pixel to the next, so its lines are little stairs.
+fn by_slow_mouse(line: Points, pixel: F64) -> Points {
+  resample(line, (length(line) / pixel).to_int_clamped(2, 999))
+    .map(p => point((p.x / pixel).round(), (p.y / pixel).round()) * pixel)
+}
+
+test "grass that's drawn slowly with a mouse is left alone too, at any size of screen" {
+  set_time_limit(120s)
+  pixel = each(1.0, 1.4, 2.0)
+  sheets = List.filled_by(20, seed => grass(seed).map(blade => by_slow_mouse(blade, pixel)))
+  expect sheets.count(blades => cards(blades).is_empty()) >= 18
+}
+
 test "a fir keeps its mirror, and doesn't take in two dashes that stand apart from it" {
   dashes =
     [-1.0, 1.0].map(side => dash((600.0 + side * 90.0, 600.0), (600.0 + side * 110.0, 570.0)))

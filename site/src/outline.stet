@@ -38,7 +38,10 @@ pub fn Outline.new(points: [Point]) -> Outline {
   samples = placed.map(p => p - center)
   size = (samples.sum(p => p.length_squared()) / F64(sample_count)).sqrt()
   is_round = samples.all(p => p.length().is_near(size, 0.3 * size))
-  is_straight = distance(open[0], open[sample_count - 1]) >= 0.96 * length(open)
+
+  // Strides of several pixels step over the stairs that a slow mouse leaves.
+  strides = resample(points, (length(open) / tremor).to_int_clamped(5, sample_count))
+  is_straight = distance(open[0], open[sample_count - 1]) >= 0.96 * length(strides)
   var low = center, high = center
   for p in open { (low, high) = (low.min(p), high.max(p)) }
   Outline {

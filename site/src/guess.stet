@@ -142,6 +142,7 @@ pub fn Guess.joined_by(self, pool: Pool, newcomers: [Int]) -> Guess {
     others = copy used + @strokes.filter(stroke => not family.has(stroke))
     kept = family.regathered(pool, @symmetry, others)
     used += kept.strokes()
+    prove every member in family.members { used.has(member.stroke) }
     families.push(kept)
   }
 

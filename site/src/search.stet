@@ -38,6 +38,7 @@ pub spec fn Finding.is_warranted(self, strokes: [Stroke], wishes: [Wish]) -> Boo
 
 pub fn search(strokes: [Stroke], wishes: [Wish] = []) -> List<Finding> {
   claim are_separate(result)
+  claim every found in result { found.guess.has_partners() or found.guess.strokes.size == 1 }
   claim every found in result { found.is_warranted(strokes, wishes) }
 
   placed = place(wishes, strokes)

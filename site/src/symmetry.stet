@@ -50,6 +50,7 @@ pub fn Kind.undoing(self, motion: Motion) -> Motion {
 
 // `tilt` is the angle of the first mirror line, which passes through the center.
 pub data Symmetry { kind: Kind, center: Point, tilt: F64 = 0.0 }
+pub Symmetry is Json
 
 pub fn Symmetry.angle(self, motion: Motion) -> F64 { tau * F64(motion.steps) / F64(@kind.order) }
 

@@ -15,14 +15,19 @@ pub Wish is Json
 // A new wish takes the place of any that were about the same strokes. But an object that was left
 // as drawn may have come apart since, and a choice about one part mustn't set the others moving.
 pub fn make_wish(edit wishes: List<Wish>, take wish: Wish) {
-  for edit older in wishes {
-    if older.choice == :as_drawn { older.strokes.retain(id => not wish.strokes.has(id)) }
+  wake(edit wishes, wish.strokes)
+  wishes.retain(older => not older.strokes.any(id => wish.strokes.has(id)))
+  wishes.push(wish)
+}
+
+// These strokes are no longer left as drawn. A chosen symmetry keeps all of its strokes, or else a
+// wish about a pair would turn into a wish about the other one alone.
+pub fn wake(edit wishes: List<Wish>, ids: [StrokeId]) {
+  for edit wish in wishes {
+    if wish.choice == :as_drawn { wish.strokes.retain(id => not ids.has(id)) }
   }
 
-  wishes.retain(
-    older => not older.strokes.is_empty() and not older.strokes.any(id => wish.strokes.has(id))
-  )
-  wishes.push(wish)
+  wishes.retain(wish => not wish.strokes.is_empty())
 }
 
 pub fn is_left_as_drawn(wishes: [Wish], id: StrokeId) -> Bool {

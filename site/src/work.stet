@@ -2,18 +2,32 @@
 // one from a drawing of their own, so they can't slip a ghost or an evened stroke into it.
 import json { Json }
 import ./completions { Completion, record, searches_the_same, strokes_to_search }
-import ./drawing { Drawing, Paper, Points, StrokeId, Style }
+import ./curve { Point }
+import ./drawing { Drawing, Paper, Points, Stroke, StrokeId, Style }
 import ./examples { Example }
 import ./ghosts { Ghost }
 import ./grouping { Group }
+import ./objects { OwnObject, is_owned, share_no_stroke, without_strokes }
 import ./reading { Reading, interpret }
-import ./wishes { Choice, Wish, has_chosen_symmetry, make_wish }
+import ./symmetry { Symmetry }
+import ./wishes { Choice, Wish, has_chosen_symmetry, make_wish, wake }
 
 pub type Work {
   pub readonly drawing: Drawing,
   pub readonly wishes: List<Wish> = [],
   pub readonly completions: List<Completion> = [],
+  pub readonly objects: List<OwnObject> = [],
 }
+  // A stroke is in at most one of the person's objects, and each of those has strokes on the sheet.
+  // allow(slow-guard): a browser's storage has room for only a few thousand strokes.
+  claim share_no_stroke(@objects)
+  // allow(slow-guard): as above.
+  claim every object in @objects {
+    object.strokes.size > 0
+      and (every id in object.strokes {
+        any stroke in @drawing.strokes { stroke.id == id }
+      })
+  }
   // No other method adds a stroke or alters one, including any that's added later.
   claim every method except [draw, accept, accept_all] {
     every stroke in @drawing.strokes {
@@ -40,7 +54,13 @@ pub fn Work.has_own_strokes(self) -> Bool {
 }
 
 pub fn Work.interpret(self) -> Reading {
-  interpret(@drawing, wishes: @wishes, completions: @completions)
+  interpret(@left_to_search(), wishes: @wishes, completions: @completions)
+}
+
+fn Work.left_to_search(self) -> Drawing {
+  var rest = copy @drawing
+  rest.erase(@objects.flat_map(object => object.strokes))
+  rest
 }
 
 pub fn Work.draw(edit self, style: Style, points: Points) {
@@ -58,8 +78,14 @@ pub fn Work.draw(edit self, style: Style, points: Points) {
 pub fn Work.erase(edit self, ids: [StrokeId]) {
   claim identical(@drawing.strokes, (old @drawing.strokes).filter(stroke => not ids.has(stroke.id)))
 
-  @completions.retain(completion => not completion.object.any(id => ids.has(id)))
+  @take_out(ids)
   @drawing.erase(ids)
+}
+
+// Takes these strokes out of whatever objects they were in.
+fn Work.take_out(edit self, ids: [StrokeId]) {
+  @completions.retain(completion => not completion.object.any(id => ids.has(id)))
+  @objects = without_strokes(@objects, ids)
 }
 
 pub fn Work.accept(edit self, ghost: Ghost) {
@@ -135,4 +161,58 @@ pub fn Work.wish(edit self, group: Group, choice: Choice) {
       latecomers: group.latecomers,
     })
   }
+}
+
+pub fn Work.make_object(edit self, picked: [Stroke], symmetry: Symmetry) {
+  @add_object(OwnObject { strokes: @ids_of(picked), symmetry })
+}
+
+// With nothing picked, this releases the object.
+pub fn Work.change_strokes(edit self, object: OwnObject, picked: [Stroke]) {
+  before = copy @objects[@position_of(object) else return]
+  ids = @ids_of(picked)
+  if ids == before.strokes { return }
+
+  @take_out(before.strokes)
+  @add_object(OwnObject { ..before, strokes: ids })
+
+  // A stroke that's left as drawn stays so until a symmetry is chosen for it.
+  let_go = before.strokes.filter(id => not ids.has(id))
+  if before.is_resting and not let_go.is_empty() {
+    @wishes.push(Wish { strokes: let_go, choice: :as_drawn })
+  }
+}
+
+fn Work.add_object(edit self, take object: OwnObject) {
+  if object.strokes.is_empty() { return }
+  @take_out(object.strokes)
+  wake(edit @wishes, object.strokes)
+  @objects.push(object)
+}
+
+// `fitted` has the kind that was named, in the place that suits it best.
+pub fn Work.name_symmetry(edit self, object: OwnObject, fitted: Symmetry) {
+  edit named = @objects[@position_of(object) else return]
+  if named.is_guide_moved { named.symmetry.kind = fitted.kind } else { named.symmetry = fitted }
+  named.is_resting = false
+}
+
+pub fn Work.move_guide(edit self, object: OwnObject, center: Point, tilt: F64) {
+  edit moved = @objects[@position_of(object) else return]
+  moved.symmetry = Symmetry { ..moved.symmetry, center, tilt }
+  moved.is_guide_moved = true
+}
+
+pub fn Work.set_resting(edit self, object: OwnObject, is_resting: Bool) {
+  @objects[@position_of(object) else return].is_resting = is_resting
+}
+
+// Another tab may have changed the object since it was shown, and then there's none.
+fn Work.position_of(self, object: OwnObject) -> Int? {
+  @objects.find_where(it => it.strokes == object.strokes)
+}
+
+// Whole strokes are compared, since the same ids may have named others in an earlier drawing.
+fn Work.ids_of(self, picked: [Stroke]) -> List<StrokeId> {
+  @drawing.strokes.filter(stroke => picked.has(stroke)).map(stroke => stroke.id)
 }

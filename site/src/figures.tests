@@ -1,10 +1,11 @@
 // Figures that several modules' tests look for.
 import math { tau }
 import random
-import ./curve { Point, direction, point }
+import ./curve { Point, direction, distance, point }
 import ./doodles
 import ./drawing { Drawing, Points, Stroke, Style }
 import ./hand { Hand, Pose, Route }
+import ./work { Work }
 
 pub const middle_pose = Pose { x: 600.0, y: 400.0 }
 
@@ -67,6 +68,34 @@ pub fn ruled(lines: [Points]) -> Drawing {
 
 pub fn dash(from: (F64, F64), to: (F64, F64)) -> Points {
   [point(from.0, from.1), point(to.0, to.1)]
+}
+
+pub fn through(places: [(F64, F64)]) -> Points { places.map(((x, y)) => point(x, y)) }
+
+pub const hook = through([(600, 340), (600, 220), (660, 250)])
+
+pub const half_butterfly: List<Points> = [
+  through([(620, 340), (820, 180), (790, 310), (640, 380)]),
+  through([(620, 420), (760, 450), (720, 560), (680, 540)]),
+]
+
+pub const four_rays: List<Points> = [
+  dash((675.0, 400.0), (750.0, 400.0)),
+  dash((600.0, 475.0), (600.0, 556.0)),
+  dash((525.0, 400.0), (450.0, 400.0)),
+  dash((600.0, 325.0), (600.0, 256.0)),
+]
+
+pub fn work_of(lines: [Points]) -> Work {
+  var work = Work.blank(:wide)
+  for line in lines { work.draw(Style {}, line) }
+  work
+}
+
+// Whether two lines have the same number of points, and each is within 2 units of the other's.
+pub fn is_about(line: [Point], expected: [Point]) -> Bool {
+  line.size == expected.size
+    and List.filled_by(line.size, i => distance(line[i], expected[i])).all(gap => gap <= 2.0)
 }
 
 // Six of a sun's eight rays.

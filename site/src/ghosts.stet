@@ -1,7 +1,7 @@
 // Works out which partners are missing. A ghost is only an offer, and isn't part of the drawing.
 import ./curve { Point, direction, distance, distance_to, encloses, farthest, point, resample }
 import ./drawing { Drawing, Paper, Points, Stroke, StrokeId }
-import ./grouping { Group, Grouping }
+import ./grouping { Group, Grouping, Move }
 import ./outline { Outline }
 import ./symmetry { Symmetry, mirror, stay }
 
@@ -13,7 +13,7 @@ data Model { source: Stroke, points: Points, group: Int }
 
 // A place is filled if a ghost there would be within this mismatch of a stroke. An ungrouped stroke
 // fills more room, since it may be a poor try at the very partner that seems to be missing.
-data Occupant { outline: Outline, room: F64 }
+data Occupant { stroke: StrokeId, outline: Outline, room: F64 }
 
 pub const handle_radius = 12.0
 
@@ -21,32 +21,86 @@ const partner_room = 0.8
 const stranger_room = 1.7
 
 pub fn find_ghosts(drawing: Drawing, grouping: Grouping) -> List<Ghost> {
-  evened = grouping.picture(drawing.strokes, 100)
-  var occupants = evened.map(stroke => Occupant {
-    outline: Outline(stroke.points),
-    room: if is_loose(stroke, grouping) { stranger_room } else { partner_room },
-  })
-
-  var ghosts = List<Ghost>()
+  var occupants = occupants_of(drawing.strokes, grouping), ghosts = List<Ghost>()
   for model in models(drawing, grouping) {
     symmetry = grouping.groups[model.group].symmetry
     object = grouping.groups[model.group].founders()
-    for motion in symmetry.kind.motions()[1..] {
-      points: Points =
-        symmetry.carry(motion, model.points).map(p => point(p.x.round_to(1), p.y.round_to(1)))
-      outline = Outline(points)
-      if not drawing.paper.has(outline.middle)
-          or occupants.any(it => it.is_under(outline, symmetry)) {
-        continue
-      }
+    offer(edit ghosts, edit occupants, model, symmetry, object, drawing.paper)
+  }
 
-      handle = free_handle(points, outline, ghosts)
-      ghosts.push(Ghost { source: model.source, points, group: model.group, object, handle })
-      occupants.push(Occupant { outline, room: partner_room })
+  ghosts
+}
+
+// Returns the ghosts of the person's own objects, after those that the search found without them.
+// Of the latter, it leaves out any that would lie on an object's stroke.
+pub fn with_own_ghosts(found: [Ghost], drawing: Drawing, grouping: Grouping) -> List<Ghost> {
+  owned = grouping.groups.filter(group => group.own is not none).flat_map(group => group.ids())
+  everyone = occupants_of(drawing.strokes, grouping)
+  in_objects = everyone.filter(it => owned.has(it.stroke))
+  var ghosts = found.filter(ghost => {
+    (outline, symmetry) = (Outline(ghost.points), grouping.groups[ghost.group].symmetry)
+    not owned.has(ghost.source.id) and not in_objects.any(it => it.is_under(outline, symmetry))
+  })
+
+  for index, group in grouping.groups {
+    if group.own is none or group.is_resting { continue }
+    object = group.ids()
+    outsiders = everyone.filter(it => not object.has(it.stroke))
+    members = group.moves.map(
+      move => (
+        move.family,
+        Occupant { stroke: move.stroke.id, outline: Outline(move.to), room: stranger_room },
+      )
+    )
+    for move in leaders(group) {
+      if move.stroke.is_too_long() { continue }
+      var occupants = outsiders + in_the_way(members, move, group.symmetry)
+      model = Model { source: move.stroke, points: move.to, group: index }
+      offer(edit ghosts, edit occupants, model, group.symmetry, object, drawing.paper)
     }
   }
 
   ghosts
+}
+
+// Returns those of an object's strokes that may fill this one's places. A family that lies along it
+// doesn't, or else one of two close whiskers would go without a ghost.
+fn in_the_way(members: [(Int, Occupant)], move: Move, symmetry: Symmetry) -> List<Occupant> {
+  outline = Outline(move.to)
+  alongside = members.filter(it => it.1.is_under(outline, symmetry)).map(it => it.0)
+  members.filter(it => it.0 == move.family).map(it => Occupant { ..it.1, room: partner_room })
+    + members.filter(it => it.0 != move.family and not alongside.has(it.0)).map(it => it.1)
+}
+
+fn occupants_of(strokes: [Stroke], grouping: Grouping) -> List<Occupant> {
+  grouping.picture(strokes, 100).map(stroke => Occupant {
+    stroke: stroke.id,
+    outline: Outline(stroke.points),
+    room: if is_loose(stroke, grouping) { stranger_room } else { partner_room },
+  })
+}
+
+// Adds a ghost at each of the model's empty places on the paper.
+fn offer(
+  edit ghosts: List<Ghost>,
+  edit occupants: List<Occupant>,
+  model: Model,
+  symmetry: Symmetry,
+  object: [StrokeId],
+  paper: Paper,
+) {
+  for motion in symmetry.kind.motions()[1..] {
+    points: Points =
+      symmetry.carry(motion, model.points).map(p => point(p.x.round_to(1), p.y.round_to(1)))
+    outline = Outline(points)
+    if not paper.has(outline.middle) or occupants.any(it => it.is_under(outline, symmetry)) {
+      continue
+    }
+
+    handle = free_handle(points, outline, ghosts)
+    ghosts.push(Ghost { source: model.source, points, group: model.group, object, handle })
+    occupants.push(Occupant { stroke: model.source.id, outline, room: partner_room })
+  }
 }
 
 // A plus sign goes inside a ring or halfway along a line, unless another is already there.
@@ -71,12 +125,8 @@ fn models(drawing: Drawing, grouping: Grouping) -> List<Model> {
   var found = List<Model>()
   for index, group in grouping.groups {
     if group.is_resting { continue }
-    for i, move in group.moves {
-      is_first = i == 0 or group.moves[i - 1].family != move.family
-      if is_first {
-        found.push(Model { source: move.stroke, points: move.to, group: index })
-      }
-    }
+    found += leaders(group)
+      .map(move => Model { source: move.stroke, points: move.to, group: index })
   }
 
   for stroke in drawing.strokes {
@@ -89,11 +139,22 @@ fn models(drawing: Drawing, grouping: Grouping) -> List<Model> {
   found
 }
 
+// Returns the first move of each family.
+fn leaders(group: Group) -> List<Move> {
+  var firsts = List<Move>()
+  for move in group.moves {
+    if firsts.last()?.family != move.family { firsts.push(move) }
+  }
+
+  firsts
+}
+
 // A heart on one wing has a symmetry of its own on offer, but it still lacks a partner on the
 // other.
 fn is_loose(stroke: Stroke, grouping: Grouping) -> Bool {
   not grouping.groups.any(
-    group => group.has(stroke.id) and (group.moves.size > 1 or not group.is_resting)
+    group => group.moves.any(move => move.stroke.id == stroke.id and move.has_partner)
+      and (group.moves.size > 1 or not group.is_resting)
   )
 }
 

@@ -3,6 +3,7 @@
 
 import ./curve { Point, point }
 import ./drawing { Points, Stroke, StrokeId }
+import ./objects { OwnObject }
 import ./symmetry { Kind, Symmetry }
 
 // How far the slider is from "as drawn" toward "even", in percent.
@@ -10,12 +11,15 @@ pub type Ease = Int where 0 <= it <= 100
 
 // A stroke's way to the shape that it shares with its partners. `from` lies along the stroke, and
 // each of its points heads for the matching one in `to`. Partners have the same `family`.
-pub data Move { stroke: Stroke, family: Int, from: Points, to: Points } where from.size == to.size
+// A person's own object may have strokes with no partner, and those go nowhere.
+pub data Move { stroke: Stroke, family: Int, from: Points, to: Points, has_partner: Bool = true }
+  where from.size == to.size
 
 // `closeness` is from 0 to 1, where 1 means that the partners were drawn as perfect copies.
 // `kinds` are the kinds of symmetry that these strokes could have, with the likeliest first.
 // A group that's resting has been found, but its strokes are left as they were drawn.
 // `latecomers` joined it when ghosts were added, and had no part in finding it.
+// `own` is the person's object that it was read from, if it wasn't found by the search.
 pub data Group {
   symmetry: Symmetry,
   moves: List<Move>,
@@ -23,6 +27,7 @@ pub data Group {
   kinds: List<Kind> = [],
   is_resting: Bool = false,
   latecomers: List<StrokeId> = [],
+  own: OwnObject? = none,
 }
 
 pub fn Group.has(self, id: StrokeId) -> Bool {
@@ -32,6 +37,10 @@ pub fn Group.has(self, id: StrokeId) -> Bool {
 }
 
 pub fn Group.ids(self) -> List<StrokeId> { @moves.map(move => move.stroke.id) }
+
+pub fn Group.partnered(self) -> List<StrokeId> {
+  @moves.filter(move => move.has_partner).map(move => move.stroke.id)
+}
 
 pub fn Group.founders(self) -> List<StrokeId> { @ids().filter(id => not @latecomers.has(id)) }
 
@@ -85,10 +94,17 @@ pub fn Grouping.show(self, stroke: Stroke, ease: Ease) -> Stroke {
     identical(result, stroke)
   }
 
+  // And so is one that has no partner in its group.
+  claim every group in @groups {
+    every move in group.moves {
+      if move.stroke.id == stroke.id and not move.has_partner { identical(result, stroke) }
+    }
+  }
+
   // Any other goes the slider's share of its way, and at 100 it has arrived.
   claim every group in @groups {
     every move in group.moves {
-      if ease > 0 and not group.is_resting and move.stroke == stroke {
+      if ease > 0 and not group.is_resting and move.has_partner and move.stroke == stroke {
         move.has_reached(result.points, ease)
       }
     }
@@ -101,7 +117,9 @@ pub fn Grouping.show(self, stroke: Stroke, ease: Ease) -> Stroke {
     if group.is_resting { continue }
     for move in group.moves {
       // The whole stroke is compared, since a grouping may be older than the drawing.
-      if move.stroke == stroke { return Stroke { ..stroke, points: move.points_at(ease) } }
+      if move.has_partner and move.stroke == stroke {
+        return Stroke { ..stroke, points: move.points_at(ease) }
+      }
     }
   }
 

@@ -160,6 +160,14 @@ pub fn Guess.joined_by(self, pool: Pool, newcomers: [Int]) -> Guess {
   Guess(@symmetry, families, @score)
 }
 
+// Returns the families that the pool's strokes have under a symmetry that was named for them. It
+// needs no evidence, so bare lines, dots and circles count as much as any others.
+pub fn pair_up(pool: Pool, symmetry: Symmetry) -> Guess {
+  claim result.is_within(pool) and identical(result.symmetry, symmetry)
+
+  Guess(symmetry, [], 0.0).joined_by(pool, pool.free_strokes())
+}
+
 // Returns how much of this guess the other one covers, from 0 to 1.
 pub fn Guess.share_in(self, strokes: [Int]) -> F64 {
   F64(@strokes.count(stroke => strokes.has(stroke))) / F64(@strokes.size)

@@ -2,9 +2,11 @@
 import ./completions { Completion, complete, is_added, strokes_to_search }
 import ./drawing { Drawing, Stroke }
 import ./family { strokes_in }
-import ./ghosts { Ghost, find_ghosts }
+import ./ghosts { Ghost, find_ghosts, with_own_ghosts }
 import ./grouping { Group, Grouping, Move }
-import ./guess { Guess }
+import ./guess { Guess, pair_up }
+import ./objects { OwnObject, is_owned }
+import ./pool { Pool }
 import ./search { Finding, are_separate, search }
 import ./shape { shared_shape }
 import ./wishes { Wish, is_left_as_drawn, was_chosen_alone }
@@ -71,6 +73,54 @@ pub fn interpret(drawing: Drawing, wishes: [Wish] = [], completions: [Completion
   }
 
   Reading { grouping, ghosts: find_ghosts(drawing, grouping) }
+}
+
+// Returns this reading with a group for each of the person's objects. It may be an earlier reading
+// of the sheet, and then it keeps the groups that are still right.
+pub fn Reading.with_objects(self, drawing: Drawing, objects: [OwnObject]) -> Reading {
+  if objects.is_empty() and @grouping.groups.all(group => group.own is none) { return self }
+
+  found = @grouping.groups.filter(
+    group => group.own is none and not group.moves.any(move => is_owned(objects, move.stroke.id))
+  )
+  own = objects.map(object => @group_for(object, object.strokes_among(drawing.strokes)))
+  var grouping = Grouping()
+  for group in (found + own).sorted_by(group => group.founders().min() else 0) {
+    if not grouping.add(group) { panic("a stroke is in two objects") }
+  }
+
+  still_offered = @ghosts.filter_map(ghost => {
+    group = try grouping.groups.find_where(it => it.own is none and it.founders() == ghost.object)
+    if @grouping.groups[ghost.group].own is none { Ghost { ..ghost, group } } else { none }
+  })
+
+  Reading { grouping, ghosts: with_own_ghosts(still_offered, drawing, grouping) }
+}
+
+fn Reading.group_for(self, object: OwnObject, strokes: [Stroke]) -> Group {
+  earlier = @grouping.groups.first_where(
+    group => group.own == object and group.moves.all(move => strokes.has(move.stroke))
+  )
+  if earlier is some(group) { group } else { read_object(object, strokes) }
+}
+
+// It's given just the object's strokes, so nothing else on the sheet has a say in how they're evened.
+fn read_object(object: OwnObject, strokes: [Stroke]) -> Group {
+  guess = pair_up(Pool(strokes), object.symmetry)
+  var moves = copy group_of(strokes, Finding { guess, kinds: [] }, []).moves
+  for at, stroke in strokes {
+    if guess.strokes.has(at) { continue }
+    (family, points) = (guess.families.size + at, stroke.points)
+    moves.push(Move { stroke, family, from: points, to: points, has_partner: false })
+  }
+
+  Group {
+    symmetry: object.symmetry,
+    moves,
+    closeness: if guess.strokes.is_empty() { 0.0 } else { guess.closeness() },
+    is_resting: object.is_resting,
+    own: object,
+  }
 }
 
 // Whether there's one move for each of these positions in the drawing, in order.

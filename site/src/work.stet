@@ -55,6 +55,7 @@ pub fn Work.has_own_strokes(self) -> Bool {
 
 pub fn Work.interpret(self) -> Reading {
   interpret(@left_to_search(), wishes: @wishes, completions: @completions)
+    .with_objects(@drawing, @objects)
 }
 
 fn Work.left_to_search(self) -> Drawing {
@@ -94,7 +95,7 @@ pub fn Work.accept(edit self, ghost: Ghost) {
     == (old @drawing).strokes.size + (if ghost.is_wanted_by(old @drawing) { 1 } else { 0 })
   claim if has_chosen_symmetry(old @wishes, ghost.object) { @is_searched_like(old self) }
 
-  add_ghost(edit @drawing, edit @completions, @wishes, ghost)
+  add_ghost(edit @drawing, edit @completions, edit @objects, @wishes, ghost)
 }
 
 pub fn Work.accept_all(edit self, ghosts: [Ghost]) {
@@ -103,13 +104,16 @@ pub fn Work.accept_all(edit self, ghosts: [Ghost]) {
     @is_searched_like(old self)
   }
 
-  for ghost in ghosts { add_ghost(edit @drawing, edit @completions, @wishes, ghost) }
+  for ghost in ghosts {
+    add_ghost(edit @drawing, edit @completions, edit @objects, @wishes, ghost)
+  }
 }
 
 // If a symmetry was chosen for the ghost's object, its stroke is kept out of the search.
 fn add_ghost(
   edit drawing: Drawing,
   edit completions: List<Completion>,
+  edit objects: List<OwnObject>,
   wishes: [Wish],
   ghost: Ghost,
 ) {
@@ -118,7 +122,10 @@ fn add_ghost(
     identical(strokes_to_search(drawing.strokes, completions), searched)
   }
 
-  if ghost.is_wanted_by(drawing) and has_chosen_symmetry(wishes, ghost.object) {
+  if not ghost.is_wanted_by(drawing) { return }
+  if objects.find_where(object => object.strokes.has(ghost.source.id)) is some(at) {
+    objects[at].strokes.push(drawing.next_id)
+  } else if has_chosen_symmetry(wishes, ghost.object) {
     record(edit completions, ghost.object, drawing.next_id)
     proof searches_the_same(drawing.strokes, old completions, completions)
   }

@@ -1,15 +1,9 @@
 import json
 import ./doodles
 import ./drawing { Stroke }
-import ./figures { dash, middle_pose, sketch, star, two_figures, unfinished_sun }
+import ./figures { dash, middle_pose, sketch, star, two_figures, unfinished_sun, work_of }
 import ./hand { Pose }
 import ./symmetry { kaleidoscope }
-
-fn work_of(lines: [Points]) -> Work {
-  var work = Work.blank(:wide)
-  for line in lines { work.draw(Style {}, line) }
-  work
-}
 
 // Returns the position of the card that has the most of these strokes.
 fn card_about(ids: [StrokeId], reading: Reading) -> Int {

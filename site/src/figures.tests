@@ -86,6 +86,15 @@ pub const four_rays: List<Points> = [
   dash((600.0, 325.0), (600.0, 256.0)),
 ]
 
+// A roof, walls, a door and two windows, all a little lopsided.
+pub const house: List<Points> = [
+  through([(420, 430), (590, 270), (790, 420)]),
+  through([(455, 430), (448, 660), (758, 668), (746, 424)]),
+  through([(568, 662), (572, 550), (640, 545), (636, 665)]),
+  through([(485, 470), (545, 468), (548, 525), (483, 528), (485, 470)]),
+  through([(655, 462), (725, 466), (722, 532), (658, 526), (655, 462)]),
+]
+
 pub fn work_of(lines: [Points]) -> Work {
   var work = Work.blank(:wide)
   for line in lines { work.draw(Style {}, line) }

@@ -34,11 +34,11 @@ fn sum_products(ours: [Point], our_offset: Point, theirs: [Point], their_offset:
   total
 }
 
-// Returns the turn whose first step carries the middle of `a` to the middle of `b`.
-pub fn turn_between(a: Outline, b: Outline, order: Order) -> Symmetry {
-  require order >= 2
+// Returns the turn that carries the middle of `a` to the middle of `b` in this many steps.
+pub fn turn_between(a: Outline, b: Outline, order: Order, steps: Int = 1) -> Symmetry {
+  require 1 <= steps < order
 
-  (pull, weight) = pull_on_center(a.middle, b.middle, tau / F64(order))
+  (pull, weight) = pull_on_center(a.middle, b.middle, tau * F64(steps) / F64(order))
   Symmetry { kind: turn(order), center: pull / weight }
 }
 

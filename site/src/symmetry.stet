@@ -48,6 +48,9 @@ pub fn Kind.undoing(self, motion: Motion) -> Motion {
   if motion.is_flipped { motion } else { Motion { steps: (-motion.steps).floor_mod(@order) } }
 }
 
+// The tilt of a line that points to the top of the paper.
+pub const upright = -tau / 4.0
+
 // `tilt` is the angle of the first mirror line, which passes through the center.
 pub data Symmetry { kind: Kind, center: Point, tilt: F64 = 0.0 }
 pub Symmetry is Json

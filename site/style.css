@@ -27,6 +27,15 @@ body { background: var(--desk) }
   padding: 0.75rem 1.25rem 1rem;
 }
 
+/* The pick bar takes its room from the panel, so that the sheet doesn't move. */
+.studio:has(.pick-bar) {
+  grid-template:
+    "top top top" auto
+    "tools easel pick" auto
+    "tools easel guesses" minmax(0, 1fr)
+    "tools slider guesses" auto / auto minmax(0, 1fr) 19rem;
+}
+
 @media (max-width: 860px) {
   .studio {
     grid-template: "top" "tools" "easel" "slider" "guesses" / minmax(0, 1fr);
@@ -34,5 +43,9 @@ body { background: var(--desk) }
     gap: 0.6rem;
     height: auto;
     padding: 0.6rem 0.75rem 1.5rem;
+  }
+
+  .studio:has(.pick-bar) {
+    grid-template: "top" "tools" "easel" "pick" "slider" "guesses" / minmax(0, 1fr);
   }
 }

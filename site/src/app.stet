@@ -7,6 +7,7 @@ import ./examples { Example }
 import ./ghosts
 import ./guesses { Guesses }
 import ./pen
+import ./pick_bar { PickBar }
 import ./sheet { Sheet }
 import ./slider { Slider }
 import ./studio
@@ -51,18 +52,20 @@ claim before studio.replace_with(_) {
   Work.has_own_strokes returned false or dialog.confirm returned true
 }
 
-type Shortcut = undo | redo
+type Shortcut = undo | redo | drop_pick
 
 const commands: List<Command<Shortcut>> = [
   Command { id: :undo, label: "Undo", keys: "mod+z" },
   Command { id: :redo, label: "Redo", keys: "mod+shift+z" },
   Command { id: :redo, label: "Redo", keys: "mod+y" },
+  Command { id: :drop_pick, label: "Drop the pick", keys: "escape" },
 ]
 
 fn run(shortcut: Shortcut) {
   match shortcut {
     :undo => studio.undo()
     :redo => studio.redo()
+    :drop_pick => pen.drop_pick()
   }
 }
 
@@ -73,6 +76,7 @@ view Page() {
     <TopBar/>
     <Tools/>
     <Sheet/>
+    if pen.tool == :pick { <PickBar/> }
     <Slider/>
     <Guesses/>
     <dialog.ConfirmDialog/>

@@ -2,6 +2,7 @@
 import ./curve { Point, distance, point }
 import ./drawing { Ink, Points, StrokeId, Style, swept }
 import ./ghosts { Ghost, ghost_at }
+import ./picking
 import ./studio
 import ./tidying
 
@@ -15,10 +16,11 @@ pub table Tool | label: Str {
   line         | "Pen"
   wash         | "Pen with fill"
   eraser       | "Eraser"
+  pick         | "Pick"
 }
 
 // A pen remembers the ghost that it went down on, and an eraser the strokes that it has crossed.
-type Job = inking(style: Style, ghost: Ghost?) | erasing(crossed: List<StrokeId>)
+type Job = inking(style: Style, ghost: Ghost?) | erasing(crossed: List<StrokeId>) | looping
 
 // This lasts from when a pointer goes down until it's lifted. `pixel` is a screen pixel's size on
 // the paper.
@@ -66,11 +68,25 @@ pub live crossed_out: List<StrokeId> = if @gesture?.job is some(:erasing(crossed
   []
 }
 
-pub fn choose_tool(chosen: Tool) { @tool = chosen }
+pub live wet_loop: List<Point>? =
+  if @gesture is some(held) and held.job is :looping and not held.is_tap() { copy held.trail } else { none }
+
+live is_inking = @tool is :line | :wash
+
+pub fn choose_tool(chosen: Tool) {
+  if chosen != :pick { drop_pick() }
+  @tool = chosen
+}
 
 pub fn choose_ink(chosen: Ink) {
   @ink = chosen
-  if @tool == :eraser { @tool = :line }
+  if not @is_inking { choose_tool(:line) }
+}
+
+// A loop that's still being drawn is dropped too.
+pub fn drop_pick() {
+  picking.drop()
+  if @gesture?.job is some(:looping) { @gesture = none }
 }
 
 pub fn press(event: PointerEvent) {
@@ -78,6 +94,7 @@ pub fn press(event: PointerEvent) {
   if event.button != 0 or (@gesture is some(held) and held.pointer != event.id) { return }
   job: Job = match @tool {
     :eraser => :erasing([])
+    :pick => :looping
     else => :inking(Style { ink: @ink, is_filled: @tool == :wash }, ghost_under(event))
   }
 
@@ -87,7 +104,7 @@ pub fn press(event: PointerEvent) {
 }
 
 pub fn drag(event: PointerEvent) {
-  if @gesture is none and @tool != :eraser { @hovered = ghost_under(event)?.handle }
+  if @gesture is none and @is_inking { @hovered = ghost_under(event)?.handle }
   place = place_of(event)
   if edit @gesture is some(held) and held.pointer == event.id {
     last = copy held.trail[held.trail.size - 1]
@@ -109,6 +126,8 @@ pub fn lift(event: PointerEvent) {
   finished = end_gesture(event) else return
   match finished.job {
     :erasing(crossed) => studio.erase(crossed)
+    :looping if finished.is_tap() => picking.toggle_at(finished.trail[0], tap_reach * finished.pixel)
+    :looping => picking.pick_inside(finished.trail)
     :inking(_, _) if is_second_tap(finished) => return
     :inking(_, some(ghost)) if finished.is_tap() => {
       studio.accept(ghost)

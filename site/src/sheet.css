@@ -25,6 +25,16 @@ path { stroke-linecap: round; stroke-linejoin: round }
 .family-3 { stroke: #a9c4ff }
 .family-4 { stroke: #c4e87a }
 
+.picked { fill: none; stroke: #4cc3ff; stroke-width: 18; stroke-opacity: 0.55 }
+
+.loop {
+  fill: rgb(76 195 255 / 0.12);
+  stroke: #1782b8;
+  stroke-dasharray: 5 5;
+  stroke-width: 1.5px;
+  vector-effect: non-scaling-stroke;
+}
+
 .guide { color: var(--guide-ink); fill: currentColor; animation: appear 0.4s }
 .guide.resting { color: var(--resting-ink) }
 

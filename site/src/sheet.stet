@@ -5,6 +5,7 @@ import ./ghosts { Ghost, handle_radius }
 import ./grouping { Group }
 import ./guides { guide_for }
 import ./pen
+import ./picking
 import ./studio
 import ./tidying
 
@@ -37,6 +38,9 @@ pub view Sheet() {
           />
         }
       }
+      for stroke in tidying.picture_on_sheet {
+        if picking.picked.has(stroke.id) { <path class="picked" d={path_data(stroke.points)}/> }
+      }
       <g class="picture">
         for stroke in tidying.picture_on_sheet {
           <Line
@@ -52,6 +56,7 @@ pub view Sheet() {
       <g class="wet">
         if pen.wet_stroke is some((look, points)) { <Line look={look} points={points}/> }
       </g>
+      if pen.wet_loop is some(trail) { <path class="loop" d="{path_data(trail)}Z"/> }
       if studio.current.strokes.is_empty() and pen.wet_stroke is none {
         <text class="invitation" x="50%" y="50%">
           "Draw a butterfly, a face, or most of a flower"

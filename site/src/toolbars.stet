@@ -81,6 +81,7 @@ fn icon_of(tool: Tool) -> icons.Drawing {
     :line => icons.pen_line
     :wash => icons.paintbrush
     :eraser => icons.eraser
+    :pick => icons.lasso_select
   }
 }
 

@@ -64,3 +64,7 @@ pub fn save(tab: BrowserTab, format: Str) -> List<u8> {
   expect becomes_true(10s, () => tab.downloads().size > count)
   copy tab.downloads()[count].body
 }
+
+pub fn box_around(left: F64, top: F64, right: F64, bottom: F64) -> List<Point> {
+  [point(left, top), point(right, top), point(right, bottom), point(left, bottom), point(left, top)]
+}

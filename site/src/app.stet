@@ -41,6 +41,10 @@ claim never uses studio.change except [
   studio.accept,
   studio.accept_all,
   studio.wish,
+  studio.make_object,
+  studio.name_kind,
+  studio.change_strokes,
+  studio.set_resting,
   studio.replace_with,
 ]
 

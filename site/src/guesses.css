@@ -41,8 +41,8 @@ h3 { display: flex; align-items: center; gap: 0.45rem; font-size: 1.05rem; font-
 .resting .tag { background: var(--resting-ink) }
 
 .choices { display: flex; flex-wrap: wrap; gap: 0.3rem }
-.choices button { padding-block: 0; border-radius: 1rem; font-weight: 400 }
-.choices [aria-pressed="true"] { background: var(--guide-ink); color: white }
+.choices > button { padding-block: 0; border-radius: 1rem; font-weight: 400 }
+.choices > [aria-pressed="true"] { background: var(--guide-ink); color: white }
 
 .complete { border: 1.5px dashed var(--accent-ink); background: none; color: var(--accent-ink) }
 .complete:hover { background: color-mix(in srgb, var(--accent-ink) 12%, transparent) }

@@ -1,11 +1,14 @@
 // The panel that lists what the page has found, and lets the person overrule it.
 import icons { Icon }
+import widgets/menus { Menu, RadioItem }
 import ./curve { farthest, middle }
 import ./ghosts { Ghost }
 import ./grouping { Group }
-
+import ./objects { OwnObject }
+import ./pen
 import ./sheet { Line }
 import ./studio
+import ./symmetry { all_kinds }
 import ./tidying
 
 pub view Guesses() {
@@ -62,29 +65,56 @@ view Card(group: Group, index: Int, ghosts: [Ghost]) {
           <span class="tag">"{index + 1}"</span>
           <span class="name">{group.symmetry.kind.label()}</span>
         </h3>
-        <p class="muted">{describe(group)}</p>
+        <p class="muted">
+          if group.own is not none { <span class="badge primary">"Yours"</span> " " }
+          {describe(group)}
+        </p>
       </div>
     </div>
-    <div class="choices" role="group" aria-label="Read it as">
-      for rank, kind in group.kinds key kind.label() {
-        <button
-          class="small"
-          aria-pressed={not group.is_resting and kind == group.symmetry.kind}
-          on.click={studio.wish(group, if rank == 0 { :best_guess } else { :rival(kind) })}
-        >
-          {kind.label()}
-        </button>
-      }
-      <button
-        class="small"
-        aria-pressed={group.is_resting}
-        on.click={studio.wish(group, :as_drawn)}
-      >
-        "Leave as drawn"
-      </button>
-    </div>
+    if group.own is some(object) { <OwnChoices object={object}/> } else { <Choices group={group}/> }
     if not ghosts.is_empty() { <AddButton ghosts={ghosts}/> }
   </section>
+}
+
+view Choices(group: Group) {
+  <div class="choices" role="group" aria-label="Read it as">
+    for rank, kind in group.kinds key kind.label() {
+      <button
+        class="small"
+        aria-pressed={not group.is_resting and kind == group.symmetry.kind}
+        on.click={studio.wish(group, if rank == 0 { :best_guess } else { :rival(kind) })}
+      >
+        {kind.label()}
+      </button>
+    }
+    <button class="small" aria-pressed={group.is_resting} on.click={studio.wish(group, :as_drawn)}>
+      "Leave as drawn"
+    </button>
+  </div>
+}
+
+view OwnChoices(object: OwnObject) {
+  <div class="choices" role="group" aria-label="Read it as">
+    <Menu class="small">
+      view label() { "Symmetry" <Icon name={icons.chevron_down}/> }
+      for kind in all_kinds() key kind.label() {
+        <RadioItem checked={kind == object.symmetry.kind} on.click={studio.name_kind(object, kind)}>
+          {kind.label()}
+        </RadioItem>
+      }
+    </Menu>
+    <button
+      class="small"
+      aria-pressed={object.is_resting}
+      on.click={studio.set_resting(object, not object.is_resting)}
+    >
+      "Leave as drawn"
+    </button>
+  </div>
+  <div class="choices">
+    <button class="small" on.click={pen.pick_again(object)}>"Change strokes"</button>
+    <button class="small" on.click={studio.change_strokes(object, [])}>"Release"</button>
+  </div>
 }
 
 // This is a view of its own, so that a claim can keep the card's other handlers from adding ghosts.
@@ -95,6 +125,12 @@ view AddButton(ghosts: [Ghost]) {
 }
 
 fn describe(group: Group) -> Text {
+  unpartnered = group.moves.count(move => not move.has_partner)
+  if unpartnered > 0 {
+    verb = if unpartnered == 1 { "has" } else { "have" }
+    return "{group.moves.size.with_noun("stroke", "strokes")}, {unpartnered} {verb} no partner"
+  }
+
   if group.moves.size > 1 {
     return "{group.moves.size} strokes, {likeness(group.closeness)}"
   }

@@ -2,6 +2,7 @@
 import ./curve { Point, distance, point }
 import ./drawing { Ink, Points, StrokeId, Style, swept }
 import ./ghosts { Ghost, ghost_at }
+import ./objects { OwnObject }
 import ./picking
 import ./studio
 import ./tidying
@@ -68,8 +69,13 @@ pub live crossed_out: List<StrokeId> = if @gesture?.job is some(:erasing(crossed
   []
 }
 
-pub live wet_loop: List<Point>? =
-  if @gesture is some(held) and held.job is :looping and not held.is_tap() { copy held.trail } else { none }
+pub live wet_loop: List<Point>? = if @gesture is some(held)
+    and held.job is :looping
+    and not held.is_tap() {
+  copy held.trail
+} else {
+  none
+}
 
 live is_inking = @tool is :line | :wash
 
@@ -81,6 +87,11 @@ pub fn choose_tool(chosen: Tool) {
 pub fn choose_ink(chosen: Ink) {
   @ink = chosen
   if not @is_inking { choose_tool(:line) }
+}
+
+pub fn pick_again(object: OwnObject) {
+  choose_tool(:pick)
+  picking.pick_again(object)
 }
 
 // A loop that's still being drawn is dropped too.
@@ -126,7 +137,8 @@ pub fn lift(event: PointerEvent) {
   finished = end_gesture(event) else return
   match finished.job {
     :erasing(crossed) => studio.erase(crossed)
-    :looping if finished.is_tap() => picking.toggle_at(finished.trail[0], tap_reach * finished.pixel)
+    :looping if finished.is_tap() =>
+      picking.toggle_at(finished.trail[0], tap_reach * finished.pixel)
     :looping => picking.pick_inside(finished.trail)
     :inking(_, _) if is_second_tap(finished) => return
     :inking(_, some(ghost)) if finished.is_tap() => {

@@ -98,13 +98,15 @@ pub fn Reading.with_objects(self, drawing: Drawing, objects: [OwnObject]) -> Rea
 }
 
 fn Reading.group_for(self, object: OwnObject, strokes: [Stroke]) -> Group {
-  earlier = @grouping.groups.first_where(
-    group => group.own == object and group.moves.all(move => strokes.has(move.stroke))
-  )
-  if earlier is some(group) { group } else { read_object(object, strokes) }
+  for group in @grouping.groups {
+    if group.own == object and group.moves.all(move => strokes.has(move.stroke)) { return group }
+  }
+
+  read_object(object, strokes)
 }
 
-// It's given just the object's strokes, so nothing else on the sheet has a say in how they're evened.
+// It's given just the object's strokes, so nothing else on the sheet has a say in how they're
+// evened.
 fn read_object(object: OwnObject, strokes: [Stroke]) -> Group {
   guess = pair_up(Pool(strokes), object.symmetry)
   var moves = copy group_of(strokes, Finding { guess, kinds: [] }, []).moves

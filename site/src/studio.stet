@@ -1,14 +1,21 @@
 // The work in hand, which the browser keeps between visits, and its history.
 import storage
+import worker
 import extra/undo { History }
 import widgets/dialog
 import widgets/toasts
-import ./drawing { Paper, Points, StrokeId, Style }
+import ./drawing { Paper, Points, Stroke, StrokeId, Style }
 import ./examples { Example }
 import ./ghosts { Ghost }
 import ./grouping { Group }
+import ./objects { OwnObject }
+import ./placing { best_place, first_symmetry }
+import ./symmetry { Kind, Symmetry }
 import ./wishes { Choice }
 import ./work { Work }
+
+// An object of more strokes than this has its guide placed in a worker, which takes a moment.
+const most_placed_at_once = 24
 
 var first_work = Work.from_example(:garden, fitting_paper())
 var history = History<Work>.new(max_steps: 200)
@@ -18,7 +25,8 @@ live saved = storage.slot("work", @first_work, on.outside_change: @history.clear
 
 pub live in_hand = @saved.value
 pub live current = @saved.value.drawing
-pub live can_undo = @history.can_undo()
+pub live is_placing = make_object.running or name_kind.running
+pub live can_undo = @history.can_undo() or @is_placing
 pub live can_redo = @history.can_redo()
 
 // The notice goes when this task stops. If storage is full, a change leaves the unread text in
@@ -51,6 +59,40 @@ pub fn accept_all(ghosts: [Ghost]) { change(work => work.accept_all(ghosts)) }
 
 pub fn wish(group: Group, choice: Choice) { change(work => work.wish(group, choice)) }
 
+pub action make_object(picked: List<Stroke>) {
+  queue if running
+
+  symmetry = await place_guide(picked.size, () => first_symmetry(picked))
+  change(work => work.make_object(picked, symmetry))
+}
+
+pub action name_kind(object: OwnObject, kind: Kind) {
+  queue if running
+
+  strokes = object.strokes_among(@current.strokes)
+  fitted = if object.is_guide_moved or strokes.is_empty() {
+    Symmetry { ..object.symmetry, kind }
+  } else {
+    await place_guide(strokes.size, () => best_place(strokes, kind))
+  }
+
+  change(work => work.name_symmetry(object, fitted))
+}
+
+fn place_guide(stroke_count: Int, find: pure fn() -> Symmetry uses nothing) -> Symmetry {
+  if stroke_count <= most_placed_at_once { return find() }
+  found = await worker.run(find)
+  found else find()
+}
+
+pub fn change_strokes(object: OwnObject, picked: [Stroke]) {
+  change(work => work.change_strokes(object, picked))
+}
+
+pub fn set_resting(object: OwnObject, is_resting: Bool) {
+  change(work => work.set_resting(object, is_resting))
+}
+
 pub fn start_sheet() { ask_to_replace(Work.blank(fitting_paper())) }
 
 pub fn open_example(example: Example) {
@@ -78,7 +120,14 @@ fn fitting_paper() -> Paper {
   if width < height { :tall } else { :wide }
 }
 
+// A change that's still being worked out is the latest one, so Undo just calls it off.
 pub fn undo() {
+  if @is_placing {
+    make_object.stop()
+    name_kind.stop()
+    return
+  }
+
   var work = copy @saved.value
   if @history.undo(edit work) { @saved.set(work) }
 }

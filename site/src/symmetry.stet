@@ -17,6 +17,13 @@ pub const mirror = Kind { order: 1, has_mirrors: true }
 pub fn turn(order: Order) -> Kind { Kind { order, has_mirrors: false } }
 pub fn kaleidoscope(order: Order) -> Kind { Kind { order, has_mirrors: true } }
 
+// Returns every kind that can be named, with the most usual first.
+pub fn all_kinds() -> List<Kind> {
+  var kinds: List<Kind> = [mirror, kaleidoscope(2), turn(2)]
+  for order in 3..=highest_order { kinds += [turn(order), kaleidoscope(order)] }
+  kinds
+}
+
 pub fn Kind.label(self) -> Text {
   match (@order, @has_mirrors) {
     (1, true) => "Mirror"

@@ -24,7 +24,13 @@ var arrival = Arrival {}
 var spotlit_index: Int? = none
 var tabbed_index: Int? = none
 
-live reading = @latest?.reading else Reading {}
+// A person's own objects don't wait for the search, so their cards are never out of date.
+live reading = match @latest {
+  some(search) if search.work.objects != studio.in_hand.objects =>
+    search.reading.with_objects(studio.current, studio.in_hand.objects)
+  some(search) => copy search.reading
+  none => Reading {}
+}
 
 pub live is_looking = @latest is none
 pub live grouping = @reading.grouping
@@ -76,7 +82,8 @@ task look_for_symmetry {
   restart on studio.in_hand
 
   search = await search_work()
-  settled = @grouping.groups.filter(group => not group.is_resting).flat_map(group => group.ids())
+  settled =
+    @grouping.groups.filter(group => not group.is_resting).flat_map(group => group.partnered())
   @latest = copy search
   if @ease > 0 {
     welcome(search.work.drawing.strokes.map(stroke => stroke.id).filter(id => not settled.has(id)))

@@ -1,6 +1,9 @@
 // What the page tests do to the sheet, and read from it, in the paper's own units.
-import test_tabs { BrowserTab, becomes_true, css, open_tab, wait }
+import json
+import test_tabs { BrowserTab, becomes_true, css, open_blank_tab, open_tab, wait }
 import ./curve { Point, point }
+import ./drawing { Points }
+import ./figures { work_of }
 
 // Waits for the search to catch up with the drawing, and for any glide to end.
 pub fn settle() { wait(1s) }
@@ -67,4 +70,40 @@ pub fn save(tab: BrowserTab, format: Str) -> List<u8> {
 
 pub fn box_around(left: F64, top: F64, right: F64, bottom: F64) -> List<Point> {
   [point(left, top), point(right, top), point(right, bottom), point(left, bottom), point(left, top)]
+}
+
+// Opens a wide sheet that has these lines, which is much quicker than drawing them.
+pub fn open_lines(lines: [Points]) -> BrowserTab {
+  tab = open_blank_tab()
+  tab.store(:local, "work", json.encode(work_of(lines)))
+  tab.visit("/")
+  settle()
+  tab
+}
+
+// Draws each of these loops or taps with Pick, and makes an object of what they've picked.
+pub fn make_object(tab: BrowserTab, gestures: [List<Point>]) {
+  tab.click("Pick")
+  for gesture in gestures { draw(tab, gesture) }
+  tab.click("Make an object")
+  settle()
+}
+
+pub fn name_kind(tab: BrowserTab, kind: Str) {
+  tab.click("Symmetry")
+  tab.click(css("[role=menuitemradio]", text: kind))
+  settle()
+}
+
+// Returns each card's symmetry, and what it says about its strokes.
+pub fn cards(tab: BrowserTab) -> List<Text> {
+  (names, details) = (tab.texts(css(".guess .name")), tab.texts(css(".about p")))
+  List.filled_by(names.size, i => "{names[i]}: {details[i]}")
+}
+
+pub fn ghost_lines(tab: BrowserTab) -> List<List<Point>> {
+  List.filled_by(tab.count(css(".ghostly")), i => {
+    ghost = css(".sheet > :nth-child({i + 1} of .ghostly) .outline path")
+    points_of(tab.attribute(ghost, "d") else panic("a ghost has no d"))
+  })
 }

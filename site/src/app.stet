@@ -44,6 +44,7 @@ claim never uses studio.change except [
   studio.make_object,
   studio.name_kind,
   studio.change_strokes,
+  studio.move_guide,
   studio.set_resting,
   studio.replace_with,
 ]

@@ -1,6 +1,6 @@
 // The drawing as it was made. Tidying never changes it, and only changes how it's shown.
 import json { Json }
-import ./curve { Point, distance, distance_to, length, resample }
+import ./curve { Point, distance, distance_to, length, point, resample }
 
 pub const paper_color = "#fffdf8"
 pub const line_width = 4.5
@@ -22,6 +22,11 @@ pub table Paper | width: F64 | height: F64 {
 
 pub fn Paper.has(self, place: Point) -> Bool {
   0.0 <= place.x <= @width and 0.0 <= place.y <= @height
+}
+
+// Returns the nearest place that's at least `margin` inside the paper's edges.
+pub fn Paper.keep_in(self, place: Point, margin: F64) -> Point {
+  place.max(point(margin, margin)).min(point(@width, @height) - margin)
 }
 
 // A stroke that's longer than this, in the paper's units, is left alone. Evening one takes a point

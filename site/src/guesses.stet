@@ -42,7 +42,9 @@ pub view Guesses() {
     if tidying.grouping.groups.any(group => not group.is_resting) {
       <p class="muted">
         "Use the slider to even the partners out."
-        if not tidying.ghosts_on_sheet.is_empty() { " Tap a dotted ghost to add it." }
+        if not tidying.ghosts_on_sheet.is_empty() {
+          if pen.tool == :pick { " With a pen, tap a dotted ghost to add it." } else { " Tap a dotted ghost to add it." }
+        }
       </p>
     }
   </aside>

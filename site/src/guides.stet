@@ -14,7 +14,10 @@ pub fn guide_for(group: Group) -> Guide {
   points = group.moves.flat_map(move => move.to)
   if group.symmetry.kind == mirror {
     along = direction(group.symmetry.tilt)
-    reaches = points.map(p => (p - center).dot(along))
+
+    // The line of a person's own object has to reach the handle at its center.
+    marks = if group.own is none { points } else { points + [center] }
+    reaches = marks.map(p => (p - center).dot(along))
     a = center + along * ((reaches.min() else 0.0) - overhang)
     b = center + along * ((reaches.max() else 0.0) + overhang)
     return Guide { lines: [(a, b)], center, circle: none, tag: if a.y < b.y { a } else { b } }

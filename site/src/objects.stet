@@ -1,6 +1,7 @@
 // The objects that the person has picked out. Unlike a wish, one names its strokes exactly, and the
 // search has no say in it.
 import json { Json }
+import ./curve { Point }
 import ./drawing { Stroke, StrokeId }
 import ./symmetry { Symmetry }
 
@@ -17,6 +18,10 @@ pub OwnObject is Json
 
 pub fn OwnObject.strokes_among(self, strokes: [Stroke]) -> List<Stroke> {
   strokes.filter(stroke => @strokes.has(stroke.id))
+}
+
+pub fn OwnObject.with_guide(self, center: Point, tilt: F64) -> OwnObject {
+  OwnObject { ..self, symmetry: Symmetry { ..@symmetry, center, tilt }, is_guide_moved: true }
 }
 
 pub fn is_owned(objects: [OwnObject], id: StrokeId) -> Bool {

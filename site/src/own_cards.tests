@@ -173,6 +173,8 @@ test "a house can be picked and made an object by touch on a phone" {
   tab.store(:local, "work", json.encode(work_of(house + blades(1, 350.0, 850.0))))
   tab.visit("/")
   settle()
+  (tool, ink) = (tab.bounding_box("Pick"), tab.bounding_box("Violet ink"))
+  expect tool.width >= 24.0 and ink.y < tool.y + tool.height
   tab.tap("Pick")
   tab.finger_down(css(".sheet"), house_box[0].x, house_box[0].y)
   for corner in house_box[1..] { tab.finger_move(css(".sheet"), corner.x, corner.y) }

@@ -2,6 +2,7 @@
 import ./curve { Point, distance, point }
 import ./drawing { Ink, Points, StrokeId, Style, swept }
 import ./ghosts { Ghost, ghost_at }
+import ./handles { Handle, handle_at, handles_for }
 import ./objects { OwnObject }
 import ./picking
 import ./studio
@@ -21,7 +22,11 @@ pub table Tool | label: Str {
 }
 
 // A pen remembers the ghost that it went down on, and an eraser the strokes that it has crossed.
-type Job = inking(style: Style, ghost: Ghost?) | erasing(crossed: List<StrokeId>) | looping
+type Job =
+  | inking(style: Style, ghost: Ghost?)
+  | erasing(crossed: List<StrokeId>)
+  | looping
+  | guiding(handle: Handle)
 
 // This lasts from when a pointer goes down until it's lifted. `pixel` is a screen pixel's size on
 // the paper.
@@ -33,6 +38,8 @@ pub fn Gesture.is_tap(self) -> Bool {
 
   @trail.all(place => distance(place, @trail[0]) <= tap_wobble * @pixel)
 }
+
+fn Gesture.end(self) -> Point { @trail[@trail.size - 1] }
 
 spec fn is_within(a: Point, b: Point, reach: F64) -> Bool {
   (across, down) = (a.x - b.x, a.y - b.y)
@@ -77,6 +84,24 @@ pub live wet_loop: List<Point>? = if @gesture is some(held)
   none
 }
 
+live dragged_object: OwnObject? = if @gesture is some(held)
+    and held.job is :guiding(handle)
+    and not held.is_tap() {
+  (center, tilt) = handle.dragged_to(held.end(), studio.current.paper)
+  handle.object.with_guide(center, tilt)
+} else {
+  none
+}
+
+task show_drag {
+  restart on @dragged_object
+
+  tidying.show_dragged(@dragged_object)
+}
+
+// A guide that's hidden can't be dragged.
+pub live shows_handles = @tool == :pick and tidying.shows_hints and not tidying.objects.is_empty()
+
 live is_inking = @tool is :line | :wash
 
 pub fn choose_tool(chosen: Tool) {
@@ -94,10 +119,10 @@ pub fn pick_again(object: OwnObject) {
   picking.pick_again(object)
 }
 
-// A loop that's still being drawn is dropped too.
+// A loop or a drag that's still under way is dropped too.
 pub fn drop_pick() {
   picking.drop()
-  if @gesture?.job is some(:looping) { @gesture = none }
+  if @gesture?.job is some(:looping | :guiding(_)) { @gesture = none }
 }
 
 pub fn press(event: PointerEvent) {
@@ -105,7 +130,7 @@ pub fn press(event: PointerEvent) {
   if event.button != 0 or (@gesture is some(held) and held.pointer != event.id) { return }
   job: Job = match @tool {
     :eraser => :erasing([])
-    :pick => :looping
+    :pick => if handle_under(event) is some(handle) { :guiding(handle) } else { :looping }
     else => :inking(Style { ink: @ink, is_filled: @tool == :wash }, ghost_under(event))
   }
 
@@ -118,7 +143,7 @@ pub fn drag(event: PointerEvent) {
   if @gesture is none and @is_inking { @hovered = ghost_under(event)?.handle }
   place = place_of(event)
   if edit @gesture is some(held) and held.pointer == event.id {
-    last = copy held.trail[held.trail.size - 1]
+    last = held.end()
     if distance(last, place) >= 1.0 { held.trail.push(place) }
 
     // The eraser goes by where the strokes are shown, which the slider may have changed.
@@ -131,15 +156,20 @@ pub fn drag(event: PointerEvent) {
 
 pub fn leave() { @hovered = none }
 
-// A tap on a ghost accepts it, but a line that starts on one is drawn like any other.
+// A tap on a ghost accepts it, but a line that starts on one is drawn like any other. In the same
+// way, a tap on a handle picks the stroke that's under it.
 pub fn lift(event: PointerEvent) {
   drag(event)
   finished = end_gesture(event) else return
   match finished.job {
     :erasing(crossed) => studio.erase(crossed)
-    :looping if finished.is_tap() =>
+    :looping | :guiding(_) if finished.is_tap() =>
       picking.toggle_at(finished.trail[0], tap_reach * finished.pixel)
     :looping => picking.pick_inside(finished.trail)
+    :guiding(handle) => {
+      (center, tilt) = handle.dragged_to(finished.end(), studio.current.paper)
+      studio.move_guide(handle.object, center, tilt)
+    }
     :inking(_, _) if is_second_tap(finished) => return
     :inking(_, some(ghost)) if finished.is_tap() => {
       studio.accept(ghost)
@@ -149,11 +179,12 @@ pub fn lift(event: PointerEvent) {
   }
 }
 
-// If the drawing changes under the eraser, as from another tab, its ids may name other strokes.
+// If the drawing changes under the eraser or a handle, as from another tab, its ids may name other
+// strokes.
 task drop_stale_gesture {
   restart on studio.current
 
-  if @gesture?.job is some(:erasing(_)) { @gesture = none }
+  if @gesture?.job is some(:erasing(_) | :guiding(_)) { @gesture = none }
 }
 
 action await_second_tap(place: Point) {
@@ -179,6 +210,12 @@ fn end_gesture(event: PointerEvent) -> Gesture? {
 
 fn ghost_under(event: PointerEvent) -> Ghost? {
   ghost_at(tidying.ghosts_on_sheet, place_of(event), tap_reach * pixel_of(event))
+}
+
+fn handle_under(event: PointerEvent) -> Handle? {
+  if not @shows_handles { return none }
+  pixel = pixel_of(event)
+  handle_at(handles_for(tidying.objects, studio.current.paper, pixel), place_of(event), pixel)
 }
 
 fn pixel_of(event: PointerEvent) -> F64 { studio.current.paper.width / max(event.width, 1.0) }

@@ -3,7 +3,6 @@
   display: flex;
   flex-wrap: wrap;
   align-items: center;
-  justify-content: space-between;
   gap: 0.4rem;
   min-height: 3.4rem;
   padding: 0.55rem 0.55rem 0.55rem 0.85rem;
@@ -12,7 +11,7 @@
   box-shadow: var(--lift);
 }
 
-p { margin: 0 }
+p { flex: 1; margin: 0 }
 .buttons { display: flex; gap: 0.2rem; margin-inline-start: auto }
 .buttons button { padding-inline: 0.55rem }
 

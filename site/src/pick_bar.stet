@@ -15,6 +15,7 @@ pub view PickBar() {
         "Placing the guide…"
       } else {
         "Draw a loop around some strokes, or tap them."
+        if pen.shows_handles { " Drag a handle to place a guide." }
       }
     </p>
     if @is_under_way {

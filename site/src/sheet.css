@@ -56,6 +56,10 @@ path { stroke-linecap: round; stroke-linejoin: round }
   dominant-baseline: central;
 }
 
+.arm { stroke: var(--guide-ink); stroke-opacity: 0.5; stroke-width: 1.5px; vector-effect: non-scaling-stroke }
+.handle { cursor: grab; fill: none; stroke: white; stroke-width: 1.5 }
+.handle circle { fill: var(--guide-ink); fill-opacity: 0.9 }
+
 .erasing { cursor: cell }
 .over-ghost { cursor: pointer }
 

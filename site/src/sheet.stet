@@ -1,9 +1,11 @@
 // The paper and all that's drawn on it.
-import ./curve { Point, path_data, point }
+import page
+import ./curve { Point, path_data }
 import ./drawing { Style, line_width, wash_opacity }
 import ./ghosts { Ghost, handle_radius }
 import ./grouping { Group }
 import ./guides { guide_for }
+import ./handles { grip_radius, handles_for }
 import ./pen
 import ./picking
 import ./studio
@@ -56,6 +58,7 @@ pub view Sheet() {
       <g class="wet">
         if pen.wet_stroke is some((look, points)) { <Line look={look} points={points}/> }
       </g>
+      if pen.shows_handles { <Handles/> }
       if pen.wet_loop is some(trail) { <path class="loop" d="{path_data(trail)}Z"/> }
       if studio.current.strokes.is_empty() and pen.wet_stroke is none {
         <text class="invitation" x="50%" y="50%">
@@ -68,8 +71,7 @@ pub view Sheet() {
 
 view Guides(group: Group, number: Int) {
   live guide = guide_for(group)
-  live corner = point(studio.current.paper.width, studio.current.paper.height)
-  live tag = @guide.tag.max(point(20.0, 20.0)).min(@corner - 20.0)
+  live tag = studio.current.paper.keep_in(@guide.tag, 20.0)
 
   <g class="guide" class.resting={group.is_resting}>
     for i, (a, b) in @guide.lines key i {
@@ -82,6 +84,38 @@ view Guides(group: Group, number: Int) {
     <circle class="tag" cx={@tag.x} cy={@tag.y} r="14"/>
     <text x={@tag.x} y={@tag.y}>"{number}"</text>
   </g>
+}
+
+// Handles are the same size on any screen, so they need to know how large the sheet is.
+view Handles() {
+  var sheet_width = 1.0
+  live paper = studio.current.paper
+  live pixel = @paper.width / @sheet_width
+
+  task measure_sheet {
+    restart on @paper
+
+    loop {
+      @sheet_width = max(page.rect(".sheet")?.width else 1.0, 1.0)
+      await Window.wait_for(["resize"])
+    }
+  }
+
+  for i, handle in handles_for(tidying.objects, @paper, @pixel) key i {
+    (center, place) = (handle.object.symmetry.center, handle.place)
+    <line class="arm" x1={center.x} y1={center.y} x2={place.x} y2={place.y}/>
+    <g
+      class="handle grip-{handle.grip.name}"
+      transform="translate({place.x} {place.y}) scale({@pixel})"
+    >
+      <title>{handle.grip.label}</title>
+      <circle r={grip_radius}/>
+      match handle.grip {
+        :center => <path d="M-8 0H8M0 -8V8M-5.5 -2.5L-8 0L-5.5 2.5M5.5 -2.5L8 0L5.5 2.5M-2.5 -5.5L0 -8L2.5 -5.5M-2.5 5.5L0 8L2.5 5.5"/>
+        :lines => <path d="M6 2.5A6.5 6.5 0 1 1 5.5 -3.5M6 -7.5V-3H1.5"/>
+      }
+    </g>
+  }
 }
 
 view GhostStroke(ghost: Ghost) {

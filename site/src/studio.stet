@@ -4,6 +4,7 @@ import worker
 import extra/undo { History }
 import widgets/dialog
 import widgets/toasts
+import ./curve { Point }
 import ./drawing { Paper, Points, Stroke, StrokeId, Style }
 import ./examples { Example }
 import ./ghosts { Ghost }
@@ -87,6 +88,10 @@ fn place_guide(stroke_count: Int, find: pure fn() -> Symmetry uses nothing) -> S
 
 pub fn change_strokes(object: OwnObject, picked: [Stroke]) {
   change(work => work.change_strokes(object, picked))
+}
+
+pub fn move_guide(object: OwnObject, center: Point, tilt: F64) {
+  change(work => work.move_guide(object, center, tilt))
 }
 
 pub fn set_resting(object: OwnObject, is_resting: Bool) {

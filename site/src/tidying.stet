@@ -3,6 +3,7 @@ import worker
 import ./drawing { Stroke, StrokeId }
 import ./ghosts { Ghost }
 import ./grouping { Arrival, Ease }
+import ./objects { OwnObject }
 import ./reading { Reading }
 import ./studio
 import ./work { Work }
@@ -18,6 +19,9 @@ data Search { work: Work, reading: Reading }
 // This is none until the first search ends, and is a moment behind the drawing after each change.
 var latest: Search? = none
 
+// An object whose guide is being dragged, which isn't saved until it's let go.
+var dragged: OwnObject? = none
+
 var arrival = Arrival {}
 
 // The positions of the groups whose cards the pointer and the keyboard are on.
@@ -25,11 +29,22 @@ var spotlit_index: Int? = none
 var tabbed_index: Int? = none
 
 // A person's own objects don't wait for the search, so their cards are never out of date.
-live reading = match @latest {
+live reading_of_work = match @latest {
   some(search) if search.work.objects != studio.in_hand.objects =>
     search.reading.with_objects(studio.current, studio.in_hand.objects)
   some(search) => copy search.reading
   none => Reading {}
+}
+
+// The objects as they're shown. While a guide is dragged, just its object is read again.
+pub live objects = studio.in_hand.objects.map(
+  object => if @dragged is some(moved) and moved.strokes == object.strokes { moved } else { object }
+)
+
+live reading = if @dragged is none {
+  copy @reading_of_work
+} else {
+  @reading_of_work.with_objects(studio.current, @objects)
 }
 
 pub live is_looking = @latest is none
@@ -39,7 +54,7 @@ live picture = @grouping.picture(studio.current.strokes, @ease)
 
 // Whether the picture is as it will stay. At zero, it doesn't depend on the search.
 pub live is_picture_final =
-  @ease == 0 or (@latest is some(search) and search.work == studio.in_hand)
+  @ease == 0 or (@latest is some(search) and search.work == studio.in_hand and @dragged is none)
 
 // A ghost that's hidden can't be tapped.
 pub live ghosts_on_sheet: List<Ghost> = if @shows_hints { copy @ghosts } else { [] }
@@ -59,6 +74,7 @@ pub live spotlit = if (@spotlit_index else @tabbed_index) is some(index) {
 
 pub fn spotlight(index: Int?) { @spotlit_index = index }
 pub fn tab_to(index: Int?) { @tabbed_index = index }
+pub fn show_dragged(object: OwnObject?) { @dragged = object }
 pub fn toggle_hints() { @shows_hints = not @shows_hints }
 
 // Returns the picture to save, for the work and the slider as they are when it's called.

@@ -48,4 +48,8 @@ h1 em { color: var(--primary-text) }
   h1 { font-size: 1.25rem }
   .tools { flex-flow: row wrap; justify-content: space-between; gap: 0.2rem; padding: 0.25rem 0.4rem }
   .tools > div { flex-direction: row; gap: 0.1rem }
+
+  /* The tools narrow a little before they'd push the inks onto a second row. */
+  .tools > div:first-child { flex: 1 }
+  .tools .icon { flex: 1; width: 1.8rem; min-width: 1.8rem; max-width: 2.75rem; padding-inline: 0 }
 }

@@ -205,9 +205,8 @@ pub fn Work.name_symmetry(edit self, object: OwnObject, fitted: Symmetry) {
 }
 
 pub fn Work.move_guide(edit self, object: OwnObject, center: Point, tilt: F64) {
-  edit moved = @objects[@position_of(object) else return]
-  moved.symmetry = Symmetry { ..moved.symmetry, center, tilt }
-  moved.is_guide_moved = true
+  at = @position_of(object) else return
+  @objects[at] = @objects[at].with_guide(center, tilt)
 }
 
 pub fn Work.set_resting(edit self, object: OwnObject, is_resting: Bool) {

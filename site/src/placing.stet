@@ -10,14 +10,19 @@ import ./pool { Pool }
 import ./search { search }
 import ./symmetry { Kind, Motion, Symmetry, mirror, upright }
 
-// Places are suggested by the largest strokes and their nearest lookalikes, and only the likeliest
+// Places are suggested by the largest strokes and a few of their lookalikes, and only the likeliest
 // few are tried on every stroke. That keeps a large object quick.
 const most_anchors = 12
-const most_lookalikes = 8
+const most_compared = 100
+const most_of_a_sort = 4
 const most_tries = 4
 
 // Strokes suggest a place only if they'd have at most this mismatch there, as in the search.
 const worst_start = 0.8
+
+// A family's likeness to itself counts for this share of one more copy. It's under a half, so that
+// a place never gains by splitting a family in two.
+const own_share = 0.4
 
 const flip = Motion { is_flipped: true }
 
@@ -31,7 +36,7 @@ pub fn first_symmetry(strokes: [Stroke]) -> Symmetry {
   best_place(strokes, best.guess.symmetry.kind, hint: best.guess.symmetry)
 }
 
-// `hint` is a place that's known to be good, which is kept unless another is better.
+// `hint` is a place that's known to be good, which is kept unless another is really better.
 pub fn best_place(strokes: [Stroke], kind: Kind, hint: Symmetry? = none) -> Symmetry {
   require strokes.size > 0
   claim result.kind == kind
@@ -43,7 +48,7 @@ pub fn best_place(strokes: [Stroke], kind: Kind, hint: Symmetry? = none) -> Symm
   var best = Symmetry { kind, center: middle_of_box(strokes), tilt: upright }, most = 0.0
   for guess in tries {
     score = fit_of(pool, guess, strokes.size)
-    if score > 1.02 * most {
+    if score > 1.005 * most {
       best.center = guess.symmetry.center
       if kind.has_mirrors { best.tilt = guess.symmetry.tilt }
       most = score
@@ -68,13 +73,10 @@ fn suggestions(pool: Pool, kind: Kind) -> List<Symmetry> {
     pool.free_strokes().sorted_by(stroke => (-pool.outlines[stroke].size).ordered_bits())
   anchors.truncate(most_anchors)
 
-  // A stroke may be its own partner.
-  pairs = anchors.flat_map(anchor => {
-    others = pool.lookalikes_of(anchor)
-    ([anchor] + others[..min(others.size, most_lookalikes)]).map(other => (anchor, other))
-  })
-
-  centers = likeliest(pool, anchors, pairs.flat_map(((a, b)) => turns_for(pool, kind, a, b)))
+  pairs =
+    anchors.flat_map(anchor => likely_partners(pool, kind, anchor).map(other => (anchor, other)))
+  turns = pairs.flat_map(((a, b)) => turns_for(pool, kind, a, b))
+  centers = likeliest(pool, anchors, turns.map(it => it.1))
   if not kind.has_mirrors { return centers }
 
   var places = centers.map(it => Symmetry { ..it, kind, tilt: upright })
@@ -96,13 +98,49 @@ fn suggestions(pool: Pool, kind: Kind) -> List<Symmetry> {
   likeliest(pool, anchors, places)
 }
 
-// Returns the turns that carry one stroke onto the other, in however many steps.
-fn turns_for(pool: Pool, kind: Kind, a: Int, b: Int) -> List<Symmetry> {
+// Returns the stroke itself and its nearest lookalikes. In a crowded figure those may all be of
+// other families, so it also returns the ones that are most like it when they're turned or flipped.
+fn likely_partners(pool: Pool, kind: Kind, stroke: Int) -> List<Int> {
+  ours = pool.outlines[stroke]
+  var others = pool.lookalikes_of(stroke)
+  others.truncate(most_compared)
+  turned = closest(others, other => {
+    turns_for(pool, kind, stroke, other).map(it => it.0).min() else 1.0
+  })
+
+  flipped = closest(others, other => {
+    theirs = pool.outlines[other]
+    if kind.has_mirrors {
+      ours.mismatch(theirs, mirror_between(ours, theirs).transform(flip))
+    } else {
+      1.0
+    }
+  })
+
+  var partners: List<Int> = [stroke]
+  for other in others[..min(others.size, most_of_a_sort)] + turned + flipped {
+    if not partners.has(other) { partners.push(other) }
+  }
+
+  partners
+}
+
+fn closest(strokes: [Int], mismatch_of: fn(Int) -> F64) -> List<Int> {
+  var ranked =
+    strokes.map(stroke => (mismatch_of(stroke), stroke)).sorted_by(it => it.0.ordered_bits())
+  ranked.truncate(most_of_a_sort)
+  ranked.map(it => it.1)
+}
+
+// Returns the turns that carry one stroke onto the other in however many steps, with their
+// mismatches.
+fn turns_for(pool: Pool, kind: Kind, a: Int, b: Int) -> List<(F64, Symmetry)> {
   (ours, theirs) = (pool.outlines[a], pool.outlines[b])
-  var turns = List<Symmetry>()
+  var turns = List<(F64, Symmetry)>()
   for steps in 1..kind.order {
     rough = turn_between(ours, theirs, kind.order, steps: steps)
-    if ours.mismatch(theirs, rough.transform(Motion { steps })) <= worst_start { turns.push(rough) }
+    mismatch = ours.mismatch(theirs, rough.transform(Motion { steps }))
+    if mismatch <= worst_start { turns.push((mismatch, rough)) }
   }
 
   turns
@@ -147,9 +185,6 @@ fn promise_of(pool: Pool, anchors: [Int], place: Symmetry) -> F64 {
   })
 }
 
-// A stroke's likeness to itself counts for this share of its likeness to another.
-const own_share = 0.4
-
 // Large strokes count for more, and dots still count.
 fn worth(pool: Pool, stroke: Int, mismatch: F64) -> F64 {
   (pool.outlines[stroke].size + 8.0) * max(1.0 - mismatch.powi(2), 0.0).powi(2)
@@ -182,7 +217,7 @@ fn fit_of(pool: Pool, guess: Guess, stroke_count: Int) -> F64 {
 }
 
 fn support(pool: Pool, family: Family) -> F64 {
-  size = F64(family.members.size)
-  copies = size - 1.0 + (if family.own_motions.is_empty() { 0.0 } else { own_share * size })
+  copies =
+    F64(family.members.size - 1) + (if family.own_motions.is_empty() { 0.0 } else { own_share })
   copies * worth(pool, family.members[0].stroke, family.mismatch)
 }

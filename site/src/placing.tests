@@ -1,3 +1,4 @@
+import random
 import ./curve { direction, point }
 import ./doodles
 import ./drawing { Points, Style }
@@ -85,4 +86,28 @@ test "a shaky figure's guide is found wherever the figure is" (seed: u16, degree
   found = best_place(sketch(seed, 1.0, hand => doodles.butterfly(edit hand, pose)), mirror)
   head = point(500.0, 420.0) + direction(F64(degrees).to_radians() + upright) * 100.0
   expect off_line(found, point(500.0, 420.0)) < 15.0 and off_line(found, head) < 20.0
+}
+
+type RingCount = Int where 1 <= it <= 3
+
+test "a whole mandala of any kind gets its own center and lines, however crowded it is" (
+  seed: u16,
+  kind: Kind,
+  rings: RingCount,
+) {
+  set_time_limit(120s)
+  if kind.motions().size == 1 { return }
+  var dice = random.new(seed), lines = List<Points>()
+  truth = Symmetry { kind, center: point(600.0, 400.0), tilt: 0.3 }
+  for _ in 0..rings {
+    root = point(680.0 + 160.0 * dice.float(), 400.0)
+    motif = List.filled_by(4, _ => root + point(dice.float(), dice.float()) * 120.0)
+    for motion in kind.motions() { lines.push(truth.carry(motion, motif)) }
+  }
+
+  (strokes, pool) = (strokes_of(lines), Pool(strokes_of(lines)))
+  found = pair_up(pool, best_place(strokes, kind))
+  expect found.strokes.size == strokes.size
+  expect found.families.size <= pair_up(pool, truth).families.size
+  expect found.closeness() >= pair_up(pool, truth).closeness() - 0.05
 }

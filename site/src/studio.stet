@@ -16,7 +16,7 @@ import ./wishes { Choice }
 import ./work { Work }
 
 // An object of more strokes than this has its guide placed in a worker, which takes a moment.
-const most_placed_at_once = 24
+const most_placed_at_once = 12
 
 var first_work = Work.from_example(:garden, fitting_paper())
 var history = History<Work>.new(max_steps: 200)

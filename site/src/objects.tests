@@ -1,8 +1,9 @@
 import json
 import ./curve { point }
-import ./drawing { Style }
-import ./figures { dash }
-import ./symmetry { mirror, turn }
+import ./drawing { Points, Style }
+import ./figures { dash, unfinished_sun, work_of }
+import ./placing { best_place, first_symmetry }
+import ./symmetry { Kind, kaleidoscope, mirror, turn }
 import ./wishes { is_left_as_drawn }
 import ./work { Work }
 
@@ -95,4 +96,115 @@ test "stored objects are read back, unless one is empty, shares a stroke or has 
   for bad in ["[]", "[2]", "[5]"] {
     expect json.try_decode<Work>(stored.replace(`"strokes":[4]`, `"strokes":` + bad)) is none
   }
+}
+
+type Step =
+  | draw(line: List<(u8, u8)>)
+  | erase(mask: u16)
+  | make(mask: u16)
+  | change(card: u8, mask: u16)
+  | name(card: u8, kind: Kind)
+  | drag(card: u8, x: u8, y: u8)
+  | rest(card: u8)
+  | accept(ghost: u8)
+
+type Steps = List<Step> where it.size <= 12
+
+fn masked(work: Work, mask: u16) -> List<Stroke> {
+  work.drawing.strokes.filter(stroke => (mask >> (stroke.id % 16)) & 1 == 1)
+}
+
+// Takes the step as the page would, and returns the ids of the strokes that it was about.
+fn take_step(edit work: Work, step: Step) -> List<StrokeId> {
+  before = copy work
+  match step {
+    :draw(line) => {
+      points = line.map(((x, y)) => point(400.0 + F64(x), 300.0 + F64(y)))
+      work.draw(Style {}, Points.of(points[..min(points.size, 4)].list()) else return [])
+      []
+    }
+    :erase(mask) => {
+      ids = masked(before, mask).map(stroke => stroke.id)
+      work.erase(ids)
+      ids
+    }
+    :make(mask) => {
+      picked = masked(before, mask)
+      if not picked.is_empty() { work.make_object(picked, first_symmetry(picked)) }
+      picked.map(stroke => stroke.id)
+    }
+    :accept(at) => {
+      ghosts = before.interpret().ghosts
+      ghost = ghosts.get(at % max(ghosts.size, 1)) else return []
+      work.accept(ghost)
+      [ghost.source.id]
+    }
+    :change(card, _) | :name(card, _) | :drag(card, _, _) | :rest(card) => {
+      object = before.objects.get(card % max(before.objects.size, 1)) else return []
+      match step {
+        :change(_, mask) => {
+          work.change_strokes(object, masked(before, mask))
+          return object.strokes + masked(before, mask).map(stroke => stroke.id)
+        }
+        :name(_, kind) =>
+          work.name_symmetry(object, best_place(object.strokes_among(before.drawing.strokes), kind))
+        :drag(_, x, y) => work.move_guide(object, point(400.0 + F64(x), 300.0 + F64(y)), F64(x))
+        else => work.set_resting(object, not object.is_resting)
+      }
+
+      copy object.strokes
+    }
+  }
+}
+
+test "whatever is done to other strokes, an object and its evening stay the same" (steps: Steps) {
+  set_time_limit(120s)
+  var work = five_dashes()
+  work.draw(Style {}, [point(500.0, 400.0)])
+  work.make_object(work.drawing.strokes[3..].list(), fold)
+  for step in steps {
+    (before, earlier) = (copy work, work.interpret())
+    touched = take_step(edit work, step)
+    expect json.try_decode<Work>(json.encode(work)) == work
+
+    reading = work.interpret()
+    for group in earlier.grouping.groups {
+      if group.own is none or group.ids().any(id => touched.has(id)) { continue }
+      expect reading.grouping.groups.has(group)
+    }
+
+    own = reading.grouping.groups.filter(group => group.own is not none)
+    expect own.map(group => group.ids().sorted()).sorted()
+      == work.objects.map(object => copy object.strokes).sorted()
+    expect reading.grouping.picture(work.drawing.strokes, 60)
+      .all(stroke => stroke.points.all(p => p.is_finite()))
+
+    // The page shows the earlier reading, brought up to date, until the search has caught up.
+    meanwhile = earlier.with_objects(work.drawing, work.objects)
+    expect meanwhile.grouping.groups.filter(group => group.own is not none) == own
+    expect meanwhile.ghosts.all(
+      ghost => meanwhile.grouping.groups[ghost.group].founders() == ghost.object
+    )
+    expect before.drawing.strokes.all(
+      stroke => work.drawing.strokes.has(stroke) or step is :erase(_)
+    )
+  }
+}
+
+test "a stroke that's too long to even can be an object, and stays as drawn with no ghost" {
+  var work = Work.blank(:wide)
+  work.draw(Style {}, List.filled_by(200, i => point(100.0 + 200.0 * F64(i % 2), 100.0 + F64(i))))
+  strokes = copy work.drawing.strokes
+  work.make_object(strokes, first_symmetry(strokes))
+  work.move_guide(copy work.objects[0], point(600.0, 400.0), 0.0)
+  reading = work.interpret()
+  expect reading.grouping.picture(strokes, 100) == strokes and reading.ghosts.is_empty()
+}
+
+test "the ghosts that were added to a chosen sun are searched again once it's picked away" {
+  var work = work_of(unfinished_sun())
+  work.wish(work.interpret().grouping.groups[0], :rival(kaleidoscope(4)))
+  work.accept_all(work.interpret().ghosts)
+  work.make_object(work.drawing.strokes[1..5].list(), fold)
+  expect work.interpret().grouping.groups.any(group => group.has(7) and group.has(8))
 }

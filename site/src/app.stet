@@ -57,27 +57,29 @@ claim before studio.replace_with(_) {
   Work.has_own_strokes returned false or dialog.confirm returned true
 }
 
-type Shortcut = undo | redo | drop_pick
+type Shortcut = undo | redo
 
 const commands: List<Command<Shortcut>> = [
   Command { id: :undo, label: "Undo", keys: "mod+z" },
   Command { id: :redo, label: "Redo", keys: "mod+shift+z" },
   Command { id: :redo, label: "Redo", keys: "mod+y" },
-  Command { id: :drop_pick, label: "Drop the pick", keys: "escape" },
 ]
 
 fn run(shortcut: Shortcut) {
   match shortcut {
     :undo => studio.undo()
     :redo => studio.redo()
-    :drop_pick => pen.drop_pick()
   }
 }
 
 view Page() {
   var listener = shortcuts.Listener()
 
-  <main class="studio" on.keydown={if @listener.press(event, commands) is some(id) { run(id) }}>
+  <main
+    class="studio"
+    on.keydown={if @listener.press(event, commands) is some(id) { run(id) }}
+    on.keydown.escape={pen.drop_pick()}
+  >
     <TopBar/>
     <Tools/>
     <Sheet/>

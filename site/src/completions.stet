@@ -33,15 +33,6 @@ pub fn strokes_to_search(strokes: [Stroke], completions: [Completion]) -> List<S
   strokes.filter(stroke => not is_added(completions, stroke.id))
 }
 
-pub proof fn searches_the_same(strokes: [Stroke], before: [Completion], after: [Completion]) {
-  require every stroke in strokes { is_added(before, stroke.id) == is_added(after, stroke.id) }
-  claim identical(strokes_to_search(strokes, before), strokes_to_search(strokes, after))
-
-  if strokes.size > 0 {
-    searches_the_same(strokes[..strokes.size - 1], before, after)
-  }
-}
-
 pub fn Completion.is_drawn_on(self, strokes: [Stroke], trail: Points) -> Bool {
   strokes.filter(stroke => @object.has(stroke.id) or @added.has(stroke.id)).any(stroke => {
     outline = Outline(stroke.points)

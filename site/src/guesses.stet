@@ -43,7 +43,11 @@ pub view Guesses() {
       <p class="muted">
         "Use the slider to even the partners out."
         if not tidying.ghosts_on_sheet.is_empty() {
-          if pen.tool == :pick { " With a pen, tap a dotted ghost to add it." } else { " Tap a dotted ghost to add it." }
+          if pen.tool == :pick {
+            " With a pen, tap a dotted ghost to add it."
+          } else {
+            " Tap a dotted ghost to add it."
+          }
         }
       </p>
     }

@@ -28,6 +28,10 @@ pub fn is_owned(objects: [OwnObject], id: StrokeId) -> Bool {
   objects.any(object => object.strokes.has(id))
 }
 
+pub spec fn strokes_left(strokes: [Stroke], objects: [OwnObject]) -> [Stroke] {
+  strokes.filter(stroke => not is_owned(objects, stroke.id))
+}
+
 pub spec fn share_no_stroke(objects: [OwnObject]) -> Bool {
   every later in 0..objects.size {
     every earlier in 0..later {
@@ -36,8 +40,40 @@ pub spec fn share_no_stroke(objects: [OwnObject]) -> Bool {
   }
 }
 
+// Whether it's that object less these strokes, with the same symmetry and guide.
+pub spec fn OwnObject.is_rest_of(self, before: OwnObject, ids: [StrokeId]) -> Bool {
+  @strokes == before.strokes.filter(id => not ids.has(id))
+    and identical(@symmetry, before.symmetry)
+    and @is_guide_moved == before.is_guide_moved
+    and @is_resting == before.is_resting
+}
+
+// Whether every object that has other strokes than these is still there, and has lost just these.
+pub spec fn loses_only(before: [OwnObject], after: [OwnObject], ids: [StrokeId]) -> Bool {
+  every object in before {
+    (every id in object.strokes { ids.has(id) })
+      or (any kept in after { kept.is_rest_of(object, ids) })
+  }
+}
+
+// Whether every object is still in its place, and is just as it was unless it has these strokes.
+pub spec fn changes_only(before: [OwnObject], after: [OwnObject], strokes: [StrokeId]) -> Bool {
+  after.size == before.size
+    and (every i, object in before {
+      after[i].strokes == object.strokes
+        and (object.strokes == strokes or identical(after[i], object))
+    })
+}
+
 // Each object keeps its other strokes, its symmetry and its guide, and goes if it has no strokes.
 pub fn without_strokes(objects: [OwnObject], ids: [StrokeId]) -> List<OwnObject> {
+  claim loses_only(objects, result, ids)
+  claim every kept in result {
+    kept.strokes.size > 0 and (any object in objects { kept.is_rest_of(object, ids) })
+  }
+
+  claim if share_no_stroke(objects) { share_no_stroke(result) }
+
   objects
     .map(object => OwnObject { ..object, strokes: object.strokes.filter(id => not ids.has(id)) })
     .filter(object => not object.strokes.is_empty())

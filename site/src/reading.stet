@@ -3,9 +3,9 @@ import ./completions { Completion, complete, is_added, strokes_to_search }
 import ./drawing { Drawing, Stroke }
 import ./family { strokes_in }
 import ./ghosts { Ghost, find_ghosts, with_own_ghosts }
-import ./grouping { Group, Grouping, Move }
+import ./grouping { Group, Grouping, Move, are_apart }
 import ./guess { Guess, pair_up }
-import ./objects { OwnObject, is_owned }
+import ./objects { OwnObject, is_owned, share_no_stroke }
 import ./pool { Pool }
 import ./search { Finding, are_separate, search }
 import ./shape { shared_shape }
@@ -16,6 +16,8 @@ pub data Reading { grouping: Grouping = Grouping(), ghosts: List<Ghost> = [] }
 pub fn interpret(drawing: Drawing, wishes: [Wish] = [], completions: [Completion] = []) -> Reading {
   // The search never uses a stroke twice, so no group is refused and the panic below can't happen.
   claim Grouping.add never returned false
+
+  claim every group in result.grouping.groups { group.own is none }
 
   // A stroke that has no other in its group is evened only if that was chosen on its own card.
   claim every group in result.grouping.groups {
@@ -55,6 +57,7 @@ pub fn interpret(drawing: Drawing, wishes: [Wish] = [], completions: [Completion
 
   for at, finding in findings {
     invariant grouping.groups.size == at
+    invariant every group in grouping.groups { group.own is none }
     invariant every i in 0..at {
       identical(grouping.groups[i].symmetry, findings[i].guess.symmetry)
     }
@@ -78,14 +81,48 @@ pub fn interpret(drawing: Drawing, wishes: [Wish] = [], completions: [Completion
 // Returns this reading with a group for each of the person's objects. It may be an earlier reading
 // of the sheet, and then it keeps the groups that are still right.
 pub fn Reading.with_objects(self, drawing: Drawing, objects: [OwnObject]) -> Reading {
+  spec is_fresh = every group in @grouping.groups { group.own is none }
+  claim if share_no_stroke(objects) { Grouping.add never returned false }
+  claim if is_fresh and objects.is_empty() { identical(result, self) }
+  claim if is_fresh {
+    every object in objects {
+      any group in result.grouping.groups {
+        identical(group, read_object(object, object.strokes_among(drawing.strokes)))
+      }
+    }
+  }
+
+  claim every group in result.grouping.groups {
+    group.own is not none or (any found in @grouping.groups { identical(group, found) })
+  }
+
   if objects.is_empty() and @grouping.groups.all(group => group.own is none) { return self }
 
   found = @grouping.groups.filter(
     group => group.own is none and not group.moves.any(move => is_owned(objects, move.stroke.id))
   )
   own = objects.map(object => @group_for(object, object.strokes_among(drawing.strokes)))
+  prove drawing.strokes.all_distinct(stroke => stroke.id)
+  prove every i, group in own {
+    group.has_no_repeats()
+      and (every move in group.moves { objects[i].strokes.has(move.stroke.id) })
+  }
+
+  prove are_all_apart(@grouping.groups)
+  prove are_all_apart(found)
+  prove if share_no_stroke(objects) { are_all_apart(own) }
+  prove every ours in own {
+    every theirs in found { are_apart(ours, theirs) and are_apart(theirs, ours) }
+  }
+
+  prove if share_no_stroke(objects) { are_all_apart(found + own) }
+  groups = (found + own).sorted_by(group => group.founders().min() else 0)
+  prove if share_no_stroke(objects) { are_all_apart(groups) }
+  prove every group in groups { group.has_no_repeats() }
   var grouping = Grouping()
-  for group in (found + own).sorted_by(group => group.founders().min() else 0) {
+  for at, group in groups {
+    invariant identical(grouping.groups, groups[..at])
+
     if not grouping.add(group) { panic("a stroke is in two objects") }
   }
 
@@ -97,7 +134,23 @@ pub fn Reading.with_objects(self, drawing: Drawing, objects: [OwnObject]) -> Rea
   Reading { grouping, ghosts: with_own_ghosts(still_offered, drawing, grouping) }
 }
 
+spec fn are_all_apart(groups: [Group]) -> Bool {
+  every i, ours in groups {
+    every j, theirs in groups { i == j or are_apart(ours, theirs) }
+  }
+}
+
 fn Reading.group_for(self, object: OwnObject, strokes: [Stroke]) -> Group {
+  claim result.own is not none
+  claim every move in result.moves {
+    any stroke in strokes { stroke.id == move.stroke.id }
+  }
+
+  claim if strokes.all_distinct(stroke => stroke.id) { result.has_no_repeats() }
+  claim if (every group in @grouping.groups { group.own is none }) {
+    identical(result, read_object(object, strokes))
+  }
+
   for group in @grouping.groups {
     if group.own == object and group.moves.all(move => strokes.has(move.stroke)) { return group }
   }
@@ -107,10 +160,35 @@ fn Reading.group_for(self, object: OwnObject, strokes: [Stroke]) -> Group {
 
 // It's given just the object's strokes, so nothing else on the sheet has a say in how they're
 // evened.
-fn read_object(object: OwnObject, strokes: [Stroke]) -> Group {
+pub fn read_object(object: OwnObject, strokes: [Stroke]) -> Group {
+  claim identical(result.symmetry, object.symmetry) and result.is_resting == object.is_resting
+  claim result.own is not none
+  claim if strokes.all_distinct(stroke => stroke.id) { result.has_no_repeats() }
+
+  // It has just these strokes, and one has a partner only if it's in a convincing family.
+  claim every move in result.moves {
+    any stroke in strokes { identical(move.stroke, stroke) }
+  }
+
+  claim every stroke in strokes {
+    any move in result.moves { identical(move.stroke, stroke) }
+  }
+
+  claim every move in result.moves {
+    not move.has_partner
+      or ends_on_shared_shape(move, strokes, pair_up(Pool(strokes), object.symmetry))
+  }
+
   guess = pair_up(Pool(strokes), object.symmetry)
   var moves = copy group_of(strokes, Finding { guess, kinds: [] }, []).moves
   for at, stroke in strokes {
+    invariant if strokes.all_distinct(it => it.id) {
+      moves.all_distinct(move => move.stroke.id)
+        and (every later in at..strokes.size {
+          guess.strokes.has(later) or (every move in moves { move.stroke.id != strokes[later].id })
+        })
+    }
+
     if guess.strokes.has(at) { continue }
     (family, points) = (guess.families.size + at, stroke.points)
     moves.push(Move { stroke, family, from: points, to: points, has_partner: false })
@@ -150,7 +228,7 @@ fn should_rest(finding: Finding, moves: [Move], wishes: [Wish]) -> Bool {
 
 fn group_of(strokes: [Stroke], finding: Finding, wishes: [Wish]) -> Group {
   claim has_just(result.moves, strokes, finding.guess.strokes)
-  claim identical(result.symmetry, finding.guess.symmetry)
+  claim identical(result.symmetry, finding.guess.symmetry) and result.own is none
   claim result.is_resting == should_rest(finding, result.moves, wishes)
   claim every move in result.moves { ends_on_shared_shape(move, strokes, finding.guess) }
 

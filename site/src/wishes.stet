@@ -23,6 +23,14 @@ pub fn make_wish(edit wishes: List<Wish>, take wish: Wish) {
 // These strokes are no longer left as drawn. A chosen symmetry keeps all of its strokes, or else a
 // wish about a pair would turn into a wish about the other one alone.
 pub fn wake(edit wishes: List<Wish>, ids: [StrokeId]) {
+  claim every id: StrokeId {
+    is_left_as_drawn(wishes, id) == (is_left_as_drawn(old wishes, id) and not ids.has(id))
+  }
+
+  claim every id: StrokeId {
+    if was_chosen_alone(wishes, id) { was_chosen_alone(old wishes, id) }
+  }
+
   for edit wish in wishes {
     if wish.choice == :as_drawn { wish.strokes.retain(id => not ids.has(id)) }
   }

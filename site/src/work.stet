@@ -1,16 +1,20 @@
 // A person's work, and every way that it can change. Other files can't write its fields, or make
 // one from a drawing of their own, so they can't slip a ghost or an evened stroke into it.
 import json { Json }
-import ./completions { Completion, record, searches_the_same, strokes_to_search }
+import ./completions { Completion, is_added, record, strokes_to_search }
 import ./curve { Point }
 import ./drawing { Drawing, Paper, Points, Stroke, StrokeId, Style }
 import ./examples { Example }
 import ./ghosts { Ghost }
 import ./grouping { Group }
-import ./objects { OwnObject, is_owned, share_no_stroke, without_strokes }
-import ./reading { Reading, interpret }
+import ./objects {
+  OwnObject, changes_only, is_owned, loses_only, share_no_stroke, strokes_left, without_strokes,
+}
+import ./reading { Reading, interpret, read_object }
 import ./symmetry { Symmetry }
-import ./wishes { Choice, Wish, has_chosen_symmetry, make_wish, wake }
+import ./wishes {
+  Choice, Wish, has_chosen_symmetry, is_left_as_drawn, make_wish, wake, was_chosen_alone,
+}
 
 pub type Work {
   pub readonly drawing: Drawing,
@@ -34,6 +38,17 @@ pub type Work {
       any earlier in old @drawing.strokes { identical(stroke, earlier) }
     }
   }
+  // Drawing, and choosing on the search's cards, leave every object as it was.
+  claim every pub method except [
+    erase,
+    accept,
+    accept_all,
+    make_object,
+    change_strokes,
+    name_symmetry,
+    move_guide,
+    set_resting,
+  ] { identical(@objects, old @objects) }
 
 pub Work is Json
 
@@ -54,13 +69,39 @@ pub fn Work.has_own_strokes(self) -> Bool {
 }
 
 pub fn Work.interpret(self) -> Reading {
+  spec found = interpret(@left_to_search(), wishes: @wishes, completions: @completions)
+
+  // An object's group comes from that object and its own strokes, and from nothing else.
+  claim every object in @objects {
+    any group in result.grouping.groups {
+      identical(group, read_object(object, object.strokes_among(@drawing.strokes)))
+    }
+  }
+
+  // Any other group was found without those strokes.
+  claim every group in result.grouping.groups {
+    group.own is not none or (any other in found.grouping.groups { identical(group, other) })
+  }
+
+  claim if @objects.is_empty() {
+    identical(@left_to_search().strokes, @drawing.strokes) and identical(result, found)
+  }
+
   interpret(@left_to_search(), wishes: @wishes, completions: @completions)
     .with_objects(@drawing, @objects)
 }
 
 fn Work.left_to_search(self) -> Drawing {
+  claim identical(result.strokes, strokes_left(@drawing.strokes, @objects))
+  claim identical(
+    strokes_to_search(result.strokes, @completions),
+    searched(@drawing.strokes, @objects, @completions),
+  )
+
   var rest = copy @drawing
   rest.erase(@objects.flat_map(object => object.strokes))
+  prove identical(rest.strokes, strokes_left(@drawing.strokes, @objects))
+  proof filters_in_turn(@drawing.strokes, @objects, @completions)
   rest
 }
 
@@ -78,6 +119,7 @@ pub fn Work.draw(edit self, style: Style, points: Points) {
 
 pub fn Work.erase(edit self, ids: [StrokeId]) {
   claim identical(@drawing.strokes, (old @drawing.strokes).filter(stroke => not ids.has(stroke.id)))
+  claim loses_only(old @objects, @objects, ids)
 
   @take_out(ids)
   @drawing.erase(ids)
@@ -93,6 +135,12 @@ pub fn Work.accept(edit self, ghost: Ghost) {
   claim adds_only([ghost], old @drawing, @drawing)
   claim @drawing.strokes.size
     == (old @drawing).strokes.size + (if ghost.is_wanted_by(old @drawing) { 1 } else { 0 })
+  claim gains_only(old @objects, @objects, old @drawing.next_id)
+  claim every i, object in old @objects {
+    @objects[i].strokes.has(old @drawing.next_id)
+      == (ghost.is_wanted_by(old @drawing) and object.strokes.has(ghost.source.id))
+  }
+
   claim if has_chosen_symmetry(old @wishes, ghost.object) { @is_searched_like(old self) }
 
   add_ghost(edit @drawing, edit @completions, edit @objects, @wishes, ghost)
@@ -100,11 +148,15 @@ pub fn Work.accept(edit self, ghost: Ghost) {
 
 pub fn Work.accept_all(edit self, ghosts: [Ghost]) {
   claim adds_only(ghosts, old @drawing, @drawing)
+  claim gains_only(old @objects, @objects, old @drawing.next_id)
   claim if (every ghost in ghosts { has_chosen_symmetry(old @wishes, ghost.object) }) {
     @is_searched_like(old self)
   }
 
   for ghost in ghosts {
+    invariant gains_only(old @objects, @objects, old @drawing.next_id)
+    invariant @drawing.next_id >= old @drawing.next_id
+
     add_ghost(edit @drawing, edit @completions, edit @objects, @wishes, ghost)
   }
 }
@@ -117,9 +169,11 @@ fn add_ghost(
   wishes: [Wish],
   ghost: Ghost,
 ) {
-  spec searched = strokes_to_search(old drawing.strokes, old completions)
+  claim gains_only(old objects, objects, old drawing.next_id)
+
+  spec before = searched(old drawing.strokes, old objects, old completions)
   claim if has_chosen_symmetry(wishes, ghost.object) {
-    identical(strokes_to_search(drawing.strokes, completions), searched)
+    identical(searched(drawing.strokes, objects, completions), before)
   }
 
   if not ghost.is_wanted_by(drawing) { return }
@@ -127,9 +181,9 @@ fn add_ghost(
     objects[at].strokes.push(drawing.next_id)
   } else if has_chosen_symmetry(wishes, ghost.object) {
     record(edit completions, ghost.object, drawing.next_id)
-    proof searches_the_same(drawing.strokes, old completions, completions)
   }
 
+  proof searches_the_same(drawing.strokes, (old objects, old completions), (objects, completions))
   ghost.accept(edit drawing)
 }
 
@@ -137,9 +191,43 @@ fn add_ghost(
 spec fn Work.is_searched_like(self, before: Work) -> Bool {
   identical(@wishes, before.wishes)
     and identical(
-      strokes_to_search(@drawing.strokes, @completions),
-      strokes_to_search(before.drawing.strokes, before.completions),
+      searched(@drawing.strokes, @objects, @completions),
+      searched(before.drawing.strokes, before.objects, before.completions),
     )
+}
+
+spec fn searched(strokes: [Stroke], objects: [OwnObject], completions: [Completion]) -> [Stroke] {
+  strokes.filter(
+    stroke => not is_owned(objects, stroke.id) and not is_added(completions, stroke.id)
+  )
+}
+
+proof fn filters_in_turn(strokes: [Stroke], objects: [OwnObject], completions: [Completion]) {
+  claim identical(
+    strokes_left(strokes, objects).filter(stroke => not is_added(completions, stroke.id)),
+    searched(strokes, objects, completions),
+  )
+
+  if strokes.size > 0 {
+    filters_in_turn(strokes[..strokes.size - 1], objects, completions)
+  }
+}
+
+proof fn searches_the_same(
+  strokes: [Stroke],
+  before: ([OwnObject], [Completion]),
+  after: ([OwnObject], [Completion]),
+) {
+  require every stroke in strokes {
+    is_owned(before.0, stroke.id) == is_owned(after.0, stroke.id)
+      and is_added(before.1, stroke.id) == is_added(after.1, stroke.id)
+  }
+
+  claim identical(searched(strokes, before.0, before.1), searched(strokes, after.0, after.1))
+
+  if strokes.size > 0 {
+    searches_the_same(strokes[..strokes.size - 1], before, after)
+  }
 }
 
 // The strokes that were there are untouched, and each new one is one of these ghosts.
@@ -152,6 +240,17 @@ spec fn adds_only(ghosts: [Ghost], before: Drawing, after: Drawing) -> Bool {
         identical(after.strokes[i].points, ghost.points)
           and after.strokes[i].style == ghost.source.style
       }
+    })
+}
+
+// Every object has the symmetry, the guide and the strokes that it had, and any others are new.
+spec fn gains_only(before: [OwnObject], after: [OwnObject], first_new: StrokeId) -> Bool {
+  after.size == before.size
+    and (every i, object in before {
+      identical(after[i].symmetry, object.symmetry)
+        and after[i].is_resting == object.is_resting
+        and (every id in object.strokes { after[i].strokes.has(id) })
+        and (every id in after[i].strokes { object.strokes.has(id) or id >= first_new })
     })
 }
 
@@ -171,16 +270,46 @@ pub fn Work.wish(edit self, group: Group, choice: Choice) {
 }
 
 pub fn Work.make_object(edit self, picked: [Stroke], symmetry: Symmetry) {
+  spec ids = (old self).ids_of(picked)
+  claim loses_only(old @objects, @objects, ids)
+  claim ids.is_empty()
+    or (any made in @objects {
+      made.strokes == ids and identical(made.symmetry, symmetry) and not made.is_resting
+    })
+
+  // It's a choice for these strokes, and for no others.
+  claim every id: StrokeId {
+    is_left_as_drawn(@wishes, id) == (is_left_as_drawn(old @wishes, id) and not ids.has(id))
+  }
+
+  claim every id: StrokeId {
+    if was_chosen_alone(@wishes, id) { was_chosen_alone(old @wishes, id) }
+  }
+
   @add_object(OwnObject { strokes: @ids_of(picked), symmetry })
 }
 
 // With nothing picked, this releases the object.
 pub fn Work.change_strokes(edit self, object: OwnObject, picked: [Stroke]) {
-  before = copy @objects[@position_of(object) else return]
-  ids = @ids_of(picked)
-  if ids == before.strokes { return }
+  spec given = (old self).ids_of(picked)
+  spec is_there = any it in old @objects { it.strokes == object.strokes }
+  claim is_there or identical(self, old self)
+  claim every other in old @objects {
+    if is_there and other.strokes != object.strokes { loses_only([other], @objects, given) }
+  }
 
-  @take_out(before.strokes)
+  claim every changed in old @objects {
+    if changed.strokes == object.strokes and not given.is_empty() {
+      any after in @objects {
+        after.strokes == given and identical(after.symmetry, changed.symmetry)
+      }
+    }
+  }
+
+  (at, ids) = (@position_of(object) else return, @ids_of(picked))
+  if ids == object.strokes { return }
+
+  before = @objects.remove(at)
   @add_object(OwnObject { ..before, strokes: ids })
 
   // A stroke that's left as drawn stays so until a symmetry is chosen for it.
@@ -191,6 +320,12 @@ pub fn Work.change_strokes(edit self, object: OwnObject, picked: [Stroke]) {
 }
 
 fn Work.add_object(edit self, take object: OwnObject) {
+  proved require every id in object.strokes {
+    any stroke in @drawing.strokes { stroke.id == id }
+  }
+
+  claim loses_only(old @objects, @objects, object.strokes)
+
   if object.strokes.is_empty() { return }
   @take_out(object.strokes)
   wake(edit @wishes, object.strokes)
@@ -199,17 +334,32 @@ fn Work.add_object(edit self, take object: OwnObject) {
 
 // `fitted` has the kind that was named, in the place that suits it best.
 pub fn Work.name_symmetry(edit self, object: OwnObject, fitted: Symmetry) {
+  claim changes_only(old @objects, @objects, object.strokes)
+  claim every i, before in old @objects {
+    if before.strokes == object.strokes {
+      @objects[i].symmetry.kind == fitted.kind
+        and (not before.is_guide_moved
+          or identical(@objects[i].symmetry, Symmetry { ..before.symmetry, kind: fitted.kind }))
+    }
+  }
+
   edit named = @objects[@position_of(object) else return]
   if named.is_guide_moved { named.symmetry.kind = fitted.kind } else { named.symmetry = fitted }
   named.is_resting = false
 }
 
 pub fn Work.move_guide(edit self, object: OwnObject, center: Point, tilt: F64) {
+  claim changes_only(old @objects, @objects, object.strokes)
+  claim every i, before in old @objects { @objects[i].symmetry.kind == before.symmetry.kind }
+
   at = @position_of(object) else return
   @objects[at] = @objects[at].with_guide(center, tilt)
 }
 
 pub fn Work.set_resting(edit self, object: OwnObject, is_resting: Bool) {
+  claim changes_only(old @objects, @objects, object.strokes)
+  claim every i, before in old @objects { identical(@objects[i].symmetry, before.symmetry) }
+
   @objects[@position_of(object) else return].is_resting = is_resting
 }
 

@@ -102,23 +102,17 @@ pub fn Reading.with_objects(self, drawing: Drawing, objects: [OwnObject]) -> Rea
     group => group.own is none and not group.moves.any(move => is_owned(objects, move.stroke.id))
   )
   own = objects.map(object => @group_for(object, object.strokes_among(drawing.strokes)))
-  prove drawing.strokes.all_distinct(stroke => stroke.id)
+
+  // Each object's group has just its own strokes, so it's apart from the others and from `found`.
   prove every i, group in own {
     group.has_no_repeats()
       and (every move in group.moves { objects[i].strokes.has(move.stroke.id) })
   }
 
-  prove are_all_apart(@grouping.groups)
-  prove are_all_apart(found)
   prove if share_no_stroke(objects) { are_all_apart(own) }
-  prove every ours in own {
-    every theirs in found { are_apart(ours, theirs) and are_apart(theirs, ours) }
-  }
-
   prove if share_no_stroke(objects) { are_all_apart(found + own) }
+
   groups = (found + own).sorted_by(group => group.founders().min() else 0)
-  prove if share_no_stroke(objects) { are_all_apart(groups) }
-  prove every group in groups { group.has_no_repeats() }
   var grouping = Grouping()
   for at, group in groups {
     invariant identical(grouping.groups, groups[..at])

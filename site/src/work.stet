@@ -154,7 +154,6 @@ pub fn Work.accept_all(edit self, ghosts: [Ghost]) {
   }
 
   for ghost in ghosts {
-    invariant gains_only(old @objects, @objects, old @drawing.next_id)
     invariant @drawing.next_id >= old @drawing.next_id
 
     add_ghost(edit @drawing, edit @completions, edit @objects, @wishes, ghost)

@@ -17,8 +17,8 @@ data Occupant { stroke: StrokeId, outline: Outline, room: F64 }
 
 pub const handle_radius = 12.0
 
-const partner_room = 0.8
-const stranger_room = 1.7
+pub const partner_room = 0.8
+pub const stranger_room = 1.7
 
 pub fn find_ghosts(drawing: Drawing, grouping: Grouping) -> List<Ghost> {
   var occupants = occupants_of(drawing.strokes, grouping), ghosts = List<Ghost>()

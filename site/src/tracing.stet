@@ -1,0 +1,79 @@
+// Works out whether a new stroke traces a ghost of one of the person's own objects.
+import ./curve { point }
+import ./drawing { Stroke }
+import ./ghosts { Ghost, partner_room, stranger_room }
+import ./guess { pair_up }
+import ./objects { OwnObject }
+import ./outline { Outline }
+import ./pool { Pool }
+import ./reading { Reading }
+import ./symmetry { Motion, Symmetry, mirror, stay }
+
+const unmoved = Symmetry { kind: mirror, center: point(0.0, 0.0) }.transform(stay)
+
+// `motion` carries `model` onto the new stroke.
+data Partner { model: Stroke, motion: Motion }
+
+// Returns the ghost that the stroke traces, or the one that it follows most closely if there are
+// several. `sheet` has the strokes that were there before it.
+pub fn traced_ghost(
+  stroke: Stroke,
+  sheet: [Stroke],
+  objects: [OwnObject],
+  shown: Reading,
+) -> Ghost? {
+  objects
+    .flat_map(object => traced_in(object, stroke, sheet, shown))
+    .min_by(ghost => offset(Outline(ghost.points), Outline(stroke.points)).ordered_bits())
+}
+
+fn traced_in(object: OwnObject, stroke: Stroke, sheet: [Stroke], shown: Reading) -> List<Ghost> {
+  if object.is_resting { return [] }
+  line = Outline(stroke.points)
+  near = shown.ghosts.filter(ghost => {
+    object.strokes.has(ghost.source.id) and offset(Outline(ghost.points), line) < stranger_room
+  })
+
+  // Most strokes are near no ghost, and the rest of this is slow on a crowded sheet.
+  if near.is_empty() { return [] }
+  evened = shown.grouping.picture(sheet, 100)
+  nearest_stroke =
+    (sheet + evened).map(other => offset(Outline(other.points), line)).min() else F64.infinity()
+  outsiders = evened.filter(it => not object.strokes.has(it.id)).map(it => Outline(it.points))
+  partners = partners_of(stroke, object, sheet)
+  near.filter(ghost => {
+    place = Outline(ghost.points)
+
+    // Until the search has caught up, a ghost is still shown under a stroke that has just filled
+    // it.
+    offset(place, line) < nearest_stroke
+      and not outsiders.any(other => offset(place, other) < partner_room)
+      and partners.any(partner => partner.leads_to(ghost, object.symmetry, shown))
+  })
+}
+
+// Returns the partners that the stroke would have if it were given to the object.
+fn partners_of(stroke: Stroke, object: OwnObject, sheet: [Stroke]) -> List<Partner> {
+  strokes = object.strokes_among(sheet) + [stroke]
+  (kind, last) = (object.symmetry.kind, strokes.size - 1)
+  family =
+    pair_up(Pool(strokes), object.symmetry).families.first_where(it => it.has(last)) else return []
+  ours = family.members.first_where(member => member.stroke == last) else return []
+  family.members.filter(member => member.stroke != last).map(member => Partner {
+    model: strokes[member.stroke],
+    motion: kind.chain(kind.undoing(member.motion), ours.motion),
+  })
+}
+
+// Whether this is the ghost's model, and the stroke would be evened into the ghost's place. Where
+// places are close together, it may be near one ghost and yet belong in the next place.
+fn Partner.leads_to(self, ghost: Ghost, symmetry: Symmetry, shown: Reading) -> Bool {
+  if @model != ghost.source { return false }
+  goal = symmetry.carry(@motion, shown.grouping.show(@model, 100).points)
+  offset(Outline(ghost.points), Outline(goal)) < partner_room
+}
+
+// Says how badly two lines lie along each other where they are, as `ghosts` judges a place.
+fn offset(a: Outline, b: Outline) -> F64 {
+  if a.resembles(b) { a.mismatch(b, unmoved, limit: stranger_room) } else { F64.infinity() }
+}

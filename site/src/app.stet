@@ -25,7 +25,7 @@ claim never uses Work.accept_all except [guesses.AddButton]
 claim never uses ghosts.Ghost.accept except [Work.accept, Work.accept_all]
 
 // Any other new stroke is the trail of a pen that has just been lifted, or is part of an example.
-claim before Work.draw(_, style, points) {
+claim before Work.draw(_, style, points, _) {
   any pen.end_gesture(_) returned some(gesture) { gesture.drew(style, points) }
 }
 

@@ -74,6 +74,13 @@ pub fn through(places: [(F64, F64)]) -> Points { places.map(((x, y)) => point(x,
 
 pub const hook = through([(600, 340), (600, 220), (660, 250)])
 
+// The hook, turned by each quarter about (600, 400).
+pub const other_hooks: List<Points> = [
+  through([(660, 400), (780, 400), (750, 460)]),
+  through([(600, 460), (600, 580), (540, 550)]),
+  through([(540, 400), (420, 400), (450, 340)]),
+]
+
 pub const half_butterfly: List<Points> = [
   through([(620, 340), (820, 180), (790, 310), (640, 380)]),
   through([(620, 420), (760, 450), (720, 560), (680, 540)]),

@@ -1,11 +1,11 @@
 import json
 import test_tabs { BrowserTab, css, open_blank_tab }
 import ./drawing { Points }
-import ./figures { half_butterfly, hook, is_about, through, work_of }
+import ./figures { half_butterfly, hook, other_hooks, work_of }
 import ./symmetry { Kind, mirror, turn }
 import ./visitor {
-  box_around, cards, draw, ghost_lines, make_object, name_kind, number_in, open_lines, paths,
-  point_at, settle,
+  box_around, cards, center_of, draw, ghost_lines, grip, has_ghosts, make_object, name_kind,
+  number_in, open_hook, open_lines, paths, point_at, settle,
 }
 
 const middle = point(600.0, 400.0)
@@ -48,23 +48,6 @@ test "every handle is on the paper and can be grabbed, even if guides share a pl
   }
 }
 
-// Returns where a handle is on the paper.
-fn grip(tab: BrowserTab, name: Str) -> Point {
-  (sheet, box) = (tab.bounding_box(css(".sheet")), tab.bounding_box(css(".grip-{name} circle")))
-  point(box.x + box.width / 2.0 - sheet.x, box.y + box.height / 2.0 - sheet.y)
-    * (1200.0 / sheet.width)
-}
-
-fn center_of(tab: BrowserTab, card: Int = 1) -> Point {
-  dot = ".sheet > :nth-child({card} of .guide) .center"
-  point(number_in(tab, dot, "cx"), number_in(tab, dot, "cy"))
-}
-
-fn has_ghosts(tab: BrowserTab, expected: [Points]) -> Bool {
-  ghosts = ghost_lines(tab)
-  ghosts.size == expected.size and expected.all(line => ghosts.any(ghost => is_about(ghost, line)))
-}
-
 const other_half: List<Points> = half_butterfly.map(line => line.map(p => point(1200.0 - p.x, p.y)))
 
 test "half a butterfly is completed in the mirror that's put beside it" with test_tabs {
@@ -90,19 +73,6 @@ test "half a butterfly is completed in the mirror that's put beside it" with tes
   }
 }
 
-const other_hooks: List<Points> = [
-  through([(660, 400), (780, 400), (750, 460)]),
-  through([(600, 460), (600, 580), (540, 550)]),
-  through([(540, 400), (420, 400), (450, 340)]),
-]
-
-fn open_hook(kind: Str) -> BrowserTab {
-  tab = open_lines([hook])
-  make_object(tab, [[point(600.0, 280.0)]])
-  name_kind(tab, kind)
-  tab
-}
-
 fn open_four_fold_hook() -> BrowserTab {
   tab = open_hook("6-fold turn")
   draw(tab, [grip(tab, "center"), point(700.0, 500.0), point(500.0, 450.0), middle])
@@ -122,13 +92,15 @@ test "a center that was dragged stays when another kind is named, and the drag i
   expect center_of(tab) == point(630.0, 280.0) and cards(tab)[0].starts_with("6-fold turn")
 }
 
-test "a drawn stroke joins only when it's picked, and the object lasts as long as it has one"
+test "a stroke that was left out joins when it's picked, and the object lasts as long as it has one"
     with test_tabs {
   set_time_limit(120s)
   tab = open_four_fold_hook()
   tab.click("Pen")
   expect tab.count(css(".handle")) == 0
+  tab.click("Hide guides and ghosts")
   draw(tab, other_hooks[0])
+  tab.click("Show guides and ghosts")
   settle()
   expect cards(tab) == ["4-fold turn: Yours 1 stroke, 1 has no partner"]
   expect has_ghosts(tab, other_hooks[1..])

@@ -34,7 +34,7 @@ test "a new object takes its strokes from an older one, which keeps its symmetry
   expect summary(work) == [([2, 3], fold), ([0, 1], fold)]
 }
 
-test "erasing takes a stroke out, drawing puts none in, and an object with no strokes goes" {
+test "erasing takes a stroke out, a stroke that traces no ghost stays out, and an empty object goes" {
   var work = five_dashes()
   work.erase([1, 4])
   work.draw(Style {}, dash((0.0, 50.0), (0.0, 95.0)))

@@ -175,7 +175,7 @@ pub fn lift(event: PointerEvent) {
       studio.accept(ghost)
       await_second_tap(finished.trail[0])
     }
-    :inking(style, _) => studio.add_stroke(style, finished.trail)
+    :inking(style, _) => studio.add_stroke(style, finished.trail, tidying.reading_on_sheet)
   }
 }
 

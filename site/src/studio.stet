@@ -11,6 +11,7 @@ import ./ghosts { Ghost }
 import ./grouping { Group }
 import ./objects { OwnObject }
 import ./placing { best_place, first_symmetry }
+import ./reading { Reading }
 import ./symmetry { Kind, Symmetry }
 import ./wishes { Choice }
 import ./work { Work }
@@ -50,7 +51,9 @@ fn change(make_change: pure fn(edit Work)) {
   if @saved.value != before { @history.record(before) }
 }
 
-pub fn add_stroke(style: Style, points: Points) { change(work => work.draw(style, points)) }
+pub fn add_stroke(style: Style, points: Points, shown: Reading) {
+  change(work => work.draw(style, points, shown: shown))
+}
 
 pub fn erase(ids: [StrokeId]) { change(work => work.erase(ids)) }
 

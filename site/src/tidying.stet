@@ -56,8 +56,9 @@ live picture = @grouping.picture(studio.current.strokes, @ease)
 pub live is_picture_final =
   @ease == 0 or (@latest is some(search) and search.work == studio.in_hand and @dragged is none)
 
-// A ghost that's hidden can't be tapped.
+// A ghost that's hidden can't be tapped or traced.
 pub live ghosts_on_sheet: List<Ghost> = if @shows_hints { copy @ghosts } else { [] }
+pub live reading_on_sheet = Reading { grouping: @grouping, ghosts: @ghosts_on_sheet }
 
 // This is the picture, except during the moment that newcomers take to arrive.
 pub live picture_on_sheet = @grouping.picture(studio.current.strokes, @ease, arrival: @arrival)

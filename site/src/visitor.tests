@@ -3,7 +3,7 @@ import json
 import test_tabs { BrowserTab, becomes_true, css, open_blank_tab, open_tab, wait }
 import ./curve { Point, point }
 import ./drawing { Points }
-import ./figures { work_of }
+import ./figures { hook, is_about, work_of }
 
 // Waits for the search to catch up with the drawing, and for any glide to end.
 pub fn settle() { wait(1s) }
@@ -106,4 +106,28 @@ pub fn ghost_lines(tab: BrowserTab) -> List<List<Point>> {
     ghost = css(".sheet > :nth-child({i + 1} of .ghostly) .outline path")
     points_of(tab.attribute(ghost, "d") else panic("a ghost has no d"))
   })
+}
+
+// Returns where a handle is on the paper.
+pub fn grip(tab: BrowserTab, name: Str) -> Point {
+  (sheet, box) = (tab.bounding_box(css(".sheet")), tab.bounding_box(css(".grip-{name} circle")))
+  point(box.x + box.width / 2.0 - sheet.x, box.y + box.height / 2.0 - sheet.y)
+    * (1200.0 / sheet.width)
+}
+
+pub fn center_of(tab: BrowserTab, card: Int = 1) -> Point {
+  dot = ".sheet > :nth-child({card} of .guide) .center"
+  point(number_in(tab, dot, "cx"), number_in(tab, dot, "cy"))
+}
+
+pub fn has_ghosts(tab: BrowserTab, expected: [Points]) -> Bool {
+  ghosts = ghost_lines(tab)
+  ghosts.size == expected.size and expected.all(line => ghosts.any(ghost => is_about(ghost, line)))
+}
+
+pub fn open_hook(kind: Str) -> BrowserTab {
+  tab = open_lines([hook])
+  make_object(tab, [[point(600.0, 280.0)]])
+  name_kind(tab, kind)
+  tab
 }

@@ -12,6 +12,7 @@ import ./objects {
 }
 import ./reading { Reading, interpret, read_object }
 import ./symmetry { Symmetry }
+import ./tracing { traced_ghost }
 import ./wishes {
   Choice, Wish, has_chosen_symmetry, is_left_as_drawn, make_wish, wake, was_chosen_alone,
 }
@@ -38,8 +39,9 @@ pub type Work {
       any earlier in old @drawing.strokes { identical(stroke, earlier) }
     }
   }
-  // Drawing, and choosing on the search's cards, leave every object as it was.
+  // Choosing on the search's cards leaves every object as it was.
   claim every pub method except [
+    draw,
     erase,
     accept,
     accept_all,
@@ -105,12 +107,21 @@ fn Work.left_to_search(self) -> Drawing {
   rest
 }
 
-pub fn Work.draw(edit self, style: Style, points: Points) {
+// `shown` is what the sheet shows as the pen lifts. The stroke joins an object if it traces one of
+// that object's ghosts there.
+pub fn Work.draw(edit self, style: Style, points: Points, shown: Reading = Reading {}) {
   spec before = old @drawing.strokes
   claim @drawing.strokes.size == before.size + 1
     and identical(@drawing.strokes[..before.size], before)
     and @drawing.strokes[before.size].style == style
     and identical(@drawing.strokes[before.size].points, points)
+  claim gains_only(old @objects, @objects, old @drawing.next_id)
+
+  stroke = Stroke { id: @drawing.next_id, style, points }
+  if traced_ghost(stroke, @drawing.strokes, @objects, shown) is some(ghost)
+      and @objects.find_where(object => object.strokes.has(ghost.source.id)) is some(at) {
+    @objects[at].strokes.push(stroke.id)
+  }
 
   // An object that's been drawn on, or erased from, is searched afresh with all of its strokes.
   @completions.retain(completion => not completion.is_drawn_on(@drawing.strokes, points))

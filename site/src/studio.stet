@@ -80,7 +80,10 @@ pub action name_kind(object: OwnObject, kind: Kind) {
     await place_guide(strokes.size, () => best_place(strokes, kind))
   }
 
-  change(work => work.name_symmetry(object, fitted))
+  // An object is known by its strokes, and a traced one may have joined it during the wait.
+  grown = copy @in_hand.objects.first_where(it => object.strokes.all(id => it.strokes.has(id)))
+    else return
+  change(work => work.name_symmetry(grown, fitted))
 }
 
 fn place_guide(stroke_count: Int, find: pure fn() -> Symmetry uses nothing) -> Symmetry {

@@ -2,10 +2,11 @@
 import test_tabs { BrowserTab, css, open_tab }
 import ./curve { Point, distance, distance_to, middle, path_data, point }
 import ./drawing { Ink, Points }
-import ./figures { half_butterfly, hook, other_hooks, through }
+import ./figures { half_butterfly, hook, other_hooks, through, work_of }
+import ./symmetry { Symmetry, turn }
 import ./visitor {
   box_around, cards, center_of, draw, ghost_lines, grip, has_ghosts, make_object, name_kind,
-  open_garden, open_hook, open_lines, paths, point_at, points_of, settle,
+  open_garden, open_hook, open_lines, open_work, paths, point_at, points_of, settle,
 }
 
 with test_tabs
@@ -179,4 +180,18 @@ test "a stroke goes by the ghosts as the pen lifts, though another tab has chang
   settle()
   expected = "4-fold turn: Yours {if is_same_ghost { 2 } else { 3 }} strokes, very alike"
   expect cards(tab) == [expected] and cards(other) == [expected] and paths(tab).size == 3
+}
+
+test "a kind that's named for a large object stands, though a ghost is traced while it's placed" {
+  set_time_limit(120s)
+  dots = List.filled_by(12, i => through([(100.0 + 30.0 * F64(i), 700.0)]))
+  var work = work_of([hook] + dots)
+  work.make_object(copy work.drawing.strokes, Symmetry { kind: turn(4), center })
+  tab = open_work(work)
+  tab.click("Symmetry")
+  tab.click(css("[role=menuitemradio]", text: "Half turn"))
+  draw(tab, second_hook)
+  expect cards(tab)[0].starts_with("4-fold turn: Yours 14 strokes")
+  settle()
+  expect cards(tab)[0].starts_with("Half turn: Yours 14 strokes")
 }

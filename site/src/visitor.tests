@@ -4,6 +4,7 @@ import test_tabs { BrowserTab, becomes_true, css, open_blank_tab, open_tab, wait
 import ./curve { Point, point }
 import ./drawing { Points }
 import ./figures { hook, is_about, work_of }
+import ./work { Work }
 
 // Waits for the search to catch up with the drawing, and for any glide to end.
 pub fn settle() { wait(1s) }
@@ -73,9 +74,11 @@ pub fn box_around(left: F64, top: F64, right: F64, bottom: F64) -> List<Point> {
 }
 
 // Opens a wide sheet that has these lines, which is much quicker than drawing them.
-pub fn open_lines(lines: [Points]) -> BrowserTab {
+pub fn open_lines(lines: [Points]) -> BrowserTab { open_work(work_of(lines)) }
+
+pub fn open_work(work: Work) -> BrowserTab {
   tab = open_blank_tab()
-  tab.store(:local, "work", json.encode(work_of(lines)))
+  tab.store(:local, "work", json.encode(work))
   tab.visit("/")
   settle()
   tab

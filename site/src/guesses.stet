@@ -44,9 +44,9 @@ pub view Guesses() {
         "Use the slider to even the partners out."
         if not tidying.ghosts_on_sheet.is_empty() {
           if pen.tool == :pick {
-            " With a pen, tap a dotted ghost to add it."
+            " With a pen, tap a dotted ghost to add it, or trace it."
           } else {
-            " Tap a dotted ghost to add it."
+            " Tap a dotted ghost to add it, or trace it."
           }
         }
       </p>

@@ -195,3 +195,14 @@ test "a kind that's named for a large object stands, though a ghost is traced wh
   settle()
   expect cards(tab)[0].starts_with("Half turn: Yours 14 strokes")
 }
+
+test "the panel says that a ghost can be traced, as long as one is shown" {
+  tab = open_garden()
+  hint = css("aside > p:last-child")
+  slider = "Use the slider to even the partners out."
+  expect tab.texts(hint) == ["{slider} Tap a dotted ghost to add it, or trace it."]
+  tab.click("Pick")
+  expect tab.texts(hint) == ["{slider} With a pen, tap a dotted ghost to add it, or trace it."]
+  tab.click("Hide guides and ghosts")
+  expect tab.texts(hint) == [slider]
+}

@@ -107,11 +107,24 @@ type Step =
   | drag(card: u8, x: u8, y: u8)
   | rest(card: u8)
   | accept(ghost: u8)
+  | trace(ghost: u8, slip: (i8, i8))
 
 type Steps = List<Step> where it.size <= 12
 
 fn masked(work: Work, mask: u16) -> List<Stroke> {
   work.drawing.strokes.filter(stroke => (mask >> (stroke.id % 16)) & 1 == 1)
+}
+
+// Returns the strokes of the object that the new one joined, if any. That object has lost nothing,
+// and the stroke has a partner in it.
+fn draw_on(edit work: Work, points: Points) -> List<StrokeId> {
+  (before, id) = (copy work, work.drawing.next_id)
+  work.draw(Style {}, points, shown: before.interpret())
+  expect without_strokes(work.objects, [id]) == before.objects
+  group = copy work.interpret().grouping.groups.first_where(it => it.own is not none and it.has(id))
+    else return []
+  expect group.partnered().has(id) and not group.is_resting
+  group.ids()
 }
 
 // Takes the step as the page would, and returns the ids of the strokes that it was about.
@@ -120,8 +133,12 @@ fn take_step(edit work: Work, step: Step) -> List<StrokeId> {
   match step {
     :draw(line) => {
       points = line.map(((x, y)) => point(400.0 + F64(x), 300.0 + F64(y)))
-      work.draw(Style {}, Points.of(points[..min(points.size, 4)].list()) else return [])
-      []
+      draw_on(edit work, Points.of(points[..min(points.size, 4)].list()) else return [])
+    }
+    :trace(at, (x, y)) => {
+      ghosts = before.interpret().ghosts
+      ghost = ghosts.get(at % max(ghosts.size, 1)) else return []
+      draw_on(edit work, ghost.points.map(p => p + point(F64(x), F64(y)) / 4.0))
     }
     :erase(mask) => {
       ids = masked(before, mask).map(stroke => stroke.id)

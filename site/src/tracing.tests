@@ -1,8 +1,9 @@
 import math { tau }
-import ./curve { Point, direction }
+import ./curve { direction, middle }
 import ./doodles
 import ./drawing { Points, Style }
-import ./figures { dash, hook, middle_pose, sketch, through, work_of }
+import ./figures { dash, hook, middle_pose, sketch, through, two_figures, work_of }
+import ./placing { first_symmetry }
 import ./symmetry { Kind, kaleidoscope, turn }
 import ./work { Work }
 
@@ -138,4 +139,29 @@ test "the search's ghosts aren't any object's" {
   work.make_object(work.drawing.strokes[6..].list(), upright(mirror))
   ghost = copy work.interpret().ghosts[0]
   expect ghost.source.id == 1 and not traces(work, ghost.points)
+}
+
+test "on a hand-drawn figure, a trace is as if given by hand, and a second line stays out" (
+  seed: u16,
+  mask: u32,
+  slip: (i8, i8),
+) {
+  set_time_limit(120s)
+  figure = two_figures(seed)
+    .filter(stroke => middle(stroke.points).x < 500.0 and (mask >> (stroke.id % 32)) & 1 == 0)
+  if figure.is_empty() { return }
+  var work = work_of(figure.map(stroke => stroke.points))
+  strokes = copy work.drawing.strokes
+  work.make_object(strokes, first_symmetry(strokes))
+  (shown, x, y) = (work.interpret(), F64(slip.0) / 64.0, F64(slip.1) / 64.0)
+  for stroke in strokes + shown.grouping.picture(strokes, 100) {
+    expect model_traced(work, shifted(stroke.points, x, y), shown) is none
+  }
+
+  ghost = shown.ghosts.get(seed % max(shown.ghosts.size, 1)) else return
+  var traced = copy work, given = copy work
+  traced.draw(Style {}, shifted(ghost.points, x, y), shown: shown)
+  given.draw(Style {}, shifted(ghost.points, x, y))
+  given.change_strokes(work.objects[0], copy given.drawing.strokes)
+  expect traced == given
 }

@@ -43,12 +43,16 @@ fn traced_in(object: OwnObject, stroke: Stroke, sheet: [Stroke], shown: Reading)
   partners = partners_of(stroke, object, sheet)
   near.filter(ghost => {
     place = Outline(ghost.points)
+    gap = offset(place, line)
 
-    // Until the search has caught up, a ghost is still shown under a stroke that has just filled
-    // it.
-    offset(place, line) < nearest_stroke
-      and not outsiders.any(other => offset(place, other) < partner_room)
-      and partners.any(partner => partner.leads_to(ghost, object.symmetry, shown))
+    // A ghost is still shown under a stroke that has filled it, until the search has caught up.
+    is_second_line =
+      nearest_stroke <= gap or outsiders.any(other => offset(place, other) < partner_room)
+
+    // A close trace is a copy of the model, even if an earlier lookalike takes it for a partner.
+    is_partner =
+      partners.any(it => gap < partner_room or it.leads_to(ghost, object.symmetry, shown))
+    is_partner and not is_second_line
   })
 }
 

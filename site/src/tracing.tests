@@ -159,9 +159,24 @@ test "on a hand-drawn figure, a trace is as if given by hand, and a second line 
   }
 
   ghost = shown.ghosts.get(seed % max(shown.ghosts.size, 1)) else return
-  var traced = copy work, given = copy work
+  var traced = copy work, left_out = copy work
   traced.draw(Style {}, shifted(ghost.points, x, y), shown: shown)
-  given.draw(Style {}, shifted(ghost.points, x, y))
-  given.change_strokes(work.objects[0], copy given.drawing.strokes)
-  expect traced == given
+  left_out.draw(Style {}, shifted(ghost.points, x, y))
+  var given = copy left_out
+  given.change_strokes(work.objects[0], left_out.drawing.strokes)
+
+  // In a very loose family, even the shared shape may be no partner of the first stroke.
+  has_partner = given.interpret().grouping.groups[0].partnered().has(strokes.size)
+  expect traced == (if has_partner { given } else { left_out })
+}
+
+test "a close trace counts, even if it pairs with a lookalike that was drawn before its model" {
+  first = dash((680.0, 400.0), (720.0, 400.0))
+  (model, line) =
+    (turned(shifted(first, 0.0, 44.0), 90.0), turned(shifted(first, 0.0, 44.0), 180.0))
+  expect object_of([first, model, line], turn(4)).interpret().grouping.groups[0].partnered()
+    == [0, 2]
+  work = object_of([first, model], turn(4))
+  expect work.interpret().grouping.groups[0].partnered().is_empty()
+  expect model_traced(work, line, work.interpret()) == 1
 }

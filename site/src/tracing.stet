@@ -22,12 +22,33 @@ pub fn traced_ghost(
   objects: [OwnObject],
   shown: Reading,
 ) -> Ghost? {
+  claim if result is some(traced) {
+    any ghost in shown.ghosts {
+      identical(ghost, traced)
+        and (any object in objects { may_trace(stroke, ghost, object, sheet) })
+    }
+  }
+
   objects
     .flat_map(object => traced_in(object, stroke, sheet, shown))
     .min_by(ghost => offset(Outline(ghost.points), Outline(stroke.points)).ordered_bits())
 }
 
+// Whether the stroke is in the place of this ghost of the object's, and has a partner once it's
+// given to the object.
+pub spec fn may_trace(stroke: Stroke, ghost: Ghost, object: OwnObject, sheet: [Stroke]) -> Bool {
+  not object.is_resting
+    and object.strokes.has(ghost.source.id)
+    and offset(Outline(ghost.points), Outline(stroke.points)) < stranger_room
+    and not partners_of(stroke, object, sheet).is_empty()
+}
+
 fn traced_in(object: OwnObject, stroke: Stroke, sheet: [Stroke], shown: Reading) -> List<Ghost> {
+  claim every traced in result {
+    may_trace(stroke, traced, object, sheet)
+      and (any ghost in shown.ghosts { identical(ghost, traced) })
+  }
+
   if object.is_resting { return [] }
   line = Outline(stroke.points)
   near = shown.ghosts.filter(ghost => {
@@ -36,11 +57,13 @@ fn traced_in(object: OwnObject, stroke: Stroke, sheet: [Stroke], shown: Reading)
 
   // Most strokes are near no ghost, and the rest of this is slow on a crowded sheet.
   if near.is_empty() { return [] }
+  partners = partners_of(stroke, object, sheet)
+  if partners.is_empty() { return [] }
+
   evened = shown.grouping.picture(sheet, 100)
   nearest_stroke =
     (sheet + evened).map(other => offset(Outline(other.points), line)).min() else F64.infinity()
   outsiders = evened.filter(it => not object.strokes.has(it.id)).map(it => Outline(it.points))
-  partners = partners_of(stroke, object, sheet)
   near.filter(ghost => {
     place = Outline(ghost.points)
     gap = offset(place, line)
@@ -51,7 +74,7 @@ fn traced_in(object: OwnObject, stroke: Stroke, sheet: [Stroke], shown: Reading)
 
     // A close trace is a copy of the model, even if an earlier lookalike takes it for a partner.
     is_partner =
-      partners.any(it => gap < partner_room or it.leads_to(ghost, object.symmetry, shown))
+      gap < partner_room or partners.any(it => it.leads_to(ghost, object.symmetry, shown))
     is_partner and not is_second_line
   })
 }

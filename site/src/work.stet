@@ -12,7 +12,7 @@ import ./objects {
 }
 import ./reading { Reading, interpret, read_object }
 import ./symmetry { Symmetry }
-import ./tracing { traced_ghost }
+import ./tracing { may_trace, traced_ghost }
 import ./wishes {
   Choice, Wish, has_chosen_symmetry, is_left_as_drawn, make_wish, wake, was_chosen_alone,
 }
@@ -115,7 +115,23 @@ pub fn Work.draw(edit self, style: Style, points: Points, shown: Reading = Readi
     and identical(@drawing.strokes[..before.size], before)
     and @drawing.strokes[before.size].style == style
     and identical(@drawing.strokes[before.size].points, points)
-  claim gains_only(old @objects, @objects, old @drawing.next_id)
+
+  // An object is just as it was, unless it has gained this stroke by the trace of a shown ghost.
+  spec drawn = Stroke { id: old @drawing.next_id, style, points }
+  claim gains_only(old @objects, @objects, drawn.id)
+  claim every i, object in old @objects {
+    identical(@objects[i], object)
+      or (identical(@objects[i], OwnObject { ..object, strokes: @objects[i].strokes })
+        and @objects[i].strokes == object.strokes + [drawn.id]
+        and (any ghost in shown.ghosts { may_trace(drawn, ghost, object, before) }))
+  }
+
+  // A stroke that's found to trace a ghost does join the object that has its model.
+  claim if traced_ghost(drawn, before, old @objects, shown) is some(ghost) {
+    any object in @objects {
+      object.strokes.has(ghost.source.id) and object.strokes.has(drawn.id)
+    }
+  }
 
   stroke = Stroke { id: @drawing.next_id, style, points }
   if traced_ghost(stroke, @drawing.strokes, @objects, shown) is some(ghost)

@@ -1,7 +1,7 @@
 // Figures that several modules' tests look for.
 import math { tau }
 import random
-import ./curve { Point, direction, distance, point }
+import ./curve { Point, direction, distance, distance_to, point }
 import ./doodles
 import ./drawing { Drawing, Points, Stroke, Style }
 import ./hand { Hand, Pose, Route }
@@ -86,6 +86,11 @@ pub const half_butterfly: List<Points> = [
   through([(620, 420), (760, 450), (720, 560), (680, 540)]),
 ]
 
+pub const two_wings: List<Points> = [
+  through([(640, 340), (820, 180), (790, 310), (660, 380)]),
+  through([(560, 340), (380, 180), (410, 310), (540, 380)]),
+]
+
 pub const four_rays: List<Points> = [
   dash((675.0, 400.0), (750.0, 400.0)),
   dash((600.0, 475.0), (600.0, 556.0)),
@@ -112,6 +117,11 @@ pub fn work_of(lines: [Points]) -> Work {
 pub fn is_about(line: [Point], expected: [Point]) -> Bool {
   line.size == expected.size
     and List.filled_by(line.size, i => distance(line[i], expected[i])).all(gap => gap <= 2.0)
+}
+
+// Returns the farthest that either line strays from the other.
+pub fn stray(a: [Point], b: [Point]) -> F64 {
+  (a.map(p => distance_to(b, p)) + b.map(p => distance_to(a, p))).max() else 0.0
 }
 
 // Six of a sun's eight rays.

@@ -2,14 +2,9 @@ import math { tau }
 import ./curve { Point, direction, distance, distance_to, point, resample }
 import ./drawing { Paper, Points, Style }
 import ./examples { Example }
-import ./figures { drawing_of, traced }
+import ./figures { drawing_of, stray, traced }
 import ./symmetry { Kind, Symmetry }
 import ./wishes { Choice }
-
-// Returns the farthest that either line strays from the other.
-fn stray(a: [Point], b: [Point]) -> F64 {
-  (a.map(p => distance_to(b, p)) + b.map(p => distance_to(a, p))).max() else 0.0
-}
 
 test "at the slider's end, a family's strokes are copies under their symmetry" (example: Example) {
   for group in interpret(example.draw(:wide)).grouping.groups {

@@ -1,10 +1,11 @@
 // Evening keeps the loops and branches that partners share.
+import random
 import ./curve { Point, distance_to, point, resample }
 import ./drawing { Points }
 import ./figures { stray, through, two_wings, work_of }
 import ./grouping { Ease }
 import ./placing { best_place }
-import ./symmetry { Kind, mirror }
+import ./symmetry { Kind, Symmetry, kaleidoscope, mirror, turn, upright }
 import ./work { Work }
 
 fn shown(work: Work, ease: Ease) -> List<Points> {
@@ -56,4 +57,99 @@ test "a lopsided arrow keeps both of its barbs" {
   lopsided = through([(603, 490), (600, 310), (566, 352), (600, 310), (628, 346)])
   evened = shown(work_of(two_wings + [lopsided]), 100)[2]
   expect evened.any(p => p.x <= 574.0) and evened.any(p => p.x >= 626.0)
+}
+
+type Figure = arrow | tee | fork | trident | spade | leaf | ribbed_leaf | lollipop | clover
+
+// Each figure is its own mirror image, and stands on (0, 0). These are the ways to draw it without
+// lifting the pen, apart from their own images and going backward.
+fn routes_of(figure: Figure) -> List<Points> {
+  match figure {
+    :arrow => [
+      through([(0, 0), (0, -180), (-30, -140), (0, -180), (30, -140)]),
+      through([(0, 0), (0, -180), (-30, -140), (0, -180), (30, -140), (0, -180)]),
+    ]
+    :tee => [through([(0, 0), (0, -190), (-30, -190), (30, -190)])]
+    :fork => [through([(0, 0), (0, -130), (-25, -200), (0, -130), (25, -200)])]
+    :trident => [
+      through([(0, 0), (0, -150), (-28, -195), (0, -150), (0, -205), (0, -150), (28, -195)]),
+      through([(0, 0), (0, -150), (-28, -195), (0, -150), (28, -195), (0, -150), (0, -205)]),
+    ]
+    :spade => [through([(0, 0), (0, -140), (-30, -140), (0, -200), (30, -140), (0, -140)])]
+    :leaf => [
+      through([(0, 0), (0, -70), (25, -140), (0, -210), (-25, -140), (0, -70)]),
+      through([(0, 0), (0, -70), (25, -140), (0, -210), (-25, -140), (0, -70), (0, 0)]),
+    ]
+    :ribbed_leaf => [
+      through([(0, 0), (0, -70), (30, -140), (0, -210), (-30, -140), (0, -70), (0, -210)]),
+      through([(0, 0), (0, -210), (30, -140), (0, -70), (-30, -140), (0, -210)]),
+    ]
+    :lollipop => [
+      through([(0, 0), (0, -150), (24, -163), (24, -191), (0, -204), (-24, -191), (-24, -163)])
+        + [point(0.0, -150.0)],
+    ]
+    :clover => [
+      through([(0, 0), (0, -150), (-40, -160), (-25, -200), (0, -150), (25, -200), (40, -160)])
+        + [point(0.0, -150.0)],
+      through([(0, 0), (0, -150), (-40, -160), (-25, -200), (0, -150), (40, -160), (25, -200)])
+        + [point(0.0, -150.0)],
+    ]
+  }
+}
+
+// A hand misses each corner by up to this much in x and in y.
+type Shake = Int where 0 <= it <= 3
+
+fn shaken(line: Points, shake: Shake, edit dice: random.Rng) -> Points {
+  line.map(p => p + point(2.0 * dice.float() - 1.0, 2.0 * dice.float() - 1.0) * F64(shake))
+}
+
+fn by_any_route(figure: Figure, edit dice: random.Rng) -> Points {
+  routes = routes_of(figure)
+  side = if dice.below(2) == 0 { 1.0 } else { -1.0 }
+  line: Points = routes[dice.below(routes.size)].map(p => point(side * p.x, p.y))
+  if dice.below(2) == 0 { line } else { line.reversed() }
+}
+
+type Layout = between_wings | alone | pair | ring_of_four | three_of_six | named_turn
+
+// Returns a sheet with a copy of something that stands on (0, 0) in each of the layout's places.
+fn laid_out(layout: Layout, next_copy: fn() -> Points) -> Work {
+  (kind, count) = match layout {
+    :between_wings | :alone => (mirror, 1)
+    :pair => (mirror, 2)
+    :ring_of_four => (turn(4), 4)
+    :three_of_six => (turn(6), 3)
+    :named_turn => (turn(3), 3)
+  }
+
+  symmetry = Symmetry { kind, center: point(600.0, 400.0), tilt: upright }
+  lean = point(1.0, if layout == :pair { 1.0 } else { 0.0 }).normalize_or_zero()
+  lines: List<Points> = kind.motions()[..count].map(motion => {
+    symmetry.carry(
+      motion,
+      next_copy().map(p => symmetry.center + (p - point(0.0, 50.0)).rotate(lean)),
+    )
+  })
+
+  match layout {
+    :between_wings => work_of(two_wings + lines.map(line => line.map(p => p + point(0.0, 140.0))))
+    :alone | :named_turn => object_of(lines, kind)
+    else => work_of(lines)
+  }
+}
+
+test "partners keep all of their loops and branches, by whatever routes the pen took" (
+  shake: Shake,
+  seed: u16,
+) {
+  set_time_limit(120s)
+  var dice = random.new(seed)
+  figure = Figure.all[dice.below(Figure.all.size)]
+  for layout in Layout.all {
+    work = laid_out(layout, () => shaken(by_any_route(figure, edit dice), shake, edit dice))
+
+    // No stroke has farther to go than its corners are from another copy's.
+    expect worst_move(work) <= 4.0 + 3.0 * F64(shake)
+  }
 }

@@ -2,10 +2,10 @@
 import random
 import ./curve { Point, distance_to, point, resample }
 import ./drawing { Points }
-import ./figures { stray, through, two_wings, work_of }
+import ./figures { area_of, stray, through, two_wings, work_of }
 import ./grouping { Ease }
 import ./placing { best_place }
-import ./symmetry { Kind, Symmetry, kaleidoscope, mirror, turn, upright }
+import ./symmetry { Kind, Motion, Symmetry, kaleidoscope, mirror, turn, upright }
 import ./work { Work }
 
 fn shown(work: Work, ease: Ease) -> List<Points> {
@@ -152,4 +152,27 @@ test "partners keep all of their loops and branches, by whatever routes the pen 
     // No stroke has farther to go than its corners are from another copy's.
     expect worst_move(work) <= 4.0 + 3.0 * F64(shake)
   }
+}
+
+const right_leaf = through([(600, 500), (660, 440), (700, 360), (780, 320), (740, 400), (660, 440)])
+const left_leaf = through([(600, 500), (540, 440), (460, 400), (420, 320), (500, 360), (540, 440)])
+const large_leaf = through([(600, 500), (540, 440), (455, 400), (408, 308), (500, 355), (540, 440)])
+
+fn cards(work: Work) -> List<Text> {
+  work.interpret().grouping.groups.map(it => "{it.symmetry.kind.label()} of {it.moves.size}")
+}
+
+test "two matching leaves stay as they are, though both blades were drawn clockwise" {
+  work = work_of([right_leaf, left_leaf])
+  expect cards(work) == ["Mirror of 2"] and work.interpret().ghosts.is_empty()
+  expect worst_move(work) <= 4.0
+}
+
+test "a small leaf and a large one meet halfway, though both blades were drawn clockwise" {
+  work = work_of([right_leaf, large_leaf])
+  expect cards(work) == ["Mirror of 2"]
+  [right, left] = shown(work, 100) else panic("there aren't two")
+  flipped = work.interpret().grouping.groups[0].symmetry.carry(Motion { is_flipped: true }, right)
+  expect stray(flipped, left) <= 1.0
+  expect 4800.0 < area_of(right) < 5940.0 and 4800.0 < area_of(left) < 5940.0
 }

@@ -124,6 +124,11 @@ pub fn stray(a: [Point], b: [Point]) -> F64 {
   (a.map(p => distance_to(b, p)) + b.map(p => distance_to(a, p))).max() else 0.0
 }
 
+// Returns the area that a line encloses, once its ends are joined.
+pub fn area_of(line: [Point]) -> F64 {
+  List.filled_by(line.size, i => line[i].cross(line[(i + 1) % line.size])).sum().abs() / 2.0
+}
+
 // Six of a sun's eight rays.
 pub fn six_rays() -> List<Points> {
   List.filled_by(6, i => {

@@ -1,4 +1,5 @@
 // Evening keeps the loops and branches that partners share.
+import math { tau }
 import random
 import ./curve { Point, distance_to, point, resample }
 import ./drawing { Points }
@@ -175,4 +176,51 @@ test "a small leaf and a large one meet halfway, though both blades were drawn c
   flipped = work.interpret().grouping.groups[0].symmetry.carry(Motion { is_flipped: true }, right)
   expect stray(flipped, left) <= 1.0
   expect 4800.0 < area_of(right) < 5940.0 and 4800.0 < area_of(left) < 5940.0
+}
+
+// Returns a leaf on a stalk that stands on (0, 0), as its stalk and then the blade's own corners.
+fn any_leaf(edit dice: random.Rng) -> Points {
+  (stalk, blade) = (45.0 + 110.0 * dice.float(), 90.0 + 80.0 * dice.float())
+  (width, curl) = (blade * (0.06 + 0.3 * dice.float()), 0.001 * dice.float())
+  sides = List.filled_by(13, i => {
+    angle = tau * F64(i) / 12.0
+    (width * angle.sin(), stalk + blade * (1.0 - angle.cos()) / 2.0)
+  })
+
+  ([(0.0, 0.0), (0.0, stalk / 2.0)] + sides).map(((x, y)) => point(x + curl * y * y, -y))
+}
+
+fn other_way_round(leaf: Points) -> Points { leaf[..2] + leaf[2..].reversed() }
+
+test "leaves are evened the same, whichever way the pen goes round each blade" (
+  layout: Layout,
+  seed: u16,
+) {
+  set_time_limit(120s)
+  var dice = random.new(seed)
+  model = any_leaf(edit dice)
+  leaves: List<Points> = List.filled_by(4, _ => {
+    stretch = point(0.92 + 0.16 * dice.float(), 0.95 + 0.1 * dice.float())
+    model.map(p => p.times(stretch))
+  })
+
+  // The first leaf keeps its direction, and the second never does.
+  var next = 0
+  alike = laid_out(layout, () => {
+    next += 1
+    copy leaves[next - 1]
+  })
+
+  next = 0
+  mixed = laid_out(layout, () => {
+    next += 1
+    is_turned = next == 2 or (next > 2 and dice.below(2) == 0)
+    if is_turned { other_way_round(leaves[next - 1]) } else { copy leaves[next - 1] }
+  })
+
+  expect cards(mixed) == cards(alike)
+  for ease in [50, 100] {
+    expected = shown(alike, ease)
+    for i, line in shown(mixed, ease) { expect stray(line, expected[i]) <= 3.0 }
+  }
 }

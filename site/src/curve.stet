@@ -37,6 +37,13 @@ pub fn farthest(points: [Point], center: Point) -> F64 {
   points.map(p => distance(p, center)).max() else 0.0
 }
 
+// Sums the squared distances between two lines' points, taken one for one.
+pub fn squares_between(ours: [Point], theirs: [Point]) -> F64 {
+  var total = 0.0
+  for i, p in ours { total += (p - theirs[i]).length_squared() }
+  total
+}
+
 // Returns `count` points that are evenly spaced along the line, from one end to the other.
 pub fn resample(points: [Point], count: Int) -> List<Point> {
   even_positions(points, count).map(position => point_at(points, position))

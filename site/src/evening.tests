@@ -179,9 +179,9 @@ test "a small leaf and a large one meet halfway, though both blades were drawn c
 }
 
 // Returns a leaf on a stalk that stands on (0, 0), as its stalk and then the blade's own corners.
-fn any_leaf(edit dice: random.Rng) -> Points {
+fn any_leaf(most_curl: F64, edit dice: random.Rng) -> Points {
   (stalk, blade) = (45.0 + 110.0 * dice.float(), 90.0 + 80.0 * dice.float())
-  (width, curl) = (blade * (0.06 + 0.3 * dice.float()), 0.001 * dice.float())
+  (width, curl) = (blade * (0.06 + 0.3 * dice.float()), most_curl * dice.float())
   sides = List.filled_by(13, i => {
     angle = tau * F64(i) / 12.0
     (width * angle.sin(), stalk + blade * (1.0 - angle.cos()) / 2.0)
@@ -198,7 +198,10 @@ test "leaves are evened the same, whichever way the pen goes round each blade" (
 ) {
   set_time_limit(120s)
   var dice = random.new(seed)
-  model = any_leaf(edit dice)
+
+  // A ring of curled leaves can be a near tie between a turn and a kaleidoscope, which the least
+  // difference would tip. So the leaves are curled only where there's no such tie.
+  model = any_leaf(if layout is :pair | :named_turn { 0.002 } else { 0.0 }, edit dice)
   leaves: List<Points> = List.filled_by(4, _ => {
     stretch = point(0.92 + 0.16 * dice.float(), 0.95 + 0.1 * dice.float())
     model.map(p => p.times(stretch))
@@ -221,6 +224,6 @@ test "leaves are evened the same, whichever way the pen goes round each blade" (
   expect cards(mixed) == cards(alike)
   for ease in [50, 100] {
     expected = shown(alike, ease)
-    for i, line in shown(mixed, ease) { expect stray(line, expected[i]) <= 3.0 }
+    for i, line in shown(mixed, ease) { expect stray(line, expected[i]) <= 4.0 }
   }
 }

@@ -3,7 +3,7 @@
 // The sums here treat points as complex numbers, where `rotate` multiplies. If q is the image of p
 // in a line through the origin, then the angle of p times q is twice the line's tilt.
 import math { tau }
-import ./alignment { align, alignments }
+import ./alignment { alignments }
 import ./curve { Point, angle_of, direction, point }
 import ./family { Link }
 import ./outline { Outline }
@@ -57,9 +57,7 @@ pub fn refit(pool: Pool, symmetry: Symmetry, links: [Link]) -> Symmetry {
   for link in links {
     if not link.motion.is_flipped { continue }
     (from, to) = (pool.outlines[link.from], pool.outlines[link.to])
-    (ours, theirs, is_ring) = from.samples_beside(to)
-    transform = symmetry.transform(link.motion)
-    paired = align(theirs, ours.map(p => transform.swing(p)), is_ring)
+    (ours, paired, _) = from.land_on(to, symmetry.transform(link.motion))
     products = sum_products(ours, from.middle - center, paired, to.middle - center)
     total += products.rotate(direction(-symmetry.angle(link.motion)))
   }

@@ -1,7 +1,8 @@
 // A stroke reduced to a few points and measures, for judging whether another is a copy of it.
 import ./alignment { align }
-import ./curve { Point, distance, distance_to, length, middle, point, resample }
+import ./curve { Point, distance, distance_to, length, middle, point, resample, squares_between }
 import ./ring { ring_of }
+import ./routes { other_way_round }
 import ./symmetry { Transform }
 
 const sample_count = 30
@@ -14,7 +15,8 @@ const shape_tolerance = 0.42
 
 // `samples` are measured from `middle`, and `size` is how far they typically are from it. A plain
 // stroke is a dot, a straight line or a circle, which looks like many others by chance. A line is
-// any straight stroke that's longer than a slip of the hand.
+// any straight stroke that's longer than a slip of the hand. A leaf on a stalk has `other_route`
+// too, which goes round its blade the other way.
 pub type Outline {
   pub readonly middle: Point,
   pub readonly samples: List<Point>,
@@ -23,6 +25,7 @@ pub type Outline {
   pub readonly is_plain: Bool,
   pub readonly is_line: Bool,
   open_samples: List<Point>,
+  other_route: List<Point>?,
   length: F64,
   low: Point,
   high: Point,
@@ -42,6 +45,7 @@ pub fn Outline.new(points: [Point]) -> Outline {
   // Strides of several pixels step over the stairs that a slow mouse leaves.
   strides = resample(points, (length(open) / tremor).to_int_clamped(5, sample_count))
   is_straight = distance(open[0], open[sample_count - 1]) >= 0.96 * length(strides)
+  other_route = if is_straight { none } else { other_way_round(resample(points, 100)) }
   var low = center, high = center
   for p in open { (low, high) = (low.min(p), high.max(p)) }
   Outline {
@@ -52,6 +56,7 @@ pub fn Outline.new(points: [Point]) -> Outline {
     is_plain: size < tremor or is_round or is_straight,
     is_line: is_straight and length(open) > tremor,
     open_samples: open.map(p => p - center),
+    other_route: other_route.map(line => resample(line, sample_count).map(p => p - center)),
     length: length(placed),
     low,
     high,
@@ -120,6 +125,22 @@ pub fn Outline.samples_beside(self, other: Outline) -> ([Point], [Point], Bool) 
   (@open_samples, other.open_samples, false)
 }
 
+// Returns this stroke's samples, the other's that they'd land on if they were moved, and the sum of
+// the squared distances between them then.
+pub fn Outline.land_on(self, other: Outline, transform: Transform) -> ([Point], List<Point>, F64) {
+  (ours, theirs, is_ring) = @samples_beside(other)
+  moved = ours.map(p => transform.swing(p))
+  paired = align(theirs, moved, is_ring)
+  squares = squares_between(paired, moved)
+  if not is_ring and @other_route is not none and other.other_route is some(route) {
+    rerouted = align(route, moved, false)
+    fewer = squares_between(rerouted, moved)
+    if fewer < squares { return (ours, rerouted, fewer) }
+  }
+
+  (ours, paired, squares)
+}
+
 // Says how badly this stroke would land on the other if it were moved. It's 0 for a perfect copy,
 // and a convincing one is under 1. An answer of `limit` or more may be an underestimate.
 pub fn Outline.mismatch(self, other: Outline, transform: Transform, limit: F64 = 1.0) -> F64 {
@@ -129,10 +150,7 @@ pub fn Outline.mismatch(self, other: Outline, transform: Transform, limit: F64 =
   misplaced = distance(landing, other.middle) / leeway(size, distance(@middle, landing))
   if misplaced >= limit { return misplaced }
 
-  (ours, theirs, is_ring) = @samples_beside(other)
-  moved = ours.map(p => transform.swing(p))
-  var squares = 0.0
-  for i, p in align(theirs, moved, is_ring) { squares += (p - moved[i]).length_squared() }
+  (_, _, squares) = @land_on(other, transform)
   misplaced.hypot((squares / F64(sample_count)).sqrt() / (shape_tolerance * size))
 }
 

@@ -5,6 +5,7 @@ import ./drawing { Stroke }
 import ./family { Family }
 import ./grouping { Move }
 import ./ring { around, ring_of }
+import ./routes { routed_like }
 import ./symmetry { Motion, Symmetry }
 import ./warp { follow }
 
@@ -22,10 +23,12 @@ pub fn shared_shape(strokes: [Stroke], symmetry: Symmetry, family: Family) -> Sh
   longest = copies.map(points => length(points)).max() else panic("a family has members")
   steps = (longest / point_spacing).to_int() else panic("the search takes no endless stroke")
   count = max(steps, 12)
-  evened = even_out(copies, count, symmetry, family.own_motions)
+  guide = retrace(copies[0], count)
+  routed = [copy copies[0]] + copies[1..].map(points => routed_like(points, guide))
+  evened = even_out(routed, count, symmetry, family.own_motions)
 
   // Closing a loop or folding a stroke on itself can move a corner that every copy agrees on.
-  if are_exact(copies) and not copies.all(points => evened.keeps_corners_of(points)) {
+  if are_exact(routed) and not routed.all(points => evened.keeps_corners_of(points)) {
     return Shape { points: retrace(copies[0], count), is_ring: false }
   }
 
@@ -71,7 +74,9 @@ fn even_out(copies: [List<Point>], count: Int, symmetry: Symmetry, own_motions: 
 
   // A shape that's its own partner is averaged with its images. Each round leaves it more even.
   for _ in 0..(if own_motions.is_empty() { 0 } else { 3 }) {
-    images = own_motions.map(own => symmetry.carry(own, shape.points))
+    images = own_motions
+      .map(own => symmetry.carry(own, shape.points))
+      .map(image => if is_ring { copy image } else { routed_like(image, shape.points) })
     shape = average([copy shape.points] + images, is_ring)
   }
 
@@ -155,6 +160,7 @@ pub fn Shape.move_for(
 
 // Returns points along the stroke, and the point of the goal that each one heads for.
 fn way_to(goal: [Point], is_ring: Bool, stroke: [Point]) -> (List<Point>, List<Point>) {
-  to = drawn(align(goal, retrace(stroke, goal.size), is_ring), is_ring)
-  (follow(retrace(stroke, to.size), to), to)
+  line = if is_ring { stroke.list() } else { routed_like(stroke, goal) }
+  to = drawn(align(goal, retrace(line, goal.size), is_ring), is_ring)
+  (follow(retrace(line, to.size), to), to)
 }

@@ -1,0 +1,71 @@
+// A pen can draw the same figure by several routes, since it can go round a loop either way, and
+// take branches in any order. Points that are as far along two copies may then be on opposite
+// sides of the figure, and averaging them would flatten it.
+import ./alignment { align }
+import ./curve { Point, distance, length, middle, retrace, squares_between }
+
+// The pen has closed a loop if it comes back to within this share of the stroke's length, and to
+// within `widest_miss`.
+pub const nearly_meeting = 0.035
+const widest_miss = 20.0
+
+// A shorter tail than this is only where the pen began or ran over.
+const shortest_stalk = 12.0
+
+// Returns the stroke, but going round its blade the other way if that's more like the guide's
+// route.
+pub fn routed_like(points: [Point], guide: [Point]) -> List<Point> {
+  line = retrace(points, guide.size)
+  other = retrace(other_way_round(line) else return points, guide.size)
+  if misfit(other, guide) < misfit(line, guide) { other } else { points }
+}
+
+// Says how far apart two lines are, once they're aligned and their middles meet.
+fn misfit(line: [Point], guide: [Point]) -> F64 {
+  offset = middle(guide) - middle(line)
+  squares_between(align(line, guide, false).map(p => p + offset), guide)
+}
+
+// Returns the same figure with its blade gone round the other way, or none if it has no blade. The
+// points should be evenly spaced, and close together.
+pub fn other_way_round(line: [Point]) -> List<Point>? {
+  (first, last) = try find_blade(line)
+  before = if first > 0 { line[..first + 1] } else { [] }
+  after = if last < line.size - 1 { line[last..] } else { [] }
+  before + line[first..last + 1].reversed() + after
+}
+
+// Returns the first and last points of the line's blade. That's the widest loop that takes up at
+// least a fifth of it, unless the loop is all there is.
+fn find_blade(line: [Point]) -> (Int, Int)? {
+  total = length(line)
+  if total <= shortest_stalk { return none }
+  spacing = total / F64(line.size - 1)
+  reach = min(nearly_meeting * total + spacing / 2.0, widest_miss)
+
+  // `swept[i]` is the area that's swept out from the origin on the way to point i.
+  var swept: List<F64> = [0.0]
+  for i in 1..line.size { swept.push(swept[i - 1] + line[i - 1].cross(line[i]) / 2.0) }
+
+  var widest: (Int, Int)? = none, most = 0.0
+  for first in 0..line.size {
+    var last = first + line.size / 5 + 1
+    while last < line.size {
+      gap = distance(line[first], line[last])
+      if gap <= reach {
+        area = (swept[last] - swept[first] + line[last].cross(line[first]) / 2.0).abs()
+
+        // A line that's drawn there and back has next to no area for its length.
+        if area > spacing * F64(last - first) and area.sqrt() - gap > most {
+          (widest, most) = ((first, last), area.sqrt() - gap)
+        }
+      }
+
+      // The line can't come back within reach any sooner than this.
+      last += ((gap - reach) / spacing).to_int_clamped(1, line.size)
+    }
+  }
+
+  (first, last) = try widest
+  if spacing * F64(max(first, line.size - 1 - last)) < shortest_stalk { none } else { widest }
+}

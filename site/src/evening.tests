@@ -60,6 +60,33 @@ test "a lopsided arrow keeps both of its barbs" {
   expect evened.any(p => p.x <= 574.0) and evened.any(p => p.x >= 626.0)
 }
 
+fn turned(line: Points, quarters: Int) -> Points {
+  Symmetry { kind: turn(4), center: point(600.0, 400.0) }.carry(Motion { steps: quarters }, line)
+}
+
+fn small_headed_arrow(top: F64) -> Points {
+  through([(600, 360), (600, top), (585, top + 20.0), (600, top), (615, top + 20.0)])
+}
+
+test "arrows around a center are evened against each other, and keep their heads" {
+  arrows = [170.0, 180.0, 190.0].map(top => small_headed_arrow(top))
+  var work = work_of(List.filled_by(3, i => turned(arrows[i], i)))
+  guide = Symmetry { kind: kaleidoscope(4), center: point(600.0, 400.0), tilt: upright }
+  work.make_object(copy work.drawing.strokes, guide)
+  lines = shown(work, 100) + work.interpret().ghosts.map(ghost => ghost.points)
+  expect lines.size == 4
+  for i, line in lines {
+    expect stray(line, resample(turned(arrows[1], i), 200)) <= 4.0
+  }
+}
+
+test "two arrows whose barbs were drawn in different orders are left as drawn, with no ghost" {
+  pair =
+    object_of([turned(small_headed_arrow(170.0), 1), turned(small_headed_arrow(180.0), 3)], mirror)
+  expect pair.interpret().grouping.groups[0].partnered() == [0, 1]
+  expect shown(pair, 100) == shown(pair, 0) and pair.interpret().ghosts.is_empty()
+}
+
 type Figure = arrow | tee | fork | trident | spade | leaf | ribbed_leaf | lollipop | clover
 
 // Each figure is its own mirror image, and stands on (0, 0). These are the ways to draw it without
@@ -150,8 +177,13 @@ test "partners keep all of their loops and branches, by whatever routes the pen 
   for layout in Layout.all {
     work = laid_out(layout, () => shaken(by_any_route(figure, edit dice), shake, edit dice))
 
-    // No stroke has farther to go than its corners are from another copy's.
-    expect worst_move(work) <= 4.0 + 3.0 * F64(shake)
+    // No stroke has farther to go than its corners are from another copy's. But a stalk or a barb
+    // loses up to half of its length if only some of the partners end by going back over it.
+    sizes = Set.of(work.drawing.strokes.map(stroke => stroke.points.size))
+    is_partly_retraced = figure is :arrow | :leaf
+      and sizes.has(routes_of(figure)[0].size)
+      and sizes.has(routes_of(figure)[1].size)
+    expect worst_move(work) <= (if is_partly_retraced { 35.0 } else { 4.0 + 3.0 * F64(shake) })
   }
 }
 

@@ -172,5 +172,18 @@ pub fn Family.fullness(self, kind: Kind) -> F64 {
   min(F64(@members.size * (1 + @own_motions.size)) / F64(kind.motions().size), 1.0)
 }
 
+// Returns a motion that carries the first stroke to each place where the family has none.
+pub fn Family.empty_places(self, kind: Kind) -> List<Motion> {
+  var taken = @members.map(member => member.motion), empty = List<Motion>()
+  in_place = [stay] + @own_motions
+  for motion in kind.motions() {
+    if in_place.any(own => taken.has(kind.chain(own, motion))) { continue }
+    taken.push(motion)
+    empty.push(motion)
+  }
+
+  empty
+}
+
 pub fn Family.strokes(self) -> List<Int> { @members.map(member => member.stroke) }
 pub fn Family.has(self, stroke: Int) -> Bool { @members.any(member => member.stroke == stroke) }

@@ -3,13 +3,14 @@ import ./curve { Point, direction, distance, distance_to, encloses, farthest, po
 import ./drawing { Drawing, Paper, Points, Stroke, StrokeId }
 import ./grouping { Group, Grouping, Move }
 import ./outline { Outline }
-import ./symmetry { Symmetry, mirror, stay }
+import ./symmetry { Motion, Symmetry, mirror, stay }
 
 // The missing partner of `source`, in the group at position `group`. `object` has that group's
 // founders, and `handle` is where the ghost's plus sign goes.
 pub data Ghost { source: Stroke, points: Points, group: Int, object: List<StrokeId>, handle: Point }
 
-data Model { source: Stroke, points: Points, group: Int }
+// `places` are the motions that may lead to a missing partner.
+data Model { source: Stroke, points: Points, group: Int, places: List<Motion> }
 
 // A place is filled if a ghost there would be within this mismatch of a stroke. An ungrouped stroke
 // fills more room, since it may be a poor try at the very partner that seems to be missing.
@@ -55,7 +56,7 @@ pub fn with_own_ghosts(found: [Ghost], drawing: Drawing, grouping: Grouping) -> 
     for move in leaders(group) {
       if move.stroke.is_too_long() { continue }
       var occupants = outsiders + in_the_way(members, move, group.symmetry)
-      model = Model { source: move.stroke, points: move.to, group: index }
+      model = model_of(move, group, index)
       offer(edit ghosts, edit occupants, model, group.symmetry, object, drawing.paper)
     }
   }
@@ -89,7 +90,7 @@ fn offer(
   object: [StrokeId],
   paper: Paper,
 ) {
-  for motion in symmetry.kind.motions()[1..] {
+  for motion in model.places {
     points: Points =
       symmetry.carry(motion, model.points).map(p => point(p.x.round_to(1), p.y.round_to(1)))
     outline = Outline(points)
@@ -125,19 +126,33 @@ fn models(drawing: Drawing, grouping: Grouping) -> List<Model> {
   var found = List<Model>()
   for index, group in grouping.groups {
     if group.is_resting { continue }
-    found += leaders(group)
-      .map(move => Model { source: move.stroke, points: move.to, group: index })
+    found += leaders(group).map(move => model_of(move, group, index))
   }
 
   for stroke in drawing.strokes {
     if not is_loose(stroke, grouping) or stroke.is_too_long() { continue }
     index = grouping.groups.find_where(group => not group.is_resting and is_part_of(stroke, group))
       else continue
-    found.push(Model { source: stroke, points: stroke.points, group: index })
+    places = other_places(grouping.groups[index])
+    found.push(Model { source: stroke, points: stroke.points, group: index, places })
   }
 
   found
 }
+
+// A family knows which of its places are empty. That can't be judged by its shape, which looks
+// unlike its partners if they were left as drawn.
+fn model_of(leader: Move, group: Group, index: Int) -> Model {
+  places = if leader.has_partner {
+    copy group.empty_places[leader.family]
+  } else {
+    other_places(group)
+  }
+
+  Model { source: leader.stroke, points: leader.to, group: index, places }
+}
+
+fn other_places(group: Group) -> List<Motion> { group.symmetry.kind.motions()[1..] }
 
 // Returns the first move of each family.
 fn leaders(group: Group) -> List<Move> {

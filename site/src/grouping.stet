@@ -4,7 +4,7 @@
 import ./curve { Point, point }
 import ./drawing { Points, Stroke, StrokeId }
 import ./objects { OwnObject }
-import ./symmetry { Kind, Symmetry }
+import ./symmetry { Kind, Motion, Symmetry }
 
 // How far the slider is from "as drawn" toward "even", in percent.
 pub type Ease = Int where 0 <= it <= 100
@@ -17,6 +17,7 @@ pub data Move { stroke: Stroke, family: Int, from: Points, to: Points, has_partn
 
 // `closeness` is from 0 to 1, where 1 means that the partners were drawn as perfect copies.
 // `kinds` are the kinds of symmetry that these strokes could have, with the likeliest first.
+// `empty_places` has, for each family, the motions that lead to its missing partners.
 // A group that's resting has been found, but its strokes are left as they were drawn.
 // `latecomers` joined it when ghosts were added, and had no part in finding it.
 // `own` is the person's object that it was read from, if it wasn't found by the search.
@@ -25,6 +26,7 @@ pub data Group {
   moves: List<Move>,
   closeness: F64 = 1.0,
   kinds: List<Kind> = [],
+  empty_places: List<List<Motion>> = [],
   is_resting: Bool = false,
   latecomers: List<StrokeId> = [],
   own: OwnObject? = none,

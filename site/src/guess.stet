@@ -5,7 +5,7 @@ import ./family { Family, gather, has_own_strokes, strokes_in }
 import ./fitting { refit }
 import ./outline { Outline }
 import ./pool { Pool }
-import ./symmetry { Symmetry }
+import ./symmetry { Motion, Symmetry }
 
 // Strokes whose boxes are this close count as touching.
 const touching = 20.0
@@ -171,6 +171,10 @@ pub fn pair_up(pool: Pool, symmetry: Symmetry) -> Guess {
 // Returns how much of this guess the other one covers, from 0 to 1.
 pub fn Guess.share_in(self, strokes: [Int]) -> F64 {
   F64(@strokes.count(stroke => strokes.has(stroke))) / F64(@strokes.size)
+}
+
+pub fn Guess.empty_places(self) -> List<List<Motion>> {
+  @families.map(family => family.empty_places(@symmetry.kind))
 }
 
 // Returns how alike the partners are, from 0 to 1.

@@ -192,6 +192,7 @@ pub fn read_object(object: OwnObject, strokes: [Stroke]) -> Group {
     symmetry: object.symmetry,
     moves,
     closeness: if guess.strokes.is_empty() { 0.0 } else { guess.closeness() },
+    empty_places: guess.empty_places(),
     is_resting: object.is_resting,
     own: object,
   }
@@ -205,13 +206,16 @@ spec fn has_just(moves: [Move], strokes: [Stroke], positions: [Int]) -> Bool {
     })
 }
 
-// Partners all head for the one shape that their family shares, each in its own place.
+// Partners all head for the one shape that their family shares, each in its own place. If it has
+// none, they all stay as they were drawn.
 spec fn ends_on_shared_shape(move: Move, strokes: [Stroke], guess: Guess) -> Bool {
   family = guess.families.get(move.family) else return false
   any member in family.members {
     identical(strokes.get(member.stroke), some(move.stroke))
-      and shared_shape(strokes, guess.symmetry, family)
-        .is_goal_of(move, guess.symmetry, member.motion)
+      and match shared_shape(strokes, guess.symmetry, family) {
+        some(shape) => shape.is_goal_of(move, guess.symmetry, member.motion)
+        none => identical(move.from, move.stroke.points) and identical(move.to, move.stroke.points)
+      }
   }
 }
 
@@ -239,7 +243,11 @@ fn group_of(strokes: [Stroke], finding: Finding, wishes: [Wish]) -> Group {
         strokes_in(finding.guess.families[..number]) + family.members[..at].map(it => it.stroke),
       )
 
-      moves.push(shape.move_for(strokes[member.stroke], symmetry, member.motion, number))
+      stroke = strokes[member.stroke]
+      moves.push(match shape {
+        some(goal) => goal.move_for(stroke, symmetry, member.motion, number)
+        none => Move { stroke, family: number, from: stroke.points, to: stroke.points }
+      })
     }
   }
 
@@ -248,6 +256,7 @@ fn group_of(strokes: [Stroke], finding: Finding, wishes: [Wish]) -> Group {
     moves,
     closeness: finding.guess.closeness(),
     kinds: finding.kinds,
+    empty_places: finding.guess.empty_places(),
     is_resting: should_rest(finding, moves, wishes),
     latecomers: finding.latecomers.map(stroke => strokes[stroke].id),
   }

@@ -57,9 +57,17 @@ fn closest_ends(line: [Point]) -> (Int, Int) {
     for end in samples * 3 / 4..samples {
       // The more that's cut off, the closer the ends have to come.
       cost = distance(line[start], line[end]) * (1.0 + F64(start + samples - end) / 40.0)
-      if cost < nearest { (best, nearest) = ((start, end), cost) }
+      if cost < nearest and not doubles_back(line, start, end) {
+        (best, nearest) = ((start, end), cost)
+      }
     }
   }
 
   best
+}
+
+// Whether the pen leaves by the way that it came, as along a stalk, and so isn't running over.
+fn doubles_back(line: [Point], start: Int, end: Int) -> Bool {
+  (coming, leaving) = (line[start + 1] - line[start], line[end] - line[end - 1])
+  coming.normalize_or_zero().dot(leaving.normalize_or_zero()) < -0.95
 }

@@ -2,7 +2,7 @@
 // take branches in any order. Points that are as far along two copies may then be on opposite
 // sides of the figure, and averaging them would flatten it.
 import ./alignment { align }
-import ./curve { Point, distance, length, middle, retrace, squares_between }
+import ./curve { Point, distance, distance_to, length, middle, retrace, squares_between }
 
 // The pen has closed a loop if it comes back to within this share of the stroke's length, and to
 // within `widest_miss`.
@@ -11,6 +11,12 @@ const widest_miss = 20.0
 
 // A shorter tail than this is only where the pen began or ran over.
 const shortest_stalk = 12.0
+
+// A loop or a branch that's narrower than this is hardly more than the pen's own line.
+const narrowest = 7.0
+
+// Longer lines are judged at just this many of their points.
+const most_judged = 600
 
 // Returns the stroke, but going round its blade the other way if that's more like the guide's
 // route.
@@ -68,4 +74,45 @@ fn find_blade(line: [Point]) -> (Int, Int)? {
 
   (first, last) = try widest
   if spacing * F64(max(first, line.size - 1 - last)) < shortest_stalk { none } else { widest }
+}
+
+// Whether averaging two lines point for point would flatten a loop or a branch that both have. It
+// would if the step between two of the points goes one way in one line, and back in the other.
+pub fn cancel_out(ours: [Point], theirs: [Point]) -> Bool {
+  require ours.size == theirs.size
+
+  stride = ours.size / most_judged + 1
+  for i in 0..ours.size by stride {
+    for j in 0..i by stride {
+      (our_step, their_step) = (ours[i] - ours[j], theirs[i] - theirs[j])
+      agreement = our_step.dot(their_step)
+      if agreement >= 0.0 or agreement > -0.7 * our_step.length() * their_step.length() { continue }
+      if are_apart(ours, j, i) and are_apart(theirs, j, i) { return true }
+    }
+  }
+
+  false
+}
+
+// Whether two points are at the ends of a bar, or on different parts of the figure. Where the pen
+// doubles back, as in shading, one may just be farther along the same track.
+fn are_apart(line: [Point], first: Int, last: Int) -> Bool {
+  gap = distance(line[first], line[last])
+  if gap < narrowest { return false }
+
+  // A hand drifts, so parts that are far apart along the line may pass each other on either side.
+  way_round = length(line[first..last + 1])
+  if gap < 0.08 * way_round { return false }
+
+  is_bar = gap > 3.0 * narrowest and way_round < 1.1 * gap
+  is_bar or (is_clear_of(line, first, last) and is_clear_of(line, last, first))
+}
+
+// Whether the point at `from` is off the stretch of the line around `to`.
+fn is_clear_of(line: [Point], from: Int, to: Int) -> Bool {
+  reach = distance(line[from], line[to])
+  var first = to, last = to
+  while first > 0 and length(line[first..to + 1]) < reach { first -= 1 }
+  while last < line.size - 1 and length(line[to..last + 1]) < reach { last += 1 }
+  distance_to(line[first..last + 1], line[from]) >= narrowest
 }

@@ -5,7 +5,7 @@ import ./drawing { Stroke }
 import ./family { Family }
 import ./grouping { Move }
 import ./ring { around, ring_of }
-import ./routes { routed_like }
+import ./routes { cancel_out, routed_like }
 import ./symmetry { Motion, Symmetry }
 import ./warp { follow }
 
@@ -15,7 +15,8 @@ const steadying_passes = 5
 // Evenly spaced points, lying where the family's first stroke does.
 pub type Shape { points: List<Point>, is_ring: Bool }
 
-pub fn shared_shape(strokes: [Stroke], symmetry: Symmetry, family: Family) -> Shape {
+// Returns none if the strokes can't be evened without losing a loop or a branch.
+pub fn shared_shape(strokes: [Stroke], symmetry: Symmetry, family: Family) -> Shape? {
   copies = family.members.map(member => {
     symmetry.carry(symmetry.kind.undoing(member.motion), strokes[member.stroke].points)
   })
@@ -25,7 +26,7 @@ pub fn shared_shape(strokes: [Stroke], symmetry: Symmetry, family: Family) -> Sh
   count = max(steps, 12)
   guide = retrace(copies[0], count)
   routed = [copy copies[0]] + copies[1..].map(points => routed_like(points, guide))
-  evened = even_out(routed, count, symmetry, family.own_motions)
+  evened = try even_out(routed, count, symmetry, family.own_motions)
 
   // Closing a loop or folding a stroke on itself can move a corner that every copy agrees on.
   if are_exact(routed) and not routed.all(points => evened.keeps_corners_of(points)) {
@@ -64,11 +65,16 @@ fn bend_at(points: [Point], i: Int, reach: Int) -> F64 {
   (points[i] - before).normalize_or_zero().dot((after - points[i]).normalize_or_zero())
 }
 
-fn even_out(copies: [List<Point>], count: Int, symmetry: Symmetry, own_motions: [Motion]) -> Shape {
+fn even_out(
+  copies: [List<Point>],
+  count: Int,
+  symmetry: Symmetry,
+  own_motions: [Motion],
+) -> Shape? {
   rings = copies.filter_map(points => ring_of(points, count, retrace))
   is_ring = rings.size == copies.size and needs_closing(copies, rings, symmetry, own_motions)
   var shape =
-    average(if is_ring { rings } else { copies.map(points => retrace(points, count)) }, is_ring)
+    try average(if is_ring { rings } else { copies.map(points => retrace(points, count)) }, is_ring)
 
   shape.points = steadied(shape.points, is_ring)
 
@@ -77,7 +83,10 @@ fn even_out(copies: [List<Point>], count: Int, symmetry: Symmetry, own_motions: 
     images = own_motions
       .map(own => symmetry.carry(own, shape.points))
       .map(image => if is_ring { copy image } else { routed_like(image, shape.points) })
-    shape = average([copy shape.points] + images, is_ring)
+    shape = average([copy shape.points] + images, is_ring) else {
+      // Copies that can't be folded can still be evened against each other.
+      return if copies.size >= 2 { shape } else { none }
+    }
   }
 
   shape
@@ -101,11 +110,13 @@ fn needs_closing(
   })
 }
 
-fn average(lines: [List<Point>], is_ring: Bool) -> Shape {
+fn average(lines: [List<Point>], is_ring: Bool) -> Shape? {
   guide = drawn(lines[0], is_ring)
   var total = copy guide
   for line in lines[1..] {
-    for i, p in follow(drawn(align(line, lines[0], is_ring), is_ring), guide) { total[i] += p }
+    matched = follow(drawn(align(line, lines[0], is_ring), is_ring), guide)
+    if cancel_out(matched, guide) { return none }
+    for i, p in matched { total[i] += p }
   }
 
   mean = total.map(p => p / F64(lines.size))

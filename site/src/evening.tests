@@ -1,7 +1,7 @@
-// Evening keeps the loops and branches that partners share.
+// Evening keeps the loops, branches and openings that partners share.
 import math { tau }
 import random
-import ./curve { Point, distance_to, point, resample }
+import ./curve { Point, direction, distance, distance_to, point, resample }
 import ./drawing { Points }
 import ./figures { area_of, stray, through, two_wings, work_of }
 import ./grouping { Ease }
@@ -258,4 +258,27 @@ test "leaves are evened the same, whichever way the pen goes round each blade" (
     expected = shown(alike, ease)
     for i, line in shown(mixed, ease) { expect stray(line, expected[i]) <= 4.0 }
   }
+}
+
+// Returns some petals around (600, 400). The first is a little longer than the others.
+fn open_petals(count: Int, base: F64) -> List<Points> {
+  List.filled_by(count, i => {
+    (left, right) = (600.0 - base / 2.0, 600.0 + base / 2.0)
+    tip = if i == 0 { 170.0 } else { 180.0 }
+    turned(through([(left, 350), (545, 260), (600, tip), (655, 260), (right, 350)]), i)
+  })
+}
+
+fn opening_of(line: [Point]) -> F64 { distance(line[0], line[line.size - 1]) }
+
+test "petals of a kaleidoscope keep their open bases, and so does a ghost" {
+  (count, base) = (each(3, 4), each(50.0, 60.0, 70.0, 80.0))
+  work = work_of(open_petals(count, base))
+  expect kinds(work) == [kaleidoscope(4)]
+  lines = shown(work, 100) + work.interpret().ghosts.map(ghost => ghost.points)
+  expect lines.size == 4 and lines.all(line => opening_of(line).is_near(base, 4.0))
+}
+
+test "petals whose ends nearly meet are closed" {
+  expect shown(work_of(open_petals(4, 8.0)), 100).all(line => opening_of(line) == 0.0)
 }

@@ -282,3 +282,62 @@ test "petals of a kaleidoscope keep their open bases, and so does a ghost" {
 test "petals whose ends nearly meet are closed" {
   expect shown(work_of(open_petals(4, 8.0)), 100).all(line => opening_of(line) == 0.0)
 }
+
+// Returns an oval petal that stands on (0, 0), with a gap that's `degrees` wide at `bearing`. The
+// pen goes round it either way.
+fn oval_with_gap(half_width: F64, bearing: F64, degrees: F64, edit dice: random.Rng) -> Points {
+  size = 0.97 + 0.06 * dice.float()
+  line: Points = List.filled_by(41, i => {
+    angle = (bearing + degrees / 2.0 + (360.0 - degrees) * F64(i) / 40.0).to_radians()
+    point(0.0, -100.0) + direction(angle).times(point(half_width, 70.0)) * size
+  })
+
+  if dice.below(2) == 0 { line } else { line.reversed() }
+}
+
+type GapDegrees = Int where 25 <= it <= 100
+
+test "an opening that partners share stays open, whatever its place, width and symmetry" (
+  layout: Layout,
+  degrees: GapDegrees,
+  seed: u16,
+) {
+  set_time_limit(120s)
+  var dice = random.new(seed)
+
+  // A stroke that's its own only partner shares an opening that's on its mirror line.
+  is_single = layout is :between_wings | :alone
+  bearing = if is_single or dice.below(2) == 0 { 90.0 } else { 360.0 * dice.float() }
+  half_width = 45.0 + 20.0 * dice.float()
+  work = laid_out(layout, () => oval_with_gap(half_width, bearing, F64(degrees), edit dice))
+
+  petals = work.drawing.strokes.filter(stroke => stroke.points.size == 41)
+  narrowest = petals.map(petal => opening_of(petal.points)).min() else panic("there are none")
+  reading = work.interpret()
+  expect reading.ghosts.all(ghost => opening_of(ghost.points) >= narrowest - 4.0)
+  for petal in petals {
+    midway = petal.points[0].mix(petal.points[40], 0.5)
+    for ease in [50, 100] {
+      line = reading.grouping.show(petal, ease).points
+      expect opening_of(line) >= narrowest - 4.0 and distance_to(line, midway) >= 0.3 * narrowest
+    }
+  }
+}
+
+test "gaps that are in different places are closed" (seed: u16, is_kaleidoscope: Bool) {
+  var dice = random.new(seed)
+  (bearing, degrees) = (360.0 * dice.float(), 15.0 + 30.0 * dice.float())
+  var work = work_of(List.filled_by(4, i => {
+    petal = oval_with_gap(55.0, bearing + 90.0 * F64(i), degrees, edit dice)
+    turned(petal.map(p => p + point(600.0, 350.0)), i)
+  }))
+
+  kind = if is_kaleidoscope { kaleidoscope(4) } else { turn(4) }
+  work.make_object(copy work.drawing.strokes, Symmetry {
+    kind,
+    center: point(600.0, 400.0),
+    tilt: upright,
+  })
+
+  expect shown(work, 100).all(line => opening_of(line) == 0.0)
+}

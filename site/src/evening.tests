@@ -314,13 +314,14 @@ test "an opening that partners share stays open, whatever its place, width and s
   petals = work.drawing.strokes.filter(stroke => stroke.points.size == 41)
   narrowest = petals.map(petal => opening_of(petal.points)).min() else panic("there are none")
   reading = work.interpret()
-  expect reading.ghosts.all(ghost => opening_of(ghost.points) >= narrowest - 4.0)
-  for petal in petals {
-    midway = petal.points[0].mix(petal.points[40], 0.5)
-    for ease in [50, 100] {
-      line = reading.grouping.show(petal, ease).points
-      expect opening_of(line) >= narrowest - 4.0 and distance_to(line, midway) >= 0.3 * narrowest
-    }
+  lines = reading.ghosts.map(ghost => ghost.points)
+    + petals.map(petal => reading.grouping.show(petal, 50).points)
+    + petals.map(petal => reading.grouping.show(petal, 100).points)
+
+  // An opening that's a little off a mirror line slides onto it, which narrows it slightly.
+  for line in lines {
+    expect opening_of(line) >= 0.8 * narrowest
+    expect distance_to(line, line[0].mix(line[line.size - 1], 0.5)) >= 0.3 * narrowest
   }
 }
 

@@ -66,6 +66,9 @@ pub fn Outline.new(points: [Point]) -> Outline {
 // Whether it's a dot or a circle, which looks the same however it's turned.
 pub fn Outline.is_round(self) -> Bool { @is_plain and (@is_ring or @size < tremor) }
 
+// Returns the step from the stroke's middle to midway between its ends.
+pub fn Outline.opening(self) -> Point { @open_samples[0].mix(@open_samples[sample_count - 1], 0.5) }
+
 // The longer side of the box around the stroke.
 pub fn Outline.extent(self) -> F64 { (@high - @low).max_abs_component() }
 

@@ -41,13 +41,19 @@ pub fn around(points: [Point], count: Int, space: fn([Point], Int) -> List<Point
 // shading crosses itself so often that whole passes of it could be taken for the pen running over.
 fn has_meant_ends(line: [Point], start: Int, end: Int) -> Bool {
   kept = line[start..end + 1]
-  center = middle(kept)
-  radius = kept.sum(p => distance(p, center)) / F64(kept.size)
-  slip = 8.0 + 0.45 * radius
+  (radius, slip) = (radius_of(kept), slip_from(kept))
   has_tail = (line[..start] + line[end + 1..]).any(p => distance_to(kept, p) > slip)
   is_wound = length(kept) > 1.5 * tau * radius
   has_extra_pass = length(line) - length(kept) > (if is_wound { 2.0 } else { 3.5 }) * radius
   has_tail or has_extra_pass or (is_wound and distance(line[0], line[samples - 1]) > slip)
+}
+
+// Returns how far from this ring the pen may stray, if it's only running over.
+pub fn slip_from(ring: [Point]) -> F64 { 8.0 + 0.45 * radius_of(ring) }
+
+fn radius_of(points: [Point]) -> F64 {
+  center = middle(points)
+  points.sum(p => distance(p, center)) / F64(points.size)
 }
 
 // Returns where to cut the line so that its ends are closest, if that's much closer than they are.

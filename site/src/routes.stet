@@ -2,7 +2,8 @@
 // take branches in any order. Points that are as far along two copies may then be on opposite
 // sides of the figure, and averaging them would flatten it.
 import ./alignment { align }
-import ./curve { Point, distance, distance_to, length, middle, retrace, squares_between }
+import ./curve { Point, distance, distance_to, length, middle, resample, retrace, squares_between }
+import ./ring { slip_from }
 
 // The pen has closed a loop if it comes back to within this share of the stroke's length, and to
 // within `widest_miss`.
@@ -39,6 +40,14 @@ pub fn other_way_round(line: [Point]) -> List<Point>? {
   before = if first > 0 { line[..first + 1] } else { [] }
   after = if last < line.size - 1 { line[last..] } else { [] }
   before + line[first..last + 1].reversed() + after
+}
+
+// Whether the stroke has a blade, and an end that's farther from that than a slip of the pen.
+pub fn has_stalk(points: [Point]) -> Bool {
+  line = resample(points, 100)
+  (first, last) = find_blade(line) else return false
+  blade = line[first..last + 1]
+  [line[0], line[99]].any(end => distance_to(blade, end) > slip_from(blade))
 }
 
 // Returns the first and last points of the line's blade. That's the widest loop that takes up at

@@ -1,10 +1,11 @@
 // Works out the shape that a family shares, and each member's way to it.
-import ./alignment { align, best_alignment }
+import ./alignment { align }
 import ./curve { Point, distance, distance_to, have_same_points, length, resample, retrace }
 import ./drawing { Stroke }
 import ./family { Family }
 import ./grouping { Move }
-import ./ring { around, ring_of }
+import ./openings { close, folds_if_open }
+import ./ring { around }
 import ./routes { cancel_out, routed_like }
 import ./symmetry { Motion, Symmetry }
 import ./warp { follow }
@@ -71,16 +72,22 @@ fn even_out(
   symmetry: Symmetry,
   own_motions: [Motion],
 ) -> Shape? {
-  rings = copies.filter_map(points => ring_of(points, count, retrace))
-  is_ring = rings.size == copies.size and needs_closing(copies, rings, symmetry, own_motions)
-  var shape =
-    try average(if is_ring { rings } else { copies.map(points => retrace(points, count)) }, is_ring)
+  closed = copies.filter_map(points => close(points, count))
+  open_folds = if closed.size == copies.size {
+    folds_if_open(closed, symmetry, own_motions)
+  } else {
+    some(own_motions.list())
+  }
+
+  (is_ring, folds) = (open_folds is none, open_folds else own_motions.list())
+  lines = if is_ring { closed.map(it => it.ring) } else { copies.map(it => retrace(it, count)) }
+  var shape = try average(lines, is_ring)
 
   shape.points = steadied(shape.points, is_ring)
 
   // A shape that's its own partner is averaged with its images. Each round leaves it more even.
-  for _ in 0..(if own_motions.is_empty() { 0 } else { 3 }) {
-    images = own_motions
+  for _ in 0..(if folds.is_empty() { 0 } else { 3 }) {
+    images = folds
       .map(own => symmetry.carry(own, shape.points))
       .map(image => if is_ring { copy image } else { routed_like(image, shape.points) })
     shape = average([copy shape.points] + images, is_ring) else {
@@ -90,24 +97,6 @@ fn even_out(
   }
 
   shape
-}
-
-// Petals that all begin and end at their base keep the opening there. But if the copies' openings
-// are in different places, or are tiny, then they're only where the pen happened to start.
-fn needs_closing(
-  copies: [List<Point>],
-  rings: [List<Point>],
-  symmetry: Symmetry,
-  own_motions: [Motion],
-) -> Bool {
-  opening = copies.sum(points => distance(points[0], points[points.size - 1]) / length(points))
-  if opening < 0.035 * F64(copies.size) { return true }
-
-  others = rings[1..] + own_motions.map(own => symmetry.carry(own, rings[0]))
-  others.any(ring => {
-    shift = best_alignment(ring, rings[0], true).shift
-    min(shift, ring.size - shift) > ring.size / 10
-  })
 }
 
 fn average(lines: [List<Point>], is_ring: Bool) -> Shape? {

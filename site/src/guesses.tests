@@ -1,10 +1,12 @@
 import test_tabs { BrowserTab, css, role }
-import ./curve { point }
+import ./curve { encloses, point }
 import ./doodles
 import ./drawing { Style }
 import ./figures { sketch, star, unfinished_sun }
 import ./hand { Pose }
-import ./visitor { draw, open_blank_sheet, open_garden, open_wings, paths, settle, small_wing }
+import ./visitor {
+  draw, ghost_lines, open_blank_sheet, open_garden, open_wings, paths, settle, small_wing,
+}
 
 with test_tabs
 
@@ -215,4 +217,33 @@ test "choosing a mirror for a heart doesn't even a star across the sheet" {
   settle()
   expect paths(tab)[0] != as_drawn[0] and paths(tab)[1] == as_drawn[1]
   expect tab.texts(css(".choices [aria-pressed=true]")) == ["Mirror", "Leave as drawn"]
+}
+
+fn lit(tab: BrowserTab, card: Int) -> List<Text> {
+  tab.texts(css(".guess:nth-of-type({card}) .choices [aria-pressed=true]"))
+}
+
+test "the butterfly keeps its chosen symmetry and its strokes as petals are added to the flower" {
+  set_time_limit(120s)
+  tab = open_garden()
+  tab.click("Eraser")
+  draw(tab, [point(138.0, 109.0)])
+  settle()
+  tab.click(choice(1, "Two mirrors"))
+  settle()
+  if each(true, false) {
+    tab.click("Add 2 missing strokes")
+  } else {
+    petal = ghost_lines(tab).first_where(line => encloses(line, point(868.0, 390.0)))
+    tab.click("Pen")
+    draw(tab, petal else panic("there's no ghost there"))
+  }
+
+  for _ in 0..2 {
+    settle()
+    expect paths(tab).size > 17 and lit(tab, 1) == ["Two mirrors"]
+    expect tab.texts(css(".about p"))[0].starts_with("8 strokes")
+    expect tab.texts(css(".complete"))[0] == "Add 7 missing strokes"
+    tab.reload()
+  }
 }

@@ -247,3 +247,23 @@ test "the butterfly keeps its chosen symmetry and its strokes as petals are adde
     tab.reload()
   }
 }
+
+test "a runner-up that was once left as drawn is lit when it's pressed again, and has its ghosts" {
+  set_time_limit(120s)
+  tab = open_garden()
+  as_drawn = paths(tab)
+  for label in ["Two mirrors", "Leave as drawn"]
+      + each(["Mirror", "Two mirrors"].list(), ["Two mirrors"].list()) {
+    tab.click(choice(1, label))
+    settle()
+  }
+
+  for _ in 0..2 {
+    settle()
+    expect lit(tab, 1) == ["Two mirrors"]
+    expect tab.texts(css(".complete"))[0] == "Add 6 missing strokes"
+    tab.type("Evenness", "100")
+    expect paths(tab)[1] != as_drawn[1]
+    tab.reload()
+  }
+}

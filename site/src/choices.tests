@@ -3,10 +3,10 @@ import random
 import ./curve { point }
 import ./drawing { Points, StrokeId, Style }
 import ./examples { Example }
-import ./figures { two_figures, work_of }
+import ./figures { two_figures, two_wings, work_of }
 import ./grouping { Group }
 import ./reading { Reading }
-import ./symmetry { Kind, Symmetry, mirror }
+import ./symmetry { Kind, Symmetry, kaleidoscope, mirror, turn }
 import ./work { Work }
 
 // Returns an example or two figures, with one stroke erased as often as not.
@@ -23,9 +23,9 @@ fn any_sheet(seed: Int, edit dice: random.Rng) -> Work {
 
 // Presses one of a card's symmetries, as `guesses.Choices` does, and returns it.
 fn press_any(edit work: Work, card: Group, edit dice: random.Rng) -> Kind {
-  rank = dice.below(card.kinds.size)
-  work.wish(card, if rank == 0 { :best_guess } else { :rival(card.kinds[rank]) })
-  copy card.kinds[rank]
+  rank = dice.below(card.kinds().size)
+  work.wish(card, if rank == 0 { :best_guess } else { :rival(card.kinds()[rank]) })
+  copy card.kinds()[rank]
 }
 
 // Returns the card of this kind that has the most of these strokes, if it has any.
@@ -77,10 +77,77 @@ test "a chosen symmetry keeps its strokes, whatever is done to the other objects
   if cards.is_empty() { return }
   pressed = cards[dice.below(cards.size)]
   kind = press_any(edit work, pressed, edit dice)
-  chosen = card_for(kind, pressed.ids(), work.interpret())?.ids() else panic("it wasn't chosen")
-  for _ in 0..4 {
-    work_elsewhere(edit work, Step.all[dice.below(Step.all.size)], chosen, edit dice)
-    card = card_for(kind, chosen, work.interpret())
-    expect card is some(kept) and not kept.is_resting and chosen.all(id => kept.has(id))
+  if dice.below(2) == 0 {
+    work.accept_all(
+      work.interpret().ghosts.filter(ghost => ghost.object.any(id => pressed.has(id)))
+    )
   }
+
+  chosen = card_for(kind, pressed.ids(), work.interpret()) else panic("it wasn't chosen")
+
+  // A spot that was paired only by its ghost isn't promised, since the search still sees it as
+  // loose.
+  founders = chosen.moves.filter(move => not chosen.latecomers.has(move.stroke.id))
+  partners = chosen.moves.filter(move => founders.any(it => it.family == move.family))
+  for _ in 0..4 {
+    work_elsewhere(edit work, Step.all[dice.below(Step.all.size)], chosen.ids(), edit dice)
+    card = card_for(kind, chosen.ids(), work.interpret()) else panic("the choice has lapsed")
+
+    // A twin that overlaps it is drawn on it, which hands its added ghosts back to the search.
+    is_drawn_on = not work.completions.any(it => it.object.any(id => chosen.has(id)))
+    expected = if is_drawn_on { founders } else { partners }
+    expect not card.is_resting and expected.all(move => card.has(move.stroke.id))
+  }
+}
+
+fn cards(work: Work) -> List<Text> {
+  work.interpret().grouping.groups.map(it => "{it.symmetry.kind.label()} of {it.moves.size}")
+}
+
+// The search has dropped "Two mirrors" for this butterfly, which has lost its upper left wing.
+fn overruled_butterfly() -> Work {
+  var work = Work.from_example(:garden, :wide)
+  work.erase([2])
+  work.wish(work.interpret().grouping.groups[0], :rival(kaleidoscope(2)))
+  work.accept_all(work.interpret().ghosts.filter(ghost => ghost.group == 1))
+  work
+}
+
+test "a choice that the search has dropped still takes in a stroke that's drawn for it" {
+  var work = overruled_butterfly()
+  expect cards(work) == ["Two mirrors of 8", "6-fold kaleidoscope of 7"]
+  work.draw(Style {}, work.interpret().ghosts[0].points)
+  expect cards(work) == ["Two mirrors of 9", "6-fold kaleidoscope of 7"]
+}
+
+test "a choice that the search has dropped still has the search's best guess beside it" {
+  var work = overruled_butterfly()
+  card = work.interpret().grouping.groups[0]
+  expect card.kinds() == [mirror, turn(2), kaleidoscope(2)]
+  work.wish(card, :best_guess)
+  expect cards(work) == ["Mirror of 7", "6-fold kaleidoscope of 7"]
+}
+
+test "two like cats don't become one figure once a symmetry is chosen for either" {
+  var work = work_of(two_figures(160).map(stroke => stroke.points))
+  work.wish(work.interpret().grouping.groups[1], :best_guess)
+  work.accept_all(work.interpret().ghosts.filter(ghost => ghost.group == 0))
+  expect cards(work) == ["Mirror of 12", "Mirror of 10"]
+}
+
+test "a choice for the strokes that a runner-up left over doesn't undo that runner-up" {
+  var work = work_of(two_figures(420).map(stroke => stroke.points))
+  work.wish(work.interpret().grouping.groups[0], :rival(turn(2)))
+  before = cards(work)
+  expect before[..2].sorted() == ["Half turn of 5", "Mirror of 4"]
+  left_over = work.interpret().grouping.groups.first_where(it => it.symmetry.kind == mirror)
+  work.wish(left_over else panic("there's no such card"), :best_guess)
+  expect cards(work) == before
+}
+
+test "a choice lapses when its partners have been erased" {
+  var work = work_of(two_wings)
+  work.wish(work.interpret().grouping.groups[0], :best_guess)
+  work.erase([0])
+  expect cards(work).is_empty()
 }

@@ -98,7 +98,7 @@ pub fn complete(
 // Whether it's the same card, with the same symmetry and buttons, and at least the same strokes.
 pub spec fn continues(after: Finding, before: Finding) -> Bool {
   after.guess.extends(before.guess)
-    and identical(after.kinds, before.kinds)
+    and identical(after.candidates, before.candidates)
     and after.is_only_offered == before.is_only_offered
 }
 

@@ -5,6 +5,7 @@ import ./curve { Point, point }
 import ./drawing { Points, Stroke, StrokeId }
 import ./objects { OwnObject }
 import ./symmetry { Kind, Motion, Symmetry }
+import ./wishes { Choice }
 
 // How far the slider is from "as drawn" toward "even", in percent.
 pub type Ease = Int where 0 <= it <= 100
@@ -15,8 +16,11 @@ pub type Ease = Int where 0 <= it <= 100
 pub data Move { stroke: Stroke, family: Int, from: Points, to: Points, has_partner: Bool = true }
   where from.size == to.size
 
+// What one of a card's buttons stands for: a symmetry, and the strokes that bear it out.
+pub data Candidate { symmetry: Symmetry, strokes: List<StrokeId> }
+
 // `closeness` is from 0 to 1, where 1 means that the partners were drawn as perfect copies.
-// `kinds` are the kinds of symmetry that these strokes could have, with the likeliest first.
+// `candidates` are the symmetries that these strokes could have, with the likeliest first.
 // `empty_places` has, for each family, the motions that lead to its missing partners.
 // A group that's resting has been found, but its strokes are left as they were drawn.
 // `latecomers` joined it when ghosts were added, and had no part in finding it.
@@ -25,7 +29,7 @@ pub data Group {
   symmetry: Symmetry,
   moves: List<Move>,
   closeness: F64 = 1.0,
-  kinds: List<Kind> = [],
+  candidates: List<Candidate> = [],
   empty_places: List<List<Motion>> = [],
   is_resting: Bool = false,
   latecomers: List<StrokeId> = [],
@@ -39,6 +43,16 @@ pub fn Group.has(self, id: StrokeId) -> Bool {
 }
 
 pub fn Group.ids(self) -> List<StrokeId> { @moves.map(move => move.stroke.id) }
+
+pub fn Group.kinds(self) -> List<Kind> { @candidates.map(it => it.symmetry.kind) }
+
+pub fn Group.candidate_for(self, choice: Choice) -> Candidate? {
+  match choice {
+    :best_guess => copy @candidates.first()
+    :rival(kind) => copy @candidates.first_where(it => it.symmetry.kind == kind)
+    :as_drawn => none
+  }
+}
 
 pub fn Group.partnered(self) -> List<StrokeId> {
   @moves.filter(move => move.has_partner).map(move => move.stroke.id)

@@ -168,6 +168,23 @@ pub fn pair_up(pool: Pool, symmetry: Symmetry) -> Guess {
   Guess(symmetry, [], 0.0).joined_by(pool, pool.free_strokes())
 }
 
+// The same, for just these strokes, whose families are gathered in this order.
+pub fn pair_up_among(pool: Pool, symmetry: Symmetry, strokes: [Int]) -> Guess {
+  var own = copy pool
+  own.take_out(pool.free_strokes().filter(stroke => not strokes.has(stroke)))
+  Guess(symmetry, [], 0.0).joined_by(own, strokes)
+}
+
+// Returns the same symmetry, with any strokes around it that the search would have gathered too.
+pub fn Guess.with_neighbors(self, pool: Pool) -> Guess {
+  proved require @is_within(pool), @has_partners()
+  claim result.is_within(pool) and result.has_partners()
+
+  around = spread_out(pool, @symmetry, @strokes[0]) else return self
+  reached = without_stray_lines(pool, @symmetry.kind, around).flat_map(family => family.strokes())
+  @joined_by(pool, reached.filter(stroke => not @strokes.has(stroke)))
+}
+
 // Returns how much of this guess the other one covers, from 0 to 1.
 pub fn Guess.share_in(self, strokes: [Int]) -> F64 {
   F64(@strokes.count(stroke => strokes.has(stroke))) / F64(@strokes.size)

@@ -84,7 +84,7 @@ view Card(group: Group, index: Int, ghosts: [Ghost]) {
 
 view Choices(group: Group) {
   <div class="choices" role="group" aria-label="Read it as">
-    for rank, kind in group.kinds key kind.label() {
+    for rank, kind in group.kinds() key kind.label() {
       <button
         class="small"
         aria-pressed={not group.is_resting and kind == group.symmetry.kind}

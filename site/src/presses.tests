@@ -22,14 +22,14 @@ test "a symmetry that's pressed is lit, after any run of presses on the cards" (
     // Most presses are on the first card, so that they follow each other there.
     index = if dice.below(3) > 0 { 0 } else { dice.below(groups.size) }
     card = groups[index]
-    rank = dice.below(card.kinds.size)
+    rank = dice.below(card.kinds().size)
     match dice.below(6) {
       0 => work.accept_all(reading.ghosts.filter(ghost => ghost.group == index))
       1 | 2 => work.wish(card, :as_drawn)
       else => {
-        work.wish(card, if rank == 0 { :best_guess } else { :rival(card.kinds[rank]) })
+        work.wish(card, if rank == 0 { :best_guess } else { :rival(card.kinds()[rank]) })
         expect work.interpret().grouping.groups.any(after => {
-          after.symmetry.kind == card.kinds[rank]
+          after.symmetry.kind == card.kinds()[rank]
             and not after.is_resting
             and card.ids().any(id => after.has(id))
         })

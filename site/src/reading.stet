@@ -3,7 +3,7 @@ import ./completions { Completion, complete, is_added, strokes_to_search }
 import ./drawing { Drawing, Stroke }
 import ./family { strokes_in }
 import ./ghosts { Ghost, find_ghosts, with_own_ghosts }
-import ./grouping { Group, Grouping, Move, are_apart }
+import ./grouping { Candidate, Group, Grouping, Move, are_apart }
 import ./guess { Guess, pair_up }
 import ./objects { OwnObject, is_owned, share_no_stroke }
 import ./pool { Pool }
@@ -174,7 +174,7 @@ pub fn read_object(object: OwnObject, strokes: [Stroke]) -> Group {
   }
 
   guess = pair_up(Pool(strokes), object.symmetry)
-  var moves = copy group_of(strokes, Finding { guess, kinds: [] }, []).moves
+  var moves = copy group_of(strokes, Finding { guess, candidates: [] }, []).moves
   for at, stroke in strokes {
     invariant if strokes.all_distinct(it => it.id) {
       moves.all_distinct(move => move.stroke.id)
@@ -255,7 +255,10 @@ fn group_of(strokes: [Stroke], finding: Finding, wishes: [Wish]) -> Group {
     symmetry,
     moves,
     closeness: finding.guess.closeness(),
-    kinds: finding.kinds,
+    candidates: finding.candidates.map(guess => Candidate {
+      symmetry: guess.symmetry,
+      strokes: guess.strokes.map(stroke => strokes[stroke].id),
+    }),
     empty_places: finding.guess.empty_places(),
     is_resting: should_rest(finding, moves, wishes),
     latecomers: finding.latecomers.map(stroke => strokes[stroke].id),

@@ -1,20 +1,22 @@
 // Chooses among the guesses, which overlap, so that each object on the sheet gets one.
+import ./choices { chosen_guesses, overrules, upholds }
 import ./drawing { Stroke }
 import ./guess { Guess, grow }
 import ./lone { guesses_alone }
 import ./pool { Pool }
 import ./proposals { propose }
-import ./symmetry { Kind }
-import ./wishes { Choice, PlacedWish, Wish, choice_about_only, choice_for, place, was_chosen_alone }
+import ./wishes {
+  Choice, PlacedWish, Wish, choice_about_only, choice_for, left_as_drawn, place, was_chosen_alone,
+}
 
 const most_kinds = 3
 
-// `kinds` are those that the guess's strokes would bear out, with the likeliest first. A lone
+// `candidates` are the guesses that its strokes would bear out, with the likeliest first. A lone
 // stroke's symmetry is only offered, until the person chooses it. `latecomers` joined the guess
 // after the search.
 pub data Finding {
   guess: Guess,
-  kinds: List<Kind>,
+  candidates: List<Guess>,
   is_only_offered: Bool = false,
   latecomers: List<Int> = [],
 }
@@ -36,15 +38,75 @@ pub spec fn Finding.is_warranted(self, strokes: [Stroke], wishes: [Wish]) -> Boo
     })
 }
 
+// The same, as the search knows it, and a guess of several strokes rests on real partners.
+spec fn Finding.is_sound(self, wishes: [PlacedWish]) -> Bool {
+  @guess.has_partners()
+    or (@guess.strokes.size == 1
+      and (@is_only_offered or (any wish in wishes { wish.asks_to_even_only(@guess.strokes[0]) })))
+}
+
 pub fn search(strokes: [Stroke], wishes: [Wish] = []) -> List<Finding> {
   claim are_separate(result)
   claim every found in result { found.guess.has_partners() or found.guess.strokes.size == 1 }
   claim every found in result { found.is_warranted(strokes, wishes) }
 
   placed = place(wishes, strokes)
-  var pool = Pool(strokes), findings = List<Finding>()
-  proposals = propose(pool)
-  var untried = copy proposals
+  var pool = Pool(strokes)
+  (proposals, chosen) = (propose(pool), chosen_guesses(pool, placed))
+  var findings = find_objects(edit pool, proposals, pool.free_strokes(), placed)
+
+  // A card that goes against a chosen symmetry gives up its strokes. The choice has its pick of
+  // them, and the rest are searched again.
+  still = left_as_drawn(placed)
+  given_up = findings
+    .filter(found => chosen.any(guess => overrules(found, guess, still)))
+    .flat_map(found => found.guess.strokes)
+  findings.retain(found => not found.guess.strokes.any(stroke => given_up.has(stroke)))
+  pool.put_back(given_up)
+
+  overruled = chosen.filter(guess => not findings.any(found => upholds(found, guess, still)))
+  spoken_for = overruled.flat_map(guess => guess.strokes)
+  for guess in overruled {
+    invariant are_separate(findings)
+    invariant every found in findings { found.guess.has_left(pool) and found.is_sound(placed) }
+
+    finding = reinstate(pool, guess, spoken_for, proposals, placed) else continue
+    pool.take_out(finding.guess.strokes)
+    findings.push(finding)
+  }
+
+  findings += find_objects(edit pool, proposals, given_up, placed)
+
+  left_over = pool.free_strokes()
+  for at, stroke in left_over {
+    invariant every found in findings {
+      every later in at..left_over.size { not found.guess.strokes.has(left_over[later]) }
+    }
+
+    if find_alone(pool, placed, stroke) is some(finding) { findings.push(finding) }
+  }
+
+  findings
+}
+
+// Returns a finding for each object that has some of these strokes, and takes it out of the pool.
+fn find_objects(
+  edit pool: Pool,
+  proposals: [Guess],
+  strokes: [Int],
+  wishes: [PlacedWish],
+) -> List<Finding> {
+  proved require every guess in proposals { guess.has_partners() }
+  claim are_separate(result)
+  claim every stroke: Int {
+    if pool.has(stroke) { (old pool).has(stroke) }
+  }
+
+  claim every found in result {
+    found.guess.is_within(old pool) and found.guess.has_left(pool) and found.guess.has_partners()
+  }
+
+  var findings = List<Finding>(), untried = guesses_about(pool, proposals, strokes)
   while not untried.is_empty() {
     // Findings can't overlap, since their strokes have left the pool and every guess's are in it.
     invariant are_separate(findings)
@@ -65,28 +127,51 @@ pub fn search(strokes: [Stroke], wishes: [Wish] = []) -> List<Finding> {
       }
 
       pool.put_back(object.strokes)
-      finding = read_as_wished(pool, object, proposals, placed)
+      finding = read_as_wished(pool, object, proposals, wishes)
       pool.take_out(finding.guess.strokes)
       findings.push(finding)
     }
 
     // The strokes that a runner-up has no use for may be an object of their own.
-    given_up = objects.flat_map(object => object.strokes).filter(stroke => pool.is_free(stroke))
-    untried = proposals
-      .filter(guess => guess.share_in(given_up) > 0.0)
-      .filter_map(guess => on_free_strokes(pool, guess))
-  }
-
-  left_over = pool.free_strokes()
-  for at, stroke in left_over {
-    invariant every found in findings {
-      every later in at..left_over.size { not found.guess.strokes.has(left_over[later]) }
-    }
-
-    if find_alone(pool, placed, stroke) is some(finding) { findings.push(finding) }
+    untried = guesses_about(pool, proposals, objects.flat_map(object => object.strokes))
   }
 
   findings
+}
+
+// Returns the proposals that have any of these strokes still free, as they now stand.
+fn guesses_about(pool: Pool, proposals: [Guess], strokes: [Int]) -> List<Guess> {
+  proved require every guess in proposals { guess.has_partners() }
+  claim every guess in result { guess.is_within(pool) and guess.has_partners() }
+
+  free = strokes.filter(stroke => pool.is_free(stroke))
+  proposals
+    .filter(guess => guess.share_in(free) > 0.0)
+    .filter_map(guess => on_free_strokes(pool, guess))
+}
+
+// Returns the card for a chosen symmetry that the search didn't come up with. It leaves alone the
+// strokes that other choices have spoken for.
+fn reinstate(
+  pool: Pool,
+  chosen: Guess,
+  spoken_for: [Int],
+  proposals: [Guess],
+  wishes: [PlacedWish],
+) -> Finding? {
+  proved require chosen.has_partners() or chosen.strokes.size == 1,
+    every guess in proposals { guess.has_partners() }
+  claim if result is some(found) { found.guess.is_within(pool) and found.is_sound(wishes) }
+
+  var room = copy pool
+  room.take_out(spoken_for.filter(stroke => not chosen.strokes.has(stroke)))
+  if not chosen.strokes.all(stroke => room.is_free(stroke)) { return none }
+  if chosen.strokes is [stroke] { return find_alone(room, wishes, stroke) }
+
+  others = runners_up(room, chosen, proposals)
+  room.take_out(left_as_drawn(wishes).filter(stroke => not chosen.strokes.has(stroke)))
+  guess = chosen.with_neighbors(room)
+  Finding { candidates: candidates_for(guess, others + [guess]), guess }
 }
 
 // Returns the best guess for each object, and takes its strokes out of the pool.
@@ -130,18 +215,25 @@ fn read_as_wished(pool: Pool, object: Guess, proposals: [Guess], wishes: [Placed
     every guess in proposals { guess.has_partners() }
   claim result.guess.is_within(pool) and result.guess.has_partners()
 
-  runners_up = proposals
-    .filter(guess => object.share_in(guess.strokes) > 0.5)
-    .filter_map(guess => on_free_strokes(pool, guess))
-    .filter(guess => object.share_in(guess.strokes) > 0.5)
-    .sorted_by(guess => (-guess.score).ordered_bits())
-  guesses = [copy object] + runners_up
+  guesses = [copy object] + runners_up(pool, object, proposals)
   prove every guess in guesses { guess.is_within(pool) and guess.has_partners() }
   wished = guesses.find_where(
     guess => choice_for(wishes, guess.strokes) == some(:rival(guess.symmetry.kind))
   )
   chosen = guesses[wished else 0]
-  Finding { guess: copy chosen, kinds: kinds_for(chosen, guesses) }
+  Finding { guess: copy chosen, candidates: candidates_for(chosen, guesses) }
+}
+
+// Returns the guesses that have most of the object's strokes, with the best first.
+fn runners_up(pool: Pool, object: Guess, proposals: [Guess]) -> List<Guess> {
+  proved require every guess in proposals { guess.has_partners() }
+  claim every guess in result { guess.is_within(pool) and guess.has_partners() }
+
+  proposals
+    .filter(guess => object.share_in(guess.strokes) > 0.5)
+    .filter_map(guess => on_free_strokes(pool, guess))
+    .filter(guess => object.share_in(guess.strokes) > 0.5)
+    .sorted_by(guess => (-guess.score).ordered_bits())
 }
 
 fn find_alone(pool: Pool, wishes: [PlacedWish], stroke: Int) -> Finding? {
@@ -155,7 +247,7 @@ fn find_alone(pool: Pool, wishes: [PlacedWish], stroke: Int) -> Finding? {
   best = try guesses.get(guesses.find_where(guess => choice == :rival(guess.symmetry.kind)) else 0)
   Finding {
     guess: copy best,
-    kinds: kinds_for(best, guesses),
+    candidates: candidates_for(best, guesses),
     is_only_offered: choice == :as_drawn,
   }
 }
@@ -206,18 +298,22 @@ fn is_several_objects(whole: Guess, others: [Guess]) -> Bool {
 // A real object scores well for its size, and a sweep of chance matches doesn't.
 fn density(guess: Guess) -> F64 { guess.score / F64(guess.strokes.size).pow(0.7) }
 
-// The first guess is always listed, since it's the way back from a runner-up.
-fn kinds_for(chosen: Guess, guesses: [Guess]) -> List<Kind> {
-  var kinds: List<Kind> = [guesses[0].symmetry.kind]
+// Returns one guess for each of a card's kinds. The first kind is always listed, since it's the way
+// back from a runner-up.
+fn candidates_for(chosen: Guess, guesses: [Guess]) -> List<Guess> {
+  var listed = List<Guess>()
   for guess in guesses {
     kind = guess.symmetry.kind
-    is_listed = kind == chosen.symmetry.kind or kinds.size < most_kinds
-    if is_listed and not kinds.has(kind) and chosen.share_in(guess.strokes) > 0.5 {
-      kinds.push(kind)
+    if listed.any(it => it.symmetry.kind == kind) { continue }
+    if kind == chosen.symmetry.kind {
+      listed.push(chosen)
+    } else if listed.is_empty()
+        or (listed.size < most_kinds and chosen.share_in(guess.strokes) > 0.5) {
+      listed.push(guess)
     }
   }
 
-  kinds
+  listed
 }
 
 // A guess that has lost strokes to a better one is tried again on those that are left.

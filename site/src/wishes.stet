@@ -2,21 +2,30 @@
 // a wish names the strokes that it was made about, and follows most of them.
 import json { Json }
 import ./drawing { Stroke, StrokeId }
-import ./symmetry { Kind }
+import ./symmetry { Kind, Symmetry }
 
 pub type Choice = best_guess | rival(kind: Kind) | as_drawn
 
 // `latecomers` are those of its strokes that weren't in the group when the search found it.
-pub data Wish { strokes: List<StrokeId>, choice: Choice, latecomers: List<StrokeId> = [] }
+// `guide` is the symmetry that was pressed, in its place. Older versions of the page didn't keep
+// it.
+pub data Wish {
+  strokes: List<StrokeId>,
+  choice: Choice,
+  latecomers: List<StrokeId> = [],
+  guide: Symmetry? = none,
+}
 
 pub Choice is Json
 pub Wish is Json
 
-// A new wish takes the place of any that were about the same strokes. But an object that was left
-// as drawn may have come apart since, and a choice about one part mustn't set the others moving.
-pub fn make_wish(edit wishes: List<Wish>, take wish: Wish) {
-  wake(edit wishes, wish.strokes)
-  wishes.retain(older => not older.strokes.any(id => wish.strokes.has(id)))
+// A new wish takes the place of any that were about its strokes, or others on its `card`. But an
+// object that was left as drawn may have come apart since, and a choice about one part mustn't set
+// the others moving.
+pub fn make_wish(edit wishes: List<Wish>, take wish: Wish, card: [StrokeId] = []) {
+  ids = wish.strokes + card
+  wake(edit wishes, ids)
+  wishes.retain(older => not older.strokes.any(id => ids.has(id)))
   wishes.push(wish)
 }
 
@@ -56,7 +65,12 @@ spec fn Wish.is_about_only(self, id: StrokeId) -> Bool {
 }
 
 // A wish that knows its strokes by their positions in the drawing, as the search does.
-pub type PlacedWish { strokes: List<Int>, was_about_several: Bool, choice: Choice }
+pub data PlacedWish {
+  strokes: List<Int>,
+  was_about_several: Bool,
+  choice: Choice,
+  guide: Symmetry? = none,
+}
 
 pub spec fn PlacedWish.asks_to_even_only(self, stroke: Int) -> Bool {
   @choice != :as_drawn and not @was_about_several and @strokes.has(stroke)
@@ -75,8 +89,13 @@ pub fn place(wishes: [Wish], strokes: [Stroke]) -> List<PlacedWish> {
       strokes: founders.filter_map(id => strokes.find_where(stroke => stroke.id == id)),
       was_about_several: founders.size > 1,
       choice: wish.choice,
+      guide: wish.guide,
     }
   })
+}
+
+pub fn left_as_drawn(wishes: [PlacedWish]) -> List<Int> {
+  wishes.filter(wish => wish.choice == :as_drawn).flat_map(wish => wish.strokes)
 }
 
 // Returns the latest choice that was made about mostly these strokes.

@@ -47,8 +47,8 @@ test "each button on a card gives the symmetry that it names, and changes no oth
   var others = interpret(drawing).grouping.groups.filter(group => group.moves.size > 1)
   var group = others.remove(Int(card) % others.size), wishes = List<Wish>()
   for click in [clicks.0, clicks.1] {
-    rank = Int(click) % group.kinds.size
-    kind = copy group.kinds[rank]
+    rank = Int(click) % group.kinds().size
+    kind = copy group.kinds()[rank]
     choice: Choice = if rank == 0 { :best_guess } else { :rival(kind) }
     make_wish(edit wishes, Wish { strokes: group.ids(), choice })
     groups = interpret(drawing, wishes: wishes).grouping.groups

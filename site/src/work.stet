@@ -286,13 +286,15 @@ pub fn Work.wish(edit self, group: Group, choice: Choice) {
 
   strokes =
     group.moves.filter(move => @drawing.strokes.has(move.stroke)).map(move => move.stroke.id)
-  if not strokes.is_empty() {
-    make_wish(edit @wishes, Wish {
-      strokes: strokes.sorted(),
-      choice,
-      latecomers: group.latecomers,
-    })
+  if strokes.is_empty() { return }
+  wish = if group.candidate_for(choice) is some(pressed) {
+    on_sheet = pressed.strokes.filter(id => @drawing.strokes.any(stroke => stroke.id == id))
+    Wish { strokes: on_sheet, choice, guide: pressed.symmetry }
+  } else {
+    Wish { strokes: strokes.sorted(), choice, latecomers: group.latecomers }
   }
+
+  make_wish(edit @wishes, wish, card: strokes)
 }
 
 pub fn Work.make_object(edit self, picked: [Stroke], symmetry: Symmetry) {

@@ -13,7 +13,7 @@ fn card_about(ids: [StrokeId], reading: Reading) -> Int {
 
 // Presses a card's button, as `guesses.Card` does.
 fn press(edit work: Work, group: Group, rank: Int) {
-  work.wish(group, if rank == 0 { :best_guess } else { :rival(group.kinds[rank]) })
+  work.wish(group, if rank == 0 { :best_guess } else { :rival(group.kinds()[rank]) })
 }
 
 type Subject = neighbors | sun | flower | spotted_heart | spotted_star
@@ -49,13 +49,13 @@ fn choose_and_complete(subject: Subject, seed: Int, card: Int, ranks: [Int], bat
   if reading.grouping.groups.is_empty() { return }
   var group = copy reading.grouping.groups[card % reading.grouping.groups.size]
   for rank in ranks {
-    chosen = copy group.kinds[rank % group.kinds.size]
-    press(edit work, group, rank % group.kinds.size)
+    chosen = copy group.kinds()[rank % group.kinds().size]
+    press(edit work, group, rank % group.kinds().size)
     for _ in 0..8 {
       reading = work.interpret()
       index = card_about(group.founders(), reading)
       group = copy reading.grouping.groups[index]
-      expect group.symmetry.kind == chosen and group.kinds.has(chosen) and not group.is_resting
+      expect group.symmetry.kind == chosen and group.kinds().has(chosen) and not group.is_resting
       ghosts = reading.ghosts.filter(ghost => ghost.group == index)
       if ghosts.is_empty() { break }
       if batch == 1 {

@@ -10,6 +10,7 @@ import ./sheet { Line }
 import ./studio
 import ./symmetry { all_kinds }
 import ./tidying
+import ./wishes { Choice }
 
 pub view Guesses() {
   live strokes = studio.current.strokes
@@ -83,17 +84,19 @@ view Card(group: Group, index: Int, ghosts: [Ghost]) {
 }
 
 view Choices(group: Group) {
+  fn press(choice: Choice) { studio.wish(group, choice, tidying.grouping) }
+
   <div class="choices" role="group" aria-label="Read it as">
     for rank, kind in group.kinds() key kind.label() {
       <button
         class="small"
         aria-pressed={not group.is_resting and kind == group.symmetry.kind}
-        on.click={studio.wish(group, if rank == 0 { :best_guess } else { :rival(kind) })}
+        on.click={press(if rank == 0 { :best_guess } else { :rival(kind) })}
       >
         {kind.label()}
       </button>
     }
-    <button class="small" aria-pressed={group.is_resting} on.click={studio.wish(group, :as_drawn)}>
+    <button class="small" aria-pressed={group.is_resting} on.click={press(:as_drawn)}>
       "Leave as drawn"
     </button>
   </div>

@@ -8,7 +8,7 @@ import ./curve { Point }
 import ./drawing { Paper, Points, Stroke, StrokeId, Style }
 import ./examples { Example }
 import ./ghosts { Ghost }
-import ./grouping { Group }
+import ./grouping { Group, Grouping }
 import ./objects { OwnObject }
 import ./placing { best_place, first_symmetry }
 import ./reading { Reading }
@@ -61,7 +61,9 @@ pub fn accept(ghost: Ghost) { change(work => work.accept(ghost)) }
 
 pub fn accept_all(ghosts: [Ghost]) { change(work => work.accept_all(ghosts)) }
 
-pub fn wish(group: Group, choice: Choice) { change(work => work.wish(group, choice)) }
+pub fn wish(group: Group, choice: Choice, shown: Grouping) {
+  change(work => work.wish(group, choice, shown: shown))
+}
 
 pub action make_object(picked: List<Stroke>) {
   queue if running

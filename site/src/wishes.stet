@@ -51,6 +51,13 @@ pub fn is_left_as_drawn(wishes: [Wish], id: StrokeId) -> Bool {
   wishes.any(wish => wish.choice == :as_drawn and wish.strokes.has(id))
 }
 
+// Returns the other strokes that were left as drawn together with any of these.
+pub fn resting_with(wishes: [Wish], ids: [StrokeId]) -> List<StrokeId> {
+  wishes
+    .filter(wish => wish.choice == :as_drawn and wish.strokes.any(id => ids.has(id)))
+    .flat_map(wish => wish.strokes.filter(id => not ids.has(id)))
+}
+
 pub fn has_chosen_symmetry(wishes: [Wish], object: [StrokeId]) -> Bool {
   wishes.any(wish => wish.choice != :as_drawn and wish.strokes.any(id => object.has(id)))
 }

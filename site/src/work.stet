@@ -6,7 +6,7 @@ import ./curve { Point }
 import ./drawing { Drawing, Paper, Points, Stroke, StrokeId, Style }
 import ./examples { Example }
 import ./ghosts { Ghost }
-import ./grouping { Group }
+import ./grouping { Group, Grouping }
 import ./objects {
   OwnObject, changes_only, is_owned, loses_only, share_no_stroke, strokes_left, without_strokes,
 }
@@ -14,7 +14,8 @@ import ./reading { Reading, interpret, read_object }
 import ./symmetry { Symmetry }
 import ./tracing { may_trace, traced_ghost }
 import ./wishes {
-  Choice, Wish, has_chosen_symmetry, is_left_as_drawn, make_wish, wake, was_chosen_alone,
+  Choice, Wish, has_chosen_symmetry, is_left_as_drawn, make_wish, resting_with, wake,
+  was_chosen_alone,
 }
 
 pub type Work {
@@ -281,20 +282,25 @@ spec fn gains_only(before: [OwnObject], after: [OwnObject], first_new: StrokeId)
 }
 
 // The group may have been found in an earlier drawing, where the same ids named other strokes.
-pub fn Work.wish(edit self, group: Group, choice: Choice) {
+// `shown` has all of the cards as the button is pressed.
+pub fn Work.wish(edit self, group: Group, choice: Choice, shown: Grouping = Grouping()) {
   claim identical(@drawing, old @drawing)
 
   strokes =
     group.moves.filter(move => @drawing.strokes.has(move.stroke)).map(move => move.stroke.id)
   if strokes.is_empty() { return }
-  wish = if group.candidate_for(choice) is some(pressed) {
-    on_sheet = pressed.strokes.filter(id => @drawing.strokes.any(stroke => stroke.id == id))
-    Wish { strokes: on_sheet, choice, guide: pressed.symmetry }
-  } else {
-    Wish { strokes: strokes.sorted(), choice, latecomers: group.latecomers }
+  pressed = group.candidate_for(choice)
+  chosen = (pressed?.strokes else []).filter(id => @drawing.strokes.any(it => it.id == id))
+
+  // A card's symmetries have different strokes, so some that were left as drawn on it may be on no
+  // card now. They still go by this one, or they'd keep it still once they were back.
+  card = strokes + resting_with(@wishes, strokes + chosen).filter(id => not shown.has(id))
+  wish = match pressed {
+    some(candidate) => Wish { strokes: chosen, choice, guide: candidate.symmetry }
+    none => Wish { strokes: card.sorted(), choice, latecomers: group.latecomers }
   }
 
-  make_wish(edit @wishes, wish, card: strokes)
+  make_wish(edit @wishes, wish, card: card)
 }
 
 pub fn Work.make_object(edit self, picked: [Stroke], symmetry: Symmetry) {

@@ -126,6 +126,7 @@ fn is_outside(pool: Pool, symmetry: Symmetry, stroke: Int, figure: [Int]) -> Boo
 pub fn Guess.joined_by(self, pool: Pool, newcomers: [Int]) -> Guess {
   proved require @is_within(pool)
   claim result.is_within(pool) and result.extends(self)
+  claim if @has_partners() { result.has_partners() }
 
   if newcomers.is_empty() { return self }
 
@@ -133,6 +134,8 @@ pub fn Guess.joined_by(self, pool: Pool, newcomers: [Int]) -> Guess {
   for at, family in @families {
     invariant used == strokes_in(families) and used.all_distinct(it => it)
     invariant used.size >= strokes_in(@families[..at]).size
+    invariant families.size == at
+    invariant at == 0 or families[0].members.size >= @families[0].members.size
     invariant every it in strokes_in(@families[..at]) { used.has(it) }
     invariant every it in used {
       pool.has(it) and (strokes_in(@families[..at]).has(it) or not @strokes.has(it))
@@ -150,6 +153,7 @@ pub fn Guess.joined_by(self, pool: Pool, newcomers: [Int]) -> Guess {
     invariant used == strokes_in(families) and used.all_distinct(it => it)
     invariant used.size >= @strokes.size and (every it in @strokes { used.has(it) })
     invariant every it in used { pool.has(it) }
+    invariant if @has_partners() { families.size >= 1 and families[0].members.size >= 2 }
 
     if used.has(stroke) or not pool.is_free(stroke) { continue }
     family = gather(pool, @symmetry, stroke, used) else continue

@@ -40,11 +40,22 @@ pub fn wake(edit wishes: List<Wish>, ids: [StrokeId]) {
     if was_chosen_alone(wishes, id) { was_chosen_alone(old wishes, id) }
   }
 
+  claim keeps_choices(old wishes, wishes)
+
   for edit wish in wishes {
     if wish.choice == :as_drawn { wish.strokes.retain(id => not ids.has(id)) }
   }
 
   wishes.retain(wish => not wish.strokes.is_empty())
+}
+
+// Whether every symmetry that was chosen for some strokes is still there, just as it was.
+pub spec fn keeps_choices(before: [Wish], after: [Wish]) -> Bool {
+  every chosen in before {
+    chosen.choice == :as_drawn
+      or chosen.strokes.is_empty()
+      or (any kept in after { identical(kept, chosen) })
+  }
 }
 
 pub fn is_left_as_drawn(wishes: [Wish], id: StrokeId) -> Bool {

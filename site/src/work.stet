@@ -14,7 +14,7 @@ import ./reading { Reading, interpret, read_object }
 import ./symmetry { Symmetry }
 import ./tracing { may_trace, traced_ghost }
 import ./wishes {
-  Choice, Wish, has_chosen_symmetry, is_left_as_drawn, make_wish, resting_with, wake,
+  Choice, Wish, has_chosen_symmetry, is_left_as_drawn, keeps_choices, make_wish, resting_with, wake,
   was_chosen_alone,
 }
 
@@ -40,6 +40,8 @@ pub type Work {
       any earlier in old @drawing.strokes { identical(stroke, earlier) }
     }
   }
+  // Only a press on one of the search's cards takes back a symmetry that was chosen there.
+  claim every pub method except [wish] { keeps_choices(old @wishes, @wishes) }
   // Choosing on the search's cards leaves every object as it was.
   claim every pub method except [
     draw,
@@ -286,6 +288,17 @@ spec fn gains_only(before: [OwnObject], after: [OwnObject], first_new: StrokeId)
 pub fn Work.wish(edit self, group: Group, choice: Choice, shown: Grouping = Grouping()) {
   claim identical(@drawing, old @drawing)
 
+  // Pressing a symmetry ends "Leave as drawn" for the card's strokes, and for the symmetry's own.
+  claim if group.candidate_for(choice) is some(candidate)
+      and (any move in group.moves { @drawing.strokes.has(move.stroke) }) {
+    (every move in group.moves {
+      not (@drawing.strokes.has(move.stroke) and is_left_as_drawn(@wishes, move.stroke.id))
+    })
+      and (every stroke in @drawing.strokes {
+        not (candidate.strokes.has(stroke.id) and is_left_as_drawn(@wishes, stroke.id))
+      })
+  }
+
   strokes =
     group.moves.filter(move => @drawing.strokes.has(move.stroke)).map(move => move.stroke.id)
   if strokes.is_empty() { return }
@@ -359,6 +372,7 @@ fn Work.add_object(edit self, take object: OwnObject) {
   }
 
   claim loses_only(old @objects, @objects, object.strokes)
+  claim keeps_choices(old @wishes, @wishes)
 
   if object.strokes.is_empty() { return }
   @take_out(object.strokes)

@@ -2,9 +2,14 @@
 import math { tau }
 import random
 import ./curve { Point, direction, distance, distance_to, point, resample }
-import ./drawing { Points }
-import ./figures { area_of, stray, through, two_wings, work_of }
+import ./doodles
+import ./drawing { Points, Style }
+import ./figures {
+  area_of, large_leaf, left_leaf, middle_pose, right_leaf, sketch, star, stray, through, two_wings,
+  work_of,
+}
 import ./grouping { Ease }
+import ./hand { Pose }
 import ./placing { best_place }
 import ./symmetry { Kind, Motion, Symmetry, kaleidoscope, mirror, turn, upright }
 import ./work { Work }
@@ -187,10 +192,6 @@ test "partners keep all of their loops and branches, by whatever routes the pen 
   }
 }
 
-const right_leaf = through([(600, 500), (660, 440), (700, 360), (780, 320), (740, 400), (660, 440)])
-const left_leaf = through([(600, 500), (540, 440), (460, 400), (420, 320), (500, 360), (540, 440)])
-const large_leaf = through([(600, 500), (540, 440), (455, 400), (408, 308), (500, 355), (540, 440)])
-
 fn cards(work: Work) -> List<Text> {
   work.interpret().grouping.groups.map(it => "{it.symmetry.kind.label()} of {it.moves.size}")
 }
@@ -341,4 +342,24 @@ test "gaps that are in different places are closed" (seed: u16, is_kaleidoscope:
   })
 
   expect shown(work, 100).all(line => opening_of(line) == 0.0)
+}
+
+test "a T keeps even a short bar" {
+  half = each(10.0, 15.0, 30.0)
+  tee = through([(600, 490), (600, 310), (600.0 - half, 310), (600.0 + half, 310)])
+  expect worst_move(work_of(two_wings + [tee])) <= 4.0
+}
+
+test "no stroke of a hand-drawn figure is left as drawn for fear of flattening it" {
+  set_time_limit(120s)
+  (seed, scale) = (each(31, 66, 146, 191, 621), each(0.4, 1.0, 1.5, 2.2))
+  pose = Pose { ..middle_pose, scale }
+  strokes = sketch(seed, 1.15, hand => match each(0..3) {
+    0 => doodles.cat(edit hand, pose)
+    1 => doodles.butterfly(edit hand, pose)
+    else => hand.draw(pose, Style {}, star(5))
+  })
+
+  groups = work_of(strokes.map(stroke => stroke.points)).interpret().grouping.groups
+  expect groups.all(group => group.moves.all(move => move.to != move.stroke.points))
 }

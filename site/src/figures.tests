@@ -91,6 +91,16 @@ pub const two_wings: List<Points> = [
   through([(560, 340), (380, 180), (410, 310), (540, 380)]),
 ]
 
+// Leaves on stalks, whose blades are all drawn clockwise.
+pub const right_leaf =
+  through([(600, 500), (660, 440), (700, 360), (780, 320), (740, 400), (660, 440)])
+
+pub const left_leaf =
+  through([(600, 500), (540, 440), (460, 400), (420, 320), (500, 360), (540, 440)])
+
+pub const large_leaf =
+  through([(600, 500), (540, 440), (455, 400), (408, 308), (500, 355), (540, 440)])
+
 pub const four_rays: List<Points> = [
   dash((675.0, 400.0), (750.0, 400.0)),
   dash((600.0, 475.0), (600.0, 556.0)),

@@ -45,7 +45,7 @@ pub fn Outline.new(points: [Point]) -> Outline {
   // Strides of several pixels step over the stairs that a slow mouse leaves.
   strides = resample(points, (length(open) / tremor).to_int_clamped(5, sample_count))
   is_straight = distance(open[0], open[sample_count - 1]) >= 0.96 * length(strides)
-  other_route = if is_straight { none } else { other_way_round(resample(points, 100)) }
+  other_route = if is_straight { none } else { other_way_round(resample(points, 2 * sample_count)) }
   var low = center, high = center
   for p in open { (low, high) = (low.min(p), high.max(p)) }
   Outline {

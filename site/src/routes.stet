@@ -87,12 +87,14 @@ fn find_blade(line: [Point]) -> (Int, Int)? {
 
 // Whether averaging two lines point for point would flatten a loop or a branch that both have. It
 // would if the step between two of the points goes one way in one line, and back in the other.
-pub fn cancel_out(ours: [Point], theirs: [Point]) -> Bool {
+pub fn cancel_out(ours: [Point], theirs: [Point], is_ring: Bool) -> Bool {
   require ours.size == theirs.size
 
+  // Where a ring was closed there's often a kink, which is meant to be ironed out.
+  seam = if is_ring { ours.size / 20 } else { 0 }
   stride = ours.size / most_judged + 1
-  for i in 0..ours.size by stride {
-    for j in 0..i by stride {
+  for i in seam..ours.size - seam by stride {
+    for j in seam..i by stride {
       (our_step, their_step) = (ours[i] - ours[j], theirs[i] - theirs[j])
       agreement = our_step.dot(their_step)
       if agreement >= 0.0 or agreement > -0.7 * our_step.length() * their_step.length() { continue }
@@ -113,7 +115,7 @@ fn are_apart(line: [Point], first: Int, last: Int) -> Bool {
   way_round = length(line[first..last + 1])
   if gap < 0.08 * way_round { return false }
 
-  is_bar = gap > 3.0 * narrowest and way_round < 1.1 * gap
+  is_bar = way_round < 1.1 * gap
   is_bar or (is_clear_of(line, first, last) and is_clear_of(line, last, first))
 }
 

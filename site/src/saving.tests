@@ -1,7 +1,10 @@
 import test_tabs { BrowserTab, css }
 import ./bitmap { Bitmap, Color }
 import ./curve { Point, length, point, resample }
-import ./visitor { draw, open_blank_sheet, open_garden, open_wings, paths, points_of, save, settle }
+import ./figures { area_of, large_leaf, right_leaf }
+import ./visitor {
+  cards, draw, open_blank_sheet, open_garden, open_wings, paths, points_of, save, settle,
+}
 
 with test_tabs
 
@@ -184,3 +187,14 @@ test "a dot shows in the PNG" {
 }
 
 test "an empty sheet can't be saved" { expect open_blank_sheet().is_disabled("Save") }
+
+test "the SVG has both blades of two leaves that were drawn clockwise" {
+  tab = open_blank_sheet()
+  for leaf in [right_leaf, large_leaf] { draw(tab, leaf) }
+  settle()
+  expect cards(tab) == ["Mirror: 2 strokes, very alike"]
+  tab.type("Evenness", "100")
+  svg = save(tab, "SVG, for editing").utf8_lossy()
+  areas = svg.split_text("<path d=\"").list()[1..].map(rest => area_of(points_of(rest.cut('"').0)))
+  expect areas.size == 2 and areas.all(area => 4800.0 < area < 5940.0)
+}

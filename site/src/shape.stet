@@ -104,7 +104,7 @@ fn average(lines: [List<Point>], is_ring: Bool) -> Shape? {
   var total = copy guide
   for line in lines[1..] {
     matched = follow(drawn(align(line, lines[0], is_ring), is_ring), guide)
-    if cancel_out(matched, guide) { return none }
+    if cancel_out(matched, guide, is_ring) { return none }
     for i, p in matched { total[i] += p }
   }
 

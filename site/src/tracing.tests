@@ -180,3 +180,9 @@ test "a close trace counts, even if it pairs with a lookalike that was drawn bef
   expect work.interpret().grouping.groups[0].partnered().is_empty()
   expect model_traced(work, line, work.interpret()) == 1
 }
+
+test "a leaf on a stalk can be traced either way round its blade" {
+  leaf = through([(600, 370), (600, 300), (640, 215), (600, 130), (560, 215), (600, 300)])
+  line = each(leaf, leaf[..1] + leaf[1..].reversed())
+  expect traces(object_of([leaf], turn(4)), turned(line, 90.0))
+}

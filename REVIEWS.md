@@ -1,5 +1,8 @@
 # Reviews
 
+Of the bugs below, 3, 4 and 10 are still open, and the others have been fixed. The owner has answered
+the questions, and README.md gives those limits.
+
 ## 2027-01-09, at 6105f45
 
 I drove the built page in Chromium: tracing, Undo, reloads, two tabs, full and unreadable storage,

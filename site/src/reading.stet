@@ -109,7 +109,6 @@ pub fn Reading.with_objects(self, drawing: Drawing, objects: [OwnObject]) -> Rea
       and (every move in group.moves { objects[i].strokes.has(move.stroke.id) })
   }
 
-  prove if share_no_stroke(objects) { are_all_apart(own) }
   prove if share_no_stroke(objects) { are_all_apart(found + own) }
 
   groups = (found + own).sorted_by(group => group.founders().min() else 0)

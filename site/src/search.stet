@@ -108,18 +108,17 @@ fn find_objects(
 
   var findings = List<Finding>(), untried = guesses_about(pool, proposals, strokes)
   while not untried.is_empty() {
-    // Findings can't overlap, since their strokes have left the pool and every guess's are in it.
+    // Findings can't overlap, since their strokes have left the pool.
     invariant are_separate(findings)
-    invariant every guess in untried { guess.is_within(pool) and guess.has_partners() }
     invariant every found in findings { found.guess.has_left(pool) and found.guess.has_partners() }
+
+    // The strokes of every guess that's still to be tried are in the pool.
+    invariant every guess in untried { guess.is_within(pool) and guess.has_partners() }
 
     // Objects are told apart first, so that a choice about one can't take another's strokes.
     objects = take_objects(edit pool, untried)
     for at, object in objects {
       invariant are_separate(findings)
-      invariant every found in findings {
-        found.guess.has_left(pool) and found.guess.has_partners()
-      }
 
       invariant every later in at..objects.size {
         objects[later].has_left(pool)
@@ -216,7 +215,6 @@ fn read_as_wished(pool: Pool, object: Guess, proposals: [Guess], wishes: [Placed
   claim result.guess.is_within(pool) and result.guess.has_partners()
 
   guesses = [copy object] + runners_up(pool, object, proposals)
-  prove every guess in guesses { guess.is_within(pool) and guess.has_partners() }
   wished = guesses.find_where(
     guess => choice_for(wishes, guess.strokes) == some(:rival(guess.symmetry.kind))
   )

@@ -1,10 +1,10 @@
 import json
 import test_tabs { BrowserTab, css, open_blank_tab, open_tab, wait }
 import ./curve { Point, point }
-import ./drawing { Style }
+import ./steps { work_of }
 import ./visitor {
-  draw, large_wing, open_blank_sheet, open_garden, open_wings, paths, point_at, save, settle,
-  small_wing,
+  button_on, draw, large_wing, open_blank_sheet, open_garden, open_lines, open_stored, open_wings,
+  paths, point_at, save, settle, small_wing,
 }
 
 with test_tabs
@@ -33,15 +33,10 @@ test "Undo goes back 200 steps and no further, and not into an earlier visit" {
   set_time_limit(120s)
 
   // Wings that are stored, and not drawn, keep these many steps in the quick simulated browser.
-  var wings = Work.blank(:wide)
-  for wing in [small_wing, large_wing] { wings.draw(Style {}, wing) }
-  tab = open_blank_tab()
-  tab.store(:local, "work", json.encode(wings))
-  tab.visit("/")
-  settle()
+  tab = open_lines([copy small_wing, copy large_wing])
   for step in 0..201 {
     label = if step % 2 == 0 { "Leave as drawn" } else { "Mirror" }
-    tab.click(css(".guess:nth-of-type(1) .choices button", text: label))
+    tab.click(button_on(1, label))
   }
 
   for _ in 0..200 { tab.click("Undo") }
@@ -158,11 +153,8 @@ test "sliding, waiting and saving a picture leave the stored work as it was" {
 }
 
 test "saved work that can't be read gives way to the example" {
-  tab = open_blank_tab()
   no_points = `{"drawing":{"paper":"wide","strokes":[{"id":0,"style":{},"points":[]}],"next_id":1}}`
-  tab.store(:local, "work", each("nonsense", no_points))
-  tab.visit("/")
-  settle()
+  tab = open_stored(each("nonsense", no_points))
   expect paths(tab).size == 18
 }
 
@@ -184,11 +176,7 @@ test "a drawing that can't be read is reported until the sheet changes, and its 
 }
 
 // Returns the text of a drawing that an earlier visit saved.
-fn stored_wing() -> Text {
-  var work = Work.blank(:wide)
-  work.draw(Style {}, small_wing)
-  json.encode(work)
-}
+fn stored_wing() -> Text { json.encode(work_of([copy small_wing])) }
 
 test "whatever is stored, the page shows that drawing or says that it can't, and never both" {
   whole = stored_wing()
@@ -220,10 +208,7 @@ test "whatever is stored, the page shows that drawing or says that it can't, and
 }
 
 fn open_unreadable() -> BrowserTab {
-  tab = open_blank_tab()
-  tab.store(:local, "work", "not a drawing")
-  tab.visit("/")
-  settle()
+  tab = open_stored("not a drawing")
   expect tab.is_visible(unread_notice)
   tab
 }

@@ -1,11 +1,12 @@
 // A symmetry that's pressed on a card stays in force, whatever is done to the rest of the sheet.
 import random
 import ./curve { point }
-import ./drawing { Points, StrokeId, Style }
+import ./drawing { StrokeId, Style }
 import ./examples { Example }
-import ./figures { two_figures, two_wings, work_of }
+import ./figures { lines_of, two_figures, two_wings }
 import ./grouping { Group }
 import ./reading { Reading }
+import ./steps { add_ghosts, cards, press, work_of }
 import ./symmetry { Kind, Symmetry, kaleidoscope, mirror, turn }
 import ./work { Work }
 
@@ -14,18 +15,15 @@ fn any_sheet(seed: Int, edit dice: random.Rng) -> Work {
   var work = if seed % 4 == 0 {
     Work.from_example(Example.all[dice.below(Example.all.size)], :wide)
   } else {
-    work_of(two_figures(seed).map(stroke => stroke.points))
+    work_of(lines_of(two_figures(seed)))
   }
 
   work.erase([dice.below(2 * work.drawing.strokes.size)])
   work
 }
 
-// Presses one of a card's symmetries, as `guesses.Choices` does, and returns it.
-fn press_any(edit work: Work, card: Group, edit dice: random.Rng) -> Kind {
-  rank = dice.below(card.kinds().size)
-  work.wish(card, if rank == 0 { :best_guess } else { :rival(card.kinds()[rank]) })
-  copy card.kinds()[rank]
+fn any_kind_on(card: Group, edit dice: random.Rng) -> Kind {
+  copy card.kinds()[dice.below(card.kinds().size)]
 }
 
 // Returns the card of this kind that has the most of these strokes, if it has any.
@@ -35,10 +33,10 @@ fn card_for(kind: Kind, ids: [StrokeId], reading: Reading) -> Group? {
     .max_by(group => ids.count(id => group.has(id)))
 }
 
-type Step = add_ghosts | trace_ghost | draw_twin | erase | press | leave_as_drawn | make_object
+type OtherStep = add_ghosts | trace_ghost | draw_twin | erase | press | leave_as_drawn | make_object
 
 // Does something to a card other than the one that has the chosen strokes.
-fn work_elsewhere(edit work: Work, step: Step, chosen: [StrokeId], edit dice: random.Rng) {
+fn work_elsewhere(edit work: Work, step: OtherStep, chosen: [StrokeId], edit dice: random.Rng) {
   reading = work.interpret()
   if step == :draw_twin {
     shift = point(0.0, if dice.below(2) == 0 { 340.0 } else { -340.0 })
@@ -60,8 +58,8 @@ fn work_elsewhere(edit work: Work, step: Step, chosen: [StrokeId], edit dice: ra
     :add_ghosts => work.accept_all(ghosts)
     :trace_ghost => if ghosts.first() is some(ghost) { work.draw(Style {}, ghost.points) }
     :erase => work.erase([card.moves[dice.below(card.moves.size)].stroke.id])
-    :press => _ = press_any(edit work, card, edit dice)
-    :leave_as_drawn => work.wish(card, :as_drawn)
+    :press => press(edit work, index, any_kind_on(card, edit dice).label(), shown: reading.grouping)
+    :leave_as_drawn => press(edit work, index, "Leave as drawn", shown: reading.grouping)
     else => work.make_object(card.moves.map(move => move.stroke), Symmetry {
       kind: mirror,
       center: point(600.0, 400.0),
@@ -73,10 +71,12 @@ test "a chosen symmetry keeps its strokes, whatever is done to the other objects
   set_time_limit(240s)
   var dice = random.new(seed)
   var work = any_sheet(seed, edit dice)
-  cards = work.interpret().grouping.groups
-  if cards.is_empty() { return }
-  pressed = cards[dice.below(cards.size)]
-  kind = press_any(edit work, pressed, edit dice)
+  shown = work.interpret().grouping
+  if shown.groups.is_empty() { return }
+  index = dice.below(shown.groups.size)
+  pressed = shown.groups[index]
+  kind = any_kind_on(pressed, edit dice)
+  press(edit work, index, kind.label(), shown: shown)
   if dice.below(2) == 0 {
     work.accept_all(
       work.interpret().ghosts.filter(ghost => ghost.object.any(id => pressed.has(id)))
@@ -90,7 +90,12 @@ test "a chosen symmetry keeps its strokes, whatever is done to the other objects
   founders = chosen.moves.filter(move => not chosen.latecomers.has(move.stroke.id))
   partners = chosen.moves.filter(move => founders.any(it => it.family == move.family))
   for _ in 0..4 {
-    work_elsewhere(edit work, Step.all[dice.below(Step.all.size)], chosen.ids(), edit dice)
+    work_elsewhere(
+      edit work,
+      OtherStep.all[dice.below(OtherStep.all.size)],
+      chosen.ids(),
+      edit dice,
+    )
     card = card_for(kind, chosen.ids(), work.interpret()) else panic("the choice has lapsed")
 
     // A twin that overlaps it is drawn on it, which hands its added ghosts back to the search.
@@ -100,16 +105,12 @@ test "a chosen symmetry keeps its strokes, whatever is done to the other objects
   }
 }
 
-fn cards(work: Work) -> List<Text> {
-  work.interpret().grouping.groups.map(it => "{it.symmetry.kind.label()} of {it.moves.size}")
-}
-
 // The search has dropped "Two mirrors" for this butterfly, which has lost its upper left wing.
 fn overruled_butterfly() -> Work {
   var work = Work.from_example(:garden, :wide)
   work.erase([2])
-  work.wish(work.interpret().grouping.groups[0], :rival(kaleidoscope(2)))
-  work.accept_all(work.interpret().ghosts.filter(ghost => ghost.group == 1))
+  press(edit work, 0, "Two mirrors")
+  add_ghosts(edit work, 1)
   work
 }
 
@@ -122,32 +123,31 @@ test "a choice that the search has dropped still takes in a stroke that's drawn 
 
 test "a choice that the search has dropped still has the search's best guess beside it" {
   var work = overruled_butterfly()
-  card = work.interpret().grouping.groups[0]
-  expect card.kinds() == [mirror, turn(2), kaleidoscope(2)]
-  work.wish(card, :best_guess)
+  expect work.interpret().grouping.groups[0].kinds() == [mirror, turn(2), kaleidoscope(2)]
+  press(edit work, 0, "Mirror")
   expect cards(work) == ["Mirror of 7", "6-fold kaleidoscope of 7"]
 }
 
 test "two like cats don't become one figure once a symmetry is chosen for either" {
-  var work = work_of(two_figures(160).map(stroke => stroke.points))
-  work.wish(work.interpret().grouping.groups[1], :best_guess)
-  work.accept_all(work.interpret().ghosts.filter(ghost => ghost.group == 0))
+  var work = work_of(lines_of(two_figures(160)))
+  press(edit work, 1, "Mirror")
+  add_ghosts(edit work, 0)
   expect cards(work) == ["Mirror of 12", "Mirror of 10"]
 }
 
 test "a choice for the strokes that a runner-up left over doesn't undo that runner-up" {
-  var work = work_of(two_figures(420).map(stroke => stroke.points))
-  work.wish(work.interpret().grouping.groups[0], :rival(turn(2)))
+  var work = work_of(lines_of(two_figures(420)))
+  press(edit work, 0, "Half turn")
   before = cards(work)
   expect before[..2].sorted() == ["Half turn of 5", "Mirror of 4"]
-  left_over = work.interpret().grouping.groups.first_where(it => it.symmetry.kind == mirror)
-  work.wish(left_over else panic("there's no such card"), :best_guess)
+  left_over = work.interpret().grouping.groups.find_where(it => it.symmetry.kind == mirror)
+  press(edit work, left_over else panic("there's no such card"), "Mirror")
   expect cards(work) == before
 }
 
 test "a choice lapses when its partners have been erased" {
   var work = work_of(two_wings)
-  work.wish(work.interpret().grouping.groups[0], :best_guess)
+  press(edit work, 0, "Mirror")
   work.erase([0])
   expect cards(work).is_empty()
 }

@@ -5,18 +5,14 @@ import ./curve { Point, direction, distance, distance_to, point, resample }
 import ./doodles
 import ./drawing { Points, Style }
 import ./figures {
-  area_of, large_leaf, left_leaf, middle_pose, right_leaf, sketch, star, stray, through, two_wings,
-  work_of,
+  area_of, large_leaf, left_leaf, lines_of, middle_pose, right_leaf, ruled, sketch, star, stray,
+  through, turned, two_wings, upright_at_middle,
 }
-import ./grouping { Ease }
 import ./hand { Pose }
 import ./placing { best_place }
+import ./steps { cards, lines_at, object_of, work_of }
 import ./symmetry { Kind, Motion, Symmetry, kaleidoscope, mirror, turn, upright }
 import ./work { Work }
-
-fn shown(work: Work, ease: Ease) -> List<Points> {
-  work.interpret().grouping.picture(work.drawing.strokes, ease).map(stroke => stroke.points)
-}
 
 // Returns the farthest that any stroke is from where it was drawn, halfway or at the end.
 fn worst_move(work: Work) -> F64 {
@@ -36,11 +32,9 @@ fn kinds(work: Work) -> List<Kind> {
   work.interpret().grouping.groups.map(group => group.symmetry.kind)
 }
 
-fn object_of(lines: [Points], kind: Kind) -> Work {
-  var work = work_of(lines)
-  strokes = copy work.drawing.strokes
-  work.make_object(strokes, best_place(strokes, kind))
-  work
+// Returns a sheet of these lines as one object, whose symmetry is placed where it fits best.
+fn fitted_object_of(lines: [Points], kind: Kind) -> Work {
+  object_of(lines, best_place(ruled(lines).strokes, kind))
 }
 
 const arrow = through([(600, 490), (600, 310), (570, 350), (600, 310), (630, 350)])
@@ -55,18 +49,14 @@ test "an arrow or a leaf that's its own mirror image stays as it is between two 
 }
 
 test "a leaf that's its own mirror image stays as it is when it's an object by itself" {
-  work = object_of([upright_leaf], mirror)
+  work = fitted_object_of([upright_leaf], mirror)
   expect worst_move(work) <= 4.0 and work.interpret().ghosts.is_empty()
 }
 
 test "a lopsided arrow keeps both of its barbs" {
   lopsided = through([(603, 490), (600, 310), (566, 352), (600, 310), (628, 346)])
-  evened = shown(work_of(two_wings + [lopsided]), 100)[2]
+  evened = lines_at(work_of(two_wings + [lopsided]), 100)[2]
   expect evened.any(p => p.x <= 574.0) and evened.any(p => p.x >= 626.0)
-}
-
-fn turned(line: Points, quarters: Int) -> Points {
-  Symmetry { kind: turn(4), center: point(600.0, 400.0) }.carry(Motion { steps: quarters }, line)
 }
 
 fn small_headed_arrow(top: F64) -> Points {
@@ -75,21 +65,22 @@ fn small_headed_arrow(top: F64) -> Points {
 
 test "arrows around a center are evened against each other, and keep their heads" {
   arrows = [170.0, 180.0, 190.0].map(top => small_headed_arrow(top))
-  var work = work_of(List.filled_by(3, i => turned(arrows[i], i)))
-  guide = Symmetry { kind: kaleidoscope(4), center: point(600.0, 400.0), tilt: upright }
-  work.make_object(copy work.drawing.strokes, guide)
-  lines = shown(work, 100) + work.interpret().ghosts.map(ghost => ghost.points)
+  placed = List.filled_by(3, i => turned(arrows[i], 90.0 * F64(i)))
+  work = object_of(placed, upright_at_middle(kaleidoscope(4)))
+  lines = lines_at(work, 100) + work.interpret().ghosts.map(ghost => ghost.points)
   expect lines.size == 4
   for i, line in lines {
-    expect stray(line, resample(turned(arrows[1], i), 200)) <= 4.0
+    expect stray(line, resample(turned(arrows[1], 90.0 * F64(i)), 200)) <= 4.0
   }
 }
 
 test "two arrows whose barbs were drawn in different orders are left as drawn, with no ghost" {
-  pair =
-    object_of([turned(small_headed_arrow(170.0), 1), turned(small_headed_arrow(180.0), 3)], mirror)
+  pair = fitted_object_of(
+    [turned(small_headed_arrow(170.0), 90.0), turned(small_headed_arrow(180.0), 270.0)],
+    mirror,
+  )
   expect pair.interpret().grouping.groups[0].partnered() == [0, 1]
-  expect shown(pair, 100) == shown(pair, 0) and pair.interpret().ghosts.is_empty()
+  expect lines_at(pair, 100) == lines_at(pair, 0) and pair.interpret().ghosts.is_empty()
 }
 
 type Figure = arrow | tee | fork | trident | spade | leaf | ribbed_leaf | lollipop | clover
@@ -167,7 +158,7 @@ fn laid_out(layout: Layout, next_copy: fn() -> Points) -> Work {
 
   match layout {
     :between_wings => work_of(two_wings + lines.map(line => line.map(p => p + point(0.0, 140.0))))
-    :alone | :named_turn => object_of(lines, kind)
+    :alone | :named_turn => fitted_object_of(lines, kind)
     else => work_of(lines)
   }
 }
@@ -192,10 +183,6 @@ test "partners keep all of their loops and branches, by whatever routes the pen 
   }
 }
 
-fn cards(work: Work) -> List<Text> {
-  work.interpret().grouping.groups.map(it => "{it.symmetry.kind.label()} of {it.moves.size}")
-}
-
 test "two matching leaves stay as they are, though both blades were drawn clockwise" {
   work = work_of([right_leaf, left_leaf])
   expect cards(work) == ["Mirror of 2"] and work.interpret().ghosts.is_empty()
@@ -205,7 +192,7 @@ test "two matching leaves stay as they are, though both blades were drawn clockw
 test "a small leaf and a large one meet halfway, though both blades were drawn clockwise" {
   work = work_of([right_leaf, large_leaf])
   expect cards(work) == ["Mirror of 2"]
-  [right, left] = shown(work, 100) else panic("there aren't two")
+  [right, left] = lines_at(work, 100) else panic("there aren't two")
   flipped = work.interpret().grouping.groups[0].symmetry.carry(Motion { is_flipped: true }, right)
   expect stray(flipped, left) <= 1.0
   expect 4800.0 < area_of(right) < 5940.0 and 4800.0 < area_of(left) < 5940.0
@@ -223,7 +210,7 @@ fn any_leaf(most_curl: F64, edit dice: random.Rng) -> Points {
   ([(0.0, 0.0), (0.0, stalk / 2.0)] + sides).map(((x, y)) => point(x + curl * y * y, -y))
 }
 
-fn other_way_round(leaf: Points) -> Points { leaf[..2] + leaf[2..].reversed() }
+fn with_blade_reversed(leaf: Points) -> Points { leaf[..2] + leaf[2..].reversed() }
 
 test "leaves are evened the same, whichever way the pen goes round each blade" (
   layout: Layout,
@@ -251,13 +238,13 @@ test "leaves are evened the same, whichever way the pen goes round each blade" (
   mixed = laid_out(layout, () => {
     next += 1
     is_turned = next == 2 or (next > 2 and dice.below(2) == 0)
-    if is_turned { other_way_round(leaves[next - 1]) } else { copy leaves[next - 1] }
+    if is_turned { with_blade_reversed(leaves[next - 1]) } else { copy leaves[next - 1] }
   })
 
   expect cards(mixed) == cards(alike)
   for ease in [50, 100] {
-    expected = shown(alike, ease)
-    for i, line in shown(mixed, ease) { expect stray(line, expected[i]) <= 4.0 }
+    expected = lines_at(alike, ease)
+    for i, line in lines_at(mixed, ease) { expect stray(line, expected[i]) <= 4.0 }
   }
 }
 
@@ -266,7 +253,7 @@ fn open_petals(count: Int, base: F64) -> List<Points> {
   List.filled_by(count, i => {
     (left, right) = (600.0 - base / 2.0, 600.0 + base / 2.0)
     tip = if i == 0 { 170.0 } else { 180.0 }
-    turned(through([(left, 350), (545, 260), (600, tip), (655, 260), (right, 350)]), i)
+    turned(through([(left, 350), (545, 260), (600, tip), (655, 260), (right, 350)]), 90.0 * F64(i))
   })
 }
 
@@ -276,12 +263,12 @@ test "petals of a kaleidoscope keep their open bases, and so does a ghost" {
   (count, base) = (each(3, 4), each(50.0, 60.0, 70.0, 80.0))
   work = work_of(open_petals(count, base))
   expect kinds(work) == [kaleidoscope(4)]
-  lines = shown(work, 100) + work.interpret().ghosts.map(ghost => ghost.points)
+  lines = lines_at(work, 100) + work.interpret().ghosts.map(ghost => ghost.points)
   expect lines.size == 4 and lines.all(line => opening_of(line).is_near(base, 4.0))
 }
 
 test "petals whose ends nearly meet are closed" {
-  expect shown(work_of(open_petals(4, 8.0)), 100).all(line => opening_of(line) == 0.0)
+  expect lines_at(work_of(open_petals(4, 8.0)), 100).all(line => opening_of(line) == 0.0)
 }
 
 // Returns an oval petal that stands on (0, 0), with a gap that's `degrees` wide at `bearing`. The
@@ -329,19 +316,14 @@ test "an opening that partners share stays open, whatever its place, width and s
 test "gaps that are in different places are closed" (seed: u16, is_kaleidoscope: Bool) {
   var dice = random.new(seed)
   (bearing, degrees) = (360.0 * dice.float(), 15.0 + 30.0 * dice.float())
-  var work = work_of(List.filled_by(4, i => {
+  petals = List.filled_by(4, i => {
     petal = oval_with_gap(55.0, bearing + 90.0 * F64(i), degrees, edit dice)
-    turned(petal.map(p => p + point(600.0, 350.0)), i)
-  }))
-
-  kind = if is_kaleidoscope { kaleidoscope(4) } else { turn(4) }
-  work.make_object(copy work.drawing.strokes, Symmetry {
-    kind,
-    center: point(600.0, 400.0),
-    tilt: upright,
+    turned(petal.map(p => p + point(600.0, 350.0)), 90.0 * F64(i))
   })
 
-  expect shown(work, 100).all(line => opening_of(line) == 0.0)
+  kind = if is_kaleidoscope { kaleidoscope(4) } else { turn(4) }
+  work = object_of(petals, upright_at_middle(kind))
+  expect lines_at(work, 100).all(line => opening_of(line) == 0.0)
 }
 
 test "a T keeps even a short bar" {
@@ -360,6 +342,6 @@ test "no stroke of a hand-drawn figure is left as drawn for fear of flattening i
     else => hand.draw(pose, Style {}, star(5))
   })
 
-  groups = work_of(strokes.map(stroke => stroke.points)).interpret().grouping.groups
+  groups = work_of(lines_of(strokes)).interpret().grouping.groups
   expect groups.all(group => group.moves.all(move => move.to != move.stroke.points))
 }

@@ -7,7 +7,7 @@ import ./hand { Pose }
 import ./reading { interpret }
 
 // Returns each card's symmetry, with its numbers of strokes and of ghosts.
-fn cards(lines: [Points]) -> List<(Text, Int, Int)> {
+fn cards_and_ghosts(lines: [Points]) -> List<(Text, Int, Int)> {
   reading = interpret(ruled(lines))
   List.filled_by(reading.grouping.groups.size, i => {
     group = reading.grouping.groups[i]
@@ -30,8 +30,8 @@ test "four stray dashes get no card and no ghost, and stay as drawn" {
 }
 
 test "six bare rays fill most of a ring, and a fir's lines hang together" {
-  expect cards(six_rays()) == [("8-fold kaleidoscope", 6, 2)]
-  expect cards(fir()) == [("Mirror", 9, 0)]
+  expect cards_and_ghosts(six_rays()) == [("8-fold kaleidoscope", 6, 2)]
+  expect cards_and_ghosts(fir()) == [("Mirror", 9, 0)]
 }
 
 // The rule for lines, worked out slowly, by walking along each. A step is under a unit long.
@@ -74,7 +74,7 @@ test "however dashes are strewn, those in a group hang together or fill most of 
 test "of forty sheets of twelve dashes, hardly any has a card" {
   set_time_limit(120s)
   sheets = List.filled_by(40, seed => sprinkles(seed, 12, 400.0, 60.0))
-  expect sheets.count(lines => not cards(lines).is_empty()) <= 2
+  expect sheets.count(lines => not cards_and_ghosts(lines).is_empty()) <= 2
 }
 
 test "on nine sheets in ten, the grass under a butterfly has no card and stays as drawn" {
@@ -100,7 +100,7 @@ test "grass that's drawn slowly with a mouse is left alone too, at any size of s
   set_time_limit(120s)
   pixel = each(1.0, 1.4, 2.0)
   sheets = List.filled_by(20, seed => grass(seed).map(blade => by_slow_mouse(blade, pixel)))
-  expect sheets.count(blades => cards(blades).is_empty()) >= 18
+  expect sheets.count(blades => cards_and_ghosts(blades).is_empty()) >= 18
 }
 
 test "a fir keeps its mirror, and doesn't take in two dashes that stand apart from it" {

@@ -1,13 +1,28 @@
-// Figures that several modules' tests look for.
+// Figures that several modules' tests look for, and ways to move and measure them.
 import math { tau }
 import random
 import ./curve { Point, direction, distance, distance_to, point }
 import ./doodles
 import ./drawing { Drawing, Points, Stroke, Style }
 import ./hand { Hand, Pose, Route }
-import ./work { Work }
+import ./symmetry { Kind, Symmetry }
 
+pub const paper_middle = point(600.0, 400.0)
 pub const middle_pose = Pose { x: 600.0, y: 400.0 }
+
+pub fn upright_at_middle(kind: Kind) -> Symmetry {
+  Symmetry { kind, center: paper_middle, tilt: tau / 4.0 }
+}
+
+// Returns the line, turned clockwise about the middle of the paper.
+pub fn turned(line: Points, degrees: F64) -> Points {
+  line.map(p => paper_middle + (p - paper_middle).rotate(direction(degrees.to_radians())))
+}
+
+// Returns the line's image in an upright mirror down the middle of the paper.
+pub fn mirrored(line: Points) -> Points { line.map(p => point(1200.0 - p.x, p.y)) }
+
+pub fn lines_of(strokes: [Stroke]) -> List<Points> { strokes.map(stroke => stroke.points) }
 
 // Returns the strokes that `steps` draws.
 pub fn sketch(seed: Int, shakiness: F64, steps: fn(edit Hand)) -> List<Stroke> {
@@ -17,7 +32,7 @@ pub fn sketch(seed: Int, shakiness: F64, steps: fn(edit Hand)) -> List<Stroke> {
 }
 
 // Returns a stroke that follows each route exactly, around the middle of the paper.
-pub fn traced(routes: [Route]) -> List<Stroke> {
+pub fn unshaken(routes: [Route]) -> List<Stroke> {
   sketch(0, 0.0, hand => for route in routes { hand.draw(middle_pose, Style {}, route) })
 }
 
@@ -116,12 +131,6 @@ pub const house: List<Points> = [
   through([(485, 470), (545, 468), (548, 525), (483, 528), (485, 470)]),
   through([(655, 462), (725, 466), (722, 532), (658, 526), (655, 462)]),
 ]
-
-pub fn work_of(lines: [Points]) -> Work {
-  var work = Work.blank(:wide)
-  for line in lines { work.draw(Style {}, line) }
-  work
-}
 
 // Whether two lines have the same number of points, and each is within 2 units of the other's.
 pub fn is_about(line: [Point], expected: [Point]) -> Bool {

@@ -1,7 +1,7 @@
 import math { tau }
 import ./doodles
 import ./examples { Example }
-import ./figures { drawing_of, middle_pose, sketch, traced }
+import ./figures { drawing_of, middle_pose, sketch, unshaken }
 import ./hand { Pose, Route }
 import ./reading { interpret }
 import ./wishes { Wish }
@@ -28,20 +28,20 @@ test "a flower that's left as drawn is offered no petals" {
 }
 
 test "a spot on one wing is offered on the other" {
-  ghosts = ghosts_of(traced([left_wing, right_wing, doodles.oval(100.0, -30.0, 12.0, 12.0)]))
+  ghosts = ghosts_of(unshaken([left_wing, right_wing, doodles.oval(100.0, -30.0, 12.0, 12.0)]))
   expect ghosts.size == 1 and distance(ghosts[0].handle, point(500.0, 370.0)) < 1.0
 }
 
 test "so is a heart, though it has a mirror of its own" {
   heart = sketch(0, 0.0, hand => doodles.heart(edit hand, Pose { x: 720.0, y: 380.0, scale: 0.45 }))
-  reading = interpret(drawing_of(traced([left_wing, right_wing]) + heart))
+  reading = interpret(drawing_of(unshaken([left_wing, right_wing]) + heart))
   expect reading.grouping.groups.size == 2 and reading.ghosts.map(ghost => ghost.source.id) == [2]
 }
 
 test "a stroke that's far off, or that crosses the mirror, gets no ghost" {
   other: Route =
     each([(400, 200), (450, 260), (500, 200)], [(-90, 10), (10, 90), (120, 130), (60, 20)])
-  expect ghosts_of(traced([left_wing, right_wing, other])).is_empty()
+  expect ghosts_of(unshaken([left_wing, right_wing, other])).is_empty()
 }
 
 test "no ghost is offered off the paper" {
@@ -108,7 +108,7 @@ test "no ghost is laid over a poor try at the same partner" {
   stripe: Route = [(90, -10), (170, -10)]
   crooked_stripe: Route = [(-98, 14), (-162, -34)]
   wings: List<Route> = [upper, upper.map(((x, y)) => (-x, y))]
-  expect ghosts_of(traced(wings + [stripe])).size == 1
-  reading = interpret(drawing_of(traced(wings + [stripe, crooked_stripe])))
+  expect ghosts_of(unshaken(wings + [stripe])).size == 1
+  reading = interpret(drawing_of(unshaken(wings + [stripe, crooked_stripe])))
   expect not reading.grouping.has(3) and reading.ghosts.is_empty()
 }

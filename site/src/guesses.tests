@@ -5,14 +5,11 @@ import ./drawing { Style }
 import ./figures { sketch, star, unfinished_sun }
 import ./hand { Pose }
 import ./visitor {
-  draw, ghost_lines, open_blank_sheet, open_garden, open_wings, paths, settle, small_wing,
+  button_on, draw, ghost_lines, lit_on, open_blank_sheet, open_garden, open_wings, paths, settle,
+  small_wing,
 }
 
 with test_tabs
-
-fn choice(card: Int, label: Str) -> Text {
-  css(".guess:nth-of-type({card}) .choices button", text: label)
-}
 
 fn names(tab: BrowserTab) -> List<Text> { tab.texts(css(".guess .name")) }
 
@@ -53,7 +50,7 @@ test "nothing on a card adds a ghost, other than a press of its button" {
   tab.click(css(".guess:nth-of-type(2) .preview"))
   tab.double_click(role(:heading, "2 6-fold kaleidoscope"))
   for label in ["6-fold turn", "Leave as drawn", "6-fold kaleidoscope"] {
-    tab.click(choice(2, label))
+    tab.click(button_on(2, label))
     settle()
   }
 
@@ -68,14 +65,14 @@ test "nothing on a card adds a ghost, other than a press of its button" {
 
 test "another guess can be chosen, and it holds as its ghosts are added and after a reload" {
   tab = open_garden()
-  tab.click(choice(2, "6-fold turn"))
+  tab.click(button_on(2, "6-fold turn"))
   settle()
   expect names(tab) == ["Mirror", "6-fold turn"] and tab.count(css(".guide line")) == 1
   tab.click("Add 2 missing strokes")
   tab.reload()
   settle()
   expect names(tab) == ["Mirror", "6-fold turn"]
-  tab.click(choice(2, "6-fold kaleidoscope"))
+  tab.click(button_on(2, "6-fold kaleidoscope"))
   settle()
   expect names(tab) == ["Mirror", "6-fold kaleidoscope"]
 }
@@ -85,7 +82,7 @@ test "a sun that's read as 4-fold stays so when its ghosts are added, and can go
   tab = open_blank_sheet()
   for line in unfinished_sun() { draw(tab, line) }
   settle()
-  tab.click(choice(1, "4-fold kaleidoscope"))
+  tab.click(button_on(1, "4-fold kaleidoscope"))
   settle()
   if each(true, false) {
     tab.click("Add 2 missing strokes")
@@ -106,7 +103,7 @@ test "a sun that's read as 4-fold stays so when its ghosts are added, and can go
   }
 
   settle()
-  tab.click(choice(1, "8-fold kaleidoscope"))
+  tab.click(button_on(1, "8-fold kaleidoscope"))
   settle()
   expect names(tab) == ["8-fold kaleidoscope"]
   expect tab.texts(css(".about p")) == ["9 strokes, very alike"]
@@ -116,12 +113,12 @@ test "an object that's left as drawn keeps still and offers no ghosts, while the
   tab = open_garden()
   as_drawn = paths(tab)
   tab.type("Evenness", "100")
-  tab.click(choice(1, "Leave as drawn"))
+  tab.click(button_on(1, "Leave as drawn"))
   draw(tab, [point(600.0, 750.0)])
   settle()
   expect paths(tab)[..10] == as_drawn[..10] and paths(tab)[13] != as_drawn[13]
   expect tab.texts(css(".complete")) == ["Add 2 missing strokes"]
-  tab.click(choice(1, "Mirror"))
+  tab.click(button_on(1, "Mirror"))
   settle()
   expect paths(tab)[1] != as_drawn[1]
 }
@@ -132,7 +129,7 @@ test "a card that's left over from the last drawing makes no choice about this o
   tab.click("Cat and heart")
   stored = tab.stored(:local, "work")
   expect names(tab) == ["Mirror", "6-fold kaleidoscope"]
-  tab.click(choice(1, "Leave as drawn"))
+  tab.click(button_on(1, "Leave as drawn"))
   expect tab.stored(:local, "work") == stored
 }
 
@@ -195,8 +192,8 @@ test "a heart in one stroke is offered a mirror, and moves only once that's chos
   heart = paths(tab)[11]
   tab.type("Evenness", "100")
   expect paths(tab)[11] == heart
-  expect tab.attribute(choice(2, "Leave as drawn"), "aria-pressed") == "true"
-  tab.click(choice(2, "Mirror"))
+  expect tab.attribute(button_on(2, "Leave as drawn"), "aria-pressed") == "true"
+  tab.click(button_on(2, "Mirror"))
   settle()
   expect paths(tab)[11] != heart and tab.is_visible("1 stroke, evened against itself")
 }
@@ -212,15 +209,11 @@ test "choosing a mirror for a heart doesn't even a star across the sheet" {
   for stroke in figures { draw(tab, stroke.points) }
   settle()
   as_drawn = paths(tab)
-  tab.click(choice(1, "Mirror"))
+  tab.click(button_on(1, "Mirror"))
   tab.type("Evenness", "100")
   settle()
   expect paths(tab)[0] != as_drawn[0] and paths(tab)[1] == as_drawn[1]
   expect tab.texts(css(".choices [aria-pressed=true]")) == ["Mirror", "Leave as drawn"]
-}
-
-fn lit(tab: BrowserTab, card: Int) -> List<Text> {
-  tab.texts(css(".guess:nth-of-type({card}) .choices [aria-pressed=true]"))
 }
 
 test "the butterfly keeps its chosen symmetry and its strokes as petals are added to the flower" {
@@ -229,7 +222,7 @@ test "the butterfly keeps its chosen symmetry and its strokes as petals are adde
   tab.click("Eraser")
   draw(tab, [point(138.0, 109.0)])
   settle()
-  tab.click(choice(1, "Two mirrors"))
+  tab.click(button_on(1, "Two mirrors"))
   settle()
   if each(true, false) {
     tab.click("Add 2 missing strokes")
@@ -241,7 +234,7 @@ test "the butterfly keeps its chosen symmetry and its strokes as petals are adde
 
   for _ in 0..2 {
     settle()
-    expect paths(tab).size > 17 and lit(tab, 1) == ["Two mirrors"]
+    expect paths(tab).size > 17 and lit_on(tab, 1) == ["Two mirrors"]
     expect tab.texts(css(".about p"))[0].starts_with("8 strokes")
     expect tab.texts(css(".complete"))[0] == "Add 7 missing strokes"
     tab.reload()
@@ -254,13 +247,13 @@ test "a runner-up that was once left as drawn is lit when it's pressed again, an
   as_drawn = paths(tab)
   for label in ["Two mirrors", "Leave as drawn"]
       + each(["Mirror", "Two mirrors"].list(), ["Two mirrors"].list()) {
-    tab.click(choice(1, label))
+    tab.click(button_on(1, label))
     settle()
   }
 
   for _ in 0..2 {
     settle()
-    expect lit(tab, 1) == ["Two mirrors"]
+    expect lit_on(tab, 1) == ["Two mirrors"]
     expect tab.texts(css(".complete"))[0] == "Add 6 missing strokes"
     tab.type("Evenness", "100")
     expect paths(tab)[1] != as_drawn[1]

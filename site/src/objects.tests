@@ -1,8 +1,9 @@
 import json
 import ./curve { point }
 import ./drawing { Points, Style }
-import ./figures { dash, unfinished_sun, work_of }
+import ./figures { dash, unfinished_sun }
 import ./placing { best_place, first_symmetry }
+import ./steps { press, work_of }
 import ./symmetry { Kind, kaleidoscope, mirror, turn }
 import ./wishes { is_left_as_drawn }
 import ./work { Work }
@@ -21,7 +22,7 @@ fn five_dashes() -> Work {
   work
 }
 
-fn summary(work: Work) -> List<(List<StrokeId>, Symmetry)> {
+fn strokes_and_symmetries(work: Work) -> List<(List<StrokeId>, Symmetry)> {
   work.objects.map(object => (copy object.strokes, object.symmetry))
 }
 
@@ -29,16 +30,16 @@ test "a new object takes its strokes from an older one, which keeps its symmetry
   var work = five_dashes()
   strokes = copy work.drawing.strokes
   work.make_object(strokes[2..4], fold)
-  expect summary(work) == [([0, 1], pinwheel), ([2, 3], fold)]
+  expect strokes_and_symmetries(work) == [([0, 1], pinwheel), ([2, 3], fold)]
   work.make_object(strokes[..2], fold)
-  expect summary(work) == [([2, 3], fold), ([0, 1], fold)]
+  expect strokes_and_symmetries(work) == [([2, 3], fold), ([0, 1], fold)]
 }
 
 test "erasing takes a stroke out, a stroke that traces no ghost stays out, and an empty object goes" {
   var work = five_dashes()
   work.erase([1, 4])
   work.draw(Style {}, dash((0.0, 50.0), (0.0, 95.0)))
-  expect summary(work) == [([0, 2], pinwheel)]
+  expect strokes_and_symmetries(work) == [([0, 2], pinwheel)]
   work.erase([0, 2])
   expect work.objects.is_empty()
 }
@@ -51,7 +52,7 @@ test "an object's strokes can be changed, and the same ones again change nothing
   work.change_strokes(before.objects[0], strokes[..3].reversed())
   expect work == before
   work.change_strokes(before.objects[0], strokes[2..])
-  expect summary(work) == [([2, 3, 4], pinwheel)]
+  expect strokes_and_symmetries(work) == [([2, 3, 4], pinwheel)]
 }
 
 test "a named kind takes its own place, until the guide has been moved" {
@@ -220,7 +221,7 @@ test "a stroke that's too long to even can be an object, and stays as drawn with
 
 test "the ghosts that were added to a chosen sun are searched again once it's picked away" {
   var work = work_of(unfinished_sun())
-  work.wish(work.interpret().grouping.groups[0], :rival(kaleidoscope(4)))
+  press(edit work, 0, "4-fold kaleidoscope")
   work.accept_all(work.interpret().ghosts)
   work.make_object(work.drawing.strokes[1..5].list(), fold)
   expect work.interpret().grouping.groups.any(group => group.has(7) and group.has(8))

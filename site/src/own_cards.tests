@@ -1,12 +1,13 @@
 // Making an object, and what its card does.
 import json
 import random
-import test_tabs { BrowserTab, css, open_blank_tab, open_tab }
-import ./curve { direction, length, point }
+import test_tabs { BrowserTab, css, open_blank_tab }
+import ./curve { direction, length, path_data, point }
 import ./drawing { Points }
-import ./figures { dash, four_rays, hook, house, through, work_of }
+import ./figures { four_rays, hook, house, through }
+import ./steps { lines_at, work_of }
 import ./visitor {
-  box_around, cards, draw, ghost_lines, make_object, name_kind, open_garden, open_lines, paths,
+  box_around, card_texts, draw, ghost_lines, make_object, name_kind, open_garden, open_lines, paths,
   points_of, save, settle,
 }
 
@@ -14,7 +15,7 @@ with test_tabs
 
 const whole_sheet = box_around(5.0, 5.0, 1195.0, 795.0)
 
-fn evened(tab: BrowserTab) -> List<Text> {
+fn evened_paths(tab: BrowserTab) -> List<Text> {
   tab.type("Evenness", "100")
   settle()
   paths(tab)
@@ -26,7 +27,7 @@ test "the flower becomes an object with the same symmetry and ghosts, and the bu
   make_object(tab, [box_around(700.0, 80.0, 1150.0, 540.0)])
   expect tab.count(css(".picked")) == 0
   for _ in 0..2 {
-    expect cards(tab)[1..] == ["6-fold kaleidoscope: Yours 5 strokes, very alike"]
+    expect card_texts(tab)[1..] == ["6-fold kaleidoscope: Yours 5 strokes, very alike"]
     expect tab.texts(css(".complete")) == ["Add 1 missing stroke", "Add 2 missing strokes"]
     expect tab.texts(css(".guess"))[0] == butterfly and paths(tab).size == 18
     tab.reload()
@@ -37,7 +38,7 @@ test "the flower becomes an object with the same symmetry and ghosts, and the bu
 test "a card offers every kind, and the one that's named stands however badly it fits" {
   tab = open_lines([hook])
   make_object(tab, [[copy hook[0]]])
-  expect cards(tab) == ["Mirror: Yours 1 stroke, 1 has no partner"]
+  expect card_texts(tab) == ["Mirror: Yours 1 stroke, 1 has no partner"]
   tab.click("Symmetry")
   kinds = tab.texts(css("[role=menuitemradio]"))
   expect kinds.size == 23 and kinds[..3] == ["Mirror", "Two mirrors", "Half turn"]
@@ -47,11 +48,11 @@ test "a card offers every kind, and the one that's named stands however badly it
 
   tab.press("escape")
   name_kind(tab, "11-fold turn")
-  expect cards(tab) == ["11-fold turn: Yours 1 stroke, 1 has no partner"]
+  expect card_texts(tab) == ["11-fold turn: Yours 1 stroke, 1 has no partner"]
   tab.click("Undo")
-  expect cards(tab) == ["Mirror: Yours 1 stroke, 1 has no partner"]
+  expect card_texts(tab) == ["Mirror: Yours 1 stroke, 1 has no partner"]
   tab.click("Undo")
-  expect cards(tab).is_empty() and tab.is_disabled("Undo")
+  expect card_texts(tab).is_empty() and tab.is_disabled("Undo")
 }
 
 const upper_pair: List<Points> = [
@@ -66,11 +67,10 @@ const lower_pair: List<Points> = [
 
 const lower_box = box_around(350.0, 380.0, 680.0, 700.0)
 
-fn counts(tab: BrowserTab) -> List<Text> { cards(tab).map(card => "{card.cut(',').0}") }
+fn counts(tab: BrowserTab) -> List<Text> { card_texts(tab).map(card => "{card.cut(',').0}") }
 
 fn evened_alone(lines: [Points]) -> List<Text> {
-  work = work_of(lines)
-  work.interpret().grouping.picture(work.drawing.strokes, 100).map(it => curve.path_data(it.points))
+  lines_at(work_of(lines), 100).map(line => path_data(line))
 }
 
 test "a pair that's made an object is evened as if alone, until it's released" {
@@ -80,7 +80,7 @@ test "a pair that's made an object is evened as if alone, until it's released" {
   expect counts(tab) == ["Mirror: 4 strokes"]
   make_object(tab, [lower_box])
   expect counts(tab) == ["Mirror: 2 strokes", "Mirror: Yours 2 strokes"]
-  expect evened(tab) == evened_alone(upper_pair) + evened_alone(lower_pair)
+  expect evened_paths(tab) == evened_alone(upper_pair) + evened_alone(lower_pair)
   tab.click(css(".guess:nth-of-type(1) button", text: "Leave as drawn"))
   settle()
   expect paths(tab) == as_drawn[..2] + evened_alone(lower_pair)
@@ -96,12 +96,12 @@ test "an object's strokes move though their old group was left as drawn, and the
   as_drawn = paths(tab)
   tab.click("Leave as drawn")
   make_object(tab, [lower_box])
-  expect evened(tab) == as_drawn[..2] + evened_alone(lower_pair)
+  expect evened_paths(tab) == as_drawn[..2] + evened_alone(lower_pair)
 
   leave_it = css(".guess:nth-of-type(2) button", text: "Leave as drawn")
   tab.click(leave_it)
   tab.reload()
-  expect evened(tab) == as_drawn and tab.attribute(leave_it, "aria-pressed") == "true"
+  expect evened_paths(tab) == as_drawn and tab.attribute(leave_it, "aria-pressed") == "true"
   if each(true, false) { tab.click(leave_it) } else { name_kind(tab, "Mirror") }
   settle()
   expect paths(tab)[..2] == as_drawn[..2] and paths(tab)[2] != as_drawn[2]
@@ -127,11 +127,11 @@ test "four bare rays are evened as a kaleidoscope, and a saved picture has nothi
   set_time_limit(120s)
   tab = open_lines(four_rays)
   (as_drawn, svg) = (paths(tab), save(tab, "SVG, for editing"))
-  expect cards(tab).is_empty()
+  expect card_texts(tab).is_empty()
   make_object(tab, [whole_sheet])
   name_kind(tab, "4-fold kaleidoscope")
   expect counts(tab) == ["4-fold kaleidoscope: Yours 4 strokes"] and ghost_lines(tab).is_empty()
-  expect evened(tab).all(ray => length(points_of(ray)).is_near(75.0, 0.5))
+  expect evened_paths(tab).all(ray => length(points_of(ray)).is_near(75.0, 0.5))
   tab.type("Evenness", "0")
   expect paths(tab) == as_drawn
   draw(tab, whole_sheet)
@@ -157,7 +157,7 @@ test "a house that's picked out of its grass is evened as with no grass, however
   tab = open_lines(house + blades(1, 350.0, 850.0))
   make_object(tab, [house_box])
   expect counts(tab)[0] == "Mirror: Yours 5 strokes"
-  expect evened(tab)[..5] == evened_alone(house)
+  expect evened_paths(tab)[..5] == evened_alone(house)
   tab.click("Pen")
   for blade in blades(2, 440.0, 770.0) { draw(tab, blade) }
   settle()

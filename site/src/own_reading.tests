@@ -1,49 +1,30 @@
 // How a person's own objects are paired up, evened and completed, once their guides are in place.
-import math { tau }
 import ./curve { distance, length, point }
 import ./doodles
-import ./drawing { Points, Stroke, Style }
+import ./drawing { Points }
 import ./figures {
-  dash, four_rays, half_butterfly, hook, is_about, middle_pose, sketch, star, through, traced,
-  two_figures, work_of,
+  dash, four_rays, half_butterfly, hook, is_about, lines_of, middle_pose, mirrored, sketch, star,
+  through, two_figures, unshaken, upright_at_middle,
 }
+import ./steps { evened, object_of, press, work_of }
 import ./symmetry { Kind, Symmetry, kaleidoscope, mirror, turn }
 import ./visitor { large_wing, small_wing }
-import ./work { Work }
-
-fn upright(kind: Kind) -> Symmetry {
-  Symmetry { kind, center: point(600.0, 400.0), tilt: tau / 4.0 }
-}
-
-fn object_of(lines: [Points], kind: Kind) -> Work {
-  var work = work_of(lines)
-  work.make_object(copy work.drawing.strokes, upright(kind))
-  work
-}
-
-fn evened(work: Work) -> List<Stroke> {
-  work.interpret().grouping.picture(work.drawing.strokes, 100)
-}
-
-fn mirrored(line: Points) -> Points { line.map(p => point(1200.0 - p.x, p.y)) }
-
-fn lines_of(strokes: [Stroke]) -> List<Points> { strokes.map(stroke => stroke.points) }
 
 test "half a butterfly stays as drawn, and its ghosts are its mirror image and join it" {
-  var work = object_of(half_butterfly, mirror)
+  var work = object_of(half_butterfly, upright_at_middle(mirror))
   ghosts = work.interpret().ghosts
   expect ghosts.map(ghost => ghost.points) == half_butterfly.map(mirrored)
   expect evened(work) == work.drawing.strokes
   work.accept_all(ghosts)
   reading = work.interpret()
   expect reading.grouping.groups.map(group => group.partnered()) == [[0, 2, 1, 3]]
-  expect reading.ghosts.is_empty() and work.objects[0].symmetry == upright(mirror)
+  expect reading.ghosts.is_empty() and work.objects[0].symmetry == upright_at_middle(mirror)
 }
 
 test "a hook gets a ghost for every motion of any kind, and all of them become its partners" (
   kind: Kind,
 ) {
-  var work = object_of([hook], kind)
+  var work = object_of([hook], upright_at_middle(kind))
   ghosts = work.interpret().ghosts
   expect ghosts.size == kind.order * (if kind.has_mirrors { 2 } else { 1 }) - 1
   work.accept_all(ghosts)
@@ -54,24 +35,30 @@ test "a hook gets a ghost for every motion of any kind, and all of them become i
 
 test "a petal that lies on a mirror line gets just one ghost at each place" {
   petal = sketch(1, 0.5, hand => doodles.flower(edit hand, middle_pose, 6, 1))[1].points
-  expect object_of([petal], kaleidoscope(6)).interpret().ghosts.size == 5
+  expect object_of([petal], upright_at_middle(kaleidoscope(6))).interpret().ghosts.size == 5
 }
 
 test "bare rays are evened, and so are two dots or two circles" {
-  rays = evened(object_of(four_rays, kaleidoscope(4))).map(ray => length(ray.points))
+  rays =
+    evened(object_of(four_rays, upright_at_middle(kaleidoscope(4)))).map(ray => length(ray.points))
   expect rays.all(it => it.is_near(75.0, 0.5))
 
-  dots = evened(object_of([[point(400.0, 300.0)], [point(806.0, 300.0)]], mirror))
+  dots =
+    evened(object_of([[point(400.0, 300.0)], [point(806.0, 300.0)]], upright_at_middle(mirror)))
   expect distance(dots[0].points[0], point(397.0, 300.0)) < 0.1
 
-  circles = traced([doodles.oval(-200.0, 0.0, 30.0, 30.0), doodles.oval(200.0, 0.0, 36.0, 36.0)])
-  [left, right] = evened(object_of(lines_of(circles), turn(2))) else panic("not two")
+  circles = unshaken([doodles.oval(-200.0, 0.0, 30.0, 30.0), doodles.oval(200.0, 0.0, 36.0, 36.0)])
+  [left, right] =
+    evened(object_of(lines_of(circles), upright_at_middle(turn(2)))) else panic("not two")
   expect length(left.points).is_near(length(right.points), 0.1)
 }
 
 test "unlike strokes in each other's places stay as drawn, and so does a far one, which has a ghost" {
   far = through([(1100, 700), (1150, 720), (1110, 760)])
-  work = object_of([copy small_wing, dash((500.0, 400.0), (520.0, 400.0)), far], mirror)
+  work = object_of(
+    [copy small_wing, dash((500.0, 400.0), (520.0, 400.0)), far],
+    upright_at_middle(mirror),
+  )
   expect evened(work) == work.drawing.strokes
   expect work.interpret().ghosts.map(ghost => ghost.points)
     == lines_of(work.drawing.strokes).map(mirrored)
@@ -81,7 +68,7 @@ test "each of two close whiskers gets a ghost, even once the other's has been ad
   whiskers: List<Points> = [
     dash((700.0, 400.0), (900.0, 400.0)), dash((700.0, 412.0), (900.0, 420.0)),
   ]
-  var work = object_of(whiskers, mirror)
+  var work = object_of(whiskers, upright_at_middle(mirror))
   for left in [2, 1, 0] {
     ghosts = work.interpret().ghosts
     expect ghosts.size == left
@@ -90,13 +77,16 @@ test "each of two close whiskers gets a ghost, even once the other's has been ad
 }
 
 test "a poor try at a partner fills its place, though the two aren't evened" {
-  work =
-    object_of([dash((690.0, 390.0), (770.0, 390.0)), dash((502.0, 414.0), (438.0, 366.0))], mirror)
+  work = object_of(
+    [dash((690.0, 390.0), (770.0, 390.0)), dash((502.0, 414.0), (438.0, 366.0))],
+    upright_at_middle(mirror),
+  )
   expect evened(work) == work.drawing.strokes and work.interpret().ghosts.is_empty()
 }
 
 test "no ghost is offered off the paper, or by an object that's left as drawn" {
-  var work = object_of([through([(1100, 380), (1150, 400), (1100, 440)])], turn(4))
+  var work =
+    object_of([through([(1100, 380), (1150, 400), (1100, 440)])], upright_at_middle(turn(4)))
   expect work.interpret().ghosts.size == 1
   work.set_resting(copy work.objects[0], true)
   expect work.interpret().ghosts.is_empty()
@@ -116,11 +106,11 @@ test "the search offers no ghost of an object's stroke, nor one on top of it" {
 }
 
 test "making an object of one star evens it, and not the one that it was paired with" {
-  one = traced([star(5)])[0].points.map(p => point(p.x * 0.9 - 110.0, p.y))
+  one = unshaken([star(5)])[0].points.map(p => point(p.x * 0.9 - 110.0, p.y))
   var work = work_of([copy one, mirrored(one)])
-  work.wish(work.interpret().grouping.groups[0], each(:best_guess, :as_drawn))
+  press(edit work, 0, each("Mirror", "Leave as drawn"))
   work.make_object([copy work.drawing.strokes[0]], Symmetry {
-    ..upright(mirror),
+    ..upright_at_middle(mirror),
     center: point(430.0, 0.0),
   })
 
@@ -138,7 +128,7 @@ test "an object is evened as if it were alone, and so is the rest of the sheet" 
   var work = work_of(lines_of(two_figures(seed)))
   picked = work.drawing.strokes.filter(stroke => (mask >> (stroke.id % 32)) & 1 == 1)
   rest = work.drawing.strokes.filter(stroke => not picked.has(stroke))
-  symmetry = Symmetry { ..upright(kind), center: point(330.0, 400.0) }
+  symmetry = Symmetry { ..upright_at_middle(kind), center: point(330.0, 400.0) }
   work.make_object(picked, symmetry)
   together = evened(work)
 
@@ -149,7 +139,7 @@ test "an object is evened as if it were alone, and so is the rest of the sheet" 
 }
 
 test "an earlier reading is brought up to date with a moved guide, and forgets a released object" {
-  var work = object_of([hook], turn(4))
+  var work = object_of([hook], upright_at_middle(turn(4)))
   earlier = work.interpret()
   work.move_guide(copy work.objects[0], point(620.0, 420.0), 0.0)
   expect earlier.with_objects(work.drawing, work.objects) == work.interpret()

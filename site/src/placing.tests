@@ -1,9 +1,9 @@
 import random
 import ./curve { direction, point }
 import ./doodles
-import ./drawing { Points, Style }
+import ./drawing { Points }
 import ./figures {
-  dash, four_rays, half_butterfly, hook, house, middle_pose, ruled, sketch, star, traced,
+  dash, four_rays, half_butterfly, hook, house, middle_pose, ruled, sketch, star, unshaken,
 }
 import ./hand { Pose }
 import ./symmetry { kaleidoscope, turn }
@@ -33,7 +33,7 @@ test "half a butterfly starts with an upright mirror, which runs along its body 
 test "an object starts with the search's best guess, even one that was only offered" {
   flower = sketch(2, 1.0, hand => doodles.flower(edit hand, middle_pose, 6, 4))
   expect first_symmetry(flower) == search(flower)[0].guess.symmetry
-  expect first_symmetry(traced([star(5)])).kind == kaleidoscope(5)
+  expect first_symmetry(unshaken([star(5)])).kind == kaleidoscope(5)
 }
 
 test "four bare rays get their center and their lines" {

@@ -1,9 +1,8 @@
 // Pressing a symmetry lights it, whatever was pressed before.
 import random
 import ./examples { Example }
-import ./figures { two_figures, work_of }
-import ./symmetry { kaleidoscope }
-import ./wishes { Choice }
+import ./figures { lines_of, two_figures }
+import ./steps { add_ghosts, press, work_of }
 import ./work { Work }
 
 test "a symmetry that's pressed is lit, after any run of presses on the cards" (seed: u16) {
@@ -12,7 +11,7 @@ test "a symmetry that's pressed is lit, after any run of presses on the cards" (
   var work = if seed % 2 == 0 {
     Work.from_example(Example.all[dice.below(Example.all.size)], :wide)
   } else {
-    work_of(two_figures(seed / 2).map(stroke => stroke.points))
+    work_of(lines_of(two_figures(seed / 2)))
   }
 
   work.erase([dice.below(2 * work.drawing.strokes.size)])
@@ -27,13 +26,9 @@ test "a symmetry that's pressed is lit, after any run of presses on the cards" (
     rank = dice.below(card.kinds().size)
     match dice.below(6) {
       0 => work.accept_all(reading.ghosts.filter(ghost => ghost.group == index))
-      1 | 2 => work.wish(card, :as_drawn, shown: reading.grouping)
+      1 | 2 => press(edit work, index, "Leave as drawn", shown: reading.grouping)
       else => {
-        work.wish(
-          card,
-          if rank == 0 { :best_guess } else { :rival(card.kinds()[rank]) },
-          shown: reading.grouping,
-        )
+        press(edit work, index, card.kinds()[rank].label(), shown: reading.grouping)
         expect work.interpret().grouping.groups.any(after => {
           after.symmetry.kind == card.kinds()[rank]
             and not after.is_resting
@@ -46,37 +41,24 @@ test "a symmetry that's pressed is lit, after any run of presses on the cards" (
   }
 }
 
-fn press_first_card(edit work: Work, choice: Choice) {
-  shown = work.interpret().grouping
-  work.wish(shown.groups[0], choice, shown: shown)
-}
-
-fn complete_first_card(edit work: Work) {
-  work.accept_all(work.interpret().ghosts.filter(ghost => ghost.group == 0))
-}
-
 fn resting(work: Work) -> List<Bool> {
   work.interpret().grouping.groups.map(group => group.is_resting)
 }
 
 test "a runner-up that was completed and then left as drawn can be chosen again" {
   var work = Work.from_example(:garden, :wide)
-  press_first_card(edit work, :rival(kaleidoscope(2)))
-  complete_first_card(edit work)
-  for choice in [Choice.as_drawn, :as_drawn, :rival(kaleidoscope(2))] {
-    press_first_card(edit work, choice)
-  }
+  press(edit work, 0, "Two mirrors")
+  add_ghosts(edit work, 0)
+  for label in ["Leave as drawn", "Leave as drawn", "Two mirrors"] { press(edit work, 0, label) }
 
   expect resting(work) == [false, false] and work.interpret().grouping.groups[0].moves.size == 16
 }
 
 test "a spot that was left as drawn with a runner-up doesn't still the card that it joins later" {
   var work = Work.from_example(:garden, :wide)
-  for choice in [Choice.rival(kaleidoscope(2)), :as_drawn, :best_guess] {
-    press_first_card(edit work, choice)
-  }
+  for label in ["Two mirrors", "Leave as drawn", "Mirror"] { press(edit work, 0, label) }
 
-  complete_first_card(edit work)
+  add_ghosts(edit work, 0)
   expect resting(work) == [false, false] and work.interpret().grouping.groups[0].has(9)
 }
 
@@ -87,6 +69,6 @@ test "choosing for one part of what was left as drawn leaves a part with its own
   work.set_resting(copy work.objects[0], true)
   work.change_strokes(copy work.objects[0], [])
   expect resting(work) == [true, true]
-  press_first_card(edit work, :best_guess)
+  press(edit work, 0, "Mirror")
   expect resting(work) == [false, true]
 }

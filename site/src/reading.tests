@@ -2,7 +2,7 @@ import math { tau }
 import ./curve { Point, direction, distance, distance_to, point, resample }
 import ./drawing { Paper, Points, Style }
 import ./examples { Example }
-import ./figures { drawing_of, stray, traced }
+import ./figures { drawing_of, stray, unshaken }
 import ./symmetry { Kind, Symmetry }
 import ./wishes { Choice }
 
@@ -38,7 +38,7 @@ test "every step of the slider brings each point nearer to its goal" (example: E
 }
 
 test "a small wing and a large one meet halfway, and keep their corners" {
-  drawing = drawing_of(traced([
+  drawing = drawing_of(unshaken([
     [(20, -80), (180, 0), (180, 0), (20, 80)],
     [(-20, 100), (-220, 0), (-220, 0), (-20, -100)],
   ]))
@@ -158,12 +158,12 @@ test "a spiral that's already even with its partner keeps both of its ends" (
 type Coordinate = Int where -4 <= it <= 4
 type Scribble = List<(Coordinate, Coordinate)> where 1 <= it.size <= 5
 type Motif = List<Scribble> where it.size <= 3
-type Copies = Int where 1 <= it <= 4
+type CopyCount = Int where 1 <= it <= 4
 
 test "any motif, copied in any symmetry and with any wish, can be read" (
   motif: Motif,
   kind: Kind,
-  copies: Copies,
+  copies: CopyCount,
   choice: Choice,
 ) {
   set_time_limit(120s)

@@ -3,7 +3,7 @@ import ./bitmap { Bitmap, Color }
 import ./curve { Point, length, point, resample }
 import ./figures { area_of, large_leaf, right_leaf }
 import ./visitor {
-  cards, draw, open_blank_sheet, open_garden, open_wings, paths, points_of, save, settle,
+  card_texts, draw, open_blank_sheet, open_garden, open_wings, paths, points_of, save, settle,
 }
 
 with test_tabs
@@ -192,7 +192,7 @@ test "the SVG has both blades of two leaves that were drawn clockwise" {
   tab = open_blank_sheet()
   for leaf in [right_leaf, large_leaf] { draw(tab, leaf) }
   settle()
-  expect cards(tab) == ["Mirror: 2 strokes, very alike"]
+  expect card_texts(tab) == ["Mirror: 2 strokes, very alike"]
   tab.type("Evenness", "100")
   svg = save(tab, "SVG, for editing").utf8_lossy()
   areas = svg.split_text("<path d=\"").list()[1..].map(rest => area_of(points_of(rest.cut('"').0)))

@@ -4,7 +4,7 @@ import ./curve { direction, point }
 import ./doodles
 import ./drawing { Paper, Points, Style }
 import ./examples { Example }
-import ./figures { middle_pose, ruled, sketch, sprinkles, traced }
+import ./figures { middle_pose, ruled, sketch, sprinkles, unshaken }
 import ./hand { Hand, Pose, Route }
 import ./symmetry { turn }
 
@@ -78,7 +78,7 @@ test "a whole snowflake doesn't take blades from the pinwheel beside it" {
 }
 
 test "a face of two dots and a smile has a mirror" {
-  expect summary(traced([[(-50, -40)], [(46, -43)], [(-80, 30), (-30, 70), (35, 66), (75, 25)]]))
+  expect summary(unshaken([[(-50, -40)], [(46, -43)], [(-80, 30), (-30, 70), (35, 66), (75, 25)]]))
     == ["Mirror of 3"]
 }
 
@@ -201,14 +201,14 @@ test "400 crisscrossing dashes in a patch take no more work than 400 dots" {
   expect work_on_lines(sprinkles(1, 400, 300.0, 60.0)) <= work_on_stipple(400, 0.0)
 }
 
-type PatchSide = Int where 100 <= it <= 300
+type SmallPatchSide = Int where 100 <= it <= 300
 type DashLength = Int where 20 <= it <= 120
 type Texture = any_angle | crosshatch | lawn
 
 test "a patch of dashes of any texture, length and density takes about the work of dots" (
   seed: u16,
   texture: Texture,
-  side: PatchSide,
+  side: SmallPatchSide,
   size: DashLength,
 ) {
   set_time_limit(240s)

@@ -2,12 +2,12 @@ import math { tau }
 import random
 import ./curve { direction, distance_to, length, point }
 import ./drawing { Points }
-import ./figures { ruled }
+import ./figures { mirrored, ruled }
 import ./grouping { Ease }
 import ./reading { interpret }
 import ./symmetry { Symmetry, mirror, turn }
 
-fn beside_image(line: Points) -> List<Points> { [line, line.map(p => point(1200.0 - p.x, p.y))] }
+fn beside_image(line: Points) -> List<Points> { [line, mirrored(line)] }
 
 // Returns the farthest that any of the lines passes from one of its corners, at these settings.
 fn worst_miss(lines: [Points], settings: [Ease] = [1, 50, 100]) -> F64 {

@@ -3,8 +3,8 @@ import ./curve { distance, path_data }
 const center = point(100.0, 50.0)
 
 test "an upright mirror swaps left and right" {
-  upright = Symmetry { kind: mirror, center, tilt: tau / 4.0 }
-  expect path_data(upright.carry(Motion { is_flipped: true }, [point(70.0, 5.0), center]))
+  fold = Symmetry { kind: mirror, center, tilt: tau / 4.0 }
+  expect path_data(fold.carry(Motion { is_flipped: true }, [point(70.0, 5.0), center]))
     == "M130 5L100 50"
 }
 

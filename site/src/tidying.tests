@@ -1,8 +1,8 @@
 import test_tabs { css, wait }
 import ./curve { point }
 import ./visitor {
-  draw, large_wing, number_in, open_blank_sheet, small_wing, open_garden, open_wings, paths,
-  points_of, settle,
+  draw, large_wing, number_in, open_blank_sheet, open_garden, open_wings, paths, points_of, settle,
+  small_wing,
 }
 
 with test_tabs

@@ -2,16 +2,16 @@
 import test_tabs { BrowserTab, css, open_tab }
 import ./curve { Point, distance, distance_to, middle, path_data, point }
 import ./drawing { Ink, Points }
-import ./figures { half_butterfly, hook, other_hooks, through, work_of }
+import ./figures { half_butterfly, hook, other_hooks, paper_middle, through }
+import ./steps { object_of }
 import ./symmetry { Symmetry, turn }
 import ./visitor {
-  box_around, cards, center_of, draw, ghost_lines, grip, has_ghosts, make_object, name_kind,
+  box_around, card_texts, center_of, draw, ghost_lines, grip, has_ghosts, make_object, name_kind,
   open_garden, open_hook, open_lines, open_work, paths, point_at, points_of, settle,
 }
 
 with test_tabs
 
-const center = point(600.0, 400.0)
 const second_hook = through([(662, 403), (785, 398), (752, 466)])
 const third_hook = through([(543, 553), (598, 584), (603, 461)])
 const fourth_hook = through([(538, 398), (417, 403), (447, 338)])
@@ -20,7 +20,7 @@ const just_the_hook = "4-fold turn: Yours 1 stroke, 1 has no partner"
 
 fn open_pinwheel() -> BrowserTab {
   tab = open_hook("4-fold turn")
-  draw(tab, [grip(tab, "center"), center])
+  draw(tab, [grip(tab, "center"), paper_middle])
   tab.click("Pen")
   settle()
   expect has_ghosts(tab, other_hooks)
@@ -45,8 +45,8 @@ test "a traced hook joins, is as drawn at zero, and is evened at 100" {
   set_time_limit(120s)
   tab = open_pinwheel()
   draw_all(tab, [second_hook])
-  expect cards(tab) == ["4-fold turn: Yours 2 strokes, very alike"]
-  expect ghost_lines(tab).size == 2 and center_of(tab) == center
+  expect card_texts(tab) == ["4-fold turn: Yours 2 strokes, very alike"]
+  expect ghost_lines(tab).size == 2 and center_of(tab) == paper_middle
   expect tab.attribute("Pen", "aria-pressed") == "true"
   expect paths(tab) == [path_data(hook), path_data(second_hook)]
   slide_to(tab, 100)
@@ -60,11 +60,14 @@ test "drawing a stroke and its joining are one step of Undo, and outlast a reloa
   draw_all(tab, [second_hook])
   tab.click("Undo")
   settle()
-  expect paths(tab).size == 1 and cards(tab) == [just_the_hook] and has_ghosts(tab, other_hooks)
+  expect paths(tab).size == 1
+    and card_texts(tab) == [just_the_hook]
+    and has_ghosts(tab, other_hooks)
   tab.click("Redo")
   tab.reload()
   settle()
-  expect cards(tab) == ["4-fold turn: Yours 2 strokes, very alike"] and ghost_lines(tab).size == 2
+  expect card_texts(tab) == ["4-fold turn: Yours 2 strokes, very alike"]
+    and ghost_lines(tab).size == 2
 }
 
 test "a traced stroke may run backward, and keeps its own ink and fill" {
@@ -74,7 +77,7 @@ test "a traced stroke may run backward, and keeps its own ink and fill" {
   tab.click("Pen with fill")
   tab.click("Berry ink")
   draw_all(tab, [third_hook])
-  expect cards(tab) == ["4-fold turn: Yours 3 strokes, very alike"]
+  expect card_texts(tab) == ["4-fold turn: Yours 3 strokes, very alike"]
   for ease in [0, 50, 100] {
     slide_to(tab, ease)
     for part in ["stroke", "fill"] {
@@ -83,7 +86,7 @@ test "a traced stroke may run backward, and keeps its own ink and fill" {
   }
 
   draw_all(tab, [fourth_hook])
-  expect cards(tab) == ["4-fold turn: Yours 4 strokes, very alike"] and has_ghosts(tab, [])
+  expect card_texts(tab) == ["4-fold turn: Yours 4 strokes, very alike"] and has_ghosts(tab, [])
 }
 
 test "a line across a ghost, a stub, and a second line along the hook stay out" {
@@ -94,7 +97,9 @@ test "a line across a ghost, a stub, and a second line along the hook stay out" 
     through([(600, 460), (600, 500)]),
     through([(603, 342), (603, 222), (662, 253)]),
   ])
-  expect paths(tab).size == 4 and cards(tab) == [just_the_hook] and has_ghosts(tab, other_hooks)
+  expect paths(tab).size == 4
+    and card_texts(tab) == [just_the_hook]
+    and has_ghosts(tab, other_hooks)
 }
 
 test "nothing joins while ghosts are hidden, or joins an object that's left as drawn" {
@@ -104,12 +109,12 @@ test "nothing joins while ghosts are hidden, or joins an object that's left as d
   draw_all(tab, other_hooks[..1])
   tab.click("Show guides and ghosts")
   settle()
-  expect cards(tab) == [just_the_hook]
+  expect card_texts(tab) == [just_the_hook]
   tab.click("Leave as drawn")
   draw_all(tab, other_hooks[1..2])
   tab.click("Leave as drawn")
   settle()
-  expect cards(tab) == [just_the_hook] and has_ghosts(tab, other_hooks[2..])
+  expect card_texts(tab) == [just_the_hook] and has_ghosts(tab, other_hooks[2..])
 }
 
 test "naming a kind and moving a guide pull in no stroke" {
@@ -117,9 +122,9 @@ test "naming a kind and moving a guide pull in no stroke" {
   tab = open_lines([hook, other_hooks[0]])
   make_object(tab, [[point(600.0, 280.0)]])
   name_kind(tab, "4-fold turn")
-  draw(tab, [grip(tab, "center"), center])
+  draw(tab, [grip(tab, "center"), paper_middle])
   settle()
-  expect cards(tab) == [just_the_hook] and has_ghosts(tab, other_hooks[1..])
+  expect card_texts(tab) == [just_the_hook] and has_ghosts(tab, other_hooks[1..])
 }
 
 test "tracing one wing leaves the other as drawn" {
@@ -127,11 +132,12 @@ test "tracing one wing leaves the other as drawn" {
   tab = open_lines(half_butterfly)
   make_object(tab, [box_around(560.0, 120.0, 880.0, 620.0)])
   name_kind(tab, "Mirror")
-  draw(tab, [grip(tab, "center"), center])
+  draw(tab, [grip(tab, "center"), paper_middle])
   draw(tab, [grip(tab, "lines"), point(600.0, 150.0)])
   tab.click("Pen")
   draw_all(tab, [through([(578, 343), (385, 176), (405, 314), (562, 378)])])
-  expect cards(tab) == ["Mirror: Yours 3 strokes, 1 has no partner"] and ghost_lines(tab).size == 1
+  expect card_texts(tab) == ["Mirror: Yours 3 strokes, 1 has no partner"]
+    and ghost_lines(tab).size == 1
   slide_to(tab, 100)
   expect paths(tab)[1] == path_data(half_butterfly[1])
   expect paths(tab)[0] != path_data(half_butterfly[0])
@@ -152,10 +158,10 @@ test "a traced petal joins the flower that's yours, and a traced spot is left to
   make_object(tab, [box_around(700.0, 80.0, 1150.0, 540.0)])
   tab.click("Pen")
   follow_ghost(tab, point(868.0, 390.0))
-  expect cards(tab)[1] == "6-fold kaleidoscope: Yours 6 strokes, very alike"
+  expect card_texts(tab)[1] == "6-fold kaleidoscope: Yours 6 strokes, very alike"
   expect tab.texts(css(".guess:nth-of-type(2) .complete")) == ["Add 1 missing stroke"]
   follow_ghost(tab, point(454.0, 430.0))
-  expect cards(tab)[0].starts_with("Mirror: 11 strokes") and paths(tab).size == 20
+  expect card_texts(tab)[0].starts_with("Mirror: 11 strokes") and paths(tab).size == 20
 }
 
 test "ghosts can be traced one after another at any setting, with no wait for the search" {
@@ -163,7 +169,7 @@ test "ghosts can be traced one after another at any setting, with no wait for th
   tab = open_pinwheel()
   slide_to(tab, each(0, 100))
   for line in [second_hook, other_hooks[0], third_hook, fourth_hook] { draw(tab, line) }
-  expect cards(tab) == ["4-fold turn: Yours 4 strokes, very alike"] and paths(tab).size == 5
+  expect card_texts(tab) == ["4-fold turn: Yours 4 strokes, very alike"] and paths(tab).size == 5
 }
 
 test "a stroke goes by the ghosts as the pen lifts, though another tab has changed them meanwhile" {
@@ -179,21 +185,19 @@ test "a stroke goes by the ghosts as the pen lifts, though another tab has chang
   tab.pointer_up()
   settle()
   expected = "4-fold turn: Yours {if is_same_ghost { 2 } else { 3 }} strokes, very alike"
-  expect cards(tab) == [expected] and cards(other) == [expected] and paths(tab).size == 3
+  expect card_texts(tab) == [expected] and card_texts(other) == [expected] and paths(tab).size == 3
 }
 
 test "a kind that's named for a large object stands, though a ghost is traced while it's placed" {
   set_time_limit(120s)
   dots = List.filled_by(12, i => through([(100.0 + 30.0 * F64(i), 700.0)]))
-  var work = work_of([hook] + dots)
-  work.make_object(copy work.drawing.strokes, Symmetry { kind: turn(4), center })
-  tab = open_work(work)
+  tab = open_work(object_of([hook] + dots, Symmetry { kind: turn(4), center: paper_middle }))
   tab.click("Symmetry")
   tab.click(css("[role=menuitemradio]", text: "Half turn"))
   draw(tab, second_hook)
-  expect cards(tab)[0].starts_with("4-fold turn: Yours 14 strokes")
+  expect card_texts(tab)[0].starts_with("4-fold turn: Yours 14 strokes")
   settle()
-  expect cards(tab)[0].starts_with("Half turn: Yours 14 strokes")
+  expect card_texts(tab)[0].starts_with("Half turn: Yours 14 strokes")
 }
 
 test "the panel says that a ghost can be traced, as long as one is shown" {

@@ -3,7 +3,8 @@ import json
 import test_tabs { BrowserTab, becomes_true, css, open_blank_tab, open_tab, wait }
 import ./curve { Point, point }
 import ./drawing { Points }
-import ./figures { hook, is_about, work_of }
+import ./figures { hook, is_about }
+import ./steps { work_of }
 import ./work { Work }
 
 // Waits for the search to catch up with the drawing, and for any glide to end.
@@ -76,9 +77,11 @@ pub fn box_around(left: F64, top: F64, right: F64, bottom: F64) -> List<Point> {
 // Opens a wide sheet that has these lines, which is much quicker than drawing them.
 pub fn open_lines(lines: [Points]) -> BrowserTab { open_work(work_of(lines)) }
 
-pub fn open_work(work: Work) -> BrowserTab {
+pub fn open_work(work: Work) -> BrowserTab { open_stored(json.encode(work)) }
+
+pub fn open_stored(text: Str) -> BrowserTab {
   tab = open_blank_tab()
-  tab.store(:local, "work", json.encode(work))
+  tab.store(:local, "work", text)
   tab.visit("/")
   settle()
   tab
@@ -99,9 +102,18 @@ pub fn name_kind(tab: BrowserTab, kind: Str) {
 }
 
 // Returns each card's symmetry, and what it says about its strokes.
-pub fn cards(tab: BrowserTab) -> List<Text> {
+pub fn card_texts(tab: BrowserTab) -> List<Text> {
   (names, details) = (tab.texts(css(".guess .name")), tab.texts(css(".about p")))
   List.filled_by(names.size, i => "{names[i]}: {details[i]}")
+}
+
+// Cards are counted from 1, as they are on the page.
+pub fn button_on(card: Int, label: Str) -> Text {
+  css(".guess:nth-of-type({card}) .choices button", text: label)
+}
+
+pub fn lit_on(tab: BrowserTab, card: Int) -> List<Text> {
+  tab.texts(css(".guess:nth-of-type({card}) .choices [aria-pressed=true]"))
 }
 
 pub fn ghost_lines(tab: BrowserTab) -> List<List<Point>> {

@@ -1,19 +1,15 @@
 import json
 import ./doodles
 import ./drawing { Stroke }
-import ./figures { dash, middle_pose, sketch, star, two_figures, unfinished_sun, work_of }
+import ./figures { dash, lines_of, middle_pose, sketch, star, two_figures, unfinished_sun }
 import ./hand { Pose }
+import ./steps { cards, press, work_of }
 import ./symmetry { kaleidoscope }
 
 // Returns the position of the card that has the most of these strokes.
 fn card_about(ids: [StrokeId], reading: Reading) -> Int {
   counts = reading.grouping.groups.map(group => ids.count(id => group.has(id)))
   counts.find(counts.max() else 0) else panic("there are no cards")
-}
-
-// Presses a card's button, as `guesses.Card` does.
-fn press(edit work: Work, group: Group, rank: Int) {
-  work.wish(group, if rank == 0 { :best_guess } else { :rival(group.kinds()[rank]) })
 }
 
 type Subject = neighbors | sun | flower | spotted_heart | spotted_star
@@ -44,13 +40,14 @@ fn draw_subject(subject: Subject, seed: Int) -> List<Stroke> {
 
 // Chooses a symmetry on some card, and adds `batch` ghosts at a time, with a reload after each lot.
 fn choose_and_complete(subject: Subject, seed: Int, card: Int, ranks: [Int], batch: Int) {
-  var work = work_of(draw_subject(subject, seed).map(stroke => stroke.points))
+  var work = work_of(lines_of(draw_subject(subject, seed)))
   var reading = work.interpret()
   if reading.grouping.groups.is_empty() { return }
-  var group = copy reading.grouping.groups[card % reading.grouping.groups.size]
+  var index = card % reading.grouping.groups.size
+  var group = copy reading.grouping.groups[index]
   for rank in ranks {
     chosen = copy group.kinds()[rank % group.kinds().size]
-    press(edit work, group, rank % group.kinds().size)
+    press(edit work, index, chosen.label(), shown: reading.grouping)
     for _ in 0..8 {
       reading = work.interpret()
       index = card_about(group.founders(), reading)
@@ -90,12 +87,8 @@ test "whatever is chosen on any card stays chosen as its ghosts are added, and s
 fn four_fold_sun() -> (Work, List<Ghost>) {
   var work = work_of(unfinished_sun())
   before = work.interpret()
-  work.wish(before.grouping.groups[0], :rival(kaleidoscope(4)))
+  press(edit work, 0, "4-fold kaleidoscope")
   (work, copy before.ghosts)
-}
-
-fn cards(work: Work) -> List<Text> {
-  work.interpret().grouping.groups.map(it => "{it.symmetry.kind.label()} of {it.moves.size}")
 }
 
 test "a choice outlasts ghosts that were tapped before the search had caught up with it" {
@@ -149,20 +142,20 @@ test "a heart that's drawn on one wing joins the butterfly with its ghost" {
     doodles.heart(edit hand, Pose { x: 720.0, y: 380.0, scale: 0.45 })
   })
 
-  var work = work_of(strokes.map(stroke => stroke.points))
-  press(edit work, work.interpret().grouping.groups[0], 0)
+  var work = work_of(lines_of(strokes))
+  press(edit work, 0, "Mirror")
   expect cards(work) == ["Mirror of 2", "Mirror of 1"]
   work.accept_all(work.interpret().ghosts)
   expect cards(work) == ["Mirror of 4"]
 }
 
 test "a heart whose spot was completed can be left as drawn, and then chosen again" {
-  var work = work_of(draw_subject(:spotted_heart, 0).map(stroke => stroke.points))
-  press(edit work, work.interpret().grouping.groups[0], 0)
+  var work = work_of(lines_of(draw_subject(:spotted_heart, 0)))
+  press(edit work, 0, "Mirror")
   work.accept_all(work.interpret().ghosts)
-  for choice in [Choice.as_drawn, :best_guess] {
-    work.wish(work.interpret().grouping.groups[0], choice)
+  for label in ["Leave as drawn", "Mirror"] {
+    press(edit work, 0, label)
     expect cards(work) == ["Mirror of 3"]
-    expect work.interpret().grouping.groups[0].is_resting == (choice == :as_drawn)
+    expect work.interpret().grouping.groups[0].is_resting == (label == "Leave as drawn")
   }
 }

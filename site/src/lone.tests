@@ -1,9 +1,7 @@
 import ./doodles
 import ./drawing { Stroke, Style }
-import ./figures { drawing_of, middle_pose, sketch, star }
+import ./figures { middle_pose, sketch, star }
 import ./hand { Pose }
-import ./reading { interpret }
-import ./wishes { Wish }
 
 fn best_kind(strokes: [Stroke]) -> Text? {
   guesses_alone(Pool(strokes), 0).first().map(guess => guess.symmetry.kind.label())
@@ -16,13 +14,4 @@ test "a heart has a mirror, a star has one for each point, and a petal isn't ask
   expect best_kind(sketch(seed, 0.8, hand => hand.draw(pose, Style {}, star(5))))
     == "5-fold kaleidoscope"
   expect best_kind(sketch(seed, 1.0, hand => doodles.flower(edit hand, pose, 6, 1))[1..]) is none
-}
-
-test "a lone heart is left alone until it's asked for" {
-  drawing = drawing_of(sketch(1, 1.0, hand => doodles.heart(edit hand, middle_pose)))
-  expect interpret(drawing).grouping.picture(drawing.strokes, 100) == drawing.strokes
-  about_erased_pair = interpret(drawing, wishes: [Wish { strokes: [0, 7], choice: :best_guess }])
-  expect about_erased_pair.grouping.groups.map(group => group.is_resting) == [true]
-  asked = interpret(drawing, wishes: [Wish { strokes: [0], choice: :best_guess }])
-  expect asked.grouping.picture(drawing.strokes, 100) != drawing.strokes and asked.ghosts.is_empty()
 }

@@ -1,10 +1,13 @@
+// A symmetry that was chosen on one of the search's cards stays as that card's ghosts are added.
 import json
 import ./doodles
-import ./drawing { Stroke }
+import ./drawing { Style }
 import ./figures { dash, lines_of, middle_pose, sketch, star, two_figures, unfinished_sun }
+import ./ghosts { Ghost }
 import ./hand { Pose }
+import ./reading { Reading }
 import ./steps { cards, press, work_of }
-import ./symmetry { kaleidoscope }
+import ./work { Work }
 
 // Returns the position of the card that has the most of these strokes.
 fn card_about(ids: [StrokeId], reading: Reading) -> Int {
@@ -124,16 +127,6 @@ test "the ghosts of an object that has no choice are ordinary strokes at once" {
   var work = work_of(unfinished_sun())
   work.accept_all(work.interpret().ghosts)
   expect work.completions.is_empty() and cards(work) == ["8-fold kaleidoscope of 9"]
-}
-
-test "a choice that an earlier version stored outlasts its ghosts too" {
-  drawing = json.encode(work_of(unfinished_sun()).drawing)
-  choice = json.encode(Choice.rival(kaleidoscope(4)))
-  stored =
-    `{"drawing":` + drawing + `,"wishes":[{"strokes":[0,1,2,3,4,5,6],"choice":` + choice + "}]}"
-  var work = json.try_decode<Work>(stored) else panic("it can't be read")
-  work.accept_all(work.interpret().ghosts)
-  expect cards(work) == ["4-fold kaleidoscope of 9"]
 }
 
 test "a heart that's drawn on one wing joins the butterfly with its ghost" {

@@ -1,11 +1,61 @@
+// The shared shape is a fair average that keeps its corners. Whether it's closed is tested in
+// openings.tests, and its loops and branches in routes.tests.
 import math { tau }
 import random
 import ./curve { direction, distance_to, length, point }
-import ./drawing { Points }
-import ./figures { mirrored, ruled }
+import ./drawing { Drawing, Points, Style }
+import ./examples { Example }
+import ./figures { drawing_of, mirrored, ruled, stray, unshaken }
 import ./grouping { Ease }
 import ./reading { interpret }
 import ./symmetry { Symmetry, mirror, turn }
+
+test "at the slider's end, a family's strokes are copies under their symmetry" (example: Example) {
+  for group in interpret(example.draw(:wide)).grouping.groups {
+    motions = group.symmetry.kind.motions()
+    for move in group.moves {
+      first = group.moves.first_where(it => it.family == move.family) else panic("no family")
+      landings =
+        motions.count(motion => stray(group.symmetry.carry(motion, first.to), move.to) < 1.5)
+      is_alone = group.moves.count(it => it.family == move.family) == 1
+      expect if is_alone { landings == motions.size } else { landings >= 1 }
+    }
+  }
+}
+
+test "a stroke doesn't jump as the slider leaves zero" (example: Example) {
+  for group in interpret(example.draw(:wide)).grouping.groups {
+    for move in group.moves { expect stray(move.from, move.stroke.points) < 2.5 }
+  }
+}
+
+test "a small wing and a large one meet halfway, and keep their corners" {
+  drawing = drawing_of(unshaken([
+    [(20, -80), (180, 0), (180, 0), (20, 80)],
+    [(-20, 100), (-220, 0), (-220, 0), (-20, -100)],
+  ]))
+  grouping = interpret(drawing).grouping
+  axis = grouping.groups[0].symmetry.center.x
+  expect axis.is_near(590.0, 1.0)
+  for i, side in [1.0, -1.0] {
+    halfway =
+      [(20.0, -90.0), (200.0, 0.0), (20.0, 90.0)].map(((x, y)) => point(axis + side * x, 400.0 + y))
+    expect stray(grouping.show(drawing.strokes[i], 100).points, halfway) < 3.0
+  }
+}
+
+test "a tremor that both copies have is ironed out" {
+  var drawing = Drawing(:wide)
+  for side in [1.0, -1.0] {
+    shaky =
+      List.filled_by(41, i => point(600.0 + side * (20.0 + F64(i) * 5.0), 400.0 + F64(i % 2) * 2.0))
+    drawing.add(Style {}, shaky + [point(600.0 + side * 190.0, 520.0)])
+  }
+
+  evened = interpret(drawing).grouping.show(drawing.strokes[0], 100).points
+  level_part = evened.filter(p => 650.0 < p.x < 780.0)
+  expect level_part.size > 20 and level_part.all(p => p.y.is_near(401.0, 0.3))
+}
 
 fn beside_image(line: Points) -> List<Points> { [line, mirrored(line)] }
 

@@ -1,17 +1,16 @@
-// Evening keeps the loops, branches and openings that partners share.
+// Evening keeps the loops and branches that partners share, whatever route the pen took.
 import math { tau }
 import random
-import ./curve { Point, direction, distance, distance_to, point, resample }
+import ./curve { point, resample }
 import ./doodles
 import ./drawing { Points, Style }
 import ./figures {
-  area_of, large_leaf, left_leaf, lines_of, middle_pose, right_leaf, ruled, sketch, star, stray,
-  through, turned, two_wings, upright_at_middle,
+  area_of, large_leaf, left_leaf, lines_of, middle_pose, right_leaf, sketch, star, stray, through,
+  turned, two_wings, upright_at_middle,
 }
 import ./hand { Pose }
-import ./placing { best_place }
-import ./steps { cards, lines_at, object_of, work_of }
-import ./symmetry { Kind, Motion, Symmetry, kaleidoscope, mirror, turn, upright }
+import ./steps { Layout, cards, fitted_object_of, kinds, laid_out, lines_at, object_of, work_of }
+import ./symmetry { Motion, kaleidoscope, mirror }
 import ./work { Work }
 
 // Returns the farthest that any stroke is from where it was drawn, halfway or at the end.
@@ -26,15 +25,6 @@ fn worst_move(work: Work) -> F64 {
   }
 
   worst
-}
-
-fn kinds(work: Work) -> List<Kind> {
-  work.interpret().grouping.groups.map(group => group.symmetry.kind)
-}
-
-// Returns a sheet of these lines as one object, whose symmetry is placed where it fits best.
-fn fitted_object_of(lines: [Points], kind: Kind) -> Work {
-  object_of(lines, best_place(ruled(lines).strokes, kind))
 }
 
 const arrow = through([(600, 490), (600, 310), (570, 350), (600, 310), (630, 350)])
@@ -57,6 +47,12 @@ test "a lopsided arrow keeps both of its barbs" {
   lopsided = through([(603, 490), (600, 310), (566, 352), (600, 310), (628, 346)])
   evened = lines_at(work_of(two_wings + [lopsided]), 100)[2]
   expect evened.any(p => p.x <= 574.0) and evened.any(p => p.x >= 626.0)
+}
+
+test "a T keeps even a short bar" {
+  half = each(10.0, 15.0, 30.0)
+  tee = through([(600, 490), (600, 310), (600.0 - half, 310), (600.0 + half, 310)])
+  expect worst_move(work_of(two_wings + [tee])) <= 4.0
 }
 
 fn small_headed_arrow(top: F64) -> Points {
@@ -133,34 +129,6 @@ fn by_any_route(figure: Figure, edit dice: random.Rng) -> Points {
   side = if dice.below(2) == 0 { 1.0 } else { -1.0 }
   line: Points = routes[dice.below(routes.size)].map(p => point(side * p.x, p.y))
   if dice.below(2) == 0 { line } else { line.reversed() }
-}
-
-type Layout = between_wings | alone | pair | ring_of_four | three_of_six | named_turn
-
-// Returns a sheet with a copy of something that stands on (0, 0) in each of the layout's places.
-fn laid_out(layout: Layout, next_copy: fn() -> Points) -> Work {
-  (kind, count) = match layout {
-    :between_wings | :alone => (mirror, 1)
-    :pair => (mirror, 2)
-    :ring_of_four => (turn(4), 4)
-    :three_of_six => (turn(6), 3)
-    :named_turn => (turn(3), 3)
-  }
-
-  symmetry = Symmetry { kind, center: point(600.0, 400.0), tilt: upright }
-  lean = point(1.0, if layout == :pair { 1.0 } else { 0.0 }).normalize_or_zero()
-  lines: List<Points> = kind.motions()[..count].map(motion => {
-    symmetry.carry(
-      motion,
-      next_copy().map(p => symmetry.center + (p - point(0.0, 50.0)).rotate(lean)),
-    )
-  })
-
-  match layout {
-    :between_wings => work_of(two_wings + lines.map(line => line.map(p => p + point(0.0, 140.0))))
-    :alone | :named_turn => fitted_object_of(lines, kind)
-    else => work_of(lines)
-  }
 }
 
 test "partners keep all of their loops and branches, by whatever routes the pen took" (
@@ -246,90 +214,6 @@ test "leaves are evened the same, whichever way the pen goes round each blade" (
     expected = lines_at(alike, ease)
     for i, line in lines_at(mixed, ease) { expect stray(line, expected[i]) <= 4.0 }
   }
-}
-
-// Returns some petals around (600, 400). The first is a little longer than the others.
-fn open_petals(count: Int, base: F64) -> List<Points> {
-  List.filled_by(count, i => {
-    (left, right) = (600.0 - base / 2.0, 600.0 + base / 2.0)
-    tip = if i == 0 { 170.0 } else { 180.0 }
-    turned(through([(left, 350), (545, 260), (600, tip), (655, 260), (right, 350)]), 90.0 * F64(i))
-  })
-}
-
-fn opening_of(line: [Point]) -> F64 { distance(line[0], line[line.size - 1]) }
-
-test "petals of a kaleidoscope keep their open bases, and so does a ghost" {
-  (count, base) = (each(3, 4), each(50.0, 60.0, 70.0, 80.0))
-  work = work_of(open_petals(count, base))
-  expect kinds(work) == [kaleidoscope(4)]
-  lines = lines_at(work, 100) + work.interpret().ghosts.map(ghost => ghost.points)
-  expect lines.size == 4 and lines.all(line => opening_of(line).is_near(base, 4.0))
-}
-
-test "petals whose ends nearly meet are closed" {
-  expect lines_at(work_of(open_petals(4, 8.0)), 100).all(line => opening_of(line) == 0.0)
-}
-
-// Returns an oval petal that stands on (0, 0), with a gap that's `degrees` wide at `bearing`. The
-// pen goes round it either way.
-fn oval_with_gap(half_width: F64, bearing: F64, degrees: F64, edit dice: random.Rng) -> Points {
-  size = 0.97 + 0.06 * dice.float()
-  line: Points = List.filled_by(41, i => {
-    angle = (bearing + degrees / 2.0 + (360.0 - degrees) * F64(i) / 40.0).to_radians()
-    point(0.0, -100.0) + direction(angle).times(point(half_width, 70.0)) * size
-  })
-
-  if dice.below(2) == 0 { line } else { line.reversed() }
-}
-
-type GapDegrees = Int where 25 <= it <= 100
-
-test "an opening that partners share stays open, whatever its place, width and symmetry" (
-  layout: Layout,
-  degrees: GapDegrees,
-  seed: u16,
-) {
-  set_time_limit(120s)
-  var dice = random.new(seed)
-
-  // A stroke that's its own only partner shares an opening that's on its mirror line.
-  is_single = layout is :between_wings | :alone
-  bearing = if is_single or dice.below(2) == 0 { 90.0 } else { 360.0 * dice.float() }
-  half_width = 45.0 + 20.0 * dice.float()
-  work = laid_out(layout, () => oval_with_gap(half_width, bearing, F64(degrees), edit dice))
-
-  petals = work.drawing.strokes.filter(stroke => stroke.points.size == 41)
-  narrowest = petals.map(petal => opening_of(petal.points)).min() else panic("there are none")
-  reading = work.interpret()
-  lines = reading.ghosts.map(ghost => ghost.points)
-    + petals.map(petal => reading.grouping.show(petal, 50).points)
-    + petals.map(petal => reading.grouping.show(petal, 100).points)
-
-  // An opening that's a little off a mirror line slides onto it, which narrows it slightly.
-  for line in lines {
-    expect opening_of(line) >= 0.8 * narrowest
-    expect distance_to(line, line[0].mix(line[line.size - 1], 0.5)) >= 0.3 * narrowest
-  }
-}
-
-test "gaps that are in different places are closed" (seed: u16, is_kaleidoscope: Bool) {
-  var dice = random.new(seed)
-  (bearing, degrees) = (360.0 * dice.float(), 15.0 + 30.0 * dice.float())
-  petals = List.filled_by(4, i => {
-    petal = oval_with_gap(55.0, bearing + 90.0 * F64(i), degrees, edit dice)
-    turned(petal.map(p => p + point(600.0, 350.0)), 90.0 * F64(i))
-  })
-
-  kind = if is_kaleidoscope { kaleidoscope(4) } else { turn(4) }
-  work = object_of(petals, upright_at_middle(kind))
-  expect lines_at(work, 100).all(line => opening_of(line) == 0.0)
-}
-
-test "a T keeps even a short bar" {
-  half = each(10.0, 15.0, 30.0)
-  tee = through([(600, 490), (600, 310), (600.0 - half, 310), (600.0 + half, 310)])
-  expect worst_move(work_of(two_wings + [tee])) <= 4.0
 }
 
 test "no stroke of a hand-drawn figure is left as drawn for fear of flattening it" {

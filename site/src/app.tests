@@ -1,10 +1,11 @@
 import json
 import test_tabs { BrowserTab, css, open_blank_tab, open_tab, wait }
 import ./curve { Point, point }
+import ./figures { lower_wings, ruled, tails, upper_wings }
 import ./steps { work_of }
 import ./visitor {
-  button_on, draw, large_wing, open_blank_sheet, open_garden, open_lines, open_stored, open_wings,
-  paths, point_at, save, settle, small_wing,
+  button_on, card_texts, draw, large_wing, lit_on, open_blank_sheet, open_garden, open_lines,
+  open_stored, open_wings, paths, point_at, save, settle, small_wing,
 }
 
 with test_tabs
@@ -137,6 +138,30 @@ test "work that was saved on an earlier visit opens as it was" {
   tab.visit("/")
   expect paths(tab) == ["M10.5 20L300 40.1"]
   expect tab.attribute(css(".picture path"), "fill") == "#3b8a55"
+}
+
+test "a stored wish is obeyed, whether or not it has the symmetry that was pressed" {
+  symmetry = `{"kind":{"order":1,"has_mirrors":true},"center":{"x":600,"y":300},"tilt":1.5708}`
+  (wish, lit) = each<(Text, Text)>(
+    (`{"strokes":[0,1],"choice":"best_guess","latecomers":[],"guide":` + symmetry + "}", "Mirror"),
+    (`{"strokes":[0,1],"choice":"best_guess"}`, "4-fold kaleidoscope"),
+    (`{"strokes":[0,1,2,3],"choice":{"rival":{"order":2,"has_mirrors":true}}}`, "Two mirrors"),
+  )
+  drawing = json.encode(ruled(upper_wings + lower_wings))
+  tab = open_stored(`{"drawing":` + drawing + `,"wishes":[` + wish + "]}")
+  expect card_texts(tab) == ["{lit}: 4 strokes, very alike"] and lit_on(tab, 1) == [lit]
+}
+
+test "work is stored under the same names as it was read by" {
+  symmetry = `{"kind":{"order":1,"has_mirrors":true},"center":{"x":600.5,"y":300.5},"tilt":1.5}`
+  text = `{"drawing":`
+    + json.encode(ruled(upper_wings + tails))
+    + `,"wishes":[{"strokes":[0],"choice":"best_guess","latecomers":[1],"guide":`
+    + symmetry
+    + `}],"completions":[{"object":[0],"added":[1]}],"objects":[{"strokes":[2,3],"symmetry":`
+    + symmetry
+    + `,"is_guide_moved":true,"is_resting":true}]}`
+  expect json.encode(json.decode<Work>(text)) == text
 }
 
 test "sliding, waiting and saving a picture leave the stored work as it was" {

@@ -101,9 +101,19 @@ pub const half_butterfly: List<Points> = [
   through([(620, 420), (760, 450), (720, 560), (680, 540)]),
 ]
 
-pub const two_wings: List<Points> = [
+pub const upper_wings: List<Points> = [
   through([(640, 340), (820, 180), (790, 310), (660, 380)]),
   through([(560, 340), (380, 180), (410, 310), (540, 380)]),
+]
+
+pub const lower_wings: List<Points> = [
+  through([(640, 460), (820, 620), (790, 490), (660, 420)]),
+  through([(560, 460), (380, 620), (410, 490), (540, 420)]),
+]
+
+pub const tails: List<Points> = [
+  through([(640, 420), (760, 450), (720, 560), (680, 540)]),
+  through([(560, 420), (440, 450), (480, 560), (520, 540)]),
 ]
 
 // Leaves on stalks, whose blades are all drawn clockwise.

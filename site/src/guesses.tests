@@ -2,11 +2,11 @@ import test_tabs { BrowserTab, css, role }
 import ./curve { encloses, point }
 import ./doodles
 import ./drawing { Style }
-import ./figures { sketch, star, unfinished_sun }
+import ./figures { lower_wings, sketch, star, tails, unfinished_sun, upper_wings }
 import ./hand { Pose }
 import ./visitor {
-  button_on, draw, ghost_lines, lit_on, open_blank_sheet, open_garden, open_wings, paths, settle,
-  small_wing,
+  button_on, card_texts, draw, draw_all, ghost_lines, lit_on, open_blank_sheet, open_garden,
+  open_lines, open_wings, paths, settle, small_wing,
 }
 
 with test_tabs
@@ -259,4 +259,36 @@ test "a runner-up that was once left as drawn is lit when it's pressed again, an
     expect paths(tab)[1] != as_drawn[1]
     tab.reload()
   }
+}
+
+test "a pressed mirror stays lit once a kaleidoscope is the best guess, and that can be pressed" {
+  set_time_limit(120s)
+  tab = open_lines(upper_wings)
+  tab.click(button_on(1, "Mirror"))
+  draw_all(tab, lower_wings)
+  for _ in 0..2 {
+    expect card_texts(tab) == ["Mirror: 4 strokes, very alike"] and ghost_lines(tab).is_empty()
+    expect tab.texts(css(".choices button"))
+      == ["4-fold kaleidoscope", "Two mirrors", "Mirror", "Leave as drawn"]
+    expect lit_on(tab, 1) == ["Mirror"]
+    tab.reload()
+    settle()
+  }
+
+  tab.click(button_on(1, "4-fold kaleidoscope"))
+  settle()
+  expect card_texts(tab) == ["4-fold kaleidoscope: 4 strokes, very alike"]
+  expect ghost_lines(tab).size == 4
+}
+
+test "a pressed mirror outlasts the erasing of one pair, and lapses with the last" {
+  set_time_limit(120s)
+  tab = open_lines(upper_wings + tails)
+  expect card_texts(tab) == ["Mirror: 4 strokes, very alike"]
+  tab.click(button_on(1, "Mirror"))
+  tab.click("Eraser")
+  draw_all(tab, [[point(820.0, 180.0)]])
+  expect card_texts(tab) == ["Mirror: 2 strokes, very alike"] and lit_on(tab, 1) == ["Mirror"]
+  draw_all(tab, [[point(760.0, 450.0)]])
+  expect card_texts(tab).is_empty()
 }

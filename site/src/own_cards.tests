@@ -4,11 +4,11 @@ import random
 import test_tabs { BrowserTab, css, open_blank_tab }
 import ./curve { direction, length, path_data, point }
 import ./drawing { Points }
-import ./figures { four_rays, hook, house, through }
+import ./figures { four_rays, hook, house, lower_wings, mirrored, tails, through, upper_wings }
 import ./steps { lines_at, work_of }
 import ./visitor {
-  box_around, card_texts, draw, ghost_lines, make_object, name_kind, open_garden, open_lines, paths,
-  points_of, save, settle,
+  box_around, button_on, card_texts, draw, ghost_lines, lit_on, make_object, name_kind, open_garden,
+  open_lines, paths, points_of, save, settle,
 }
 
 with test_tabs
@@ -202,4 +202,50 @@ test "a large object takes a moment to make, and Undo or another tab's new sheet
   settle()
   expect tab.count(css(".badge")) == (if meanwhile == "nothing" { 1 } else { 0 })
   expect tab.is_disabled("Undo") == (meanwhile != "nothing")
+}
+
+test "a pressed symmetry keeps the strokes that an object leaves it, and gets back those released" {
+  set_time_limit(120s)
+  tab = open_lines(upper_wings + lower_wings)
+  tab.click(button_on(1, "Two mirrors"))
+  make_object(tab, [box_around(350.0, 150.0, 850.0, 400.0)])
+  expect counts(tab) == ["Mirror: Yours 2 strokes", "Two mirrors: 2 strokes"]
+  tab.click("Release")
+  settle()
+  expect counts(tab) == ["Two mirrors: 4 strokes"] and lit_on(tab, 1) == ["Two mirrors"]
+}
+
+test "two squares get no card from the search, but are partners in an object" {
+  set_time_limit(120s)
+  square = through([(640, 360), (720, 360), (720, 440), (640, 440), (640, 360)])
+  tab = open_lines([square, mirrored(square)])
+  expect card_texts(tab).is_empty() and ghost_lines(tab).is_empty()
+  make_object(tab, [whole_sheet])
+  expect card_texts(tab) == ["Mirror: Yours 2 strokes, very alike"] and ghost_lines(tab).is_empty()
+}
+
+test "Done with nothing picked releases the object, and one Undo brings it back" {
+  set_time_limit(120s)
+  tab = open_lines([hook])
+  make_object(tab, [[point(600.0, 280.0)]])
+  tab.click("Change strokes")
+  draw(tab, [point(600.0, 280.0)])
+  expect tab.is_visible("0 strokes picked")
+  tab.click("Done")
+  settle()
+  expect card_texts(tab).is_empty() and paths(tab) == [path_data(hook)]
+  tab.click("Undo")
+  expect counts(tab) == ["Mirror: Yours 1 stroke"]
+}
+
+test "pointing at an object's card lights each stroke that has no partner in a color of its own" {
+  set_time_limit(120s)
+  tab = open_lines(upper_wings + [tails[0], through([(900, 600), (960, 640), (910, 700)])])
+  make_object(tab, [whole_sheet])
+  expect card_texts(tab) == ["Mirror: Yours 4 strokes, 2 have no partner"]
+  tab.hover(css(".guess .name"))
+  halos = List.filled_by(4, i => css(".sheet > :nth-child({i + 1} of .halo)"))
+  expect halos.filter_map(halo => tab.attribute(halo, "d")) == paths(tab)
+  expect halos.filter_map(halo => tab.attribute(halo, "class"))
+    == ["halo family-0", "halo family-0", "halo family-3", "halo family-4"]
 }

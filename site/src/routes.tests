@@ -6,7 +6,7 @@ import ./doodles
 import ./drawing { Points, Style }
 import ./figures {
   area_of, large_leaf, left_leaf, lines_of, middle_pose, right_leaf, sketch, star, stray, through,
-  turned, two_wings, upright_at_middle,
+  turned, upper_wings, upright_at_middle,
 }
 import ./hand { Pose }
 import ./steps { Layout, cards, fitted_object_of, kinds, laid_out, lines_at, object_of, work_of }
@@ -33,7 +33,7 @@ const upright_leaf =
   through([(600, 500), (600, 400), (625, 310), (600, 220), (575, 310), (600, 400)])
 
 test "an arrow or a leaf that's its own mirror image stays as it is between two wings" {
-  work = work_of(two_wings + [each(arrow, upright_leaf)])
+  work = work_of(upper_wings + [each(arrow, upright_leaf)])
   expect kinds(work) == [mirror] and work.interpret().ghosts.is_empty()
   expect worst_move(work) <= 4.0
 }
@@ -45,14 +45,14 @@ test "a leaf that's its own mirror image stays as it is when it's an object by i
 
 test "a lopsided arrow keeps both of its barbs" {
   lopsided = through([(603, 490), (600, 310), (566, 352), (600, 310), (628, 346)])
-  evened = lines_at(work_of(two_wings + [lopsided]), 100)[2]
+  evened = lines_at(work_of(upper_wings + [lopsided]), 100)[2]
   expect evened.any(p => p.x <= 574.0) and evened.any(p => p.x >= 626.0)
 }
 
 test "a T keeps even a short bar" {
   half = each(10.0, 15.0, 30.0)
   tee = through([(600, 490), (600, 310), (600.0 - half, 310), (600.0 + half, 310)])
-  expect worst_move(work_of(two_wings + [tee])) <= 4.0
+  expect worst_move(work_of(upper_wings + [tee])) <= 4.0
 }
 
 fn small_headed_arrow(top: F64) -> Points {

@@ -1,7 +1,7 @@
 // What tests do to a person's work without opening the page, and what they read back from it.
 import ./curve { point }
 import ./drawing { Points, Stroke, Style }
-import ./figures { lines_of, paper_middle, ruled, two_wings }
+import ./figures { lines_of, paper_middle, ruled, upper_wings }
 import ./grouping { Ease, Grouping }
 import ./placing { best_place }
 import ./symmetry { Kind, Symmetry, mirror, turn, upright }
@@ -47,7 +47,7 @@ pub fn laid_out(layout: Layout, next_copy: fn() -> Points) -> Work {
   })
 
   match layout {
-    :between_wings => work_of(two_wings + lines.map(line => line.map(p => p + point(0.0, 140.0))))
+    :between_wings => work_of(upper_wings + lines.map(line => line.map(p => p + point(0.0, 140.0))))
     :alone | :named_turn => fitted_object_of(lines, kind)
     else => work_of(lines)
   }

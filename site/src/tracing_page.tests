@@ -1,13 +1,13 @@
 // Tracing a ghost with the pen, on the page.
 import test_tabs { BrowserTab, css, open_tab }
 import ./curve { Point, distance, distance_to, middle, path_data, point }
-import ./drawing { Ink, Points }
-import ./figures { half_butterfly, hook, other_hooks, paper_middle, through }
+import ./drawing { Ink }
+import ./figures { half_butterfly, hook, mirrored, other_hooks, paper_middle, through, upper_wings }
 import ./steps { object_of }
 import ./symmetry { Symmetry, turn }
 import ./visitor {
-  box_around, card_texts, center_of, draw, ghost_lines, grip, has_ghosts, make_object, name_kind,
-  open_garden, open_hook, open_lines, open_work, paths, point_at, points_of, settle,
+  box_around, card_texts, center_of, draw, draw_all, ghost_lines, grip, has_ghosts, make_object,
+  name_kind, open_garden, open_hook, open_lines, open_work, paths, point_at, points_of, settle,
 }
 
 with test_tabs
@@ -25,11 +25,6 @@ fn open_pinwheel() -> BrowserTab {
   settle()
   expect has_ghosts(tab, other_hooks)
   tab
-}
-
-fn draw_all(tab: BrowserTab, lines: [Points]) {
-  for line in lines { draw(tab, line) }
-  settle()
 }
 
 fn slide_to(tab: BrowserTab, ease: Int) {
@@ -209,4 +204,20 @@ test "the panel says that a ghost can be traced, as long as one is shown" {
   expect tab.texts(hint) == ["{slider} With a pen, tap a dotted ghost to add it, or trace it."]
   tab.click("Hide guides and ghosts")
   expect tab.texts(hint) == [slider]
+}
+
+test "a stroke that traces both an object's ghost and the search's joins the object" {
+  set_time_limit(120s)
+  spot = through([(700, 300), (740, 270), (735, 300)])
+  tab = open_lines(upper_wings + [spot, through([(500, 700), (540, 730), (535, 700)])])
+  make_object(tab, [[point(540.0, 730.0)]])
+  name_kind(tab, "Half turn")
+  draw_all(tab, [[grip(tab, "center"), point(500.0, 500.0)]])
+  expect ghost_lines(tab) == [mirrored(spot), mirrored(spot)]
+  expect tab.texts(css(".complete")) == ["Add 1 missing stroke", "Add 1 missing stroke"]
+  tab.click("Pen")
+  draw_all(tab, [mirrored(spot)])
+  expect card_texts(tab)
+    == ["Mirror: 2 strokes, very alike", "Half turn: Yours 2 strokes, very alike"]
+  expect ghost_lines(tab).is_empty()
 }

@@ -54,6 +54,11 @@ pub fn draw(tab: BrowserTab, points: [Point]) {
   tab.pointer_up()
 }
 
+pub fn draw_all(tab: BrowserTab, lines: [Points]) {
+  for line in lines { draw(tab, line) }
+  settle()
+}
+
 // Returns the path of each stroke in the picture.
 pub fn paths(tab: BrowserTab) -> List<Text> {
   List.filled_by(tab.count(css(".picture path")), i => {

@@ -4,7 +4,7 @@ import random
 import ./curve { point }
 import ./drawing { Style }
 import ./examples { Example }
-import ./figures { lines_of, two_figures, two_wings, upright_at_middle }
+import ./figures { lines_of, two_figures, upper_wings, upright_at_middle }
 import ./grouping { Group }
 import ./reading { Reading, interpret }
 import ./steps { add_ghosts, cards, press, work_of }
@@ -206,7 +206,7 @@ test "a choice for the strokes that a runner-up left over doesn't undo that runn
 }
 
 test "a choice lapses when its partners have been erased" {
-  var work = work_of(two_wings)
+  var work = work_of(upper_wings)
   press(edit work, 0, "Mirror")
   work.erase([0])
   expect cards(work).is_empty()

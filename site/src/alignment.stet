@@ -31,9 +31,9 @@ fn Alignment.source(self, i: Int, size: Int) -> Int {
   if @is_reversed { size - 1 - shifted } else { shifted }
 }
 
-// Returns the alignment that brings the points nearest to the guide's, wherever the two lie.
-pub fn best_alignment(points: [Point], guide: [Point], is_ring: Bool) -> Alignment {
-  require points.size == guide.size
+// Returns the alignment that brings the points nearest to the reference's, wherever the two lie.
+pub fn best_alignment(points: [Point], reference: [Point], is_ring: Bool) -> Alignment {
+  require points.size == reference.size
   claim points.is_empty() or 0 <= result.shift < points.size
 
   // A ring is tried at ten shifts in each direction, and then at those around the best of them.
@@ -42,7 +42,7 @@ pub fn best_alignment(points: [Point], guide: [Point], is_ring: Bool) -> Alignme
   var best = Alignment {}, most = -F64.infinity()
   for shift in 0..size by stride {
     for is_reversed in [false, true] {
-      score = agreement(points, guide, Alignment { shift, is_reversed })
+      score = agreement(points, reference, Alignment { shift, is_reversed })
       if score > most { (best, most) = (Alignment { shift, is_reversed }, score) }
     }
   }
@@ -51,7 +51,7 @@ pub fn best_alignment(points: [Point], guide: [Point], is_ring: Bool) -> Alignme
   rough = copy best
   for nudge in 1 - stride..stride {
     nearby = Alignment { ..rough, shift: (rough.shift + nudge).floor_mod(size) }
-    score = agreement(points, guide, nearby)
+    score = agreement(points, reference, nearby)
     if score > most { (best, most) = (nearby, score) }
   }
 
@@ -59,14 +59,14 @@ pub fn best_alignment(points: [Point], guide: [Point], is_ring: Bool) -> Alignme
 }
 
 // The sum of the squared distances is least where this sum of dot products is greatest.
-fn agreement(points: [Point], guide: [Point], alignment: Alignment) -> F64 {
+fn agreement(points: [Point], reference: [Point], alignment: Alignment) -> F64 {
   var total = 0.0
-  for i, mark in guide { total += mark.dot(points[alignment.source(i, points.size)]) }
+  for i, mark in reference { total += mark.dot(points[alignment.source(i, points.size)]) }
   total
 }
 
-pub fn align(points: [Point], guide: [Point], is_ring: Bool) -> List<Point> {
+pub fn align(points: [Point], reference: [Point], is_ring: Bool) -> List<Point> {
   claim result.size == points.size and have_same_points(result, points)
 
-  best_alignment(points, guide, is_ring).apply(points)
+  best_alignment(points, reference, is_ring).apply(points)
 }

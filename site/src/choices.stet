@@ -1,5 +1,5 @@
 // A symmetry that was pressed on a card is in force whatever else is on the sheet. The search may
-// stop suggesting it, so it's worked out again from the guide and the strokes that its wish kept.
+// stop suggesting it, so it's worked out again from the place and the strokes that its wish kept.
 import ./guess { Guess, pair_up_among }
 import ./pool { Pool }
 import ./search { Finding }
@@ -11,20 +11,20 @@ pub fn chosen_guesses(pool: Pool, wishes: [PlacedWish]) -> List<Guess> {
   claim every guess in result { guess.has_partners() or guess.strokes.size == 1 }
 
   wishes.filter_map(wish => {
-    guide = try wish.guide
-    paired = pair_up_among(pool, guide, wish.strokes)
+    symmetry = try wish.symmetry
+    paired = pair_up_among(pool, symmetry, wish.strokes)
     if not wish.was_about_several {
       return if paired.strokes.size == 1 { paired } else { none }
     }
 
     // A guess begins with real partners, and its first ones may have been erased.
     order = paired.families.sorted_by(it => it.members.size < 2).flat_map(it => it.strokes())
-    guess = pair_up_among(pool, guide, order)
+    guess = pair_up_among(pool, symmetry, order)
     if (try guess.families.first()).members.size >= 2 { guess } else { none }
   })
 }
 
-// Whether the card has the chosen symmetry, with the same partners as when it was chosen. Its guide
+// Whether the card has the chosen symmetry, with the same partners as when it was chosen. It
 // may have moved only to suit more strokes, and none of those may be one that keeps it `still`.
 pub fn upholds(found: Finding, chosen: Guess, still: [Int]) -> Bool {
   found.guess.symmetry.kind == chosen.symmetry.kind

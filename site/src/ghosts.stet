@@ -6,8 +6,8 @@ import ./outline { Outline }
 import ./symmetry { Motion, Symmetry, mirror, stay }
 
 // The missing partner of `source`, in the group at position `group`. `object` has that group's
-// founders, and `handle` is where the ghost's plus sign goes.
-pub data Ghost { source: Stroke, points: Points, group: Int, object: List<StrokeId>, handle: Point }
+// founders, and `plus` is where the ghost's plus sign goes.
+pub data Ghost { source: Stroke, points: Points, group: Int, object: List<StrokeId>, plus: Point }
 
 // `places` are the motions that may lead to a missing partner.
 data Model { source: Stroke, points: Points, group: Int, places: List<Motion> }
@@ -16,7 +16,7 @@ data Model { source: Stroke, points: Points, group: Int, places: List<Motion> }
 // fills more room, since it may be a poor try at the very partner that seems to be missing.
 data Occupant { stroke: StrokeId, outline: Outline, room: F64 }
 
-pub const handle_radius = 12.0
+pub const plus_radius = 12.0
 
 pub const partner_room = 0.8
 pub const stranger_room = 1.7
@@ -98,19 +98,19 @@ fn offer(
       continue
     }
 
-    handle = free_handle(points, outline, ghosts)
-    ghosts.push(Ghost { source: model.source, points, group: model.group, object, handle })
+    plus = free_place_for_plus(points, outline, ghosts)
+    ghosts.push(Ghost { source: model.source, points, group: model.group, object, plus })
     occupants.push(Occupant { stroke: model.source.id, outline, room: partner_room })
   }
 }
 
 // A plus sign goes inside a ring or halfway along a line, unless another is already there.
-fn free_handle(points: Points, outline: Outline, others: [Ghost]) -> Point {
+fn free_place_for_plus(points: Points, outline: Outline, others: [Ghost]) -> Point {
   along = resample(points, 9)
   places = [if outline.is_ring { outline.middle } else { along[4] }, along[2], along[6], along[0]]
   places[
     places.find_where(
-      place => others.all(other => distance(other.handle, place) >= 2.2 * handle_radius)
+      place => others.all(other => distance(other.plus, place) >= 2.2 * plus_radius)
     ) else 0
   ]
 }
@@ -220,7 +220,7 @@ pub fn Ghost.accept(self, edit drawing: Drawing) {
 // Returns the ghost that a tap here is meant for. That's the nearest whose plus sign is under it
 // or within `reach`, or else the nearest whose line is, or else one that's a ring around the place.
 pub fn ghost_at(ghosts: [Ghost], place: Point, reach: F64) -> Ghost? {
-  index = nearest(ghosts.map(ghost => distance(ghost.handle, place)), max(reach, handle_radius))
+  index = nearest(ghosts.map(ghost => distance(ghost.plus, place)), max(reach, plus_radius))
     else nearest(ghosts.map(ghost => distance_to(ghost.points, place)), reach)
     else try ghosts.find_where(
       ghost => encloses(ghost.points, place) and Outline(ghost.points).is_ring

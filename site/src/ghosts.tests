@@ -16,7 +16,7 @@ test "four petals of six get the other two, just where they'd have been drawn" {
   ghosts = ghosts_of(whole[..5])
   expect ghosts.size == 2 and ghosts_of(whole).is_empty()
   for petal in whole[5..] {
-    expect ghosts.any(ghost => distance(ghost.handle, Outline(petal.points).middle) < 2.0)
+    expect ghosts.any(ghost => distance(ghost.plus, Outline(petal.points).middle) < 2.0)
   }
 }
 
@@ -29,7 +29,7 @@ test "a flower that's left as drawn is offered no petals" {
 
 test "a spot on one wing is offered on the other" {
   ghosts = ghosts_of(unshaken([left_wing, right_wing, doodles.oval(100.0, -30.0, 12.0, 12.0)]))
-  expect ghosts.size == 1 and distance(ghosts[0].handle, point(500.0, 370.0)) < 1.0
+  expect ghosts.size == 1 and distance(ghosts[0].plus, point(500.0, 370.0)) < 1.0
 }
 
 test "so is a heart, though it has a mirror of its own" {
@@ -80,8 +80,8 @@ test "a ghost that's accepted twice is added once, and an orphan not at all" {
 test "where ghosts cross, each has a plus sign of its own, and a tap on it picks that ghost" {
   ghosts = interpret(Example.weather.draw(:wide)).ghosts
   for ghost in ghosts {
-    expect ghosts.count(other => distance(other.handle, ghost.handle) < 24.0) == 1
-    expect ghost_at(ghosts, ghost.handle + point(3.0, 3.0), 14.0) == ghost
+    expect ghosts.count(other => distance(other.plus, ghost.plus) < 24.0) == 1
+    expect ghost_at(ghosts, ghost.plus + point(3.0, 3.0), 14.0) == ghost
   }
 
   expect ghost_at(ghosts, point(10.0, 10.0), 14.0) is none
@@ -97,9 +97,9 @@ test "a tap anywhere on a plus sign picks its ghost, however short the tap's rea
 ) {
   set_time_limit(120s)
   ghosts = interpret(example.draw(:wide)).ghosts
-  offset = direction(tau * F64(bearing) / 256.0) * (handle_radius - 0.1 - F64(depth))
+  offset = direction(tau * F64(bearing) / 256.0) * (plus_radius - 0.1 - F64(depth))
   for ghost in ghosts {
-    expect ghost_at(ghosts, ghost.handle + offset, F64(reach)) == ghost
+    expect ghost_at(ghosts, ghost.plus + offset, F64(reach)) == ghost
   }
 }
 

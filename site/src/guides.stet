@@ -1,4 +1,4 @@
-// Where to draw a group's mirror lines and center, so that they fit its strokes.
+// A guide is what's drawn on the sheet for a group's symmetry: its mirror lines and its center.
 import ./curve { Point, direction, farthest, point }
 import ./grouping { Group }
 import ./symmetry { mirror }

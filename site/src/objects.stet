@@ -5,8 +5,8 @@ import ./curve { Point }
 import ./drawing { Stroke, StrokeId }
 import ./symmetry { Symmetry }
 
-// `symmetry` has the kind that was named, and the place of its guide. No stroke is in two objects,
-// so an object is known by its strokes.
+// `symmetry` has the kind that was named, in the place where it fits best or where its guide was
+// dragged. No stroke is in two objects, so an object is known by its strokes.
 pub data OwnObject {
   strokes: List<StrokeId>,
   symmetry: Symmetry,
@@ -20,7 +20,7 @@ pub fn OwnObject.strokes_among(self, strokes: [Stroke]) -> List<Stroke> {
   strokes.filter(stroke => @strokes.has(stroke.id))
 }
 
-pub fn OwnObject.with_guide(self, center: Point, tilt: F64) -> OwnObject {
+pub fn OwnObject.with_guide_moved(self, center: Point, tilt: F64) -> OwnObject {
   OwnObject { ..self, symmetry: Symmetry { ..@symmetry, center, tilt }, is_guide_moved: true }
 }
 
@@ -40,7 +40,7 @@ pub spec fn share_no_stroke(objects: [OwnObject]) -> Bool {
   }
 }
 
-// Whether it's that object less these strokes, with the same symmetry and guide.
+// Whether it's that object less these strokes, with the same symmetry and settings.
 pub spec fn OwnObject.is_rest_of(self, before: OwnObject, ids: [StrokeId]) -> Bool {
   @strokes == before.strokes.filter(id => not ids.has(id))
     and identical(@symmetry, before.symmetry)
@@ -65,7 +65,7 @@ pub spec fn changes_only(before: [OwnObject], after: [OwnObject], strokes: [Stro
     })
 }
 
-// Each object keeps its other strokes, its symmetry and its guide, and goes if it has no strokes.
+// Each object keeps its other strokes and its symmetry, and goes if it has no strokes.
 pub fn without_strokes(objects: [OwnObject], ids: [StrokeId]) -> List<OwnObject> {
   claim loses_only(objects, result, ids)
   claim every kept in result {

@@ -57,7 +57,7 @@ pub spec fn Gesture.drew(self, style: Style, points: [Point]) -> Bool {
 pub var tool = Tool.line
 pub var ink = Ink.night
 
-// The handle of the ghost that the pointer is over.
+// The plus sign of the ghost that the pointer is over.
 pub var hovered: Point? = none
 
 var gesture: Gesture? = none
@@ -88,7 +88,7 @@ live dragged_object: OwnObject? = if @gesture is some(held)
     and held.job is :guiding(handle)
     and not held.is_tap() {
   (center, tilt) = handle.dragged_to(held.end(), studio.current.paper)
-  handle.object.with_guide(center, tilt)
+  handle.object.with_guide_moved(center, tilt)
 } else {
   none
 }
@@ -140,7 +140,7 @@ pub fn press(event: PointerEvent) {
 }
 
 pub fn drag(event: PointerEvent) {
-  if @gesture is none and @is_inking { @hovered = ghost_under(event)?.handle }
+  if @gesture is none and @is_inking { @hovered = ghost_under(event)?.plus }
   place = place_of(event)
   if edit @gesture is some(held) and held.pointer == event.id {
     last = held.end()

@@ -107,7 +107,7 @@ fn open_example(tab: BrowserTab, example: Example) -> List<Point> {
   tab.click("Examples")
   tab.click(example.label)
   settle()
-  interpret(example.draw(:wide)).ghosts.map(ghost => ghost.handle)
+  interpret(example.draw(:wide)).ghosts.map(ghost => ghost.plus)
 }
 
 test "on a large screen, a tap just inside the rim of a plus sign adds its ghost" {

@@ -1,5 +1,5 @@
-// Finds the best place for the guide of a person's own object. The search asks whether there's a
-// symmetry at all, but here its kind is given, and any fit is better than none.
+// Finds the best place for the symmetry of a person's own object. The search asks whether there's
+// one at all, but here its kind is given, and any fit is better than none.
 import math { tau }
 import ./curve { Point, distance }
 import ./drawing { Stroke }
@@ -67,7 +67,7 @@ fn middle_of_box(strokes: [Stroke]) -> Point {
   low.mix(high, 0.5)
 }
 
-// Returns rough places for the guide, with the likeliest first.
+// Returns rough places for the symmetry, with the likeliest first.
 fn suggestions(pool: Pool, kind: Kind) -> List<Symmetry> {
   var anchors =
     pool.free_strokes().sorted_by(stroke => (-pool.outlines[stroke].size).ordered_bits())

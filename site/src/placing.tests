@@ -15,7 +15,7 @@ fn off_line(symmetry: Symmetry, place: Point) -> F64 {
   direction(symmetry.tilt).cross(place - symmetry.center).abs()
 }
 
-test "if nothing fits, the guide is upright at the middle of the box around the strokes" (
+test "if nothing fits, the symmetry is upright at the middle of the box around the strokes" (
   kind: Kind,
 ) {
   expect best_place(strokes_of([hook]), kind)
@@ -76,7 +76,7 @@ test "any few exact copies of a hook, however far apart, become partners under t
   expect guess.closeness() > 0.95
 }
 
-test "a shaky figure's guide is found wherever the figure is" (seed: u16, degrees: u8) {
+test "a shaky figure's symmetry is found wherever the figure is" (seed: u16, degrees: u8) {
   set_time_limit(120s)
   pose = Pose { x: 500.0, y: 420.0, degrees: F64(degrees) }
   order = 4 + seed % 5

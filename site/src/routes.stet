@@ -19,18 +19,18 @@ const narrowest = 7.0
 // Longer lines are judged at just this many of their points.
 const most_judged = 600
 
-// Returns the stroke, but going round its blade the other way if that's more like the guide's
+// Returns the stroke, but going round its blade the other way if that's more like the reference's
 // route.
-pub fn routed_like(points: [Point], guide: [Point]) -> List<Point> {
-  line = retrace(points, guide.size)
-  other = retrace(other_way_round(line) else return points, guide.size)
-  if misfit(other, guide) < misfit(line, guide) { other } else { points }
+pub fn routed_like(points: [Point], reference: [Point]) -> List<Point> {
+  line = retrace(points, reference.size)
+  other = retrace(other_way_round(line) else return points, reference.size)
+  if misfit(other, reference) < misfit(line, reference) { other } else { points }
 }
 
 // Says how far apart two lines are, once they're aligned and their middles meet.
-fn misfit(line: [Point], guide: [Point]) -> F64 {
-  offset = middle(guide) - middle(line)
-  squares_between(align(line, guide, false).map(p => p + offset), guide)
+fn misfit(line: [Point], reference: [Point]) -> F64 {
+  offset = middle(reference) - middle(line)
+  squares_between(align(line, reference, false).map(p => p + offset), reference)
 }
 
 // Returns the same figure with its blade gone round the other way, or none if it has no blade. The

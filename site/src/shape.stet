@@ -25,8 +25,8 @@ pub fn shared_shape(strokes: [Stroke], symmetry: Symmetry, family: Family) -> Sh
   longest = copies.map(points => length(points)).max() else panic("a family has members")
   steps = (longest / point_spacing).to_int() else panic("the search takes no endless stroke")
   count = max(steps, 12)
-  guide = retrace(copies[0], count)
-  routed = [copy copies[0]] + copies[1..].map(points => routed_like(points, guide))
+  reference = retrace(copies[0], count)
+  routed = [copy copies[0]] + copies[1..].map(points => routed_like(points, reference))
   evened = try even_out(routed, count, symmetry, family.own_motions)
 
   // Closing a loop or folding a stroke on itself can move a corner that every copy agrees on.
@@ -100,11 +100,11 @@ fn even_out(
 }
 
 fn average(lines: [List<Point>], is_ring: Bool) -> Shape? {
-  guide = drawn(lines[0], is_ring)
-  var total = copy guide
+  reference = drawn(lines[0], is_ring)
+  var total = copy reference
   for line in lines[1..] {
-    matched = follow(drawn(align(line, lines[0], is_ring), is_ring), guide)
-    if cancel_out(matched, guide, is_ring) { return none }
+    matched = follow(drawn(align(line, lines[0], is_ring), is_ring), reference)
+    if cancel_out(matched, reference, is_ring) { return none }
     for i, p in matched { total[i] += p }
   }
 

@@ -2,7 +2,7 @@
 import page
 import ./curve { Point, path_data }
 import ./drawing { Style, line_width, wash_opacity }
-import ./ghosts { Ghost, handle_radius }
+import ./ghosts { Ghost, plus_radius }
 import ./grouping { Group }
 import ./guides { guide_for }
 import ./handles { grip_radius, handles_for }
@@ -121,12 +121,12 @@ view Handles() {
 view GhostStroke(ghost: Ghost) {
   <g
     class="ghostly"
-    class.hovered={pen.hovered == ghost.handle}
+    class.hovered={pen.hovered == ghost.plus}
     style.color={ghost.source.style.ink.color}
   >
     <g class="outline"><Line look={ghost.source.style} points={ghost.points}/></g>
-    <g class="plus" transform="translate({ghost.handle.x} {ghost.handle.y})">
-      <circle r={handle_radius}/>
+    <g class="plus" transform="translate({ghost.plus.x} {ghost.plus.y})">
+      <circle r={plus_radius}/>
       <path d="M-5.5 0H5.5M0 -5.5V5.5"/>
     </g>
   </g>

@@ -16,7 +16,7 @@ import ./symmetry { Kind, Symmetry }
 import ./wishes { Choice }
 import ./work { Work }
 
-// An object of more strokes than this has its guide placed in a worker, which takes a moment.
+// An object of more strokes than this has its symmetry placed in a worker, which takes a moment.
 const most_placed_at_once = 12
 
 var first_work = Work.from_example(:garden, fitting_paper())
@@ -68,7 +68,7 @@ pub fn wish(group: Group, choice: Choice, shown: Grouping) {
 pub action make_object(picked: List<Stroke>) {
   queue if running
 
-  symmetry = await place_guide(picked.size, () => first_symmetry(picked))
+  symmetry = await place_symmetry(picked.size, () => first_symmetry(picked))
   change(work => work.make_object(picked, symmetry))
 }
 
@@ -79,7 +79,7 @@ pub action name_kind(object: OwnObject, kind: Kind) {
   fitted = if object.is_guide_moved or strokes.is_empty() {
     Symmetry { ..object.symmetry, kind }
   } else {
-    await place_guide(strokes.size, () => best_place(strokes, kind))
+    await place_symmetry(strokes.size, () => best_place(strokes, kind))
   }
 
   // An object is known by its strokes, and a traced one may have joined it during the wait.
@@ -88,7 +88,7 @@ pub action name_kind(object: OwnObject, kind: Kind) {
   change(work => work.name_symmetry(grown, fitted))
 }
 
-fn place_guide(stroke_count: Int, find: pure fn() -> Symmetry uses nothing) -> Symmetry {
+fn place_symmetry(stroke_count: Int, find: pure fn() -> Symmetry uses nothing) -> Symmetry {
   if stroke_count <= most_placed_at_once { return find() }
   found = await worker.run(find)
   found else find()

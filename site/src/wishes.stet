@@ -7,17 +7,16 @@ import ./symmetry { Kind, Symmetry }
 pub type Choice = best_guess | rival(kind: Kind) | as_drawn
 
 // `latecomers` are those of its strokes that weren't in the group when the search found it.
-// `guide` is the symmetry that was pressed, in its place. Older versions of the page didn't keep
-// it.
+// `symmetry` is the one that was pressed, in its place. Older versions of the page didn't keep it.
 pub data Wish {
   strokes: List<StrokeId>,
   choice: Choice,
   latecomers: List<StrokeId> = [],
-  guide: Symmetry? = none,
+  symmetry: Symmetry? = none,
 }
 
 pub Choice is Json
-pub Wish is Json
+pub Wish is Json { symmetry as "guide" }
 
 // A new wish takes the place of any that were about its strokes, or others on its `card`. But an
 // object that was left as drawn may have come apart since, and a choice about one part mustn't set
@@ -87,7 +86,7 @@ pub data PlacedWish {
   strokes: List<Int>,
   was_about_several: Bool,
   choice: Choice,
-  guide: Symmetry? = none,
+  symmetry: Symmetry? = none,
 }
 
 pub spec fn PlacedWish.asks_to_even_only(self, stroke: Int) -> Bool {
@@ -107,7 +106,7 @@ pub fn place(wishes: [Wish], strokes: [Stroke]) -> List<PlacedWish> {
       strokes: founders.filter_map(id => strokes.find_where(stroke => stroke.id == id)),
       was_about_several: founders.size > 1,
       choice: wish.choice,
-      guide: wish.guide,
+      symmetry: wish.symmetry,
     }
   })
 }

@@ -12,15 +12,15 @@ import ./symmetry { kaleidoscope, mirror, turn }
 import ./work { Work }
 
 test "a new wish replaces those about its strokes, but the rest of an object stays as drawn" {
-  guide = each(some(upright_at_middle(mirror)), none)
+  symmetry = each(some(upright_at_middle(mirror)), none)
   var wishes: List<Wish> = [
     Wish { strokes: [0, 1, 2, 3], choice: :as_drawn },
-    Wish { strokes: [4, 5], choice: :rival(mirror), guide },
+    Wish { strokes: [4, 5], choice: :rival(mirror), symmetry },
     Wish { strokes: [6], choice: :as_drawn },
-    Wish { strokes: [7, 8], choice: :rival(mirror), guide },
+    Wish { strokes: [7, 8], choice: :rival(mirror), symmetry },
   ]
 
-  make_wish(edit wishes, Wish { strokes: [2, 3, 4, 6], choice: :best_guess, guide })
+  make_wish(edit wishes, Wish { strokes: [2, 3, 4, 6], choice: :best_guess, symmetry })
   expect wishes.map(wish => wish.strokes) == [[0, 1], [7, 8], [2, 3, 4, 6]]
 }
 

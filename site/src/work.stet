@@ -272,7 +272,7 @@ spec fn adds_only(ghosts: [Ghost], before: Drawing, after: Drawing) -> Bool {
     })
 }
 
-// Every object has the symmetry, the guide and the strokes that it had, and any others are new.
+// Every object has the symmetry and the strokes that it had, and any others are new.
 spec fn gains_only(before: [OwnObject], after: [OwnObject], first_new: StrokeId) -> Bool {
   after.size == before.size
     and (every i, object in before {
@@ -309,7 +309,7 @@ pub fn Work.wish(edit self, group: Group, choice: Choice, shown: Grouping = Grou
   // card now. They still go by this one, or they'd keep it still once they were back.
   card = strokes + resting_with(@wishes, strokes + chosen).filter(id => not shown.has(id))
   wish = match pressed {
-    some(candidate) => Wish { strokes: chosen, choice, guide: candidate.symmetry }
+    some(candidate) => Wish { strokes: chosen, choice, symmetry: candidate.symmetry }
     none => Wish { strokes: card.sorted(), choice, latecomers: group.latecomers }
   }
 
@@ -401,7 +401,7 @@ pub fn Work.move_guide(edit self, object: OwnObject, center: Point, tilt: F64) {
   claim every i, before in old @objects { @objects[i].symmetry.kind == before.symmetry.kind }
 
   at = @position_of(object) else return
-  @objects[at] = @objects[at].with_guide(center, tilt)
+  @objects[at] = @objects[at].with_guide_moved(center, tilt)
 }
 
 pub fn Work.set_resting(edit self, object: OwnObject, is_resting: Bool) {

@@ -1,4 +1,4 @@
-// Adding an object's ghosts mustn't change the symmetry that was chosen for it. So the search
+// Adding a figure's ghosts mustn't change the symmetry that was chosen for it. So the search
 // doesn't see those strokes, and finds just what it found before. They join their group afterward.
 import json { Json }
 import ./drawing { Points, Stroke, StrokeId }
@@ -6,22 +6,23 @@ import ./outline { Outline }
 import ./pool { Pool }
 import ./search { Finding, are_separate }
 
-// A stroke that comes this close to the box around one of an object's is drawn on that object.
+// A stroke that comes this close to the box around one of a figure's is drawn on that figure.
 const margin = 10.0
 
-// The strokes that the search found in a chosen object, and the ghosts that were added to them.
-pub data Completion { object: List<StrokeId>, added: List<StrokeId> }
-pub Completion is Json
+// `founders` are the strokes that the search found a chosen figure by, and `added` are the ghosts
+// that were added to them.
+pub data Completion { founders: List<StrokeId>, added: List<StrokeId> }
+pub Completion is Json { founders as "object" }
 
-pub fn record(edit completions: List<Completion>, object: [StrokeId], id: StrokeId) {
+pub fn record(edit completions: List<Completion>, founders: [StrokeId], id: StrokeId) {
   claim every other: StrokeId {
     is_added(completions, other) == (other == id or is_added(old completions, other))
   }
 
-  if completions.find_where(it => it.object == object) is some(at) {
+  if completions.find_where(it => it.founders == founders) is some(at) {
     completions[at].added.push(id)
   } else {
-    completions.push(Completion { object, added: [id] })
+    completions.push(Completion { founders, added: [id] })
   }
 }
 
@@ -34,7 +35,7 @@ pub fn strokes_to_search(strokes: [Stroke], completions: [Completion]) -> List<S
 }
 
 pub fn Completion.is_drawn_on(self, strokes: [Stroke], trail: Points) -> Bool {
-  strokes.filter(stroke => @object.has(stroke.id) or @added.has(stroke.id)).any(stroke => {
+  strokes.filter(stroke => @founders.has(stroke.id) or @added.has(stroke.id)).any(stroke => {
     outline = Outline(stroke.points)
     trail.any(place => outline.gap_to(place) <= margin)
   })
@@ -102,9 +103,9 @@ pub spec fn continues(after: Finding, before: Finding) -> Bool {
     and after.is_only_offered == before.is_only_offered
 }
 
-// Returns the positions of the strokes that were added to this finding's object.
+// Returns the positions of the strokes that were added to this finding's figure.
 fn added_to(found: Finding, strokes: [Stroke], completions: [Completion]) -> List<Int> {
   completions
-    .filter(it => found.guess.strokes.any(stroke => it.object.has(strokes[stroke].id)))
+    .filter(it => found.guess.strokes.any(stroke => it.founders.has(strokes[stroke].id)))
     .flat_map(it => it.added.filter_map(id => strokes.find_where(stroke => stroke.id == id)))
 }

@@ -101,7 +101,7 @@ test "a choice outlasts ghosts that were tapped before the search had caught up 
   expect cards(work) == ["4-fold kaleidoscope of 9"]
 }
 
-test "a completed object keeps its choice while other things are drawn and erased" {
+test "a completed figure keeps its choice while other things are drawn and erased" {
   var work = four_fold_sun().0
   work.accept_all(work.interpret().ghosts)
   work.draw(Style {}, dash((730.0, 540.0), (1000.0, 700.0)))
@@ -110,7 +110,7 @@ test "a completed object keeps its choice while other things are drawn and erase
   expect cards(work) == ["4-fold kaleidoscope of 9"]
 }
 
-test "once an object is drawn on or erased from, the search sees its added strokes again" {
+test "once a figure is drawn on or erased from, the search sees its added strokes again" {
   var work = four_fold_sun().0
   work.accept_all(work.interpret().ghosts)
   if each(true, false) {
@@ -123,7 +123,7 @@ test "once an object is drawn on or erased from, the search sees its added strok
   }
 }
 
-test "the ghosts of an object that has no choice are ordinary strokes at once" {
+test "the ghosts of a figure that has no choice are ordinary strokes at once" {
   var work = work_of(unfinished_sun())
   work.accept_all(work.interpret().ghosts)
   expect work.completions.is_empty() and cards(work) == ["8-fold kaleidoscope of 9"]

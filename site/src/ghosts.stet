@@ -5,9 +5,9 @@ import ./grouping { Group, Grouping, Move }
 import ./outline { Outline }
 import ./symmetry { Motion, Symmetry, mirror, stay }
 
-// The missing partner of `source`, in the group at position `group`. `object` has that group's
-// founders, and `plus` is where the ghost's plus sign goes.
-pub data Ghost { source: Stroke, points: Points, group: Int, object: List<StrokeId>, plus: Point }
+// The missing partner of `source`, in the group at position `group`. `founders` are that group's,
+// and `plus` is where the ghost's plus sign goes.
+pub data Ghost { source: Stroke, points: Points, group: Int, founders: List<StrokeId>, plus: Point }
 
 // `places` are the motions that may lead to a missing partner.
 data Model { source: Stroke, points: Points, group: Int, places: List<Motion> }
@@ -25,8 +25,8 @@ pub fn find_ghosts(drawing: Drawing, grouping: Grouping) -> List<Ghost> {
   var occupants = occupants_of(drawing.strokes, grouping), ghosts = List<Ghost>()
   for model in models(drawing, grouping) {
     symmetry = grouping.groups[model.group].symmetry
-    object = grouping.groups[model.group].founders()
-    offer(edit ghosts, edit occupants, model, symmetry, object, drawing.paper)
+    founders = grouping.groups[model.group].founders()
+    offer(edit ghosts, edit occupants, model, symmetry, founders, drawing.paper)
   }
 
   ghosts
@@ -45,8 +45,8 @@ pub fn with_own_ghosts(found: [Ghost], drawing: Drawing, grouping: Grouping) -> 
 
   for index, group in grouping.groups {
     if group.own is none or group.is_resting { continue }
-    object = group.ids()
-    outsiders = everyone.filter(it => not object.has(it.stroke))
+    founders = group.founders()
+    outsiders = everyone.filter(it => not founders.has(it.stroke))
     members = group.moves.map(
       move => (
         move.family,
@@ -57,7 +57,7 @@ pub fn with_own_ghosts(found: [Ghost], drawing: Drawing, grouping: Grouping) -> 
       if move.stroke.is_too_long() { continue }
       var occupants = outsiders + in_the_way(members, move, group.symmetry)
       model = model_of(move, group, index)
-      offer(edit ghosts, edit occupants, model, group.symmetry, object, drawing.paper)
+      offer(edit ghosts, edit occupants, model, group.symmetry, founders, drawing.paper)
     }
   }
 
@@ -87,7 +87,7 @@ fn offer(
   edit occupants: List<Occupant>,
   model: Model,
   symmetry: Symmetry,
-  object: [StrokeId],
+  founders: [StrokeId],
   paper: Paper,
 ) {
   for motion in model.places {
@@ -99,7 +99,7 @@ fn offer(
     }
 
     plus = free_place_for_plus(points, outline, ghosts)
-    ghosts.push(Ghost { source: model.source, points, group: model.group, object, plus })
+    ghosts.push(Ghost { source: model.source, points, group: model.group, founders, plus })
     occupants.push(Occupant { stroke: model.source.id, outline, room: partner_room })
   }
 }
@@ -121,7 +121,7 @@ fn Occupant.is_under(self, ghost: Outline, symmetry: Symmetry) -> Bool {
 }
 
 // Returns what the ghosts are copied from: each family's shared shape, and each stroke that's part
-// of an object but has no partner, which lends its shape and stays as it is.
+// of a figure but has no partner, which lends its shape and stays as it is.
 fn models(drawing: Drawing, grouping: Grouping) -> List<Model> {
   var found = List<Model>()
   for index, group in grouping.groups {

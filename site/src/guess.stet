@@ -67,7 +67,7 @@ pub fn grow(pool: Pool, rough: Symmetry, anchor: Int) -> Guess? {
   Guess(symmetry, families, score)
 }
 
-// Gathers families outward from the anchor. It stops at open paper, so that another object doesn't
+// Gathers families outward from the anchor. It stops at open paper, so that another figure doesn't
 // join this one just because it happens to lie on the same line. It also goes no further from a
 // poor family, or on a crowded sheet it would creep from one chance match to the next.
 fn spread_out(pool: Pool, symmetry: Symmetry, anchor: Int) -> List<Family>? {

@@ -13,7 +13,7 @@ with test_tabs
 
 fn names(tab: BrowserTab) -> List<Text> { tab.texts(css(".guess .name")) }
 
-test "the panel lists each object, and counts its strokes and those left over" {
+test "the panel lists each figure, and counts its strokes and those left over" {
   tab = open_garden()
   expect names(tab) == ["Mirror", "6-fold kaleidoscope"]
   expect tab.texts(css(".about p")) == ["9 strokes, fairly alike", "5 strokes, very alike"]
@@ -109,7 +109,7 @@ test "a sun that's read as 4-fold stays so when its ghosts are added, and can go
   expect tab.texts(css(".about p")) == ["9 strokes, very alike"]
 }
 
-test "an object that's left as drawn keeps still and offers no ghosts, while the other is evened" {
+test "a figure that's left as drawn keeps still and offers no ghosts, while the other is evened" {
   tab = open_garden()
   as_drawn = paths(tab)
   tab.type("Evenness", "100")

@@ -201,7 +201,7 @@ test "whatever is done to other strokes, an object and its evening stay the same
     meanwhile = earlier.with_objects(work.drawing, work.objects)
     expect meanwhile.grouping.groups.filter(group => group.own is not none) == own
     expect meanwhile.ghosts.all(
-      ghost => meanwhile.grouping.groups[ghost.group].founders() == ghost.object
+      ghost => meanwhile.grouping.groups[ghost.group].founders() == ghost.founders
     )
     expect before.drawing.strokes.all(
       stroke => work.drawing.strokes.has(stroke) or step is :erase(_)

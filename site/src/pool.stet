@@ -60,7 +60,7 @@ pub fn Pool.lookalikes_of(self, stroke: Int) -> List<Int> {
   @lookalikes[stroke].filter(other => @is_free(other))
 }
 
-// Returns the lookalikes that are close enough to be part of the same object, with the nearest
+// Returns the lookalikes that are close enough to be part of the same figure, with the nearest
 // first.
 pub fn Pool.neighbors_like(self, stroke: Int) -> List<Int> {
   ours = @outlines[stroke]

@@ -35,7 +35,7 @@ pub fn interpret(drawing: Drawing, wishes: [Wish] = [], completions: [Completion
     }
   }
 
-  // Strokes that were added to a chosen object have no say in which symmetries there are.
+  // Strokes that were added to a chosen figure have no say in which symmetries there are.
   claim every found in search(strokes_to_search(drawing.strokes, completions), wishes: wishes) {
     found.is_only_offered
       or (any group in result.grouping.groups { identical(group.symmetry, found.guess.symmetry) })
@@ -120,7 +120,7 @@ pub fn Reading.with_objects(self, drawing: Drawing, objects: [OwnObject]) -> Rea
   }
 
   still_offered = @ghosts.filter_map(ghost => {
-    group = try grouping.groups.find_where(it => it.own is none and it.founders() == ghost.object)
+    group = try grouping.groups.find_where(it => it.own is none and it.founders() == ghost.founders)
     if @grouping.groups[ghost.group].own is none { Ghost { ..ghost, group } } else { none }
   })
 

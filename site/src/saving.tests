@@ -40,7 +40,7 @@ test "the SVG has the paper, the line's width and the fill's strength, and nothi
     """
 }
 
-test "a picture that's saved just after Leave as drawn has that object as drawn" {
+test "a picture that's saved just after Leave as drawn has that figure as drawn" {
   tab = open_wings()
   as_drawn = save(tab, "SVG, for editing").utf8_lossy()
   tab.type("Evenness", "100")

@@ -1,4 +1,5 @@
-// Chooses among the guesses, which overlap, so that each object on the sheet gets one.
+// Chooses among the guesses, which overlap, so that each figure on the sheet gets one. A figure is
+// what the search takes for one thing, such as a butterfly. An object is one that the person made.
 import ./choices { chosen_guesses, overrules, upholds }
 import ./drawing { Stroke }
 import ./guess { Guess, grow }
@@ -53,7 +54,7 @@ pub fn search(strokes: [Stroke], wishes: [Wish] = []) -> List<Finding> {
   placed = place(wishes, strokes)
   var pool = Pool(strokes)
   (proposals, chosen) = (propose(pool), chosen_guesses(pool, placed))
-  var findings = find_objects(edit pool, proposals, pool.free_strokes(), placed)
+  var findings = find_figures(edit pool, proposals, pool.free_strokes(), placed)
 
   // A card that goes against a chosen symmetry gives up its strokes. The choice has its pick of
   // them, and the rest are searched again.
@@ -75,7 +76,7 @@ pub fn search(strokes: [Stroke], wishes: [Wish] = []) -> List<Finding> {
     findings.push(finding)
   }
 
-  findings += find_objects(edit pool, proposals, given_up, placed)
+  findings += find_figures(edit pool, proposals, given_up, placed)
 
   left_over = pool.free_strokes()
   for at, stroke in left_over {
@@ -89,8 +90,8 @@ pub fn search(strokes: [Stroke], wishes: [Wish] = []) -> List<Finding> {
   findings
 }
 
-// Returns a finding for each object that has some of these strokes, and takes it out of the pool.
-fn find_objects(
+// Returns a finding for each figure that has some of these strokes, and takes it out of the pool.
+fn find_figures(
   edit pool: Pool,
   proposals: [Guess],
   strokes: [Int],
@@ -115,24 +116,24 @@ fn find_objects(
     // The strokes of every guess that's still to be tried are in the pool.
     invariant every guess in untried { guess.is_within(pool) and guess.has_partners() }
 
-    // Objects are told apart first, so that a choice about one can't take another's strokes.
-    objects = take_objects(edit pool, untried)
-    for at, object in objects {
+    // Figures are told apart first, so that a choice about one can't take another's strokes.
+    figures = take_figures(edit pool, untried)
+    for at, figure in figures {
       invariant are_separate(findings)
 
-      invariant every later in at..objects.size {
-        objects[later].has_left(pool)
-          and (every found in findings { found.guess.is_apart_from(objects[later]) })
+      invariant every later in at..figures.size {
+        figures[later].has_left(pool)
+          and (every found in findings { found.guess.is_apart_from(figures[later]) })
       }
 
-      pool.put_back(object.strokes)
-      finding = read_as_wished(pool, object, proposals, wishes)
+      pool.put_back(figure.strokes)
+      finding = read_as_wished(pool, figure, proposals, wishes)
       pool.take_out(finding.guess.strokes)
       findings.push(finding)
     }
 
-    // The strokes that a runner-up has no use for may be an object of their own.
-    untried = guesses_about(pool, proposals, objects.flat_map(object => object.strokes))
+    // The strokes that a runner-up has no use for may be a figure of their own.
+    untried = guesses_about(pool, proposals, figures.flat_map(figure => figure.strokes))
   }
 
   findings
@@ -173,48 +174,48 @@ fn reinstate(
   Finding { candidates: candidates_for(guess, others + [guess]), guess }
 }
 
-// Returns the best guess for each object, and takes its strokes out of the pool.
-fn take_objects(edit pool: Pool, take guesses: List<Guess>) -> List<Guess> {
+// Returns the best guess for each figure, and takes its strokes out of the pool.
+fn take_figures(edit pool: Pool, take guesses: List<Guess>) -> List<Guess> {
   proved require every guess in guesses { guess.is_within(pool) and guess.has_partners() }
   claim every stroke: Int {
     if pool.has(stroke) { (old pool).has(stroke) }
   }
 
-  claim every object in result {
-    object.is_within(old pool) and object.has_left(pool) and object.has_partners()
+  claim every figure in result {
+    figure.is_within(old pool) and figure.has_left(pool) and figure.has_partners()
   }
 
   claim every later in 0..result.size {
     every earlier in 0..later { result[earlier].is_apart_from(result[later]) }
   }
 
-  var objects = List<Guess>()
+  var figures = List<Guess>()
   while not guesses.is_empty() {
     invariant every guess in guesses { guess.is_within(pool) and guess.has_partners() }
 
     guesses.sort_by(guess => (-guess.score).ordered_bits())
-    if is_several_objects(guesses[0], guesses) {
+    if is_several_figures(guesses[0], guesses) {
       _ = guesses.remove(0)
       continue
     }
 
     best = copy guesses[robbed_neighbor(guesses) else 0]
     pool.take_out(best.strokes)
-    objects.push(best)
+    figures.push(best)
     guesses = guesses.filter_map(guess => on_free_strokes(pool, guess))
   }
 
-  objects
+  figures
 }
 
-// Returns an object's best guess, unless the person has chosen one of its runners-up.
-fn read_as_wished(pool: Pool, object: Guess, proposals: [Guess], wishes: [PlacedWish]) -> Finding {
-  proved require object.is_within(pool),
-    object.has_partners(),
+// Returns a figure's best guess, unless the person has chosen one of its runners-up.
+fn read_as_wished(pool: Pool, figure: Guess, proposals: [Guess], wishes: [PlacedWish]) -> Finding {
+  proved require figure.is_within(pool),
+    figure.has_partners(),
     every guess in proposals { guess.has_partners() }
   claim result.guess.is_within(pool) and result.guess.has_partners()
 
-  guesses = [copy object] + runners_up(pool, object, proposals)
+  guesses = [copy figure] + runners_up(pool, figure, proposals)
   wished = guesses.find_where(
     guess => choice_for(wishes, guess.strokes) == some(:rival(guess.symmetry.kind))
   )
@@ -222,15 +223,15 @@ fn read_as_wished(pool: Pool, object: Guess, proposals: [Guess], wishes: [Placed
   Finding { guess: copy chosen, candidates: candidates_for(chosen, guesses) }
 }
 
-// Returns the guesses that have most of the object's strokes, with the best first.
-fn runners_up(pool: Pool, object: Guess, proposals: [Guess]) -> List<Guess> {
+// Returns the guesses that have most of the figure's strokes, with the best first.
+fn runners_up(pool: Pool, figure: Guess, proposals: [Guess]) -> List<Guess> {
   proved require every guess in proposals { guess.has_partners() }
   claim every guess in result { guess.is_within(pool) and guess.has_partners() }
 
   proposals
-    .filter(guess => object.share_in(guess.strokes) > 0.5)
+    .filter(guess => figure.share_in(guess.strokes) > 0.5)
     .filter_map(guess => on_free_strokes(pool, guess))
-    .filter(guess => object.share_in(guess.strokes) > 0.5)
+    .filter(guess => figure.share_in(guess.strokes) > 0.5)
     .sorted_by(guess => (-guess.score).ordered_bits())
 }
 
@@ -265,7 +266,7 @@ fn robbed_neighbor(guesses: [Guess]) -> Int? {
     if other.score < 1.2 or other.share_in(core) > 0.0 { continue }
     if other.share_in(first.strokes) > 0.0
         and other.share_in(spoken_for) == 0.0
-        and not is_several_objects(other, guesses) {
+        and not is_several_figures(other, guesses) {
       return i
     }
 
@@ -277,8 +278,8 @@ fn robbed_neighbor(guesses: [Guess]) -> Int? {
 
 // Two butterflies side by side mirror each other, but each one's own mirror explains nearly as
 // much.
-fn is_several_objects(whole: Guess, others: [Guess]) -> Bool {
-  // One arm of a snowflake isn't an object, so a turn's parts have to be much smaller than it is.
+fn is_several_figures(whole: Guess, others: [Guess]) -> Bool {
+  // One arm of a snowflake isn't a figure, so a turn's parts have to be much smaller than it is.
   largest_part = if whole.symmetry.kind.order > 2 { 0.2 } else { 0.7 }
   var covered = List<Int>(), parts = 0, score = 0.0
   for part in others.sorted_by(guess => (-density(guess)).ordered_bits()) {
@@ -293,7 +294,7 @@ fn is_several_objects(whole: Guess, others: [Guess]) -> Bool {
   parts >= 2 and score >= 0.7 * whole.score
 }
 
-// A real object scores well for its size, and a sweep of chance matches doesn't.
+// A real figure scores well for its size, and a sweep of chance matches doesn't.
 fn density(guess: Guess) -> F64 { guess.score / F64(guess.strokes.size).pow(0.7) }
 
 // Returns one guess for each of a card's kinds. The first kind is always listed, since it's the way

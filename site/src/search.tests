@@ -51,7 +51,7 @@ test "a turn of every order from 2 to 12 is found" {
     == [(turn(order), order)]
 }
 
-test "each object in an example gets its own symmetry" (paper: Paper) {
+test "each figure in an example gets its own symmetry" (paper: Paper) {
   expect summary(Example.garden.draw(paper).strokes) == ["6-fold kaleidoscope of 5", "Mirror of 9"]
   expect summary(Example.weather.draw(paper).strokes)
     == ["5-fold turn of 3", "6-fold kaleidoscope of 12"]
@@ -276,6 +276,6 @@ test "in a meadow of twelve flowers and butterflies, each is a group of its own"
   )
 
   // Each flower and the butterfly after it take 6 and 10 strokes.
-  objects = search(meadow).map(it => Set.of(it.guess.strokes.map(i => (i / 16, i % 16 < 6))))
-  expect objects.size == 12 and objects.all(owners => owners.size == 1)
+  found = search(meadow).map(it => Set.of(it.guess.strokes.map(i => (i / 16, i % 16 < 6))))
+  expect found.size == 12 and found.all(owners => owners.size == 1)
 }

@@ -18,8 +18,8 @@ pub data Wish {
 pub Choice is Json
 pub Wish is Json { symmetry as "guide" }
 
-// A new wish takes the place of any that were about its strokes, or others on its `card`. But an
-// object that was left as drawn may have come apart since, and a choice about one part mustn't set
+// A new wish takes the place of any that were about its strokes, or others on its `card`. But a
+// figure that was left as drawn may have come apart since, and a choice about one part mustn't set
 // the others moving.
 pub fn make_wish(edit wishes: List<Wish>, take wish: Wish, card: [StrokeId] = []) {
   ids = wish.strokes + card
@@ -68,8 +68,8 @@ pub fn resting_with(wishes: [Wish], ids: [StrokeId]) -> List<StrokeId> {
     .flat_map(wish => wish.strokes.filter(id => not ids.has(id)))
 }
 
-pub fn has_chosen_symmetry(wishes: [Wish], object: [StrokeId]) -> Bool {
-  wishes.any(wish => wish.choice != :as_drawn and wish.strokes.any(id => object.has(id)))
+pub fn has_chosen_symmetry(wishes: [Wish], ids: [StrokeId]) -> Bool {
+  wishes.any(wish => wish.choice != :as_drawn and wish.strokes.any(id => ids.has(id)))
 }
 
 // Whether a symmetry was chosen on the card that this stroke had to itself.

@@ -11,7 +11,7 @@ import ./steps { add_ghosts, cards, press, work_of }
 import ./symmetry { kaleidoscope, mirror, turn }
 import ./work { Work }
 
-test "a new wish replaces those about its strokes, but the rest of an object stays as drawn" {
+test "a new wish replaces those about its strokes, but the rest of a figure stays as drawn" {
   symmetry = each(some(upright_at_middle(mirror)), none)
   var wishes: List<Wish> = [
     Wish { strokes: [0, 1, 2, 3], choice: :as_drawn },
@@ -127,7 +127,7 @@ fn work_elsewhere(edit work: Work, step: OtherStep, chosen: [StrokeId], edit dic
   }
 }
 
-test "a chosen symmetry keeps its strokes, whatever is done to the other objects" (seed: u16) {
+test "a chosen symmetry keeps its strokes, whatever is done to the other figures" (seed: u16) {
   set_time_limit(240s)
   var dice = random.new(seed)
   var work = any_sheet(seed, edit dice)
@@ -139,7 +139,7 @@ test "a chosen symmetry keeps its strokes, whatever is done to the other objects
   press(edit work, index, kind.label(), shown: shown)
   if dice.below(2) == 0 {
     work.accept_all(
-      work.interpret().ghosts.filter(ghost => ghost.object.any(id => pressed.has(id)))
+      work.interpret().ghosts.filter(ghost => ghost.founders.any(id => pressed.has(id)))
     )
   }
 
@@ -159,7 +159,7 @@ test "a chosen symmetry keeps its strokes, whatever is done to the other objects
     card = card_for(kind, chosen.ids(), work.interpret()) else panic("the choice has lapsed")
 
     // A twin that overlaps it is drawn on it, which hands its added ghosts back to the search.
-    is_drawn_on = not work.completions.any(it => it.object.any(id => chosen.has(id)))
+    is_drawn_on = not work.completions.any(it => it.founders.any(id => chosen.has(id)))
     expected = if is_drawn_on { founders } else { partners }
     expect not card.is_resting and expected.all(move => card.has(move.stroke.id))
   }
@@ -212,7 +212,7 @@ test "a choice lapses when its partners have been erased" {
   expect cards(work).is_empty()
 }
 
-test "an object that's left as drawn stays so when some of its partners are erased" {
+test "a figure that's left as drawn stays so when some of its partners are erased" {
   var drawing = Example.garden.draw(:wide)
   wish = Wish { strokes: interpret(drawing).grouping.groups[0].ids(), choice: :as_drawn }
   drawing.erase([4, 6, 8])

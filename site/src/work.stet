@@ -142,7 +142,7 @@ pub fn Work.draw(edit self, style: Style, points: Points, shown: Reading = Readi
     @objects[at].strokes.push(stroke.id)
   }
 
-  // An object that's been drawn on, or erased from, is searched afresh with all of its strokes.
+  // A figure that's been drawn on, or erased from, is searched afresh with all of its strokes.
   @completions.retain(completion => not completion.is_drawn_on(@drawing.strokes, points))
   @drawing.add(style, points)
 }
@@ -155,9 +155,9 @@ pub fn Work.erase(edit self, ids: [StrokeId]) {
   @drawing.erase(ids)
 }
 
-// Takes these strokes out of whatever objects they were in.
+// Takes these strokes out of whatever objects they were in, and has their figures searched afresh.
 fn Work.take_out(edit self, ids: [StrokeId]) {
-  @completions.retain(completion => not completion.object.any(id => ids.has(id)))
+  @completions.retain(completion => not completion.founders.any(id => ids.has(id)))
   @objects = without_strokes(@objects, ids)
 }
 
@@ -171,7 +171,7 @@ pub fn Work.accept(edit self, ghost: Ghost) {
       == (ghost.is_wanted_by(old @drawing) and object.strokes.has(ghost.source.id))
   }
 
-  claim if has_chosen_symmetry(old @wishes, ghost.object) { @is_searched_like(old self) }
+  claim if has_chosen_symmetry(old @wishes, ghost.founders) { @is_searched_like(old self) }
 
   add_ghost(edit @drawing, edit @completions, edit @objects, @wishes, ghost)
 }
@@ -179,7 +179,7 @@ pub fn Work.accept(edit self, ghost: Ghost) {
 pub fn Work.accept_all(edit self, ghosts: [Ghost]) {
   claim adds_only(ghosts, old @drawing, @drawing)
   claim gains_only(old @objects, @objects, old @drawing.next_id)
-  claim if (every ghost in ghosts { has_chosen_symmetry(old @wishes, ghost.object) }) {
+  claim if (every ghost in ghosts { has_chosen_symmetry(old @wishes, ghost.founders) }) {
     @is_searched_like(old self)
   }
 
@@ -190,7 +190,7 @@ pub fn Work.accept_all(edit self, ghosts: [Ghost]) {
   }
 }
 
-// If a symmetry was chosen for the ghost's object, its stroke is kept out of the search.
+// If a symmetry was chosen for the ghost's figure, its stroke is kept out of the search.
 fn add_ghost(
   edit drawing: Drawing,
   edit completions: List<Completion>,
@@ -201,15 +201,15 @@ fn add_ghost(
   claim gains_only(old objects, objects, old drawing.next_id)
 
   spec before = searched(old drawing.strokes, old objects, old completions)
-  claim if has_chosen_symmetry(wishes, ghost.object) {
+  claim if has_chosen_symmetry(wishes, ghost.founders) {
     identical(searched(drawing.strokes, objects, completions), before)
   }
 
   if not ghost.is_wanted_by(drawing) { return }
   if objects.find_where(object => object.strokes.has(ghost.source.id)) is some(at) {
     objects[at].strokes.push(drawing.next_id)
-  } else if has_chosen_symmetry(wishes, ghost.object) {
-    record(edit completions, ghost.object, drawing.next_id)
+  } else if has_chosen_symmetry(wishes, ghost.founders) {
+    record(edit completions, ghost.founders, drawing.next_id)
   }
 
   proof searches_the_same(drawing.strokes, (old objects, old completions), (objects, completions))

@@ -7,7 +7,7 @@
   --radius: 10px;
   --paper: #fffdf8;
   --guide-ink: #5b4bc4;
-  --resting-ink: #7d7668;
+  --left-as-drawn-ink: #7d7668;
   --accent-ink: light-dark(var(--guide-ink), #a79cf5);
   --lift: 0 1px 2px rgb(40 30 20 / 0.14);
   --desk: light-dark(#efeae1, #0d0b09);

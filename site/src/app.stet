@@ -45,7 +45,7 @@ claim never uses studio.change except [
   studio.name_kind,
   studio.change_strokes,
   studio.move_guide,
-  studio.set_resting,
+  studio.set_left_as_drawn,
   studio.replace_with,
 ]
 

@@ -25,11 +25,11 @@ pub fn chosen_guesses(pool: Pool, wishes: [PlacedWish]) -> List<Guess> {
 }
 
 // Whether the card has the chosen symmetry, with the same partners as when it was chosen. It
-// may have moved only to suit more strokes, and none of those may be one that keeps it `still`.
-pub fn upholds(found: Finding, chosen: Guess, still: [Int]) -> Bool {
+// may have moved only to suit more strokes, and none of those may be one that's left as drawn.
+pub fn upholds(found: Finding, chosen: Guess, as_drawn: [Int]) -> Bool {
   found.guess.symmetry.kind == chosen.symmetry.kind
     and (found.guess.symmetry == chosen.symmetry or found.guess.strokes.size > chosen.strokes.size)
-    and found.guess.strokes.all(stroke => chosen.strokes.has(stroke) or not still.has(stroke))
+    and found.guess.strokes.all(stroke => chosen.strokes.has(stroke) or not as_drawn.has(stroke))
     and chosen.families.all(ours => found.guess.families.any(theirs => {
       ours.strokes().all(stroke => theirs.has(stroke))
         and (ours.members.size == 1) == (theirs.members.size == 1)
@@ -37,7 +37,7 @@ pub fn upholds(found: Finding, chosen: Guess, still: [Int]) -> Bool {
 }
 
 // Whether the card has taken some of the chosen strokes, or has a button that would.
-pub fn overrules(found: Finding, chosen: Guess, still: [Int]) -> Bool {
+pub fn overrules(found: Finding, chosen: Guess, as_drawn: [Int]) -> Bool {
   found.candidates.any(guess => guess.share_in(chosen.strokes) > 0.0)
-    and not upholds(found, chosen, still)
+    and not upholds(found, chosen, as_drawn)
 }

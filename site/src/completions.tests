@@ -55,7 +55,9 @@ fn choose_and_complete(subject: Subject, seed: Int, card: Int, ranks: [Int], bat
       reading = work.interpret()
       index = card_about(group.founders(), reading)
       group = copy reading.grouping.groups[index]
-      expect group.symmetry.kind == chosen and group.kinds().has(chosen) and not group.is_resting
+      expect group.symmetry.kind == chosen
+        and group.kinds().has(chosen)
+        and not group.is_left_as_drawn
       ghosts = reading.ghosts.filter(ghost => ghost.group == index)
       if ghosts.is_empty() { break }
       if batch == 1 {
@@ -149,6 +151,6 @@ test "a heart whose spot was completed can be left as drawn, and then chosen aga
   for label in ["Leave as drawn", "Mirror"] {
     press(edit work, 0, label)
     expect cards(work) == ["Mirror of 3"]
-    expect work.interpret().grouping.groups[0].is_resting == (label == "Leave as drawn")
+    expect work.interpret().grouping.groups[0].is_left_as_drawn == (label == "Leave as drawn")
   }
 }

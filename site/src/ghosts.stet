@@ -44,7 +44,7 @@ pub fn with_own_ghosts(found: [Ghost], drawing: Drawing, grouping: Grouping) -> 
   })
 
   for index, group in grouping.groups {
-    if group.own is none or group.is_resting { continue }
+    if group.own is none or group.is_left_as_drawn { continue }
     founders = group.founders()
     outsiders = everyone.filter(it => not founders.has(it.stroke))
     members = group.moves.map(
@@ -125,14 +125,15 @@ fn Occupant.is_under(self, ghost: Outline, symmetry: Symmetry) -> Bool {
 fn models(drawing: Drawing, grouping: Grouping) -> List<Model> {
   var found = List<Model>()
   for index, group in grouping.groups {
-    if group.is_resting { continue }
+    if group.is_left_as_drawn { continue }
     found += leaders(group).map(move => model_of(move, group, index))
   }
 
   for stroke in drawing.strokes {
     if not is_loose(stroke, grouping) or stroke.is_too_long() { continue }
-    index = grouping.groups.find_where(group => not group.is_resting and is_part_of(stroke, group))
-      else continue
+    index = grouping.groups.find_where(
+      group => not group.is_left_as_drawn and is_part_of(stroke, group)
+    ) else continue
     places = other_places(grouping.groups[index])
     found.push(Model { source: stroke, points: stroke.points, group: index, places })
   }
@@ -169,7 +170,7 @@ fn leaders(group: Group) -> List<Move> {
 fn is_loose(stroke: Stroke, grouping: Grouping) -> Bool {
   not grouping.groups.any(
     group => group.moves.any(move => move.stroke.id == stroke.id and move.has_partner)
-      and (group.moves.size > 1 or not group.is_resting)
+      and (group.moves.size > 1 or not group.is_left_as_drawn)
   )
 }
 

@@ -22,7 +22,7 @@ pub data Candidate { symmetry: Symmetry, strokes: List<StrokeId> }
 // `closeness` is from 0 to 1, where 1 means that the partners were drawn as perfect copies.
 // `candidates` are the symmetries that these strokes could have, with the likeliest first.
 // `empty_places` has, for each family, the motions that lead to its missing partners.
-// A group that's resting has been found, but its strokes are left as they were drawn.
+// A group that's left as drawn has a card, but the slider doesn't move it, and it has no ghosts.
 // `latecomers` joined it when ghosts were added, and had no part in finding it.
 // `own` is the person's object that it was read from, if it wasn't found by the search.
 pub data Group {
@@ -31,7 +31,7 @@ pub data Group {
   closeness: F64 = 1.0,
   candidates: List<Candidate> = [],
   empty_places: List<List<Motion>> = [],
-  is_resting: Bool = false,
+  is_left_as_drawn: Bool = false,
   latecomers: List<StrokeId> = [],
   own: OwnObject? = none,
 }
@@ -105,8 +105,8 @@ pub fn Grouping.show(self, stroke: Stroke, ease: Ease) -> Stroke {
   // With the slider at zero, a stroke is exactly as it was made.
   claim if ease == 0 { identical(result, stroke) }
 
-  // So is one that's in no group, or in one that's resting, wherever the slider is.
-  claim if (every group in @groups { group.is_resting or not group.has(stroke.id) }) {
+  // So is one that's in no group, or in one that's left as drawn, wherever the slider is.
+  claim if (every group in @groups { group.is_left_as_drawn or not group.has(stroke.id) }) {
     identical(result, stroke)
   }
 
@@ -120,7 +120,7 @@ pub fn Grouping.show(self, stroke: Stroke, ease: Ease) -> Stroke {
   // Any other goes the slider's share of its way, and at 100 it has arrived.
   claim every group in @groups {
     every move in group.moves {
-      if ease > 0 and not group.is_resting and move.has_partner and move.stroke == stroke {
+      if ease > 0 and not group.is_left_as_drawn and move.has_partner and move.stroke == stroke {
         move.has_reached(result.points, ease)
       }
     }
@@ -130,7 +130,7 @@ pub fn Grouping.show(self, stroke: Stroke, ease: Ease) -> Stroke {
 
   if ease == 0 { return stroke }
   for group in @groups {
-    if group.is_resting { continue }
+    if group.is_left_as_drawn { continue }
     for move in group.moves {
       // The whole stroke is compared, since a grouping may be older than the drawing.
       if move.has_partner and move.stroke == stroke {

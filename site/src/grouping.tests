@@ -34,7 +34,7 @@ test "so is a group that has the same stroke twice" {
 test "the slider moves a grouped stroke in proportion, and no other stroke" {
   var grouping = Grouping()
   expect grouping.add(tipping([1, 2]))
-  expect grouping.add(Group { ..tipping([3, 4]), is_resting: true })
+  expect grouping.add(Group { ..tipping([3, 4]), is_left_as_drawn: true })
   as_drawn = "M0 0L4 0L100 0"
   for (ease, moved) in [(0, as_drawn), (25, "M0 0L90 20"), (100, "M0 0L60 80")] {
     picture = grouping.picture([line(1), line(3), line(5)], ease)

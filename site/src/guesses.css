@@ -38,7 +38,7 @@ h3 { display: flex; align-items: center; gap: 0.45rem; font-size: 1.05rem; font-
   text-align: center;
 }
 
-.resting .tag { background: var(--resting-ink) }
+.left-as-drawn .tag { background: var(--left-as-drawn-ink) }
 
 .choices { display: flex; flex-wrap: wrap; gap: 0.3rem }
 .choices > button { padding-block: 0; border-radius: 1rem; font-weight: 400 }

@@ -40,7 +40,7 @@ pub view Guesses() {
         "{@left_alone} strokes have no partner, and are left alone."
       }
     </p>
-    if tidying.grouping.groups.any(group => not group.is_resting) {
+    if tidying.grouping.groups.any(group => not group.is_left_as_drawn) {
       <p class="muted">
         "Use the slider to even the partners out."
         if not tidying.ghosts_on_sheet.is_empty() {
@@ -58,7 +58,7 @@ pub view Guesses() {
 view Card(group: Group, index: Int, ghosts: [Ghost]) {
   <section
     class="guess"
-    class.resting={group.is_resting}
+    class.left-as-drawn={group.is_left_as_drawn}
     aria-label="Guess {index + 1}"
     on.pointerenter={tidying.spotlight(index)}
     on.pointerleave={tidying.spotlight(none)}
@@ -90,13 +90,13 @@ view Choices(group: Group) {
     for rank, kind in group.kinds() key kind.label() {
       <button
         class="small"
-        aria-pressed={not group.is_resting and kind == group.symmetry.kind}
+        aria-pressed={not group.is_left_as_drawn and kind == group.symmetry.kind}
         on.click={press(if rank == 0 { :best_guess } else { :rival(kind) })}
       >
         {kind.label()}
       </button>
     }
-    <button class="small" aria-pressed={group.is_resting} on.click={press(:as_drawn)}>
+    <button class="small" aria-pressed={group.is_left_as_drawn} on.click={press(:as_drawn)}>
       "Leave as drawn"
     </button>
   </div>
@@ -114,8 +114,8 @@ view OwnChoices(object: OwnObject) {
     </Menu>
     <button
       class="small"
-      aria-pressed={object.is_resting}
-      on.click={studio.set_resting(object, not object.is_resting)}
+      aria-pressed={object.is_left_as_drawn}
+      on.click={studio.set_left_as_drawn(object, not object.is_left_as_drawn)}
     >
       "Leave as drawn"
     </button>
@@ -144,7 +144,7 @@ fn describe(group: Group) -> Text {
     return "{group.moves.size} strokes, {likeness(group.closeness)}"
   }
 
-  if group.is_resting {
+  if group.is_left_as_drawn {
     "1 stroke, left alone unless you choose a symmetry"
   } else {
     "1 stroke, evened against itself"

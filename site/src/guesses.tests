@@ -109,7 +109,7 @@ test "a sun that's read as 4-fold stays so when its ghosts are added, and can go
   expect tab.texts(css(".about p")) == ["9 strokes, very alike"]
 }
 
-test "a figure that's left as drawn keeps still and offers no ghosts, while the other is evened" {
+test "a figure that's left as drawn doesn't move and offers no ghosts, while the other is evened" {
   tab = open_garden()
   as_drawn = paths(tab)
   tab.type("Evenness", "100")

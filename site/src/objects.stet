@@ -11,10 +11,10 @@ pub data OwnObject {
   strokes: List<StrokeId>,
   symmetry: Symmetry,
   is_guide_moved: Bool = false,
-  is_resting: Bool = false,
+  is_left_as_drawn: Bool = false,
 }
 
-pub OwnObject is Json
+pub OwnObject is Json { is_left_as_drawn as "is_resting" }
 
 pub fn OwnObject.strokes_among(self, strokes: [Stroke]) -> List<Stroke> {
   strokes.filter(stroke => @strokes.has(stroke.id))
@@ -45,7 +45,7 @@ pub spec fn OwnObject.is_rest_of(self, before: OwnObject, ids: [StrokeId]) -> Bo
   @strokes == before.strokes.filter(id => not ids.has(id))
     and identical(@symmetry, before.symmetry)
     and @is_guide_moved == before.is_guide_moved
-    and @is_resting == before.is_resting
+    and @is_left_as_drawn == before.is_left_as_drawn
 }
 
 // Whether every object that has other strokes than these is still there, and has lost just these.

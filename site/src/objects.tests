@@ -68,7 +68,7 @@ test "a named kind takes its own place, until the guide has been moved" {
 test "strokes that were left as drawn stay so when they're released, until they're picked again" {
   var work = five_dashes()
   (object, strokes) = (copy work.objects[0], copy work.drawing.strokes)
-  work.set_resting(object, true)
+  work.set_left_as_drawn(object, true)
   work.change_strokes(object, [])
   expect work.objects.is_empty()
   expect [0, 1, 2, 3].filter(id => is_left_as_drawn(work.wishes, id)) == [0, 1, 2]
@@ -85,7 +85,7 @@ test "a pick or a card that's left over from another drawing changes nothing" {
   work.change_strokes(gone, [])
   work.name_symmetry(gone, fold)
   work.move_guide(gone, point(5.0, 6.0), 0.5)
-  work.set_resting(gone, true)
+  work.set_left_as_drawn(gone, true)
   expect work == before
 }
 
@@ -106,7 +106,7 @@ type Step =
   | change(card: u8, mask: u16)
   | name(card: u8, kind: Kind)
   | drag(card: u8, x: u8, y: u8)
-  | rest(card: u8)
+  | leave_as_drawn(card: u8)
   | accept(ghost: u8)
   | trace(ghost: u8, slip: (i8, i8))
 
@@ -124,7 +124,7 @@ fn draw_on(edit work: Work, points: Points) -> List<StrokeId> {
   expect without_strokes(work.objects, [id]) == before.objects
   group = copy work.interpret().grouping.groups.first_where(it => it.own is not none and it.has(id))
     else return []
-  expect group.partnered().has(id) and not group.is_resting
+  expect group.partnered().has(id) and not group.is_left_as_drawn
   group.ids()
 }
 
@@ -157,7 +157,7 @@ fn take_step(edit work: Work, step: Step) -> List<StrokeId> {
       work.accept(ghost)
       [ghost.source.id]
     }
-    :change(card, _) | :name(card, _) | :drag(card, _, _) | :rest(card) => {
+    :change(card, _) | :name(card, _) | :drag(card, _, _) | :leave_as_drawn(card) => {
       object = before.objects.get(card % max(before.objects.size, 1)) else return []
       match step {
         :change(_, mask) => {
@@ -167,7 +167,7 @@ fn take_step(edit work: Work, step: Step) -> List<StrokeId> {
         :name(_, kind) =>
           work.name_symmetry(object, best_place(object.strokes_among(before.drawing.strokes), kind))
         :drag(_, x, y) => work.move_guide(object, point(400.0 + F64(x), 300.0 + F64(y)), F64(x))
-        else => work.set_resting(object, not object.is_resting)
+        else => work.set_left_as_drawn(object, not object.is_left_as_drawn)
       }
 
       copy object.strokes

@@ -39,7 +39,7 @@ test "each button on a card gives the symmetry that it names, and changes no oth
     expect others.all(other => groups.any(it => it.moves == other.moves))
     ids = group.ids()
     group = groups.max_by(it => ids.count(id => it.has(id))) else panic("there are no cards")
-    expect group.symmetry.kind == kind and not group.is_resting
+    expect group.symmetry.kind == kind and not group.is_left_as_drawn
   }
 }
 
@@ -47,7 +47,7 @@ test "a lone heart is left alone until it's asked for" {
   drawing = drawing_of(sketch(1, 1.0, hand => doodles.heart(edit hand, middle_pose)))
   expect interpret(drawing).grouping.picture(drawing.strokes, 100) == drawing.strokes
   about_erased_pair = interpret(drawing, wishes: [older_wish([0, 7], :best_guess)])
-  expect about_erased_pair.grouping.groups.map(group => group.is_resting) == [true]
+  expect about_erased_pair.grouping.groups.map(group => group.is_left_as_drawn) == [true]
   asked = interpret(drawing, wishes: [older_wish([0], :best_guess)])
   expect asked.grouping.picture(drawing.strokes, 100) != drawing.strokes and asked.ghosts.is_empty()
 }
@@ -63,13 +63,13 @@ test "wings that are left as drawn stay so when a heart that's being evened join
   expect evened[..2] == drawing.strokes[..2]
 }
 
-test "one stroke that's left as drawn keeps its group still, until a choice on that group's card" {
+test "a group is left as drawn with any one of its strokes, until a choice on that group's card" {
   drawing = Example.garden.draw(:wide)
   var wishes: List<Wish> = [Wish { strokes: [1], choice: :as_drawn }]
   groups = interpret(drawing, wishes: wishes).grouping.groups
-  expect groups.map(group => group.is_resting) == [true, false]
+  expect groups.map(group => group.is_left_as_drawn) == [true, false]
   make_wish(edit wishes, older_wish(groups[0].ids(), :best_guess))
-  expect interpret(drawing, wishes: wishes).grouping.groups.all(group => not group.is_resting)
+  expect interpret(drawing, wishes: wishes).grouping.groups.all(group => not group.is_left_as_drawn)
 }
 
 test "a choice that an earlier version stored outlasts its ghosts too" {

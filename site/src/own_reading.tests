@@ -88,7 +88,7 @@ test "no ghost is offered off the paper, or by an object that's left as drawn" {
   var work =
     object_of([through([(1100, 380), (1150, 400), (1100, 440)])], upright_at_middle(turn(4)))
   expect work.interpret().ghosts.size == 1
-  work.set_resting(copy work.objects[0], true)
+  work.set_left_as_drawn(copy work.objects[0], true)
   expect work.interpret().ghosts.is_empty()
 }
 
@@ -114,7 +114,7 @@ test "making an object of one star evens it, and not the one that it was paired 
     center: point(430.0, 0.0),
   })
 
-  expect work.interpret().grouping.groups.map(group => (group.ids(), group.is_resting))
+  expect work.interpret().grouping.groups.map(group => (group.ids(), group.is_left_as_drawn))
     == [([0], false), ([1], true)]
   expect evened(work)[0] != work.drawing.strokes[0] and evened(work)[1] == work.drawing.strokes[1]
 }

@@ -21,7 +21,7 @@ pub fn interpret(drawing: Drawing, wishes: [Wish] = [], completions: [Completion
 
   // A stroke that has no other in its group is evened only if that was chosen on its own card.
   claim every group in result.grouping.groups {
-    group.is_resting
+    group.is_left_as_drawn
       or group.moves.size >= 2
       or (group.moves.size == 1 and was_chosen_alone(wishes, group.moves[0].stroke.id))
   }
@@ -29,7 +29,7 @@ pub fn interpret(drawing: Drawing, wishes: [Wish] = [], completions: [Completion
   // A stroke that's been left as drawn is in no group that moves, whatever else was chosen.
   claim every group in result.grouping.groups {
     every wish in wishes {
-      if wish.choice == :as_drawn and not group.is_resting {
+      if wish.choice == :as_drawn and not group.is_left_as_drawn {
         every move in group.moves { not wish.strokes.has(move.stroke.id) }
       }
     }
@@ -63,7 +63,8 @@ pub fn interpret(drawing: Drawing, wishes: [Wish] = [], completions: [Completion
     }
 
     invariant every i in 0..at {
-      grouping.groups[i].is_resting == should_rest(findings[i], grouping.groups[i].moves, wishes)
+      grouping.groups[i].is_left_as_drawn
+        == should_leave_as_drawn(findings[i], grouping.groups[i].moves, wishes)
     }
 
     invariant every i in 0..at {
@@ -154,7 +155,8 @@ fn Reading.group_for(self, object: OwnObject, strokes: [Stroke]) -> Group {
 // It's given just the object's strokes, so nothing else on the sheet has a say in how they're
 // evened.
 pub fn read_object(object: OwnObject, strokes: [Stroke]) -> Group {
-  claim identical(result.symmetry, object.symmetry) and result.is_resting == object.is_resting
+  claim identical(result.symmetry, object.symmetry)
+    and result.is_left_as_drawn == object.is_left_as_drawn
   claim result.own is not none
   claim if strokes.all_distinct(stroke => stroke.id) { result.has_no_repeats() }
 
@@ -192,7 +194,7 @@ pub fn read_object(object: OwnObject, strokes: [Stroke]) -> Group {
     moves,
     closeness: if guess.strokes.is_empty() { 0.0 } else { guess.closeness() },
     empty_places: guess.empty_places(),
-    is_resting: object.is_resting,
+    is_left_as_drawn: object.is_left_as_drawn,
     own: object,
   }
 }
@@ -218,15 +220,15 @@ spec fn ends_on_shared_shape(move: Move, strokes: [Stroke], guess: Guess) -> Boo
   }
 }
 
-// One stroke that's left as drawn keeps its whole group still, since partners move together.
-fn should_rest(finding: Finding, moves: [Move], wishes: [Wish]) -> Bool {
+// If one stroke is left as drawn, so is its whole group, since partners move together.
+fn should_leave_as_drawn(finding: Finding, moves: [Move], wishes: [Wish]) -> Bool {
   finding.is_only_offered or moves.any(move => is_left_as_drawn(wishes, move.stroke.id))
 }
 
 fn group_of(strokes: [Stroke], finding: Finding, wishes: [Wish]) -> Group {
   claim has_just(result.moves, strokes, finding.guess.strokes)
   claim identical(result.symmetry, finding.guess.symmetry) and result.own is none
-  claim result.is_resting == should_rest(finding, result.moves, wishes)
+  claim result.is_left_as_drawn == should_leave_as_drawn(finding, result.moves, wishes)
   claim every move in result.moves { ends_on_shared_shape(move, strokes, finding.guess) }
 
   symmetry = finding.guess.symmetry
@@ -259,7 +261,7 @@ fn group_of(strokes: [Stroke], finding: Finding, wishes: [Wish]) -> Group {
       strokes: guess.strokes.map(stroke => strokes[stroke].id),
     }),
     empty_places: finding.guess.empty_places(),
-    is_resting: should_rest(finding, moves, wishes),
+    is_left_as_drawn: should_leave_as_drawn(finding, moves, wishes),
     latecomers: finding.latecomers.map(stroke => strokes[stroke].id),
   }
 }

@@ -7,7 +7,9 @@ import ./wishes { Choice }
 
 test "every step of the slider brings each point nearer to its goal" (example: Example) {
   grouping = interpret(example.draw(:wide)).grouping
-  for move in grouping.groups.filter(group => not group.is_resting).flat_map(group => group.moves) {
+  for move in grouping.groups
+      .filter(group => not group.is_left_as_drawn)
+      .flat_map(group => group.moves) {
     var before = copy move.from
     for ease in 1..=100 {
       now = grouping.show(move.stroke, ease).points

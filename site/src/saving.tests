@@ -3,7 +3,8 @@ import ./bitmap { Bitmap, Color }
 import ./curve { Point, length, point, resample }
 import ./figures { area_of, large_leaf, right_leaf }
 import ./visitor {
-  card_texts, draw, open_blank_sheet, open_garden, open_wings, paths, points_of, save, settle,
+  button_on, card_texts, draw, open_blank_sheet, open_garden, open_wings, paths, points_of, save,
+  settle,
 }
 
 with test_tabs
@@ -48,7 +49,7 @@ test "a picture that's saved just after Leave as drawn has that figure as drawn"
   expect save(tab, "SVG, for editing").utf8_lossy() == as_drawn
 }
 
-type Change = erase | accept | runner_up | rest | example | reload
+type Change = erase | accept | runner_up | leave_as_drawn | example | reload
 
 test "whatever has just changed, Save gives what it would once the search has caught up" {
   set_time_limit(120s)
@@ -61,7 +62,7 @@ test "whatever has just changed, Save gives what it would once the search has ca
     }
     :accept => tab.click("Add 2 missing strokes")
     :runner_up => tab.click("6-fold turn")
-    :rest => tab.click(css(".guess:nth-of-type(1) button", text: "Leave as drawn"))
+    :leave_as_drawn => tab.click(button_on(1, "Leave as drawn"))
     :example => for label in ["Examples", "Cat and heart"] { tab.click(label) }
     :reload => tab.reload()
   }

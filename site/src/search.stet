@@ -58,14 +58,14 @@ pub fn search(strokes: [Stroke], wishes: [Wish] = []) -> List<Finding> {
 
   // A card that goes against a chosen symmetry gives up its strokes. The choice has its pick of
   // them, and the rest are searched again.
-  still = left_as_drawn(placed)
+  as_drawn = left_as_drawn(placed)
   given_up = findings
-    .filter(found => chosen.any(guess => overrules(found, guess, still)))
+    .filter(found => chosen.any(guess => overrules(found, guess, as_drawn)))
     .flat_map(found => found.guess.strokes)
   findings.retain(found => not found.guess.strokes.any(stroke => given_up.has(stroke)))
   pool.put_back(given_up)
 
-  overruled = chosen.filter(guess => not findings.any(found => upholds(found, guess, still)))
+  overruled = chosen.filter(guess => not findings.any(found => upholds(found, guess, as_drawn)))
   spoken_for = overruled.flat_map(guess => guess.strokes)
   for guess in overruled {
     invariant are_separate(findings)

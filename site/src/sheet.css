@@ -36,7 +36,7 @@ path { stroke-linecap: round; stroke-linejoin: round }
 }
 
 .guide { color: var(--guide-ink); fill: currentColor; animation: appear 0.4s }
-.guide.resting { color: var(--resting-ink) }
+.guide.left-as-drawn { color: var(--left-as-drawn-ink) }
 
 .guide :is(line, .orbit) {
   fill: none;

@@ -73,7 +73,7 @@ view Guides(group: Group, number: Int) {
   live guide = guide_for(group)
   live tag = studio.current.paper.keep_in(@guide.tag, 20.0)
 
-  <g class="guide" class.resting={group.is_resting}>
+  <g class="guide" class.left-as-drawn={group.is_left_as_drawn}>
     for i, (a, b) in @guide.lines key i {
       <line x1={a.x} y1={a.y} x2={b.x} y2={b.y}/>
     }

@@ -102,8 +102,8 @@ pub fn move_guide(object: OwnObject, center: Point, tilt: F64) {
   change(work => work.move_guide(object, center, tilt))
 }
 
-pub fn set_resting(object: OwnObject, is_resting: Bool) {
-  change(work => work.set_resting(object, is_resting))
+pub fn set_left_as_drawn(object: OwnObject, is_left_as_drawn: Bool) {
+  change(work => work.set_left_as_drawn(object, is_left_as_drawn))
 }
 
 pub fn start_sheet() { ask_to_replace(Work.blank(fitting_paper())) }

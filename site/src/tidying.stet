@@ -99,8 +99,9 @@ task look_for_symmetry {
   restart on studio.in_hand
 
   search = await search_work()
-  settled =
-    @grouping.groups.filter(group => not group.is_resting).flat_map(group => group.partnered())
+  settled = @grouping.groups
+    .filter(group => not group.is_left_as_drawn)
+    .flat_map(group => group.partnered())
   @latest = copy search
   if @ease > 0 {
     welcome(search.work.drawing.strokes.map(stroke => stroke.id).filter(id => not settled.has(id)))

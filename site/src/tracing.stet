@@ -37,7 +37,7 @@ pub fn traced_ghost(
 // Whether the stroke is in the place of this ghost of the object's, and has a partner once it's
 // given to the object.
 pub spec fn may_trace(stroke: Stroke, ghost: Ghost, object: OwnObject, sheet: [Stroke]) -> Bool {
-  not object.is_resting
+  not object.is_left_as_drawn
     and object.strokes.has(ghost.source.id)
     and offset(Outline(ghost.points), Outline(stroke.points)) < stranger_room
     and not partners_of(stroke, object, sheet).is_empty()
@@ -49,7 +49,7 @@ fn traced_in(object: OwnObject, stroke: Stroke, sheet: [Stroke], shown: Reading)
       and (any ghost in shown.ghosts { identical(ghost, traced) })
   }
 
-  if object.is_resting { return [] }
+  if object.is_left_as_drawn { return [] }
   line = Outline(stroke.points)
   near = shown.ghosts.filter(ghost => {
     object.strokes.has(ghost.source.id) and offset(Outline(ghost.points), line) < stranger_room

@@ -110,10 +110,10 @@ test "a stroke in a place that has no ghost doesn't trace the ghost next to it" 
 test "a ghost that's left over from before a stroke filled it, or a guide moved, can't be traced" {
   var work = object_of([hook], upright_at_middle(turn(4)))
   (earlier, object) = (work.interpret(), copy work.objects[0])
-  match each("filled", "moved", "resting") {
+  match each("filled", "moved", "left as drawn") {
     "filled" => work.draw(Style {}, shifted(turned(hook, 90.0), 4.0, 4.0))
     "moved" => work.move_guide(object, point(300.0, 400.0), 0.0)
-    else => work.set_resting(object, true)
+    else => work.set_left_as_drawn(object, true)
   }
 
   expect model_traced(work, turned(hook, 90.0), earlier) is none

@@ -62,7 +62,7 @@ pub fn is_left_as_drawn(wishes: [Wish], id: StrokeId) -> Bool {
 }
 
 // Returns the other strokes that were left as drawn together with any of these.
-pub fn resting_with(wishes: [Wish], ids: [StrokeId]) -> List<StrokeId> {
+pub fn left_as_drawn_with(wishes: [Wish], ids: [StrokeId]) -> List<StrokeId> {
   wishes
     .filter(wish => wish.choice == :as_drawn and wish.strokes.any(id => ids.has(id)))
     .flat_map(wish => wish.strokes.filter(id => not ids.has(id)))

@@ -60,7 +60,7 @@ test "a symmetry that's pressed is lit, after any run of presses on the cards" (
         press(edit work, index, card.kinds()[rank].label(), shown: reading.grouping)
         expect work.interpret().grouping.groups.any(after => {
           after.symmetry.kind == card.kinds()[rank]
-            and not after.is_resting
+            and not after.is_left_as_drawn
             and card.ids().any(id => after.has(id))
         })
       }
@@ -161,7 +161,7 @@ test "a chosen symmetry keeps its strokes, whatever is done to the other figures
     // A twin that overlaps it is drawn on it, which hands its added ghosts back to the search.
     is_drawn_on = not work.completions.any(it => it.founders.any(id => chosen.has(id)))
     expected = if is_drawn_on { founders } else { partners }
-    expect not card.is_resting and expected.all(move => card.has(move.stroke.id))
+    expect not card.is_left_as_drawn and expected.all(move => card.has(move.stroke.id))
   }
 }
 
@@ -218,11 +218,11 @@ test "a figure that's left as drawn stays so when some of its partners are erase
   drawing.erase([4, 6, 8])
   reading = interpret(drawing, wishes: [wish])
   expect reading.grouping.groups[0].ids().sorted() == [0, 1, 2]
-  expect reading.grouping.groups.map(group => group.is_resting) == [true, false]
+  expect reading.grouping.groups.map(group => group.is_left_as_drawn) == [true, false]
 }
 
-fn resting(work: Work) -> List<Bool> {
-  work.interpret().grouping.groups.map(group => group.is_resting)
+fn are_left_as_drawn(work: Work) -> List<Bool> {
+  work.interpret().grouping.groups.map(group => group.is_left_as_drawn)
 }
 
 test "a runner-up that was completed and then left as drawn can be chosen again" {
@@ -231,24 +231,25 @@ test "a runner-up that was completed and then left as drawn can be chosen again"
   add_ghosts(edit work, 0)
   for label in ["Leave as drawn", "Leave as drawn", "Two mirrors"] { press(edit work, 0, label) }
 
-  expect resting(work) == [false, false] and work.interpret().grouping.groups[0].moves.size == 16
+  expect are_left_as_drawn(work) == [false, false]
+    and work.interpret().grouping.groups[0].moves.size == 16
 }
 
-test "a spot that was left as drawn with a runner-up doesn't still the card that it joins later" {
+test "a spot that was left as drawn with a runner-up lets the card that it joins later be evened" {
   var work = Work.from_example(:garden, :wide)
   for label in ["Two mirrors", "Leave as drawn", "Mirror"] { press(edit work, 0, label) }
 
   add_ghosts(edit work, 0)
-  expect resting(work) == [false, false] and work.interpret().grouping.groups[0].has(9)
+  expect are_left_as_drawn(work) == [false, false] and work.interpret().grouping.groups[0].has(9)
 }
 
-test "choosing for one part of what was left as drawn leaves a part with its own card still" {
+test "choosing for one part of what was left as drawn leaves a part with its own card as drawn" {
   var work = Work.from_example(:garden, :wide)
   strokes = copy work.drawing.strokes
   work.make_object(strokes, work.interpret().grouping.groups[0].symmetry)
-  work.set_resting(copy work.objects[0], true)
+  work.set_left_as_drawn(copy work.objects[0], true)
   work.change_strokes(copy work.objects[0], [])
-  expect resting(work) == [true, true]
+  expect are_left_as_drawn(work) == [true, true]
   press(edit work, 0, "Mirror")
-  expect resting(work) == [false, true]
+  expect are_left_as_drawn(work) == [false, true]
 }

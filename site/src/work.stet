@@ -14,8 +14,8 @@ import ./reading { Reading, interpret, read_object }
 import ./symmetry { Symmetry }
 import ./tracing { may_trace, traced_ghost }
 import ./wishes {
-  Choice, Wish, has_chosen_symmetry, is_left_as_drawn, keeps_choices, make_wish, resting_with, wake,
-  was_chosen_alone,
+  Choice, Wish, has_chosen_symmetry, is_left_as_drawn, keeps_choices, make_wish, left_as_drawn_with,
+  wake, was_chosen_alone,
 }
 
 pub type Work {
@@ -52,7 +52,7 @@ pub type Work {
     change_strokes,
     name_symmetry,
     move_guide,
-    set_resting,
+    set_left_as_drawn,
   ] { identical(@objects, old @objects) }
 
 pub Work is Json
@@ -277,7 +277,7 @@ spec fn gains_only(before: [OwnObject], after: [OwnObject], first_new: StrokeId)
   after.size == before.size
     and (every i, object in before {
       identical(after[i].symmetry, object.symmetry)
-        and after[i].is_resting == object.is_resting
+        and after[i].is_left_as_drawn == object.is_left_as_drawn
         and (every id in object.strokes { after[i].strokes.has(id) })
         and (every id in after[i].strokes { object.strokes.has(id) or id >= first_new })
     })
@@ -306,8 +306,8 @@ pub fn Work.wish(edit self, group: Group, choice: Choice, shown: Grouping = Grou
   chosen = (pressed?.strokes else []).filter(id => @drawing.strokes.any(it => it.id == id))
 
   // A card's symmetries have different strokes, so some that were left as drawn on it may be on no
-  // card now. They still go by this one, or they'd keep it still once they were back.
-  card = strokes + resting_with(@wishes, strokes + chosen).filter(id => not shown.has(id))
+  // card now. They still go by this one, or they'd leave it as drawn once they were back.
+  card = strokes + left_as_drawn_with(@wishes, strokes + chosen).filter(id => not shown.has(id))
   wish = match pressed {
     some(candidate) => Wish { strokes: chosen, choice, symmetry: candidate.symmetry }
     none => Wish { strokes: card.sorted(), choice, latecomers: group.latecomers }
@@ -321,7 +321,7 @@ pub fn Work.make_object(edit self, picked: [Stroke], symmetry: Symmetry) {
   claim loses_only(old @objects, @objects, ids)
   claim ids.is_empty()
     or (any made in @objects {
-      made.strokes == ids and identical(made.symmetry, symmetry) and not made.is_resting
+      made.strokes == ids and identical(made.symmetry, symmetry) and not made.is_left_as_drawn
     })
 
   // It's a choice for these strokes, and for no others.
@@ -361,7 +361,7 @@ pub fn Work.change_strokes(edit self, object: OwnObject, picked: [Stroke]) {
 
   // A stroke that's left as drawn stays so until a symmetry is chosen for it.
   let_go = before.strokes.filter(id => not ids.has(id))
-  if before.is_resting and not let_go.is_empty() {
+  if before.is_left_as_drawn and not let_go.is_empty() {
     @wishes.push(Wish { strokes: let_go, choice: :as_drawn })
   }
 }
@@ -393,7 +393,7 @@ pub fn Work.name_symmetry(edit self, object: OwnObject, fitted: Symmetry) {
 
   edit named = @objects[@position_of(object) else return]
   if named.is_guide_moved { named.symmetry.kind = fitted.kind } else { named.symmetry = fitted }
-  named.is_resting = false
+  named.is_left_as_drawn = false
 }
 
 pub fn Work.move_guide(edit self, object: OwnObject, center: Point, tilt: F64) {
@@ -404,11 +404,11 @@ pub fn Work.move_guide(edit self, object: OwnObject, center: Point, tilt: F64) {
   @objects[at] = @objects[at].with_guide_moved(center, tilt)
 }
 
-pub fn Work.set_resting(edit self, object: OwnObject, is_resting: Bool) {
+pub fn Work.set_left_as_drawn(edit self, object: OwnObject, is_left_as_drawn: Bool) {
   claim changes_only(old @objects, @objects, object.strokes)
   claim every i, before in old @objects { identical(@objects[i].symmetry, before.symmetry) }
 
-  @objects[@position_of(object) else return].is_resting = is_resting
+  @objects[@position_of(object) else return].is_left_as_drawn = is_left_as_drawn
 }
 
 // Another tab may have changed the object since it was shown, and then there's none.

@@ -1,8 +1,8 @@
 // A symmetry that was pressed on a card is in force whatever else is on the sheet. The search may
 // stop suggesting it, so it's worked out again from the place and the strokes that its wish kept.
+import ./findings { Finding }
 import ./guess { Guess, pair_up_among }
 import ./pool { Pool }
-import ./search { Finding }
 import ./wishes { PlacedWish }
 
 // Returns a guess for each chosen symmetry, with just the strokes that it was chosen for. One

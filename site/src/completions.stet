@@ -2,9 +2,9 @@
 // doesn't see those strokes, and finds just what it found before. They join their group afterward.
 import json { Json }
 import ./drawing { Points, Stroke, StrokeId }
+import ./findings { Finding, are_separate }
 import ./outline { Outline }
 import ./pool { Pool }
-import ./search { Finding, are_separate }
 
 // A stroke that comes this close to the box around one of a figure's is drawn on that figure.
 const margin = 10.0

@@ -67,6 +67,17 @@ pub fn grow(pool: Pool, rough: Symmetry, anchor: Int) -> Guess? {
   Guess(symmetry, families, score)
 }
 
+// A guess that has lost strokes to a better one is tried again on those that are left.
+pub fn on_free_strokes(pool: Pool, guess: Guess) -> Guess? {
+  proved require guess.has_partners()
+  claim if result is some(kept) { kept.is_within(pool) and kept.has_partners() }
+
+  if guess.strokes.all(stroke => pool.is_free(stroke)) { return guess }
+  left = guess.families.map(family => family.strokes().filter(stroke => pool.is_free(stroke)))
+  anchors = try left.first_where(strokes => strokes.size >= 2)
+  grow(pool, guess.symmetry, anchors[0])
+}
+
 // Gathers families outward from the anchor. It stops at open paper, so that another figure doesn't
 // join this one just because it happens to lie on the same line. It also goes no further from a
 // poor family, or on a crowded sheet it would creep from one chance match to the next.

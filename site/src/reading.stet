@@ -2,12 +2,13 @@
 import ./completions { Completion, complete, is_added, strokes_to_search }
 import ./drawing { Drawing, Stroke }
 import ./family { strokes_in }
+import ./findings { Finding, are_separate }
 import ./ghosts { Ghost, find_ghosts, with_own_ghosts }
 import ./grouping { Candidate, Group, Grouping, Move, are_apart }
 import ./guess { Guess, pair_up }
 import ./objects { OwnObject, is_owned, share_no_stroke }
 import ./pool { Pool }
-import ./search { Finding, are_separate, search }
+import ./search { is_warranted, search }
 import ./shape { shared_shape }
 import ./wishes { Wish, is_left_as_drawn, was_chosen_alone }
 
@@ -53,7 +54,7 @@ pub fn interpret(drawing: Drawing, wishes: [Wish] = [], completions: [Completion
   findings = complete(search(searched, wishes: wishes), strokes, completions)
     .sorted_by(it => it.guess.strokes.min() else 0)
   prove are_separate(findings)
-  prove every found in findings { found.is_warranted(strokes, wishes) }
+  prove every found in findings { is_warranted(found, strokes, wishes) }
 
   for at, finding in findings {
     invariant grouping.groups.size == at

@@ -2,7 +2,8 @@
 // what the search takes for one thing, such as a butterfly. An object is one that the person made.
 import ./choices { chosen_guesses, overrules, upholds }
 import ./drawing { Stroke }
-import ./guess { Guess, grow }
+import ./findings { Finding, are_separate, candidates_for, runners_up }
+import ./guess { Guess, on_free_strokes }
 import ./lone { guesses_alone }
 import ./pool { Pool }
 import ./proposals { propose }
@@ -10,46 +11,27 @@ import ./wishes {
   Choice, PlacedWish, Wish, choice_about_only, choice_for, left_as_drawn, place, was_chosen_alone,
 }
 
-const most_kinds = 3
-
-// `candidates` are the guesses that its strokes would bear out, with the likeliest first. A lone
-// stroke's symmetry is only offered, until the person chooses it. `latecomers` joined the guess
-// after the search.
-pub data Finding {
-  guess: Guess,
-  candidates: List<Guess>,
-  is_only_offered: Bool = false,
-  latecomers: List<Int> = [],
-}
-
-pub spec fn are_separate(findings: [Finding]) -> Bool {
-  every i, ours in findings {
-    every j, theirs in findings {
-      i == j or (every stroke in ours.guess.strokes { not theirs.guess.strokes.has(stroke) })
-    }
-  }
-}
-
 // A finding moves its strokes only if they have partners, or it's one stroke that was asked for.
-pub spec fn Finding.is_warranted(self, strokes: [Stroke], wishes: [Wish]) -> Bool {
-  @is_only_offered
-    or @guess.strokes.size >= 2
+pub spec fn is_warranted(found: Finding, strokes: [Stroke], wishes: [Wish]) -> Bool {
+  found.is_only_offered
+    or found.guess.strokes.size >= 2
     or (any at, stroke in strokes {
-      @guess.strokes == [at] and was_chosen_alone(wishes, stroke.id)
+      found.guess.strokes == [at] and was_chosen_alone(wishes, stroke.id)
     })
 }
 
 // The same, as the search knows it, and a guess of several strokes rests on real partners.
-spec fn Finding.is_sound(self, wishes: [PlacedWish]) -> Bool {
-  @guess.has_partners()
-    or (@guess.strokes.size == 1
-      and (@is_only_offered or (any wish in wishes { wish.asks_to_even_only(@guess.strokes[0]) })))
+spec fn is_sound(found: Finding, wishes: [PlacedWish]) -> Bool {
+  found.guess.has_partners()
+    or (found.guess.strokes.size == 1
+      and (found.is_only_offered
+        or (any wish in wishes { wish.asks_to_even_only(found.guess.strokes[0]) })))
 }
 
 pub fn search(strokes: [Stroke], wishes: [Wish] = []) -> List<Finding> {
   claim are_separate(result)
   claim every found in result { found.guess.has_partners() or found.guess.strokes.size == 1 }
-  claim every found in result { found.is_warranted(strokes, wishes) }
+  claim every found in result { is_warranted(found, strokes, wishes) }
 
   placed = place(wishes, strokes)
   var pool = Pool(strokes)
@@ -69,7 +51,7 @@ pub fn search(strokes: [Stroke], wishes: [Wish] = []) -> List<Finding> {
   spoken_for = overruled.flat_map(guess => guess.strokes)
   for guess in overruled {
     invariant are_separate(findings)
-    invariant every found in findings { found.guess.has_left(pool) and found.is_sound(placed) }
+    invariant every found in findings { found.guess.has_left(pool) and is_sound(found, placed) }
 
     finding = reinstate(pool, guess, spoken_for, proposals, placed) else continue
     pool.take_out(finding.guess.strokes)
@@ -161,7 +143,7 @@ fn reinstate(
 ) -> Finding? {
   proved require chosen.has_partners() or chosen.strokes.size == 1,
     every guess in proposals { guess.has_partners() }
-  claim if result is some(found) { found.guess.is_within(pool) and found.is_sound(wishes) }
+  claim if result is some(found) { found.guess.is_within(pool) and is_sound(found, wishes) }
 
   var room = copy pool
   room.take_out(spoken_for.filter(stroke => not chosen.strokes.has(stroke)))
@@ -221,18 +203,6 @@ fn read_as_wished(pool: Pool, figure: Guess, proposals: [Guess], wishes: [Placed
   )
   chosen = guesses[wished else 0]
   Finding { guess: copy chosen, candidates: candidates_for(chosen, guesses) }
-}
-
-// Returns the guesses that have most of the figure's strokes, with the best first.
-fn runners_up(pool: Pool, figure: Guess, proposals: [Guess]) -> List<Guess> {
-  proved require every guess in proposals { guess.has_partners() }
-  claim every guess in result { guess.is_within(pool) and guess.has_partners() }
-
-  proposals
-    .filter(guess => figure.share_in(guess.strokes) > 0.5)
-    .filter_map(guess => on_free_strokes(pool, guess))
-    .filter(guess => figure.share_in(guess.strokes) > 0.5)
-    .sorted_by(guess => (-guess.score).ordered_bits())
 }
 
 fn find_alone(pool: Pool, wishes: [PlacedWish], stroke: Int) -> Finding? {
@@ -296,32 +266,3 @@ fn is_several_figures(whole: Guess, others: [Guess]) -> Bool {
 
 // A real figure scores well for its size, and a sweep of chance matches doesn't.
 fn density(guess: Guess) -> F64 { guess.score / F64(guess.strokes.size).pow(0.7) }
-
-// Returns one guess for each of a card's kinds. The first kind is always listed, since it's the way
-// back from a runner-up.
-fn candidates_for(chosen: Guess, guesses: [Guess]) -> List<Guess> {
-  var listed = List<Guess>()
-  for guess in guesses {
-    kind = guess.symmetry.kind
-    if listed.any(it => it.symmetry.kind == kind) { continue }
-    if kind == chosen.symmetry.kind {
-      listed.push(chosen)
-    } else if listed.is_empty()
-        or (listed.size < most_kinds and chosen.share_in(guess.strokes) > 0.5) {
-      listed.push(guess)
-    }
-  }
-
-  listed
-}
-
-// A guess that has lost strokes to a better one is tried again on those that are left.
-fn on_free_strokes(pool: Pool, guess: Guess) -> Guess? {
-  proved require guess.has_partners()
-  claim if result is some(kept) { kept.is_within(pool) and kept.has_partners() }
-
-  if guess.strokes.all(stroke => pool.is_free(stroke)) { return guess }
-  left = guess.families.map(family => family.strokes().filter(stroke => pool.is_free(stroke)))
-  anchors = try left.first_where(strokes => strokes.size >= 2)
-  grow(pool, guess.symmetry, anchors[0])
-}

@@ -5,7 +5,6 @@ import ./curve { Point, point }
 import ./drawing { Points, Stroke, StrokeId }
 import ./objects { OwnObject }
 import ./symmetry { Kind, Motion, Symmetry }
-import ./wishes { Choice }
 
 // How far the slider is from "as drawn" toward "even", in percent.
 pub type Ease = Int where 0 <= it <= 100
@@ -45,14 +44,6 @@ pub fn Group.has(self, id: StrokeId) -> Bool {
 pub fn Group.ids(self) -> List<StrokeId> { @moves.map(move => move.stroke.id) }
 
 pub fn Group.kinds(self) -> List<Kind> { @candidates.map(it => it.symmetry.kind) }
-
-pub fn Group.candidate_for(self, choice: Choice) -> Candidate? {
-  match choice {
-    :best_guess => copy @candidates.first()
-    :rival(kind) => copy @candidates.first_where(it => it.symmetry.kind == kind)
-    :as_drawn => none
-  }
-}
 
 pub fn Group.partnered(self) -> List<StrokeId> {
   @moves.filter(move => move.has_partner).map(move => move.stroke.id)

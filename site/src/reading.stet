@@ -10,7 +10,7 @@ import ./objects { OwnObject, is_owned, share_no_stroke }
 import ./pool { Pool }
 import ./search { is_warranted, search }
 import ./shape { shared_shape }
-import ./wishes { Wish, is_left_as_drawn, was_chosen_alone }
+import ./wishes { Wish, is_left_as_drawn, should_leave_as_drawn, was_chosen_alone }
 
 pub data Reading { grouping: Grouping = Grouping(), ghosts: List<Ghost> = [] }
 
@@ -219,11 +219,6 @@ spec fn ends_on_shared_shape(move: Move, strokes: [Stroke], guess: Guess) -> Boo
         none => identical(move.from, move.stroke.points) and identical(move.to, move.stroke.points)
       }
   }
-}
-
-// If one stroke is left as drawn, so is its whole group, since partners move together.
-fn should_leave_as_drawn(finding: Finding, moves: [Move], wishes: [Wish]) -> Bool {
-  finding.is_only_offered or moves.any(move => is_left_as_drawn(wishes, move.stroke.id))
 }
 
 fn group_of(strokes: [Stroke], finding: Finding, wishes: [Wish]) -> Group {

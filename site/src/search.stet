@@ -1,14 +1,13 @@
 // Chooses among the guesses, which overlap, so that each figure on the sheet gets one. A figure is
 // what the search takes for one thing, such as a butterfly. An object is one that the person made.
-import ./choices { chosen_guesses, overrules, upholds }
 import ./drawing { Stroke }
-import ./findings { Finding, are_separate, candidates_for, runners_up }
+import ./findings { Finding, are_separate }
 import ./guess { Guess, on_free_strokes }
-import ./lone { guesses_alone }
 import ./pool { Pool }
 import ./proposals { propose }
 import ./wishes {
-  Choice, PlacedWish, Wish, choice_about_only, choice_for, left_as_drawn, place, was_chosen_alone,
+  PlacedWish, Wish, enforce, is_sound, place, pressed_guesses, read_alone_as_wished, read_as_wished,
+  was_chosen_alone,
 }
 
 // A finding moves its strokes only if they have partners, or it's one stroke that was asked for.
@@ -20,14 +19,7 @@ pub spec fn is_warranted(found: Finding, strokes: [Stroke], wishes: [Wish]) -> B
     })
 }
 
-// The same, as the search knows it, and a guess of several strokes rests on real partners.
-spec fn is_sound(found: Finding, wishes: [PlacedWish]) -> Bool {
-  found.guess.has_partners()
-    or (found.guess.strokes.size == 1
-      and (found.is_only_offered
-        or (any wish in wishes { wish.asks_to_even_only(found.guess.strokes[0]) })))
-}
-
+// Returns a finding for each card. wishes.stet says how the person's presses are obeyed.
 pub fn search(strokes: [Stroke], wishes: [Wish] = []) -> List<Finding> {
   claim are_separate(result)
   claim every found in result { found.guess.has_partners() or found.guess.strokes.size == 1 }
@@ -35,41 +27,11 @@ pub fn search(strokes: [Stroke], wishes: [Wish] = []) -> List<Finding> {
 
   placed = place(wishes, strokes)
   var pool = Pool(strokes)
-  (proposals, chosen) = (propose(pool), chosen_guesses(pool, placed))
+  (proposals, pressed) = (propose(pool), pressed_guesses(pool, placed))
   var findings = find_figures(edit pool, proposals, pool.free_strokes(), placed)
-
-  // A card that goes against a chosen symmetry gives up its strokes. The choice has its pick of
-  // them, and the rest are searched again.
-  as_drawn = left_as_drawn(placed)
-  given_up = findings
-    .filter(found => chosen.any(guess => overrules(found, guess, as_drawn)))
-    .flat_map(found => found.guess.strokes)
-  findings.retain(found => not found.guess.strokes.any(stroke => given_up.has(stroke)))
-  pool.put_back(given_up)
-
-  overruled = chosen.filter(guess => not findings.any(found => upholds(found, guess, as_drawn)))
-  spoken_for = overruled.flat_map(guess => guess.strokes)
-  for guess in overruled {
-    invariant are_separate(findings)
-    invariant every found in findings { found.guess.has_left(pool) and is_sound(found, placed) }
-
-    finding = reinstate(pool, guess, spoken_for, proposals, placed) else continue
-    pool.take_out(finding.guess.strokes)
-    findings.push(finding)
-  }
-
+  given_up = enforce(edit findings, edit pool, pressed, proposals, placed)
   findings += find_figures(edit pool, proposals, given_up, placed)
-
-  left_over = pool.free_strokes()
-  for at, stroke in left_over {
-    invariant every found in findings {
-      every later in at..left_over.size { not found.guess.strokes.has(left_over[later]) }
-    }
-
-    if find_alone(pool, placed, stroke) is some(finding) { findings.push(finding) }
-  }
-
-  findings
+  findings + find_lone_strokes(pool, placed)
 }
 
 // Returns a finding for each figure that has some of these strokes, and takes it out of the pool.
@@ -121,6 +83,24 @@ fn find_figures(
   findings
 }
 
+// Returns a finding for each free stroke that has a symmetry by itself.
+fn find_lone_strokes(pool: Pool, wishes: [PlacedWish]) -> List<Finding> {
+  claim are_separate(result)
+  claim every found in result { found.guess.is_within(pool) and is_sound(found, wishes) }
+
+  var findings = List<Finding>()
+  left_over = pool.free_strokes()
+  for at, stroke in left_over {
+    invariant every found in findings {
+      every later in at..left_over.size { not found.guess.strokes.has(left_over[later]) }
+    }
+
+    if read_alone_as_wished(pool, stroke, wishes) is some(finding) { findings.push(finding) }
+  }
+
+  findings
+}
+
 // Returns the proposals that have any of these strokes still free, as they now stand.
 fn guesses_about(pool: Pool, proposals: [Guess], strokes: [Int]) -> List<Guess> {
   proved require every guess in proposals { guess.has_partners() }
@@ -130,30 +110,6 @@ fn guesses_about(pool: Pool, proposals: [Guess], strokes: [Int]) -> List<Guess> 
   proposals
     .filter(guess => guess.share_in(free) > 0.0)
     .filter_map(guess => on_free_strokes(pool, guess))
-}
-
-// Returns the card for a chosen symmetry that the search didn't come up with. It leaves alone the
-// strokes that other choices have spoken for.
-fn reinstate(
-  pool: Pool,
-  chosen: Guess,
-  spoken_for: [Int],
-  proposals: [Guess],
-  wishes: [PlacedWish],
-) -> Finding? {
-  proved require chosen.has_partners() or chosen.strokes.size == 1,
-    every guess in proposals { guess.has_partners() }
-  claim if result is some(found) { found.guess.is_within(pool) and is_sound(found, wishes) }
-
-  var room = copy pool
-  room.take_out(spoken_for.filter(stroke => not chosen.strokes.has(stroke)))
-  if not chosen.strokes.all(stroke => room.is_free(stroke)) { return none }
-  if chosen.strokes is [stroke] { return find_alone(room, wishes, stroke) }
-
-  others = runners_up(room, chosen, proposals)
-  room.take_out(left_as_drawn(wishes).filter(stroke => not chosen.strokes.has(stroke)))
-  guess = chosen.with_neighbors(room)
-  Finding { candidates: candidates_for(guess, others + [guess]), guess }
 }
 
 // Returns the best guess for each figure, and takes its strokes out of the pool.
@@ -188,37 +144,6 @@ fn take_figures(edit pool: Pool, take guesses: List<Guess>) -> List<Guess> {
   }
 
   figures
-}
-
-// Returns a figure's best guess, unless the person has chosen one of its runners-up.
-fn read_as_wished(pool: Pool, figure: Guess, proposals: [Guess], wishes: [PlacedWish]) -> Finding {
-  proved require figure.is_within(pool),
-    figure.has_partners(),
-    every guess in proposals { guess.has_partners() }
-  claim result.guess.is_within(pool) and result.guess.has_partners()
-
-  guesses = [copy figure] + runners_up(pool, figure, proposals)
-  wished = guesses.find_where(
-    guess => choice_for(wishes, guess.strokes) == some(:rival(guess.symmetry.kind))
-  )
-  chosen = guesses[wished else 0]
-  Finding { guess: copy chosen, candidates: candidates_for(chosen, guesses) }
-}
-
-fn find_alone(pool: Pool, wishes: [PlacedWish], stroke: Int) -> Finding? {
-  claim if result is some(finding) { finding.guess.strokes == [stroke] }
-  claim if result is some(finding) {
-    finding.is_only_offered or (any wish in wishes { wish.asks_to_even_only(stroke) })
-  }
-
-  guesses = guesses_alone(pool, stroke)
-  choice = choice_about_only(wishes, stroke) else Choice.as_drawn
-  best = try guesses.get(guesses.find_where(guess => choice == :rival(guess.symmetry.kind)) else 0)
-  Finding {
-    guess: copy best,
-    candidates: candidates_for(best, guesses),
-    is_only_offered: choice == :as_drawn,
-  }
 }
 
 // A large figure's guess may take in a few of its neighbor's strokes, as poor partners or as their

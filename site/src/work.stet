@@ -14,8 +14,8 @@ import ./reading { Reading, interpret, read_object }
 import ./symmetry { Symmetry }
 import ./tracing { may_trace, traced_ghost }
 import ./wishes {
-  Choice, Wish, has_chosen_symmetry, is_left_as_drawn, keeps_choices, make_wish, left_as_drawn_with,
-  wake, was_chosen_alone,
+  Choice, Wish, candidate_for, has_chosen_symmetry, is_left_as_drawn, keeps_choices,
+  left_as_drawn_with, make_wish, wake, was_chosen_alone,
 }
 
 pub type Work {
@@ -289,7 +289,7 @@ pub fn Work.wish(edit self, group: Group, choice: Choice, shown: Grouping = Grou
   claim identical(@drawing, old @drawing)
 
   // Pressing a symmetry ends "Leave as drawn" for the card's strokes, and for the symmetry's own.
-  claim if group.candidate_for(choice) is some(candidate)
+  claim if candidate_for(group, choice) is some(candidate)
       and (any move in group.moves { @drawing.strokes.has(move.stroke) }) {
     (every move in group.moves {
       not (@drawing.strokes.has(move.stroke) and is_left_as_drawn(@wishes, move.stroke.id))
@@ -302,7 +302,7 @@ pub fn Work.wish(edit self, group: Group, choice: Choice, shown: Grouping = Grou
   strokes =
     group.moves.filter(move => @drawing.strokes.has(move.stroke)).map(move => move.stroke.id)
   if strokes.is_empty() { return }
-  pressed = group.candidate_for(choice)
+  pressed = candidate_for(group, choice)
   chosen = (pressed?.strokes else []).filter(id => @drawing.strokes.any(it => it.id == id))
 
   // A card's symmetries have different strokes, so some that were left as drawn on it may be on no

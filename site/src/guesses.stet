@@ -10,7 +10,7 @@ import ./sheet { Line }
 import ./studio
 import ./symmetry { all_kinds }
 import ./tidying
-import ./wishes { Choice }
+import ./wishes { Choice, choice_at }
 
 pub view Guesses() {
   live strokes = studio.current.strokes
@@ -91,7 +91,7 @@ view Choices(group: Group) {
       <button
         class="small"
         aria-pressed={not group.is_left_as_drawn and kind == group.symmetry.kind}
-        on.click={press(if rank == 0 { :best_guess } else { :rival(kind) })}
+        on.click={press(choice_at(group, rank))}
       >
         {kind.label()}
       </button>

@@ -5,6 +5,7 @@ import ./figures { lines_of, paper_middle, ruled, upper_wings }
 import ./grouping { Ease, Grouping }
 import ./placing { best_place }
 import ./symmetry { Kind, Symmetry, mirror, turn, upright }
+import ./wishes { choice_at }
 import ./work { Work }
 
 pub fn work_of(lines: [Points]) -> Work {
@@ -58,14 +59,10 @@ pub fn laid_out(layout: Layout, next_copy: fn() -> Points) -> Work {
 pub fn press(edit work: Work, card: Int, label: Str, shown: Grouping? = none) {
   grouping = shown else work.interpret().grouping
   group = grouping.groups[card]
-  if label == "Leave as drawn" { return work.wish(group, :as_drawn, shown: grouping) }
+  if label == "Leave as drawn" { return work.wish(group, :as_drawn, grouping) }
   rank =
     group.kinds().find_where(kind => kind.label() == label) else panic("there's no such button")
-  work.wish(
-    group,
-    if rank == 0 { :best_guess } else { :rival(group.kinds()[rank]) },
-    shown: grouping,
-  )
+  work.wish(group, choice_at(group, rank), grouping)
 }
 
 // Presses a card's button that adds all of its ghosts.

@@ -62,7 +62,7 @@ pub fn accept(ghost: Ghost) { change(work => work.accept(ghost)) }
 pub fn accept_all(ghosts: [Ghost]) { change(work => work.accept_all(ghosts)) }
 
 pub fn wish(group: Group, choice: Choice, shown: Grouping) {
-  change(work => work.wish(group, choice, shown: shown))
+  change(work => work.wish(group, choice, shown))
 }
 
 pub action make_object(picked: List<Stroke>) {

@@ -1,7 +1,7 @@
 // How a press on one of the search's cards is kept, and how it's obeyed.
 //
-// Cards are found afresh after every change, so a press is kept as a wish about some strokes. The
-// search obeys a wish for a symmetry in two steps:
+// Cards are found afresh after every change, so `keep_press` keeps a press as a wish about some
+// strokes. The search obeys a wish for a symmetry in two steps:
 //
 // 1. As it finds each figure, `read_as_wished` goes by the button that was pressed, if the figure
 //    still has that runner-up. The search has placed that symmetry anew, so it suits the figure as
@@ -10,12 +10,13 @@
 //    then checks the cards against the symmetry that the wish kept, and puts that back if need be.
 //
 // Older stored work has wishes that kept no symmetry. They get only the first step, and can lapse.
+// That step serves today's wishes too, so no step is here for the older ones alone.
 //
 // "Leave as drawn" is a wish too, which `should_leave_as_drawn` applies to the finished cards.
 import json { Json }
 import ./drawing { Stroke, StrokeId }
 import ./findings { Finding, are_separate, candidates_for, runners_up }
-import ./grouping { Candidate, Group, Move }
+import ./grouping { Candidate, Group, Grouping, Move }
 import ./guess { Guess, pair_up_among }
 import ./lone { guesses_alone }
 import ./pool { Pool }
@@ -24,10 +25,11 @@ import ./symmetry { Kind, Symmetry }
 // Which of a card's buttons was pressed: the first, a runner-up, or "Leave as drawn".
 pub type Choice = best_guess | rival(kind: Kind) | as_drawn
 
-// `symmetry` and `strokes` are what the button stood for at the time. A wish to leave a card as
-// drawn has no symmetry and all of the card's strokes, and so does any wish that an older page
-// stored. Only those two sorts have `latecomers`, the strokes that joined the card after the search
-// found it.
+// There are three sorts of wish:
+// - A pressed symmetry has the `symmetry` and the `strokes` that its button stood for.
+// - "Leave as drawn" has no symmetry. It has all of the card's strokes, of which `latecomers`
+//   joined the card after the search had found it.
+// - An older page kept a pressed symmetry in that second way, and stored work may still have one.
 pub data Wish {
   strokes: List<StrokeId>,
   choice: Choice,
@@ -38,6 +40,11 @@ pub data Wish {
 pub Choice is Json
 pub Wish is Json { symmetry as "guide" }
 
+// Returns the choice that a card's button makes, if it's for the symmetry at this rank.
+pub fn choice_at(card: Group, rank: Int) -> Choice {
+  if rank == 0 { :best_guess } else { :rival(card.kinds()[rank]) }
+}
+
 pub fn candidate_for(card: Group, choice: Choice) -> Candidate? {
   match choice {
     :best_guess => copy card.candidates.first()
@@ -46,19 +53,54 @@ pub fn candidate_for(card: Group, choice: Choice) -> Candidate? {
   }
 }
 
-// A new wish takes the place of any that were about its strokes, or others on its `card`. But a
-// figure that was left as drawn may have come apart since, and a choice about one part mustn't set
-// the others moving.
-pub fn make_wish(edit wishes: List<Wish>, take wish: Wish, card: [StrokeId] = []) {
-  ids = wish.strokes + card
-  wake(edit wishes, ids)
+// `sheet` has the strokes as they are now, and `shown` has all of the cards that were on show.
+pub fn keep_press(
+  edit wishes: List<Wish>,
+  sheet: [Stroke],
+  card: Group,
+  choice: Choice,
+  shown: Grouping,
+) {
+  // The card may be left over from an earlier drawing, where the same ids named other strokes.
+  on_card = card.moves.filter(move => sheet.has(move.stroke)).map(move => move.stroke.id)
+  if on_card.is_empty() { return }
+
+  if candidate_for(card, choice) is some(pressed) {
+    strokes = pressed.strokes.filter(id => sheet.any(it => it.id == id))
+    replaced = on_card + strays_of(wishes, on_card + strokes, shown)
+    make_wish(
+      edit wishes,
+      Wish { strokes, choice, symmetry: pressed.symmetry },
+      also_about: replaced,
+    )
+  } else {
+    strokes = (on_card + strays_of(wishes, on_card, shown)).sorted()
+    make_wish(edit wishes, Wish { strokes, choice, latecomers: card.latecomers })
+  }
+}
+
+// Returns the strokes that were left as drawn together with these, and are on no card now, since a
+// card's symmetries have different strokes. A press speaks for them too, or else they'd leave the
+// card as drawn once they were back on it.
+fn strays_of(wishes: [Wish], ids: [StrokeId], shown: Grouping) -> List<StrokeId> {
+  wishes
+    .filter(wish => wish.choice == :as_drawn and wish.strokes.any(id => ids.has(id)))
+    .flat_map(wish => wish.strokes.filter(id => not ids.has(id) and not shown.has(id)))
+}
+
+// A new wish takes the place of any that were about its strokes, or those that it's `also_about`.
+// But a figure that was left as drawn may have come apart since, and a choice about one part
+// mustn't set the others moving.
+pub fn make_wish(edit wishes: List<Wish>, take wish: Wish, also_about: [StrokeId] = []) {
+  ids = wish.strokes + also_about
+  let_move(edit wishes, ids)
   wishes.retain(older => not older.strokes.any(id => ids.has(id)))
   wishes.push(wish)
 }
 
 // These strokes are no longer left as drawn. A chosen symmetry keeps all of its strokes, or else a
 // wish about a pair would turn into a wish about the other one alone.
-pub fn wake(edit wishes: List<Wish>, ids: [StrokeId]) {
+pub fn let_move(edit wishes: List<Wish>, ids: [StrokeId]) {
   claim every id: StrokeId {
     is_left_as_drawn(wishes, id) == (is_left_as_drawn(old wishes, id) and not ids.has(id))
   }
@@ -94,13 +136,6 @@ pub fn should_leave_as_drawn(finding: Finding, moves: [Move], wishes: [Wish]) ->
   finding.is_only_offered or moves.any(move => is_left_as_drawn(wishes, move.stroke.id))
 }
 
-// Returns the other strokes that were left as drawn together with any of these.
-pub fn left_as_drawn_with(wishes: [Wish], ids: [StrokeId]) -> List<StrokeId> {
-  wishes
-    .filter(wish => wish.choice == :as_drawn and wish.strokes.any(id => ids.has(id)))
-    .flat_map(wish => wish.strokes.filter(id => not ids.has(id)))
-}
-
 pub fn has_chosen_symmetry(wishes: [Wish], ids: [StrokeId]) -> Bool {
   wishes.any(wish => wish.choice != :as_drawn and wish.strokes.any(id => ids.has(id)))
 }
@@ -110,6 +145,7 @@ pub spec fn was_chosen_alone(wishes: [Wish], id: StrokeId) -> Bool {
   any wish in wishes { wish.choice != :as_drawn and wish.is_about_only(id) }
 }
 
+// Only in older stored work does a chosen symmetry have latecomers.
 spec fn Wish.is_about_only(self, id: StrokeId) -> Bool {
   @strokes.has(id) and (every other in @strokes { other == id or @latecomers.has(other) })
 }

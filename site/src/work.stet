@@ -14,8 +14,8 @@ import ./reading { Reading, interpret, read_object }
 import ./symmetry { Symmetry }
 import ./tracing { may_trace, traced_ghost }
 import ./wishes {
-  Choice, Wish, candidate_for, has_chosen_symmetry, is_left_as_drawn, keeps_choices,
-  left_as_drawn_with, make_wish, wake, was_chosen_alone,
+  Choice, Wish, candidate_for, has_chosen_symmetry, is_left_as_drawn, keep_press, keeps_choices,
+  let_move, was_chosen_alone,
 }
 
 pub type Work {
@@ -283,9 +283,8 @@ spec fn gains_only(before: [OwnObject], after: [OwnObject], first_new: StrokeId)
     })
 }
 
-// The group may have been found in an earlier drawing, where the same ids named other strokes.
-// `shown` has all of the cards as the button is pressed.
-pub fn Work.wish(edit self, group: Group, choice: Choice, shown: Grouping = Grouping()) {
+// Presses a button on the group's card. `shown` has all of the cards at that moment.
+pub fn Work.wish(edit self, group: Group, choice: Choice, shown: Grouping) {
   claim identical(@drawing, old @drawing)
 
   // Pressing a symmetry ends "Leave as drawn" for the card's strokes, and for the symmetry's own.
@@ -299,21 +298,7 @@ pub fn Work.wish(edit self, group: Group, choice: Choice, shown: Grouping = Grou
       })
   }
 
-  strokes =
-    group.moves.filter(move => @drawing.strokes.has(move.stroke)).map(move => move.stroke.id)
-  if strokes.is_empty() { return }
-  pressed = candidate_for(group, choice)
-  chosen = (pressed?.strokes else []).filter(id => @drawing.strokes.any(it => it.id == id))
-
-  // A card's symmetries have different strokes, so some that were left as drawn on it may be on no
-  // card now. They still go by this one, or they'd leave it as drawn once they were back.
-  card = strokes + left_as_drawn_with(@wishes, strokes + chosen).filter(id => not shown.has(id))
-  wish = match pressed {
-    some(candidate) => Wish { strokes: chosen, choice, symmetry: candidate.symmetry }
-    none => Wish { strokes: card.sorted(), choice, latecomers: group.latecomers }
-  }
-
-  make_wish(edit @wishes, wish, card: card)
+  keep_press(edit @wishes, @drawing.strokes, group, choice, shown)
 }
 
 pub fn Work.make_object(edit self, picked: [Stroke], symmetry: Symmetry) {
@@ -376,7 +361,7 @@ fn Work.add_object(edit self, take object: OwnObject) {
 
   if object.strokes.is_empty() { return }
   @take_out(object.strokes)
-  wake(edit @wishes, object.strokes)
+  let_move(edit @wishes, object.strokes)
   @objects.push(object)
 }
 

@@ -1,5 +1,6 @@
 // A family is a set of strokes that a symmetry carries onto each other, such as a flower's petals.
 import ./curve { distance }
+import ./openings { facing_motion }
 import ./pool { Pool }
 import ./symmetry { Kind, Motion, Symmetry, stay }
 
@@ -51,33 +52,11 @@ pub fn gather(pool: Pool, symmetry: Symmetry, first: Int, used: [Int]) -> Family
   })
 
   facing = members.map(member => {
-    Member { ..member, motion: facing_motion(pool, symmetry, first, member, own_motions) }
+    (ours, theirs) = (pool.outlines[first], pool.outlines[member.stroke])
+    Member { ..member, motion: facing_motion(ours, theirs, symmetry, member.motion, own_motions) }
   })
 
   Family { members: facing, own_motions, mismatch }
-}
-
-// A ring that's its own image lands on its partner either way over. This returns the way that
-// brings their openings together, unless it's hardly better than the one that was found.
-fn facing_motion(
-  pool: Pool,
-  symmetry: Symmetry,
-  first: Int,
-  member: Member,
-  own_motions: [Motion],
-) -> Motion {
-  (ours, theirs) = (pool.outlines[first], pool.outlines[member.stroke])
-  if own_motions.is_empty() or not ours.is_ring or not theirs.is_ring { return member.motion }
-  (aim, target) = (ours.opening(), theirs.opening())
-  var best = copy member.motion
-  var least = distance(symmetry.transform(best).swing(aim), target) - 0.2 * ours.size
-  for own in own_motions {
-    motion = symmetry.kind.chain(own, member.motion)
-    miss = distance(symmetry.transform(motion).swing(aim), target)
-    if miss < least { (best, least) = (motion, miss) }
-  }
-
-  best
 }
 
 // Returns this family with any new partners, unless one of those would take a member's place.

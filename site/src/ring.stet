@@ -1,5 +1,6 @@
 // A stroke that comes back to where it began is a ring. Nobody closes one exactly, and two copies
 // of one may begin in different places. A ring's points don't repeat the first at the end.
+// Whether a family of rings is closed when it's evened is for openings.stet to decide.
 import math { tau }
 import ./curve { Point, distance, distance_to, length, middle, resample }
 

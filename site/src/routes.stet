@@ -2,8 +2,7 @@
 // take branches in any order. Points that are as far along two copies may then be on opposite
 // sides of the figure, and averaging them would flatten it.
 import ./alignment { align }
-import ./curve { Point, distance, distance_to, length, middle, resample, retrace, squares_between }
-import ./ring { slip_from }
+import ./curve { Point, distance, distance_to, length, middle, retrace, squares_between }
 
 // The pen has closed a loop if it comes back to within this share of the stroke's length, and to
 // within `widest_miss`.
@@ -42,17 +41,9 @@ pub fn other_way_round(line: [Point]) -> List<Point>? {
   before + line[first..last + 1].reversed() + after
 }
 
-// Whether the stroke has a blade, and an end that's farther from that than a slip of the pen.
-pub fn has_stalk(points: [Point]) -> Bool {
-  line = resample(points, 100)
-  (first, last) = find_blade(line) else return false
-  blade = line[first..last + 1]
-  [line[0], line[99]].any(end => distance_to(blade, end) > slip_from(blade))
-}
-
 // Returns the first and last points of the line's blade. That's the widest loop that takes up at
 // least a fifth of it, unless the loop is all there is.
-fn find_blade(line: [Point]) -> (Int, Int)? {
+pub fn find_blade(line: [Point]) -> (Int, Int)? {
   total = length(line)
   if total <= shortest_stalk { return none }
   spacing = total / F64(line.size - 1)
@@ -87,7 +78,7 @@ fn find_blade(line: [Point]) -> (Int, Int)? {
 
 // Whether averaging two lines point for point would flatten a loop or a branch that both have. It
 // would if the step between two of the points goes one way in one line, and back in the other.
-pub fn cancel_out(ours: [Point], theirs: [Point], is_ring: Bool) -> Bool {
+pub fn would_flatten(ours: [Point], theirs: [Point], is_ring: Bool) -> Bool {
   require ours.size == theirs.size
 
   // Where a ring was closed there's often a kink, which is meant to be ironed out.

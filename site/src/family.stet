@@ -115,9 +115,7 @@ fn find_partners(pool: Pool, symmetry: Symmetry, first: Int, used: [Int]) -> Lis
     target = pool.outlines[offer.stroke]
 
     // A stroke that lies along the first one, as an outer ring does, isn't a copy of it.
-    if pool.outlines[first].mismatch(target, symmetry.transform(stay)) < min(mismatch + 0.3, 1.0) {
-      continue
-    }
+    if pool.outlines[first].lies_on(target, min(mismatch + 0.3, 1.0)) { continue }
 
     // A whisker that has no partner mustn't take its neighbor's.
     transform = symmetry.transform(offer.motion)

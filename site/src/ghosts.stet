@@ -3,7 +3,7 @@ import ./curve { Point, direction, distance, distance_to, encloses, farthest, po
 import ./drawing { Drawing, Paper, Points, Stroke, StrokeId }
 import ./grouping { Group, Grouping, Move }
 import ./outline { Outline }
-import ./symmetry { Motion, Symmetry, mirror, stay }
+import ./symmetry { Motion, Symmetry, mirror }
 
 // The missing partner of `source`, in the group at position `group`. `founders` are that group's,
 // and `plus` is where the ghost's plus sign goes.
@@ -15,6 +15,9 @@ data Model { source: Stroke, points: Points, group: Int, places: List<Motion> }
 // A place is filled if a ghost there would be within this mismatch of a stroke. An ungrouped stroke
 // fills more room, since it may be a poor try at the very partner that seems to be missing.
 data Occupant { stroke: StrokeId, outline: Outline, room: F64 }
+
+// One of an object's strokes, where it is once it's evened.
+data OwnStroke { family: Int, occupant: Occupant }
 
 pub const plus_radius = 12.0
 
@@ -32,46 +35,66 @@ pub fn find_ghosts(drawing: Drawing, grouping: Grouping) -> List<Ghost> {
   ghosts
 }
 
-// Returns the ghosts of the person's own objects, after those that the search found without them.
-// Of the latter, it leaves out any that would lie on an object's stroke.
+// Returns the ghosts that the search `found` without the person's objects, and then theirs.
 pub fn with_own_ghosts(found: [Ghost], drawing: Drawing, grouping: Grouping) -> List<Ghost> {
-  owned = grouping.groups.filter(group => group.own is not none).flat_map(group => group.ids())
   everyone = occupants_of(drawing.strokes, grouping)
-  in_objects = everyone.filter(it => owned.has(it.stroke))
-  var ghosts = found.filter(ghost => {
-    (outline, symmetry) = (Outline(ghost.points), grouping.groups[ghost.group].symmetry)
-    not owned.has(ghost.source.id) and not in_objects.any(it => it.is_under(outline, symmetry))
-  })
-
+  var ghosts = clear_of_objects(found, everyone, grouping)
   for index, group in grouping.groups {
     if group.own is none or group.is_left_as_drawn { continue }
-    founders = group.founders()
-    outsiders = everyone.filter(it => not founders.has(it.stroke))
-    members = group.moves.map(
-      move => (
-        move.family,
-        Occupant { stroke: move.stroke.id, outline: Outline(move.to), room: stranger_room },
-      )
-    )
-    for move in leaders(group) {
-      if move.stroke.is_too_long() { continue }
-      var occupants = outsiders + in_the_way(members, move, group.symmetry)
-      model = model_of(move, group, index)
-      offer(edit ghosts, edit occupants, model, group.symmetry, founders, drawing.paper)
-    }
+    offer_for_object(edit ghosts, everyone, group, index, drawing.paper)
   }
 
   ghosts
 }
 
+// Leaves out those of the search's ghosts that copy an object's stroke, or would lie on one.
+fn clear_of_objects(found: [Ghost], everyone: [Occupant], grouping: Grouping) -> List<Ghost> {
+  owned = grouping.groups.filter(group => group.own is not none).flat_map(group => group.ids())
+  in_objects = everyone.filter(it => owned.has(it.stroke))
+  found.filter(ghost => {
+    outline = Outline(ghost.points)
+    not owned.has(ghost.source.id) and not in_objects.any(it => it.is_under(outline))
+  })
+}
+
+// Adds the ghosts of the object whose group is at position `index`.
+fn offer_for_object(
+  edit ghosts: List<Ghost>,
+  everyone: [Occupant],
+  group: Group,
+  index: Int,
+  paper: Paper,
+) {
+  founders = group.founders()
+  outsiders = everyone.filter(it => not founders.has(it.stroke))
+  members = group.moves.map(move => OwnStroke {
+    family: move.family,
+    occupant: Occupant { stroke: move.stroke.id, outline: Outline(move.to), room: stranger_room },
+  })
+
+  for leader in leaders(group) {
+    if leader.stroke.is_too_long() { continue }
+    var occupants = outsiders + in_the_way(members, leader)
+    model = model_of(leader, group, index)
+    offer(edit ghosts, edit occupants, model, group.symmetry, founders, paper)
+  }
+}
+
 // Returns those of an object's strokes that may fill this one's places. A family that lies along it
 // doesn't, or else one of two close whiskers would go without a ghost.
-fn in_the_way(members: [(Int, Occupant)], move: Move, symmetry: Symmetry) -> List<Occupant> {
-  outline = Outline(move.to)
-  alongside = members.filter(it => it.1.is_under(outline, symmetry)).map(it => it.0)
-  members.filter(it => it.0 == move.family).map(it => Occupant { ..it.1, room: partner_room })
-    + members.filter(it => it.0 != move.family and not alongside.has(it.0)).map(it => it.1)
+fn in_the_way(members: [OwnStroke], leader: Move) -> List<Occupant> {
+  outline = Outline(leader.to)
+  alongside = members.filter(it => it.occupant.is_under(outline)).map(it => it.family)
+  partners = members
+    .filter(it => it.family == leader.family)
+    .map(it => Occupant { ..it.occupant, room: partner_room })
+  strangers = members
+    .filter(it => it.family != leader.family and not alongside.has(it.family))
+    .map(it => it.occupant)
+  partners + strangers
 }
+
+fn Occupant.is_under(self, line: Outline) -> Bool { line.lies_on(@outline, @room) }
 
 fn occupants_of(strokes: [Stroke], grouping: Grouping) -> List<Occupant> {
   grouping.picture(strokes, 100).map(stroke => Occupant {
@@ -94,9 +117,7 @@ fn offer(
     points: Points =
       symmetry.carry(motion, model.points).map(p => point(p.x.round_to(1), p.y.round_to(1)))
     outline = Outline(points)
-    if not paper.has(outline.middle) or occupants.any(it => it.is_under(outline, symmetry)) {
-      continue
-    }
+    if not paper.has(outline.middle) or occupants.any(it => it.is_under(outline)) { continue }
 
     plus = free_place_for_plus(points, outline, ghosts)
     ghosts.push(Ghost { source: model.source, points, group: model.group, founders, plus })
@@ -113,11 +134,6 @@ fn free_place_for_plus(points: Points, outline: Outline, others: [Ghost]) -> Poi
       place => others.all(other => distance(other.plus, place) >= 2.2 * plus_radius)
     ) else 0
   ]
-}
-
-fn Occupant.is_under(self, ghost: Outline, symmetry: Symmetry) -> Bool {
-  ghost.resembles(@outline)
-    and ghost.mismatch(@outline, symmetry.transform(stay), limit: @room) < @room
 }
 
 // Returns what the ghosts are copied from: each family's shared shape, and each stroke that's part

@@ -3,7 +3,7 @@ import ./alignment { align }
 import ./curve { Point, distance, distance_to, length, middle, point, resample, squares_between }
 import ./ring { ring_of }
 import ./routes { other_way_round }
-import ./symmetry { Transform }
+import ./symmetry { Transform, unmoved }
 
 const sample_count = 30
 
@@ -156,6 +156,15 @@ pub fn Outline.mismatch(self, other: Outline, transform: Transform, limit: F64 =
   (_, _, squares) = @land_on(other, transform)
   misplaced.hypot((squares / F64(sample_count)).sqrt() / (shape_tolerance * size))
 }
+
+// Returns the mismatch of two strokes where they are. As above, an answer of `limit` or more may be
+// an underestimate.
+pub fn Outline.offset_from(self, other: Outline, limit: F64) -> F64 {
+  if @resembles(other) { @mismatch(other, unmoved, limit: limit) } else { F64.infinity() }
+}
+
+// Whether this stroke lies on the other, to within a mismatch of `room`.
+pub fn Outline.lies_on(self, other: Outline, room: F64) -> Bool { @offset_from(other, room) < room }
 
 // How far from its place a copy may land. It's harder to place one that's far from what it copies.
 fn leeway(size: F64, journey: F64) -> F64 {

@@ -1,6 +1,6 @@
 import math { tau }
 import ./curve { direction }
-import ./symmetry { Motion, Symmetry, mirror, stay }
+import ./symmetry { Motion, Symmetry, mirror }
 
 const y_axis = Symmetry { kind: mirror, center: point(0.0, 0.0), tilt: tau / 4.0 }
 const flip = Motion { is_flipped: true }
@@ -32,9 +32,16 @@ test "a copy that's unflipped, misplaced or another shape doesn't match" {
   expect mirror_mismatch(elbow, y_axis.carry(flip, egg(0.0))) > 1.0
 }
 
+test "a line lies on one that's close to it, but not on one that's farther, or much shorter" {
+  (line, beside) = (Outline(elbow), Outline(elbow.map(p => p + point(0.0, 20.0))))
+  expect line.offset_from(line, 1.0) == 0.0
+  expect line.lies_on(beside, 0.8) and not line.lies_on(beside, 0.4)
+  expect line.offset_from(Outline([line.middle]), 1.0) == F64.infinity()
+}
+
 test "a dot matches itself" {
   dot = Outline([point(5.0, 5.0)])
-  expect dot.is_plain and dot.mismatch(dot, y_axis.transform(stay)) == 0.0
+  expect dot.is_plain and dot.mismatch(dot, unmoved) == 0.0
 }
 
 expect Outline(elbow[..2]).is_plain

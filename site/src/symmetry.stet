@@ -71,6 +71,12 @@ pub fn Symmetry.mirror_angles(self) -> List<F64> {
 // A motion with its sines and cosines worked out, for moving many points.
 pub type Transform { center: Point, rotation: Point, is_flipped: Bool }
 
+pub const unmoved = Transform {
+  center: point(0.0, 0.0),
+  rotation: point(1.0, 0.0),
+  is_flipped: false,
+}
+
 pub fn Symmetry.transform(self, motion: Motion) -> Transform {
   // A flip over a tilted line is a flip over the horizontal, and then a turn by twice the tilt.
   angle = @angle(motion) + (if motion.is_flipped { 2.0 * @tilt } else { 0.0 })

@@ -1,5 +1,4 @@
 // Works out whether a new stroke traces a ghost of one of the person's own objects.
-import ./curve { point }
 import ./drawing { Stroke }
 import ./ghosts { Ghost, partner_room, stranger_room }
 import ./guess { pair_up }
@@ -7,9 +6,7 @@ import ./objects { OwnObject }
 import ./outline { Outline }
 import ./pool { Pool }
 import ./reading { Reading }
-import ./symmetry { Motion, Symmetry, mirror, stay }
-
-const unmoved = Symmetry { kind: mirror, center: point(0.0, 0.0) }.transform(stay)
+import ./symmetry { Motion, Symmetry }
 
 // `motion` carries `model` onto the new stroke.
 data Partner { model: Stroke, motion: Motion }
@@ -29,9 +26,9 @@ pub fn traced_ghost(
     }
   }
 
-  objects
-    .flat_map(object => traced_in(object, stroke, sheet, shown))
-    .min_by(ghost => offset(Outline(ghost.points), Outline(stroke.points)).ordered_bits())
+  objects.flat_map(object => traced_in(object, stroke, sheet, shown)).min_by(ghost => {
+    Outline(ghost.points).offset_from(Outline(stroke.points), stranger_room).ordered_bits()
+  })
 }
 
 // Whether the stroke is in the place of this ghost of the object's, and has a partner once it's
@@ -39,7 +36,7 @@ pub fn traced_ghost(
 pub spec fn may_trace(stroke: Stroke, ghost: Ghost, object: OwnObject, sheet: [Stroke]) -> Bool {
   not object.is_left_as_drawn
     and object.strokes.has(ghost.source.id)
-    and offset(Outline(ghost.points), Outline(stroke.points)) < stranger_room
+    and Outline(ghost.points).lies_on(Outline(stroke.points), stranger_room)
     and not partners_of(stroke, object, sheet).is_empty()
 }
 
@@ -52,7 +49,7 @@ fn traced_in(object: OwnObject, stroke: Stroke, sheet: [Stroke], shown: Reading)
   if object.is_left_as_drawn { return [] }
   line = Outline(stroke.points)
   near = shown.ghosts.filter(ghost => {
-    object.strokes.has(ghost.source.id) and offset(Outline(ghost.points), line) < stranger_room
+    object.strokes.has(ghost.source.id) and Outline(ghost.points).lies_on(line, stranger_room)
   })
 
   // Most strokes are near no ghost, and the rest of this is slow on a crowded sheet.
@@ -61,16 +58,16 @@ fn traced_in(object: OwnObject, stroke: Stroke, sheet: [Stroke], shown: Reading)
   if partners.is_empty() { return [] }
 
   evened = shown.grouping.picture(sheet, 100)
-  nearest_stroke =
-    (sheet + evened).map(other => offset(Outline(other.points), line)).min() else F64.infinity()
+  offsets = (sheet + evened).map(other => Outline(other.points).offset_from(line, stranger_room))
+  nearest_stroke = offsets.min() else F64.infinity()
   outsiders = evened.filter(it => not object.strokes.has(it.id)).map(it => Outline(it.points))
   near.filter(ghost => {
     place = Outline(ghost.points)
-    gap = offset(place, line)
+    gap = place.offset_from(line, stranger_room)
 
     // A ghost is still shown under a stroke that has filled it, until the search has caught up.
     is_second_line =
-      nearest_stroke <= gap or outsiders.any(other => offset(place, other) < partner_room)
+      nearest_stroke <= gap or outsiders.any(other => place.lies_on(other, partner_room))
 
     // A close trace is a copy of the model, even if an earlier lookalike takes it for a partner.
     is_partner =
@@ -97,10 +94,5 @@ fn partners_of(stroke: Stroke, object: OwnObject, sheet: [Stroke]) -> List<Partn
 fn Partner.leads_to(self, ghost: Ghost, symmetry: Symmetry, shown: Reading) -> Bool {
   if @model != ghost.source { return false }
   goal = symmetry.carry(@motion, shown.grouping.show(@model, 100).points)
-  offset(Outline(ghost.points), Outline(goal)) < partner_room
-}
-
-// Says how badly two lines lie along each other where they are, as `ghosts` judges a place.
-fn offset(a: Outline, b: Outline) -> F64 {
-  if a.resembles(b) { a.mismatch(b, unmoved, limit: stranger_room) } else { F64.infinity() }
+  Outline(ghost.points).lies_on(Outline(goal), partner_room)
 }

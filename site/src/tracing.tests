@@ -1,5 +1,5 @@
 import math { tau }
-import ./curve { direction, middle }
+import ./curve { direction, middle, point }
 import ./doodles
 import ./drawing { Points, Style }
 import ./figures {
@@ -7,7 +7,7 @@ import ./figures {
 }
 import ./placing { first_symmetry }
 import ./steps { object_of, work_of }
-import ./symmetry { Kind, kaleidoscope, turn }
+import ./symmetry { Kind, kaleidoscope, mirror, turn }
 import ./work { Work }
 
 fn shifted(line: Points, x: F64, y: F64) -> Points { line.map(p => p + point(x, y)) }

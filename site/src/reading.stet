@@ -176,7 +176,7 @@ pub fn read_object(object: OwnObject, strokes: [Stroke]) -> Group {
   }
 
   guess = pair_up(Pool(strokes), object.symmetry)
-  var moves = copy group_of(strokes, Finding { guess, candidates: [] }, []).moves
+  var moves = moves_of(strokes, guess)
   for at, stroke in strokes {
     invariant if strokes.all_distinct(it => it.id) {
       moves.all_distinct(move => move.stroke.id)
@@ -186,6 +186,9 @@ pub fn read_object(object: OwnObject, strokes: [Stroke]) -> Group {
     }
 
     if guess.strokes.has(at) { continue }
+
+    // A stroke with no partner is a family by itself, for its ghosts and its color under a card's
+    // lights. Its position, counted on from the real families, is a number that no other has.
     (family, points) = (guess.families.size + at, stroke.points)
     moves.push(Move { stroke, family, from: points, to: points, has_partner: false })
   }
@@ -227,29 +230,9 @@ fn group_of(strokes: [Stroke], finding: Finding, wishes: [Wish]) -> Group {
   claim result.is_left_as_drawn == should_leave_as_drawn(finding, result.moves, wishes)
   claim every move in result.moves { ends_on_shared_shape(move, strokes, finding.guess) }
 
-  symmetry = finding.guess.symmetry
-  var moves = List<Move>()
-  for number, family in finding.guess.families {
-    invariant every move in moves { ends_on_shared_shape(move, strokes, finding.guess) }
-
-    shape = shared_shape(strokes, symmetry, family)
-    for at, member in family.members {
-      invariant has_just(
-        moves,
-        strokes,
-        strokes_in(finding.guess.families[..number]) + family.members[..at].map(it => it.stroke),
-      )
-
-      stroke = strokes[member.stroke]
-      moves.push(match shape {
-        some(goal) => goal.move_for(stroke, symmetry, member.motion, number)
-        none => Move { stroke, family: number, from: stroke.points, to: stroke.points }
-      })
-    }
-  }
-
+  moves = moves_of(strokes, finding.guess)
   Group {
-    symmetry,
+    symmetry: finding.guess.symmetry,
     moves,
     closeness: finding.guess.closeness(),
     candidates: finding.candidates.map(guess => Candidate {
@@ -260,4 +243,32 @@ fn group_of(strokes: [Stroke], finding: Finding, wishes: [Wish]) -> Group {
     is_left_as_drawn: should_leave_as_drawn(finding, moves, wishes),
     latecomers: finding.latecomers.map(stroke => strokes[stroke].id),
   }
+}
+
+// Returns a move for each of the guess's strokes. Its families are numbered in order.
+fn moves_of(strokes: [Stroke], guess: Guess) -> List<Move> {
+  claim has_just(result, strokes, guess.strokes)
+  claim every move in result { ends_on_shared_shape(move, strokes, guess) }
+
+  var moves = List<Move>()
+  for number, family in guess.families {
+    invariant every move in moves { ends_on_shared_shape(move, strokes, guess) }
+
+    shape = shared_shape(strokes, guess.symmetry, family)
+    for at, member in family.members {
+      invariant has_just(
+        moves,
+        strokes,
+        strokes_in(guess.families[..number]) + family.members[..at].map(it => it.stroke),
+      )
+
+      stroke = strokes[member.stroke]
+      moves.push(match shape {
+        some(goal) => goal.move_for(stroke, guess.symmetry, member.motion, number)
+        none => Move { stroke, family: number, from: stroke.points, to: stroke.points }
+      })
+    }
+  }
+
+  moves
 }

@@ -4,6 +4,10 @@ import vectors
 // A place on the paper, or a step across it. y points down.
 pub type Point = vectors.Vec2<F64>
 
+// A hand slips by about this much however small the stroke is, so it's added to any tolerance that
+// goes by a stroke's size.
+pub const tremor = 8.0
+
 pub fn point(x: F64, y: F64) -> Point { vectors.vec2(x, y) }
 pub fn distance(a: Point, b: Point) -> F64 { (a - b).length() }
 

@@ -1,11 +1,20 @@
 // Weighs how strongly some families bear out a symmetry.
 import ./curve { distance }
-import ./family { Family, has_own_strokes, strokes_in }
+import ./family { Family, has_own_strokes, poor_mismatch, strokes_in }
 import ./pool { Pool }
 import ./symmetry { Kind, Symmetry, mirror }
 
 // One fair pair of copies is enough to reach this.
 const least_score = 0.42
+
+// A family can suggest a symmetry only if its mismatch is at most this. In a crowd the limit is the
+// second, and falls as the crowd grows.
+const worst_anchor = 0.8
+const worst_anchor_in_crowd = 0.64
+
+// A family is neat, or exact, if its mismatch is under this.
+const neat_mismatch = 0.35
+const exact_mismatch = 0.01
 
 // Returns a score that grows with the number of good copies, or none if they aren't convincing.
 // The first family is the one that suggested the symmetry.
@@ -30,12 +39,13 @@ pub fn weigh(pool: Pool, symmetry: Symmetry, families: [Family]) -> F64? {
 
 // Whether a family is enough to suggest a symmetry, and to look for more of it around them.
 pub fn can_anchor(pool: Pool, kind: Kind, family: Family) -> Bool {
-  if not is_promising(kind, family) or family.mismatch > 0.8 { return false }
+  if not is_promising(kind, family) or family.mismatch > worst_anchor { return false }
   if kind == mirror and is_in_thicket(pool, family) { return false }
 
   // In a denser crowd some stroke lies nearer to any place, so the copies have to be closer.
   crowd = crowd_around(pool, kind, family)
-  crowd < 2.0 or (family.members.size >= 5 and family.mismatch < 0.64 / crowd.sqrt())
+  crowd < 2.0
+    or (family.members.size >= 5 and family.mismatch < worst_anchor_in_crowd / crowd.sqrt())
 }
 
 // On each side of a fir or a feather, the lines run the same way. Where they crisscross, every two
@@ -58,7 +68,8 @@ fn count_crosswise(pool: Pool, line: Int, partner: Int) -> Int {
 // In hatching or a spray of bubbles, nearly every stroke has some partner, so only a close one
 // counts.
 pub fn is_lost_in_crowd(pool: Pool, kind: Kind, family: Family) -> Bool {
-  crowd_around(pool, kind, family) >= 2.0 and (family.mismatch > 0.6 or is_sparse(kind, family))
+  crowd_around(pool, kind, family) >= 2.0
+    and (family.mismatch > poor_mismatch or is_sparse(kind, family))
 }
 
 // Returns how many others like them a family's strokes each have nearby, if they're plain ones.
@@ -146,7 +157,7 @@ fn hanging_together(pool: Pool, lines: [Int]) -> List<Int> {
 // face.
 fn is_mostly_neat_rings(kind: Kind, families: [Family]) -> Bool {
   least = max(5, (2 * kind.order).ceil_div(3))
-  neat = families.filter(family => family.members.size >= least and family.mismatch < 0.35)
+  neat = families.filter(family => family.members.size >= least and family.mismatch < neat_mismatch)
   2 * neat.sum(family => family.members.size) > families.sum(family => family.members.size)
 }
 
@@ -160,7 +171,7 @@ fn support(kind: Kind, family: Family) -> F64 {
   copies = size - 1.0 + (if family.own_motions.is_empty() { 0.0 } else { max(0.2 * size, 0.4) })
 
   // An exact fit wins a near tie with a richer symmetry, which would bend the copies.
-  fit = if size > 1.0 and family.mismatch < 0.01 {
+  fit = if size > 1.0 and family.mismatch < exact_mismatch {
     1.1
   } else {
     (1.0 - family.mismatch.powi(2)).powi(2)

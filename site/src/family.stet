@@ -10,6 +10,10 @@ pub data Member { stroke: Int, motion: Motion }
 // Only a mismatch under 1 is convincing, so there's no family with a worse one.
 pub type Convincing = F64 where it < 1.0
 
+// A family with a worse mismatch than this is poor. It's convincing, but could be there by chance,
+// so the search doesn't spread out from it, or count it as a figure's core or among a crowd.
+pub const poor_mismatch = 0.6
+
 // `own_motions` carry the first stroke onto itself, as a flip does for a petal with even sides. A
 // stroke that's alone in its family, such as a butterfly's body, is its own partner.
 pub type Family {

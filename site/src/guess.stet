@@ -1,7 +1,7 @@
 // A guess is one symmetry, with the families near each other that bear it out.
 import ./curve { distance }
 import ./evidence { can_anchor, is_lost_in_crowd, is_sparse, weigh, without_stray_lines }
-import ./family { Family, gather, has_own_strokes, strokes_in }
+import ./family { Family, gather, has_own_strokes, poor_mismatch, strokes_in }
 import ./fitting { refit }
 import ./outline { Outline }
 import ./pool { Pool }
@@ -109,7 +109,7 @@ fn spread_out(pool: Pool, symmetry: Symmetry, anchor: Int) -> List<Family>? {
       // Among a turn's many motions, one often fits two of a neighbor's strokes by chance.
       if is_sparse(symmetry.kind, family) and is_outside(pool, symmetry, stroke, used) { continue }
       used += family.strokes()
-      if family.mismatch < 0.6 { footholds += family.strokes() }
+      if family.mismatch < poor_mismatch { footholds += family.strokes() }
       families.push(family)
     }
 

@@ -1,14 +1,13 @@
 // A stroke reduced to a few points and measures, for judging whether another is a copy of it.
 import ./alignment { align }
-import ./curve { Point, distance, distance_to, length, middle, point, resample, squares_between }
+import ./curve {
+  Point, distance, distance_to, length, middle, point, resample, squares_between, tremor,
+}
 import ./ring { ring_of }
 import ./routes { other_way_round }
 import ./symmetry { Transform, unmoved }
 
 const sample_count = 30
-
-// A hand slips by about this much however small the stroke is, so it's added to every size.
-const tremor = 8.0
 
 // How far a copy's shape may stray, as a share of its size.
 const shape_tolerance = 0.42

@@ -17,12 +17,15 @@ const most_compared = 100
 const most_of_a_sort = 4
 const most_tries = 4
 
-// Strokes suggest a place only if they'd have at most this mismatch there, as in the search.
-const worst_start = 0.8
+// Strokes suggest a place only if they'd have at most this mismatch there.
+const worst_suggestion = 0.8
 
 // A family's likeness to itself counts for this share of one more copy. It's under a half, so that
 // a place never gains by splitting a family in two.
 const own_share = 0.4
+
+// A dot has no size, but counts for this much. It's a weight, and has nothing to do with `tremor`.
+const dot_worth = 8.0
 
 const flip = Motion { is_flipped: true }
 
@@ -92,7 +95,7 @@ fn suggestions(pool: Pool, kind: Kind) -> List<Symmetry> {
         tilt: tilt_through(it.center, ours, theirs),
       })
 
-    places += folds.filter(it => ours.mismatch(theirs, it.transform(flip)) <= worst_start)
+    places += folds.filter(it => ours.mismatch(theirs, it.transform(flip)) <= worst_suggestion)
   }
 
   likeliest(pool, anchors, places)
@@ -140,7 +143,7 @@ fn turns_for(pool: Pool, kind: Kind, a: Int, b: Int) -> List<(F64, Symmetry)> {
   for steps in 1..kind.order {
     rough = turn_between(ours, theirs, kind.order, steps: steps)
     mismatch = ours.mismatch(theirs, rough.transform(Motion { steps }))
-    if mismatch <= worst_start { turns.push((mismatch, rough)) }
+    if mismatch <= worst_suggestion { turns.push((mismatch, rough)) }
   }
 
   turns
@@ -187,7 +190,7 @@ fn promise_of(pool: Pool, anchors: [Int], place: Symmetry) -> F64 {
 
 // Large strokes count for more, and dots still count.
 fn worth(pool: Pool, stroke: Int, mismatch: F64) -> F64 {
-  (pool.outlines[stroke].size + 8.0) * max(1.0 - mismatch.powi(2), 0.0).powi(2)
+  (pool.outlines[stroke].size + dot_worth) * max(1.0 - mismatch.powi(2), 0.0).powi(2)
 }
 
 fn refined(pool: Pool, rough: Symmetry) -> Guess {

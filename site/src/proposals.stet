@@ -9,7 +9,7 @@ const mirror_tries = 8
 const turn_tries = 4
 
 // A turn is followed up only if the two strokes that suggest it have at most this mismatch.
-const worst_start = 0.7
+const worst_proposed_turn = 0.7
 
 pub fn propose(pool: Pool) -> List<Guess> {
   claim every guess in result { guess.is_within(pool) and guess.has_partners() }
@@ -41,7 +41,10 @@ fn propose_turns(edit guesses: List<Guess>, pool: Pool, stroke: Int, other: Int)
     if is_known(guesses, turn(order), stroke, other) { continue }
     (ours, theirs) = (pool.outlines[stroke], pool.outlines[other])
     rough = turn_between(ours, theirs, order)
-    if ours.mismatch(theirs, rough.transform(Motion { steps: 1 })) > worst_start { continue }
+    if ours.mismatch(theirs, rough.transform(Motion { steps: 1 })) > worst_proposed_turn {
+      continue
+    }
+
     guess = grow(pool, rough, stroke) else continue
     if with_mirrors(pool, guess) is some(richer) { guesses.push(richer) }
     guesses.push(guess)

@@ -2,10 +2,19 @@
 // of one may begin in different places. A ring's points don't repeat the first at the end.
 // Whether a family of rings is closed when it's evened is for openings.stet to decide.
 import math { tau }
-import ./curve { Point, distance, distance_to, length, middle, resample }
+import ./curve { Point, distance, distance_to, length, middle, resample, tremor }
 
 const samples = 100
 const widest_gap = 0.2  // This is a share of the stroke's length.
+
+// A pen that's only running over strays by at most this share of the ring's radius, and a tremor.
+const slip_share = 0.45
+
+// A line is wound if it's longer than this many turns about its middle. The pen has made an extra
+// pass if it runs over by more than this many radii.
+const wound_turns = 1.5
+const longest_overrun = 3.5
+const longest_wound_overrun = 2.0
 
 // Returns `count` evenly spaced points around the stroke, or none if it doesn't come back. `space`
 // is `resample` or `retrace`.
@@ -44,13 +53,14 @@ fn has_meant_ends(line: [Point], start: Int, end: Int) -> Bool {
   kept = line[start..end + 1]
   (radius, slip) = (radius_of(kept), slip_from(kept))
   has_tail = (line[..start] + line[end + 1..]).any(p => distance_to(kept, p) > slip)
-  is_wound = length(kept) > 1.5 * tau * radius
-  has_extra_pass = length(line) - length(kept) > (if is_wound { 2.0 } else { 3.5 }) * radius
+  is_wound = length(kept) > wound_turns * tau * radius
+  overrun = if is_wound { longest_wound_overrun } else { longest_overrun }
+  has_extra_pass = length(line) - length(kept) > overrun * radius
   has_tail or has_extra_pass or (is_wound and distance(line[0], line[samples - 1]) > slip)
 }
 
 // Returns how far from this ring the pen may stray, if it's only running over.
-pub fn slip_from(ring: [Point]) -> F64 { 8.0 + 0.45 * radius_of(ring) }
+pub fn slip_from(ring: [Point]) -> F64 { tremor + slip_share * radius_of(ring) }
 
 fn radius_of(points: [Point]) -> F64 {
   center = middle(points)

@@ -1,6 +1,7 @@
 // Chooses among the guesses, which overlap, so that each figure on the sheet gets one. A figure is
 // what the search takes for one thing, such as a butterfly. An object is one that the person made.
 import ./drawing { Stroke }
+import ./family { poor_mismatch }
 import ./findings { Finding, are_separate }
 import ./guess { Guess, on_free_strokes }
 import ./pool { Pool }
@@ -152,7 +153,7 @@ fn take_figures(edit pool: Pool, take guesses: List<Guess>) -> List<Guess> {
 fn robbed_neighbor(guesses: [Guess]) -> Int? {
   first = guesses[0]
   core = first.families
-    .filter(family => family.members.size >= 2 and family.mismatch < 0.6)
+    .filter(family => family.members.size >= 2 and family.mismatch < poor_mismatch)
     .flat_map(family => family.strokes())
   if core.is_empty() { return none }
 

@@ -7,8 +7,8 @@ import ./drawing { Points }
 import ./figures { four_rays, hook, house, lower_wings, mirrored, tails, through, upper_wings }
 import ./steps { lines_at, work_of }
 import ./visitor {
-  box_around, button_on, card_texts, draw, ghost_lines, lit_on, make_object, name_kind, open_garden,
-  open_lines, paths, points_of, save, settle,
+  box_around, button_on, card_sizes, card_texts, draw, ghost_lines, lit_on, make_object, name_kind,
+  open_garden, open_lines, paths, points_of, save, settle,
 }
 
 with test_tabs
@@ -67,8 +67,6 @@ const lower_pair: List<Points> = [
 
 const lower_box = box_around(350.0, 380.0, 680.0, 700.0)
 
-fn counts(tab: BrowserTab) -> List<Text> { card_texts(tab).map(card => "{card.cut(',').0}") }
-
 fn evened_alone(lines: [Points]) -> List<Text> {
   lines_at(work_of(lines), 100).map(line => path_data(line))
 }
@@ -77,9 +75,9 @@ test "a pair that's made an object is evened as if alone, until it's released" {
   set_time_limit(120s)
   tab = open_lines(upper_pair + lower_pair)
   as_drawn = paths(tab)
-  expect counts(tab) == ["Mirror: 4 strokes"]
+  expect card_sizes(tab) == ["Mirror: 4 strokes"]
   make_object(tab, [lower_box])
-  expect counts(tab) == ["Mirror: 2 strokes", "Mirror: Yours 2 strokes"]
+  expect card_sizes(tab) == ["Mirror: 2 strokes", "Mirror: Yours 2 strokes"]
   expect evened_paths(tab) == evened_alone(upper_pair) + evened_alone(lower_pair)
   tab.click(css(".guess:nth-of-type(1) button", text: "Leave as drawn"))
   settle()
@@ -87,7 +85,7 @@ test "a pair that's made an object is evened as if alone, until it's released" {
   tab.click("Undo")
   tab.click("Release")
   settle()
-  expect counts(tab) == ["Mirror: 4 strokes"]
+  expect card_sizes(tab) == ["Mirror: 4 strokes"]
 }
 
 test "an object's strokes move though their old group was left as drawn, and the others don't" {
@@ -130,7 +128,7 @@ test "four bare rays are evened as a kaleidoscope, and a saved picture has nothi
   expect card_texts(tab).is_empty()
   make_object(tab, [whole_sheet])
   name_kind(tab, "4-fold kaleidoscope")
-  expect counts(tab) == ["4-fold kaleidoscope: Yours 4 strokes"] and ghost_lines(tab).is_empty()
+  expect card_sizes(tab) == ["4-fold kaleidoscope: Yours 4 strokes"] and ghost_lines(tab).is_empty()
   expect evened_paths(tab).all(ray => length(points_of(ray)).is_near(75.0, 0.5))
   tab.type("Evenness", "0")
   expect paths(tab) == as_drawn
@@ -156,13 +154,13 @@ test "a house that's picked out of its grass is evened as with no grass, however
   set_time_limit(120s)
   tab = open_lines(house + blades(1, 350.0, 850.0))
   make_object(tab, [house_box])
-  expect counts(tab)[0] == "Mirror: Yours 5 strokes"
+  expect card_sizes(tab)[0] == "Mirror: Yours 5 strokes"
   expect evened_paths(tab)[..5] == evened_alone(house)
   tab.click("Pen")
   for blade in blades(2, 440.0, 770.0) { draw(tab, blade) }
   settle()
   expect paths(tab).size == 65 and paths(tab)[..5] == evened_alone(house)
-  expect counts(tab)[0] == "Mirror: Yours 5 strokes"
+  expect card_sizes(tab)[0] == "Mirror: Yours 5 strokes"
 }
 
 test "a house can be picked and made an object by touch on a phone" {
@@ -182,10 +180,11 @@ test "a house can be picked and made an object by touch on a phone" {
   expect tab.is_visible("5 strokes picked") and not tab.overflows_horizontally(css("html"))
   tab.tap("Make an object")
   settle()
-  expect counts(tab)[0] == "Mirror: Yours 5 strokes" and not tab.overflows_horizontally(css("html"))
+  expect card_sizes(tab)[0] == "Mirror: Yours 5 strokes"
+    and not tab.overflows_horizontally(css("html"))
   tab.tap("Symmetry")
   tab.tap(css("[role=menuitemradio]", text: "12-fold kaleidoscope"))
-  expect counts(tab)[0] == "12-fold kaleidoscope: Yours 5 strokes"
+  expect card_sizes(tab)[0] == "12-fold kaleidoscope: Yours 5 strokes"
   expect not tab.overflows_horizontally(css("html"))
 }
 
@@ -209,10 +208,10 @@ test "a pressed symmetry keeps the strokes that an object leaves it, and gets ba
   tab = open_lines(upper_wings + lower_wings)
   tab.click(button_on(1, "Two mirrors"))
   make_object(tab, [box_around(350.0, 150.0, 850.0, 400.0)])
-  expect counts(tab) == ["Mirror: Yours 2 strokes", "Two mirrors: 2 strokes"]
+  expect card_sizes(tab) == ["Mirror: Yours 2 strokes", "Two mirrors: 2 strokes"]
   tab.click("Release")
   settle()
-  expect counts(tab) == ["Two mirrors: 4 strokes"] and lit_on(tab, 1) == ["Two mirrors"]
+  expect card_sizes(tab) == ["Two mirrors: 4 strokes"] and lit_on(tab, 1) == ["Two mirrors"]
 }
 
 test "two squares get no card from the search, but are partners in an object" {
@@ -235,7 +234,7 @@ test "Done with nothing picked releases the object, and one Undo brings it back"
   settle()
   expect card_texts(tab).is_empty() and paths(tab) == [path_data(hook)]
   tab.click("Undo")
-  expect counts(tab) == ["Mirror: Yours 1 stroke"]
+  expect card_sizes(tab) == ["Mirror: Yours 1 stroke"]
 }
 
 test "pointing at an object's card lights each stroke that has no partner in a color of its own" {

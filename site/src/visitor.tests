@@ -112,6 +112,11 @@ pub fn card_texts(tab: BrowserTab) -> List<Text> {
   List.filled_by(names.size, i => "{names[i]}: {details[i]}")
 }
 
+// The same, up to the number of strokes, as in "Mirror: 4 strokes".
+pub fn card_sizes(tab: BrowserTab) -> List<Text> {
+  card_texts(tab).map(card => "{card.cut(',').0}")
+}
+
 // Cards are counted from 1, as they are on the page.
 pub fn button_on(card: Int, label: Str) -> Text {
   css(".guess:nth-of-type({card}) .choices button", text: label)

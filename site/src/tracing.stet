@@ -56,6 +56,10 @@ fn traced_in(object: OwnObject, stroke: Stroke, sheet: [Stroke], shown: Reading)
   if near.is_empty() { return [] }
   partners = partners_of(stroke, object, sheet)
   if partners.is_empty() { return [] }
+  prove every ghost in near { may_trace(stroke, ghost, object, sheet) }
+  prove every ghost in near {
+    any it in shown.ghosts { identical(it, ghost) }
+  }
 
   evened = shown.grouping.picture(sheet, 100)
   offsets = (sheet + evened).map(other => Outline(other.points).offset_from(line, stranger_room))
